@@ -1,0 +1,81 @@
+// A working day, and the moments that chance picked in it.
+import json { Json }
+import random { Rng }
+import ./prompt { Prompt, Reply }
+
+pub const max_prompts = 12
+
+// Weights are counted in these parts of a minute. Every number of prompts up to twelve divides it,
+// so no weight has to be rounded.
+pub const parts_per_minute = 27_720
+
+pub type PromptCount = Int where 1 <= it <= max_prompts, "Choose from 1 to 12."
+
+// A day has 25 hours when the clocks go back.
+pub type Minutes = Int where 1 <= it <= 25 * 60
+
+pub type Day {
+  pub readonly start: Moment,
+  pub readonly minutes: Minutes,
+  pub readonly prompts: List<Prompt>,
+} where 1 <= prompts.size <= max_prompts
+  // Once a day has been drawn, no moment is added to it, dropped from it or moved.
+  claim every method { has_same_moments(old self, self) }
+
+pub Day is Json
+
+pub spec fn has_same_moments(before: Day, after: Day) -> Bool {
+  before.start == after.start
+    and before.minutes == after.minutes
+    and before.prompts.size == after.prompts.size
+    and every i in 0..before.prompts.size { before.prompts[i].at == after.prompts[i].at }
+}
+
+// Cuts the day into equal stretches and picks one moment in each. That keeps the prompts from
+// bunching up, and still gives every second the same chance.
+pub fn Day.draw(start: Moment, minutes: Minutes, count: PromptCount, edit rng: Rng) -> Day {
+  claim result.start == start and result.minutes == minutes and result.prompts.size == count
+  claim every prompt in result.prompts { prompt.answer is none }
+
+  seconds = minutes * 60
+  var prompts = List<Prompt>()
+  for stretch in 0..count {
+    prompts.push(Prompt(start + 1s * pick_second(seconds, count, stretch, rng.below(seconds))))
+  }
+
+  Day { start, minutes, prompts }
+}
+
+// The day is laid out as `count * seconds` tickets, with `count` of them for each second. Each
+// stretch has `seconds` tickets in a row, and `roll` picks one of those.
+fn pick_second(seconds: Size, count: PromptCount, stretch: Size, roll: Size) -> Int {
+  require stretch < count, roll < seconds
+
+  claim 0 <= result < seconds
+  claim result * count <= stretch * seconds + roll < (result + 1) * count
+
+  (stretch * seconds + roll) / count
+}
+
+pub fn Day.end(self) -> Moment { @start + 1m * @minutes }
+
+// How much working time each of the day's prompts stands for.
+pub fn Day.weight(self) -> Size {
+  // A day counts for its length, however heavily it was sampled.
+  claim result * @prompts.size == @minutes * parts_per_minute
+  claim result > 0
+
+  @minutes * (parts_per_minute / @prompts.size)
+}
+
+pub fn Day.give(edit self, index: Size, reply: Reply, now: Moment) -> Bool {
+  claim every i in 0..@prompts.size { i == index or @prompts[i] == (old @prompts)[i] }
+
+  index < @prompts.size and @prompts[index].give(reply, now)
+}
+
+pub fn Day.withdraw(edit self, index: Size, now: Moment) {
+  claim every i in 0..@prompts.size { i == index or @prompts[i] == (old @prompts)[i] }
+
+  if index < @prompts.size { @prompts[index].withdraw(now) }
+}
