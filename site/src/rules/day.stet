@@ -79,3 +79,8 @@ pub fn Day.withdraw(edit self, index: Size, now: Moment) {
 
   if index < @prompts.size { @prompts[index].withdraw(now) }
 }
+
+// Whether every answer is about one of the first `count` activities.
+pub fn Day.names_only_first(self, count: Size) -> Bool {
+  @prompts.all(prompt => prompt.answer?.reply is not some(:doing(id)) or id < count)
+}

@@ -1,0 +1,109 @@
+// Everything that the page keeps.
+import json { Json }
+import random
+import time { Date }
+import ./activities { Activities }
+import ./day { Day, Minutes, PromptCount, has_same_moments }
+import ./prompt { ActivityId, Reply }
+import ./schedule { Schedule, Shift, date_at }
+
+// A diary that hasn't been opened for longer than this many days only makes up the latest of them.
+const longest_gap = 366
+
+// Something that a person chose to write down. It never enters an estimate.
+pub data Note { key id: Int, at: Moment, activity: ActivityId, text: Text }
+
+pub type Diary {
+  // Each date's moments follow from this, so two tabs agree, and a reload can't draw them again.
+  seed: u32,
+  pub readonly schedule: Schedule,
+
+  // No working time before this is still to be drawn. It's in the future during leave.
+  pub readonly since: Moment,
+  pub readonly activities: Activities,
+  pub readonly days: Map<Date, Day> = Map(),
+  pub readonly notes: List<Note> = [],
+}
+  // No prompt ever leaves the record, however it went.
+  claim every method { keeps_moments(old @days, @days) }
+  claim every _, day in @days { day.names_only_first(@activities.all.size) }
+  claim every note in @notes { note.activity < @activities.all.size }
+
+pub Diary is Json
+
+spec fn keeps_moments(before: Map<Date, Day>, after: Map<Date, Day>) -> Bool {
+  every date, day in before {
+    after.get(date) is some(kept) and has_same_moments(day, kept)
+  }
+}
+
+pub fn Diary.new(seed: u32, take schedule: Schedule, now: Moment) -> Diary {
+  Diary { seed, schedule, since: now, activities: Activities.usual() }
+}
+
+// The working days that have begun and haven't been drawn. That includes those on which the page
+// was closed, since their prompts have to be counted as missed.
+pub fn Diary.shifts_due(self, now: Moment) -> List<Shift> {
+  date_at(max(@since, now - 24h * longest_gap))
+    .through(date_at(now))
+    .filter(date => not @days.has(date))
+    .filter_map(date => @schedule.shift_on(date))
+    .filter(shift => max(shift.start, @since) <= now and shift.end - @since >= 1m)
+}
+
+// If the diary began partway through the shift, what's left gets its share of the day's prompts.
+pub fn Diary.draw(edit self, shift: Shift) {
+  claim every date, day in @days {
+    (old @days).get(date) == day or every prompt in day.prompts { prompt.answer is none }
+  }
+
+  if @days.has(shift.date) { return }
+  minutes = Minutes.of((shift.end - max(shift.start, @since)) / 1m) else return
+  whole_day = max(minutes, (shift.end - shift.start) / 1m)
+  count: PromptCount = (@schedule.prompts * minutes).ceil_div(whole_day)
+  var rng = random.stream(@seed, shift.date.day_number())
+  @days[shift.date] = Day.draw(shift.end - 1m * minutes, minutes, count, edit rng)
+}
+
+// Returns false if the prompt can't take this answer.
+pub fn Diary.answer(edit self, date: Date, index: Size, reply: Reply, now: Moment) -> Bool {
+  claim every other, day in old @days { other == date or @days.get(other) == day }
+
+  if reply is :doing(id) and id >= @activities.all.size { return false }
+  edit @days.get(date) is some(day) and day.give(index, reply, now)
+}
+
+pub fn Diary.withdraw(edit self, date: Date, index: Size, now: Moment) {
+  if edit @days.get(date) is some(day) { day.withdraw(index, now) }
+}
+
+pub fn Diary.volunteer(edit self, activity: ActivityId, text: Str, now: Moment) {
+  claim identical(@days, old @days)
+
+  if activity >= @activities.all.size { return }
+  id = (@notes.last()?.id else 0) + 1
+  @notes.push(Note { id, at: now, activity, text })
+}
+
+pub fn Diary.remove_note(edit self, id: Int) {
+  claim identical(@days, old @days)
+
+  @notes.retain(note => note.id != id)
+}
+
+// A day that has been drawn stays as it is.
+pub fn Diary.set_schedule(edit self, take schedule: Schedule, now: Moment) {
+  @schedule = schedule
+  @since = max(@since, now)
+}
+
+// Nothing more is drawn until `moment`.
+pub fn Diary.resume_at(edit self, moment: Moment) { @since = moment }
+
+pub fn Diary.add_activity(edit self, name: Str, today: Date) { @activities.add(name, today) }
+
+pub fn Diary.rename_activity(edit self, id: ActivityId, name: Str) { @activities.rename(id, name) }
+
+pub fn Diary.set_offered(edit self, id: ActivityId, is_offered: Bool, today: Date) {
+  @activities.set_offered(id, is_offered, today)
+}

@@ -1,0 +1,43 @@
+// When someone works, and how often they want to be asked.
+import json { Json }
+import locale
+import time { Date, TimeOfDay }
+import ./day { PromptCount }
+
+// Monday is 1, and Sunday is 7.
+pub type Weekday = Int where 1 <= it <= 7
+
+pub const shortest_day = 60
+
+pub data Schedule { weekdays: List<Weekday>, from: TimeOfDay, to: TimeOfDay, prompts: PromptCount }
+  where not weekdays.is_empty() and minutes_between(from, to) >= shortest_day
+
+pub Schedule is Json
+
+// One date's working hours.
+pub data Shift { date: Date, start: Moment, end: Moment }
+
+pub const office_hours = Schedule {
+  weekdays: [1, 2, 3, 4, 5],
+  from: TimeOfDay { hour: 9, minute: 0, second: 0, ms: 0 },
+  to: TimeOfDay { hour: 17, minute: 0, second: 0, ms: 0 },
+  prompts: 6,
+}
+
+pub fn minutes_between(from: TimeOfDay, to: TimeOfDay) -> Int {
+  (to.hour - from.hour) * 60 + to.minute - from.minute
+}
+
+pub fn Schedule.minutes_a_day(self) -> Int { minutes_between(@from, @to) }
+
+pub fn Schedule.minutes_a_week(self) -> Int { @minutes_a_day() * @weekdays.size }
+
+// The hours are those on the device's clock. It's none for a day that isn't worked.
+pub fn Schedule.shift_on(self, date: Date) -> Shift? {
+  if not @weekdays.has(date.weekday()) { return none }
+  Shift { date, start: try locale.moment_at(date, @from), end: try locale.moment_at(date, @to) }
+}
+
+pub fn date_at(moment: Moment) -> Date {
+  locale.local_date(moment) else panic("the device has no time zone")
+}
