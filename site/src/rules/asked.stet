@@ -1,0 +1,101 @@
+// The prompts that have come so far, as one flat list. Every count and estimate starts from here,
+// and this file is given the drawn days and nothing else, so a volunteered note can't get in.
+import time { Date, YearMonth }
+import ./day { Day, parts_per_minute }
+import ./prompt { ActivityId, Prompt, Status }
+
+pub data Period { first: Date, last: Date }
+
+pub const all_time = Period {
+  first: Date { year: 0, month: 1, day: 1 },
+  last: Date { year: 9999, month: 12, day: 31 },
+}
+
+pub fn Period.of_month(month: YearMonth) -> Period {
+  Period { first: month.first_day(), last: month.last_day() }
+}
+
+pub fn Period.has(self, date: Date) -> Bool { @first <= date <= @last }
+
+// `index` is the prompt's place in its day.
+pub data Asked { date: Date, index: Size, prompt: Prompt, weight: Size, status: Status }
+
+pub fn Asked.id(self) -> Text { "{@date}/{@index}" }
+
+// The activity that the answer named, if there was one.
+pub fn Asked.activity(self) -> ActivityId? {
+  if @prompt.answer?.reply is some(:doing(id)) { id } else { none }
+}
+
+pub fn Asked.is_away(self) -> Bool { @prompt.answer?.reply is some(:not_at_work) }
+
+pub fn Asked.minutes(self) -> F64 { F64(@weight) / F64(parts_per_minute) }
+
+fn asked_on(date: Date, day: Day, now: Moment) -> List<Asked> {
+  claim result.size == day.prompts.count(prompt => has_come(prompt, now))
+  claim every asked in result { is_from(asked, day, now) and asked.date == date }
+
+  var found = List<Asked>()
+  for index, prompt in day.prompts {
+    status = prompt.status(now)
+    if status is not :upcoming {
+      found.push(Asked { date, index, prompt, weight: day.weight(), status })
+    }
+  }
+
+  found
+}
+
+// The earliest comes first.
+pub fn asked_by(days: Map<Date, Day>, now: Moment) -> List<Asked> {
+  claim result.size == days.values().sum(day => day.prompts.count(prompt => has_come(prompt, now)))
+  claim every asked in result {
+    days.get(asked.date) is some(day) and is_from(asked, day, now)
+  }
+
+  var found = List<Asked>()
+  for date, day in days { found.append(asked_on(date, day, now)) }
+  found.sort_by(asked => asked.prompt.at)
+  found
+}
+
+// A prompt with an answer has come, even if the clock has been put back since.
+spec fn has_come(prompt: Prompt, now: Moment) -> Bool {
+  prompt.at <= now or prompt.answer is not none
+}
+
+spec fn is_from(asked: Asked, day: Day, now: Moment) -> Bool {
+  day.prompts.get(asked.index) == asked.prompt
+    and asked.weight == day.weight()
+    and asked.status == asked.prompt.status(now)
+    and asked.status is not :upcoming
+}
+
+pub fn during(all: [Asked], period: Period) -> List<Asked> {
+  all.filter(asked => period.has(asked.date))
+}
+
+// The months that have had a prompt, with the earliest first.
+pub fn months_of(all: [Asked]) -> List<YearMonth> {
+  var months = List<YearMonth>()
+  for asked in all {
+    if not months.has(asked.date.year_month()) { months.push(asked.date.year_month()) }
+  }
+
+  months
+}
+
+pub data Response { answered: Size, late: Size, missed: Size, waiting: Size }
+
+pub fn Response.of(all: [Asked]) -> Response {
+  claim if all.all(asked => asked.status is not :upcoming) { result.total() == all.size }
+
+  Response {
+    answered: all.count(asked => asked.status is :answered),
+    late: all.count(asked => asked.status is :late),
+    missed: all.count(asked => asked.status is :missed),
+    waiting: all.count(asked => asked.status is :waiting),
+  }
+}
+
+pub fn Response.total(self) -> Int { @answered + @late + @missed + @waiting }

@@ -1,0 +1,29 @@
+// Builds lists of prompts from a short notation, for the tests of the estimates.
+import time { Date }
+import ./asked { Asked }
+import ./day { parts_per_minute }
+import ./prompt { Prompt }
+
+pub const march_1 = Date { year: 2027, month: 3, day: 1 }
+
+// One eight-hour day, with a prompt for each letter. A digit names that activity, "x" is missed,
+// "-" wasn't at work, and "?" is still waiting.
+pub fn one_day(letters: Str, date: Date = march_1) -> List<Asked> {
+  at = date.start_of_day() + 9h
+  weight = 480 * parts_per_minute / letters.size
+  var day = List<Asked>()
+  for index, letter in letters.bytes {
+    var prompt = Prompt(at)
+    if letter.to_digit(10) is some(id) { _ = prompt.give(:doing(Size(id)), at) }
+    if letter == '-' { _ = prompt.give(:not_at_work, at) }
+    status = prompt.status(if letter == '?' { at } else { at + 9h })
+    day.push(Asked { date, index, prompt, weight, status })
+  }
+
+  day
+}
+
+// The same day, over and over.
+pub fn days_of(count: Size, letters: Str, date: Date = march_1) -> List<Asked> {
+  List.filled(count, 0).flat_map(_ => one_day(letters, date: date))
+}
