@@ -1,0 +1,50 @@
+// The one place that decides whether a difference may be announced. It's in the same whole points
+// that the page shows, so a reader can check every verdict against the figures beside it.
+import ./tally { Share, Tally }
+
+// `least` and `most` are what the difference would be if the missed prompts all fell one way.
+pub data Gap { points: Int, least: Int, most: Int, margin: Size }
+  where -100 <= least <= points <= most <= 100
+
+pub type Verdict =
+  | within_margin
+  | hangs_on_missed  // It's beyond the margin, but the missed prompts could bring it back inside.
+  | higher
+  | lower
+
+// How far `share` is above `base`.
+pub fn Gap.of(share: Share, base: Share, margin: Size) -> Gap {
+  Gap {
+    points: share.percent - base.percent,
+    least: share.least - base.most,
+    most: share.most - base.least,
+    margin,
+  }
+}
+
+pub fn Gap.verdict(self) -> Verdict {
+  claim (result is :within_margin) == (-@margin <= @points <= @margin)
+  claim (result is :higher) == (@least > @margin)
+  claim (result is :lower) == (@most < -@margin)
+
+  if @points.abs() <= @margin { return :within_margin }
+  if @least > @margin { return :higher }
+  if @most < -@margin { return :lower }
+  :hangs_on_missed
+}
+
+pub fn Verdict.is_real(self) -> Bool { self is :higher | :lower }
+
+// Rounding to whole points never carries a difference over the margin. If one is announced, the
+// exact shares are further apart than the margin too, and in the direction that's announced.
+pub proof fn rounding_announces_nothing(after: Tally, before: Tally, margin: Size) {
+  spec verdict = Gap.of(after.share(), before.share(), margin).verdict()
+  claim if verdict is :higher { is_above_by(after, before, margin) }
+  claim if verdict is :lower { is_above_by(before, after, margin) }
+}
+
+// Compares the two fractions with their denominators multiplied out.
+spec fn is_above_by(high: Tally, low: Tally, points: Int) -> Bool {
+  (high_whole, low_whole) = (high.named + high.other, low.named + low.other)
+  100 * (high.named * low_whole - low.named * high_whole) > points * high_whole * low_whole
+}

@@ -1,0 +1,73 @@
+// Samples made-up months whose true shares are known, to see whether the margins keep their word.
+import random { Rng }
+import time { Date }
+import ./activities { Activities }
+import ./asked { Asked, asked_by }
+import ./change { changes }
+import ./day { Day, PromptCount }
+import ./estimate { Estimate }
+import ./helpers { march_1 }
+
+const days_a_month = 21
+
+// The activity in each half hour of each day. Every third day is crowded with activity 0.
+fn made_up_month(edit rng: Rng) -> List<List<Size>> {
+  List.filled_by(days_a_month, day => {
+    crowding = if day % 3 == 0 { 0.7 } else { 0.1 }
+    List.filled_by(16, _ => if rng.chance(crowding) { 0 } else { Size(1 + rng.below(7)) })
+  })
+}
+
+// The crowded days get four times the prompts, so plain counting would be far out.
+fn sample(month: [List<Size>], edit rng: Rng) -> List<Asked> {
+  var days = Map<Date, Day>()
+  for number, half_hours in month {
+    date = march_1.with_day(number + 1)
+    count: PromptCount = if number % 3 == 0 { 12 } else { 3 }
+    var day = Day.draw(date.start_of_day(), 480, count, edit rng)
+    for index, prompt in copy day.prompts {
+      _ = day.give(index, :doing(half_hours[(prompt.at - day.start) / 30m]), prompt.at)
+    }
+
+    days[date] = day
+  }
+
+  asked_by(days, march_1.start_of_day() + 24h * 31)
+}
+
+fn true_percent(month: [List<Size>], activity: Size) -> F64 {
+  100.0 * F64(month.sum(day => day.count(id => id == activity))) / F64(days_a_month * 16)
+}
+
+test "the truth is within the margin at least 19 times in 20, and the estimate doesn't lean" {
+  set_time_limit(120s)
+  var rng = random.new(1), covered = [0; 8], lean = 0.0
+  for _ in 0..400 {
+    month = made_up_month(edit rng)
+    all = sample(month, edit rng)
+    for activity in 0..8 {
+      estimate = Estimate.of(all, activity) else panic("every prompt was answered")
+      error = F64(estimate.share().percent) - true_percent(month, activity)
+      if error.abs() <= F64(estimate.margin()) { covered[activity] += 1 }
+      if activity == 0 { lean += error / 400.0 }
+    }
+  }
+
+  expect covered.all(count => count >= 380)
+
+  // Without the weights, this would be about 20 points.
+  expect lean.abs() < 0.6
+}
+
+test "two months of just the same work set off a false alarm less than 1 time in 20" {
+  set_time_limit(120s)
+  var rng = random.new(2), alarms = 0
+  for _ in 0..300 {
+    month = made_up_month(edit rng)
+    found = changes(Activities.usual(), sample(month, edit rng), sample(month, edit rng))
+    expect found.size == 8
+    if found.any(change => change.gap.verdict().is_real()) { alarms += 1 }
+  }
+
+  expect alarms < 15
+}
