@@ -15,13 +15,13 @@ test "the same difference is noise after four days, and real after forty" {
   expect few[0].points == 25 and few[0].verdict() == :within_margin
 
   many = gaps(days_of(40, "0111"), days_of(40, "0011"))
-  expect many[0] == Gap { points: 25, least: 25, most: 25, margin: 15 }
+  expect many[0] == Gap { points: 25, least: 25, most: 25, margin: 16 }
   expect many[..3].map(gap => gap.verdict()) == [:higher, :lower, :within_margin]
 }
 
 test "a change that missed prompts could explain isn't announced" {
   gap = gaps(days_of(40, "0111x"), days_of(40, "0011"))[0]
-  expect gap == Gap { points: 25, least: 10, most: 30, margin: 15 }
+  expect gap == Gap { points: 25, least: 10, most: 30, margin: 16 }
   expect gap.verdict() == :hangs_on_missed
 }
 

@@ -6,7 +6,7 @@ import ./asked { Asked, asked_by }
 import ./change { changes }
 import ./day { Day, PromptCount }
 import ./estimate { Estimate }
-import ./helpers { march_1 }
+import ./helpers { days_of, march_1 }
 
 const days_a_month = 21
 
@@ -70,4 +70,28 @@ test "two months of just the same work set off a false alarm less than 1 time in
   }
 
   expect alarms < 15
+}
+
+fn chance_of(hits: Int, answers: Int, truth: F64) -> F64 {
+  ways = F64(answers + 1).gamma() / F64(hits + 1).gamma() / F64(answers - hits + 1).gamma()
+  ways * truth.powi(hits) * (1.0 - truth).powi(answers - hits)
+}
+
+test "the margin keeps its word from the very first answers" {
+  answers = each(1..=40)
+  outcomes = List.filled_by(answers + 1, hits => {
+    all = days_of(hits, "0") + days_of(Size(answers - hits), "1")
+    Estimate.of(all, 0) else panic("every prompt was answered")
+  })
+
+  for truth in 0..=100 {
+    var covered = 0.0
+    for hits, estimate in outcomes {
+      if (estimate.share().percent - truth).abs() <= estimate.margin() {
+        covered += chance_of(hits, answers, F64(truth) / 100.0)
+      }
+    }
+
+    expect covered >= 0.95
+  }
 }

@@ -63,14 +63,16 @@ pub fn Spread.effective_answers(self) -> F64 {
   @total * @total / max(kish, @named_squares / odds + @other_squares * odds)
 }
 
-// The distance to the far end of Wilson's interval, which stays honest with few answers, and for an
-// activity that hasn't turned up at all.
+// The distance to the far end of Wilson's interval, which is the end nearer to a half. Answers come
+// in whole numbers, so it starts half an answer further out. With that continuity correction, it
+// stays honest from the first few answers, and for an activity that hasn't turned up at all.
 pub fn Spread.margin(self, width: F64) -> F64 {
   answers = @effective_answers()
+  fraction = min(@fraction, 1.0 - @fraction)
+  start = min(fraction + 0.5 / answers, 1.0)
   pull = width * width / answers
-  center = (@fraction + pull / 2.0) / (1.0 + pull)
-  reach = width * ((@fraction * (1.0 - @fraction) + pull / 4.0) / answers).sqrt() / (1.0 + pull)
-  (center - @fraction).abs() + reach
+  reach = width * ((start * (1.0 - start) + pull / 4.0) / answers).sqrt()
+  (start + pull / 2.0 + reach) / (1.0 + pull) - fraction
 }
 
 // The margin of the difference between two periods, whose moments were drawn independently.

@@ -1,4 +1,4 @@
-// The expected figures were worked out separately, with Python's statistics module.
+// The expected figures were worked out separately, in Python, from method 4 of Newcombe (1998).
 import ./helpers { days_of, one_day }
 
 fn spread_in(all: [Asked], activity: ActivityId = 0) -> Spread {
@@ -6,13 +6,13 @@ fn spread_in(all: [Asked], activity: ActivityId = 0) -> Spread {
 }
 
 test "with equal weights, the margin reaches the far end of Wilson's interval" {
-  // The intervals are 18.11% to 33.44%, and 0% to 11.35%.
-  expect spread_in(days_of(30, "0111")).margin(usual_width).is_near(0.0844, 0.0001)
-  expect spread_in(days_of(5, "111111")).margin(usual_width).is_near(0.1135, 0.0001)
+  // The intervals are 17.75% to 33.89%, and 0% to 14.13%.
+  expect spread_in(days_of(30, "0111")).margin(usual_width).is_near(0.08885, 0.0001)
+  expect spread_in(days_of(5, "111111")).margin(usual_width).is_near(0.14132, 0.0001)
 }
 
 test "a single answer settles almost nothing" {
-  expect in_points(spread_in(one_day("0")).margin(usual_width)) == 80
+  expect in_points(spread_in(one_day("0")).margin(usual_width)) == 95
 }
 
 test "only answers that name an activity narrow the margin" {
@@ -46,6 +46,6 @@ test "the width grows with the number of figures" {
 test "when two activities fill the day, their difference is twice as unsure as either" {
   all = days_of(25, "0011")
   (first, second) = (spread_in(all), spread_in(all, activity: 1))
-  expect margin_between(first, second).is_near(2.0 * 0.09617, 0.0001)
-  expect margin_across(first, second, usual_width).is_near(1.41421 * 0.09617, 0.0001)
+  expect margin_between(first, second).is_near(2.0 * 0.10098, 0.0001)
+  expect margin_across(first, second, usual_width).is_near(1.41421 * 0.10098, 0.0001)
 }
