@@ -1,0 +1,126 @@
+// What the answers so far say about a question, and how many more days it would take to settle.
+import ./activities { Activities }
+import ./asked { Asked, Period, during }
+import ./change { change_width }
+import ./estimate { Estimate }
+import ./gap { Gap }
+import ./margin { Spread, in_points, margin_across, margin_between, usual_width }
+import ./pace { Pace }
+import ./question { Question }
+import ./tally { Percent, Share }
+
+// That's about two years of work, which is longer than anyone would wait.
+pub const longest_wait = 500
+
+// Where a question's margin comes from.
+type Evidence =
+  | single(Spread)
+  | rivals(Spread, Spread)
+  | periods(earlier: Spread, later: Spread, width: F64)
+
+pub type Goal = tell_apart(base: Share) | narrow_to(points: Size)
+
+pub type Inquiry { pub readonly share: Share, pub readonly goal: Goal, evidence: Evidence }
+
+pub type Outlook =
+  | settled
+  | more_days(Size)
+  | blocked_by_missed  // More days would settle it, were it not for the missed prompts.
+  | out_of_reach
+
+// It's none until the periods that the question is about have an answer each.
+pub fn Inquiry.of(question: Question, activities: Activities, all: [Asked]) -> Inquiry? {
+  estimate = try Estimate.of(all, question.activity)
+  (share, spread) = (estimate.share(), estimate.spread)
+  match question.test {
+    :known_within(points) => Inquiry { share, goal: :narrow_to(points), evidence: :single(spread) }
+    :exceeds(percent) => Inquiry {
+      share,
+      goal: :tell_apart(exactly(percent)),
+      evidence: :single(spread),
+    }
+    :outweighs(id) => {
+      rival = try Estimate.of(all, id)
+      Inquiry { share, goal: :tell_apart(rival.share()), evidence: :rivals(spread, rival.spread) }
+    }
+    :changed_since(month) => {
+      earlier = during(all, Period.of_month(month))
+      later = all.filter(asked => asked.date > month.last_day())
+      before = try Estimate.of(earlier, question.activity)
+      after = try Estimate.of(later, question.activity)
+      evidence =
+        Evidence.periods(before.spread, after.spread, change_width(activities, earlier, later))
+      Inquiry { share: after.share(), goal: :tell_apart(before.share()), evidence }
+    }
+  }
+}
+
+fn exactly(percent: Percent) -> Share { Share { percent, least: percent, most: percent } }
+
+// The margin as a fraction, if `days` more went as those so far have.
+pub fn Inquiry.margin_after(self, days: Size, pace: Pace) -> F64 {
+  @evidence.margin_with(F64(days) * pace.answers_a_day, pace.minutes_each)
+}
+
+fn Evidence.margin_with(self, answers: F64, minutes_each: F64) -> F64 {
+  match self {
+    :single(spread) => spread.with_more(answers, minutes_each).margin(usual_width)
+    :rivals(first, second) => margin_between(
+      first.with_more(answers, minutes_each),
+      second.with_more(answers, minutes_each),
+    )
+
+    // The earlier month is over, so only the later period gains anything.
+    :periods(earlier, later, width) =>
+      margin_across(earlier, later.with_more(answers, minutes_each), width)
+  }
+}
+
+pub fn Inquiry.margin(self) -> Size { in_points(@evidence.margin_with(0.0, 0.0)) }
+
+// It's none for a question that isn't about a difference.
+pub fn Inquiry.gap(self) -> Gap? {
+  if @goal is :tell_apart(base) { Gap.of(@share, base, @margin()) } else { none }
+}
+
+// The widest margin that would settle the question. It's under 1 if no margin would.
+pub fn Inquiry.margin_needed(self) -> Int {
+  claim if @goal is :tell_apart(base) {
+    every margin: Size {
+      Gap.of(@share, base, margin).verdict().is_real() == (margin <= result)
+    }
+  }
+
+  match @goal {
+    :narrow_to(points) => points
+    :tell_apart(base) => max(@share.least - base.most, base.least - @share.most) - 1
+  }
+}
+
+pub fn Inquiry.outlook(self, pace: Pace) -> Outlook {
+  claim if @gap() is some(gap) { (result is :settled) == gap.verdict().is_real() }
+  claim if result is :more_days(days) { @days_to_reach(@margin_needed(), pace) == days }
+
+  if @margin() <= @margin_needed() { return :settled }
+  if @days_to_reach(@margin_needed(), pace) is some(days) { return :more_days(days) }
+  if @gap() is some(gap) {
+    leeway = gap.points.abs() - 1
+    if @margin() <= leeway or @days_to_reach(leeway, pace) is not none { return :blocked_by_missed }
+  }
+
+  :out_of_reach
+}
+
+// A few days at a light rate can widen a margin before they narrow it, so this tries each in turn.
+fn Inquiry.days_to_reach(self, points: Int, pace: Pace) -> Size? {
+  claim if result is some(days) { days >= 1 and in_points(@margin_after(days, pace)) <= points }
+  claim every fewer in 1..(result else longest_wait + 1) {
+    in_points(@margin_after(fewer, pace)) > points
+  }
+
+  for days in 1..=longest_wait {
+    if in_points(@margin_after(days, pace)) <= points { return days }
+  }
+
+  none
+}

@@ -1,0 +1,47 @@
+import time { Date }
+import ./helpers { days_of, march_1 }
+import ./question { Test }
+import ./schedule { Schedule, office_hours }
+
+const april_1 = Date { year: 2027, month: 4, day: 1 }
+
+fn outlook(test: Test, all: [Asked]) -> Outlook? {
+  pace = Pace.of(Schedule { ..office_hours, prompts: 4 }, all)
+  Inquiry.of(Question { activity: 0, test }, Activities.usual(), all)?.outlook(pace)
+}
+
+test "the days that are forecast settle the question, and one fewer doesn't" {
+  test = each(Test.exceeds(15), :exceeds(40), :outweighs(1), :known_within(8))
+  some(:more_days(days)) = outlook(test, days_of(3, "0112")) else panic("there's no forecast")
+  expect outlook(test, days_of(3 + days, "0112")) == :settled
+  expect outlook(test, days_of(2 + days, "0112")) == :more_days(1)
+}
+
+test "the forecast allows for the prompts that will be missed" {
+  // A share of a half needs 102 answers to be known within ten points, and these have 20.
+  expect outlook(:known_within(10), days_of(5, "0011")) == :more_days(21)
+  expect outlook(:known_within(10), days_of(10, "01xx")) == :more_days(41)
+}
+
+test "only the time since a month can still be sampled" {
+  test = Test.changed_since(march_1.year_month())
+  march = days_of(20, "0111")
+  some(:more_days(days)) =
+    outlook(test, march + days_of(2, "0011", date: april_1)) else panic("there's no forecast")
+  expect outlook(test, march + days_of(2 + days, "0011", date: april_1)) == :settled
+  expect outlook(test, march + days_of(1 + days, "0011", date: april_1)) == :more_days(1)
+
+  // March's own margin is wider than this difference, and always will be.
+  expect outlook(test, days_of(3, "0111") + days_of(90, "0011", date: april_1)) == :out_of_reach
+  expect outlook(test, march) is none
+}
+
+test "no number of days settles a tie, or makes up for missed prompts" {
+  expect outlook(:exceeds(25), days_of(9, "0111")) == :out_of_reach
+  expect outlook(:outweighs(0), days_of(9, "0111")) == :out_of_reach
+  expect outlook(:exceeds(30), days_of(9, "01xx")) == :blocked_by_missed
+}
+
+test "there's nothing to go on before the first answer" {
+  expect outlook(:exceeds(25), days_of(2, "xx")) is none
+}
