@@ -13,6 +13,9 @@ const longest_gap = 366
 // Something that a person chose to write down. It never enters an estimate.
 pub data Note { key id: Int, at: Moment, activity: ActivityId, text: Text }
 
+// The prompt can't take this answer, as when it has closed or was answered in another tab.
+pub data Refused {}
+
 pub type Diary {
   // Each date's moments follow from this, so two tabs agree, and a reload can't draw them again.
   seed: u32,
@@ -51,12 +54,17 @@ pub fn Diary.shifts_due(self, now: Moment) -> List<Shift> {
     .filter(shift => max(shift.start, @since) <= now and shift.end - @since >= 1m)
 }
 
-// If the diary began partway through the shift, what's left gets its share of the day's prompts.
-pub fn Diary.draw(edit self, shift: Shift) {
+pub fn Diary.catch_up(edit self, now: Moment) {
+  // Every prompt that this adds is new and unanswered.
   claim every date, day in @days {
     (old @days).get(date) == day or every prompt in day.prompts { prompt.answer is none }
   }
 
+  for shift in @shifts_due(now) { @draw(shift) }
+}
+
+// If the diary began partway through the shift, what's left gets its share of the day's prompts.
+fn Diary.draw(edit self, shift: Shift) {
   if @days.has(shift.date) { return }
   minutes = Minutes.of((shift.end - max(shift.start, @since)) / 1m) else return
   whole_day = max(minutes, (shift.end - shift.start) / 1m)
@@ -65,12 +73,26 @@ pub fn Diary.draw(edit self, shift: Shift) {
   @days[shift.date] = Day.draw(shift.end - 1m * minutes, minutes, count, edit rng)
 }
 
-// Returns false if the prompt can't take this answer.
-pub fn Diary.answer(edit self, date: Date, index: Size, reply: Reply, now: Moment) -> Bool {
+// When the next working day that will have prompts begins.
+pub fn Diary.next_start(self, now: Moment) -> Moment? {
+  first = date_at(max(@since, now))
+  first.through(try first.plus_days(7))
+    .filter_map(date => @schedule.shift_on(date))
+    .first_where(shift => shift.start > now and not @days.has(shift.date))
+    .map(shift => shift.start)
+}
+
+// The page needs this to wake up on time, and never shows it.
+pub fn Diary.next_prompt(self, now: Moment) -> Moment? {
+  @days.values().flat_map(day => day.prompts.map(prompt => prompt.at)).filter(at => at > now).min()
+}
+
+pub fn Diary.answer(edit self, date: Date, index: Size, reply: Reply, now: Moment) {
   claim every other, day in old @days { other == date or @days.get(other) == day }
 
-  if reply is :doing(id) and id >= @activities.all.size { return false }
-  edit @days.get(date) is some(day) and day.give(index, reply, now)
+  if reply is :doing(id) and id >= @activities.all.size { fail Refused {} }
+  if edit @days.get(date) is some(day) and day.give(index, reply, now) { return }
+  fail Refused {}
 }
 
 pub fn Diary.withdraw(edit self, date: Date, index: Size, now: Moment) {

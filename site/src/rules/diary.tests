@@ -9,10 +9,6 @@ fn on_day(day: Int, since_midnight: Duration) -> Moment {
   monday.with_day(day).start_of_day() + since_midnight
 }
 
-fn Diary.catch_up(edit self, now: Moment) {
-  for shift in @shifts_due(now) { @draw(shift) }
-}
-
 // Each drawn day's date, length and number of prompts.
 fn Diary.outline(self) -> List<(Int, Int, Int)> {
   @days.keys().map(date => (date.day, @days[date].minutes, @days[date].prompts.size))
@@ -84,7 +80,7 @@ test "a clock that jumps far ahead and back doesn't stop the diary" {
 test "a saved diary reads back, unless it names an activity that isn't there" {
   var diary = Diary(7, office_hours, on_day(1, 8h))
   diary.catch_up(on_day(1, 9h))
-  expect diary.answer(monday, 0, :doing(7), diary.days[monday].prompts[0].at)
+  diary.answer(monday, 0, :doing(7), diary.days[monday].prompts[0].at)
   diary.volunteer(2, "Release notes", on_day(1, 12h))
   saved = json.encode(diary)
   expect json.try_decode<Diary>(saved) == diary

@@ -1,0 +1,1 @@
+.activity { display: inline-flex; align-items: center; gap: 0.5em }

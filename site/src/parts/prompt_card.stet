@@ -1,0 +1,55 @@
+import locale
+import ../answering
+import ../rules/activities { Activities }
+import ../rules/asked { Asked }
+import ../rules/prompt { on_time_window, recall_window }
+import ../state
+import ./activity_label { ActivityLabel }
+
+pub view PromptCard(asked: Asked, activities: Activities, is_compact: Bool) {
+  live at = asked.prompt.at
+  live is_fresh = state.now - @at <= on_time_window
+  live earlier = answering.waiting.size - 1
+
+  <section class="prompt" class.compact={is_compact} aria-label="Prompt" key={asked.id()}>
+    <div>
+      <p class="eyebrow">"Chance picked {locale.moment_time(@at)}"</p>
+      <h2 role="alert">
+        if @is_fresh {
+          "What are you doing?"
+        } else {
+          "What were you doing at {locale.moment_time(@at)}?"
+        }
+      </h2>
+    </div>
+    <div class="choices">
+      for position, activity in activities.offered() {
+        <button
+          class="plain"
+          aria-label={activity.name}
+          aria-keyshortcuts="{position + 1}"
+          on.click={answering.reply(:doing(activity.id))}
+        >
+          <ActivityLabel activity={activity}/>
+          <kbd class="wide-only">"{position + 1}"</kbd>
+        </button>
+      }
+    </div>
+    <footer>
+      <p class="deadline">
+        if @is_fresh {
+          "On time until {locale.moment_time(@at + on_time_window)}."
+        } else {
+          "This will count as late, or as missed after {locale.moment_time(@at + recall_window)}."
+        }
+        if @earlier > 0 { " {@earlier} more waiting." }
+      </p>
+      <button class="plain" aria-keyshortcuts="0" on.click={answering.reply(:not_at_work)}>
+        "Not at work"
+      </button>
+      if not @is_fresh {
+        <button class="plain" on.click={answering.reply(none)}>"Can't remember"</button>
+      }
+    </footer>
+  </section>
+}

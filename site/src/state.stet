@@ -1,0 +1,60 @@
+// The diary that's open, the time, and every way to change them.
+import storage
+import ./rules/asked { Asked, asked_by }
+import ./rules/diary { Diary }
+import ./rules/prompt { Reply }
+import ./rules/schedule { Schedule, date_at }
+
+const tick_length = 30s
+
+live saved = storage.slot<Diary?>("diary", none)
+
+pub var now = Clock.now()
+
+pub live diary = @saved.value
+pub live today = date_at(@now)
+pub live all_asked = if @diary is some(open) { asked_by(open.days, @now) } else { [] }
+pub live is_unreadable = @saved.is_unreadable
+
+task keep_time {
+  restart on @saved.value
+
+  loop {
+    catch_up()
+    next_prompt = @saved.value?.next_prompt(@now) else (@now + tick_length)
+    await sleep(min(next_prompt - @now, tick_length))
+  }
+}
+
+// A browser holds back the timers of a tab that's hidden or asleep.
+task catch_up_on_return {
+  loop {
+    await Window.wait_for(["focus", "visibilitychange"])
+    catch_up()
+  }
+}
+
+fn catch_up() {
+  moment = Clock.now()
+  @now = moment
+  if @saved.value is some(own) and not own.shifts_due(moment).is_empty() {
+    @saved.change(it => if edit it is some(latest) { latest.catch_up(moment) })
+  }
+}
+
+// The days that are due are drawn first, so that a change can't reach back over them.
+fn change<E>(make_change: pure fn(edit Diary, Moment) fails E) {
+  catch_up()
+  moment = @now
+  @saved.change(it => if edit it is some(latest) { make_change(edit latest, moment) })
+}
+
+// If another tab has started a diary meanwhile, that one is kept.
+pub fn start(schedule: Schedule) {
+  fresh = Diary(u32(Random.below(1 << 32)), schedule, Clock.now())
+  @saved.change(it => if it is none { it = copy fresh })
+}
+
+pub fn answer(asked: Asked, reply: Reply) {
+  change((edit open, moment) => open.answer(asked.date, asked.index, reply, moment))
+}
