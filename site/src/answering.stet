@@ -5,11 +5,11 @@ import ./rules/asked { Asked }
 import ./rules/prompt { Reply }
 import ./state
 
-// The prompts that someone has said they can't remember. They'll close as missed.
-var set_aside = Set<Text>()
+// The moments that someone has said they can't remember. Their prompts will close as missed.
+var set_aside = Set<Moment>()
 
 pub live waiting =
-  state.all_asked.filter(asked => { asked.status is :waiting and not @set_aside.has(asked.id()) })
+  state.all_asked.filter(asked => asked.status is :waiting and not is_set_aside(asked))
 
 // The newest comes first, since it may still be answered on time.
 pub live current = @waiting.last()
@@ -19,7 +19,7 @@ pub action reply(given: Reply?) {
   skip if running
 
   asked = @current else return
-  if given is some(chosen) { record(asked, chosen) } else { @set_aside.add(asked.id()) }
+  if given is some(chosen) { record(asked, chosen) } else { @set_aside.add(asked.prompt.at) }
   await sleep(600ms)
 }
 
@@ -32,3 +32,9 @@ fn record(asked: Asked, given: Reply) {
 
   toasts.show("Noted for {time}.", kind: :success, duration: 3s)
 }
+
+pub fn is_set_aside(asked: Asked) -> Bool {
+  asked.status is :waiting and @set_aside.has(asked.prompt.at)
+}
+
+pub fn take_up(asked: Asked) { @set_aside.swap_remove(asked.prompt.at) }

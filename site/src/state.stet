@@ -2,7 +2,7 @@
 import storage
 import ./rules/asked { Asked, asked_by }
 import ./rules/diary { Diary }
-import ./rules/prompt { Reply }
+import ./rules/prompt { ActivityId, Reply }
 import ./rules/schedule { Schedule, date_at }
 
 const tick_length = 30s
@@ -58,3 +58,22 @@ pub fn start(schedule: Schedule) {
 pub fn answer(asked: Asked, reply: Reply) {
   change((edit open, moment) => open.answer(asked.date, asked.index, reply, moment))
 }
+
+pub fn withdraw(asked: Asked) {
+  change((edit open, moment) => open.withdraw(asked.date, asked.index, moment))
+}
+
+// A prompt that has been answered meanwhile keeps its answer.
+pub fn mark_away(missed: [Asked]) {
+  change((edit open, moment) => {
+    for asked in missed {
+      open.answer(asked.date, asked.index, :not_at_work, moment) catch _ { continue }
+    }
+  })
+}
+
+pub fn volunteer(activity: ActivityId, text: Str) {
+  change((edit open, moment) => open.volunteer(activity, text, moment))
+}
+
+pub fn remove_note(id: Int) { change((edit open, _) => open.remove_note(id)) }

@@ -1,0 +1,72 @@
+import test_tabs { BrowserTab, css, wait }
+import ../helpers { clock_time, saved_diary, start_diary, todays_moments, wait_until }
+
+with test_tabs
+
+fn statuses(tab: BrowserTab) -> List<Text> { tab.texts(css(".asked .badge")) }
+
+test "the day lists each prompt so far as answered, late or missed, and draws it in its place" {
+  tab = start_diary()
+  moments = todays_moments(tab)
+  expect tab.is_visible("No prompt has come today.")
+  wait_until(moments[0] + 1s)
+  tab.click("Meetings")
+  wait_until(moments[1] + 6m)
+  tab.click("Break")
+  expect statuses(tab) == ["Answered", "Late"]
+  expect tab.texts(css(".asked .activity")) == ["Meetings", "Break"]
+  expect tab.texts(css(".asked time")) == moments[..2].map(clock_time)
+
+  day = saved_diary(tab).days.values()[0]
+  along = 100.0 * (moments[1] - day.start).float_seconds() / (day.end() - day.start).float_seconds()
+  expect tab.count(css(".pin")) == 2
+  expect (tab.attribute(css(".pin:has(.tint-6)"), "style") else "").contains("{along.round_to(1)}%")
+
+  wait(10h)
+  expect statuses(tab) == ["Answered", "Late", "Missed", "Missed", "Missed", "Missed"]
+  expect tab.count(css(".asked button", text: "Undo")) == 0
+
+  tab.click("Not at work at {clock_time(moments[5])}")
+  expect statuses(tab)[4..] == ["Missed", "Late"]
+  tab.click("Undo {clock_time(moments[5])}")
+  expect statuses(tab)[5] == "Missed"
+}
+
+test "a wrong tap can be undone and answered again" {
+  tab = start_diary()
+  first = todays_moments(tab)[0]
+  wait_until(first + 1s)
+  tab.click("Meetings")
+  wait(2s)
+  tab.click("Undo {clock_time(first)}")
+  tab.click("Analysis")
+  expect tab.texts(css(".asked .activity")) == ["Analysis"] and statuses(tab) == ["Answered"]
+}
+
+test "a prompt that was set aside can be taken up again" {
+  tab = start_diary()
+  first = todays_moments(tab)[0]
+  wait_until(first + 6m)
+  tab.click("Can't remember")
+  expect statuses(tab) == ["Waiting"]
+  wait(2s)
+  tab.click("Answer {clock_time(first)}")
+  tab.click("Analysis")
+  expect statuses(tab) == ["Late"]
+}
+
+test "a note doesn't answer the prompt that's waiting, even with a digit in it" {
+  tab = start_diary()
+  first = todays_moments(tab)[0]
+  wait_until(first + 1s)
+  expect tab.is_disabled("Add note")
+  tab.type("Activity", "Writing up")
+  tab.type("Note", "Chapter ")
+  tab.press_in("Note", "3")
+  tab.click("Add note")
+  expect tab.texts(css(".notes small")) == ["{clock_time(first)} · Chapter 3"]
+  expect tab.texts(css(".notes .activity")) == ["Writing up"]
+  expect statuses(tab) == ["Waiting"] and tab.is_disabled("Add note")
+  tab.click("Remove the note from {clock_time(first)}")
+  expect tab.count(css(".notes li")) == 0
+}
