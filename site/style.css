@@ -14,10 +14,23 @@
 }
 
 body, .shell > header { background: var(--paper) }
-h1, h2 { font-weight: 600; letter-spacing: -0.01em }
+h1, h2, h3, p, ul, ol, dl, form, figure, hgroup, main footer { margin: 0 }
+h1, h2 { font-family: var(--font-heading); font-weight: 600; letter-spacing: -0.01em }
 h1 { font-size: clamp(1.7rem, 4vw, 2.3rem) }
-h2 { font-size: 1.35rem }
-main.flow { max-width: 68rem }
+h2 { font-size: 1.45rem }
+button.link { font-size: 0.88rem }
+
+.page {
+  display: grid;
+  grid-template-columns: minmax(0, 1fr);
+  align-content: start;
+  gap: 1.3rem;
+  width: 100%;
+  max-width: 70rem;
+  margin-inline: auto;
+  padding: clamp(1rem, 3vw, 2rem) clamp(0.8rem, 3vw, 2rem) 3rem;
+}
+
 .brand img { width: 1.6rem; height: 1.6rem }
 
 .panel {

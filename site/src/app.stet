@@ -2,6 +2,7 @@
 import widgets/shortcuts
 import widgets/toasts
 import ./answering
+import ./parts/example_banner { ExampleBanner }
 import ./rules/diary { Diary }
 import ./rules/prompt { Reply }
 import ./screens/today { Today }
@@ -18,7 +19,10 @@ view Page() {
 
   <div on.keydown={if @listener.press(event, @commands) is some(reply) { answering.reply(reply) }}>
     if state.diary is some(open) {
-      <main class="flow"><Today diary={open}/></main>
+      <main class="page">
+        if state.is_example { <ExampleBanner/> }
+        <Today diary={open}/>
+      </main>
     } else {
       <Welcome/>
     }

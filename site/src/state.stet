@@ -2,6 +2,7 @@
 import storage
 import ./rules/asked { Asked, asked_by }
 import ./rules/diary { Diary }
+import ./rules/example { Example }
 import ./rules/prompt { ActivityId, Reply }
 import ./rules/schedule { Schedule, date_at }
 
@@ -9,9 +10,14 @@ const tick_length = 30s
 
 live saved = storage.slot<Diary?>("diary", none)
 
-pub var now = Clock.now()
+var real_now = Clock.now()
 
-pub live diary = @saved.value
+// While this is open, the screens show and change it, and the saved diary keeps time behind it.
+var example: Example? = none
+
+pub live diary = if @example is some(open) { some(open.diary) } else { @saved.value }
+pub live now = @example?.now else @real_now
+pub live is_example = @example is not none
 pub live today = date_at(@now)
 pub live all_asked = if @diary is some(open) { asked_by(open.days, @now) } else { [] }
 pub live is_unreadable = @saved.is_unreadable
@@ -21,8 +27,8 @@ task keep_time {
 
   loop {
     catch_up()
-    next_prompt = @saved.value?.next_prompt(@now) else (@now + tick_length)
-    await sleep(min(next_prompt - @now, tick_length))
+    next_prompt = @saved.value?.next_prompt(@real_now) else (@real_now + tick_length)
+    await sleep(min(next_prompt - @real_now, tick_length))
   }
 }
 
@@ -36,7 +42,7 @@ task catch_up_on_return {
 
 fn catch_up() {
   moment = Clock.now()
-  @now = moment
+  @real_now = moment
   if @saved.value is some(own) and not own.shifts_due(moment).is_empty() {
     @saved.change(it => if edit it is some(latest) { latest.catch_up(moment) })
   }
@@ -44,9 +50,18 @@ fn catch_up() {
 
 // The days that are due are drawn first, so that a change can't reach back over them.
 fn change<E>(make_change: pure fn(edit Diary, Moment) fails E) {
+  if edit @example is some(open) { return make_change(edit open.diary, open.now) }
   catch_up()
-  moment = @now
+  moment = @real_now
   @saved.change(it => if edit it is some(latest) { make_change(edit latest, moment) })
+}
+
+pub fn open_example() { @example = Example() }
+
+pub fn close_example() { @example = none }
+
+pub fn skip_example_ahead() {
+  if edit @example is some(open) { open.skip_to_next_prompt() }
 }
 
 // If another tab has started a diary meanwhile, that one is kept.

@@ -49,7 +49,7 @@ pub view Notes(diary: Diary) {
               </small>
             </div>
             <button
-              class="ghost small"
+              class="link"
               aria-label="Remove the note from {time}"
               on.click={state.remove_note(note.id)}
             >

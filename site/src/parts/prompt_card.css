@@ -35,7 +35,7 @@ button:focus-visible { outline: 2px solid var(--lamp); outline-offset: 2px }
 kbd { border-color: #d9d2c2; background: none; color: #6b665b }
 
 footer { display: flex; flex-wrap: wrap; align-items: center; gap: 0.5rem }
-footer p { flex: 1 1 14rem; color: #c5dcdb; font-size: 0.92rem }
+footer p { flex: 1 1 14rem; max-width: none; color: #c5dcdb; font-size: 0.92rem }
 footer button { width: auto; padding: 0.5rem 0.9rem; border: 1px solid #6c9a9b; border-radius: 10px; color: inherit }
 footer button:hover { background: #ffffff1f }
 

@@ -16,4 +16,5 @@
 .weekdays label:has(:checked) { border-color: var(--primary); background: var(--primary); color: var(--primary-foreground) }
 .weekdays label:has(:focus-visible) { outline: 2px solid var(--ring); outline-offset: 2px }
 
-.hours { display: grid; grid-template-columns: repeat(auto-fit, minmax(7.5rem, 1fr)); gap: 0.75rem }
+.hours { display: grid; grid-template-columns: repeat(auto-fit, minmax(7rem, 1fr)); gap: 0.6rem }
+footer { padding: 0; border: 0 }

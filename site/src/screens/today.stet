@@ -70,19 +70,15 @@ view AskedRow(asked: Asked, activities: Activities) {
     <AnswerLabel asked={asked} activities={activities}/>
     <StatusBadge status={asked.status}/>
     if asked.prompt.can_withdraw(state.now) {
-      <button class="ghost small" aria-label="Undo {@time}" on.click={state.withdraw(asked)}>
+      <button class="link" aria-label="Undo {@time}" on.click={state.withdraw(asked)}>
         "Undo"
       </button>
     } else if asked.status is :missed {
-      <button
-        class="ghost small"
-        aria-label="Not at work at {@time}"
-        on.click={state.mark_away([asked])}
-      >
+      <button class="link" aria-label="Not at work at {@time}" on.click={state.mark_away([asked])}>
         "Not at work"
       </button>
     } else if answering.is_set_aside(asked) {
-      <button class="ghost small" aria-label="Answer {@time}" on.click={answering.take_up(asked)}>
+      <button class="link" aria-label="Answer {@time}" on.click={answering.take_up(asked)}>
         "Answer"
       </button>
     }

@@ -1,0 +1,9 @@
+import ../state
+
+pub view ExampleBanner() {
+  <aside class="banner" aria-label="Example">
+    <p><strong>"This is a made-up diary."</strong> " Try anything, since nothing here is saved."</p>
+    <button class="small" on.click={state.skip_example_ahead()}>"Skip to the next prompt"</button>
+    <button class="small" on.click={state.close_example()}>"Leave the example"</button>
+  </aside>
+}
