@@ -67,3 +67,10 @@ button.link { font-size: 0.88rem }
   border-radius: 50%;
   background: var(--tint, var(--faint));
 }
+
+/* A screen's heading, with its controls beside it. */
+.title { display: flex; flex-wrap: wrap; align-items: center; justify-content: space-between; gap: 0.6rem 1rem }
+.title select { width: auto }
+
+.figures :is(table, thead, tbody, tr, th, td), .figures { --row-background: var(--sheet); --background: var(--sheet) }
+.figures td.chart { padding-block: 0 }

@@ -2,14 +2,14 @@
 import widgets/shortcuts
 import widgets/toasts
 import ./answering
-import ./parts/example_banner { ExampleBanner }
 import ./rules/diary { Diary }
 import ./rules/prompt { Reply }
-import ./screens/today { Today }
+import ./screens/frame { Frame, Screen }
 import ./screens/welcome { Welcome }
 import ./state
 
-view Page() {
+// The screen is in the query string, so that any host of plain files can serve a reload.
+view Page(screen: Screen = :today) at "/" {
   var listener = shortcuts.Listener()
   live commands = if state.diary is some(open) and answering.current is not none {
     reply_keys(open)
@@ -19,10 +19,7 @@ view Page() {
 
   <div on.keydown={if @listener.press(event, @commands) is some(reply) { answering.reply(reply) }}>
     if state.diary is some(open) {
-      <main class="page">
-        if state.is_example { <ExampleBanner/> }
-        <Today diary={open}/>
-      </main>
+      <Frame diary={open} screen={screen}/>
     } else {
       <Welcome/>
     }

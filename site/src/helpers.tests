@@ -3,6 +3,7 @@ import json
 import test_tabs { BrowserTab, open_tab, wait }
 import time
 import ./rules/diary { Diary }
+import ./rules/schedule { Schedule, office_hours }
 
 pub fn start_diary() -> BrowserTab {
   tab = open_tab("/")
@@ -26,4 +27,42 @@ pub fn clock_time(moment: Moment) -> Text {
   of_day = time.time_of_day(moment)
   half = if of_day.hour < 12 { "AM" } else { "PM" }
   "{(of_day.hour + 11) % 12 + 1}:{of_day.minute.zero_pad(2)} {half}"
+}
+
+// Adds a working day for each string, from `first` on, with a prompt for each
+// letter. A digit names that activity on time, and a letter from "a" names one late, with "a"
+// for 0. An "x" is missed, and a "-" wasn't at work.
+pub fn add_days(edit diary: Diary, first: Str, days: [Str]) {
+  var date = time.Date.parse(first) else panic("that isn't a date")
+  diary.resume_at(date.start_of_day())
+  for letters in days {
+    while date.weekday() > 5 { date = next_day(date) }
+    diary.set_schedule(Schedule { ..office_hours, prompts: letters.size }, date.start_of_day())
+    diary.catch_up(date.start_of_day() + 9h)
+    for index, letter in letters.bytes {
+      at = diary.days[date].prompts[index].at
+      match letter {
+        '0'..='9' => diary.answer(date, index, :doing(letter - '0'), at)
+        'a'..='j' => diary.answer(date, index, :doing(letter - 'a'), at + 1h)
+        '-' => diary.answer(date, index, :not_at_work, at)
+        else => {}
+      }
+    }
+
+    date = next_day(date)
+  }
+}
+
+fn next_day(date: time.Date) -> time.Date { date.plus_days(1) else panic("the calendar has ended") }
+
+pub fn empty_diary() -> Diary { Diary(5, office_hours, Clock.now()) }
+
+// The diary is on leave until tomorrow, so that no prompt of today's disturbs the figures.
+pub fn open_with(take diary: Diary, screen: Str, prompts: Int = 6) -> BrowserTab {
+  diary.set_schedule(Schedule { ..office_hours, prompts }, Clock.now())
+  diary.resume_at(Clock.now() + 12h)
+  tab = open_tab("/")
+  tab.store(:local, "diary", json.encode(diary))
+  tab.click(screen)
+  tab
 }

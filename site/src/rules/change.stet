@@ -1,18 +1,12 @@
 // How each activity's share has moved from one period to another.
 import ./activities { Activities, Activity }
 import ./asked { Asked }
+import ./breakdown { in_use }
 import ./estimate { Estimate }
 import ./gap { Gap }
 import ./margin { in_points, margin_across, width_for }
 
 pub data Change { activity: Activity, before: Estimate, after: Estimate, gap: Gap }
-
-// The activities that are worth a row: those on offer, and retired ones that these answers name.
-pub fn in_use(activities: Activities, all: [Asked]) -> List<Activity> {
-  activities.all.filter(activity => {
-    activity.is_offered or all.any(asked => asked.activity() == activity.id)
-  })
-}
 
 // The width of a margin for a change, which allows for every activity being checked for one.
 pub fn change_width(activities: Activities, earlier: [Asked], later: [Asked]) -> F64 {

@@ -1,0 +1,51 @@
+// The bar that leads to each screen, and whichever screen is open.
+import icons { Icon }
+import ../answering
+import ../parts/example_banner { ExampleBanner }
+import ../parts/prompt_card { PromptCard }
+import ../rules/diary { Diary }
+import ../state
+import ./today { Today }
+import ./week { Week }
+
+pub table Screen | label: Str {
+  today          | "Today"
+  week           | "Week"
+}
+
+pub view Frame(diary: Diary, screen: Screen) {
+  <div class="shell">
+    <header>
+      <a class="brand" href="?screen=today"><img src="icon.svg" alt=""/>"Random Moment"</a>
+      <nav>
+        for choice in Screen.all {
+          <a
+            href="?screen={choice.name}"
+            aria-current={if choice == screen { "page" }}
+            on.click={Window.scroll("html", 0, 0)}
+          >
+            <ScreenIcon screen={choice}/>
+            {choice.label}
+          </a>
+        }
+      </nav>
+    </header>
+    <main class="page" key={state.is_example}>
+      if state.is_example { <ExampleBanner/> }
+      if screen is not :today and answering.current is some(asked) {
+        <PromptCard asked={asked} activities={diary.activities} is_compact={true}/>
+      }
+      match screen {
+        :today => <Today diary={diary}/>
+        :week => <Week diary={diary}/>
+      }
+    </main>
+  </div>
+}
+
+view ScreenIcon(screen: Screen) {
+  match screen {
+    :today => <Icon name={icons.dices}/>
+    :week => <Icon name={icons.chart_bar_decreasing}/>
+  }
+}

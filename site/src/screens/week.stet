@@ -1,0 +1,158 @@
+// The estimates for one period.
+import fields
+import locale
+import time { YearMonth }
+import extra/data_table
+import ../parts/activity_label { ActivityLabel, tint_of }
+import ../parts/interval { Interval, IntervalKey, Scale }
+import ../parts/moment_field { MomentField, max_days }
+import ../parts/response_panel { ResponsePanel }
+import ../rules/asked { Asked, Period, during, months_of }
+import ../rules/breakdown { Slice, breakdown }
+import ../rules/diary { Diary }
+import ../state
+
+data Row { id: Size, name: Text, percent: Int, margin: Int, least: Int, most: Int, answers: Int }
+Row is fields.Fields
+
+pub view Week(diary: Diary) {
+  var month: YearMonth? = none
+
+  live all = if @month is some(chosen) {
+    during(state.all_asked, Period.of_month(chosen))
+  } else {
+    state.all_asked
+  }
+
+  live slices = breakdown(diary.activities, @all)
+
+  <header class="title">
+    <h1>"Where your week goes"</h1>
+    <select aria-label="Period" value={edit @month}>
+      <option value="">"The whole diary"</option>
+      for choice in months_of(state.all_asked).reversed() key choice {
+        <option value="{choice}">{locale.date(choice.first_day(), :month_and_year)}</option>
+      }
+    </select>
+  </header>
+  if @slices.is_empty() {
+    <div class="panel empty">
+      <h2>"Nothing to estimate yet"</h2>
+      <p>
+        "The first figures appear as soon as you've answered a prompt. They'll be rough, and will sharpen every day."
+      </p>
+    </div>
+  } else {
+    <section class="panel stack">
+      <WeekBar slices={@slices}/>
+      <Shares slices={@slices} diary={diary}/>
+    </section>
+  }
+  if not @all.is_empty() {
+    <ResponsePanel all={@all}/>
+    <Moments all={@all}/>
+  }
+}
+
+view WeekBar(slices: [Slice]) {
+  <div class="week-bar" aria-hidden="true">
+    for slice in slices if slice.answers > 0 key slice.activity.id {
+      <span
+        class="tint-{tint_of(slice.activity.id)}"
+        style.flex-grow={slice.estimate.spread.fraction.round_to(3) * 100.0}
+      >
+        <span>{slice.activity.name}</span>
+      </span>
+    }
+  </div>
+}
+
+view Shares(slices: [Slice], diary: Diary) {
+  live rows = slices.map(row_of)
+  live scale = Scale.covering(0, min(100, @rows.map(row => row.most + row.margin).max() else 0))
+  live week_hours = F64(diary.schedule.minutes_a_week()) / 60.0
+  live columns = [
+    data_table.column("name", "Activity", width: 180, cell_class: "card-top"),
+    data_table.column("percent", "Share", width: 110),
+    data_table.column(
+      "chart",
+      "0 to {@scale.high}%",
+      width: 380,
+      cell_class: "chart",
+      has_data: false,
+    ),
+    data_table.column(
+      "hours",
+      "Hours in {locale.number(@week_hours, max_decimals: 1)}",
+      width: 115,
+      numeric: true,
+      has_data: false,
+    ),
+    data_table.column("missed", "With the missed", width: 115, numeric: true, has_data: false),
+    data_table.column("answers", "Answers", width: 90),
+  ]
+  live table = data_table.table(@rows, row => "{row.id}", @columns, is_paged: false)
+
+  <data_table.Table table={@table} label="Shares of working time" class="figures">
+    view cell(row, field) {
+      match field {
+        "name" => <ActivityLabel activity={diary.activities.all[row.id]}/>
+        "percent" => <span class="share"><strong>"{row.percent}%"</strong> " ± {row.margin}"</span>
+        "chart" => <Interval
+          scale={@scale}
+          value={row.percent}
+          least={row.least}
+          most={row.most}
+          margin={row.margin}
+          tint={tint_of(row.id)}
+        />
+        "hours" => <span class="hours">{hours_text(row, @week_hours)}</span>
+        "missed" => <span class="range">{range_text(row)}</span>
+        else => <span class="answers">{row.answers}</span>
+      }
+    }
+  </data_table.Table>
+  <IntervalKey zero_label="Zero"/>
+  <p class="muted">
+    "The true share is within the margin at least 19 times in 20, if the missed moments were like the rest. “With the missed” gives the share if none of them was this activity, and if they all were."
+  </p>
+}
+
+fn row_of(slice: Slice) -> Row {
+  share = slice.estimate.share()
+  Row {
+    id: slice.activity.id,
+    name: slice.activity.name,
+    percent: share.percent,
+    margin: slice.estimate.margin(),
+    least: share.least,
+    most: share.most,
+    answers: slice.answers,
+  }
+}
+
+// The hours are given as a range, since one number would look surer than it is.
+fn hours_text(row: Row, week_hours: F64) -> Text {
+  low = F64(max(row.percent - row.margin, 0)) * week_hours / 100.0
+  high = F64(min(row.percent + row.margin, 100)) * week_hours / 100.0
+  "{low.floor().to_fixed(0)}–{min(high.ceil(), week_hours).to_fixed(0)} h"
+}
+
+fn range_text(row: Row) -> Text {
+  if row.least == row.most { "{row.percent}%" } else { "{row.least}–{row.most}%" }
+}
+
+view Moments(all: [Asked]) {
+  <section class="panel stack">
+    <hgroup>
+      <h2>"The moments behind it"</h2>
+      <p>
+        "Each column is a working day, from morning down to evening, and a ring is a missed prompt. A day with more prompts has smaller dots, since each then stands for less of your time."
+        if Set.of(all.map(asked => asked.date)).size > max_days {
+          " These are the latest {max_days} days."
+        }
+      </p>
+    </hgroup>
+    <MomentField all={all}/>
+  </section>
+}

@@ -1,0 +1,80 @@
+import messages
+import test_tabs { BrowserTab, css, wait }
+import ../helpers { add_days, empty_diary, open_with, start_diary }
+
+with test_tabs
+with Intl = messages.English { offset: 0s }
+
+// In minutes, January has 480 of analysis. February has 120 of analysis, 600 of meetings, 120
+// missed and 120 away. Plain counting would give analysis 13 answers in 16.
+fn uneven_diary() -> Diary {
+  var diary = empty_diary()
+  add_days(edit diary, "2027-01-29", ["00000000000a", "3d", "03x-"])
+  diary
+}
+
+fn counts(tab: BrowserTab) -> List<Text> { tab.texts(css(".counts dd")) }
+
+fn style_of(tab: BrowserTab, selector: Str) -> Text {
+  tab.attribute(css(selector), "style") else ""
+}
+
+test "the shares allow for a heavily sampled day, and show the reach of a missed prompt" {
+  tab = open_with(uneven_diary(), "Week")
+  expect tab.texts(css("td .activity"))[..3] == ["Analysis", "Meetings", "Data cleaning"]
+
+  // The answers are worth 1200² / 163,200 = 8.8 of equal weight.
+  expect tab.texts(css(".share"))[..3] == ["50% ± 32", "50% ± 32", "0% ± 38"]
+  expect tab.texts(css(".range"))[..3] == ["45–55%", "45–55%", "0–9%"]
+  expect tab.texts(css(".hours"))[..3] == ["7–33 h", "7–33 h", "0–16 h"]
+  expect tab.texts(css(".answers"))[..3] == ["13", "3", "0"]
+  expect counts(tab) == ["15", "2", "1"] and tab.is_visible("18 prompts, all accounted for")
+}
+
+test "the drawings match the figures" {
+  tab = open_with(uneven_diary(), "Week")
+
+  // On a scale from 0 to 90, the band runs from 18 to 82, and the hatching from 13 to 87.
+  expect tab.is_visible("0 to 90%")
+  expect style_of(tab, ".interval.tint-0 .point") == "left: 55.6%;"
+  expect style_of(tab, ".interval.tint-0 .band") == "left: 20%; right: 8.9%;"
+  expect style_of(tab, ".interval.tint-0 .reach") == "left: 14.4%; right: 3.3%;"
+  expect tab.texts(css(".week-bar > span")) == ["Analysis", "Meetings"]
+  expect style_of(tab, ".week-bar > .tint-3") == "flex-grow: 50;"
+  expect tab.count(css(".field .day")) == 3 and tab.count(css(".field .mark.tint-3")) == 3
+  expect tab.count(css(".field .mark[data-status=missed]")) == 1
+  expect style_of(tab, ".day:first-child .spot:last-child").contains("--scale: 0.71")
+}
+
+test "a month can be looked at alone" {
+  tab = open_with(uneven_diary(), "Week")
+  tab.type("Period", "February 2027")
+  expect tab.texts(css("td .activity"))[..2] == ["Meetings", "Analysis"]
+  expect tab.texts(css(".share strong"))[..2] == ["83%", "17%"]
+  expect tab.texts(css(".range"))[..2] == ["71–86%", "14–29%"]
+  expect counts(tab) == ["4", "1", "1"]
+}
+
+test "volunteered notes change no figure" {
+  tab = open_with(uneven_diary(), "Week")
+  before = tab.texts(css("main"))
+  tab.click("Today")
+  for _ in 0..3 {
+    tab.type("Activity", "Enquiries")
+    tab.click("Add note")
+  }
+
+  expect tab.count(css(".notes li")) == 3
+  tab.click("Week")
+  expect tab.texts(css("main")) == before
+}
+
+test "the prompts of days when the page was closed are missed, unless nobody was at work" {
+  start_diary().close()
+  wait(24h * 2 - 1h)
+  tab = test_tabs.open_tab("/?screen=week")
+  expect counts(tab) == ["0", "0", "12"] and tab.is_visible("Nothing to estimate yet")
+  tab.click("Not at work on Mar 2, 2027")
+  expect counts(tab) == ["0", "6", "6"]
+  expect tab.texts(css(".list li div")) == ["Monday, March 1, 2027"]
+}
