@@ -4,19 +4,6 @@ import time { Date, YearMonth }
 import ./day { Day, parts_per_minute }
 import ./prompt { ActivityId, Prompt, Status }
 
-pub data Period { first: Date, last: Date }
-
-pub const all_time = Period {
-  first: Date { year: 0, month: 1, day: 1 },
-  last: Date { year: 9999, month: 12, day: 31 },
-}
-
-pub fn Period.of_month(month: YearMonth) -> Period {
-  Period { first: month.first_day(), last: month.last_day() }
-}
-
-pub fn Period.has(self, date: Date) -> Bool { @first <= date <= @last }
-
 // `index` is the prompt's place in its day.
 pub data Asked { date: Date, index: Size, prompt: Prompt, weight: Size, status: Status }
 
@@ -71,8 +58,8 @@ spec fn is_from(asked: Asked, day: Day, now: Moment) -> Bool {
     and asked.status is not :upcoming
 }
 
-pub fn during(all: [Asked], period: Period) -> List<Asked> {
-  all.filter(asked => period.has(asked.date))
+pub fn in_month(all: [Asked], month: YearMonth) -> List<Asked> {
+  all.filter(asked => asked.date.year_month() == month)
 }
 
 // The months that have had a prompt, with the earliest first.

@@ -17,6 +17,6 @@ test "each prompt that has come is counted once, and one to come isn't given awa
 test "a month has its first and last days, and no others" {
   dates = [march_1.plus_days(-1) else march_1, march_1, march_1.with_day(31)]
   all = dates.flat_map(date => one_day("0", date: date))
-  expect during(all, Period.of_month(march_1.year_month())).map(asked => asked.date.day) == [1, 31]
+  expect in_month(all, march_1.year_month()).map(asked => asked.date.day) == [1, 31]
   expect months_of(all).map(month => month.month) == [2, 3]
 }

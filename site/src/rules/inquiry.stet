@@ -1,6 +1,6 @@
 // What the answers so far say about a question, and how many more days it would take to settle.
 import ./activities { Activities }
-import ./asked { Asked, Period, during }
+import ./asked { Asked, in_month }
 import ./change { change_width }
 import ./estimate { Estimate }
 import ./gap { Gap }
@@ -44,7 +44,7 @@ pub fn Inquiry.of(question: Question, activities: Activities, all: [Asked]) -> I
       Inquiry { share, goal: :tell_apart(rival.share()), evidence: :rivals(spread, rival.spread) }
     }
     :changed_since(month) => {
-      earlier = during(all, Period.of_month(month))
+      earlier = in_month(all, month)
       later = all.filter(asked => asked.date > month.last_day())
       before = try Estimate.of(earlier, question.activity)
       after = try Estimate.of(later, question.activity)

@@ -5,12 +5,14 @@ import ../parts/example_banner { ExampleBanner }
 import ../parts/prompt_card { PromptCard }
 import ../rules/diary { Diary }
 import ../state
+import ./months { Months }
 import ./today { Today }
 import ./week { Week }
 
 pub table Screen | label: Str {
   today          | "Today"
   week           | "Week"
+  months         | "Months"
 }
 
 pub view Frame(diary: Diary, screen: Screen) {
@@ -38,6 +40,7 @@ pub view Frame(diary: Diary, screen: Screen) {
       match screen {
         :today => <Today diary={diary}/>
         :week => <Week diary={diary}/>
+        :months => <Months activities={diary.activities}/>
       }
     </main>
   </div>
@@ -47,5 +50,6 @@ view ScreenIcon(screen: Screen) {
   match screen {
     :today => <Icon name={icons.dices}/>
     :week => <Icon name={icons.chart_bar_decreasing}/>
+    :months => <Icon name={icons.calendar_range}/>
   }
 }

@@ -7,7 +7,8 @@ import ../parts/activity_label { ActivityLabel, tint_of }
 import ../parts/interval { Interval, IntervalKey, Scale }
 import ../parts/moment_field { MomentField, max_days }
 import ../parts/response_panel { ResponsePanel }
-import ../rules/asked { Asked, Period, during, months_of }
+import ../parts/wording { month_text }
+import ../rules/asked { Asked, in_month, months_of }
 import ../rules/breakdown { Slice, breakdown }
 import ../rules/diary { Diary }
 import ../state
@@ -19,7 +20,7 @@ pub view Week(diary: Diary) {
   var month: YearMonth? = none
 
   live all = if @month is some(chosen) {
-    during(state.all_asked, Period.of_month(chosen))
+    in_month(state.all_asked, chosen)
   } else {
     state.all_asked
   }
@@ -31,7 +32,7 @@ pub view Week(diary: Diary) {
     <select aria-label="Period" value={edit @month}>
       <option value="">"The whole diary"</option>
       for choice in months_of(state.all_asked).reversed() key choice {
-        <option value="{choice}">{locale.date(choice.first_day(), :month_and_year)}</option>
+        <option value="{choice}">{month_text(choice)}</option>
       }
     </select>
   </header>

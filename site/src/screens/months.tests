@@ -1,0 +1,84 @@
+import messages
+import test_tabs { css }
+import ../helpers { add_days, empty_diary, open_with }
+import ../rules/diary { Diary }
+
+with test_tabs
+with Intl = messages.English { offset: 0s }
+
+// Twenty days of eight prompts in each month. The margins were worked out separately, in Python.
+fn three_months() -> Diary {
+  var diary = empty_diary()
+  add_days(edit diary, "2026-12-01", List.filled(20, "00112233"[..]))
+  add_days(edit diary, "2027-01-01", List.filled(20, "00112233"[..]))
+  add_days(
+    edit diary,
+    "2027-02-01",
+    List.filled(10, "00001223"[..]) + List.filled(10, "00002233"[..]),
+  )
+  diary
+}
+
+test "only the changes that clear their margin are announced" {
+  tab = open_with(three_months(), "Months")
+  expect tab.texts(css(".finding")) == ["2 real changes from January 2027 to February 2027"]
+  expect tab.texts(css(".news li")) == [
+    "Analysis rose by 25 points give or take 16, from 25% to 50%",
+    "Data cleaning fell by 19 points give or take 14, from 25% to 6%",
+  ]
+  expect tab.texts(css(".before"))[..5] == ["25%", "25%", "25%", "25%", "0%"]
+  expect tab.texts(css(".after"))[..5] == ["50%", "6%", "25%", "19%", "0%"]
+  expect tab.texts(css(".difference"))[..4] == ["+25 ± 16", "−19 ± 14", "0 ± 16", "−6 ± 15"]
+  expect tab.texts(css("td .badge"))[..4]
+    == ["Real rise", "Real fall", "Within the margin", "Within the margin"]
+
+  // The scale runs from −50 to 50, and this band from 9 to 41.
+  expect tab.attribute(css(".interval.tint-0 .band"), "style") == "left: 59%; right: 9%;"
+}
+
+test "the small charts join two months only where the change is real" {
+  tab = open_with(three_months(), "Months")
+  expect tab.attribute(css("figure.tint-0 svg"), "aria-label")
+    == "December 25% ± 8, January 25% ± 8, February 50% ± 8"
+  expect tab.count(css("line.step")) == 2
+
+  // The tallest bar reaches 58%, so 25% is 88 × 25 / 58 above the baseline at 104.
+  step = css("figure.tint-0 line.step")
+  expect ["x1", "y1", "x2", "y2"].map(name => tab.attribute(step, name) else "")
+    == ["120", "66.1", "200", "28.1"]
+}
+
+test "the months can be chosen in either order, and have to differ" {
+  tab = open_with(three_months(), "Months")
+  tab.type("The other month", "January 2027")
+  expect tab.is_visible("Choose two different months.")
+  tab.type("The other month", "December 2026")
+  expect tab.texts(css(".finding")) == ["No change to report from December 2026 to January 2027"]
+  expect tab.count(css(".news li")) == 0
+}
+
+test "a difference that the missed prompts could explain isn't announced" {
+  var diary = empty_diary()
+  add_days(edit diary, "2027-01-01", List.filled(20, "00112233xx"[..]))
+  add_days(edit diary, "2027-02-01", List.filled(20, "00001123"[..]))
+  tab = open_with(diary, "Months")
+  expect tab.texts(css(".finding")) == ["No change to report from January 2027 to February 2027"]
+  expect tab.texts(css(".difference"))[0] == "+25 ± 16"
+  expect tab.texts(css("td .badge"))[0] == "Misses could explain it"
+  expect tab.count(css("line.step")) == 0
+}
+
+test "a change to the list of activities is pointed out" {
+  var diary = three_months()
+  diary.add_activity("Training", time.Date { year: 2027, month: 2, day: 28 })
+  tab = open_with(diary, "Months")
+  expect tab.has_text(css(".alert"), "Your list of activities changed")
+  tab.type("The other month", "December 2026")
+  expect tab.count(css(".alert")) == 0
+}
+
+test "a month of missed prompts doesn't count as a second month" {
+  var diary = empty_diary()
+  add_days(edit diary, "2027-01-29", ["0123", "xxxx"])
+  expect open_with(diary, "Months").is_visible("This takes two months")
+}
