@@ -4,6 +4,7 @@ import ./rules/asked { Asked, asked_by }
 import ./rules/diary { Diary }
 import ./rules/example { Example }
 import ./rules/prompt { ActivityId, Reply }
+import ./rules/question { Question }
 import ./rules/schedule { Schedule, date_at }
 
 const tick_length = 30s
@@ -92,3 +93,7 @@ pub fn volunteer(activity: ActivityId, text: Str) {
 }
 
 pub fn remove_note(id: Int) { change((edit open, _) => open.remove_note(id)) }
+
+pub fn keep_question(question: Question) { change((edit open, _) => open.keep_question(question)) }
+
+pub fn drop_question(question: Question) { change((edit open, _) => open.drop_question(question)) }

@@ -5,6 +5,7 @@ import time { Date }
 import ./activities { Activities }
 import ./day { Day, Minutes, PromptCount, has_same_moments }
 import ./prompt { ActivityId, Reply }
+import ./question { Question }
 import ./schedule { Schedule, Shift, date_at }
 
 // A diary that hasn't been opened for longer than this many days only makes up the latest of them.
@@ -26,11 +27,13 @@ pub type Diary {
   pub readonly activities: Activities,
   pub readonly days: Map<Date, Day> = Map(),
   pub readonly notes: List<Note> = [],
+  pub readonly questions: List<Question> = [],
 }
   // No prompt ever leaves the record, however it went.
   claim every method { keeps_moments(old @days, @days) }
   claim every _, day in @days { day.names_only_first(@activities.all.size) }
   claim every note in @notes { note.activity < @activities.all.size }
+  claim every question in @questions { question.names_only_first(@activities.all.size) }
 
 pub Diary is Json
 
@@ -111,6 +114,16 @@ pub fn Diary.remove_note(edit self, id: Int) {
   claim identical(@days, old @days)
 
   @notes.retain(note => note.id != id)
+}
+
+pub fn Diary.keep_question(edit self, take question: Question) {
+  if question.names_only_first(@activities.all.size) and not @questions.has(question) {
+    @questions.push(question)
+  }
+}
+
+pub fn Diary.drop_question(edit self, question: Question) {
+  @questions.retain(other => other != question)
 }
 
 // A day that has been drawn stays as it is.

@@ -5,6 +5,7 @@ import random { Rng }
 import time { Date, TimeOfDay }
 import ./diary { Diary }
 import ./prompt { Reply }
+import ./question { Question }
 import ./schedule { Schedule, office_hours }
 
 const seed = 11
@@ -26,6 +27,10 @@ pub fn Example.new() -> Example {
 
   diary.volunteer(3, "The board meeting overran again", at_hour(last_day.with_day(19), 16))
   diary.volunteer(2, "First draft of the bulletin is done", at_hour(last_day, 11))
+  diary.keep_question(Question { activity: 0, test: :outweighs(2) })
+  diary.keep_question(Question { activity: 3, test: :known_within(3) })
+  diary.keep_question(Question { activity: 2, test: :changed_since(first_day.year_month()) })
+
   var example = Example { diary, now: at_hour(last_day, 14) }
   example.skip_to_next_prompt()
   example

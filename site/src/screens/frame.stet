@@ -6,6 +6,7 @@ import ../parts/prompt_card { PromptCard }
 import ../rules/diary { Diary }
 import ../state
 import ./months { Months }
+import ./questions { Questions }
 import ./today { Today }
 import ./week { Week }
 
@@ -13,6 +14,7 @@ pub table Screen | label: Str {
   today          | "Today"
   week           | "Week"
   months         | "Months"
+  questions      | "Questions"
 }
 
 pub view Frame(diary: Diary, screen: Screen) {
@@ -41,6 +43,7 @@ pub view Frame(diary: Diary, screen: Screen) {
         :today => <Today diary={diary}/>
         :week => <Week diary={diary}/>
         :months => <Months activities={diary.activities}/>
+        :questions => <Questions diary={diary}/>
       }
     </main>
   </div>
@@ -51,5 +54,6 @@ view ScreenIcon(screen: Screen) {
     :today => <Icon name={icons.dices}/>
     :week => <Icon name={icons.chart_bar_decreasing}/>
     :months => <Icon name={icons.calendar_range}/>
+    :questions => <Icon name={icons.hourglass}/>
   }
 }

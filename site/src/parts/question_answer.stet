@@ -1,0 +1,104 @@
+// A question's answer, or what it would take to get one.
+import ../rules/activities { Activities }
+import ../rules/day { max_prompts }
+import ../rules/diary { Diary }
+import ../rules/inquiry { Inquiry, Outlook, longest_wait }
+import ../rules/pace { Pace }
+import ../rules/question { Question }
+import ../rules/schedule { Schedule }
+import ../state
+import ./activity_label { tint_of }
+import ./forecast_chart { ForecastChart }
+import ./wording { month_text, points_text, signed }
+
+pub fn question_text(question: Question, activities: Activities) -> Text {
+  name = activities.name(question.activity)
+  match question.test {
+    :exceeds(percent) => "Do I spend more than {percent}% of my time on {name}?"
+    :outweighs(rival) => "Do I spend more time on {name} than on {activities.name(rival)}?"
+    :changed_since(month) => "Has my time on {name} changed since {month_text(month)}?"
+    :known_within(points) => "What share goes on {name}, to within {points_text(points)}?"
+  }
+}
+
+pub view QuestionAnswer(question: Question, diary: Diary) {
+  live found = Inquiry.of(question, diary.activities, state.all_asked)
+  live pace = Pace.of(diary.schedule, state.all_asked)
+
+  <div class="answer tint-{tint_of(question.activity)}">
+    if @found is some(inquiry) {
+      outlook = inquiry.outlook(@pace)
+      <div class="words">
+        <p class="headline" class.settled={outlook is :settled}>
+          {headline(question, inquiry, outlook)}
+        </p>
+        <p class="evidence">{evidence(inquiry)}</p>
+        <p class="advice muted">{advice(inquiry, outlook, diary.schedule)}</p>
+      </div>
+      if outlook is :more_days(days) {
+        <ForecastChart inquiry={inquiry} pace={@pace} days={days}/>
+      }
+    } else {
+      <div class="words">
+        <p class="headline">"Too early to say"</p>
+        <p class="advice muted">"A forecast needs a few answers to go on."</p>
+      </div>
+    }
+  </div>
+}
+
+fn headline(question: Question, inquiry: Inquiry, outlook: Outlook) -> Text {
+  match outlook {
+    :settled => settled_text(question, inquiry)
+    :more_days(days) => "About {days.with_noun("more working day", "more working days")}"
+    :blocked_by_missed => "Missed prompts are in the way"
+    :out_of_reach => if inquiry.gap() is none { "Out of reach" } else { "Too close to call" }
+  }
+}
+
+fn settled_text(question: Question, inquiry: Inquiry) -> Text {
+  gap = inquiry.gap() else return "{inquiry.share.percent}%, give or take {inquiry.margin()}"
+  is_higher = gap.verdict() is :higher
+  if question.test is :changed_since(_) {
+    return if is_higher { "Yes, it has risen" } else { "Yes, it has fallen" }
+  }
+
+  if is_higher { "Yes" } else { "No, less" }
+}
+
+fn evidence(inquiry: Inquiry) -> Text {
+  share = inquiry.share
+  (:tell_apart(base), some(gap)) = (inquiry.goal, inquiry.gap()) else {
+    so_far = "So far it's {share.percent}% ± {inquiry.margin()}."
+    return so_far + missed_text("{share.least}%", "{share.most}%")
+  }
+
+  so_far = "So far it's {share.percent}% against {base.percent}%, a difference of {signed(gap.points)} ± {gap.margin}."
+  so_far + missed_text(signed(gap.least), signed(gap.most))
+}
+
+fn missed_text(least: Str, most: Str) -> Text {
+  if least == most {
+    ""
+  } else {
+    " Missed prompts could make that anything from {least} to {most}."
+  }
+}
+
+fn advice(inquiry: Inquiry, outlook: Outlook, schedule: Schedule) -> Text {
+  match outlook {
+    :settled => "No more days are needed."
+    :more_days(_) => "That's at {schedule.prompts} a day, if the answers go on as they have.{faster_text(inquiry, schedule)}"
+    :blocked_by_missed =>
+      "If you go on missing as many, more days won't settle it. Answering more of them could."
+    :out_of_reach =>
+      "If the answers go on as they have, even {longest_wait} more working days won't settle it."
+  }
+}
+
+fn faster_text(inquiry: Inquiry, schedule: Schedule) -> Text {
+  if schedule.prompts == max_prompts { return "" }
+  pace = Pace.of(Schedule { ..schedule, prompts: max_prompts }, state.all_asked)
+  :more_days(days) = inquiry.outlook(pace) else return ""
+  " At {max_prompts} prompts a day, it would take about {days}."
+}

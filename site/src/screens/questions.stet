@@ -1,0 +1,139 @@
+// Puts questions to the diary, and keeps those that are worth coming back to.
+import time { YearMonth }
+import ../parts/question_answer { QuestionAnswer, question_text }
+import ../parts/wording { month_text }
+import ../rules/activities { Activities }
+import ../rules/breakdown { in_use }
+import ../rules/diary { Diary }
+import ../rules/prompt { ActivityId }
+import ../rules/question { Precision, Question, Test, Threshold }
+import ../rules/trend { answered_months }
+import ../state
+
+table Kind      | label: Str {
+  exceeds       | "Over a limit?"
+  outweighs     | "Which takes more?"
+  changed_since | "Has it changed?"
+  known_within  | "How much exactly?"
+}
+
+pub view Questions(diary: Diary) {
+  <h1>"How many more days?"</h1>
+  <Asker diary={diary}/>
+  if not diary.questions.is_empty() {
+    <h2>"Questions that you're keeping"</h2>
+    <div class="stack" tabindex="-1">
+      for question in diary.questions key question {
+        text = question_text(question, diary.activities)
+        <section class="panel stack kept">
+          <header>
+            <h3>{text}</h3>
+            <button class="link" aria-label="Drop: {text}" on.click={state.drop_question(question)}>
+              "Drop"
+            </button>
+          </header>
+          <QuestionAnswer question={question} diary={diary}/>
+        </section>
+      }
+    </div>
+  }
+  <p class="muted">
+    "Questions are judged on the whole diary. A forecast is rough, since it takes today's estimate for the truth. And if you check daily and stop at the first “Yes”, chance fools you more often than 1 time in 20, so wait out the days."
+  </p>
+}
+
+view Asker(diary: Diary) {
+  var kind = Kind.exceeds
+  var activity: ActivityId = diary.activities.offered().first()?.id else 0
+  var rival: ActivityId = diary.activities.offered().get(1)?.id else 1
+  var percent: Threshold? = 20
+  var points: Precision? = 3
+  var month = past_months().last()
+
+  live test: Test? = match @kind {
+    :exceeds => @percent.map(limit => Test.exceeds(limit))
+    :outweighs => if @rival != @activity { Test.outweighs(@rival) } else { none }
+    :changed_since => @month.map(since => Test.changed_since(since))
+    :known_within => @points.map(within => Test.known_within(within))
+  }
+
+  <section class="panel stack asker">
+    <div class="kinds" role="group" aria-label="Kind of question">
+      for choice in Kind.all {
+        <button
+          aria-pressed={choice == @kind}
+          class.primary={choice == @kind}
+          on.click={@kind = choice}
+        >
+          {choice.label}
+        </button>
+      }
+    </div>
+    <p class="sentence">
+      match @kind {
+        :exceeds => {
+          "Do I spend more than "
+          <input aria-label="Percent" inputmode="numeric" value={edit @percent}/>
+          "% of my time on "
+          <ActivitySelect label="Activity" activities={diary.activities} id={edit @activity}/>
+        }
+        :outweighs => {
+          "Do I spend more time on "
+          <ActivitySelect label="Activity" activities={diary.activities} id={edit @activity}/>
+          " than on "
+          <ActivitySelect label="Other activity" activities={diary.activities} id={edit @rival}/>
+        }
+        :changed_since => {
+          "Has my time on "
+          <ActivitySelect label="Activity" activities={diary.activities} id={edit @activity}/>
+          " changed since "
+          <select aria-label="Month" value={edit @month}>
+            if @month is none { <option value="">"a month"</option> }
+            for choice in past_months() key choice {
+              <option value="{choice}">{month_text(choice)}</option>
+            }
+          </select>
+        }
+        :known_within => {
+          "What share goes on "
+          <ActivitySelect label="Activity" activities={diary.activities} id={edit @activity}/>
+          ", to within "
+          <input aria-label="Points" inputmode="numeric" value={edit @points}/>
+          " points"
+        }
+      }
+      "?"
+    </p>
+    if @test is some(chosen) {
+      question = Question { activity: @activity, test: chosen }
+      is_kept = diary.questions.has(question)
+      <QuestionAnswer question={question} diary={diary}/>
+      <div>
+        <button disabled={is_kept} on.click={state.keep_question(question)}>
+          if is_kept { "Kept below" } else { "Keep this question" }
+        </button>
+      </div>
+    } else {
+      <p class="alert" role="status">{whats_missing(@kind)}</p>
+    }
+  </section>
+}
+
+table whats_missing(kind: Kind) -> Str {
+  :exceeds       => "Give a whole percentage from 1 to 99."
+  :outweighs     => "Choose two different activities."
+  :changed_since => "This needs a month that has ended, with some answers in it."
+  :known_within  => "Give a whole number of points from 1 to 25."
+}
+
+fn past_months() -> List<YearMonth> {
+  answered_months(state.all_asked).filter(month => month.last_day() < state.today)
+}
+
+view ActivitySelect(label: Str, activities: Activities, edit id: ActivityId) {
+  <select aria-label={label} value={edit @id}>
+    for activity in in_use(activities, state.all_asked) {
+      <option value="{activity.id}">{activity.name}</option>
+    }
+  </select>
+}

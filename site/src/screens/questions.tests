@@ -1,0 +1,93 @@
+import messages
+import test_tabs { BrowserTab, css }
+import ../helpers { add_days, empty_diary, open_with }
+
+with test_tabs
+with Intl = messages.English { offset: 0s }
+
+// Eighty answers, of which half are analysis and a quarter data cleaning. The margins and the
+// numbers of answers that are needed were worked out separately, in Python.
+fn february(letters: Str = "0012") -> BrowserTab {
+  var diary = empty_diary()
+  add_days(edit diary, "2027-02-01", List.filled(20, letters))
+  open_with(diary, "Questions", prompts: 4)
+}
+
+fn answer(tab: BrowserTab) -> List<Text> { tab.texts(css(".asker .words p")) }
+
+test "a limit is answered once it's outside the margin, and forecast until then" {
+  tab = february()
+  expect answer(tab)[..2] == ["Yes", "So far it's 50% against 20%, a difference of +30 ± 12."]
+  tab.type("Percent", "63")
+  expect answer(tab)[0] == "No, less"
+
+  // A margin of 5 takes 401 answers. That's 321 more, at four a day.
+  tab.type("Percent", "44")
+  expect answer(tab)[0] == "About 81 more working days"
+  expect answer(tab)[2].ends_with("At 12 prompts a day, it would take about 37.")
+  expect tab.texts(css(".asker svg text"))
+    == ["Margin of error now: ± 12", "± 5", "Today", "81 days"]
+
+  // The chart is 109 days wide, and 11.3 points tall.
+  expect tab.attribute(css(".guide"), "d") == "M 34 87.8 H 268.8 V 140"
+  tab.type("Percent", "50")
+  expect answer(tab)[0] == "Too close to call"
+}
+
+test "the other kinds of question" {
+  tab = february()
+  tab.click("Which takes more?")
+  expect answer(tab)[..2] == ["Yes", "So far it's 50% against 25%, a difference of +25 ± 20."]
+  tab.click("How much exactly?")
+  tab.type("Points", "10")
+  expect answer(tab)[..2] == ["About 6 more working days", "So far it's 50% ± 12."]
+  tab.type("Points", "12")
+  expect answer(tab)[0] == "50%, give or take 12"
+  tab.click("Has it changed?")
+  expect answer(tab)[0] == "Too early to say"
+}
+
+test "a change since a month is only announced beyond its margin" {
+  var diary = empty_diary()
+  add_days(edit diary, "2027-01-01", List.filled(20, "00112233"[..]))
+  add_days(edit diary, "2027-02-01", List.filled(20, "00002223"[..]))
+  tab = open_with(diary, "Questions")
+  tab.click("Has it changed?")
+  tab.type("Month", "January 2027")
+  expect answer(tab)[..2]
+    == ["Yes, it has risen", "So far it's 50% against 25%, a difference of +25 ± 16."]
+  tab.type("Activity", "Data cleaning")
+  expect answer(tab)[0] == "Yes, it has fallen"
+  tab.type("Activity", "Enquiries")
+  expect answer(tab)[0] == "Too close to call"
+}
+
+test "missed prompts can hold back an answer" {
+  tab = february(letters: "01xx")
+  tab.type("Percent", "30")
+  expect answer(tab)[..2] == [
+    "Missed prompts are in the way",
+    "So far it's 50% against 30%, a difference of +20 ± 16. Missed prompts could make that anything from −5 to +45.",
+  ]
+}
+
+test "a question that's half filled in gets a hint, and can't be kept" {
+  tab = february()
+  tab.type("Percent", each("", "150", "a lot"))
+  expect tab.is_visible("Give a whole percentage from 1 to 99.")
+  expect not tab.is_visible("Keep this question")
+  tab.click("Which takes more?")
+  tab.type("Other activity", "Analysis")
+  expect tab.is_visible("Choose two different activities.")
+}
+
+test "a question is kept once, outlasts a reload, and can be dropped" {
+  tab = february()
+  tab.click("Keep this question")
+  expect tab.is_disabled("Kept below")
+  tab.reload()
+  text = "Do I spend more than 20% of my time on Analysis?"
+  expect tab.texts(css(".kept h3")) == [text] and tab.texts(css(".kept .headline")) == ["Yes"]
+  tab.click("Drop: {text}")
+  expect tab.count(css(".kept")) == 0
+}
