@@ -7,6 +7,7 @@ import ../rules/diary { Diary }
 import ../state
 import ./months { Months }
 import ./questions { Questions }
+import ./record { Record }
 import ./today { Today }
 import ./week { Week }
 
@@ -15,6 +16,7 @@ pub table Screen | label: Str {
   week           | "Week"
   months         | "Months"
   questions      | "Questions"
+  record         | "Record"
 }
 
 pub view Frame(diary: Diary, screen: Screen) {
@@ -44,6 +46,7 @@ pub view Frame(diary: Diary, screen: Screen) {
         :week => <Week diary={diary}/>
         :months => <Months activities={diary.activities}/>
         :questions => <Questions diary={diary}/>
+        :record => <Record diary={diary}/>
       }
     </main>
   </div>
@@ -55,5 +58,6 @@ view ScreenIcon(screen: Screen) {
     :week => <Icon name={icons.chart_bar_decreasing}/>
     :months => <Icon name={icons.calendar_range}/>
     :questions => <Icon name={icons.hourglass}/>
+    :record => <Icon name={icons.scroll_text}/>
   }
 }

@@ -18,7 +18,7 @@
 }
 
 .asked time { font-variant-numeric: tabular-nums; color: var(--muted-foreground); font-size: 0.9rem }
-.asked button { justify-self: end }
+.asked :global(button) { justify-self: end }
 
 @media (max-width: 52rem) {
   .halves { grid-template-columns: 1fr }

@@ -1,6 +1,7 @@
 import icons { Icon }
 import locale
 import ../answering
+import ../parts/correction { Correction }
 import ../parts/day_strip { DayStrip }
 import ../parts/notes { Notes }
 import ../parts/outcome { AnswerLabel, StatusBadge }
@@ -69,18 +70,6 @@ view AskedRow(asked: Asked, activities: Activities) {
     <time>{@time}</time>
     <AnswerLabel asked={asked} activities={activities}/>
     <StatusBadge status={asked.status}/>
-    if asked.prompt.can_withdraw(state.now) {
-      <button class="link" aria-label="Undo {@time}" on.click={state.withdraw(asked)}>
-        "Undo"
-      </button>
-    } else if asked.status is :missed {
-      <button class="link" aria-label="Not at work at {@time}" on.click={state.mark_away([asked])}>
-        "Not at work"
-      </button>
-    } else if answering.is_set_aside(asked) {
-      <button class="link" aria-label="Answer {@time}" on.click={answering.take_up(asked)}>
-        "Answer"
-      </button>
-    }
+    <Correction asked={asked} when={@time}/>
   </li>
 }

@@ -1,0 +1,1 @@
+.volunteered { border: 1px dashed var(--faint) }
