@@ -34,6 +34,9 @@ pub view QuestionAnswer(question: Question, diary: Diary) {
         </p>
         <p class="evidence">{evidence(inquiry)}</p>
         <p class="advice muted">{advice(inquiry, outlook, diary.schedule)}</p>
+        if question.test is :changed_since(_) and outlook is :out_of_reach {
+          <p class="muted">"The earlier month is over, so its own margin can't shrink."</p>
+        }
       </div>
       if outlook is :more_days(days) {
         <ForecastChart inquiry={inquiry} pace={@pace} days={days}/>
@@ -88,9 +91,9 @@ fn missed_text(least: Str, most: Str) -> Text {
 fn advice(inquiry: Inquiry, outlook: Outlook, schedule: Schedule) -> Text {
   match outlook {
     :settled => "No more days are needed."
-    :more_days(_) => "That's at {schedule.prompts} a day, if the answers go on as they have.{faster_text(inquiry, schedule)}"
+    :more_days(_) => "That's at {schedule.prompts.with_noun("prompt", "prompts")} a day, if the answers go on as they have.{faster_text(inquiry, schedule)}"
     :blocked_by_missed =>
-      "If you go on missing as many, more days won't settle it. Answering more of them could."
+      "Without them, more days would settle it. With as many missed as so far, they won't."
     :out_of_reach =>
       "If the answers go on as they have, even {longest_wait} more working days won't settle it."
   }
@@ -100,5 +103,5 @@ fn faster_text(inquiry: Inquiry, schedule: Schedule) -> Text {
   if schedule.prompts == max_prompts { return "" }
   pace = Pace.of(Schedule { ..schedule, prompts: max_prompts }, state.all_asked)
   :more_days(days) = inquiry.outlook(pace) else return ""
-  " At {max_prompts} prompts a day, it would take about {days}."
+  " At {max_prompts} a day, it would take about {days}."
 }

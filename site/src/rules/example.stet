@@ -2,7 +2,7 @@
 // kept by the same rules as a real diary, on a clock of its own.
 import locale
 import random { Rng }
-import time { Date, TimeOfDay }
+import time { Date, TimeOfDay, YearMonth }
 import ./diary { Diary }
 import ./prompt { Reply }
 import ./question { Question }
@@ -29,7 +29,7 @@ pub fn Example.new() -> Example {
   diary.volunteer(2, "First draft of the bulletin is done", at_hour(last_day, 11))
   diary.keep_question(Question { activity: 0, test: :outweighs(2) })
   diary.keep_question(Question { activity: 3, test: :known_within(3) })
-  diary.keep_question(Question { activity: 2, test: :changed_since(first_day.year_month()) })
+  diary.keep_question(Question { activity: 2, test: :changed_since(YearMonth { year: 2026, month: 10 }) })
 
   var example = Example { diary, now: at_hour(last_day, 14) }
   example.skip_to_next_prompt()

@@ -18,3 +18,4 @@
 
 .sentence input { width: 2.6em; text-align: center }
 .kept header { display: flex; align-items: baseline; justify-content: space-between; gap: 1rem; margin: 0 }
+.kept h3 { font-size: 1.1rem }

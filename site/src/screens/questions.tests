@@ -24,7 +24,7 @@ test "a limit is answered once it's outside the margin, and forecast until then"
   // A margin of 5 takes 401 answers. That's 321 more, at four a day.
   tab.type("Percent", "44")
   expect answer(tab)[0] == "About 81 more working days"
-  expect answer(tab)[2].ends_with("At 12 prompts a day, it would take about 37.")
+  expect answer(tab)[2].ends_with("At 12 a day, it would take about 37.")
   expect tab.texts(css(".asker svg text"))
     == ["Margin of error now: ± 12", "± 5", "Today", "81 days"]
 
