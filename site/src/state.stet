@@ -1,11 +1,12 @@
 // The diary that's open, the time, and every way to change them.
 import storage
+import time { Date }
 import ./rules/asked { Asked, asked_by }
 import ./rules/diary { Diary }
 import ./rules/example { Example }
 import ./rules/prompt { ActivityId, Reply }
 import ./rules/question { Question }
-import ./rules/schedule { Schedule, date_at }
+import ./rules/schedule { Schedule, date_at, moment_on }
 
 const tick_length = 30s
 
@@ -97,3 +98,23 @@ pub fn remove_note(id: Int) { change((edit open, _) => open.remove_note(id)) }
 pub fn keep_question(question: Question) { change((edit open, _) => open.keep_question(question)) }
 
 pub fn drop_question(question: Question) { change((edit open, _) => open.drop_question(question)) }
+
+pub fn set_schedule(schedule: Schedule) {
+  change((edit open, moment) => open.set_schedule(schedule, moment))
+}
+
+pub fn pause_until(date: Date) { change((edit open, _) => open.resume_at(moment_on(date, 0))) }
+
+pub fn resume() { change((edit open, moment) => open.resume_at(moment)) }
+
+pub fn add_activity(name: Str) {
+  change((edit open, moment) => open.add_activity(name, date_at(moment)))
+}
+
+pub fn rename_activity(id: ActivityId, name: Str) {
+  change((edit open, _) => open.rename_activity(id, name))
+}
+
+pub fn set_offered(id: ActivityId, is_offered: Bool) {
+  change((edit open, moment) => open.set_offered(id, is_offered, date_at(moment)))
+}

@@ -1,12 +1,11 @@
 // A made-up statistician's autumn, for looking around before there's anything of one's own. It's
 // kept by the same rules as a real diary, on a clock of its own.
-import locale
 import random { Rng }
-import time { Date, TimeOfDay, YearMonth }
+import time { Date, YearMonth }
 import ./diary { Diary }
 import ./prompt { Reply }
 import ./question { Question }
-import ./schedule { Schedule, office_hours }
+import ./schedule { Schedule, moment_on, office_hours }
 
 const seed = 11
 const first_day = Date { year: 2026, month: 9, day: 1 }
@@ -17,21 +16,24 @@ pub data Example { diary: Diary, now: Moment }
 
 // It opens on the last afternoon, with a prompt waiting.
 pub fn Example.new() -> Example {
-  var diary = Diary(seed, office_hours, at_hour(first_day, 0))
+  var diary = Diary(seed, office_hours, moment_on(first_day, 0))
   var rng = random.new(seed)
   for date in first_day.through(last_day) {
-    diary.set_schedule(Schedule { ..office_hours, prompts: prompts_on(date) }, at_hour(date, 0))
-    diary.catch_up(at_hour(date, 9))
+    diary.set_schedule(Schedule { ..office_hours, prompts: prompts_on(date) }, moment_on(date, 0))
+    diary.catch_up(moment_on(date, 9))
     work(edit diary, date, edit rng)
   }
 
-  diary.volunteer(3, "The board meeting overran again", at_hour(last_day.with_day(19), 16))
-  diary.volunteer(2, "First draft of the bulletin is done", at_hour(last_day, 11))
+  diary.volunteer(3, "The board meeting overran again", moment_on(last_day.with_day(19), 16))
+  diary.volunteer(2, "First draft of the bulletin is done", moment_on(last_day, 11))
   diary.keep_question(Question { activity: 0, test: :outweighs(2) })
   diary.keep_question(Question { activity: 3, test: :known_within(3) })
-  diary.keep_question(Question { activity: 2, test: :changed_since(YearMonth { year: 2026, month: 10 }) })
+  diary.keep_question(Question {
+    activity: 2,
+    test: :changed_since(YearMonth { year: 2026, month: 10 }),
+  })
 
-  var example = Example { diary, now: at_hour(last_day, 14) }
+  var example = Example { diary, now: moment_on(last_day, 14) }
   example.skip_to_next_prompt()
   example
 }
@@ -44,11 +46,6 @@ pub fn Example.skip_to_next_prompt(edit self) {
   @now = @diary.next_prompt(@now) else @now
 }
 
-fn at_hour(date: Date, hour: time.Hour) -> Moment {
-  of_day = TimeOfDay { hour, minute: 0, second: 0, ms: 0 }
-  locale.moment_at(date, of_day) else panic("the device has no time zone")
-}
-
 // She sampled more heavily while the survey returns were coming in.
 fn prompts_on(date: Date) -> Int {
   if date.month == 9 { 5 } else if date.month == 10 and 5 <= date.day <= 16 { 12 } else { 8 }
@@ -58,7 +55,7 @@ fn prompts_on(date: Date) -> Int {
 fn work(edit diary: Diary, date: Date, edit rng: Rng) {
   day = copy diary.days.get(date) else return
   for index, prompt in day.prompts {
-    if prompt.at > at_hour(last_day, 14) or (rng.chance(0.04) and date != sick_day) { continue }
+    if prompt.at > moment_on(last_day, 14) or (rng.chance(0.04) and date != sick_day) { continue }
     hour = 9 + (prompt.at - day.start) / 1h
     id = rng.weighted(mix(date, hour)) else panic("every mix has some weight")
     reply: Reply = if date == sick_day { :not_at_work } else { :doing(Size(id)) }

@@ -41,3 +41,8 @@ pub fn Schedule.shift_on(self, date: Date) -> Shift? {
 pub fn date_at(moment: Moment) -> Date {
   locale.local_date(moment) else panic("the device has no time zone")
 }
+
+pub fn moment_on(date: Date, hour: time.Hour) -> Moment {
+  of_day = TimeOfDay { hour, minute: 0, second: 0, ms: 0 }
+  locale.moment_at(date, of_day) else panic("the device has no time zone")
+}

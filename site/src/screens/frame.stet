@@ -8,6 +8,7 @@ import ../state
 import ./months { Months }
 import ./questions { Questions }
 import ./record { Record }
+import ./settings { Settings }
 import ./today { Today }
 import ./week { Week }
 
@@ -17,6 +18,7 @@ pub table Screen | label: Str {
   months         | "Months"
   questions      | "Questions"
   record         | "Record"
+  settings       | "Settings"
 }
 
 pub view Frame(diary: Diary, screen: Screen) {
@@ -47,6 +49,7 @@ pub view Frame(diary: Diary, screen: Screen) {
         :months => <Months activities={diary.activities}/>
         :questions => <Questions diary={diary}/>
         :record => <Record diary={diary}/>
+        :settings => <Settings diary={diary}/>
       }
     </main>
   </div>
@@ -59,5 +62,6 @@ view ScreenIcon(screen: Screen) {
     :months => <Icon name={icons.calendar_range}/>
     :questions => <Icon name={icons.hourglass}/>
     :record => <Icon name={icons.scroll_text}/>
+    :settings => <Icon name={icons.sliders_horizontal}/>
   }
 }

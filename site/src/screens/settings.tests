@@ -1,0 +1,69 @@
+import test_tabs { BrowserTab, css, open_tab, role, wait }
+import ../helpers { saved_diary, start_diary, todays_moments, wait_until }
+
+with test_tabs
+
+fn open_settings() -> BrowserTab {
+  tab = start_diary()
+  tab.click("Settings")
+  tab
+}
+
+// The day of the month and the number of prompts, for each day drawn once some days have passed.
+fn drawn_after(tab: BrowserTab, days: Int) -> List<(Int, Int)> {
+  tab.close()
+  wait(24h * days)
+  saved_diary(open_tab("/")).days.map((date, day) => (Int(date.day), Int(day.prompts.size)))
+}
+
+test "a new rate begins with the next day" {
+  tab = open_settings()
+  tab.type("Prompts a day", "10")
+  tab.click("Tue")
+  tab.click("Save hours")
+  expect drawn_after(tab, 2) == [(1, 6), (3, 10)]
+}
+
+test "no day is drawn during time off" {
+  tab = open_settings()
+  tab.type("Back at work on", "2027-03-01")
+  tab.click("Pause until then")
+  expect tab.is_visible("Choose a day after today.")
+  tab.type("Back at work on", "2027-03-04")
+  tab.click("Pause until then")
+  expect tab.is_visible("Paused until Thursday, March 4, 2027.")
+  expect drawn_after(tab, 4) == [(1, 6), (4, 6), (5, 6)]
+}
+
+test "someone can come back early" {
+  tab = open_settings()
+  tab.type("Back at work on", "2027-04-01")
+  tab.click("Pause until then")
+  tab.click("I'm back")
+  expect drawn_after(tab, 1) == [(1, 6), (2, 6)]
+}
+
+test "the prompt and its keys follow the list of activities" {
+  tab = open_settings()
+  tab.click("Retire Analysis")
+  tab.type("New activity", " Training ")
+  tab.click("Add")
+  tab.type("Name of Meetings", "Calls")
+  tab.press("enter")
+  tab.click("Today")
+  wait_until(todays_moments(tab)[0] + 1s)
+  names = tab.texts(css(".choices .activity"))
+  expect names[..3] == ["Data cleaning", "Writing up", "Calls"] and names.last() == "Training"
+  tab.press("8")
+  expect tab.texts(css(".asked .activity")) == ["Training"]
+}
+
+test "a name that's refused is explained, and the old one stays" {
+  tab = open_settings()
+  tab.type("Name of Meetings", "break")
+  tab.press("enter")
+  expect tab.texts(role(:alert)) == ["There's already an activity with that name."]
+  expect tab.value("Name of Meetings") == "Meetings"
+  tab.click("Add")
+  expect tab.texts(role(:alert)) == ["Give the activity a name."]
+}
