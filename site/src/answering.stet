@@ -30,7 +30,9 @@ fn record(asked: Asked, given: Reply) {
     return
   }
 
-  toasts.show("Noted for {time}.", kind: :success, duration: 3s)
+  if not state.has_save_failed {
+    toasts.show("Noted for {time}.", kind: :success, duration: 3s)
+  }
 }
 
 pub fn is_set_aside(asked: Asked) -> Bool {

@@ -1,4 +1,5 @@
 // A diary that asks what you're doing at random moments, and estimates where your week goes.
+import widgets/dialog
 import widgets/shortcuts
 import widgets/toasts
 import ./answering
@@ -7,6 +8,9 @@ import ./rules/prompt { Reply }
 import ./screens/frame { Frame, Screen }
 import ./screens/welcome { Welcome }
 import ./state
+
+// A saved diary is only replaced or erased after a yes.
+claim before state.overwrite(_) { dialog.confirm returned true }
 
 // The screen is in the query string, so that any host of plain files can serve a reload.
 view Page(screen: Screen = :today) at "/" {
@@ -18,12 +22,18 @@ view Page(screen: Screen = :today) at "/" {
   }
 
   <div on.keydown={if @listener.press(event, @commands) is some(reply) { answering.reply(reply) }}>
+    if state.has_save_failed {
+      <p class="alert danger unsaved" role="alert">
+        "This browser couldn't save your latest change. Its storage may be full or turned off, so download a backup from Settings."
+      </p>
+    }
     if state.diary is some(open) {
       <Frame diary={open} screen={screen}/>
     } else {
       <Welcome/>
     }
     <toasts.ToastList/>
+    <dialog.ConfirmDialog/>
   </div>
 }
 

@@ -10,19 +10,21 @@ import ./rules/schedule { Schedule, date_at, moment_on }
 
 const tick_length = 30s
 
-live saved = storage.slot<Diary?>("diary", none)
+live saved = storage.slot<Diary?>("diary", none, shows_notice: false)
 
 var real_now = Clock.now()
 
 // While this is open, the screens show and change it, and the saved diary keeps time behind it.
 var example: Example? = none
 
-pub live diary = if @example is some(open) { some(open.diary) } else { @saved.value }
+pub live own_diary = @saved.value
+pub live diary = if @example is some(open) { some(open.diary) } else { @own_diary }
 pub live now = @example?.now else @real_now
 pub live is_example = @example is not none
 pub live today = date_at(@now)
 pub live all_asked = if @diary is some(open) { asked_by(open.days, @now) } else { [] }
 pub live is_unreadable = @saved.is_unreadable
+pub live has_save_failed = @saved.has_failed
 
 task keep_time {
   restart on @saved.value
@@ -66,11 +68,16 @@ pub fn skip_example_ahead() {
   if edit @example is some(open) { open.skip_to_next_prompt() }
 }
 
-// If another tab has started a diary meanwhile, that one is kept.
 pub fn start(schedule: Schedule) {
-  fresh = Diary(u32(Random.below(1 << 32)), schedule, Clock.now())
-  @saved.change(it => if it is none { it = copy fresh })
+  adopt(Diary(u32(Random.below(1 << 32)), schedule, Clock.now()))
 }
+
+// If another tab has started a diary meanwhile, that one is kept.
+pub fn adopt(first: Diary) {
+  @saved.change(it => if it is none { it = copy first })
+}
+
+pub fn overwrite(replacement: Diary?) { @saved.set(replacement) }
 
 pub fn answer(asked: Asked, reply: Reply) {
   change((edit open, moment) => open.answer(asked.date, asked.index, reply, moment))

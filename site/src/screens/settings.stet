@@ -1,7 +1,10 @@
 import locale
+import router
 import time { Date }
 import widgets/toasts
+import ../backup
 import ../parts/activity_editor { ActivityEditor }
+import ../parts/restore_button { RestoreButton }
 import ../parts/schedule_form { ScheduleForm }
 import ../rules/diary { Diary }
 import ../rules/schedule { Schedule }
@@ -16,6 +19,7 @@ pub view Settings(diary: Diary) {
     </div>
     <div class="stack">
       <ActivityEditor activities={diary.activities}/>
+      if not state.is_example { <YourData/> }
     </div>
   </div>
 }
@@ -73,5 +77,25 @@ view Leave(since: Moment) {
         <p class="alert danger" role="alert">"Choose a day after today."</p>
       }
     }
+  </section>
+}
+
+view YourData() {
+  fn open_example() {
+    state.open_example()
+    router.push("?screen=week")
+  }
+
+  <section class="panel stack">
+    <hgroup>
+      <h2>"Your data"</h2>
+      <p>"The diary is only in this browser, and clearing the browser's data erases it."</p>
+    </hgroup>
+    <div class="row">
+      <button on.click={backup.download()}>"Download a backup"</button>
+      <RestoreButton/>
+      <button on.click={open_example()}>"Look around an example"</button>
+      <button class="danger" on.click={backup.erase()}>"Erase my diary"</button>
+    </div>
   </section>
 }

@@ -1,6 +1,7 @@
 import icons { Icon }
 import ../parts/activity_label { ActivityLabel }
 import ../parts/moment_field { MomentField }
+import ../parts/restore_button { RestoreButton }
 import ../parts/schedule_form { ScheduleForm }
 import ../rules/asked { asked_by }
 import ../rules/example { Example }
@@ -32,7 +33,9 @@ pub view Welcome() {
           submit_label="Start my diary"
           on.save={state.start(value)}
         />
-        <small class="muted">"It stays in this browser, and nothing is sent anywhere."</small>
+        <small class="muted">
+          "It stays in this browser, and nothing is sent anywhere. " <RestoreButton class="link"/>
+        </small>
       </section>
     </div>
     <ExampleFigure/>

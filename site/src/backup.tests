@@ -1,0 +1,82 @@
+import test_tabs { BrowserTab, css, open_tab, wait }
+import ./helpers { saved_diary, start_diary, todays_moments, wait_until }
+
+with test_tabs
+
+fn answered_once() -> BrowserTab {
+  tab = start_diary()
+  wait_until(todays_moments(tab)[0] + 1s)
+  tab.click("Meetings")
+  tab.click("Settings")
+  tab
+}
+
+fn choose_backup(tab: BrowserTab, contents: [u8]) {
+  tab.add_file("backup.json", "application/json", contents)
+  tab.type(css("input[type=file]"), "backup.json")
+}
+
+test "a backup brings the diary to another browser" {
+  tab = answered_once()
+  tab.click("Download a backup")
+  expect tab.downloads()[0].name == "work-diary-2027-03-01.json"
+  other = open_tab("/", browser: "laptop")
+  choose_backup(other, tab.downloads()[0].body)
+  expect other.texts(css(".asked .activity")) == ["Meetings"]
+  expect saved_diary(other) == saved_diary(tab)
+}
+
+test "a backup only replaces a diary after a yes" {
+  tab = answered_once()
+  tab.click("Download a backup")
+  tab.click("Retire Analysis")
+  choose_backup(tab, tab.downloads()[0].body)
+  tab.click("Cancel")
+  expect tab.is_visible("Bring back Analysis")
+  choose_backup(tab, tab.downloads()[0].body)
+  tab.click("Replace")
+  expect tab.is_visible("Retire Analysis")
+}
+
+test "a file that isn't a backup changes nothing" {
+  tab = answered_once()
+  before = saved_diary(tab)
+  choose_backup(tab, each("", "null", `{"seed":1}`, "date,asked_at").bytes)
+  expect tab.is_visible("That file isn't a backup of a diary, so nothing was changed.")
+  expect saved_diary(tab) == before
+}
+
+test "erasing asks first, and every tab then starts over" {
+  tab = answered_once()
+  other = open_tab("/")
+  tab.click("Erase my diary")
+  tab.press("escape")
+  expect saved_diary(tab).days.size == 1
+  tab.click("Erase my diary")
+  tab.click("Erase")
+  wait(1m)
+  expect tab.is_visible("Start my diary") and other.is_visible("Start my diary")
+  tab.click("Start my diary")
+  expect tab.is_visible("No prompt has come today.")
+}
+
+test "the example can't touch the saved diary" {
+  tab = answered_once()
+  before = saved_diary(tab)
+  tab.click("Look around an example")
+  tab.click("Break")
+  tab.click("Settings")
+  tab.click("Retire Analysis")
+  expect not tab.is_visible("Erase my diary")
+  tab.click("Leave the example")
+  expect tab.is_visible("Erase my diary") and saved_diary(tab) == before
+}
+
+test "an answer that can't be saved is reported" {
+  tab = start_diary()
+  wait_until(todays_moments(tab)[0] + 1s)
+  tab.set_storage_full(true)
+  tab.click("Meetings")
+  expect tab.has_text(css(".unsaved"), "couldn't save")
+  expect not tab.has_text(css("body"), "Noted for")
+}
