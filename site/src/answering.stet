@@ -8,8 +8,7 @@ import ./state
 // The moments that someone has said they can't remember. Their prompts will close as missed.
 var set_aside = Set<Moment>()
 
-pub live waiting =
-  state.all_asked.filter(asked => asked.status is :waiting and not is_set_aside(asked))
+pub live waiting = state.all_asked.filter(needs_answer)
 
 // The newest comes first, since it may still be answered on time.
 pub live current = @waiting.last()
@@ -34,6 +33,8 @@ fn record(asked: Asked, given: Reply) {
     toasts.show("Noted for {time}.", kind: :success, duration: 3s)
   }
 }
+
+pub fn needs_answer(asked: Asked) -> Bool { asked.status is :waiting and not is_set_aside(asked) }
 
 pub fn is_set_aside(asked: Asked) -> Bool {
   asked.status is :waiting and @set_aside.has(asked.prompt.at)

@@ -5,8 +5,10 @@ import time
 import ./rules/diary { Diary }
 import ./rules/schedule { Schedule, office_hours }
 
+// The chime is off, since a sound would move the test to Chromium, where waiting for hours is slow.
 pub fn start_diary() -> BrowserTab {
   tab = open_tab("/")
+  tab.store(:local, "chime", "false")
   tab.click("Start my diary")
   tab
 }

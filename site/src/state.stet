@@ -22,7 +22,14 @@ pub live diary = if @example is some(open) { some(open.diary) } else { @own_diar
 pub live now = @example?.now else @real_now
 pub live is_example = @example is not none
 pub live today = date_at(@now)
-pub live all_asked = if @diary is some(open) { asked_by(open.days, @now) } else { [] }
+pub live own_asked = if @own_diary is some(own) { asked_by(own.days, @real_now) } else { [] }
+
+pub live all_asked = if @example is some(open) {
+  asked_by(open.diary.days, open.now)
+} else {
+  @own_asked
+}
+
 pub live is_unreadable = @saved.is_unreadable
 pub live has_save_failed = @saved.has_failed
 

@@ -38,7 +38,7 @@ pub view ScheduleForm(schedule: Schedule, submit_label: Str, on.save: Schedule) 
         <label>
           <input
             type="checkbox"
-            checked={@weekdays.has(weekday)}
+            checked={@weekdays.has(Weekday(weekday))}
             on.change={toggle(weekday, checked)}
           />
           {locale.weekday_name(weekday, short: true)}

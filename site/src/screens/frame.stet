@@ -1,5 +1,6 @@
 // The bar that leads to each screen, and whichever screen is open.
 import icons { Icon }
+import ../alerts
 import ../answering
 import ../parts/example_banner { ExampleBanner }
 import ../parts/prompt_card { PromptCard }
@@ -22,6 +23,15 @@ pub table Screen | label: Str {
 }
 
 pub view Frame(diary: Diary, screen: Screen) {
+  <title>
+    {
+      if alerts.calling is none {
+        "{screen.label} · Random Moment"
+      } else {
+        "● What are you doing?"
+      }
+    }
+  </title>
   <div class="shell">
     <header>
       <a class="brand" href="?screen=today"><img src="icon.svg" alt=""/>"Random Moment"</a>

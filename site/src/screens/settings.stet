@@ -4,6 +4,7 @@ import time { Date }
 import widgets/toasts
 import ../backup
 import ../parts/activity_editor { ActivityEditor }
+import ../parts/alert_settings { AlertSettings }
 import ../parts/restore_button { RestoreButton }
 import ../parts/schedule_form { ScheduleForm }
 import ../rules/diary { Diary }
@@ -16,6 +17,7 @@ pub view Settings(diary: Diary) {
     <div class="stack">
       <Hours schedule={diary.schedule}/>
       <Leave since={diary.since}/>
+      <AlertSettings/>
     </div>
     <div class="stack">
       <ActivityEditor activities={diary.activities}/>

@@ -1,5 +1,6 @@
-.quiet { display: flex; align-items: center; gap: clamp(1rem, 3vw, 1.6rem) }
-.quiet :global(svg) { flex: none; width: 2.8rem; height: 2.8rem; color: var(--primary-text); stroke-width: 1.3 }
+.quiet { display: flex; flex-wrap: wrap; align-items: center; gap: clamp(1rem, 3vw, 1.6rem) }
+.quiet hgroup { flex: 1 1 14rem }
+.quiet > :global(svg) { flex: none; width: 2.8rem; height: 2.8rem; color: var(--primary-text); stroke-width: 1.3 }
 .quiet h2 { font-size: 1.7rem }
 
 .halves { display: grid; grid-template-columns: 3fr 2fr; gap: 1.2rem; align-items: start }

@@ -1,6 +1,7 @@
 import icons { Icon }
 import locale
 import ../answering
+import ../parts/alert_settings { NotifyButton }
 import ../parts/correction { Correction }
 import ../parts/day_strip { DayStrip }
 import ../parts/notes { Notes }
@@ -60,6 +61,7 @@ view Quiet(diary: Diary) {
         }
       }
     </hgroup>
+    if not state.is_example { <NotifyButton/> }
   </section>
 }
 

@@ -1,0 +1,103 @@
+// Gets someone's attention when their own diary has a prompt, since its tab is seldom in front.
+import browser
+import locale
+import storage
+import ./answering
+import ./state
+
+pub type Permission = not_asked | granted | blocked | unsupported
+
+live chime = storage.slot("chime", true)
+
+pub var permission = current_permission()
+
+// A prompt is announced once, and not again after a reload or an undo.
+var announced_until = Clock.now()
+
+var shown: Notification? = none
+
+pub live is_chime_on = @chime.value
+
+// The moment of the newest prompt that's waiting, even while the example is on show.
+pub live calling = state.own_asked.last_where(answering.needs_answer)?.prompt.at
+
+task announce {
+  restart on @calling
+
+  if @shown.take() is some(stale) { stale.close() }
+  at = @calling else return
+  if at <= @announced_until { return }
+  @announced_until = at
+  if @is_chime_on { ring() }
+  await notify(at)
+}
+
+// Someone may change their mind in the browser's own settings.
+task follow_permission {
+  loop {
+    await Window.wait_for(["focus"])
+    @permission = current_permission()
+  }
+}
+
+fn notify(at: Moment) {
+  if current_permission() is not :granted { return }
+
+  // A phone's browser refuses this. The tag keeps two open tabs from showing one each.
+  notification = Notification(
+    "What are you doing?",
+    body: "Chance picked {locale.moment_time(at)}.",
+    require_interaction: true,
+    tag: "prompt-{at.ms()}",
+  ) catch _ {
+    return
+  }
+
+  @shown = notification
+  _ = await notification.next_click()
+  window.focus()
+}
+
+pub action ask_permission() {
+  skip if running
+
+  _ = await Notification.request_permission() catch _ { return }
+  @permission = current_permission()
+}
+
+fn current_permission() -> Permission {
+  if not window.supports("Notification") { return :unsupported }
+  match Notification.permission {
+    :granted => :granted
+    :denied => :blocked
+    else => :not_asked
+  }
+}
+
+pub fn set_chime(is_on: Bool) {
+  @chime.set(is_on)
+  if is_on { ring() }
+}
+
+action ring() {
+  skip if running
+
+  if not window.supports("AudioContext") { return }
+  audio = AudioContext()
+  play_note(audio, 659.25, 0.0)
+  play_note(audio, 880.0, 0.16)
+  await sleep(2s)
+  await audio.close() catch _ { return }
+}
+
+fn play_note(audio: AudioContext, frequency: F64, delay: F64) {
+  start = audio.current_time + delay
+  tone = OscillatorNode(audio, frequency: frequency, type: :sine)
+  volume = GainNode(audio)
+  volume.gain.set_value_at_time(0.18, start)
+  volume.gain.exponential_ramp_to_value_at_time(0.001, start + 1.1)
+  tone.connect(volume)
+  volume.connect(audio.destination)
+  tone.start(start)
+  tone.stop(start + 1.1)
+}

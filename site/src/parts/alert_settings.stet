@@ -1,0 +1,40 @@
+import icons { Icon }
+import ../alerts { Permission }
+
+table permission_text(permission: Permission) -> Str {
+  :not_asked   => "Without notifications, a prompt is easy to miss."
+  :granted     => "Notifications are on."
+  :blocked     => "Notifications are blocked. You can allow them in the browser's settings for this site."
+  :unsupported => "This browser has no notifications."
+}
+
+pub view AlertSettings() {
+  <section class="panel stack">
+    <hgroup>
+      <h2>"Getting your attention"</h2>
+      <p>"The page can only call you while it's open in a tab, so you may want to pin it."</p>
+    </hgroup>
+    <label>
+      <input
+        type="checkbox"
+        role="switch"
+        checked={alerts.is_chime_on}
+        on.change={alerts.set_chime(checked)}
+      />
+      "Play a chime"
+    </label>
+    <div class="row">
+      <p>{permission_text(alerts.permission)}</p>
+      <NotifyButton/>
+    </div>
+  </section>
+}
+
+// It's only there until the browser has been given an answer.
+pub view NotifyButton() {
+  if alerts.permission is :not_asked {
+    <button class="primary end" on.click={alerts.ask_permission()}>
+      <Icon name={icons.bell}/>"Notify me"
+    </button>
+  }
+}
