@@ -74,3 +74,9 @@ button.link { font-size: 0.88rem }
 
 .figures :is(table, thead, tbody, tr, th, td), .figures { --row-background: var(--sheet); --background: var(--sheet) }
 .figures td.chart { padding-block: 0 }
+
+/* Three short points, side by side. */
+.points { display: grid; grid-template-columns: repeat(auto-fit, minmax(15rem, 1fr)); gap: 1.2rem 2rem; padding: 0; list-style: none }
+.points li { margin: 0; padding-top: 0.8rem; border-top: 2px solid var(--foreground) }
+.points h2 { font-size: 1.2rem }
+.points p { color: var(--muted-foreground) }

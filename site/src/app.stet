@@ -1,4 +1,5 @@
 // A diary that asks what you're doing at random moments, and estimates where your week goes.
+import site
 import widgets/dialog
 import widgets/shortcuts
 import widgets/toasts
@@ -8,6 +9,8 @@ import ./rules/prompt { Reply }
 import ./screens/frame { Frame, Screen }
 import ./screens/welcome { Welcome }
 import ./state
+
+const config = site.Config { base: "./" }
 
 // A saved diary is only replaced or erased after a yes.
 claim before state.overwrite(_) { dialog.confirm returned true }

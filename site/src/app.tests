@@ -91,3 +91,15 @@ test "a damaged diary is reported, and isn't lost" {
   tab.click("Start my diary")
   expect tab.stored(:local, "diary.unread") == `{"seed":`
 }
+
+test "every screen fits a phone" {
+  set_time_limit(120s)
+  tab = open_tab("/")
+  tab.resize(360, 740)
+  expect not tab.overflows_horizontally(css("html"))
+  tab.click("Look around an example")
+  for screen in Screen.all {
+    tab.click(screen.label)
+    expect not tab.overflows_horizontally(css("html"))
+  }
+}

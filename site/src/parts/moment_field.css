@@ -18,7 +18,7 @@
 }
 
 .spot {
-  --mark-size: calc(var(--scale) * min(1.15rem, 92cqw / var(--days)));
+  --mark-size: calc(var(--scale) * min(1.2rem, 102cqw / var(--days)));
   position: absolute;
   left: 50%;
   z-index: 1;

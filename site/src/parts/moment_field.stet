@@ -12,6 +12,7 @@ data Column { key date: Date, starts_month: Bool, prompts: List<Asked> }
 
 pub view MomentField(all: [Asked]) {
   live columns = columns_of(all)
+  live heaviest = all.map(asked => asked.minutes()).max() else 1.0
   live hours = all.map(asked => hour_of(asked.prompt.at))
   live first_hour = (@hours.min() else 9.0).floor()
   live last_hour = (@hours.max() else 16.0).floor() + 1.0
@@ -32,7 +33,7 @@ pub view MomentField(all: [Asked]) {
           <span
             class="spot"
             style.top="{down.round_to(1)}%"
-            style.--scale={(asked.minutes() / 80.0).sqrt().round_to(2)}
+            style.--scale={(asked.minutes() / @heaviest).sqrt().round_to(2)}
           >
             <Mark asked={asked}/>
           </span>

@@ -129,11 +129,11 @@ view ChangeTable(found: [Change], earlier: YearMonth, later: YearMonth) {
     data_table.column("name", "Activity", width: 175, cell_class: "card-top"),
     data_table.column("before", locale.date(earlier.first_day(), :short_month), width: 82),
     data_table.column("after", locale.date(later.first_day(), :short_month), width: 82),
-    data_table.column("points", "Difference", width: 110),
+    data_table.column("points", "Difference", width: 110, cell_class: "card-top"),
     data_table.column(
       "chart",
       "{signed(@scale.low)} to {signed(@scale.high)} points",
-      width: 360,
+      width: 300,
       cell_class: "chart",
       has_data: false,
     ),

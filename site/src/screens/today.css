@@ -21,6 +21,8 @@
 .asked time { font-variant-numeric: tabular-nums; color: var(--muted-foreground); font-size: 0.9rem }
 .asked :global(button) { justify-self: end }
 
+.expect { margin-top: 1rem }
+
 @media (max-width: 52rem) {
   .halves { grid-template-columns: 1fr }
   .asked li { grid-template-columns: 4.2rem 1fr auto auto; gap: 0.3rem }

@@ -39,6 +39,34 @@ pub view Today(diary: Diary) {
     </section>
     <Notes diary={diary}/>
   </div>
+  if state.all_asked.all(asked => asked.prompt.answer is none) {
+    <WhatToExpect prompts={diary.schedule.prompts}/>
+  }
+}
+
+// The first prompt may be hours away, so a new diary says what's coming.
+view WhatToExpect(prompts: Int) {
+  <ul class="points expect">
+    <li>
+      <h2>"Each day"</h2>
+      <p>
+        "Expect {prompts.with_noun("prompt", "prompts")}. Tap what you were doing just then, within five minutes if you can. After two hours, a prompt is missed."
+      </p>
+    </li>
+    <li>
+      <h2>"After a few weeks"</h2>
+      <p>
+        "The shape of your week shows through, and the margins of error narrow with every answer."
+      </p>
+    </li>
+    <li>
+      <h2>"After two months"</h2>
+      <p>
+        "You can see what has really changed. "
+        <button class="link" on.click={state.open_example()}>"See it in an example"</button>
+      </p>
+    </li>
+  </ul>
 }
 
 view Quiet(diary: Diary) {

@@ -10,7 +10,9 @@ test "the day lists each prompt so far as answered, late or missed, and draws it
   moments = todays_moments(tab)
   expect tab.is_visible("No prompt has come today.")
   wait_until(moments[0] + 1s)
+  expect tab.is_visible("See it in an example")
   tab.click("Meetings")
+  expect not tab.is_visible("See it in an example")
   wait_until(moments[1] + 6m)
   tab.click("Break")
   expect statuses(tab) == ["Answered", "Late"]

@@ -74,23 +74,23 @@ view Shares(slices: [Slice], diary: Diary) {
   live week_hours = F64(diary.schedule.minutes_a_week()) / 60.0
   live columns = [
     data_table.column("name", "Activity", width: 180, cell_class: "card-top"),
-    data_table.column("percent", "Share", width: 110),
+    data_table.column("percent", "Share", width: 110, cell_class: "card-top"),
     data_table.column(
       "chart",
       "0 to {@scale.high}%",
-      width: 380,
+      width: 320,
       cell_class: "chart",
       has_data: false,
     ),
     data_table.column(
       "hours",
-      "Hours in {locale.number(@week_hours, max_decimals: 1)}",
+      "Of {locale.number(@week_hours, max_decimals: 1)} hours",
       width: 115,
       numeric: true,
       has_data: false,
     ),
-    data_table.column("missed", "With the missed", width: 115, numeric: true, has_data: false),
-    data_table.column("answers", "Answers", width: 90),
+    data_table.column("missed", "With misses", width: 115, numeric: true, has_data: false),
+    data_table.column("answers", "Answers", width: 90, cell_class: "wide-only"),
   ]
   live table = data_table.table(@rows, row => "{row.id}", @columns, is_paged: false)
 
@@ -115,7 +115,7 @@ view Shares(slices: [Slice], diary: Diary) {
   </data_table.Table>
   <IntervalKey zero_label="Zero"/>
   <p class="muted">
-    "The true share is within the margin at least 19 times in 20, if the missed moments were like the rest. “With the missed” gives the share if none of them was this activity, and if they all were."
+    "The true share is within the margin about 19 times in 20, if the missed moments were like the rest. “With misses” gives the share if none of them was this activity, and if they all were."
   </p>
 }
 
@@ -148,7 +148,7 @@ view Moments(all: [Asked]) {
     <hgroup>
       <h2>"The moments behind it"</h2>
       <p>
-        "Each column is a working day, from morning down to evening, and a ring is a missed prompt. A day with more prompts has smaller dots, since each then stands for less of your time."
+        "Each column is a working day, from morning down to evening. A ring is a missed prompt, and a pale dot wasn't at work. A day with more prompts has smaller dots, since each then stands for less of your time."
         if Set.of(all.map(asked => asked.date)).size > max_days {
           " These are the latest {max_days} days."
         }

@@ -43,7 +43,9 @@ test "the drawings match the figures" {
   expect style_of(tab, ".week-bar > .tint-3") == "flex-grow: 50;"
   expect tab.count(css(".field .day")) == 3 and tab.count(css(".field .mark.tint-3")) == 3
   expect tab.count(css(".field .mark[data-status=missed]")) == 1
-  expect style_of(tab, ".day:first-child .spot:last-child").contains("--scale: 0.71")
+
+  // It stands for a sixth as long as the heaviest, so it has a sixth of the area.
+  expect style_of(tab, ".day:first-child .spot:last-child").contains("--scale: 0.41")
 }
 
 test "a month can be looked at alone" {

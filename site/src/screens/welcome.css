@@ -8,11 +8,6 @@
 figcaption { display: flex; flex-wrap: wrap; gap: 0.2rem 1rem; font-size: 0.85rem }
 figcaption > span:first-child { flex-basis: 100% }
 
-.promises { display: grid; grid-template-columns: repeat(auto-fit, minmax(15rem, 1fr)); gap: 1.2rem 2rem; padding: 0; list-style: none }
-.promises li { margin: 0; padding-top: 0.8rem; border-top: 2px solid var(--foreground) }
-.promises h2 { font-size: 1.2rem }
-.promises p { color: var(--muted-foreground) }
-
 @media (max-width: 52rem) {
   .opening { grid-template-columns: 1fr }
 }

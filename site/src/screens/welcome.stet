@@ -39,7 +39,7 @@ pub view Welcome() {
       </section>
     </div>
     <ExampleFigure/>
-    <ul class="promises">
+    <ul class="points">
       <li>
         <h2>"Chance picks the moments"</h2>
         <p>"What you volunteer is kept apart, since people mostly volunteer what stands out."</p>
