@@ -21,6 +21,7 @@ pub fn Asked.minutes(self) -> F64 { F64(@weight) / F64(parts_per_minute) }
 fn asked_on(date: Date, day: Day, now: Moment) -> List<Asked> {
   claim result.size == day.prompts.count(prompt => has_come(prompt, now))
   claim every asked in result { is_from(asked, day, now) and asked.date == date }
+  claim lists_all(result, date, day, now)
 
   var found = List<Asked>()
   for index, prompt in day.prompts {
@@ -40,6 +41,8 @@ pub fn asked_by(days: Map<Date, Day>, now: Moment) -> List<Asked> {
     days.get(asked.date) is some(day) and is_from(asked, day, now)
   }
 
+  claim every date, day in days { lists_all(result, date, day, now) }
+
   var found = List<Asked>()
   for date, day in days { found.append(asked_on(date, day, now)) }
   found.sort_by(asked => asked.prompt.at)
@@ -49,6 +52,12 @@ pub fn asked_by(days: Map<Date, Day>, now: Moment) -> List<Asked> {
 // A prompt with an answer has come, even if the clock has been put back since.
 spec fn has_come(prompt: Prompt, now: Moment) -> Bool {
   prompt.at <= now or prompt.answer is not none
+}
+
+spec fn lists_all(all: [Asked], date: Date, day: Day, now: Moment) -> Bool {
+  every index, prompt in day.prompts {
+    not has_come(prompt, now) or any asked in all { asked.date == date and asked.index == index }
+  }
 }
 
 spec fn is_from(asked: Asked, day: Day, now: Moment) -> Bool {
