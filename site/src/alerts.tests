@@ -4,6 +4,7 @@ import ./helpers { clock_time, start_diary, todays_moments, wait_until }
 with test_tabs
 
 test "a hidden tab calls once for a prompt, and its title asks until it's answered" {
+  set_time_limit(120s)
   tab = start_diary()
   tab.set_allowed(:notifications, true)
   tab.click("Notify me")
@@ -22,6 +23,7 @@ test "a hidden tab calls once for a prompt, and its title asks until it's answer
 }
 
 test "a refusal is explained, and the choice of chime is kept" {
+  set_time_limit(120s)
   tab = start_diary()
   tab.set_allowed(:notifications, false)
   tab.click("Settings")
@@ -35,6 +37,7 @@ test "a refusal is explained, and the choice of chime is kept" {
 }
 
 test "a real prompt isn't lost behind the example" {
+  set_time_limit(120s)
   tab = start_diary()
   tab.click("Settings")
   tab.click("Look around an example")

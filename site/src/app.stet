@@ -24,7 +24,12 @@ view Page(screen: Screen = :today) at "/" {
     []
   }
 
-  <div on.keydown={if @listener.press(event, @commands) is some(reply) { answering.reply(reply) }}>
+  // A key that's held down would go on to answer the prompts that are waiting behind this one.
+  fn press(key: KeyEvent) {
+    if not key.repeat and @listener.press(key, @commands) is some(reply) { answering.reply(reply) }
+  }
+
+  <div on.keydown={press(event)}>
     if state.has_save_failed {
       <p class="alert danger unsaved" role="alert">
         "This browser couldn't save your latest change. Its storage may be full or turned off, so download a backup from Settings."

@@ -103,3 +103,34 @@ test "every screen fits a phone" {
     expect not tab.overflows_horizontally(css("html"))
   }
 }
+
+test "a digit that's typed into a control doesn't answer the prompt above it" {
+  set_time_limit(120s)
+  tab = start_diary()
+  tab.click("Settings")
+  wait_until(todays_moments(tab)[0] + 1s)
+  tab.press_in(each("Prompts a day", "Start", "Back at work on", "New activity"), "4")
+  expect tab.is_visible("What are you doing?")
+}
+
+test "a key that's held down answers one prompt" {
+  // There's a prompt in every 40 minutes, so three are waiting when the day ends.
+  morning = open_tab("/")
+  morning.type("Prompts a day", "12")
+  morning.click("Start my diary")
+  morning.close()
+  wait(8h)
+  tab = open_tab("/")
+  expect tab.count(css(".asked .badge", text: "Waiting")) == 3
+  tab.key_down("1")
+  wait(1s)
+  tab.key_repeat("1")
+  expect tab.count(css(".asked .badge", text: "Waiting")) == 2
+}
+
+test "random taps in the example break nothing" {
+  set_time_limit(120s)
+  tab = open_tab("/?screen={each(Screen.all).name}")
+  tab.click("Look around an example")
+  tab.run_random_steps(30)
+}

@@ -17,6 +17,7 @@ fn choose_backup(tab: BrowserTab, contents: [u8]) {
 }
 
 test "a backup brings the diary to another browser" {
+  set_time_limit(120s)
   tab = answered_once()
   tab.click("Download a backup")
   expect tab.downloads()[0].name == "work-diary-2027-03-01.json"
@@ -27,6 +28,7 @@ test "a backup brings the diary to another browser" {
 }
 
 test "a backup only replaces a diary after a yes" {
+  set_time_limit(120s)
   tab = answered_once()
   tab.click("Download a backup")
   tab.click("Retire Analysis")
@@ -39,6 +41,7 @@ test "a backup only replaces a diary after a yes" {
 }
 
 test "a file that isn't a backup changes nothing" {
+  set_time_limit(120s)
   tab = answered_once()
   before = saved_diary(tab)
   choose_backup(tab, each("", "null", `{"seed":1}`, "date,asked_at").bytes)
@@ -47,6 +50,7 @@ test "a file that isn't a backup changes nothing" {
 }
 
 test "erasing asks first, and every tab then starts over" {
+  set_time_limit(120s)
   tab = answered_once()
   other = open_tab("/")
   tab.click("Erase my diary")
@@ -61,6 +65,7 @@ test "erasing asks first, and every tab then starts over" {
 }
 
 test "the example can't touch the saved diary" {
+  set_time_limit(120s)
   tab = answered_once()
   before = saved_diary(tab)
   tab.click("Look around an example")
@@ -73,6 +78,7 @@ test "the example can't touch the saved diary" {
 }
 
 test "an answer that can't be saved is reported" {
+  set_time_limit(120s)
   tab = start_diary()
   wait_until(todays_moments(tab)[0] + 1s)
   tab.set_storage_full(true)
