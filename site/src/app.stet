@@ -1,4 +1,5 @@
 // A diary that asks what you're doing at random moments, and estimates where your week goes.
+import router
 import site
 import widgets/dialog
 import widgets/shortcuts
@@ -15,9 +16,11 @@ const config = site.Config { base: "./" }
 // A saved diary is only replaced or erased after a yes.
 claim before state.overwrite(_) { dialog.confirm returned true }
 
-// The screen is in the query string, so that any host of plain files can serve a reload.
-view Page(screen: Screen = :today) at "/" {
+view Page() {
   var listener = shortcuts.Listener()
+
+  // The screen is in the query string, so that the page works from any folder of plain files.
+  live screen = Screen.from_name(router.query("screen") else "") else Screen.today
   live commands = if state.diary is some(open) and answering.current is not none {
     reply_keys(open)
   } else {
@@ -36,7 +39,7 @@ view Page(screen: Screen = :today) at "/" {
       </p>
     }
     if state.diary is some(open) {
-      <Frame diary={open} screen={screen}/>
+      <Frame diary={open} screen={@screen}/>
     } else {
       <Welcome/>
     }

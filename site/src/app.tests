@@ -134,3 +134,12 @@ test "random taps in the example break nothing" {
   tab.click("Look around an example")
   tab.run_random_steps(30)
 }
+
+test "Back returns to the screen before, and an unknown screen is Today" {
+  tab = start_diary()
+  tab.visit("/?screen=nonsense")
+  tab.click("Settings")
+  expect tab.texts(css("h1")) == ["Settings"]
+  tab.back()
+  expect tab.texts(css("h1")) == ["Monday, March 1, 2027"]
+}
