@@ -21,11 +21,18 @@ pub view ResponsePanel(all: [Asked]) {
       <span style.flex-grow={@response.waiting}></span>
     </div>
     <dl class="counts">
-      <div><dt><span class="dot on-time"></span>"Answered"</dt><dd>{@response.answered}</dd></div>
-      <div><dt><span class="dot late"></span>"Late"</dt><dd>{@response.late}</dd></div>
-      <div><dt><span class="dot missed"></span>"Missed"</dt><dd>{@response.missed}</dd></div>
+      <div>
+        <dt><span class="dot on-time"></span>"Answered"</dt>
+        <dd>{@response.answered.with_commas()}</dd>
+      </div>
+      <div>
+        <dt><span class="dot late"></span>"Late"</dt><dd>{@response.late.with_commas()}</dd>
+      </div>
+      <div>
+        <dt><span class="dot missed"></span>"Missed"</dt><dd>{@response.missed.with_commas()}</dd>
+      </div>
       if @response.waiting > 0 {
-        <div><dt>"Still waiting"</dt><dd>{@response.waiting}</dd></div>
+        <div><dt>"Still waiting"</dt><dd>{@response.waiting.with_commas()}</dd></div>
       }
     </dl>
     <p class="muted">

@@ -126,22 +126,21 @@ view ChangeTable(found: [Change], earlier: YearMonth, later: YearMonth) {
     found.map(change => max(change.gap.most, -change.gap.least) + change.gap.margin).max() else 0
   live scale = Scale.covering(-min(@reach, 100), min(@reach, 100))
   live columns = [
-    data_table.column("name", "Activity", width: 175, cell_class: "card-top"),
-    data_table.column("before", locale.date(earlier.first_day(), :short_month), width: 82),
-    data_table.column("after", locale.date(later.first_day(), :short_month), width: 82),
+    data_table.column("name", "Activity", width: 160, cell_class: "card-top"),
+    data_table.column("before", locale.date(earlier.first_day(), :short_month), width: 76),
+    data_table.column("after", locale.date(later.first_day(), :short_month), width: 76),
     data_table.column("points", "Difference", width: 110, cell_class: "card-top"),
     data_table.column(
       "chart",
       "{signed(@scale.low)} to {signed(@scale.high)} points",
-      width: 300,
       cell_class: "chart",
       has_data: false,
     ),
-    data_table.column("verdict", "Verdict", width: 185, has_data: false),
+    data_table.column("verdict", "Verdict", width: 175, has_data: false),
   ]
   live table = data_table.table(@rows, row => row.name, @columns, is_paged: false)
 
-  <data_table.Table table={@table} label="Differences between the months" class="figures">
+  <data_table.Table table={@table} label="Differences between the months" class="figures in-pane">
     view cell(row, field) {
       Change { activity, gap, .. } = found.get(row.position) else return
       match field {

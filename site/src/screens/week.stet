@@ -73,28 +73,22 @@ view Shares(slices: [Slice], diary: Diary) {
   live scale = Scale.covering(0, min(100, @rows.map(row => row.most + row.margin).max() else 0))
   live week_hours = F64(diary.schedule.minutes_a_week()) / 60.0
   live columns = [
-    data_table.column("name", "Activity", width: 180, cell_class: "card-top"),
-    data_table.column("percent", "Share", width: 110, cell_class: "card-top"),
-    data_table.column(
-      "chart",
-      "0 to {@scale.high}%",
-      width: 320,
-      cell_class: "chart",
-      has_data: false,
-    ),
+    data_table.column("name", "Activity", width: 160, cell_class: "card-top"),
+    data_table.column("percent", "Share", width: 100, cell_class: "card-top"),
+    data_table.column("chart", "0 to {@scale.high}%", cell_class: "chart", has_data: false),
     data_table.column(
       "hours",
       "Of {locale.number(@week_hours, max_decimals: 1)} hours",
-      width: 115,
+      width: 105,
       numeric: true,
       has_data: false,
     ),
-    data_table.column("missed", "With misses", width: 115, numeric: true, has_data: false),
+    data_table.column("missed", "With misses", width: 105, numeric: true, has_data: false),
     data_table.column("answers", "Answers", width: 90, cell_class: "wide-only"),
   ]
   live table = data_table.table(@rows, row => "{row.id}", @columns, is_paged: false)
 
-  <data_table.Table table={@table} label="Shares of working time" class="figures">
+  <data_table.Table table={@table} label="Shares of working time" class="figures in-pane">
     view cell(row, field) {
       match field {
         "name" => <ActivityLabel activity={diary.activities.all[row.id]}/>
