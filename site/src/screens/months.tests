@@ -43,6 +43,8 @@ test "the small charts join two months only where the change is real" {
   expect tab.count(css("line.step")) == 2
 
   // The tallest bar reaches 58%, so 25% is 88 × 25 / 58 above the baseline at 104.
+  bar = css("figure.tint-0 rect:last-of-type")
+  expect tab.attribute(bar, "y") == "16" and tab.attribute(bar, "height") == "24.3"
   step = css("figure.tint-0 line.step")
   expect ["x1", "y1", "x2", "y2"].map(name => tab.attribute(step, name) else "")
     == ["120", "66.1", "200", "28.1"]
@@ -66,6 +68,10 @@ test "a difference that the missed prompts could explain isn't announced" {
   expect tab.texts(css(".difference"))[0] == "+25 ± 16"
   expect tab.texts(css("td .badge"))[0] == "Misses could explain it"
   expect tab.count(css("line.step")) == 0
+
+  // The misses could make it from 10 to 30, so the hatching runs from −6 to 46.
+  expect tab.is_visible("−50 to +50 points")
+  expect tab.attribute(css(".interval.tint-0 .reach"), "style") == "left: 44%; right: 4%;"
 }
 
 test "a change to the list of activities is pointed out" {

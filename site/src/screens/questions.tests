@@ -30,6 +30,8 @@ test "a limit is answered once it's outside the margin, and forecast until then"
 
   // The chart is 109 days wide, and 11.3 points tall.
   expect tab.attribute(css(".guide"), "d") == "M 34 87.8 H 268.8 V 140"
+  curve = tab.attribute(css(".asker polyline"), "points") else ""
+  expect curve.starts_with("34,22 ") and curve.ends_with(" 350,94.1")
   tab.type("Percent", "50")
   expect answer(tab)[0] == "Too close to call"
 }

@@ -1,4 +1,4 @@
-import test_tabs { BrowserTab, css, wait }
+import test_tabs { BrowserTab, css, open_blank_tab, wait }
 import ../helpers { clock_time, saved_diary, start_diary, todays_moments, wait_until }
 
 with test_tabs
@@ -6,6 +6,7 @@ with test_tabs
 fn statuses(tab: BrowserTab) -> List<Text> { tab.texts(css(".asked .badge")) }
 
 test "the day lists each prompt so far as answered, late or missed, and draws it in its place" {
+  set_time_limit(120s)
   tab = start_diary()
   moments = todays_moments(tab)
   expect tab.is_visible("No prompt has come today.")
@@ -25,6 +26,7 @@ test "the day lists each prompt so far as answered, late or missed, and draws it
   expect (tab.attribute(css(".pin:has(.tint-6)"), "style") else "").contains("{along.round_to(1)}%")
 
   wait(10h)
+  expect tab.attribute(css(".past"), "style") == "width: 100%;"
   expect statuses(tab) == ["Answered", "Late", "Missed", "Missed", "Missed", "Missed"]
   expect tab.count(css(".asked button", text: "Undo")) == 0
 
@@ -71,4 +73,20 @@ test "a note doesn't answer the prompt that's waiting, even with a digit in it" 
   expect statuses(tab) == ["Waiting"] and tab.is_disabled("Add note")
   tab.click("Remove the note from {clock_time(first)}")
   expect tab.count(css(".notes li")) == 0
+}
+
+test "the day begins and ends by the person's own clock" {
+  // It's just after 10 PM on Monday there.
+  tab = open_blank_tab()
+  tab.set_time_zone("Pacific/Auckland")
+  tab.visit("/")
+  tab.type("Start", "00:30")
+  tab.click("Start my diary")
+  tab.type("Activity", "Break")
+  tab.click("Add note")
+  expect tab.is_visible("Off the clock") and tab.count(css(".notes li")) == 1
+
+  wait(2h + 31m)
+  expect tab.is_visible("Tuesday, March 2, 2027") and tab.count(css(".notes li")) == 0
+  expect tab.texts(css(".ends span")) == ["12:30 AM", "5:00 PM"]
 }

@@ -48,6 +48,25 @@ test "the drawings match the figures" {
   expect style_of(tab, ".day:first-child .spot:last-child").contains("--scale: 0.41")
 }
 
+test "each dot is at its time of day, and the bar splits the prompts as the counts do" {
+  tab = open_with(uneven_diary(), "Week")
+  day = uneven_diary().days.values()[0]
+  hours = (day.prompts[11].at - day.start).float_seconds() / 3600.0
+  expect style_of(tab, ".day:first-child .spot:last-child")
+    .contains("top: {(hours * 12.5).round_to(1)}%")
+  expect [".on-time", ".late", ".missed"].map(part => style_of(tab, ".split-bar {part}"))
+    == ["flex-grow: 15;", "flex-grow: 2;", "flex-grow: 1;"]
+  expect tab.screen().contains("leave out 1 moment when you weren't at work")
+}
+
+test "the hours are those of the person's own week" {
+  tab = open_with(uneven_diary(), "Settings")
+  for day in ["Thu", "Fri"] { tab.click(day) }
+  tab.click("Save hours")
+  tab.click("Week")
+  expect tab.is_visible("Of 24 hours") and tab.texts(css(".hours"))[0] == "4–20 h"
+}
+
 test "a month can be looked at alone" {
   tab = open_with(uneven_diary(), "Week")
   tab.type("Period", "February 2027")
