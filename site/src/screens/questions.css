@@ -1,5 +1,3 @@
-.kinds { display: flex; flex-wrap: wrap; gap: 0.4rem }
-
 .sentence { max-width: none; padding-bottom: 1rem; border-bottom: 1px solid var(--rule); font: 500 clamp(1.2rem, 3vw, 1.55rem) / 2 var(--font-heading) }
 
 .sentence :is(input, select) {

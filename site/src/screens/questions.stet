@@ -1,5 +1,6 @@
 // Puts questions to the diary, and keeps those that are worth coming back to.
 import time { YearMonth }
+import widgets/tabs
 import ../parts/question_answer { QuestionAnswer, question_text }
 import ../parts/wording { month_text }
 import ../rules/activities { Activities }
@@ -11,10 +12,10 @@ import ../rules/trend { answered_months }
 import ../state
 
 table Kind      | label: Str {
-  exceeds       | "Over a limit?"
-  outweighs     | "Which takes more?"
-  changed_since | "Has it changed?"
-  known_within  | "How much exactly?"
+  exceeds       | "Limit"
+  outweighs     | "Compare"
+  changed_since | "Change"
+  known_within  | "Precision"
 }
 
 pub view Questions(diary: Diary) {
@@ -58,64 +59,64 @@ view Asker(diary: Diary) {
   }
 
   <section class="panel stack asker">
-    <div class="kinds" role="group" aria-label="Kind of question">
-      for choice in Kind.all {
-        <button
-          aria-pressed={choice == @kind}
-          class.primary={choice == @kind}
-          on.click={@kind = choice}
-        >
-          {choice.label}
-        </button>
+    <tabs.Tabs
+      id="kinds"
+      aria-label="Kind of question"
+      items={Kind.all}
+      selected={@kind}
+      on.select={@kind = value}
+    >
+      view label(choice) { {choice.label} }
+    </tabs.Tabs>
+    <tabs.Panel id="kinds" class="stack">
+      <p class="sentence">
+        match @kind {
+          :exceeds => {
+            "Do I spend more than "
+            <input aria-label="Percent" inputmode="numeric" value={edit @percent}/>
+            "% of my time on "
+            <ActivitySelect label="Activity" activities={diary.activities} id={edit @activity}/>
+          }
+          :outweighs => {
+            "Do I spend more time on "
+            <ActivitySelect label="Activity" activities={diary.activities} id={edit @activity}/>
+            " than on "
+            <ActivitySelect label="Other activity" activities={diary.activities} id={edit @rival}/>
+          }
+          :changed_since => {
+            "Has my time on "
+            <ActivitySelect label="Activity" activities={diary.activities} id={edit @activity}/>
+            " changed since "
+            <select aria-label="Month" value={edit @month}>
+              if @month is none { <option value="">"a month"</option> }
+              for choice in past_months() key choice {
+                <option value="{choice}">{month_text(choice)}</option>
+              }
+            </select>
+          }
+          :known_within => {
+            "What share goes on "
+            <ActivitySelect label="Activity" activities={diary.activities} id={edit @activity}/>
+            ", to within "
+            <input aria-label="Points" inputmode="numeric" value={edit @points}/>
+            " points"
+          }
+        }
+        "?"
+      </p>
+      if @test is some(chosen) {
+        question = Question { activity: @activity, test: chosen }
+        is_kept = diary.questions.has(question)
+        <QuestionAnswer question={question} diary={diary}/>
+        <div>
+          <button disabled={is_kept} on.click={state.keep_question(question)}>
+            if is_kept { "Kept below" } else { "Keep this question" }
+          </button>
+        </div>
+      } else {
+        <p class="alert" role="status">{whats_missing(@kind)}</p>
       }
-    </div>
-    <p class="sentence">
-      match @kind {
-        :exceeds => {
-          "Do I spend more than "
-          <input aria-label="Percent" inputmode="numeric" value={edit @percent}/>
-          "% of my time on "
-          <ActivitySelect label="Activity" activities={diary.activities} id={edit @activity}/>
-        }
-        :outweighs => {
-          "Do I spend more time on "
-          <ActivitySelect label="Activity" activities={diary.activities} id={edit @activity}/>
-          " than on "
-          <ActivitySelect label="Other activity" activities={diary.activities} id={edit @rival}/>
-        }
-        :changed_since => {
-          "Has my time on "
-          <ActivitySelect label="Activity" activities={diary.activities} id={edit @activity}/>
-          " changed since "
-          <select aria-label="Month" value={edit @month}>
-            if @month is none { <option value="">"a month"</option> }
-            for choice in past_months() key choice {
-              <option value="{choice}">{month_text(choice)}</option>
-            }
-          </select>
-        }
-        :known_within => {
-          "What share goes on "
-          <ActivitySelect label="Activity" activities={diary.activities} id={edit @activity}/>
-          ", to within "
-          <input aria-label="Points" inputmode="numeric" value={edit @points}/>
-          " points"
-        }
-      }
-      "?"
-    </p>
-    if @test is some(chosen) {
-      question = Question { activity: @activity, test: chosen }
-      is_kept = diary.questions.has(question)
-      <QuestionAnswer question={question} diary={diary}/>
-      <div>
-        <button disabled={is_kept} on.click={state.keep_question(question)}>
-          if is_kept { "Kept below" } else { "Keep this question" }
-        </button>
-      </div>
-    } else {
-      <p class="alert" role="status">{whats_missing(@kind)}</p>
-    }
+    </tabs.Panel>
   </section>
 }
 

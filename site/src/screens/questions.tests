@@ -38,14 +38,14 @@ test "a limit is answered once it's outside the margin, and forecast until then"
 
 test "the other kinds of question" {
   tab = february()
-  tab.click("Which takes more?")
+  tab.click("Compare")
   expect answer(tab)[..2] == ["Yes", "So far it's 50% against 25%, a difference of +25 ± 20."]
-  tab.click("How much exactly?")
+  tab.click("Precision")
   tab.type("Points", "10")
   expect answer(tab)[..2] == ["About 6 more working days", "So far it's 50% ± 12."]
   tab.type("Points", "12")
   expect answer(tab)[0] == "50%, give or take 12"
-  tab.click("Has it changed?")
+  tab.click("Change")
   expect answer(tab)[0] == "Too early to say"
 }
 
@@ -54,7 +54,7 @@ test "a change since a month is only announced beyond its margin" {
   add_days(edit diary, "2027-01-01", List.filled(20, "00112233"[..]))
   add_days(edit diary, "2027-02-01", List.filled(20, "00002223"[..]))
   tab = open_with(diary, "Questions")
-  tab.click("Has it changed?")
+  tab.click("Change")
   tab.type("Month", "January 2027")
   expect answer(tab)[..2]
     == ["Yes, it has risen", "So far it's 50% against 25%, a difference of +25 ± 16."]
@@ -78,7 +78,7 @@ test "a question that's half filled in gets a hint, and can't be kept" {
   tab.type("Percent", each("", "150", "a lot"))
   expect tab.is_visible("Give a whole percentage from 1 to 99.")
   expect not tab.is_visible("Keep this question")
-  tab.click("Which takes more?")
+  tab.click("Compare")
   tab.type("Other activity", "Analysis")
   expect tab.is_visible("Choose two different activities.")
 }
