@@ -9,6 +9,7 @@ import ../rules/schedule { Schedule }
 import ../state
 import ./activity_label { tint_of }
 import ./forecast_chart { ForecastChart }
+import ./list_warning { ListWarning }
 import ./wording { month_text, points_text, signed }
 
 pub fn question_text(question: Question, activities: Activities) -> Text {
@@ -48,6 +49,9 @@ pub view QuestionAnswer(question: Question, diary: Diary) {
       </div>
     }
   </div>
+  if question.test is :changed_since(month) {
+    <ListWarning activities={diary.activities} first={month.first_day()} last={state.today}/>
+  }
 }
 
 fn headline(question: Question, inquiry: Inquiry, outlook: Outlook) -> Text {

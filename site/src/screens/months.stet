@@ -6,6 +6,7 @@ import time { YearMonth }
 import extra/data_table
 import ../parts/activity_label { ActivityLabel, tint_of }
 import ../parts/interval { Interval, IntervalKey, Scale }
+import ../parts/list_warning { ListWarning }
 import ../parts/trend_charts { TrendCharts }
 import ../parts/wording { month_text, points_text, signed }
 import ../rules/activities { Activities }
@@ -68,11 +69,7 @@ view Comparison(activities: Activities, months: [YearMonth]) {
   } else {
     <section class="panel stack">
       <Findings found={@found} earlier={@earlier} later={@later}/>
-      if activities.changed_during(@earlier.first_day(), @later.last_day()) {
-        <p class="alert warning">
-          "Your list of activities changed in this time. That can move a share even when the work is the same."
-        </p>
-      }
+      <ListWarning activities={activities} first={@earlier.first_day()} last={@later.last_day()}/>
       <ChangeTable found={@found} earlier={@earlier} later={@later}/>
     </section>
   }

@@ -61,7 +61,13 @@ test "a change since a month is only announced beyond its margin" {
   tab.type("Activity", "Data cleaning")
   expect answer(tab)[0] == "Yes, it has fallen"
   tab.type("Activity", "Enquiries")
-  expect answer(tab)[0] == "Too close to call"
+  expect answer(tab)[0] == "Too close to call" and tab.count(css(".alert")) == 0
+
+  tab.click("Settings")
+  tab.click("Retire Break")
+  tab.click("Questions")
+  tab.click("Change")
+  expect tab.has_text(css(".alert"), "Your list of activities changed")
 }
 
 test "missed prompts can hold back an answer" {
