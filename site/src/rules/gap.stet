@@ -27,6 +27,9 @@ pub fn Gap.verdict(self) -> Verdict {
   claim (result is :higher) == (@least > @margin)
   claim (result is :lower) == (@most < -@margin)
 
+  // Nobody is told of a change that's within the margin of error.
+  claim if result.is_real() { @points > @margin or @points < -@margin }
+
   if @points.abs() <= @margin { return :within_margin }
   if @least > @margin { return :higher }
   if @most < -@margin { return :lower }
