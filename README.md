@@ -25,7 +25,7 @@ The rules are in site/src/rules. The proofs are about that code, and say nothing
 - *Only tested:* Every second of the day has the same chance, the right days are drawn, and the screens make their figures from that list.
 
 **Every prompt is counted as answered, late or missed.** It's answered within five minutes, late after that, and missed if it has no answer after two hours. Until then it's counted as waiting. Prompts are drawn for days when the page was closed too.
-- *Proved:* The list has every prompt that has come, once, with the status that those limits give it, and the counts add up to its length. No activity can be named or withdrawn after two hours.
+- *Proved:* The list has every prompt that has come, once, with the status that those limits give it, and the counts add up to its length. A prompt refuses to take an activity, or give one up, after two hours.
 
 **A heavily sampled day counts for no more than another.** Each prompt stands for its day's length divided by its number of prompts.
 - *Proved:* A day's weights add up to exactly its length.

@@ -14,6 +14,13 @@ pub type Verdict =
 
 // How far `share` is above `base`.
 pub fn Gap.of(share: Share, base: Share, margin: Size) -> Gap {
+  claim result.points == share.percent - base.percent and result.margin == margin
+
+  // Wherever the missed prompts really put the two shares, their difference is in the range.
+  claim every high in share.least..=share.most {
+    every low in base.least..=base.most { result.least <= high - low <= result.most }
+  }
+
   Gap {
     points: share.percent - base.percent,
     least: share.least - base.most,
