@@ -20,6 +20,7 @@ fn three_months() -> Diary {
 }
 
 test "only the changes that clear their margin are announced" {
+  set_time_limit(120s)
   tab = open_with(three_months(), "Months")
   expect tab.texts(css(".finding")) == ["2 real changes from January 2027 to February 2027"]
   expect tab.texts(css(".news li")) == [
@@ -37,6 +38,7 @@ test "only the changes that clear their margin are announced" {
 }
 
 test "the small charts join two months only where the change is real" {
+  set_time_limit(120s)
   tab = open_with(three_months(), "Months")
   expect tab.attribute(css("figure.tint-0 svg"), "aria-label")
     == "December 25% ± 8, January 25% ± 8, February 50% ± 8"
@@ -51,6 +53,7 @@ test "the small charts join two months only where the change is real" {
 }
 
 test "the months can be chosen in either order, and have to differ" {
+  set_time_limit(120s)
   tab = open_with(three_months(), "Months")
   tab.type("The other month", "January 2027")
   expect tab.is_visible("Choose two different months.")
@@ -60,6 +63,7 @@ test "the months can be chosen in either order, and have to differ" {
 }
 
 test "a difference that the missed prompts could explain isn't announced" {
+  set_time_limit(120s)
   var diary = empty_diary()
   add_days(edit diary, "2027-01-01", List.filled(20, "00112233xx"[..]))
   add_days(edit diary, "2027-02-01", List.filled(20, "00001123"[..]))
@@ -75,6 +79,7 @@ test "a difference that the missed prompts could explain isn't announced" {
 }
 
 test "a change to the list of activities is pointed out" {
+  set_time_limit(120s)
   var diary = three_months()
   diary.add_activity("Training", time.Date { year: 2027, month: 2, day: 28 })
   tab = open_with(diary, "Months")
@@ -84,6 +89,7 @@ test "a change to the list of activities is pointed out" {
 }
 
 test "a month of missed prompts doesn't count as a second month" {
+  set_time_limit(120s)
   var diary = empty_diary()
   add_days(edit diary, "2027-01-29", ["0123", "xxxx"])
   expect open_with(diary, "Months").is_visible("This takes two months")

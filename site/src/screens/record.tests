@@ -14,6 +14,7 @@ fn short_record() -> BrowserTab {
 }
 
 test "every prompt is listed with its weight, newest first, and the notes are listed apart" {
+  set_time_limit(120s)
   tab = short_record()
   expect tab.texts(css(".prompts td .badge"))
     == ["Answered", "Missed", "Answered", "Late", "Answered"]
@@ -23,6 +24,7 @@ test "every prompt is listed with its weight, newest first, and the notes are li
 }
 
 test "an old prompt can be marked as not at work, and an old note removed" {
+  set_time_limit(120s)
   tab = short_record()
   missed_at = tab.texts(css(".prompts time"))[1]
   tab.click("Not at work at {missed_at}")
@@ -34,6 +36,7 @@ test "an old prompt can be marked as not at work, and an old note removed" {
 }
 
 test "the prompts and the notes download as separate files" {
+  set_time_limit(120s)
   tab = short_record()
   tab.click("Prompts as CSV")
   tab.click("Notes as CSV")

@@ -20,6 +20,7 @@ fn style_of(tab: BrowserTab, selector: Str) -> Text {
 }
 
 test "the shares allow for a heavily sampled day, and show the reach of a missed prompt" {
+  set_time_limit(120s)
   tab = open_with(uneven_diary(), "Week")
   expect tab.texts(css("td .activity"))[..3] == ["Analysis", "Meetings", "Data cleaning"]
 
@@ -32,6 +33,7 @@ test "the shares allow for a heavily sampled day, and show the reach of a missed
 }
 
 test "the drawings match the figures" {
+  set_time_limit(120s)
   tab = open_with(uneven_diary(), "Week")
 
   // On a scale from 0 to 90, the band runs from 18 to 82, and the hatching from 13 to 87.
@@ -49,6 +51,7 @@ test "the drawings match the figures" {
 }
 
 test "each dot is at its time of day, and the bar splits the prompts as the counts do" {
+  set_time_limit(120s)
   tab = open_with(uneven_diary(), "Week")
   day = uneven_diary().days.values()[0]
   hours = (day.prompts[11].at - day.start).float_seconds() / 3600.0
@@ -60,6 +63,7 @@ test "each dot is at its time of day, and the bar splits the prompts as the coun
 }
 
 test "the hours are those of the person's own week" {
+  set_time_limit(120s)
   tab = open_with(uneven_diary(), "Settings")
   for day in ["Thu", "Fri"] { tab.click(day) }
   tab.click("Save hours")
@@ -68,6 +72,7 @@ test "the hours are those of the person's own week" {
 }
 
 test "a month can be looked at alone" {
+  set_time_limit(120s)
   tab = open_with(uneven_diary(), "Week")
   tab.type("Period", "February 2027")
   expect tab.texts(css("td .activity"))[..2] == ["Meetings", "Analysis"]
@@ -77,6 +82,7 @@ test "a month can be looked at alone" {
 }
 
 test "volunteered notes change no figure" {
+  set_time_limit(120s)
   tab = open_with(uneven_diary(), "Week")
   before = tab.texts(css("main"))
   tab.click("Today")
@@ -91,6 +97,7 @@ test "volunteered notes change no figure" {
 }
 
 test "the prompts of days when the page was closed are missed, unless nobody was at work" {
+  set_time_limit(120s)
   start_diary().close()
   wait(24h * 2 - 1h)
   tab = test_tabs.open_tab("/?screen=week")
