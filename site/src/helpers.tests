@@ -68,3 +68,21 @@ pub fn open_with(take diary: Diary, screen: Str, prompts: Int = 6) -> BrowserTab
   tab.click(screen)
   tab
 }
+
+// Opens a diary of these days, which begin on a Monday, with eight prompts a day from now on.
+pub fn open_days(days: [Str], screen: Str) -> BrowserTab {
+  var diary = empty_diary()
+  add_days(edit diary, "2026-11-02", days)
+  open_with(diary, screen, prompts: 8)
+}
+
+pub fn repeated(count: Size, letters: Str) -> List<Str> { List.filled(count, letters) }
+
+pub const day_off = "--------"
+
+// Twelve weeks of two whole days and three mornings, shared equally by analysis and meetings.
+// That's 14 hours a week of each. The days off come in the middle.
+pub fn part_time_weeks(days_off: Size) -> List<Str> {
+  six_weeks = List.filled(6, 0).flat_map(_ => repeated(2, "03030303") + repeated(3, "0303----"))
+  six_weeks + repeated(days_off, day_off) + six_weeks
+}

@@ -1,6 +1,8 @@
 import messages
 import test_tabs { BrowserTab, css, wait }
-import ../helpers { add_days, empty_diary, open_with, start_diary }
+import ../helpers {
+  add_days, day_off, empty_diary, open_days, open_with, part_time_weeks, repeated, start_diary,
+}
 
 with test_tabs
 with Intl = messages.English { offset: 0s }
@@ -14,6 +16,8 @@ fn uneven_diary() -> Diary {
 }
 
 fn counts(tab: BrowserTab) -> List<Text> { tab.texts(css(".counts dd")) }
+
+fn time_away(tab: BrowserTab) -> List<Text> { tab.texts(css(".time-away")) }
 
 fn style_of(tab: BrowserTab, selector: Str) -> Text {
   tab.attribute(css(selector), "style") else ""
@@ -69,6 +73,44 @@ test "the hours are those of the person's own week" {
   tab.click("Save hours")
   tab.click("Week")
   expect tab.is_visible("Of 24 hours") and tab.texts(css(".hours"))[0] == "4–20 h"
+}
+
+test "free afternoons aren't hours of any activity, and a week off changes nothing" {
+  set_time_limit(120s)
+  tab = open_days(part_time_weeks(each(0, 5)), "Week")
+  expect tab.texts(css(".share"))[..2] == ["50% ± 6", "50% ± 6"]
+  expect tab.texts(css(".hours"))[..2] == ["12–16 h", "12–16 h"]
+  expect time_away(tab) == ["About 12 of these 40 hours weren't spent at work."]
+}
+
+test "someone who works whole days is told of no hours away, even after days off" {
+  set_time_limit(120s)
+  tab = open_days(repeated(40, "03030303") + repeated(each(0, 5), day_off), "Week")
+  expect tab.texts(css(".share"))[1] == "50% ± 6" and tab.texts(css(".hours"))[1] == "17–23 h"
+  expect time_away(tab).is_empty()
+}
+
+test "a missed prompt is neither time at work nor time away" {
+  set_time_limit(120s)
+  tab = open_days(repeated(40, "030-030x"), "Week")
+  expect tab.texts(css(".share"))[..2] == ["67% ± 7", "33% ± 7"]
+  expect tab.texts(css(".hours"))[..2] == ["20–26 h", "9–14 h"]
+  expect tab.texts(css(".range"))[..2] == ["57–71%", "29–43%"]
+  expect time_away(tab) == ["About 6 of these 40 hours weren't spent at work."]
+}
+
+test "time away weighs more on a lightly sampled day" {
+  set_time_limit(120s)
+  tab = open_days(repeated(20, "03--") + repeated(20, "03030303"), "Week")
+  expect tab.texts(css(".share"))[1] == "50% ± 8" and tab.texts(css(".hours"))[1] == "12–18 h"
+  expect time_away(tab) == ["About 10 of these 40 hours weren't spent at work."]
+}
+
+test "days off alone leave nothing to estimate" {
+  set_time_limit(120s)
+  tab = open_days(repeated(5, day_off), "Week")
+  expect tab.is_visible("Nothing to estimate yet") and time_away(tab).is_empty()
+  expect counts(tab) == ["40", "0", "0"]
 }
 
 test "a month can be looked at alone" {
