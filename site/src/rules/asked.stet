@@ -67,6 +67,11 @@ spec fn is_from(asked: Asked, day: Day, now: Moment) -> Bool {
     and asked.status is not :upcoming
 }
 
+// Every prompt that has come on that date was answered "Not at work".
+pub spec fn is_day_off(all: [Asked], date: Date) -> Bool {
+  every asked in all { asked.date != date or asked.is_away() }
+}
+
 pub fn in_month(all: [Asked], month: YearMonth) -> List<Asked> {
   all.filter(asked => asked.date.year_month() == month)
 }

@@ -2,8 +2,9 @@
 import ./activities { Activities, Activity }
 import ./asked { Asked }
 import ./estimate { Estimate }
+import ./week_part { WeekPart }
 
-pub data Slice { activity: Activity, estimate: Estimate, answers: Size }
+pub data Slice { activity: Activity, estimate: Estimate, week_part: WeekPart, answers: Size }
 
 // The activities that are worth a row: those on offer, and retired ones that these answers name.
 pub fn in_use(activities: Activities, all: [Asked]) -> List<Activity> {
@@ -17,8 +18,9 @@ pub fn breakdown(activities: Activities, all: [Asked]) -> List<Slice> {
   var slices = List<Slice>()
   for activity in in_use(activities, all) {
     estimate = Estimate.of(all, activity.id) else continue
+    week_part = WeekPart.of(all, activity.id) else panic("some prompt has been answered")
     answers = all.count(asked => asked.activity() == activity.id)
-    slices.push(Slice { activity, estimate, answers })
+    slices.push(Slice { activity, estimate, week_part, answers })
   }
 
   slices.sort_by(slice => -slice.estimate.tally.named)

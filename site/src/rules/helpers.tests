@@ -1,7 +1,7 @@
 // Builds lists of prompts from a short notation, for the tests of the estimates.
 import time { Date }
 import ./asked { Asked }
-import ./day { parts_per_minute }
+import ./day { max_prompts, parts_per_minute }
 import ./prompt { Prompt }
 
 pub const march_1 = Date { year: 2027, month: 3, day: 1 }
@@ -27,3 +27,25 @@ pub fn one_day(letters: Str, date: Date = march_1) -> List<Asked> {
 pub fn days_of(count: Size, letters: Str, date: Date = march_1) -> List<Asked> {
   List.filled(count, 0).flat_map(_ => one_day(letters, date: date))
 }
+
+// A day for each string, each on its own date.
+pub fn day_by_day(days: [Text], first: Date = march_1) -> List<Asked> {
+  var all = List<Asked>()
+  for number, letters in days {
+    all.append(one_day(letters, date: first.plus_days(number) else panic("the calendar has ended")))
+  }
+
+  all
+}
+
+pub table Mark | letter: Str {
+  first   | "0"
+  second  | "1"
+  away    | "-"
+  missed  | "x"
+  waiting | "?"
+}
+
+pub type DrawnDay = List<Mark> where 1 <= it.size <= max_prompts
+
+pub fn letters_of(day: DrawnDay) -> Text { day.map(mark => mark.letter).join("") }

@@ -11,9 +11,20 @@ import ../parts/wording { month_text }
 import ../rules/asked { Asked, in_month, months_of }
 import ../rules/breakdown { Slice, breakdown }
 import ../rules/diary { Diary }
+import ../rules/week_part { WeekPart }
 import ../state
 
-data Row { id: Size, name: Text, percent: Int, margin: Int, least: Int, most: Int, answers: Int }
+data Row {
+  id: Size,
+  name: Text,
+  percent: Int,
+  margin: Int,
+  hours: Text,
+  least: Int,
+  most: Int,
+  answers: Int,
+}
+
 Row is fields.Fields
 
 pub view Week(diary: Diary) {
@@ -69,9 +80,9 @@ view WeekBar(slices: [Slice]) {
 }
 
 view Shares(slices: [Slice], diary: Diary) {
-  live rows = slices.map(row_of)
-  live scale = Scale.covering(0, min(100, @rows.map(row => row.most + row.margin).max() else 0))
   live week_hours = F64(diary.schedule.minutes_a_week()) / 60.0
+  live rows = slices.map(slice => row_of(slice, @week_hours))
+  live scale = Scale.covering(0, min(100, @rows.map(row => row.most + row.margin).max() else 0))
   live columns = [
     data_table.column("name", "Activity", width: 160, cell_class: "card-top"),
     data_table.column("percent", "Share", width: 100, cell_class: "card-top"),
@@ -101,7 +112,7 @@ view Shares(slices: [Slice], diary: Diary) {
           margin={row.margin}
           tint={tint_of(row.id)}
         />
-        "hours" => <span class="hours">{hours_text(row, @week_hours)}</span>
+        "hours" => <span class="hours">{row.hours}</span>
         "missed" => <span class="range">{range_text(row)}</span>
         else => <span class="answers">{row.answers}</span>
       }
@@ -113,13 +124,14 @@ view Shares(slices: [Slice], diary: Diary) {
   </p>
 }
 
-fn row_of(slice: Slice) -> Row {
+fn row_of(slice: Slice, week_hours: F64) -> Row {
   share = slice.estimate.share()
   Row {
     id: slice.activity.id,
     name: slice.activity.name,
     percent: share.percent,
     margin: slice.estimate.margin(),
+    hours: hours_text(slice.week_part, week_hours),
     least: share.least,
     most: share.most,
     answers: slice.answers,
@@ -127,9 +139,9 @@ fn row_of(slice: Slice) -> Row {
 }
 
 // The hours are given as a range, since one number would look surer than it is.
-fn hours_text(row: Row, week_hours: F64) -> Text {
-  low = F64(max(row.percent - row.margin, 0)) * week_hours / 100.0
-  high = F64(min(row.percent + row.margin, 100)) * week_hours / 100.0
+fn hours_text(part: WeekPart, week_hours: F64) -> Text {
+  low = F64(max(part.percent - part.margin, 0)) * week_hours / 100.0
+  high = F64(min(part.percent + part.margin, 100)) * week_hours / 100.0
   "{low.floor().to_fixed(0)}–{min(high.ceil(), week_hours).to_fixed(0)} h"
 }
 

@@ -1,0 +1,15 @@
+import ./estimate { Estimate }
+import ./helpers { DrawnDay, day_by_day, letters_of }
+
+test "the week is shared out as if time away were one more activity, and days off were paused" (
+  drawn: List<DrawnDay>,
+) {
+  days = drawn.map(letters_of)
+  worked = days.filter(letters => letters.bytes.any(letter => letter != '-'))
+  relabeled = day_by_day(worked.map(letters => letters.replace("-", "9")))
+  for activity in 0..3 {
+    expected = Estimate.of(relabeled, activity)
+      .map(estimate => WeekPart { percent: estimate.share().percent, margin: estimate.margin() })
+    expect WeekPart.of(day_by_day(days), activity) == expected
+  }
+}
