@@ -10,7 +10,7 @@ A diary that asks what you're doing at a few random moments, and builds an hones
 Give your working hours, and leave the tab open. When it calls, by a chime, a notification and its title, tap your activity or press its digit. Or choose **Look around an example**, to try everything on three made-up months.
 
 - **Today** has the prompt, the day so far, and notes that you volunteer.
-- **Week** has each activity's share, its margin of error, and how far missed prompts could move it.
+- **Week** has each activity's share, its margin of error, its hours, and how far missed prompts could move it.
 - **Months** reports the real changes between two months.
 - **Questions** answers one such as "Do I spend more than 20% of my time on Meetings?", or says how many more days that would take.
 - **Record** lists every prompt and note, and downloads them as CSV.
@@ -31,6 +31,10 @@ The rules are in site/src/rules. The proofs are about that code, and say nothing
 - *Proved:* A day's weights add up to exactly its length.
 - *Only tested:* Adding the weights up for each activity.
 
+**Time away from work is never credited to an activity's hours.** They're its part of the whole scheduled week, in which a "Not at work" moment is time that wasn't spent on it. They're of the week that's now set, whichever period is chosen.
+- *Proved:* That part is the activity's weight among all the answers outside days off, to the nearest point. The hours that weren't spent at work are the weight of "Not at work" among those answers, to the nearest hour.
+- *Only tested:* The part's margin, and turning the two into a range of hours.
+
 **The possible effect of missed prompts is shown.** Each share has a range, from none of them being that activity to all of them.
 - *Proved:* Given those sums, the rounded share would be in that range whatever the missed moments really were.
 
@@ -47,7 +51,7 @@ A margin is the distance to the far end of a 95% Wilson interval with a continui
 ## Where the brief was silent
 
 - Late answers are used like any other, since their moments were still random.
-- "Not at work" is an answer, and takes its moment out of the estimates. It alone can be given to a missed prompt, which then counts as late. The page takes your word for it, and shows how many there are.
+- "Not at work" is an answer, and takes its moment out of the shares. It alone can be given to a missed prompt, which then counts as late. The page takes your word for it, and shows how many there are.
 - A drawn day keeps its moments, so new hours and time off begin with the next day.
 - Every working day has the same hours, which last at least an hour and don't cross midnight.
 - A diary that isn't opened for over a year only draws the last 366 days.

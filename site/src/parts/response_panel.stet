@@ -38,7 +38,7 @@ pub view ResponsePanel(all: [Asked]) {
     <p class="muted">
       "A late answer came after five minutes, and is used like any other."
       if @away > 0 {
-        " The estimates leave out {@away.with_noun("moment", "moments")} when you weren't at work."
+        " The shares leave out {@away.with_noun("moment", "moments")} when you weren't at work."
       }
     </p>
     if not @silent.is_empty() {

@@ -72,6 +72,20 @@ pub spec fn is_day_off(all: [Asked], date: Date) -> Bool {
   every asked in all { asked.date != date or asked.is_away() }
 }
 
+// What the list would be if the days off had been paused.
+pub fn without_days_off(all: [Asked]) -> List<Asked> {
+  claim result == all.filter(asked => not is_day_off(all, asked.date))
+
+  var worked = Set<Date>()
+  for at, asked in all {
+    invariant every date: Date { worked.has(date) == not is_day_off(all[..at], date) }
+
+    if not asked.is_away() { worked.add(asked.date) }
+  }
+
+  all.filter(asked => worked.has(asked.date))
+}
+
 pub fn in_month(all: [Asked], month: YearMonth) -> List<Asked> {
   all.filter(asked => asked.date.year_month() == month)
 }

@@ -39,11 +39,11 @@ pub fn day_by_day(days: [Text], first: Date = march_1) -> List<Asked> {
 }
 
 pub table Mark | letter: Str {
-  first   | "0"
-  second  | "1"
-  away    | "-"
-  missed  | "x"
-  waiting | "?"
+  first        | "0"
+  second       | "1"
+  away         | "-"
+  missed       | "x"
+  waiting      | "?"
 }
 
 pub type DrawnDay = List<Mark> where 1 <= it.size <= max_prompts

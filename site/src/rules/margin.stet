@@ -25,12 +25,17 @@ pub type Spread { pub readonly fraction: F64, total: F64, named_squares: F64, ot
 
 // It's none until some prompt has been answered with an activity.
 pub fn Spread.of(all: [Asked], activity: ActivityId) -> Spread? {
+  Spread.among(all, activity, asked => asked.activity() is not none)
+}
+
+// The activity's part of the prompts that count. It's none if none does.
+pub fn Spread.among(all: [Asked], activity: ActivityId, counts: fn(Asked) -> Bool) -> Spread? {
   var named = 0.0, total = 0.0, named_squares = 0.0, other_squares = 0.0
   for asked in all {
-    id = asked.activity() else continue
+    if not counts(asked) { continue }
     minutes = asked.minutes()
     total += minutes
-    if id == activity {
+    if asked.activity() == activity {
       named += minutes
       named_squares += minutes * minutes
     } else {

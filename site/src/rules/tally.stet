@@ -20,7 +20,7 @@ pub fn Tally.of(all: [Asked], activity: ActivityId) -> Tally? {
   Tally { named, other, missed: weight_of(all, asked => asked.status is :missed) }
 }
 
-fn weight_of(all: [Asked], counts: fn(Asked) -> Bool) -> Size {
+pub fn weight_of(all: [Asked], counts: fn(Asked) -> Bool) -> Size {
   all.sum(asked => if counts(asked) { asked.weight } else { 0 })
 }
 

@@ -1,5 +1,6 @@
 import ./estimate { Estimate }
 import ./helpers { DrawnDay, day_by_day, letters_of }
+import ./schedule { office_hours }
 
 test "the week is shared out as if time away were one more activity, and days off were paused" (
   drawn: List<DrawnDay>,
@@ -12,4 +13,9 @@ test "the week is shared out as if time away were one more activity, and days of
       .map(estimate => WeekPart { percent: estimate.share().percent, margin: estimate.margin() })
     expect WeekPart.of(day_by_day(days), activity) == expected
   }
+}
+
+test "a day is only a day off while every prompt that has come was answered that way" {
+  (letters, hours) = each(("--", 0), ("-x", 13), ("-?", 13), ("-0", 10))
+  expect hours_away(day_by_day(["00", letters]), office_hours) == hours
 }

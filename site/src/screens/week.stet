@@ -11,7 +11,7 @@ import ../parts/wording { month_text }
 import ../rules/asked { Asked, in_month, months_of }
 import ../rules/breakdown { Slice, breakdown }
 import ../rules/diary { Diary }
-import ../rules/week_part { WeekPart }
+import ../rules/week_part { WeekPart, hours_away }
 import ../state
 
 data Row {
@@ -57,7 +57,7 @@ pub view Week(diary: Diary) {
   } else {
     <section class="panel stack">
       <WeekBar slices={@slices}/>
-      <Shares slices={@slices} diary={diary}/>
+      <Shares slices={@slices} away={hours_away(@all, diary.schedule)} diary={diary}/>
     </section>
   }
   if not @all.is_empty() {
@@ -79,21 +79,16 @@ view WeekBar(slices: [Slice]) {
   </div>
 }
 
-view Shares(slices: [Slice], diary: Diary) {
+view Shares(slices: [Slice], away: Int, diary: Diary) {
   live week_hours = F64(diary.schedule.minutes_a_week()) / 60.0
+  live week_text = locale.number(@week_hours, max_decimals: 1)
   live rows = slices.map(slice => row_of(slice, @week_hours))
   live scale = Scale.covering(0, min(100, @rows.map(row => row.most + row.margin).max() else 0))
   live columns = [
     data_table.column("name", "Activity", width: 160, cell_class: "card-top"),
     data_table.column("percent", "Share", width: 100, cell_class: "card-top"),
     data_table.column("chart", "0 to {@scale.high}%", cell_class: "chart", has_data: false),
-    data_table.column(
-      "hours",
-      "Of {locale.number(@week_hours, max_decimals: 1)} hours",
-      width: 105,
-      numeric: true,
-      has_data: false,
-    ),
+    data_table.column("hours", "Of {@week_text} hours", width: 105, numeric: true, has_data: false),
     data_table.column("missed", "With misses", width: 105, numeric: true, has_data: false),
     data_table.column("answers", "Answers", width: 90, cell_class: "wide-only"),
   ]
@@ -118,6 +113,10 @@ view Shares(slices: [Slice], diary: Diary) {
       }
     }
   </data_table.Table>
+  if away > 0 {
+    verb = if away == 1 { "wasn't" } else { "weren't" }
+    <p class="time-away">"About {away} of these {@week_text} hours {verb} spent at work."</p>
+  }
   <IntervalKey zero_label="Zero"/>
   <p class="muted">
     "The true share is within the margin about 19 times in 20, if the missed moments were like the rest. “With misses” gives the share if none of them was this activity, and if they all were."

@@ -31,7 +31,7 @@ test "the shares allow for a heavily sampled day, and show the reach of a missed
   // The answers are worth 1200² / 163,200 = 8.8 of equal weight.
   expect tab.texts(css(".share"))[..3] == ["50% ± 32", "50% ± 32", "0% ± 38"]
   expect tab.texts(css(".range"))[..3] == ["45–55%", "45–55%", "0–9%"]
-  expect tab.texts(css(".hours"))[..3] == ["7–33 h", "7–33 h", "0–16 h"]
+  expect tab.texts(css(".hours"))[..3] == ["5–31 h", "4–32 h", "0–14 h"]
   expect tab.texts(css(".answers"))[..3] == ["13", "3", "0"]
   expect counts(tab) == ["15", "2", "1"] and tab.is_visible("18 prompts, all accounted for")
 }
@@ -63,7 +63,7 @@ test "each dot is at its time of day, and the bar splits the prompts as the coun
     .contains("top: {(hours * 12.5).round_to(1)}%")
   expect [".on-time", ".late", ".missed"].map(part => style_of(tab, ".split-bar {part}"))
     == ["flex-grow: 15;", "flex-grow: 2;", "flex-grow: 1;"]
-  expect tab.screen().contains("leave out 1 moment when you weren't at work")
+  expect tab.screen().contains("The shares leave out 1 moment when you weren't at work")
 }
 
 test "the hours are those of the person's own week" {
@@ -72,7 +72,8 @@ test "the hours are those of the person's own week" {
   for day in ["Thu", "Fri"] { tab.click(day) }
   tab.click("Save hours")
   tab.click("Week")
-  expect tab.is_visible("Of 24 hours") and tab.texts(css(".hours"))[0] == "4–20 h"
+  expect tab.is_visible("Of 24 hours") and tab.texts(css(".hours"))[0] == "3–19 h"
+  expect time_away(tab) == ["About 2 of these 24 hours weren't spent at work."]
 }
 
 test "free afternoons aren't hours of any activity, and a week off changes nothing" {
@@ -106,6 +107,14 @@ test "time away weighs more on a lightly sampled day" {
   expect time_away(tab) == ["About 10 of these 40 hours weren't spent at work."]
 }
 
+test "time away is mentioned from half an hour a week" {
+  set_time_limit(120s)
+  days = each(10, 11)
+  tab = open_days(repeated(days - 1, "03030303") + ["0303030-"], "Week")
+  expect time_away(tab).join("")
+    == if days == 10 { "About 1 of these 40 hours wasn't spent at work." } else { "" }
+}
+
 test "days off alone leave nothing to estimate" {
   set_time_limit(120s)
   tab = open_days(repeated(5, day_off), "Week")
@@ -120,7 +129,11 @@ test "a month can be looked at alone" {
   expect tab.texts(css("td .activity"))[..2] == ["Meetings", "Analysis"]
   expect tab.texts(css(".share strong"))[..2] == ["83%", "17%"]
   expect tab.texts(css(".range"))[..2] == ["71–86%", "14–29%"]
+  expect tab.texts(css(".hours"))[..2] == ["8–40 h", "0–28 h"]
+  expect time_away(tab) == ["About 6 of these 40 hours weren't spent at work."]
   expect counts(tab) == ["4", "1", "1"]
+  tab.type("Period", "January 2027")
+  expect time_away(tab).is_empty()
 }
 
 test "volunteered notes change no figure" {
