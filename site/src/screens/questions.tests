@@ -1,6 +1,8 @@
 import messages
 import test_tabs { BrowserTab, css }
-import ../helpers { add_days, empty_diary, open_with }
+import ../helpers {
+  add_days, day_off, empty_diary, open_days, open_with, part_time_weeks, repeated,
+}
 
 with test_tabs
 with Intl = messages.English { offset: 0s }
@@ -77,6 +79,40 @@ test "missed prompts can hold back an answer" {
     "Missed prompts are in the way",
     "So far it's 50% against 30%, a difference of +20 ± 16. Missed prompts could make that anything from −5 to +45.",
   ]
+}
+
+fn meetings_within_4(days: [Str]) -> BrowserTab {
+  tab = open_days(days, "Questions")
+  tab.click("Precision")
+  tab.type("Activity", "Meetings")
+  tab.type("Points", "4")
+  tab
+}
+
+fn expect_forecast(tab: BrowserTab, days: Int, at_12: Int) {
+  expect answer(tab)[0] == "About {days} more working days"
+  expect answer(tab)[2].ends_with("At 12 a day, it would take about {at_12}.")
+  expect tab.texts(css(".asker svg text")).last() == "{days} days"
+}
+
+test "a forecast expects more free afternoons, and a week off changes nothing" {
+  set_time_limit(120s)
+  expect_forecast(meetings_within_4(part_time_weeks(each(0, 5))), 51, 37)
+}
+
+test "days off don't slow the forecast of someone who works whole days" {
+  set_time_limit(120s)
+  days = repeated(40, "03030303") + repeated(each(0, 5), day_off)
+  expect_forecast(meetings_within_4(days), 38, 28)
+}
+
+test "a forecast expects both misses and time away" {
+  set_time_limit(120s)
+  expect_forecast(meetings_within_4(repeated(40, "030-030x")), 58, 42)
+}
+
+test "days off alone give nothing to forecast from" {
+  expect answer(meetings_within_4(repeated(5, day_off)))[0] == "Too early to say"
 }
 
 test "a question that's half filled in gets a hint, and can't be kept" {
