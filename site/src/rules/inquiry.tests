@@ -1,5 +1,5 @@
 import time { Date }
-import ./helpers { days_of, march_1 }
+import ./helpers { DrawnDay, day_by_day, days_of, letters_of, march_1 }
 import ./question { Test }
 import ./schedule { Schedule, office_hours }
 
@@ -21,6 +21,33 @@ test "the forecast allows for the prompts that will be missed" {
   // A share of a half needs 102 answers to be known within ten points, and these have 20.
   expect outlook(:known_within(10), days_of(5, "0011")) == :more_days(21)
   expect outlook(:known_within(10), days_of(10, "01xx")) == :more_days(41)
+}
+
+type Fortnight = List<DrawnDay> where it.size <= 14
+type FewPrompts = Int where 1 <= it <= 6
+
+test "a forecast gives the margin that more working days like the others really bring" (
+  drawn: Fortnight,
+  prompts: FewPrompts,
+  is_doubled: Bool,
+) {
+  // These days are over, so a prompt that was waiting has been missed.
+  days: List<Text> =
+    drawn.map(day => letters_of(day).replace("?", "x").repeat(6).first_bytes(prompts))
+  so_far = day_by_day(days) + day_by_day(days, first: april_1)
+
+  times = if is_doubled { 2 } else { 1 }
+  to_come =
+    days.filter(letters => letters != "-".repeat(prompts)).map(letters => letters.repeat(times))
+  in_the_end = so_far + day_by_day(to_come, first: april_1.with_day(15))
+  pace = Pace.of(Schedule { ..office_hours, prompts: prompts * times }, so_far)
+  tests = [Test.exceeds(15), :outweighs(1), :changed_since(march_1.year_month()), :known_within(8)]
+  for test in tests {
+    question = Question { activity: 0, test }
+    now = Inquiry.of(question, Activities.usual(), so_far) else continue
+    then = Inquiry.of(question, Activities.usual(), in_the_end) else panic("the answers have gone")
+    expect now.margin_after(to_come.size, pace).is_near(then.margin_after(0, pace), 1e-9)
+  }
 }
 
 test "only the time since a month can still be sampled" {
