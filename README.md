@@ -46,7 +46,7 @@ It's also proved that the page's one function for replacing or erasing a diary i
 
 ## The method
 
-A margin is the distance to the far end of a 95% Wilson interval with a continuity correction, rounded up. Its sample size is Kish's effective one, or the one that the estimate's own variance implies if that's smaller. It takes no credit for the equal stretches, so it errs on the wide side. Margins for changes have Bonferroni's correction for the number of activities. A forecast is the first number of days, up to 500, at which the margin would be narrow enough if the shares and the rate of misses stayed as they are.
+A margin is the distance to the far end of a 95% Wilson interval with a continuity correction, rounded up. Its sample size is Kish's effective one, or the one that the estimate's own variance implies if that's smaller. It takes no credit for the equal stretches, so it errs on the wide side. Margins for changes have Bonferroni's correction for the number of activities. A forecast is the first number of days, up to 500, at which the margin would be narrow enough if the shares stayed as they are, and the same proportions of prompts were missed or answered "Not at work". It counts working days, so days off are left out of those proportions.
 
 ## Where the brief was silent
 

@@ -23,6 +23,11 @@ test "the forecast allows for the prompts that will be missed" {
   expect outlook(:known_within(10), days_of(10, "01xx")) == :more_days(41)
 }
 
+test "time away slows a forecast as a miss does, and a prompt that's still waiting doesn't" {
+  expect outlook(:known_within(10), days_of(10, each("01--", "01x-"))) == :more_days(41)
+  expect outlook(:known_within(10), day_by_day(List.filled(5, "0011") + ["????"])) == :more_days(21)
+}
+
 type Fortnight = List<DrawnDay> where it.size <= 14
 type FewPrompts = Int where 1 <= it <= 6
 
