@@ -35,6 +35,11 @@ The rules are in site/src/rules. The proofs are about that code, and say nothing
 - *Proved:* That part is the activity's weight among all the answers outside days off, to the nearest point. The hours that weren't spent at work are the weight of "Not at work" among those answers, to the nearest hour.
 - *Only tested:* The part's margin, and turning the two into a range of hours.
 
+**A day off counts for no more than a paused day.** A day off is one on which every prompt that has come was answered "Not at work". Its prompts are counted, but it changes no share, hours or forecast.
+- *Proved:* Just those days are left out of the activities' parts of the week, and of the hours that weren't spent at work.
+- *Only tested:* The shares, margins and forecasts are the same as if it had been paused.
+- *Its limit:* With very few prompts a day, a short day can look like a day off, since they may all miss the time that you worked. The hours then come out too high, and forecasts too short. At one prompt a day, every "Not at work" is a day off. A day is never mistaken if you worked through one whole stretch of it, which at 8 prompts in 8 hours is one of those hours.
+
 **The possible effect of missed prompts is shown.** Each share has a range, from none of them being that activity to all of them.
 - *Proved:* Given those sums, the rounded share would be in that range whatever the missed moments really were.
 

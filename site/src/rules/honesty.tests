@@ -3,10 +3,14 @@ import random { Rng }
 import time { Date }
 import ./activities { Activities }
 import ./asked { Asked, asked_by }
+import ./breakdown { breakdown }
 import ./change { changes }
 import ./day { Day, PromptCount }
 import ./estimate { Estimate }
-import ./helpers { days_of, march_1 }
+import ./helpers { DrawnDay, day_by_day, days_of, letters_of, march_1 }
+import ./pace { Pace }
+import ./schedule { office_hours }
+import ./week_part { hours_away }
 
 const days_a_month = 21
 
@@ -94,4 +98,19 @@ test "the margin keeps its word from the very first answers" {
 
     expect covered >= 0.95
   }
+}
+
+test "marking whole days as not at work gives the same figures as pausing them" (
+  days: List<(DrawnDay, Bool)>,
+) {
+  marked = day_by_day(days.map(((day, is_off)) => if is_off {
+    "-".repeat(day.size)
+  } else {
+    letters_of(day)
+  }))
+
+  paused = marked.filter(asked => not days[asked.date.day_number() - march_1.day_number()].1)
+  expect breakdown(Activities.usual(), marked) == breakdown(Activities.usual(), paused)
+  expect hours_away(marked, office_hours) == hours_away(paused, office_hours)
+  expect Pace.of(office_hours, marked) == Pace.of(office_hours, paused)
 }

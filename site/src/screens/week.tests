@@ -74,6 +74,11 @@ test "the hours are those of the person's own week" {
   tab.click("Week")
   expect tab.is_visible("Of 24 hours") and tab.texts(css(".hours"))[0] == "3–19 h"
   expect time_away(tab) == ["About 2 of these 24 hours weren't spent at work."]
+  tab.click("Settings")
+  tab.type("Finish", "16:30")
+  tab.click("Save hours")
+  tab.click("Week")
+  expect time_away(tab) == ["About 2 of these 22.5 hours weren't spent at work."]
 }
 
 test "free afternoons aren't hours of any activity, and a week off changes nothing" {
