@@ -31,7 +31,7 @@ The rules are in site/src/rules. The proofs are about that code, and say nothing
 - *Proved:* A day's weights add up to exactly its length.
 - *Only tested:* Adding the weights up for each activity.
 
-**Time away from work is never credited to an activity's hours.** They're its part of the whole scheduled week, in which a "Not at work" moment is time that wasn't spent on it. They're of the week that's now set, whichever period is chosen.
+**Time away from work is never credited to an activity's hours.** Its hours are its part of the whole scheduled week, in which a "Not at work" moment is time that wasn't spent on it. The hours are of the week now set, whichever period is chosen.
 - *Proved:* That part is the activity's weight among all the answers outside days off, to the nearest point. The hours that weren't spent at work are the weight of "Not at work" among those answers, to the nearest hour.
 - *Only tested:* The part's margin, and turning the two into a range of hours.
 
@@ -45,7 +45,7 @@ The rules are in site/src/rules. The proofs are about that code, and say nothing
 
 **No change is announced while it lies within the margin of error.** Nor is one that the missed prompts could bring back inside it.
 - *Proved:* A difference between months, or in a question, is called real just when it clears its margin with the missed prompts all against it. Rounding to whole points never carries one over the margin.
-- *Only tested:* The size of the margins, and the forecast of days. They're compared with figures worked out separately. Margins cover the truth at least 95% of the time, both by exact calculation for 1 to 40 answers of equal weight, and on simulated months with uneven sampling. Months of the same work set off a false alarm less than 5% of the time.
+- *Only tested:* The size of the margins, and the forecast of days. They're compared with figures worked out separately, and a forecast with what more days of the same then give. Margins cover the truth at least 95% of the time, both by exact calculation for 1 to 40 answers of equal weight, and on simulated months with uneven sampling. Months of the same work set off a false alarm less than 5% of the time.
 
 It's also proved that the page's one function for replacing or erasing a diary is only called after a yes. All that the page draws, saves and loads is only tested. No test listens to the chime.
 
