@@ -4,17 +4,39 @@ import time { Date, YearMonth }
 import ./day { Day, parts_per_minute }
 import ./prompt { ActivityId, Prompt, Status }
 
-// `index` is the prompt's place in its day.
-pub data Asked { date: Date, index: Size, prompt: Prompt, weight: Size, status: Status }
+// Only this file can make one, or alter it. `index` is the prompt's place in its day.
+pub type Asked {
+  pub readonly date: Date,
+  pub readonly index: Size,
+  pub readonly prompt: Prompt,
+  pub readonly weight: Size,
+  pub readonly status: Status,
+}
+  claim @weight > 0
+  // Its status agrees with its answer, so none is both answered and missed.
+  claim match delay_of(@prompt) {
+    some(delay) => @status == if delay <= 5m { :answered } else { :late }
+    none => @status is :waiting | :missed
+  }
+
+spec fn delay_of(prompt: Prompt) -> Duration? {
+  if prompt.answer is some(given) { given.at - prompt.at } else { none }
+}
 
 pub fn Asked.id(self) -> Text { "{@date}/{@index}" }
 
 // The activity that the answer named, if there was one.
 pub fn Asked.activity(self) -> ActivityId? {
+  claim every id: ActivityId { (result == id) == (@prompt.answer?.reply == :doing(id)) }
+
   if @prompt.answer?.reply is some(:doing(id)) { id } else { none }
 }
 
-pub fn Asked.is_away(self) -> Bool { @prompt.answer?.reply is some(:not_at_work) }
+pub fn Asked.is_away(self) -> Bool {
+  claim result == (@prompt.answer is not none and @activity() is none)
+
+  @prompt.answer?.reply is some(:not_at_work)
+}
 
 pub fn Asked.minutes(self) -> F64 { F64(@weight) / F64(parts_per_minute) }
 
@@ -42,6 +64,7 @@ pub fn asked_by(days: Map<Date, Day>, now: Moment) -> List<Asked> {
   }
 
   claim every date, day in days { lists_all(result, date, day, now) }
+  claim every i in 1..result.size { result[i - 1].prompt.at <= result[i].prompt.at }
 
   var found = List<Asked>()
   for date, day in days { found.append(asked_on(date, day, now)) }
@@ -87,6 +110,9 @@ pub fn without_days_off(all: [Asked]) -> List<Asked> {
 }
 
 pub fn in_month(all: [Asked], month: YearMonth) -> List<Asked> {
+  claim result
+    == all.filter(asked => asked.date.year == month.year and asked.date.month == month.month)
+
   all.filter(asked => asked.date.year_month() == month)
 }
 
@@ -103,7 +129,14 @@ pub fn months_of(all: [Asked]) -> List<YearMonth> {
 pub data Response { answered: Size, late: Size, missed: Size, waiting: Size }
 
 pub fn Response.of(all: [Asked]) -> Response {
-  claim if all.all(asked => asked.status is not :upcoming) { result.total() == all.size }
+  claim result.answered == all.count(asked => delay_of(asked.prompt) is some(delay) and delay <= 5m)
+  claim result.late == all.count(asked => delay_of(asked.prompt) is some(delay) and delay > 5m)
+  claim result.missed == all.count(asked => asked.status is :missed)
+  claim result.waiting == all.count(asked => asked.status is :waiting)
+  claim result.total() == all.size
+
+  // No prompt without an answer is passed off as one that had one.
+  claim result.missed + result.waiting == all.count(asked => asked.prompt.answer is none)
 
   Response {
     answered: all.count(asked => asked.status is :answered),

@@ -1,6 +1,11 @@
 import random
 import ./helpers { march_1, one_day }
 
+// Lets other tests have a prompt without drawing a day, which the program can't.
+pub fn made_up(date: Date, index: Size, prompt: Prompt, weight: Size, now: Moment) -> Asked {
+  Asked { date, index, prompt, weight, status: prompt.status(now) }
+}
+
 test "each prompt that has come is counted once, and one to come isn't given away" {
   var rng = random.new(3)
   var day = Day.draw(march_1.start_of_day(), 1440, 5, edit rng)

@@ -1,6 +1,6 @@
 // Builds lists of prompts from a short notation, for the tests of the estimates.
 import time { Date }
-import ./asked { Asked }
+import ./asked { Asked, made_up }
 import ./day { max_prompts, parts_per_minute }
 import ./prompt { Prompt }
 
@@ -16,8 +16,7 @@ pub fn one_day(letters: Str, date: Date = march_1) -> List<Asked> {
     var prompt = Prompt(at)
     if letter.to_digit(10) is some(id) { _ = prompt.give(:doing(Size(id)), at) }
     if letter == '-' { _ = prompt.give(:not_at_work, at) }
-    status = prompt.status(if letter == '?' { at } else { at + 9h })
-    day.push(Asked { date, index, prompt, weight, status })
+    day.push(made_up(date, index, prompt, weight, if letter == '?' { at } else { at + 9h }))
   }
 
   day
