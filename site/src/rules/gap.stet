@@ -15,6 +15,7 @@ pub type Verdict =
 // How far `share` is above `base`.
 pub fn Gap.of(share: Share, base: Share, margin: Size) -> Gap {
   claim result.points == share.percent - base.percent and result.margin == margin
+  claim result.least == share.least - base.most and result.most == share.most - base.least
 
   // Wherever the missed prompts really put the two shares, their difference is in the range.
   claim every high in share.least..=share.most {

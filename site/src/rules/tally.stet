@@ -14,10 +14,45 @@ pub data Share { percent: Percent, least: Percent, most: Percent } where least <
 
 // It's none until some prompt has been answered with an activity.
 pub fn Tally.of(all: [Asked], activity: ActivityId) -> Tally? {
+  claim (result is none) == not has_activity(all)
+  claim if result is some(tally) { is_tally_of(tally, all, activity) }
+
+  // Every moment is in just one sum, unless it was spent away from work or is still waiting.
+  claim if result is some(tally) {
+    tally.named + tally.other + tally.missed
+      == all.sum(asked => if asked.is_away() or asked.status is :waiting {
+        0
+      } else {
+        asked.weight
+      })
+  }
+
   named = weight_of(all, asked => asked.activity() == activity)
   other = weight_of(all, asked => asked.activity() is some(id) and id != activity)
   if named + other == 0 { return none }
   Tally { named, other, missed: weight_of(all, asked => asked.status is :missed) }
+}
+
+pub spec fn has_activity(all: [Asked]) -> Bool {
+  any asked in all { asked.activity() is not none }
+}
+
+pub spec fn is_tally_of(tally: Tally, all: [Asked], activity: ActivityId) -> Bool {
+  tally.named == time_on(all, activity)
+    and tally.named + tally.other == time_at_work(all)
+    and tally.missed == time_missed(all)
+}
+
+pub spec fn time_on(all: [Asked], activity: ActivityId) -> Int {
+  all.sum(asked => if asked.activity() == activity { asked.weight } else { 0 })
+}
+
+pub spec fn time_at_work(all: [Asked]) -> Int {
+  all.sum(asked => if asked.activity() is not none { asked.weight } else { 0 })
+}
+
+spec fn time_missed(all: [Asked]) -> Int {
+  all.sum(asked => if asked.status is :missed { asked.weight } else { 0 })
 }
 
 pub fn weight_of(all: [Asked], counts: fn(Asked) -> Bool) -> Size {
@@ -26,6 +61,8 @@ pub fn weight_of(all: [Asked], counts: fn(Asked) -> Bool) -> Size {
 
 pub fn Tally.share(self) -> Share {
   claim is_nearest(result.percent, @named, @named + @other)
+  claim is_nearest(result.least, @named, @named + @other + @missed)
+  claim is_nearest(result.most, @named + @missed, @named + @other + @missed)
 
   whole = @named + @other + @missed
   Share {
@@ -55,4 +92,33 @@ pub proof fn range_covers_missed(tally: Tally, named: Size, other: Size, percent
   require is_nearest(percent, tally.named + named, tally.named + tally.other + named + other)
 
   claim tally.share().least <= percent <= tally.share().most
+}
+
+// The same from the prompts themselves. Each has its moment as it was listed, and as it would have
+// been if any of the missed ones had been answered, in any way.
+pub proof fn range_covers_any_answers(
+  moments: [(Asked, Asked)],
+  activity: ActivityId,
+  shown: Tally,
+  revealed: Tally,
+) {
+  require every (listed, real) in moments {
+    real == listed or (listed.status is :missed and real.weight == listed.weight)
+  }
+
+  require is_tally_of(shown, moments.map(pair => pair.0), activity)
+  require is_tally_of(revealed, moments.map(pair => pair.1), activity)
+
+  claim shown.share().least <= revealed.share().percent <= shown.share().most
+
+  prove revealed.named >= shown.named
+  prove revealed.other >= shown.other
+  prove revealed.named + revealed.other <= shown.named + shown.other + shown.missed
+
+  range_covers_missed(
+    shown,
+    revealed.named - shown.named,
+    revealed.other - shown.other,
+    revealed.share().percent,
+  )
 }

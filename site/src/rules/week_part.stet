@@ -4,7 +4,7 @@ import ./asked { Asked, is_day_off, without_days_off }
 import ./margin { Spread, in_points, usual_width }
 import ./prompt { ActivityId }
 import ./schedule { Schedule }
-import ./tally { Percent, is_nearest, percent_of, weight_of }
+import ./tally { Percent, is_nearest, percent_of, time_at_work, time_on, weight_of }
 
 // The margin is in percentage points.
 pub data WeekPart { percent: Percent, margin: Size }
@@ -52,14 +52,6 @@ pub fn hours_away(all: [Asked], schedule: Schedule) -> Int {
 
 fn time_answered(all: [Asked]) -> Int {
   weight_of(all, asked => asked.activity() is not none) + weight_of(all, asked => asked.is_away())
-}
-
-spec fn time_on(all: [Asked], activity: ActivityId) -> Int {
-  all.sum(asked => if asked.activity() == activity { asked.weight } else { 0 })
-}
-
-spec fn time_at_work(all: [Asked]) -> Int {
-  all.sum(asked => if asked.activity() is not none { asked.weight } else { 0 })
 }
 
 spec fn time_away(all: [Asked]) -> Int {
