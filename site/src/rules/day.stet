@@ -31,11 +31,31 @@ pub spec fn has_same_moments(before: Day, after: Day) -> Bool {
     and every i in 0..before.prompts.size { before.prompts[i].at == after.prompts[i].at }
 }
 
+// It has one unanswered prompt in each of its equal stretches.
+pub spec fn Day.is_fresh(self) -> Bool {
+  every stretch, prompt in @prompts {
+    prompt.answer is none and is_in_stretch(prompt.at - @start, @minutes, @prompts.size, stretch)
+  }
+}
+
+// A moment stands for the second that it begins, and a stretch may begin partway through that.
+spec fn is_in_stretch(since_start: Duration, minutes: Int, count: Int, stretch: Int) -> Bool {
+  (ms, day_ms) = (since_start.ms(), minutes * 60_000)
+  stretch * day_ms < (ms + 1000) * count and ms * count < (stretch + 1) * day_ms
+}
+
 // Cuts the day into equal stretches and picks one moment in each. That keeps the prompts from
 // bunching up, and still gives every second the same chance.
 pub fn Day.draw(start: Moment, minutes: Minutes, count: PromptCount, edit rng: Rng) -> Day {
+  // Sums on moments stop at the year 20237, which is far beyond any date.
+  require (start + 1m * minutes) - start == 1m * minutes
+
   claim result.start == start and result.minutes == minutes and result.prompts.size == count
-  claim every prompt in result.prompts { prompt.answer is none }
+  claim result.is_fresh()
+
+  // Nobody is asked outside their hours, or about a later stretch before an earlier one.
+  claim every prompt in result.prompts { start <= prompt.at < start + 1m * minutes }
+  claim every i in 1..count { result.prompts[i - 1].at <= result.prompts[i].at }
 
   seconds = minutes * 60
   var prompts = List<Prompt>()

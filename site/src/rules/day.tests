@@ -42,3 +42,15 @@ test "a prompt on a day with twice as many stands for half as long" {
   expect Day.draw(nine, 480, 4, edit rng).weight() == 120 * parts_per_minute
   expect Day.draw(nine, 480, 8, edit rng).weight() == 60 * parts_per_minute
 }
+
+test "one prompt's place in its stretch gives away nothing about the next one's" {
+  // Each pair of prompts falls in the early or the late half of its two stretches.
+  var rng = random.new(2), pairs = [0; 4]
+  for _ in 0..4000 {
+    halves = Day.draw(nine, 480, 2, edit rng).prompts.map(prompt => (prompt.at - nine) / 2h % 2)
+    pairs[2 * halves[0] + halves[1]] += 1
+  }
+
+  // Each expects 1,000, with a standard deviation of about 27.
+  expect pairs.all(count => 900 < count < 1100)
+}

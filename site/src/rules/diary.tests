@@ -86,3 +86,11 @@ test "a saved diary reads back, unless it names an activity that isn't there" {
   expect json.try_decode<Diary>(saved) == diary
   expect json.try_decode<Diary>(saved.replace(`"doing":7`, `"doing":8`)) is none
 }
+
+test "two diaries aren't asked at the same moments" (seed: u32) {
+  var mine = Diary(seed, office_hours, on_day(1, 8h))
+  var yours = Diary(seed +% 1, office_hours, on_day(1, 8h))
+  mine.catch_up(on_day(1, 9h))
+  yours.catch_up(on_day(1, 9h))
+  expect mine.days[monday].prompts != yours.days[monday].prompts
+}
