@@ -1,3 +1,4 @@
+import json
 import test_tabs { css, open_tab, role, wait }
 import ./helpers { clock_time, saved_diary, start_diary, todays_moments, wait_until }
 
@@ -62,6 +63,49 @@ test "a reload doesn't draw the day again, and a second tab follows the first" {
   expect other.is_visible("What are you doing?")
   tab.click("Analysis")
   expect not other.is_visible("What are you doing?")
+}
+
+// Saves an answer as another tab would, at the same time as this one acts, so that it isn't heard.
+fn answer_elsewhere(tab: test_tabs.BrowserTab, index: Size, reply: Reply) {
+  var diary = saved_diary(tab)
+  diary.answer(diary.days.keys()[0], index, reply, Clock.now())
+  tab.store(:local, "diary", json.encode(diary), is_heard: false)
+}
+
+test "when two tabs answer one prompt, the first answer stays and the second tab is told" {
+  tab = start_diary()
+  first = todays_moments(tab)[0]
+  wait_until(first + 1s)
+  answer_elsewhere(tab, 0, :doing(0))
+  tab.click("Meetings")
+  expect replies(tab)[0] == :doing(0)
+  expect tab.is_visible("The prompt from {clock_time(first)} has closed.")
+  expect not tab.has_text(css("body"), "Noted for")
+}
+
+test "when two tabs answer different prompts, both answers are kept" {
+  tab = start_diary()
+  wait_until(todays_moments(tab)[1] + 1s)
+  answer_elsewhere(tab, 0, :not_at_work)
+  tab.click("Meetings")
+  expect replies(tab)[..2] == [:not_at_work, :doing(3)]
+}
+
+test "a tap is judged by the time that it's made, even if the prompt is still on show" {
+  tab = open_tab("/")
+  tab.store(:local, "chime", "false")
+  tab.type("Prompts a day", "1")
+  tab.click("Start my diary")
+  (delay, status) =
+    each((5m - 1s, "Answered"), (5m + 1s, "Late"), (2h - 1s, "Late"), (2h + 1s, "Missed"))
+  wait_until(todays_moments(tab)[0] + 1s)
+
+  // A reload puts the page's own ticks out of step with the limits.
+  wait(10s)
+  tab.reload()
+  wait_until(todays_moments(tab)[0] + delay)
+  tab.click("Meetings")
+  expect tab.texts(css(".asked .badge")) == [status]
 }
 
 test "outside working hours, the page says when prompts begin" {

@@ -1,7 +1,7 @@
 // A working day, and the moments that chance picked in it.
 import json { Json }
 import random { Rng }
-import ./prompt { Prompt, Reply }
+import ./prompt { Answer, Prompt, Reply }
 
 pub const max_prompts = 12
 
@@ -90,12 +90,17 @@ pub fn Day.weight(self) -> Size {
 
 pub fn Day.give(edit self, index: Size, reply: Reply, now: Moment) -> Bool {
   claim every i in 0..@prompts.size { i == index or @prompts[i] == (old @prompts)[i] }
+  claim result == ((old @prompts).get(index) is some(prompt) and prompt.accepts(reply, now))
+  claim if result { @prompts[index].answer == Answer { reply, at: now } } else { self == old self }
 
   index < @prompts.size and @prompts[index].give(reply, now)
 }
 
 pub fn Day.withdraw(edit self, index: Size, now: Moment) {
   claim every i in 0..@prompts.size { i == index or @prompts[i] == (old @prompts)[i] }
+  claim if (old @prompts).get(index) is some(prompt) {
+    @prompts[index].answer == if prompt.can_withdraw(now) { none } else { prompt.answer }
+  }
 
   if index < @prompts.size { @prompts[index].withdraw(now) }
 }

@@ -4,7 +4,7 @@ import random
 import time { Date }
 import ./activities { Activities }
 import ./day { Day, Minutes, PromptCount, has_same_moments }
-import ./prompt { ActivityId, Reply }
+import ./prompt { ActivityId, Answer, Prompt, Reply }
 import ./question { Question }
 import ./schedule { Schedule, Shift, date_at }
 
@@ -31,6 +31,10 @@ pub type Diary {
 }
   // No prompt ever leaves the record, however it went.
   claim every method { keeps_moments(old @days, @days) }
+  // Only answering a prompt, or taking that back, changes a day that has been drawn.
+  claim every method except [answer, withdraw] { keeps_days(old @days, @days) }
+  // Only catching up adds a day.
+  claim every method except [catch_up, draw] { @days.size == old @days.size }
   claim every _, day in @days { day.names_only_first(@activities.all.size) }
   claim every note in @notes { note.activity < @activities.all.size }
   claim every question in @questions { question.names_only_first(@activities.all.size) }
@@ -43,7 +47,25 @@ spec fn keeps_moments(before: Map<Date, Day>, after: Map<Date, Day>) -> Bool {
   }
 }
 
+spec fn keeps_days(before: Map<Date, Day>, after: Map<Date, Day>) -> Bool {
+  every date, day in before { after.get(date) == day }
+}
+
+spec fn keeps_other_prompts(before: Diary, after: Diary, date: Date, index: Size) -> Bool {
+  every other, day in before.days {
+    every position, prompt in day.prompts {
+      (other == date and position == index) or after.prompt_at(other, position) == prompt
+    }
+  }
+}
+
+spec fn Diary.prompt_at(self, date: Date, index: Size) -> Prompt? {
+  (try @days.get(date)).prompts.get(index)
+}
+
 pub fn Diary.new(seed: u32, take schedule: Schedule, now: Moment) -> Diary {
+  claim result.days.is_empty() and result.since == now
+
   Diary { seed, schedule, since: now, activities: Activities.usual() }
 }
 
@@ -91,7 +113,18 @@ pub fn Diary.next_prompt(self, now: Moment) -> Moment? {
 }
 
 pub fn Diary.answer(edit self, date: Date, index: Size, reply: Reply, now: Moment) {
+  spec is_known = reply is not :doing(id) or id < old @activities.all.size
+  spec is_open = (old self).prompt_at(date, index) is some(prompt) and prompt.accepts(reply, now)
+  claim succeeds == (is_known and is_open)
+  claim if succeeds { @prompt_at(date, index)?.answer == Answer { reply, at: now } }
+  claim keeps_other_prompts(old self, self, date, index)
   claim every other, day in old @days { other == date or @days.get(other) == day }
+  claim if fails { keeps_days(old @days, @days) }
+
+  // An answer that has been given is never written over, as by a tab that hasn't heard of it.
+  claim if (old self).prompt_at(date, index)?.answer is some(given) {
+    @prompt_at(date, index)?.answer == given
+  }
 
   if reply is :doing(id) and id >= @activities.all.size { fail Refused {} }
   if edit @days.get(date) is some(day) and day.give(index, reply, now) { return }
@@ -99,6 +132,11 @@ pub fn Diary.answer(edit self, date: Date, index: Size, reply: Reply, now: Momen
 }
 
 pub fn Diary.withdraw(edit self, date: Date, index: Size, now: Moment) {
+  claim keeps_other_prompts(old self, self, date, index)
+  claim if (old self).prompt_at(date, index) is some(prompt) {
+    @prompt_at(date, index)?.answer == if prompt.can_withdraw(now) { none } else { prompt.answer }
+  }
+
   if edit @days.get(date) is some(day) { day.withdraw(index, now) }
 }
 

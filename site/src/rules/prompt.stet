@@ -45,14 +45,17 @@ fn Prompt.is_in_time_for(self, reply: Reply, now: Moment) -> Bool {
   @at <= now and (reply is :not_at_work or now - @at <= recall_window)
 }
 
-// Returns false if the prompt hasn't come, has closed, or already has an answer.
-pub fn Prompt.give(edit self, reply: Reply, now: Moment) -> Bool {
-  claim result == match (old self).status(now) {
+pub spec fn Prompt.accepts(self, reply: Reply, now: Moment) -> Bool {
+  match @status(now) {
     :waiting => true
     :missed => reply is :not_at_work
     else => false
   }
+}
 
+// Returns false if the prompt hasn't come, has closed, or already has an answer.
+pub fn Prompt.give(edit self, reply: Reply, now: Moment) -> Bool {
+  claim result == (old self).accepts(reply, now)
   claim @at == old @at
   claim @answer == if result { some(Answer { reply, at: now }) } else { old @answer }
 
@@ -63,11 +66,18 @@ pub fn Prompt.give(edit self, reply: Reply, now: Moment) -> Bool {
 
 // An answer can be taken back for as long as it could be given.
 pub fn Prompt.can_withdraw(self, now: Moment) -> Bool {
+  claim result == match @answer?.reply {
+    some(:doing(_)) => 0s <= now - @at <= 2h
+    some(:not_at_work) => @at <= now
+    none => false
+  }
+
   @answer is some(given) and @is_in_time_for(given.reply, now)
 }
 
 pub fn Prompt.withdraw(edit self, now: Moment) {
   claim @at == old @at
+  claim @answer == if (old self).can_withdraw(now) { none } else { old @answer }
 
   // Once a prompt has closed, the activity that was named stays for good.
   claim if old @answer?.reply is some(:doing(_)) and now - @at > 2h { @answer == old @answer }
