@@ -35,6 +35,10 @@ pub type Diary {
   claim every method except [answer, withdraw] { keeps_days(old @days, @days) }
   // Only catching up adds a day.
   claim every method except [catch_up, draw] { @days.size == old @days.size }
+  // Nothing but new hours or time off changes which days are still to be drawn.
+  claim every method except [set_schedule, resume_at] {
+    @since == old @since and @schedule == old @schedule
+  }
   claim every _, day in @days { day.names_only_first(@activities.all.size) }
   claim every note in @notes { note.activity < @activities.all.size }
   claim every question in @questions { question.names_only_first(@activities.all.size) }
@@ -72,11 +76,37 @@ pub fn Diary.new(seed: u32, take schedule: Schedule, now: Moment) -> Diary {
 // The working days that have begun and haven't been drawn. That includes those on which the page
 // was closed, since their prompts have to be counted as missed.
 pub fn Diary.shifts_due(self, now: Moment) -> List<Shift> {
-  date_at(max(@since, now - 24h * longest_gap))
-    .through(date_at(now))
-    .filter(date => not @days.has(date))
-    .filter_map(date => @schedule.shift_on(date))
-    .filter(shift => max(shift.start, @since) <= now and shift.end - @since >= 1m)
+  @due_among(date_at(max(@since, now - 24h * longest_gap)).through(date_at(now)), now)
+}
+
+// A shift's hours depend on the device's time zone, so the claims are about the ones that it gave.
+fn Diary.due_among(self, dates: [Date], now: Moment) -> List<Shift> {
+  claim every date in dates { @days.has(date) or Schedule.shift_on(_, date) called }
+  claim every Schedule.shift_on(_, _) returned found {
+    if found is some(shift) and @has_begun(shift, now) { result.has(shift) }
+  }
+
+  claim every shift in result {
+    @has_begun(shift, now)
+      and any Schedule.shift_on(schedule, _) returned found {
+        schedule == @schedule and found == shift
+      }
+  }
+
+  var due = List<Shift>()
+  for done, date in dates {
+    invariant every past in dates[..done] { @days.has(past) or Schedule.shift_on(_, past) called }
+
+    if @days.has(date) { continue }
+    shift = @schedule.shift_on(date) else continue
+    if max(shift.start, @since) <= now and shift.end - @since >= 1m { due.push(shift) }
+  }
+
+  due
+}
+
+spec fn Diary.has_begun(self, shift: Shift, now: Moment) -> Bool {
+  shift.start <= now and @since <= now and shift.end - @since >= 1m
 }
 
 pub fn Diary.catch_up(edit self, now: Moment) {
@@ -85,11 +115,49 @@ pub fn Diary.catch_up(edit self, now: Moment) {
     (old @days).get(date) == day or every prompt in day.prompts { prompt.answer is none }
   }
 
-  for shift in @shifts_due(now) { @draw(shift) }
+  // Each shift that's due gets its day, and there's no other new day.
+  claim any Diary.shifts_due(diary, moment) returned shifts {
+    identical(diary, old self) and moment == now and has_drawn(old self, self, shifts)
+  }
+
+  due = @shifts_due(now)
+  for done, shift in due {
+    invariant @schedule == old @schedule and @since == old @since
+    invariant has_drawn(old self, self, due[..done])
+
+    @draw(shift)
+  }
+}
+
+spec fn has_drawn(before: Diary, after: Diary, due: [Shift]) -> Bool {
+  (every shift in due {
+    after.days.has(shift.date) or not 1 <= before.minutes_left(shift) <= 25 * 60
+  })
+    and every date, day in after.days {
+      before.days.has(date)
+        or any shift in due { shift.date == date and before.is_day_for(shift, day) }
+    }
+}
+
+spec fn Diary.minutes_left(self, shift: Shift) -> Int {
+  (shift.end - max(shift.start, @since)) / 1m
+}
+
+// It runs to the end of the shift, and has its share of the prompts, rounded up.
+spec fn Diary.is_day_for(self, shift: Shift, day: Day) -> Bool {
+  whole_day = (shift.end - shift.start) / 1m
+  count = day.prompts.size
+  day.is_fresh()
+    and day.minutes == @minutes_left(shift)
+    and day.start + 1m * day.minutes == shift.end
+    and (count - 1) * whole_day < @schedule.prompts * day.minutes <= count * whole_day
 }
 
 // If the diary began partway through the shift, what's left gets its share of the day's prompts.
 fn Diary.draw(edit self, shift: Shift) {
+  claim identical(self, Diary { ..old self, days: @days })
+  claim has_drawn(old self, self, [shift])
+
   if @days.has(shift.date) { return }
   minutes = Minutes.of((shift.end - max(shift.start, @since)) / 1m) else return
   whole_day = max(minutes, (shift.end - shift.start) / 1m)

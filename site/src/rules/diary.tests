@@ -1,5 +1,6 @@
 import messages
-import ./schedule { office_hours }
+import time
+import ./schedule { Weekday, office_hours }
 
 with Intl = messages.English { offset: 0s }
 
@@ -93,4 +94,87 @@ test "two diaries aren't asked at the same moments" (seed: u32) {
   mine.catch_up(on_day(1, 9h))
   yours.catch_up(on_day(1, 9h))
   expect mine.days[monday].prompts != yours.days[monday].prompts
+}
+
+test "a diary that was shut for years makes up today and the 366 days before it" {
+  var diary = Diary(7, Schedule { ..office_hours, weekdays: [1, 2, 3, 4, 5, 6, 7] }, on_day(1, 8h))
+  diary.catch_up(on_day(1, 24h * 1000 + 10h))
+  expect diary.days.size == 367 and diary.days.keys().first() == monday.plus_days(634)
+}
+
+type Hour = Int where 0 <= it <= 23
+type FewDays = Int where 1 <= it <= 3
+
+type Step =
+  | wait(hours: Hour)
+  | wait_days(FewDays)
+  | set_hours(weekday_off: Weekday, one_end: Hour, other_end: Hour, prompts: PromptCount)
+  | pause(FewDays)
+  | come_back
+
+type Steps = List<Step> where it.size <= 20
+
+// A diary whose page is never closed, and which looks at the local clock on every hour. Its times
+// are in hours since Monday began, and its days are a start, a length and a number of prompts.
+data Watcher { now: Int, back_at: Int, schedule: Schedule, days: List<(Int, Int, Int)> }
+
+fn Watcher.look(edit self) {
+  (day, hour) = (@now / 24, @now % 24)
+  (from, to) = (@schedule.from.hour, @schedule.to.hour)
+  if @now < @back_at or @days.any(drawn => drawn.0 / 24 == day) { return }
+  if @schedule.weekdays.has(day % 7 + 1) and from <= hour < to {
+    @days.push((@now, to - hour, (@schedule.prompts * (to - hour)).ceil_div(to - from)))
+  }
+}
+
+fn Watcher.wait(edit self, hours: Int) {
+  for _ in 0..hours {
+    @now += 1
+    @look()
+  }
+}
+
+test "the days that are drawn are those that a page left open would have seen" (
+  steps: Steps,
+  zone: Hour,
+) {
+  offset = 1h * (zone - 11)
+  with Intl = messages.English { offset } { compare_with_watcher(steps, on_day(1, 0s) - offset) }
+}
+
+fn compare_with_watcher(steps: [Step], midnight: Moment) {
+  var diary = Diary(7, office_hours, midnight)
+  var model = Watcher { now: 0, back_at: 0, schedule: office_hours, days: [] }
+  for step in steps {
+    match step {
+      :wait(hours) => model.wait(hours)
+      :wait_days(days) => model.wait(24 * days)
+      :set_hours(weekday_off, one_end, other_end, prompts) => if one_end != other_end {
+        model.schedule = Schedule {
+          weekdays: [1, 2, 3, 4, 5, 6, 7]
+            .filter(day => day != weekday_off)
+            .map(day => Weekday(day)),
+          from: time.TimeOfDay { ..office_hours.from, hour: min(one_end, other_end) },
+          to: time.TimeOfDay { ..office_hours.to, hour: max(one_end, other_end) },
+          prompts,
+        }
+
+        diary.set_schedule(model.schedule, midnight + 1h * model.now)
+      }
+      :pause(days) => {
+        model.back_at = (model.now / 24 + days) * 24
+        diary.resume_at(midnight + 1h * model.back_at)
+      }
+      :come_back => {
+        model.back_at = model.now
+        diary.resume_at(midnight + 1h * model.now)
+      }
+    }
+
+    model.look()
+    diary.catch_up(midnight + 1h * model.now)
+    drawn = diary.days.values()
+      .map(day => ((day.start - midnight) / 1h, day.minutes / 60, Int(day.prompts.size)))
+    expect drawn == model.days
+  }
 }

@@ -34,6 +34,8 @@ pub fn Schedule.minutes_a_week(self) -> Int { @minutes_a_day() * @weekdays.size 
 
 // The hours are those on the device's clock. It's none for a day that isn't worked.
 pub fn Schedule.shift_on(self, date: Date) -> Shift? {
+  claim if result is some(shift) { shift.date == date and @weekdays.has(date.weekday()) }
+
   if not @weekdays.has(date.weekday()) { return none }
   Shift { date, start: try locale.moment_at(date, @from), end: try locale.moment_at(date, @to) }
 }

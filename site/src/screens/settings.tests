@@ -1,4 +1,5 @@
 import test_tabs { BrowserTab, css, open_tab, role, wait }
+import time
 import ../helpers { saved_diary, start_diary, todays_moments, wait_until }
 
 with test_tabs
@@ -33,6 +34,22 @@ test "no day is drawn during time off" {
   tab.click("Pause until then")
   expect tab.is_visible("Paused until Thursday, March 4, 2027.")
   expect drawn_after(tab, 4) == [(1, 6), (4, 6), (5, 6)]
+}
+
+test "a day that began a moment ago is drawn before a change can reach it" {
+  tab = open_tab("/")
+  tab.type("Start", "10:00")
+  tab.click("Start my diary")
+  tab.click("Settings")
+
+  // The page looks at the clock as it opens, and then not for half a minute.
+  wait_until(time.date(Clock.now()).start_of_day() + 10h - 5s)
+  tab.reload()
+  wait(10s)
+  expect saved_diary(tab).days.is_empty()
+  tab.type("Back at work on", "2027-03-04")
+  tab.click("Pause until then")
+  expect drawn_after(tab, 1) == [(1, 6)]
 }
 
 test "someone can come back early" {

@@ -90,3 +90,24 @@ test "the day begins and ends by the person's own clock" {
   expect tab.is_visible("Tuesday, March 2, 2027") and tab.count(css(".notes li")) == 0
   expect tab.texts(css(".ends span")) == ["12:30 AM", "5:00 PM"]
 }
+
+test "a day on which the clocks go forward counts for the time that it really had" {
+  // New York skips from 2:00 to 3:00 on Sunday, March 14.
+  (start, finish, minutes) =
+    each(("01:00", "04:00", [180, 120, 180]), ("02:00", "03:00", [60, 0, 60]))
+  tab = open_blank_tab()
+  tab.set_time_zone("America/New_York")
+  tab.visit("/")
+  for day in ["Mon", "Tue", "Wed", "Thu", "Fri", "Sun"] { tab.click(day) }
+  tab.type("Start", start)
+  tab.type("Finish", finish)
+  tab.click("Start my diary")
+  tab.close()
+  wait(24h * 21)
+  later = open_blank_tab()
+  later.set_time_zone("America/New_York")
+  later.visit("/")
+  wait(1m)
+  expect saved_diary(later).days.values().map(day => Int(day.minutes))
+    == minutes.filter(length => length > 0)
+}
