@@ -55,7 +55,7 @@ pub proof fn rounding_announces_nothing(after: Tally, before: Tally, margin: Siz
 }
 
 // Compares the two fractions with their denominators multiplied out.
-spec fn is_above_by(high: Tally, low: Tally, points: Int) -> Bool {
+pub spec fn is_above_by(high: Tally, low: Tally, points: Int) -> Bool {
   (high_whole, low_whole) = (high.named + high.other, low.named + low.other)
   100 * (high.named * low_whole - low.named * high_whole) > points * high_whole * low_whole
 }

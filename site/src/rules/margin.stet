@@ -1,6 +1,7 @@
 // The margin of error: how far chance alone may have put an estimate from the truth.
 import ./asked { Asked }
 import ./prompt { ActivityId }
+import ./tally { has_activity }
 
 // The usual one-in-twenty risk that the truth is outside the margin.
 const risk = 0.05
@@ -25,11 +26,14 @@ pub type Spread { pub readonly fraction: F64, total: F64, named_squares: F64, ot
 
 // It's none until some prompt has been answered with an activity.
 pub fn Spread.of(all: [Asked], activity: ActivityId) -> Spread? {
+  claim (result is none) == not has_activity(all)
+
   Spread.among(all, activity, asked => asked.activity() is not none)
 }
 
 // The activity's part of the prompts that count. It's none if none does.
 pub fn Spread.among(all: [Asked], activity: ActivityId, counts: fn(Asked) -> Bool) -> Spread? {
+  if not all.any(counts) { return none }
   var named = 0.0, total = 0.0, named_squares = 0.0, other_squares = 0.0
   for asked in all {
     if not counts(asked) { continue }
@@ -43,7 +47,6 @@ pub fn Spread.among(all: [Asked], activity: ActivityId, counts: fn(Asked) -> Boo
     }
   }
 
-  if total == 0.0 { return none }
   Spread { fraction: named / total, total, named_squares, other_squares }
 }
 
@@ -97,5 +100,7 @@ pub fn margin_between(first: Spread, second: Spread) -> F64 {
 
 // Rounds up, so that no margin is shown as smaller than it is.
 pub fn in_points(margin: F64) -> Size {
+  claim if 0.0 <= margin <= 10.0 { -1e-9 <= F64(result) - 100.0 * margin <= 1.0 + 1e-9 }
+
   Size((100.0 * margin).ceil().to_int() else panic("a margin isn't a number"))
 }
