@@ -118,6 +118,10 @@ pub fn in_month(all: [Asked], month: YearMonth) -> List<Asked> {
 
 // The months that have had a prompt, with the earliest first.
 pub fn months_of(all: [Asked]) -> List<YearMonth> {
+  claim every month: YearMonth {
+    result.has(month) == any asked in all { asked.date.year_month() == month }
+  }
+
   var months = List<YearMonth>()
   for asked in all {
     if not months.has(asked.date.year_month()) { months.push(asked.date.year_month()) }

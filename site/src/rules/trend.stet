@@ -5,6 +5,7 @@ import ./asked { Asked, in_month, months_of }
 import ./breakdown { in_use }
 import ./change { Change, changes }
 import ./estimate { Estimate }
+import ./tally { has_activity }
 
 const months_shown = 6
 
@@ -14,17 +15,39 @@ pub data Trend { activity: Activity, points: List<Point> }
 
 // The months in which some activity was named, with the earliest first.
 pub fn answered_months(all: [Asked]) -> List<YearMonth> {
+  claim every month: YearMonth { result.has(month) == has_activity(in_month(all, month)) }
+
   months_of(all.filter(asked => asked.activity() is not none))
 }
 
 pub fn trends(activities: Activities, all: [Asked]) -> List<Trend> {
+  spec answered = answered_months(all)
+  claim result.map(trend => trend.activity) == in_use(activities, all)
+  claim every trend in result {
+    is_chart_of(trend, answered[max(0, answered.size - 6)..], activities, all)
+  }
+
   months = answered_months(all)
+  shown = months[max(0, months.size - months_shown)..]
   var found = in_use(activities, all).map(activity => Trend { activity, points: [] })
   var previous = List<Asked>()
-  for month in months[max(0, months.size - months_shown)..] {
+  for done, month in shown {
+    invariant found.map(trend => trend.activity) == in_use(activities, all)
+    invariant every trend in found { is_chart_of(trend, shown[..done], activities, all) }
+    invariant if done == 0 {
+      previous.is_empty()
+    } else {
+      previous == in_month(all, shown[done - 1])
+    }
+
     current = in_month(all, month)
     steps = changes(activities, previous, current)
-    for edit trend in found {
+    for at, edit trend in found {
+      invariant found.map(other => other.activity) == in_use(activities, all)
+      invariant every i, other in found {
+        is_chart_of(other, shown[..if i < at { done + 1 } else { done }], activities, all)
+      }
+
       trend.points.push(point_for(trend.activity, month, current, steps))
     }
 
@@ -41,5 +64,35 @@ fn point_for(activity: Activity, month: YearMonth, current: [Asked], steps: [Cha
     percent: estimate.share().percent,
     margin: estimate.margin(),
     is_real_change: steps.any(step => step.activity == activity and step.gap.verdict().is_real()),
+  }
+}
+
+// It has a point for each of the months, with the figures that Week gives for that month.
+spec fn is_chart_of(
+  trend: Trend,
+  months: [YearMonth],
+  activities: Activities,
+  all: [Asked],
+) -> Bool {
+  trend.points.size == months.size and every i, point in trend.points {
+    point.month == months[i]
+      and Estimate.of(in_month(all, months[i]), trend.activity.id) is some(estimate)
+      and point.percent == estimate.share().percent
+      and point.margin == estimate.margin()
+      and point.is_real_change
+        == (i > 0 and is_reported(trend.activity, months[i - 1], months[i], activities, all))
+  }
+}
+
+// Months would call the change real, if it were asked to compare these two.
+spec fn is_reported(
+  activity: Activity,
+  earlier: YearMonth,
+  later: YearMonth,
+  activities: Activities,
+  all: [Asked],
+) -> Bool {
+  any change in changes(activities, in_month(all, earlier), in_month(all, later)) {
+    change.activity == activity and change.gap.verdict().is_real()
   }
 }
