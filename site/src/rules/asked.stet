@@ -116,6 +116,13 @@ pub fn in_month(all: [Asked], month: YearMonth) -> List<Asked> {
   all.filter(asked => asked.date.year_month() == month)
 }
 
+pub fn after_month(all: [Asked], month: YearMonth) -> List<Asked> {
+  claim result
+    == all.filter(asked => (asked.date.year, asked.date.month) > (month.year, month.month))
+
+  all.filter(asked => asked.date > month.last_day())
+}
+
 // The months that have had a prompt, with the earliest first.
 pub fn months_of(all: [Asked]) -> List<YearMonth> {
   claim every month: YearMonth {

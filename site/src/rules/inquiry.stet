@@ -1,13 +1,13 @@
 // What the answers so far say about a question, and how many more days it would take to settle.
 import ./activities { Activities }
-import ./asked { Asked, in_month }
-import ./change { change_width }
+import ./asked { Asked, after_month, in_month }
+import ./change { change_width, is_gap_between }
 import ./estimate { Estimate }
 import ./gap { Gap }
 import ./margin { Spread, in_points, margin_across, margin_between, usual_width }
 import ./pace { Pace }
 import ./question { Question }
-import ./tally { Percent, Share }
+import ./tally { Percent, Share, has_activity }
 
 // That's about two years of work, which is longer than anyone would wait.
 pub const longest_wait = 500
@@ -30,6 +30,17 @@ pub type Outlook =
 
 // It's none until the periods that the question is about have an answer each.
 pub fn Inquiry.of(question: Question, activities: Activities, all: [Asked]) -> Inquiry? {
+  claim (result is not none)
+    == if question.test is :changed_since(month) {
+      has_activity(in_month(all, month)) and has_activity(after_month(all, month))
+    } else {
+      has_activity(all)
+    }
+
+  claim if result is some(inquiry) and inquiry.margin() returns margin {
+    inquiry.is_about(question, margin, activities, all)
+  }
+
   estimate = try Estimate.of(all, question.activity)
   (share, spread) = (estimate.share(), estimate.spread)
   match question.test {
@@ -45,7 +56,7 @@ pub fn Inquiry.of(question: Question, activities: Activities, all: [Asked]) -> I
     }
     :changed_since(month) => {
       earlier = in_month(all, month)
-      later = all.filter(asked => asked.date > month.last_day())
+      later = after_month(all, month)
       before = try Estimate.of(earlier, question.activity)
       after = try Estimate.of(later, question.activity)
       evidence =
@@ -55,31 +66,71 @@ pub fn Inquiry.of(question: Question, activities: Activities, all: [Asked]) -> I
   }
 }
 
+// It compares what the question names, with the margin that suits that kind of comparison. For a
+// change, those are the figures that Months would give for the same two periods.
+spec fn Inquiry.is_about(
+  self,
+  question: Question,
+  margin: Size,
+  activities: Activities,
+  all: [Asked],
+) -> Bool {
+  id = question.activity
+  whole = Estimate.of(all, id) else return false
+  match question.test {
+    :known_within(points) =>
+      @share == whole.share() and @goal == :narrow_to(points) and margin == whole.margin()
+    :exceeds(limit) => @share == whole.share()
+      and @goal == :tell_apart(Share { percent: limit, least: limit, most: limit })
+      and margin == whole.margin()
+    :outweighs(other) => Estimate.of(all, other) is some(rival)
+      and @share == whole.share()
+      and @goal == :tell_apart(rival.share())
+      and margin == in_points(margin_between(whole.spread, rival.spread))
+    :changed_since(month) => {
+      (earlier, later) = (in_month(all, month), after_month(all, month))
+      Estimate.of(earlier, id) is some(before)
+        and @share == Estimate.of(later, id)?.share()
+        and @goal == :tell_apart(before.share())
+        and is_gap_between(Gap.of(@share, before.share(), margin), activities, earlier, later, id)
+    }
+  }
+}
+
 fn exactly(percent: Percent) -> Share { Share { percent, least: percent, most: percent } }
 
 // The margin as a fraction, if `days` more went as those so far have.
 pub fn Inquiry.margin_after(self, days: Size, pace: Pace) -> F64 {
-  @evidence.margin_with(F64(days) * pace.answers_a_day, pace.minutes_each)
+  @evidence.with_more(F64(days) * pace.answers_a_day, pace.minutes_each).margin()
 }
 
-fn Evidence.margin_with(self, answers: F64, minutes_each: F64) -> F64 {
+fn Evidence.with_more(self, answers: F64, minutes_each: F64) -> Evidence {
   match self {
-    :single(spread) => spread.with_more(answers, minutes_each).margin(usual_width)
-    :rivals(first, second) => margin_between(
-      first.with_more(answers, minutes_each),
-      second.with_more(answers, minutes_each),
-    )
+    :single(spread) => :single(spread.with_more(answers, minutes_each))
+    :rivals(first, second) =>
+      :rivals(first.with_more(answers, minutes_each), second.with_more(answers, minutes_each))
 
     // The earlier month is over, so only the later period gains anything.
     :periods(earlier, later, width) =>
-      margin_across(earlier, later.with_more(answers, minutes_each), width)
+      :periods(earlier, later.with_more(answers, minutes_each), width)
   }
 }
 
-pub fn Inquiry.margin(self) -> Size { in_points(@evidence.margin_with(0.0, 0.0)) }
+fn Evidence.margin(self) -> F64 {
+  match self {
+    :single(spread) => spread.margin(usual_width)
+    :rivals(first, second) => margin_between(first, second)
+    :periods(earlier, later, width) => margin_across(earlier, later, width)
+  }
+}
+
+pub fn Inquiry.margin(self) -> Size { in_points(@evidence.margin()) }
 
 // It's none for a question that isn't about a difference.
 pub fn Inquiry.gap(self) -> Gap? {
+  claim (result is none) == (@goal is :narrow_to(_))
+  claim if @goal is :tell_apart(base) { result == Gap.of(@share, base, @margin()) }
+
   if @goal is :tell_apart(base) { Gap.of(@share, base, @margin()) } else { none }
 }
 
@@ -99,6 +150,7 @@ pub fn Inquiry.margin_needed(self) -> Int {
 
 pub fn Inquiry.outlook(self, pace: Pace) -> Outlook {
   claim if @gap() is some(gap) { (result is :settled) == gap.verdict().is_real() }
+  claim if @goal is :narrow_to(points) { (result is :settled) == (@margin() <= points) }
   claim if result is :more_days(days) { @days_to_reach(@margin_needed(), pace) == days }
 
   if @margin() <= @margin_needed() { return :settled }
