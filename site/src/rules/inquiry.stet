@@ -101,7 +101,7 @@ fn exactly(percent: Percent) -> Share { Share { percent, least: percent, most: p
 
 // The margin as a fraction, if `days` more went as those so far have.
 pub fn Inquiry.margin_after(self, days: Size, pace: Pace) -> F64 {
-  @evidence.with_more(F64(days) * pace.answers_a_day, pace.minutes_each).margin()
+  @evidence.with_more(F64(days) * pace.answers_a_day(), pace.minutes_each()).margin()
 }
 
 fn Evidence.with_more(self, answers: F64, minutes_each: F64) -> Evidence {
@@ -136,6 +136,7 @@ pub fn Inquiry.gap(self) -> Gap? {
 
 // The widest margin that would settle the question. It's under 1 if no margin would.
 pub fn Inquiry.margin_needed(self) -> Int {
+  claim if @goal is :narrow_to(points) { result == points }
   claim if @goal is :tell_apart(base) {
     every margin: Size {
       Gap.of(@share, base, margin).verdict().is_real() == (margin <= result)
@@ -152,6 +153,21 @@ pub fn Inquiry.outlook(self, pace: Pace) -> Outlook {
   claim if @gap() is some(gap) { (result is :settled) == gap.verdict().is_real() }
   claim if @goal is :narrow_to(points) { (result is :settled) == (@margin() <= points) }
   claim if result is :more_days(days) { @days_to_reach(@margin_needed(), pace) == days }
+
+  // Nobody is told to give up on a question that some number of days would settle.
+  claim if result is :blocked_by_missed | :out_of_reach {
+    @days_to_reach(@margin_needed(), pace) is none
+  }
+
+  // Missed prompts are blamed just when the difference alone would clear the margin, now or later.
+  claim if result is :blocked_by_missed | :out_of_reach {
+    (result is :blocked_by_missed)
+      == (@gap() is some(gap)
+        and (gap.points.abs() > @margin()
+          or @days_to_reach(gap.points.abs() - 1, pace) is not none))
+  }
+
+  claim if result is :blocked_by_missed { @gap() is some(gap) and gap.least < gap.most }
 
   if @margin() <= @margin_needed() { return :settled }
   if @days_to_reach(@margin_needed(), pace) is some(days) { return :more_days(days) }

@@ -25,6 +25,8 @@ pub const office_hours = Schedule {
 }
 
 pub fn minutes_between(from: TimeOfDay, to: TimeOfDay) -> Int {
+  claim result == to.ms_since_midnight() / 60_000 - from.ms_since_midnight() / 60_000
+
   (to.hour - from.hour) * 60 + to.minute - from.minute
 }
 

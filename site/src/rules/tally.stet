@@ -1,6 +1,6 @@
 // An activity's share of working time, and how far the missed prompts could move it. All of this is
 // in whole numbers, so that it can be proved.
-import ./asked { Asked }
+import ./asked { Asked, is_day_off }
 import ./prompt { ActivityId }
 
 pub type Percent = Int where 0 <= it <= 100
@@ -121,4 +121,10 @@ pub proof fn range_covers_any_answers(
     revealed.other - shown.other,
     revealed.share().percent,
   )
+}
+
+// Pausing the days off would have given the same sums, and so the same shares and ranges.
+pub proof fn days_off_add_nothing(all: [Asked], activity: ActivityId, tally: Tally) {
+  spec worked = all.filter(asked => not is_day_off(all, asked.date))
+  claim is_tally_of(tally, worked, activity) == is_tally_of(tally, all, activity)
 }
