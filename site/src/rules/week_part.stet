@@ -7,7 +7,10 @@ import ./schedule { Schedule }
 import ./tally { Percent, is_nearest, percent_of, time_at_work, time_on, weight_of }
 
 // The margin is in percentage points.
-pub data WeekPart { percent: Percent, margin: Size }
+pub data WeekPart { percent: Percent, margin: Size } where margin >= 1
+
+// A range of time in a week, since one number would look surer than it is.
+pub data TimeRange { least_minutes: Int, most_minutes: Int }
 
 // It's none until a prompt has been answered on a day that wasn't a day off.
 pub fn WeekPart.of(all: [Asked], activity: ActivityId) -> WeekPart? {
@@ -29,6 +32,68 @@ pub fn WeekPart.of(all: [Asked], activity: ActivityId) -> WeekPart? {
   spread = Spread.among(worked, activity, asked => asked.prompt.answer is not none)
     else panic("some prompt has been answered")
   WeekPart { percent: percent_of(named, whole), margin: in_points(spread.margin(usual_width)) }
+}
+
+// The part, give or take its margin, of the week that's now set. Each end is rounded outward to a
+// whole hour, but never past the end of the week.
+pub fn WeekPart.time_in(self, schedule: Schedule) -> TimeRange {
+  // These are in hundredths of a minute.
+  spec week = schedule.minutes_a_week()
+  spec low = max(@percent - @margin, 0) * week
+  spec high = min(@percent + @margin, 100) * week
+  claim low - 6000 < 100 * result.least_minutes <= low and result.least_minutes % 60 == 0
+  claim high <= 100 * result.most_minutes < high + 6000
+  claim result.most_minutes % 60 == 0 or result.most_minutes == week
+
+  // Nobody is shown more hours than their week has.
+  claim 0 <= result.least_minutes < result.most_minutes <= week
+
+  minutes = schedule.minutes_a_week()
+  least_hours = max(@percent - @margin, 0) * minutes / (100 * 60)
+  most_hours = (min(@percent + @margin, 100) * minutes).ceil_div(100 * 60)
+  TimeRange { least_minutes: 60 * least_hours, most_minutes: min(60 * most_hours, minutes) }
+}
+
+// For all its rounding, the range holds the time that the answers themselves give the activity. So
+// its low end leaves room in the week for all of the time away.
+pub proof fn range_holds_the_answers(all: [Asked], activity: ActivityId, schedule: Schedule) {
+  spec whole = time_at_work(all) + time_away(all)
+  spec week = schedule.minutes_a_week()
+  claim if WeekPart.of(all, activity) returns some(part) and part.time_in(schedule) returns range {
+    range.least_minutes * whole <= time_on(all, activity) * week <= range.most_minutes * whole
+      and range.least_minutes * whole + time_away(all) * week <= week * whole
+  }
+
+  if WeekPart.of(all, activity) returns some(part) and part.time_in(schedule) returns range {
+    spec named = time_on(all, activity)
+    prove named + time_away(all) <= whole
+    scales_up(
+      100 * range.least_minutes,
+      max(part.percent - part.margin, 0),
+      week,
+      100 * named,
+      whole,
+    )
+    scales_down(
+      100 * range.most_minutes,
+      min(part.percent + part.margin, 100),
+      week,
+      100 * named,
+      whole,
+    )
+  }
+}
+
+proof fn scales_up(low: Int, percent: Int, week: Int, part: Int, whole: Int) {
+  require week > 0, whole > 0, low <= percent * week, percent * whole <= part
+
+  claim low * whole <= part * week
+}
+
+proof fn scales_down(high: Int, percent: Int, week: Int, part: Int, whole: Int) {
+  require week > 0, whole > 0, high >= percent * week, percent * whole >= part
+
+  claim high * whole >= part * week
 }
 
 // How much of the week that's now set isn't spent at work, to the nearest hour.

@@ -1,3 +1,4 @@
+import time { TimeOfDay }
 import ./estimate { Estimate }
 import ./helpers { DrawnDay, day_by_day, letters_of }
 import ./schedule { office_hours }
@@ -18,4 +19,15 @@ test "the week is shared out as if time away were one more activity, and days of
 test "a day is only a day off while every prompt that has come was answered that way" {
   (letters, hours) = each(("--", 0), ("-x", 13), ("-?", 13), ("-0", 10))
   expect hours_away(day_by_day(["00", letters]), office_hours) == hours
+}
+
+test "an end that falls on a whole hour isn't pushed out to the next" {
+  // Sixty percent of five days of 100 minutes is five hours, which floats make a little more.
+  schedule = Schedule {
+    ..office_hours,
+    to: TimeOfDay { ..office_hours.from, hour: 10, minute: 40 },
+  }
+
+  expect WeekPart { percent: 48, margin: 12 }.time_in(schedule)
+    == TimeRange { least_minutes: 180, most_minutes: 300 }
 }

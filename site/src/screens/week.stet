@@ -11,7 +11,8 @@ import ../parts/wording { month_text }
 import ../rules/asked { Asked, in_month, months_of }
 import ../rules/breakdown { Slice, breakdown }
 import ../rules/diary { Diary }
-import ../rules/week_part { WeekPart, hours_away }
+import ../rules/schedule { Schedule }
+import ../rules/week_part { hours_away }
 import ../state
 
 data Row {
@@ -80,9 +81,8 @@ view WeekBar(slices: [Slice]) {
 }
 
 view Shares(slices: [Slice], away: Int, diary: Diary) {
-  live week_hours = F64(diary.schedule.minutes_a_week()) / 60.0
-  live week_text = locale.number(@week_hours, max_decimals: 1)
-  live rows = slices.map(slice => row_of(slice, @week_hours))
+  live week_text = hours_text(diary.schedule.minutes_a_week())
+  live rows = slices.map(slice => row_of(slice, diary.schedule))
   live scale = Scale.covering(0, min(100, @rows.map(row => row.most + row.margin).max() else 0))
   live columns = [
     data_table.column("name", "Activity", width: 160, cell_class: "card-top"),
@@ -123,26 +123,22 @@ view Shares(slices: [Slice], away: Int, diary: Diary) {
   </p>
 }
 
-fn row_of(slice: Slice, week_hours: F64) -> Row {
+fn row_of(slice: Slice, schedule: Schedule) -> Row {
   share = slice.estimate.share()
+  range = slice.week_part.time_in(schedule)
   Row {
     id: slice.activity.id,
     name: slice.activity.name,
     percent: share.percent,
     margin: slice.estimate.margin(),
-    hours: hours_text(slice.week_part, week_hours),
+    hours: "{hours_text(range.least_minutes)}–{hours_text(range.most_minutes)} h",
     least: share.least,
     most: share.most,
     answers: slice.answers,
   }
 }
 
-// The hours are given as a range, since one number would look surer than it is.
-fn hours_text(part: WeekPart, week_hours: F64) -> Text {
-  low = F64(max(part.percent - part.margin, 0)) * week_hours / 100.0
-  high = F64(min(part.percent + part.margin, 100)) * week_hours / 100.0
-  "{low.floor().to_fixed(0)}–{min(high.ceil(), week_hours).to_fixed(0)} h"
-}
+fn hours_text(minutes: Int) -> Text { locale.number(F64(minutes) / 60.0, max_decimals: 1) }
 
 fn range_text(row: Row) -> Text {
   if row.least == row.most { "{row.percent}%" } else { "{row.least}–{row.most}%" }

@@ -81,6 +81,17 @@ test "the hours are those of the person's own week" {
   expect time_away(tab) == ["About 2 of these 22.5 hours weren't spent at work."]
 }
 
+test "in a week that isn't whole hours, a range can reach its end and can't pass it" {
+  set_time_limit(120s)
+  (finish, week, hours) = each(("16:30", "37.5", "34–37.5 h"), ("16:15", "36.3", "33–36.3 h"))
+  tab = open_days(repeated(8, "00000000"), "Settings")
+  tab.type("Finish", finish)
+  tab.click("Save hours")
+  tab.click("Week")
+  expect tab.is_visible("Of {week} hours") and tab.texts(css(".share"))[0] == "100% ± 8"
+  expect tab.texts(css(".hours"))[0] == hours
+}
+
 test "free afternoons aren't hours of any activity, and a week off changes nothing" {
   set_time_limit(120s)
   tab = open_days(part_time_weeks(each(0, 5)), "Week")
