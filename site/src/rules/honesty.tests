@@ -8,9 +8,12 @@ import ./change { changes }
 import ./day { Day, PromptCount }
 import ./estimate { Estimate }
 import ./helpers { DrawnDay, day_by_day, days_of, letters_of, march_1 }
+import ./inquiry { Inquiry }
 import ./pace { Pace }
+import ./prompt { Reply }
+import ./question { Question }
 import ./schedule { office_hours }
-import ./week_part { hours_away }
+import ./week_part { WeekPart, hours_away }
 
 const days_a_month = 21
 
@@ -24,13 +27,23 @@ fn made_up_month(edit rng: Rng) -> List<List<Size>> {
 
 // The crowded days get four times the prompts, so plain counting would be far out.
 fn sample(month: [List<Size>], edit rng: Rng) -> List<Asked> {
+  sample_replying(month, edit rng, activity => Reply.doing(activity))
+}
+
+// A prompt is missed if there's no reply for what was being done.
+fn sample_replying(
+  month: [List<Size>],
+  edit rng: Rng,
+  reply_to: fn(Size) -> Reply?,
+) -> List<Asked> {
   var days = Map<Date, Day>()
   for number, half_hours in month {
     date = march_1.with_day(number + 1)
     count: PromptCount = if number % 3 == 0 { 12 } else { 3 }
     var day = Day.draw(date.start_of_day(), 480, count, edit rng)
     for index, prompt in copy day.prompts {
-      _ = day.give(index, :doing(half_hours[(prompt.at - day.start) / 30m]), prompt.at)
+      reply = reply_to(half_hours[(prompt.at - day.start) / 30m]) else continue
+      _ = day.give(index, reply, prompt.at)
     }
 
     days[date] = day
@@ -74,6 +87,58 @@ test "two months of just the same work set off a false alarm less than 1 time in
   }
 
   expect alarms < 15
+}
+
+test "always missing one activity's prompts in one month sets off no more false alarms" {
+  set_time_limit(120s)
+  var rng = random.new(3), alarms = 0, held_back = 0
+  for _ in 0..200 {
+    month = made_up_month(edit rng)
+    careless = sample_replying(month, edit rng, id => if id == 0 { none } else { Reply.doing(id) })
+    found = changes(Activities.usual(), sample(month, edit rng), careless)
+    if found.any(change => change.gap.verdict().is_real()) { alarms += 1 }
+    if found[0].gap.verdict() is :hangs_on_missed { held_back += 1 }
+  }
+
+  // Most of these months would be announced as a fall, if the misses were ignored.
+  expect alarms < 10 and held_back > 100
+}
+
+test "the true lead of one activity over another is within its margin 19 times in 20" {
+  set_time_limit(120s)
+  (activity, rival) = each((0, 1), (1, 2))
+  question = Question { activity, test: :outweighs(rival) }
+  var rng = random.new(4), covered = 0
+  for _ in 0..300 {
+    month = made_up_month(edit rng)
+    gap = Inquiry.of(question, Activities.usual(), sample(month, edit rng))?.gap()
+      else panic("every prompt was answered")
+    lead = true_percent(month, activity) - true_percent(month, rival)
+    if (F64(gap.points) - lead).abs() <= F64(gap.margin) { covered += 1 }
+  }
+
+  expect covered >= 285
+}
+
+test "the true hours are in their range 19 times in 20, when over a quarter of the week is free" {
+  set_time_limit(120s)
+  var rng = random.new(5), covered = [0; 5]
+  for _ in 0..300 {
+    month = made_up_month(edit rng)
+    all = sample_replying(month, edit rng, id => if id < 5 {
+      Reply.doing(id)
+    } else {
+      Reply.not_at_work
+    })
+
+    for activity in 0..5 {
+      range = WeekPart.of(all, activity)?.time_in(office_hours) else panic("nothing was answered")
+      minutes = true_percent(month, activity) / 100.0 * 40.0 * 60.0
+      if F64(range.least_minutes) <= minutes <= F64(range.most_minutes) { covered[activity] += 1 }
+    }
+  }
+
+  expect covered.all(count => count >= 285)
 }
 
 fn chance_of(hits: Int, answers: Int, truth: F64) -> F64 {

@@ -1,0 +1,136 @@
+// Works out every figure slowly, from README.md's method and a diary's letters. It shares no code
+// with the rules, and finds each interval by search where they use a formula.
+import time { Date }
+import ./activities { Activities }
+import ./breakdown { breakdown }
+import ./change { changes }
+import ./helpers { day_by_day, march_1 }
+import ./inquiry { Inquiry }
+import ./question { Question, Test }
+
+// Three activities, so that two of them don't always fill the day.
+table Outcome | letter: Str {
+  first       | "0"
+  second      | "1"
+  third       | "2"
+  away        | "-"
+  missed      | "x"
+}
+
+type Outcomes = List<Outcome> where 1 <= it.size <= 12
+type Month = List<Outcomes> where it.size <= 28
+type Retired = Int where 0 <= it <= 5
+
+// How many standard errors hold 95%, when the risk is divided among 1 to 8 figures.
+const widths = [1.959964, 2.241403, 2.393980, 2.497705, 2.575829, 2.638257, 2.690110, 2.734369]
+
+data Sample { fraction: F64, answers: F64 }
+
+// The part that's `letter`, of the moments whose letter is in `among`.
+fn sample_of(days: [Text], letter: u8, among: Str) -> Sample? {
+  var moments = List<(F64, F64)>()
+  for day in days {
+    for found in day.bytes {
+      if among.has(found) {
+        moments.push((1.0 / F64(day.size), if found == letter { 1.0 } else { 0.0 }))
+      }
+    }
+  }
+
+  if moments.is_empty() { return none }
+  total = moments.sum(((weight, _)) => weight)
+  fraction = moments.sum(((weight, hit)) => weight * hit) / total
+  kish = total * total / moments.sum(((weight, _)) => weight * weight)
+  variance = moments.sum(((weight, hit)) => (weight * (hit - fraction) / total).powi(2))
+  answers = if variance == 0.0 { kish } else { min(kish, fraction * (1.0 - fraction) / variance) }
+  Sample { fraction, answers }
+}
+
+// How far toward `end` the truth could be, with the sample still within `width` errors of it.
+fn Sample.reach(self, end: F64, width: F64) -> F64 {
+  var inside = @fraction, outside = end
+  for _ in 0..50 {
+    truth = (inside + outside) / 2.0
+    error = (truth * (1.0 - truth) / @answers).sqrt()
+    if (truth - @fraction).abs() - 0.5 / @answers <= width * error {
+      inside = truth
+    } else {
+      outside = truth
+    }
+  }
+
+  (inside - @fraction).abs()
+}
+
+fn Sample.margin(self, width: F64) -> F64 { max(@reach(0.0, width), @reach(1.0, width)) }
+
+fn at_work(days: [Text], letter: u8) -> Sample {
+  sample_of(days, letter, "012") else panic("no activity was named")
+}
+
+// The widths above have six decimals, so a margin within this of a whole point may go either way.
+fn is_rounded_up(points: Int, margin: F64) -> Bool { -1e-4 < F64(points) - 100.0 * margin < 1.0001 }
+
+fn letters_in(month: Month) -> List<Text> {
+  month.map(day => day.map(outcome => outcome.letter).join(""))
+}
+
+fn has_answer(days: [Text]) -> Bool { sample_of(days, '0', "012") is not none }
+
+test "Week's margins are those of the method" (month: Month) {
+  days = letters_in(month)
+  worked = days.filter(day => day != "-".repeat(day.size))
+  slices = breakdown(Activities.usual(), day_by_day(days))
+  expect slices.size == if has_answer(days) { 8 } else { 0 }
+  for slice in slices {
+    letter = '0' + u8(slice.activity.id)
+    expect is_rounded_up(slice.estimate.margin(), at_work(days, letter).margin(widths[0]))
+    part = sample_of(worked, letter, "012-") else panic("no day was worked")
+    expect is_rounded_up(slice.week_part.margin, part.margin(widths[0]))
+  }
+}
+
+test "a change's margin is that of the method, for however many activities are in use" (
+  march: Month,
+  april: Month,
+  retired: Retired,
+) {
+  var activities = Activities.usual()
+  for id in 8 - retired..8 { activities.set_offered(Size(id), false, march_1) }
+  width = widths[7 - retired]
+  (before, after) = (letters_in(march), letters_in(april))
+  (earlier, later) = (day_by_day(before), day_by_day(after, first: Date { ..march_1, month: 4 }))
+  found = changes(activities, earlier, later)
+  expect found.size == if has_answer(before) and has_answer(after) { 8 - retired } else { 0 }
+  for change in found {
+    letter = '0' + u8(change.activity.id)
+    (a, b) = (at_work(before, letter).margin(width), at_work(after, letter).margin(width))
+    expect is_rounded_up(change.gap.margin, (a * a + b * b).sqrt())
+
+    // A difference is never surer than either of its two shares.
+    expect change.gap.margin >= max(change.before.margin(), change.after.margin())
+
+    question = Question { activity: change.activity.id, test: :changed_since(march_1.year_month()) }
+    expect Inquiry.of(question, activities, earlier + later)?.gap() == change.gap
+  }
+}
+
+test "the margin between two activities is that of the method" (month: Month) {
+  days = letters_in(month)
+  question = Question { activity: 0, test: :outweighs(1) }
+  inquiry = Inquiry.of(question, Activities.usual(), day_by_day(days)) else return
+  (first, second) = (at_work(days, '0'), at_work(days, '1'))
+  (a, b) = (first.margin(widths[0]), second.margin(widths[0]))
+
+  // The two are never named together. If one is always named, the other is its mirror.
+  variances = first.fraction * (1.0 - first.fraction) * second.fraction * (1.0 - second.fraction)
+  correlation = if first.fraction == 1.0 or second.fraction == 1.0 {
+    -1.0
+  } else if variances == 0.0 {
+    0.0
+  } else {
+    -first.fraction * second.fraction / variances.sqrt()
+  }
+
+  expect is_rounded_up(inquiry.margin(), (a * a + b * b - 2.0 * correlation * a * b).sqrt())
+}
