@@ -4,6 +4,7 @@ import site
 import widgets/dialog
 import widgets/shortcuts
 import widgets/toasts
+import ./alerts
 import ./answering
 import ./rules/diary { Diary }
 import ./rules/prompt { Reply }
@@ -15,6 +16,15 @@ const config = site.Config { base: "./" }
 
 // A saved diary is only replaced or erased after a yes.
 claim before state.overwrite(_) { dialog.confirm returned true }
+
+// Nothing goes around that, or around the diary's own methods, to write to the browser's storage.
+claim never uses Storage.set except [
+  state.overwrite,
+  state.adopt,
+  state.change,
+  state.catch_up,
+  alerts.set_chime,
+]
 
 view Page() {
   var listener = shortcuts.Listener()
