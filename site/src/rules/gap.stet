@@ -1,6 +1,6 @@
 // The one place that decides whether a difference may be announced. It's in the same whole points
 // that the page shows, so a reader can check every verdict against the figures beside it.
-import ./tally { Share, Tally }
+import ./tally { Share, Tally, is_nearest }
 
 // `least` and `most` are what the difference would be if the missed prompts all fell one way.
 pub data Gap { points: Int, least: Int, most: Int, margin: Size }
@@ -52,6 +52,29 @@ pub proof fn rounding_announces_nothing(after: Tally, before: Tally, margin: Siz
   spec verdict = Gap.of(after.share(), before.share(), margin).verdict()
   claim if verdict is :higher { is_above_by(after, before, margin) }
   claim if verdict is :lower { is_above_by(before, after, margin) }
+
+  if verdict is :higher {
+    whole_point_is_enough(after, before, after.share().percent, before.share().percent, margin)
+  }
+
+  if verdict is :lower {
+    whole_point_is_enough(before, after, before.share().percent, after.share().percent, margin)
+  }
+}
+
+// Each share was rounded by half a point at most, and a half goes the same way in both.
+proof fn whole_point_is_enough(high: Tally, low: Tally, upper: Int, lower: Int, margin: Int) {
+  spec high_whole = high.named + high.other
+  spec low_whole = low.named + low.other
+
+  require is_nearest(upper, high.named, high_whole), is_nearest(lower, low.named, low_whole)
+  require upper - lower > margin
+
+  claim is_above_by(high, low, margin)
+
+  prove (2 * upper - 1) * high_whole * low_whole <= 200 * high.named * low_whole
+  prove 200 * low.named * high_whole < (2 * lower + 1) * low_whole * high_whole
+  prove (upper - lower - 1) * high_whole * low_whole >= margin * high_whole * low_whole
 }
 
 // Compares the two fractions with their denominators multiplied out.
