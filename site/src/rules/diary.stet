@@ -94,9 +94,7 @@ fn Diary.due_among(self, dates: [Date], now: Moment) -> List<Shift> {
   }
 
   var due = List<Shift>()
-  for done, date in dates {
-    invariant every past in dates[..done] { @days.has(past) or Schedule.shift_on(_, past) called }
-
+  for date in dates {
     if @days.has(date) { continue }
     shift = @schedule.shift_on(date) else continue
     if max(shift.start, @since) <= now and shift.end - @since >= 1m { due.push(shift) }

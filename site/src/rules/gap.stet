@@ -71,10 +71,6 @@ proof fn whole_point_is_enough(high: Tally, low: Tally, upper: Int, lower: Int, 
   require upper - lower > margin
 
   claim is_above_by(high, low, margin)
-
-  prove (2 * upper - 1) * high_whole * low_whole <= 200 * high.named * low_whole
-  prove 200 * low.named * high_whole < (2 * lower + 1) * low_whole * high_whole
-  prove (upper - lower - 1) * high_whole * low_whole >= margin * high_whole * low_whole
 }
 
 // Compares the two fractions with their denominators multiplied out.

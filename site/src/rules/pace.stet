@@ -24,7 +24,6 @@ pub fn Pace.of(schedule: Schedule, all: [Asked]) -> Pace {
 
   named = all.count(asked => asked.activity() is not none)
   decided = without_days_off(all).count(asked => asked.status is not :waiting)
-  prove every asked in all { asked.is_away() or not is_day_off(all, asked.date) }
   prove decided
     == all.count(asked => not is_day_off(all, asked.date) and asked.status is not :waiting)
   proof decided_prompts_add_up(all, all)

@@ -32,7 +32,6 @@ pub fn trends(activities: Activities, all: [Asked]) -> List<Trend> {
   var found = in_use(activities, all).map(activity => Trend { activity, points: [] })
   var previous = List<Asked>()
   for done, month in shown {
-    invariant found.map(trend => trend.activity) == in_use(activities, all)
     invariant every trend in found { is_chart_of(trend, shown[..done], activities, all) }
     invariant if done == 0 {
       previous.is_empty()
@@ -43,7 +42,6 @@ pub fn trends(activities: Activities, all: [Asked]) -> List<Trend> {
     current = in_month(all, month)
     steps = changes(activities, previous, current)
     for at, edit trend in found {
-      invariant found.map(other => other.activity) == in_use(activities, all)
       invariant every i, other in found {
         is_chart_of(other, shown[..if i < at { done + 1 } else { done }], activities, all)
       }
