@@ -1,6 +1,7 @@
 import json
 import test_tabs { css, open_tab, role, wait }
 import ./helpers { clock_time, saved_diary, start_diary, todays_moments, wait_until }
+import ./rules/schedule { Schedule, office_hours }
 
 with test_tabs
 
@@ -89,6 +90,32 @@ test "when two tabs answer different prompts, both answers are kept" {
   answer_elsewhere(tab, 0, :not_at_work)
   tab.click("Meetings")
   expect replies(tab)[..2] == [:not_at_work, :doing(3)]
+}
+
+test "when two tabs start a diary at once, the first one is kept" {
+  tab = open_tab("/")
+  theirs = Diary(1, Schedule { ..office_hours, prompts: 2 }, Clock.now())
+  tab.store(:local, "diary", json.encode(theirs), is_heard: false)
+  tab.click("Start my diary")
+  expect saved_diary(tab).schedule == theirs.schedule
+}
+
+test "each new diary has moments of its own" {
+  mine = todays_moments(start_diary())
+  other = open_tab("/", browser: "laptop")
+  other.click("Start my diary")
+  expect todays_moments(other).all(at => mine.all(taken => (at - taken).abs() > 1s))
+}
+
+test "a tab that's returned to is up to date at once" {
+  tab = start_diary()
+  first = todays_moments(tab)[0]
+  wait_until(first + 2h - 5s)
+  tab.reload()
+  tab.hide()
+  wait(10s)
+  tab.show()
+  expect tab.texts(css(".asked .badge"))[0] == "Missed"
 }
 
 test "a tap is judged by the time that it's made, even if the prompt is still on show" {

@@ -59,12 +59,16 @@ fn catch_up() {
   }
 }
 
-// The days that are due are drawn first, so that a change can't reach back over them.
+// The days that are due are drawn first, so that a change can't reach back over them. They're those
+// of the newest saved diary, which this tab may not have heard of.
 fn change<E>(make_change: pure fn(edit Diary, Moment) fails E) {
   if edit @example is some(open) { return make_change(edit open.diary, open.now) }
-  catch_up()
-  moment = @real_now
-  @saved.change(it => if edit it is some(latest) { make_change(edit latest, moment) })
+  moment = Clock.now()
+  @real_now = moment
+  @saved.change(it => if edit it is some(latest) {
+    latest.catch_up(moment)
+    make_change(edit latest, moment)
+  })
 }
 
 pub fn open_example() { @example = Example() }

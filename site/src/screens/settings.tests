@@ -1,3 +1,4 @@
+import json
 import test_tabs { BrowserTab, css, open_tab, role, wait }
 import time
 import ../helpers { saved_diary, start_diary, todays_moments, wait_until }
@@ -50,6 +51,20 @@ test "a day that began a moment ago is drawn before a change can reach it" {
   tab.type("Back at work on", "2027-03-04")
   tab.click("Pause until then")
   expect drawn_after(tab, 1) == [(1, 6)]
+}
+
+test "a tab that slept through the end of time off doesn't drop the days since" {
+  tab = open_settings()
+  tab.type("Back at work on", "2027-04-01")
+  tab.click("Pause until then")
+
+  // Another tab comes back early, and is closed. This one is frozen, so it doesn't hear.
+  var diary = saved_diary(tab)
+  diary.resume_at(Clock.now())
+  tab.store(:local, "diary", json.encode(diary), is_heard: false)
+  wait(48h)
+  tab.click("I'm back")
+  expect drawn_after(tab, 1).map(day => day.0) == [1, 2, 3, 4]
 }
 
 test "someone can come back early" {

@@ -1,7 +1,9 @@
+import json
 import messages
 import test_tabs { BrowserTab, css, wait }
 import ../helpers {
-  add_days, day_off, empty_diary, open_days, open_with, part_time_weeks, repeated, start_diary,
+  add_days, day_off, empty_diary, open_days, open_with, part_time_weeks, repeated, saved_diary,
+  start_diary,
 }
 
 with test_tabs
@@ -176,4 +178,14 @@ test "the prompts of days when the page was closed are missed, unless nobody was
   tab.click("Not at work on Mar 2, 2027")
   expect counts(tab) == ["0", "6", "6"]
   expect tab.texts(css(".list li div")) == ["Monday, March 1, 2027"]
+}
+
+test "a day is marked as not at work even if another tab has just marked part of it" {
+  set_time_limit(120s)
+  tab = open_days(["xxx"], "Week")
+  var diary = saved_diary(tab)
+  diary.answer(diary.days.keys()[0], 0, :not_at_work, Clock.now())
+  tab.store(:local, "diary", json.encode(diary), is_heard: false)
+  tab.click("Not at work on Nov 2, 2026")
+  expect counts(tab) == ["0", "3", "0"]
 }
