@@ -77,3 +77,9 @@ test "no number of days settles a tie, or makes up for missed prompts" {
 test "there's nothing to go on before the first answer" {
   expect outlook(:exceeds(25), days_of(2, "xx")) is none
 }
+
+test "a forecast looks 500 days ahead, and no further" {
+  // A share of a half needs 2,447 answers to be known within two points, and a day brings four.
+  expect outlook(:known_within(2), days_of(112, "0011")) == :more_days(500)
+  expect outlook(:known_within(2), days_of(111, "0011")) == :out_of_reach
+}

@@ -32,6 +32,7 @@ test "only the changes that clear their margin are announced" {
   expect tab.texts(css(".difference"))[..4] == ["+25 ± 16", "−19 ± 14", "0 ± 16", "−6 ± 15"]
   expect tab.texts(css("td .badge"))[..4]
     == ["Real rise", "Real fall", "Within the margin", "Within the margin"]
+  expect tab.texts(css("td .badge.primary")) == ["Real rise", "Real fall"]
 
   // The scale runs from −50 to 50, and this band from 9 to 41.
   expect tab.attribute(css(".interval.tint-0 .band"), "style") == "left: 59%; right: 9%;"
@@ -71,6 +72,7 @@ test "a difference that the missed prompts could explain isn't announced" {
   expect tab.texts(css(".finding")) == ["No change to report from January 2027 to February 2027"]
   expect tab.texts(css(".difference"))[0] == "+25 ± 16"
   expect tab.texts(css("td .badge"))[0] == "Misses could explain it"
+  expect tab.count(css("td .badge.primary")) == 0
   expect tab.count(css("line.step")) == 0
 
   // The misses could make it from 10 to 30, so the hatching runs from −6 to 46.

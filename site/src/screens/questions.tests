@@ -1,5 +1,6 @@
 import messages
 import test_tabs { BrowserTab, css }
+import time
 import ../helpers {
   add_days, day_off, empty_diary, open_days, open_with, part_time_weeks, repeated,
 }
@@ -79,6 +80,34 @@ test "missed prompts can hold back an answer" {
     "Missed prompts are in the way",
     "So far it's 50% against 30%, a difference of +20 ± 16. Missed prompts could make that anything from −5 to +45.",
   ]
+}
+
+test "a share that's asked for comes with the reach of its misses, and isn't given too early" {
+  tab = february(letters: "01xx")
+  tab.click("Precision")
+  tab.type("Points", "16")
+  expect tab.texts(css(".headline.settled")) == ["50%, give or take 16"]
+  expect answer(tab)[1]
+    == "So far it's 50% ± 16. Missed prompts could make that anything from 25% to 75%."
+  tab.type("Points", "1")
+  expect answer(tab)[0] == "Out of reach" and tab.count(css(".headline.settled")) == 0
+}
+
+test "a question about a change has the margin that Months gives, with fewer activities too" {
+  set_time_limit(120s)
+  var diary = empty_diary()
+  for id in 4..8 {
+    diary.set_offered(Size(id), false, time.Date { year: 2026, month: 12, day: 1 })
+  }
+
+  add_days(edit diary, "2027-01-01", List.filled(20, "00112233"[..]))
+  add_days(edit diary, "2027-02-01", List.filled(20, "00002223"[..]))
+  tab = open_with(diary, "Questions")
+  tab.click("Change")
+  tab.type("Month", "January 2027")
+  expect answer(tab)[1] == "So far it's 50% against 25%, a difference of +25 ± 14."
+  tab.click("Months")
+  expect tab.texts(css(".difference"))[0] == "+25 ± 14"
 }
 
 fn meetings_within_4(days: [Str]) -> BrowserTab {

@@ -189,3 +189,18 @@ test "a day is marked as not at work even if another tab has just marked part of
   tab.click("Not at work on Nov 2, 2026")
   expect counts(tab) == ["0", "3", "0"]
 }
+
+test "today's prompts are counted as waiting until they close, and today isn't offered as a day off" {
+  set_time_limit(120s)
+
+  // There's a prompt in every 40 minutes, so three are waiting when the day ends.
+  morning = test_tabs.open_tab("/")
+  morning.type("Prompts a day", "12")
+  morning.click("Start my diary")
+  morning.close()
+  wait(8h)
+  tab = test_tabs.open_tab("/?screen=week")
+  expect counts(tab) == ["0", "0", "9", "3"] and tab.is_visible("12 prompts, all accounted for")
+  wait(2h + 1m)
+  expect counts(tab) == ["0", "0", "12"] and tab.count(css(".list li")) == 0
+}
