@@ -18,36 +18,45 @@ Give your working hours, and leave the tab open. When it calls, by a chime, a no
 
 ## The rules that it keeps
 
-The rules are in site/src/rules. The proofs are about that code, and say nothing of a call that panics.
+The rules are in site/src/rules. The proofs are about that code, and say nothing of a call that panics. They stop at three places, beyond which there are only tests: the device's clock and time zone, the formulas for margins, which are in floats, and the screens, which choose what to pass to the rules and draw what comes back.
 
 **Only randomly chosen moments enter the estimates.** A working day is cut into equal stretches, and one moment is drawn in each.
-- *Proved:* Once a day is drawn, no change to the diary adds, drops or moves any of its moments. Adding or removing a note leaves every day as it was, and each entry in the list that the estimates read is one of those days' prompts.
-- *Only tested:* Every second of the day has the same chance, the right days are drawn, and the screens make their figures from that list.
+- *Proved:* Each moment is drawn in its own stretch, to the second, and within the day's hours. Once a day is drawn, no change to the diary adds, drops or moves any of its moments. Adding or removing a note leaves every day as it was, and each entry in the list that the estimates read is one of those days' prompts. The compiler lets only that list's file make such an entry.
+- *Only tested:* Every second of the day has the same chance, one moment doesn't give away the next, and each diary has moments of its own. The screens make their figures from that list. A diary that's loaded from storage or a backup is trusted to have been drawn this way.
 
 **Every prompt is counted as answered, late or missed.** It's answered within five minutes, late after that, and missed if it has no answer after two hours. Until then it's counted as waiting. Prompts are drawn for days when the page was closed too.
-- *Proved:* The list has every prompt that has come, once, with the status that those limits give it, and the counts add up to its length. A prompt refuses to take an activity, or give one up, after two hours.
+- *Proved:* The list has every prompt that has come, once, with the status that those limits give it. Each of the four counts is of just the prompts with that status, and they add up to its length.
+- *Proved:* The diary stores an answer, with its time, just when its prompt can take it, and changes no other prompt. An answer is never written over, and only Undo removes it. A prompt refuses to take an activity, or give one up, after two hours.
+- *Proved:* Catching up draws each shift that it finds to be due, if from a minute to 25 hours of it are left, and nothing else. The new day is unanswered, and has its share of the day's prompts.
+- *Only tested:* Which shifts are due. They're compared with a model that watches the clock, through drawn changes of hours, time off and distance from UTC, and are tested as the clocks go forward. It's also only tested that the page catches up before each change, and that two tabs keep each other's answers.
 
 **A heavily sampled day counts for no more than another.** Each prompt stands for its day's length divided by its number of prompts.
-- *Proved:* A day's weights add up to exactly its length.
-- *Only tested:* Adding the weights up for each activity.
+- *Proved:* A day's weights add up to exactly its length. An activity's share is its weight among the answers that name an activity, to the nearest point. Once there's such an answer, every activity that's on offer or was named has a row.
 
 **Time away from work is never credited to an activity's hours.** Its hours are its part of the whole scheduled week, in which a "Not at work" moment is time that wasn't spent on it. The hours are of the week now set, whichever period is chosen.
 - *Proved:* That part is the activity's weight among all the answers outside days off, to the nearest point. The hours that weren't spent at work are the weight of "Not at work" among those answers, to the nearest hour.
-- *Only tested:* The part's margin, and turning the two into a range of hours.
+- *Proved:* The range of hours is that part, give or take its margin, rounded outward to whole hours. It stops at the end of the week, which may be 37.5 hours. It holds the time that the answers themselves give the activity, and its low end leaves room for all the time away.
+- *Checked at run time:* The part's margin is at least one point, which that last proof relies on.
+- *Only tested:* The size of that margin, and the length of the week. On simulated months with time away, the range holds the true hours at least 95% of the time.
 
 **A day off counts for no more than a paused day.** A day off is one on which every prompt that has come was answered "Not at work". Its prompts are counted, but it changes no share, hours or forecast.
-- *Proved:* Just those days are left out of the activities' parts of the week, and of the hours that weren't spent at work.
-- *Only tested:* The shares, margins and forecasts are the same as if it had been paused.
+- *Proved:* Just those days are left out of the activities' parts of the week, the hours that weren't spent at work, and a forecast's pace. The shares and their ranges are the same as if it had been paused.
+- *Only tested:* So are the margins.
 - *Its limit:* With very few prompts a day, a short day can look like a day off, since they may all miss the time that you worked. The hours then come out too high, and forecasts too short. At one prompt a day, every "Not at work" is a day off. A day is never mistaken if you worked through one whole stretch of it, which at 8 prompts in 8 hours is one of those hours.
 
 **The possible effect of missed prompts is shown.** Each share has a range, from none of them being that activity to all of them.
-- *Proved:* Given those sums, the rounded share would be in that range whatever the missed moments really were.
+- *Proved:* The range has just those two ends, each to the nearest point. However any of the missed prompts might have been answered, the rounded share would be in it.
 
 **No change is announced while it lies within the margin of error.** Nor is one that the missed prompts could bring back inside it.
-- *Proved:* A difference between months, or in a question, is called real just when it clears its margin with the missed prompts all against it. Rounding to whole points never carries one over the margin.
-- *Only tested:* The size of the margins, and the forecast of days. They're compared with figures worked out separately, and a forecast with what more days of the same then give. Margins cover the truth at least 95% of the time, both by exact calculation for 1 to 40 answers of equal weight, and on simulated months with uneven sampling. Months of the same work set off a false alarm less than 5% of the time.
+- *Proved:* A difference is called real just when it clears its margin with the missed prompts all against it. Rounding to whole points never carries one over the margin.
+- *Proved:* When two months both have an answer that names an activity, every activity in use is compared, with the margin of both months together, widened for the number of activities. A point on a month-by-month chart is marked for a line just when that comparison with the point before is real. A question compares the shares that it names, with the margin for its kind, and one about a change is judged as two months are.
+- *Only tested:* The size of the margins. Each kind is compared with a slow model of the method below on drawn diaries, and with figures worked out separately. A share's margin covers the truth at least 95% of the time, both by exact calculation for 1 to 40 answers of equal weight, and on simulated months with uneven sampling. On those months, so does the margin between two activities. Months of the same work set off a false alarm less than 5% of the time, even if one activity's prompts are all missed in one of them.
 
-It's also proved that the page's one function for replacing or erasing a diary is only called after a yes. All that the page draws, saves and loads is only tested. No test listens to the chime.
+**A question that isn't settled is told how many more days it would take.**
+- *Proved:* The pace of answers to come is that of the diary so far: those that named an activity, out of those, the misses and the "Not at work" answers outside days off. It's never more than the prompts. The forecast is the first number of days, up to 500, at which the margin foreseen would settle the question, and one is given whenever there's such a number. Missed prompts are only blamed when the difference alone would clear the margin.
+- *Only tested:* The margin that's foreseen after some days at that pace. It's compared with what more days of the same then give.
+
+It's also proved that the page's one function for replacing or erasing a diary is only called after a yes. The compiler checks that the only other writes to storage are those that start a diary, catch it up, make a change to it, or set the chime. All that the page draws, saves and loads is only tested. No test listens to the chime.
 
 ## The method
 
