@@ -2,7 +2,7 @@
 import ./asked { Asked }
 import ./margin { Spread, in_points, usual_width }
 import ./prompt { ActivityId }
-import ./tally { Share, Tally, has_activity, is_tally_of }
+import ./tally { Share, Tally, has_activity, is_share_of, is_tally_of }
 
 pub data Estimate { tally: Tally, spread: Spread }
 
@@ -19,7 +19,12 @@ pub spec fn Estimate.is_of(self, all: [Asked], activity: ActivityId) -> Bool {
   is_tally_of(@tally, all, activity) and identical(Spread.of(all, activity), some(@spread))
 }
 
-pub fn Estimate.share(self) -> Share { @tally.share() }
+pub fn Estimate.share(self) -> Share {
+  // Claims about changes, charts and questions call this, and would share a slip in it.
+  claim is_share_of(result, @tally)
+
+  @tally.share()
+}
 
 // In percentage points.
 pub fn Estimate.margin(self) -> Size { in_points(@spread.margin(usual_width)) }

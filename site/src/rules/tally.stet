@@ -60,9 +60,7 @@ pub fn weight_of(all: [Asked], counts: fn(Asked) -> Bool) -> Size {
 }
 
 pub fn Tally.share(self) -> Share {
-  claim is_nearest(result.percent, @named, @named + @other)
-  claim is_nearest(result.least, @named, @named + @other + @missed)
-  claim is_nearest(result.most, @named + @missed, @named + @other + @missed)
+  claim is_share_of(result, self)
 
   whole = @named + @other + @missed
   Share {
@@ -70,6 +68,13 @@ pub fn Tally.share(self) -> Share {
     least: percent_of(@named, whole),
     most: percent_of(@named + @missed, whole),
   }
+}
+
+pub spec fn is_share_of(share: Share, tally: Tally) -> Bool {
+  answered = tally.named + tally.other
+  is_nearest(share.percent, tally.named, answered)
+    and is_nearest(share.least, tally.named, answered + tally.missed)
+    and is_nearest(share.most, tally.named + tally.missed, answered + tally.missed)
 }
 
 // Rounds to the nearest, and a half goes up.
