@@ -78,6 +78,22 @@ test "a clock that jumps far ahead and back doesn't stop the diary" {
   expect diary.days.has(monday)
 }
 
+test "a trip west doesn't add a day from before the diary began" {
+  // It's started after work on Monday, which is only 10:00 where it's opened on Friday.
+  var diary = Diary(7, office_hours, on_day(1, 18h))
+  diary.catch_up(on_day(4, 12h))
+  with Intl = messages.English { offset: -8h } { diary.catch_up(on_day(5, 18h)) }
+  expect diary.outline() == [(2, 480, 6), (3, 480, 6), (4, 480, 6), (5, 480, 6)]
+}
+
+test "a trip west doesn't add the last day of time off that's over" {
+  var diary = Diary(7, office_hours, on_day(1, 8h))
+  diary.resume_at(on_day(3, 0s))
+  diary.catch_up(on_day(4, 12h))
+  with Intl = messages.English { offset: -11h } { diary.catch_up(on_day(5, 21h)) }
+  expect diary.outline() == [(3, 480, 6), (4, 480, 6), (5, 480, 6)]
+}
+
 test "a saved diary reads back, unless it names an activity that isn't there" {
   var diary = Diary(7, office_hours, on_day(1, 8h))
   diary.catch_up(on_day(1, 9h))
