@@ -113,6 +113,11 @@ pub fn Diary.catch_up(edit self, now: Moment) {
     (old @days).get(date) == day or every prompt in day.prompts { prompt.answer is none }
   }
 
+  // The past stays as it was, wherever the device is now: no day goes in before one that has begun.
+  claim every date, _ in @days {
+    (old @days).has(date) or every other, day in old @days { other < date or now < day.start }
+  }
+
   // Each shift that's due gets its day, and there's no other new day.
   claim any Diary.shifts_due(diary, moment) returned shifts {
     identical(diary, old self) and moment == now and has_drawn(old self, self, shifts)
