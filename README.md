@@ -27,8 +27,8 @@ The rules are in site/src/rules. The proofs are about that code, and say nothing
 **Every prompt is counted as answered, late or missed.** It's answered within five minutes, late after that, and missed if it has no answer after two hours. Until then it's counted as waiting. Prompts are drawn for days when the page was closed too.
 - *Proved:* The list has every prompt that has come, once, with the status that those limits give it. Each of the four counts is of just the prompts with that status, and they add up to its length.
 - *Proved:* The diary stores an answer, with its time, just when its prompt can take it, and changes no other prompt. An answer is never written over, and only Undo removes it. A prompt refuses to take an activity, or give one up, after two hours.
-- *Proved:* Catching up draws each shift that it finds to be due, if from a minute to 25 hours of it are left, and nothing else. The new day is unanswered, and has its share of the day's prompts.
-- *Only tested:* Which shifts are due. They're compared with a model that watches the clock, through drawn changes of hours, time off and distance from UTC, and are tested as the clocks go forward. It's also only tested that the page catches up before each change, and that two tabs keep each other's answers.
+- *Proved:* Catching up draws each shift that it finds to be due, if from a minute to 25 hours of it are left, and nothing else. The new day is unanswered, and has its share of the day's prompts. It never goes in before a day that has begun, even in another time zone.
+- *Only tested:* Which shifts are due. They're compared with a model that watches the clock, through drawn changes of hours and time off, in drawn time zones. They're also tested as the clocks go forward, and after a trip west. It's also only tested that the page catches up before each change, and that two tabs keep each other's answers.
 
 **A heavily sampled day counts for no more than another.** Each prompt stands for its day's length divided by its number of prompts.
 - *Proved:* A day's weights add up to exactly its length. An activity's share is its weight among the answers that name an activity, to the nearest point. Once there's such an answer, every activity that's on offer or was named has a row.
@@ -68,6 +68,7 @@ A margin is the distance to the far end of a 95% Wilson interval with a continui
 - "Not at work" is an answer, and takes its moment out of the shares. It alone can be given to a missed prompt, which then counts as late. The page takes your word for it, and shows how many there are.
 - A drawn day keeps its moments, so new hours and time off begin with the next day.
 - Every working day has the same hours, which last at least an hour and don't cross midnight.
+- The days when the page was closed are drawn by the clock of the place where it's next opened.
 - A diary that isn't opened for over a year only draws the last 366 days.
 - The page can't call you once its tab is closed, and a phone's browser won't show its notifications. Today's moments are hidden on the page, but are in its storage and its backups.
 

@@ -83,11 +83,11 @@ pub fn Diary.shifts_due(self, now: Moment) -> List<Shift> {
 fn Diary.due_among(self, dates: [Date], now: Moment) -> List<Shift> {
   claim every date in dates { @days.has(date) or Schedule.shift_on(_, date) called }
   claim every Schedule.shift_on(_, _) returned found {
-    if found is some(shift) and @has_begun(shift, now) { result.has(shift) }
+    if found is some(shift) and @is_due(shift, now) { result.has(shift) }
   }
 
   claim every shift in result {
-    @has_begun(shift, now)
+    @is_due(shift, now)
       and any Schedule.shift_on(schedule, _) returned found {
         schedule == @schedule and found == shift
       }
@@ -97,14 +97,20 @@ fn Diary.due_among(self, dates: [Date], now: Moment) -> List<Shift> {
   for date in dates {
     if @days.has(date) { continue }
     shift = @schedule.shift_on(date) else continue
-    if max(shift.start, @since) <= now and shift.end - @since >= 1m { due.push(shift) }
+    if max(shift.start, @since) > now or shift.end - @since < 1m { continue }
+
+    // Further west, a shift that was over before `since` can seem to end after it.
+    if not @days.any((later, day) => later > date and day.start <= now) { due.push(shift) }
   }
 
   due
 }
 
-spec fn Diary.has_begun(self, shift: Shift, now: Moment) -> Bool {
-  shift.start <= now and @since <= now and shift.end - @since >= 1m
+spec fn Diary.is_due(self, shift: Shift, now: Moment) -> Bool {
+  shift.start <= now
+    and @since <= now
+    and shift.end - @since >= 1m
+    and every date, day in @days { date <= shift.date or now < day.start }
 }
 
 pub fn Diary.catch_up(edit self, now: Moment) {
