@@ -118,6 +118,17 @@ test "a missed prompt is neither time at work nor time away" {
   expect time_away(tab) == ["About 6 of these 40 hours weren't spent at work."]
 }
 
+test "the hours say how far missed prompts could move them" {
+  set_time_limit(120s)
+
+  // Someone spends every morning in meetings, which is 20 hours, and misses half of its prompts.
+  tab = open_days(repeated(60, "3x3x----"), "Week")
+  expect tab.texts(css(".hours"))[0] == "10–16 h"
+  expect time_away(tab) == ["About 27 of these 40 hours weren't spent at work."]
+  expect tab.texts(css(".time-missed"))
+    == ["Missed prompts could move each figure in hours by up to 10 h."]
+}
+
 test "time away weighs more on a lightly sampled day" {
   set_time_limit(120s)
   tab = open_days(repeated(20, "03--") + repeated(20, "03030303"), "Week")
