@@ -129,6 +129,31 @@ test "the hours say how far missed prompts could move them" {
     == ["Missed prompts could move each figure in hours by up to 10 h."]
 }
 
+// The whole numbers in the first element that matches, if there is one.
+fn numbers_in(tab: BrowserTab, selector: Str) -> List<Int> {
+  text = tab.texts(css(selector)).first() else ""
+  text.replace("–", " ").split(' ').list().filter_map(word => word.to_int())
+}
+
+test "whatever the missed prompts hid, the true hours are within what the page admits" {
+  set_time_limit(120s)
+  letters = each("333x", "33xx----", "33x0x-", "3xxxxxx-", "333330--xxxx")
+  tab = open_days(repeated(40, letters), "Week")
+  leeway = numbers_in(tab, ".time-missed").first() else 0
+  [low, high] = numbers_in(tab, ".hours") else panic("there's no range of hours")
+  away = numbers_in(tab, ".time-away").first() else 0
+  for hidden in ["3", "0", "-"] {
+    day = letters.replace("x", hidden)
+    expect (low - leeway) * day.size
+      <= 40 * day.bytes.count(letter => letter == '3')
+      <= (high + leeway) * day.size
+
+    // The time away is only given to the nearest hour.
+    error = away * day.size - 40 * day.bytes.count(letter => letter == '-')
+    expect 2 * error.abs() <= (2 * leeway + 1) * day.size
+  }
+}
+
 test "time away weighs more on a lightly sampled day" {
   set_time_limit(120s)
   tab = open_days(repeated(20, "03--") + repeated(20, "03030303"), "Week")
