@@ -44,8 +44,10 @@ The rules are in site/src/rules. The proofs are about that code, and say nothing
 - *Only tested:* So are the margins.
 - *Its limit:* With very few prompts a day, a short day can look like a day off, since they may all miss the time that you worked. The hours then come out too high, and forecasts too short. At one prompt a day, every "Not at work" is a day off. A day is never mistaken if you worked through one whole stretch of it, which at 8 prompts in 8 hours is one of those hours.
 
-**The possible effect of missed prompts is shown.** Each share has a range, from none of them being that activity to all of them.
+**The possible effect of missed prompts is shown.** Each share has a range, from none of them being that activity to all of them. Week also says how far they could move its hours.
 - *Proved:* The range has just those two ends, each to the nearest point. However any of the missed prompts might have been answered, the rounded share would be in it.
+- *Proved:* The figure for the hours is the missed prompts' part of the week, rounded up. Counting their time, however it was spent, moves no activity's hours, or the time away, by more than that.
+- *Its limit:* Marking a day's last misses as "Not at work" can make it a day off, which takes its other prompts out too, and can move the hours further.
 
 **No change is announced while it lies within the margin of error.** Nor is one that the missed prompts could bring back inside it.
 - *Proved:* A difference is called real just when it clears its margin with the missed prompts all against it. Rounding to whole points never carries one over the margin.

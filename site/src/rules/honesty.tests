@@ -13,7 +13,7 @@ import ./pace { Pace }
 import ./prompt { Reply }
 import ./question { Question }
 import ./schedule { office_hours }
-import ./week_part { WeekPart, hours_away }
+import ./week_part { WeekPart, hours_away, minutes_missed }
 
 const days_a_month = 21
 
@@ -177,5 +177,6 @@ test "marking whole days as not at work gives the same figures as pausing them" 
   paused = marked.filter(asked => not days[asked.date.day_number() - march_1.day_number()].1)
   expect breakdown(Activities.usual(), marked) == breakdown(Activities.usual(), paused)
   expect hours_away(marked, office_hours) == hours_away(paused, office_hours)
+  expect minutes_missed(marked, office_hours) == minutes_missed(paused, office_hours)
   expect Pace.of(office_hours, marked) == Pace.of(office_hours, paused)
 }

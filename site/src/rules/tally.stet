@@ -51,7 +51,7 @@ pub spec fn time_at_work(all: [Asked]) -> Int {
   all.sum(asked => if asked.activity() is not none { asked.weight } else { 0 })
 }
 
-spec fn time_missed(all: [Asked]) -> Int {
+pub spec fn time_missed(all: [Asked]) -> Int {
   all.sum(asked => if asked.status is :missed { asked.weight } else { 0 })
 }
 

@@ -4,7 +4,7 @@ import ./asked { Asked, is_day_off, without_days_off }
 import ./margin { Spread, in_points, usual_width }
 import ./prompt { ActivityId }
 import ./schedule { Schedule }
-import ./tally { Percent, is_nearest, percent_of, time_at_work, time_on, weight_of }
+import ./tally { Percent, is_nearest, percent_of, time_at_work, time_missed, time_on, weight_of }
 
 // The margin is in percentage points.
 pub data WeekPart { percent: Percent, margin: Size } where margin >= 1
@@ -113,6 +113,63 @@ pub fn hours_away(all: [Asked], schedule: Schedule) -> Int {
   if whole == 0 { return 0 }
   minutes = i128(part) * schedule.minutes_a_week() / whole
   Int((minutes + 30) / 60)
+}
+
+// How much of the week that's now set the missed prompts stand for. It's rounded up to a whole
+// hour, but never past the end of the week.
+pub fn minutes_missed(all: [Asked], schedule: Schedule) -> Int {
+  spec week = schedule.minutes_a_week()
+  spec decided = time_at_work(all) + time_away(all) + time_missed(all)
+  claim (result == 0) == (time_missed(all) == 0)
+  claim if result > 0 {
+    (result - 60) * decided < time_missed(all) * week <= result * decided
+  }
+
+  claim 0 <= result <= week and (result % 60 == 0 or result == week)
+
+  missed = weight_of(all, asked => asked.status is :missed)
+  if missed == 0 { return 0 }
+  answered = time_answered(without_days_off(all))
+  prove answered == time_at_work(all) + time_away(all)
+  minutes = schedule.minutes_a_week()
+  hour = 60 * i128(answered + missed)
+  hours = Int((i128(missed) * minutes + hour - 1) / hour)
+  min(60 * hours, minutes)
+}
+
+// Suppose that `part` of the answered time went on something, and `hidden` of the missed time did
+// too. Counting the missed time moves its place in the week by no more than `minutes_missed`.
+pub proof fn missed_time_moves_no_further(
+  all: [Asked],
+  schedule: Schedule,
+  part: Size,
+  hidden: Size,
+) {
+  spec answered = time_at_work(all) + time_away(all)
+  spec decided = answered + time_missed(all)
+  spec moved = (part + hidden) * answered - part * decided
+
+  require part <= answered, hidden <= time_missed(all)
+
+  claim if minutes_missed(all, schedule) returns reach {
+    moved.abs() * schedule.minutes_a_week() <= reach * answered * decided
+  }
+
+  if minutes_missed(all, schedule) returns reach {
+    mixes_within(answered, time_missed(all), part, hidden, schedule.minutes_a_week(), reach)
+  }
+}
+
+proof fn mixes_within(answered: Int, missed: Int, part: Int, hidden: Int, week: Int, reach: Int) {
+  spec moved = (part + hidden) * answered - part * (answered + missed)
+
+  require 0 <= part <= answered, 0 <= hidden <= missed, week > 0
+  require missed * week <= reach * (answered + missed)
+
+  claim moved.abs() * week <= reach * answered * (answered + missed)
+
+  prove moved.abs() <= missed * answered
+  prove moved.abs() * week <= missed * answered * week
 }
 
 fn time_answered(all: [Asked]) -> Int {

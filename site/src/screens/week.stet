@@ -12,7 +12,7 @@ import ../rules/asked { Asked, in_month, months_of }
 import ../rules/breakdown { Slice, breakdown }
 import ../rules/diary { Diary }
 import ../rules/schedule { Schedule }
-import ../rules/week_part { hours_away }
+import ../rules/week_part { hours_away, minutes_missed }
 import ../state
 
 data Row {
@@ -58,7 +58,7 @@ pub view Week(diary: Diary) {
   } else {
     <section class="panel stack">
       <WeekBar slices={@slices}/>
-      <Shares slices={@slices} away={hours_away(@all, diary.schedule)} diary={diary}/>
+      <Shares slices={@slices} all={@all} diary={diary}/>
     </section>
   }
   if not @all.is_empty() {
@@ -80,7 +80,9 @@ view WeekBar(slices: [Slice]) {
   </div>
 }
 
-view Shares(slices: [Slice], away: Int, diary: Diary) {
+view Shares(slices: [Slice], all: [Asked], diary: Diary) {
+  live away = hours_away(all, diary.schedule)
+  live missed = minutes_missed(all, diary.schedule)
   live week_text = hours_text(diary.schedule.minutes_a_week())
   live rows = slices.map(slice => row_of(slice, diary.schedule))
   live scale = Scale.covering(0, min(100, @rows.map(row => row.most + row.margin).max() else 0))
@@ -113,9 +115,14 @@ view Shares(slices: [Slice], away: Int, diary: Diary) {
       }
     }
   </data_table.Table>
-  if away > 0 {
-    verb = if away == 1 { "wasn't" } else { "weren't" }
-    <p class="time-away">"About {away} of these {@week_text} hours {verb} spent at work."</p>
+  if @away > 0 {
+    verb = if @away == 1 { "wasn't" } else { "weren't" }
+    <p class="time-away">"About {@away} of these {@week_text} hours {verb} spent at work."</p>
+  }
+  if @missed > 0 {
+    <p class="time-missed">
+      "Missed prompts could move each figure in hours by up to {hours_text(@missed)} h."
+    </p>
   }
   <IntervalKey zero_label="Zero"/>
   <p class="muted">

@@ -100,6 +100,7 @@ test "free afternoons aren't hours of any activity, and a week off changes nothi
   expect tab.texts(css(".share"))[..2] == ["50% ± 6", "50% ± 6"]
   expect tab.texts(css(".hours"))[..2] == ["12–16 h", "12–16 h"]
   expect time_away(tab) == ["About 12 of these 40 hours weren't spent at work."]
+  expect tab.count(css(".time-missed")) == 0
 }
 
 test "someone who works whole days is told of no hours away, even after days off" {
@@ -185,9 +186,9 @@ test "a month can be looked at alone" {
   expect tab.texts(css(".range"))[..2] == ["71–86%", "14–29%"]
   expect tab.texts(css(".hours"))[..2] == ["8–40 h", "0–28 h"]
   expect time_away(tab) == ["About 6 of these 40 hours weren't spent at work."]
-  expect counts(tab) == ["4", "1", "1"]
+  expect counts(tab) == ["4", "1", "1"] and numbers_in(tab, ".time-missed") == [5]
   tab.type("Period", "January 2027")
-  expect time_away(tab).is_empty()
+  expect time_away(tab).is_empty() and tab.count(css(".time-missed")) == 0
 }
 
 test "volunteered notes change no figure" {
