@@ -104,6 +104,29 @@ test "a saved diary reads back, unless it names an activity that isn't there" {
   expect json.try_decode<Diary>(saved.replace(`"doing":7`, `"doing":8`)) is none
 }
 
+test "a saved diary is refused if a moment has been moved out of its stretch" {
+  var diary = Diary(7, office_hours, on_day(1, 8h))
+  diary.catch_up(on_day(1, 9h))
+  first = json.encode(diary.days[monday].prompts[0].at)
+  moved = json.encode(on_day(1, each(9h - 1s, 10h + 20m, 16h, 24h * 400)))
+  expect json.try_decode<Diary>(json.encode(diary).replace(first, moved)) is none
+}
+
+test "a saved diary is refused if it offers more activities than there are keys" {
+  var diary = Diary(7, office_hours, on_day(1, 8h))
+  diary.set_offered(0, false, monday)
+  for name in ["Training", "Travel"] { diary.add_activity(name, monday) }
+  saved = json.encode(diary)
+  expect json.try_decode<Diary>(saved) == diary
+  expect json.try_decode<Diary>(saved.replace(`"is_offered":false`, `"is_offered":true`)) is none
+}
+
+test "a weekday that a saved diary lists twice doesn't lengthen the week" {
+  saved = json.encode(Diary(7, office_hours, on_day(1, 8h))).replace("[1,2,", "[1,1,2,")
+  schedule = json.try_decode<Diary>(saved)?.schedule else panic("it was refused")
+  expect schedule.weekdays.size == 6 and schedule.minutes_a_week() == 40 * 60
+}
+
 test "two diaries aren't asked at the same moments" (seed: u32) {
   var mine = Diary(seed, office_hours, on_day(1, 8h))
   var yours = Diary(seed +% 1, office_hours, on_day(1, 8h))
