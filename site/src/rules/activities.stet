@@ -46,7 +46,12 @@ pub fn Activities.usual() -> Activities {
   }
 }
 
-pub fn Activities.offered(self) -> List<Activity> { @all.filter(activity => activity.is_offered) }
+pub fn Activities.offered(self) -> List<Activity> {
+  // There's always a choice, and a key for each.
+  claim 2 <= result.size <= 9
+
+  @all.filter(activity => activity.is_offered)
+}
 
 pub fn Activities.name(self, id: ActivityId) -> Str { @all[id].name }
 

@@ -31,6 +31,13 @@ pub spec fn has_same_moments(before: Day, after: Day) -> Bool {
     and every i in 0..before.prompts.size { before.prompts[i].at == after.prompts[i].at }
 }
 
+// It makes no difference whether the day was drawn here, or loaded from storage or a backup.
+pub proof fn moments_are_in_their_stretches(day: Day) {
+  claim every stretch, prompt in day.prompts {
+    is_in_stretch(prompt.at - day.start, day.minutes, day.prompts.size, stretch)
+  }
+}
+
 // It has one unanswered prompt in each of its equal stretches.
 pub spec fn Day.is_fresh(self) -> Bool {
   every stretch, prompt in @prompts {

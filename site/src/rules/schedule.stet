@@ -32,7 +32,12 @@ pub fn minutes_between(from: TimeOfDay, to: TimeOfDay) -> Int {
 
 pub fn Schedule.minutes_a_day(self) -> Int { minutes_between(@from, @to) }
 
-pub fn Schedule.minutes_a_week(self) -> Int { @minutes_a_day() * @weekdays.size }
+pub fn Schedule.minutes_a_week(self) -> Int {
+  // Each day of the week that's worked counts once.
+  claim result == range_list(1, 8).sum(day => if @weekdays.has(day) { @minutes_a_day() } else { 0 })
+
+  @minutes_a_day() * @weekdays.size
+}
 
 // The hours are those on the device's clock. It's none for a day that isn't worked.
 pub fn Schedule.shift_on(self, date: Date) -> Shift? {
