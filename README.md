@@ -21,8 +21,8 @@ Give your working hours, and leave the tab open. When it calls, by a chime, a no
 The rules are in site/src/rules. The proofs are about that code, and say nothing of a call that panics. They stop at three places, beyond which there are only tests: the device's clock and time zone, the formulas for margins, which are in floats, and the screens, which choose what to pass to the rules and draw what comes back.
 
 **Only randomly chosen moments enter the estimates.** A working day is cut into equal stretches, and one moment is drawn in each.
-- *Proved:* Each moment is drawn in its own stretch, to the second, and within the day's hours. Once a day is drawn, no change to the diary adds, drops or moves any of its moments. Adding or removing a note leaves every day as it was, and each entry in the list that the estimates read is one of those days' prompts. The compiler lets only that list's file make such an entry.
-- *Only tested:* Every second of the day has the same chance, one moment doesn't give away the next, and each diary has moments of its own. The screens make their figures from that list. A diary that's loaded from storage or a backup is trusted to have been drawn this way.
+- *Proved:* Each moment is drawn in its own stretch, to the second, and within the day's hours. A diary that's loaded is refused unless its moments are in their stretches too. Once a day is drawn, no change to the diary adds, drops or moves any of its moments. Adding or removing a note leaves every day as it was, and each entry in the list that the estimates read is one of those days' prompts. The compiler lets only that list's file make such an entry.
+- *Only tested:* Every second of the day has the same chance, one moment doesn't give away the next, and each diary has moments of its own. The screens make their figures from that list. Beyond that check, a diary that's loaded from storage or a backup is trusted, so whoever edits one can choose its moments and its answers.
 
 **Every prompt is counted as answered, late or missed.** It's answered within five minutes, late after that, and missed if it has no answer after two hours. Until then it's counted as waiting. Prompts are drawn for days when the page was closed too.
 - *Proved:* The list has every prompt that has come, once, with the status that those limits give it. Each of the four counts is of just the prompts with that status, and they add up to its length.
@@ -35,9 +35,9 @@ The rules are in site/src/rules. The proofs are about that code, and say nothing
 
 **Time away from work is never credited to an activity's hours.** Its hours are its part of the whole scheduled week, in which a "Not at work" moment is time that wasn't spent on it. The hours are of the week now set, whichever period is chosen.
 - *Proved:* That part is the activity's weight among all the answers outside days off, to the nearest point. The hours that weren't spent at work are the weight of "Not at work" among those answers, to the nearest hour.
-- *Proved:* The range of hours is that part, give or take its margin, rounded outward to whole hours. It stops at the end of the week, which may be 37.5 hours. It holds the time that the answers themselves give the activity, and its low end leaves room for all the time away.
+- *Proved:* The range of hours is that part, give or take its margin, rounded outward to whole hours. It stops at the end of the week, which may be 37.5 hours, and in which each working day counts once. It holds the time that the answers themselves give the activity, and its low end leaves room for all the time away.
 - *Checked at run time:* The part's margin is at least one point, which that last proof relies on.
-- *Only tested:* The size of that margin, and the length of the week. On simulated months with time away, the range holds the true hours at least 95% of the time.
+- *Only tested:* The size of that margin. On simulated months with time away, the range holds the true hours at least 95% of the time.
 
 **A day off counts for no more than a paused day.** A day off is one on which every prompt that has come was answered "Not at work". Its prompts are counted, but it changes no share, hours or forecast.
 - *Proved:* Just those days are left out of the activities' parts of the week, the hours that weren't spent at work, and a forecast's pace. The shares and their ranges are the same as if it had been paused.

@@ -26,7 +26,7 @@ pub type Activities {
   changes: List<Date> = [],
 }
   claim every position, activity in @all { activity.id == position }
-  claim @all.size >= min_offered
+  claim min_offered <= @all.count(activity => activity.is_offered) <= max_offered
   claim every method { @all.size >= old @all.size }
 
 pub Activities is Json

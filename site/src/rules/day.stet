@@ -19,6 +19,10 @@ pub type Day {
   pub readonly minutes: Minutes,
   pub readonly prompts: List<Prompt>,
 } where 1 <= prompts.size <= max_prompts
+  // It has one prompt in each of its equal stretches, even if it was loaded from a backup.
+  claim every stretch, prompt in @prompts {
+    is_in_stretch(prompt.at - @start, @minutes, @prompts.size, stretch)
+  }
   // Once a day has been drawn, no moment is added to it, dropped from it or moved.
   claim every method { has_same_moments(old self, self) }
 
@@ -31,18 +35,8 @@ pub spec fn has_same_moments(before: Day, after: Day) -> Bool {
     and every i in 0..before.prompts.size { before.prompts[i].at == after.prompts[i].at }
 }
 
-// It makes no difference whether the day was drawn here, or loaded from storage or a backup.
-pub proof fn moments_are_in_their_stretches(day: Day) {
-  claim every stretch, prompt in day.prompts {
-    is_in_stretch(prompt.at - day.start, day.minutes, day.prompts.size, stretch)
-  }
-}
-
-// It has one unanswered prompt in each of its equal stretches.
 pub spec fn Day.is_fresh(self) -> Bool {
-  every stretch, prompt in @prompts {
-    prompt.answer is none and is_in_stretch(prompt.at - @start, @minutes, @prompts.size, stretch)
-  }
+  every prompt in @prompts { prompt.answer is none }
 }
 
 // A moment stands for the second that it begins, and a stretch may begin partway through that.
