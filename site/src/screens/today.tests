@@ -1,3 +1,4 @@
+import json
 import test_tabs { BrowserTab, css, open_blank_tab, wait }
 import ../helpers { clock_time, saved_diary, start_diary, todays_moments, wait_until }
 
@@ -73,6 +74,20 @@ test "a note doesn't answer the prompt that's waiting, even with a digit in it" 
   expect statuses(tab) == ["Waiting"] and tab.is_disabled("Add note")
   tab.click("Remove the note from {clock_time(first)}")
   expect tab.count(css(".notes li")) == 0
+}
+
+test "a tab that's out of date doesn't remove a note that it has never shown" {
+  tab = start_diary()
+  tab.type("Activity", "Break")
+  tab.click("Add note")
+
+  // Another tab removes that note and writes a new one. This one is frozen, so it doesn't hear.
+  var diary = saved_diary(tab)
+  diary.remove_note(diary.notes[0].id)
+  diary.volunteer(2, "The bulletin is out", Clock.now())
+  tab.store(:local, "diary", json.encode(diary), is_heard: false)
+  tab.click(css(".notes li button"))
+  expect saved_diary(tab).notes.map(note => note.text) == ["The bulletin is out"]
 }
 
 test "the day begins and ends by the person's own clock" {
