@@ -2,7 +2,7 @@
 import storage
 import time { Date }
 import ./rules/asked { Asked, asked_by }
-import ./rules/diary { Diary }
+import ./rules/diary { Diary, Note }
 import ./rules/example { Example }
 import ./rules/prompt { ActivityId, Reply }
 import ./rules/question { Question }
@@ -111,7 +111,7 @@ pub fn volunteer(activity: ActivityId, text: Str) {
   change((edit open, moment) => open.volunteer(activity, text, moment))
 }
 
-pub fn remove_note(id: Int) { change((edit open, _) => open.remove_note(id)) }
+pub fn remove_note(note: Note) { change((edit open, _) => open.remove_note(note)) }
 
 pub fn keep_question(question: Question) { change((edit open, _) => open.keep_question(question)) }
 

@@ -51,7 +51,7 @@ pub view Notes(diary: Diary) {
             <button
               class="link"
               aria-label="Remove the note from {time}"
-              on.click={state.remove_note(note.id)}
+              on.click={state.remove_note(note)}
             >
               "Remove"
             </button>

@@ -39,6 +39,10 @@ pub type Diary {
   claim every method except [set_schedule, resume_at] {
     @since == old @since and @schedule == old @schedule
   }
+  // A note stays as it was written until it's removed.
+  claim every method except [remove_note] {
+    every note in old @notes { @notes.has(note) }
+  }
   claim every _, day in @days { day.names_only_first(@activities.all.size) }
   claim every note in @notes { note.activity < @activities.all.size }
   claim every question in @questions { question.names_only_first(@activities.all.size) }
@@ -225,10 +229,11 @@ pub fn Diary.volunteer(edit self, activity: ActivityId, text: Str, now: Moment) 
   @notes.push(Note { id, at: now, activity, text })
 }
 
-pub fn Diary.remove_note(edit self, id: Int) {
+pub fn Diary.remove_note(edit self, shown: Note) {
   claim identical(@days, old @days)
+  claim every note in old @notes { @notes.has(note) == (note != shown) }
 
-  @notes.retain(note => note.id != id)
+  @notes.retain(note => note.id != shown.id)
 }
 
 pub fn Diary.keep_question(edit self, take question: Question) {

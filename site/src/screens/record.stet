@@ -16,7 +16,7 @@ import ../state
 data PromptRow { position: Size, at: Moment, answer: Text, status: Text, minutes: F64 }
 PromptRow is fields.Fields
 
-data NoteRow { id: Int, at: Moment, activity_id: Size, activity: Text, text: Text }
+data NoteRow { position: Size, id: Int, at: Moment, activity: Text, text: Text }
 NoteRow is fields.Fields
 
 pub view Record(diary: Diary) {
@@ -82,12 +82,12 @@ view Prompts(all: [Asked], activities: Activities) {
 }
 
 view NoteTable(notes: [Note], activities: Activities) {
-  live rows = notes.map(note => NoteRow {
-    id: note.id,
-    at: note.at,
-    activity_id: note.activity,
-    activity: activities.name(note.activity),
-    text: note.text,
+  live rows = List.filled_by(notes.size, position => NoteRow {
+    position,
+    id: notes[position].id,
+    at: notes[position].at,
+    activity: activities.name(notes[position].activity),
+    text: notes[position].text,
   })
 
   live columns = [
@@ -105,15 +105,16 @@ view NoteTable(notes: [Note], activities: Activities) {
     class="figures"
   >
     view cell(row, field) {
+      note = notes.get(row.position) else return
       when = locale.date_time(row.at)
       match field {
         "at" => <time>{when}</time>
-        "activity" => <ActivityLabel activity={activities.all[row.activity_id]}/>
+        "activity" => <ActivityLabel activity={activities.all[note.activity]}/>
         "text" => "{row.text}"
         else => <button
           class="link"
           aria-label="Remove the note from {when}"
-          on.click={state.remove_note(row.id)}
+          on.click={state.remove_note(note)}
         >
           "Remove"
         </button>

@@ -83,7 +83,7 @@ test "a tab that's out of date doesn't remove a note that it has never shown" {
 
   // Another tab removes that note and writes a new one. This one is frozen, so it doesn't hear.
   var diary = saved_diary(tab)
-  diary.remove_note(diary.notes[0].id)
+  diary.remove_note(copy diary.notes[0])
   diary.volunteer(2, "The bulletin is out", Clock.now())
   tab.store(:local, "diary", json.encode(diary), is_heard: false)
   tab.click(css(".notes li button"))
