@@ -229,11 +229,12 @@ pub fn Diary.volunteer(edit self, activity: ActivityId, text: Str, now: Moment) 
   @notes.push(Note { id, at: now, activity, text })
 }
 
+// An id can be used again, so a tab that's out of date has to name the whole note.
 pub fn Diary.remove_note(edit self, shown: Note) {
   claim identical(@days, old @days)
   claim every note in old @notes { @notes.has(note) == (note != shown) }
 
-  @notes.retain(note => note.id != shown.id)
+  @notes.retain(note => note != shown)
 }
 
 pub fn Diary.keep_question(edit self, take question: Question) {
