@@ -1,5 +1,6 @@
+import json
 import test_tabs { BrowserTab, css, open_tab, wait }
-import ./helpers { saved_diary, start_diary, todays_moments, wait_until }
+import ./helpers { empty_diary, saved_diary, start_diary, todays_moments, wait_until }
 
 with test_tabs
 
@@ -9,6 +10,12 @@ fn answered_once() -> BrowserTab {
   tab.click("Meetings")
   tab.click("Settings")
   tab
+}
+
+fn with_a_note() -> Diary {
+  var diary = empty_diary()
+  diary.volunteer(2, "From the backup", Clock.now())
+  diary
 }
 
 fn choose_backup(tab: BrowserTab, contents: [u8]) {
@@ -38,6 +45,17 @@ test "a backup only replaces a diary after a yes" {
   choose_backup(tab, tab.downloads()[0].body)
   tab.click("Replace")
   expect tab.is_visible("Retire Analysis")
+}
+
+// The dialog says this, and takes it for a no, if the screen that asked has gone.
+const not_asked = "This page changed before you could answer “Replace your diary with this backup?”"
+
+test "a backup isn't silently ignored because another tab has just started a diary" {
+  set_time_limit(120s)
+  tab = open_tab("/")
+  tab.store(:local, "diary", json.encode(empty_diary()), is_heard: false)
+  choose_backup(tab, json.encode(with_a_note()).bytes)
+  expect tab.is_visible(not_asked) and saved_diary(tab).notes.is_empty()
 }
 
 test "a file that isn't a backup changes nothing" {
