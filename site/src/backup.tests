@@ -58,6 +58,23 @@ test "a backup isn't silently ignored because another tab has just started a dia
   expect tab.is_visible(not_asked) and saved_diary(tab).notes.is_empty()
 }
 
+test "whatever a tab last heard, a restore goes by what's stored now" {
+  set_time_limit(120s)
+  (had_diary, has_diary) = (each(true, false), each(true, false))
+  tab = open_tab("/?screen=settings")
+  if had_diary { tab.click("Start my diary") }
+  stored = if has_diary { json.encode(empty_diary()) } else { "null" }
+  tab.store(:local, "diary", stored, is_heard: false)
+  backup = with_a_note()
+  choose_backup(tab, json.encode(backup).bytes)
+  if has_diary {
+    expect saved_diary(tab).notes.is_empty()
+    expect tab.is_visible(if had_diary { "Replace" } else { not_asked })
+  } else {
+    expect saved_diary(tab).notes == backup.notes
+  }
+}
+
 test "a file that isn't a backup changes nothing" {
   set_time_limit(120s)
   tab = answered_once()
