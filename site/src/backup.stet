@@ -21,10 +21,7 @@ pub action restore(file: File) {
     return
   }
 
-  if state.own_diary is none {
-    state.adopt(restored)
-    return
-  }
+  if state.adopt(restored) { return }
 
   detail = "The backup has {restored.days.size.with_noun("day", "days")}. Any working day since then will count as missed."
   if await dialog.confirm(

@@ -80,12 +80,16 @@ pub fn skip_example_ahead() {
 }
 
 pub fn start(schedule: Schedule) {
-  adopt(Diary(u32(Random.below(1 << 32)), schedule, Clock.now()))
+  _ = adopt(Diary(u32(Random.below(1 << 32)), schedule, Clock.now()))
 }
 
-// If another tab has started a diary meanwhile, that one is kept.
-pub fn adopt(first: Diary) {
-  @saved.change(it => if it is none { it = copy first })
+// Returns false if there's a diary already, which is kept. Another tab may have just started it.
+pub fn adopt(first: Diary) -> Bool {
+  @saved.change(it => {
+    if it is not none { return false }
+    it = copy first
+    true
+  })
 }
 
 pub fn overwrite(replacement: Diary?) { @saved.set(replacement) }
