@@ -121,3 +121,23 @@ test "an answer that can't be saved is reported" {
   expect tab.has_text(css(".unsaved"), "couldn't save")
   expect not tab.has_text(css("body"), "Noted for")
 }
+
+test "new hours are only called saved if they were" {
+  set_time_limit(120s)
+  is_full = each(false, true)
+  tab = answered_once()
+  tab.set_storage_full(is_full)
+  tab.type("Prompts a day", "12")
+  tab.click("Save hours")
+  expect tab.is_visible("Saved. A day that has begun keeps its moments.") == not is_full
+}
+
+test "a backup is only called restored if it was saved" {
+  set_time_limit(120s)
+  is_full = each(false, true)
+  tab = answered_once()
+  tab.set_storage_full(is_full)
+  choose_backup(tab, json.encode(with_a_note()).bytes)
+  tab.click("Replace")
+  expect tab.is_visible("The backup has been restored.") == not is_full
+}
