@@ -29,7 +29,7 @@ fn record(asked: Asked, given: Reply) {
     return
   }
 
-  if not state.has_save_failed {
+  if state.is_saved() {
     toasts.show("Noted for {time}.", kind: :success, duration: 3s)
   }
 }

@@ -26,6 +26,9 @@ claim never uses Storage.set except [
   alerts.set_chime,
 ]
 
+// Nobody is told that a change went well unless it was saved.
+claim before toasts.show(_, kind, _) { kind is not :success or state.is_saved() returned true }
+
 view Page() {
   var listener = shortcuts.Listener()
 

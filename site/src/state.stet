@@ -33,6 +33,9 @@ pub live all_asked = if @example is some(open) {
 pub live is_unreadable = @saved.is_unreadable
 pub live has_save_failed = @saved.has_failed
 
+// It's a function so that app.stet's claim can require a call of it.
+pub fn is_saved() -> Bool { not @has_save_failed }
+
 task keep_time {
   restart on @saved.value
 
