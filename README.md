@@ -58,7 +58,7 @@ The rules are in site/src/rules. The proofs are about that code, and say nothing
 - *Proved:* The pace of answers to come is that of the diary so far: those that named an activity, out of those, the misses and the "Not at work" answers outside days off. It's never more than the prompts. The forecast is the first number of days, up to 500, at which the margin foreseen would settle the question, and one is given whenever there's such a number. Missed prompts are only blamed when the difference alone would clear the margin.
 - *Only tested:* The margin that's foreseen after some days at that pace. It's compared with what more days of the same then give.
 
-It's also proved that no change to the diary loses a note, other than removing that very note, and that the page's one function for replacing or erasing a diary is only called after a yes. The compiler checks that the only other writes to storage are those that start a diary, catch it up, make a change to it, or set the chime. All that the page draws, saves and loads is only tested. No test listens to the chime.
+It's also proved that no change to the diary loses a note, other than removing that very note, and that the page's one function for replacing or erasing a diary is only called after a yes. No notice of success is shown without a check that the save worked. The compiler checks that the only other writes to storage are those that start a diary, catch it up, make a change to it, or set the chime. All that the page draws, saves and loads is only tested. No test listens to the chime.
 
 ## The method
 

@@ -31,7 +31,7 @@ pub action restore(file: File) {
     is_destructive: true,
   ) {
     state.overwrite(restored)
-    toasts.show("The backup has been restored.", kind: :success)
+    if state.is_saved() { toasts.show("The backup has been restored.", kind: :success) }
   }
 }
 

@@ -29,7 +29,9 @@ pub view Settings(diary: Diary) {
 view Hours(schedule: Schedule) {
   fn save(chosen: Schedule) {
     state.set_schedule(chosen)
-    toasts.show("Saved. A day that has begun keeps its moments.", kind: :success)
+    if state.is_saved() {
+      toasts.show("Saved. A day that has begun keeps its moments.", kind: :success)
+    }
   }
 
   <section class="panel stack">
