@@ -96,3 +96,18 @@ test "a month of missed prompts doesn't count as a second month" {
   add_days(edit diary, "2027-01-29", ["0123", "xxxx"])
   expect open_with(diary, "Months").is_visible("This takes two months")
 }
+
+// Training joins the list in December, and takes over the answers that went to "Something else".
+test "a chart's line comes with a warning if the list of activities changed along it" {
+  set_time_limit(120s)
+  var diary = empty_diary()
+  add_days(edit diary, "2026-11-02", List.filled(20, "00007777"[..]))
+  diary.add_activity("Training", time.Date { year: 2026, month: 12, day: 1 })
+  for first in ["2026-12-01", "2027-01-01", "2027-02-01"] {
+    add_days(edit diary, first, List.filled(20, "00008888"[..]))
+  }
+
+  tab = open_with(diary, "Months")
+  expect tab.count(css("line.step")) == 2
+  expect tab.has_text(css("section:has(.trends)"), "Your list of activities changed")
+}
