@@ -111,3 +111,24 @@ test "a chart's line comes with a warning if the list of activities changed alon
   expect tab.count(css("line.step")) == 2
   expect tab.has_text(css("section:has(.trends)"), "Your list of activities changed")
 }
+
+test "the charts warn of a change to the list just when it's in the months that they show" {
+  set_time_limit(120s)
+  var diary = empty_diary()
+  for month in 7..=12 {
+    add_days(edit diary, "2026-{month.zero_pad(2)}-01", ["0123"])
+  }
+
+  add_days(edit diary, "2027-01-01", ["0123"])
+
+  // They show six months, from August to January.
+  (changed, warnings) = each(
+    ("2026-07-31", 0),
+    ("2026-08-01", 1),
+    ("2026-10-15", 1),
+    ("2027-01-31", 1),
+    ("2027-02-01", 0),
+  )
+  diary.set_offered(7, false, time.Date.parse(changed) else panic("that isn't a date"))
+  expect open_with(diary, "Months").count(css("section:has(.trends) .alert")) == warnings
+}
