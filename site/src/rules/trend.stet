@@ -7,7 +7,7 @@ import ./change { Change, changes }
 import ./estimate { Estimate }
 import ./tally { has_activity }
 
-const months_shown = 6
+pub const months_shown = 6
 
 // `is_real_change` compares it with the point before.
 pub data Point { month: YearMonth, percent: Int, margin: Int, is_real_change: Bool }

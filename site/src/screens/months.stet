@@ -13,7 +13,7 @@ import ../rules/activities { Activities }
 import ../rules/asked { in_month }
 import ../rules/change { Change, changes }
 import ../rules/gap { Verdict }
-import ../rules/trend { answered_months, trends }
+import ../rules/trend { answered_months, months_shown, trends }
 import ../state
 
 data Row { position: Size, name: Text, before: Int, after: Int, points: Int }
@@ -42,6 +42,11 @@ pub view Months(activities: Activities) {
         <h2>"Month by month"</h2>
         <p>"Each bar is a margin of error. A line joins two months only if the change is real."</p>
       </hgroup>
+      <ListWarning
+        activities={activities}
+        first={@months[max(0, @months.size - months_shown)].first_day()}
+        last={@months[@months.size - 1].last_day()}
+      />
       <TrendCharts trends={trends(activities, state.all_asked)}/>
     </section>
   }

@@ -85,9 +85,10 @@ test "a change to the list of activities is pointed out" {
   var diary = three_months()
   diary.add_activity("Training", time.Date { year: 2027, month: 2, day: 28 })
   tab = open_with(diary, "Months")
-  expect tab.has_text(css(".alert"), "Your list of activities changed")
+  warning = css("section:has(.finding) .alert")
+  expect tab.has_text(warning, "Your list of activities changed")
   tab.type("The other month", "December 2026")
-  expect tab.count(css(".alert")) == 0
+  expect tab.count(warning) == 0
 }
 
 test "a month of missed prompts doesn't count as a second month" {
