@@ -1,3 +1,4 @@
+import json
 import messages
 import test_tabs { css }
 import ../helpers { add_days, empty_diary, open_with }
@@ -132,4 +133,23 @@ test "the charts warn of a change to the list just when it's in the months that 
   )
   diary.set_offered(7, false, time.Date.parse(changed) else panic("that isn't a date"))
   expect open_with(diary, "Months").count(css("section:has(.trends) .alert")) == warnings
+}
+
+// Analysis gives way to data cleaning in the last of these months.
+fn diary_of(months: [Str]) -> Diary {
+  var diary = empty_diary()
+  for number, month in months {
+    letters = if number == months.size - 1 { "1111" } else { "0000" }
+    add_days(edit diary, "{month}-01", List.filled(10, letters[..]))
+  }
+
+  diary.resume_at(Clock.now() + 12h)
+  diary
+}
+
+test "a backup that another tab restores is compared by its own months" {
+  set_time_limit(120s)
+  tab = open_with(diary_of(["2027-01", "2027-02"]), "Months")
+  tab.store(:local, "diary", json.encode(diary_of(["2026-10", "2026-11"])))
+  expect tab.texts(css(".finding")) == ["2 real changes from October 2026 to November 2026"]
 }
