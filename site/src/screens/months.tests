@@ -153,3 +153,14 @@ test "a backup that another tab restores is compared by its own months" {
   tab.store(:local, "diary", json.encode(diary_of(["2026-10", "2026-11"])))
   expect tab.texts(css(".finding")) == ["2 real changes from October 2026 to November 2026"]
 }
+
+test "however the diary's months change, Months shows what a fresh tab would" {
+  set_time_limit(120s)
+  tab = open_with(diary_of(["2026-11", "2026-12", "2027-01"]), "Months")
+  months =
+    each("2026-11", "2026-11 2026-12", "2026-10 2026-11 2026-12", "2026-09 2026-10 2026-12 2027-02")
+  tab.store(:local, "diary", json.encode(diary_of(months.split(' ').list())))
+  shown = tab.texts(css("main"))
+  tab.reload()
+  expect tab.texts(css("main")) == shown
+}
