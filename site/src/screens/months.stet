@@ -36,7 +36,7 @@ pub view Months(activities: Activities) {
       <p>"Once you've answered prompts in two calendar months, they'll be compared here."</p>
     </div>
   } else {
-    <Comparison activities={activities} months={@months} key={@months.size}/>
+    <Comparison activities={activities} months={@months} key={@months}/>
     <section class="panel stack">
       <hgroup>
         <h2>"Month by month"</h2>
