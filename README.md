@@ -53,6 +53,8 @@ The rules are in site/src/rules. The proofs are about that code, and say nothing
 - *Proved:* A difference is called real just when it clears its margin with the missed prompts all against it. Rounding to whole points never carries one over the margin.
 - *Proved:* When two months both have an answer that names an activity, every activity in use is compared, with the margin of both months together, widened for the number of activities. A point on a month-by-month chart is marked for a line just when that comparison with the point before is real. A question compares the shares that it names, with the margin for its kind, and one about a change is judged as two months are.
 - *Only tested:* The size of the margins. Each kind is compared with a slow model of the method below on drawn diaries, and with figures worked out separately. A share's margin covers the truth at least 95% of the time, both by exact calculation for 1 to 40 answers of equal weight, and on simulated months with uneven sampling. On those months, so does the margin between two activities. Months of the same work set off a false alarm less than 5% of the time, even if one activity's prompts are all missed in one of them.
+- *Its limit:* A share is shown to the nearest point, and its margin doesn't allow for that. This starts to tell at about 1,500 answers, when margins are a point or two. At worst, the truth is then in the range that's shown only about 85% of the time. It doesn't affect which changes are called real.
+- *Its limit:* A month that isn't over is compared as it stands, and marked "so far". If Mondays are unlike your other days, a month that has only had a Monday can show a real change, though every week is the same.
 
 **A question that isn't settled is told how many more days it would take.**
 - *Proved:* The pace of answers to come is that of the diary so far: those that named an activity, out of those, the misses and the "Not at work" answers outside days off. It's never more than the prompts. The forecast is the first number of days, up to 500, at which the margin foreseen would settle the question, and one is given whenever there's such a number. Missed prompts are only blamed when the difference alone would clear the margin.
@@ -68,7 +70,7 @@ A margin is the distance to the far end of a 95% Wilson interval with a continui
 
 - Late answers are used like any other, since their moments were still random.
 - "Not at work" is an answer, and takes its moment out of the shares. It alone can be given to a missed prompt, which then counts as late. The page takes your word for it, and shows how many there are.
-- A drawn day keeps its moments, so new hours and time off begin with the next day.
+- A drawn day keeps its moments, so new hours and time off begin with the next day. That goes for days that were drawn early too, while the device's clock was wrong.
 - Every working day has the same hours, which last at least an hour and don't cross midnight.
 - The days when the page was closed are drawn by the clock of the place where it's next opened.
 - A diary that isn't opened for over a year only draws the last 366 days.

@@ -147,17 +147,19 @@ fn chance_of(hits: Int, answers: Int, truth: F64) -> F64 {
 }
 
 test "the margin keeps its word from the very first answers" {
+  set_time_limit(120s)
   answers = each(1..=40)
   outcomes = List.filled_by(answers + 1, hits => {
     all = days_of(hits, "0") + days_of(Size(answers - hits), "1")
     Estimate.of(all, 0) else panic("every prompt was answered")
   })
 
-  for truth in 0..=100 {
+  // A true share is seldom a whole percentage, and the page's figures always are.
+  for tenths in 0..=1000 {
     var covered = 0.0
     for hits, estimate in outcomes {
-      if (estimate.share().percent - truth).abs() <= estimate.margin() {
-        covered += chance_of(hits, answers, F64(truth) / 100.0)
+      if (10 * estimate.share().percent - tenths).abs() <= 10 * estimate.margin() {
+        covered += chance_of(hits, answers, F64(tenths) / 1000.0)
       }
     }
 
