@@ -135,7 +135,6 @@ pub fn Diary.catch_up(edit self, now: Moment) {
 
   due = @shifts_due(now)
   for done, shift in due {
-    invariant @schedule == old @schedule and @since == old @since
     invariant has_drawn(old self, self, due[..done])
 
     @draw(shift)

@@ -167,9 +167,6 @@ proof fn mixes_within(answered: Int, missed: Int, part: Int, hidden: Int, week: 
   require missed * week <= reach * (answered + missed)
 
   claim moved.abs() * week <= reach * answered * (answered + missed)
-
-  prove moved.abs() <= missed * answered
-  prove moved.abs() * week <= missed * answered * week
 }
 
 fn time_answered(all: [Asked]) -> Int {
