@@ -21,8 +21,9 @@ Give your working hours, and leave the tab open. When it calls, by a chime, a no
 The rules are in site/src/rules. The proofs are about that code, and say nothing of a call that panics. They stop at three places, beyond which there are only tests: the device's clock and time zone, the formulas for margins, which are in floats, and the screens, which choose what to pass to the rules and draw what comes back.
 
 **Only randomly chosen moments enter the estimates.** A working day is cut into equal stretches, and one moment is drawn in each.
-- *Proved:* Each moment is drawn in its own stretch, to the second, and within the day's hours. A diary that's loaded is refused unless its moments are in their stretches too. Once a day is drawn, no change to the diary adds, drops or moves any of its moments. Adding or removing a note leaves every day as it was, and each entry in the list that the estimates read is one of those days' prompts. The compiler lets only that list's file make such an entry.
-- *Only tested:* Every second of the day has the same chance, one moment doesn't give away the next, and each diary has moments of its own. The screens make their figures from that list. Beyond that check, a diary that's loaded from storage or a backup is trusted, so whoever edits one can choose its moments and its answers.
+- *Proved:* Each moment is drawn in its own stretch, to the second, and within the day's hours. Once a day is drawn, no change to the diary adds, drops or moves any of its moments. Adding or removing a note leaves every day as it was, and each entry in the list that the estimates read is one of those days' prompts. The compiler lets only that list's file make such an entry.
+- *Checked at run time:* A diary that's loaded from storage or a backup is refused unless each moment is in its own stretch. Beyond that it's trusted, so whoever edits one can choose its moments and its answers.
+- *Only tested:* Every second of the day has the same chance, one moment doesn't give away the next, and each diary has moments of its own. The screens make their figures from that list.
 
 **Every prompt is counted as answered, late or missed.** It's answered within five minutes, late after that, and missed if it has no answer after two hours. Until then it's counted as waiting. Prompts are drawn for days when the page was closed too.
 - *Proved:* The list has every prompt that has come, once, with the status that those limits give it. Each of the four counts is of just the prompts with that status, and they add up to its length.
