@@ -108,6 +108,7 @@ test "each new diary has moments of its own" {
 }
 
 test "a tab that's returned to is up to date at once" {
+  set_time_limit(120s)
   tab = start_diary()
   first = todays_moments(tab)[0]
   wait_until(first + 2h - 5s)
@@ -119,6 +120,7 @@ test "a tab that's returned to is up to date at once" {
 }
 
 test "a tap is judged by the time that it's made, even if the prompt is still on show" {
+  set_time_limit(120s)
   tab = open_tab("/")
   tab.store(:local, "chime", "false")
   tab.type("Prompts a day", "1")

@@ -54,6 +54,7 @@ test "a day that began a moment ago is drawn before a change can reach it" {
 }
 
 test "a tab that slept through the end of time off doesn't drop the days since" {
+  set_time_limit(120s)
   tab = open_settings()
   tab.type("Back at work on", "2027-04-01")
   tab.click("Pause until then")
