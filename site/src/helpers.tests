@@ -35,7 +35,7 @@ pub fn clock_time(moment: Moment) -> Text {
 // letter. A digit names that activity on time, and a letter from "a" names one late, with "a"
 // for 0. An "x" is missed, and a "-" wasn't at work.
 pub fn add_days(edit diary: Diary, first: Str, days: [Str]) {
-  var date = time.Date.parse(first) else panic("that isn't a date")
+  var date = date_of(first)
   diary.resume_at(date.start_of_day())
   for letters in days {
     while date.weekday() > 5 { date = next_day(date) }
@@ -55,6 +55,22 @@ pub fn add_days(edit diary: Diary, first: Str, days: [Str]) {
   }
 }
 
+// Adds the working days from `first` to `last` of someone whose weeks are all the same. Their
+// Mondays are all meetings, and their other days are all analysis.
+pub fn add_usual_days(edit diary: Diary, first: Str, last: Str) {
+  dates = date_of(first).through(date_of(last)).filter(date => date.weekday() <= 5)
+  days: List<Str> = dates.map(date => if date.weekday() == 1 { "333333" } else { "000000" })
+  add_days(edit diary, first, days)
+}
+
+pub fn usual_diary(first: Str, last: Str) -> Diary {
+  var diary = empty_diary()
+  add_usual_days(edit diary, first, last)
+  diary
+}
+
+fn date_of(text: Str) -> time.Date { time.Date.parse(text) else panic("that isn't a date") }
+
 fn next_day(date: time.Date) -> time.Date { date.plus_days(1) else panic("the calendar has ended") }
 
 pub fn empty_diary() -> Diary { Diary(5, office_hours, Clock.now()) }
@@ -67,6 +83,13 @@ pub fn open_with(take diary: Diary, screen: Str, prompts: Int = 6) -> BrowserTab
   tab.store(:local, "diary", json.encode(diary))
   tab.click(screen)
   tab
+}
+
+// Opens a diary on the evening of its last day, when all of its prompts have closed.
+pub fn open_that_evening(take diary: Diary, screen: Str) -> BrowserTab {
+  last = diary.days.keys().last() else panic("the diary has no days")
+  wait_until(last.start_of_day() + 20h)
+  open_with(diary, screen)
 }
 
 // Opens a diary of these days, which begin on a Monday, with eight prompts a day from now on.

@@ -1,7 +1,9 @@
 import json
 import messages
 import test_tabs { css }
-import ../helpers { add_days, empty_diary, open_with }
+import ../helpers {
+  add_days, add_usual_days, empty_diary, open_that_evening, open_with, usual_diary,
+}
 import ../rules/diary { Diary }
 
 with test_tabs
@@ -163,4 +165,24 @@ test "however the diary's months change, Months shows what a fresh tab would" {
   shown = tab.texts(css("main"))
   tab.reload()
   expect tab.texts(css("main")) == shown
+}
+
+fn meetings_difference(tab: test_tabs.BrowserTab) -> Text { tab.texts(css(".difference"))[3] }
+
+fn chart_points(tab: test_tabs.BrowserTab) -> Int { tab.count(css("figure.tint-3 circle")) }
+
+test "a month that has only had a Monday isn't taken for a change" {
+  set_time_limit(120s)
+  tab = open_that_evening(usual_diary("2027-01-04", "2027-03-01"), "Months")
+  expect tab.texts(css(".finding")) == ["No change to report from January 2027 to February 2027"]
+  expect meetings_difference(tab) == "0 ± 18"
+  expect chart_points(tab) == 2 and tab.count(css("line.step")) == 0
+}
+
+// The diary began on January's last Monday.
+test "a finished month with only a Monday isn't compared either" {
+  set_time_limit(120s)
+  var diary = usual_diary("2027-01-25", "2027-01-25")
+  add_usual_days(edit diary, "2027-02-01", "2027-03-01")
+  expect open_that_evening(diary, "Months").is_visible("This takes two months")
 }

@@ -2,8 +2,10 @@ import messages
 import test_tabs { BrowserTab, css }
 import time
 import ../helpers {
-  add_days, day_off, empty_diary, open_days, open_with, part_time_weeks, repeated,
+  add_days, day_off, empty_diary, open_days, open_that_evening, open_with, part_time_weeks,
+  repeated, usual_diary,
 }
+import ../rules/diary { Diary }
 
 with test_tabs
 with Intl = messages.English { offset: 0s }
@@ -163,4 +165,30 @@ test "a question is kept once, outlasts a reload, and can be dropped" {
   expect tab.texts(css(".kept h3")) == [text] and tab.texts(css(".kept .headline")) == ["Yes"]
   tab.click("Drop: {text}")
   expect tab.count(css(".kept")) == 0
+}
+
+fn ask_about_meetings(take diary: Diary, kind: Str) -> BrowserTab {
+  tab = open_that_evening(diary, "Questions")
+  tab.click(kind)
+  tab.type("Activity", "Meetings")
+  tab
+}
+
+test "one Monday since a month doesn't settle whether anything has changed" {
+  set_time_limit(120s)
+  tab = ask_about_meetings(usual_diary("2027-01-04", "2027-03-01"), "Change")
+  tab.type("Month", "February 2027")
+  expect answer(tab)[0] == "Too early to say"
+
+  // That Monday still counts as part of the time since January.
+  tab.type("Month", "January 2027")
+  expect answer(tab)[0] == "Too close to call"
+  expect answer(tab)[1].starts_with("So far it's 24% against 20%")
+}
+
+test "a diary of one Monday settles no question" {
+  set_time_limit(120s)
+  kind = each("Limit", "Compare", "Precision")
+  tab = ask_about_meetings(usual_diary("2027-03-01", "2027-03-01"), kind)
+  expect answer(tab)[0] == "Too early to say"
 }
