@@ -23,7 +23,7 @@ pub fn question_text(question: Question, activities: Activities) -> Text {
 }
 
 pub view QuestionAnswer(question: Question, diary: Diary) {
-  live found = Inquiry.of(question, diary.activities, state.all_asked)
+  live found = Inquiry.of(question, diary.activities, diary.schedule, state.all_asked)
   live pace = Pace.of(diary.schedule, state.all_asked)
 
   <div class="answer tint-{tint_of(question.activity)}">

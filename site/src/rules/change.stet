@@ -5,8 +5,9 @@ import ./breakdown { in_use }
 import ./estimate { Estimate }
 import ./gap { Gap, is_above_by, rounding_announces_nothing }
 import ./margin { in_points, margin_across, width_for }
+import ./period { is_long_enough }
 import ./prompt { ActivityId }
-import ./tally { has_activity }
+import ./schedule { Schedule }
 
 pub data Change { activity: Activity, before: Estimate, after: Estimate, gap: Gap }
 
@@ -15,10 +16,15 @@ pub fn change_width(activities: Activities, earlier: [Asked], later: [Asked]) ->
   width_for(in_use(activities, earlier + later).size)
 }
 
-// It's empty unless both periods have answers.
-pub fn changes(activities: Activities, earlier: [Asked], later: [Asked]) -> List<Change> {
+// It's empty unless both periods are long enough.
+pub fn changes(
+  activities: Activities,
+  schedule: Schedule,
+  earlier: [Asked],
+  later: [Asked],
+) -> List<Change> {
   // Every activity in use is compared, so no real change goes unreported.
-  claim if has_activity(earlier) and has_activity(later) {
+  claim if is_long_enough(earlier, schedule) and is_long_enough(later, schedule) {
     result.map(change => change.activity) == in_use(activities, earlier + later)
   } else {
     result.is_empty()

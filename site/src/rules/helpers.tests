@@ -3,8 +3,12 @@ import time { Date }
 import ./asked { Asked, made_up }
 import ./day { max_prompts, parts_per_minute }
 import ./prompt { Prompt }
+import ./schedule { Schedule, office_hours }
 
 pub const march_1 = Date { year: 2027, month: 3, day: 1 }
+
+// In this week one answer makes a period long enough, so the figures can be tried on any answers.
+pub const one_day_week = Schedule { ..office_hours, weekdays: [1] }
 
 // One eight-hour day, with a prompt for each letter. A digit names that activity, "x" is missed,
 // "-" wasn't at work, and "?" is still waiting.

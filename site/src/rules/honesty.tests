@@ -81,7 +81,7 @@ test "two months of just the same work set off a false alarm less than 1 time in
   var rng = random.new(2), alarms = 0
   for _ in 0..300 {
     month = made_up_month(edit rng)
-    found = changes(Activities.usual(), sample(month, edit rng), sample(month, edit rng))
+    found = changes(Activities.usual(), office_hours, sample(month, edit rng), sample(month, edit rng))
     expect found.size == 8
     if found.any(change => change.gap.verdict().is_real()) { alarms += 1 }
   }
@@ -95,7 +95,7 @@ test "always missing one activity's prompts in one month sets off no more false 
   for _ in 0..200 {
     month = made_up_month(edit rng)
     careless = sample_replying(month, edit rng, id => if id == 0 { none } else { Reply.doing(id) })
-    found = changes(Activities.usual(), sample(month, edit rng), careless)
+    found = changes(Activities.usual(), office_hours, sample(month, edit rng), careless)
     if found.any(change => change.gap.verdict().is_real()) { alarms += 1 }
     if found[0].gap.verdict() is :hangs_on_missed { held_back += 1 }
   }
@@ -111,7 +111,7 @@ test "the true lead of one activity over another is within its margin 19 times i
   var rng = random.new(4), covered = 0
   for _ in 0..300 {
     month = made_up_month(edit rng)
-    gap = Inquiry.of(question, Activities.usual(), sample(month, edit rng))?.gap()
+    gap = Inquiry.of(question, Activities.usual(), office_hours, sample(month, edit rng))?.gap()
       else panic("every prompt was answered")
     lead = true_percent(month, activity) - true_percent(month, rival)
     if (F64(gap.points) - lead).abs() <= F64(gap.margin) { covered += 1 }

@@ -6,8 +6,10 @@ import ./estimate { Estimate }
 import ./gap { Gap }
 import ./margin { Spread, in_points, margin_across, margin_between, usual_width }
 import ./pace { Pace }
+import ./period { is_long_enough }
 import ./question { Question }
-import ./tally { Percent, Share, has_activity }
+import ./schedule { Schedule }
+import ./tally { Percent, Share }
 
 // That's about two years of work, which is longer than anyone would wait.
 pub const longest_wait = 500
@@ -28,13 +30,19 @@ pub type Outlook =
   | blocked_by_missed  // More days would settle it, were it not for the missed prompts.
   | out_of_reach
 
-// It's none until the periods that the question is about have an answer each.
-pub fn Inquiry.of(question: Question, activities: Activities, all: [Asked]) -> Inquiry? {
+// It's none until the periods that the question is about are each long enough.
+pub fn Inquiry.of(
+  question: Question,
+  activities: Activities,
+  schedule: Schedule,
+  all: [Asked],
+) -> Inquiry? {
   claim (result is not none)
     == if question.test is :changed_since(month) {
-      has_activity(in_month(all, month)) and has_activity(after_month(all, month))
+      is_long_enough(in_month(all, month), schedule)
+        and is_long_enough(after_month(all, month), schedule)
     } else {
-      has_activity(all)
+      is_long_enough(all, schedule)
     }
 
   claim if result is some(inquiry) and inquiry.margin() returns margin {

@@ -1,5 +1,5 @@
 import time { Date }
-import ./helpers { DrawnDay, day_by_day, days_of, letters_of, march_1 }
+import ./helpers { DrawnDay, day_by_day, days_of, letters_of, march_1, one_day_week }
 import ./question { Test }
 import ./schedule { Schedule, office_hours }
 
@@ -7,7 +7,7 @@ const april_1 = Date { year: 2027, month: 4, day: 1 }
 
 fn outlook(test: Test, all: [Asked]) -> Outlook? {
   pace = Pace.of(Schedule { ..office_hours, prompts: 4 }, all)
-  Inquiry.of(Question { activity: 0, test }, Activities.usual(), all)?.outlook(pace)
+  Inquiry.of(Question { activity: 0, test }, Activities.usual(), one_day_week, all)?.outlook(pace)
 }
 
 test "the days that are forecast settle the question, and one fewer doesn't" {
@@ -49,8 +49,9 @@ test "a forecast gives the margin that more working days like the others really 
   tests = [Test.exceeds(15), :outweighs(1), :changed_since(march_1.year_month()), :known_within(8)]
   for test in tests {
     question = Question { activity: 0, test }
-    now = Inquiry.of(question, Activities.usual(), so_far) else continue
-    then = Inquiry.of(question, Activities.usual(), in_the_end) else panic("the answers have gone")
+    now = Inquiry.of(question, Activities.usual(), one_day_week, so_far) else continue
+    then = Inquiry.of(question, Activities.usual(), one_day_week, in_the_end)
+      else panic("the answers have gone")
     expect now.margin_after(to_come.size, pace).is_near(then.margin_after(0, pace), 1e-9)
   }
 }

@@ -4,9 +4,11 @@ import time { Date }
 import ./activities { Activities }
 import ./breakdown { breakdown }
 import ./change { changes }
-import ./helpers { day_by_day, march_1 }
+import ./helpers { day_by_day, march_1, one_day_week }
 import ./inquiry { Inquiry }
 import ./question { Question, Test }
+import ./schedule { Schedule, Weekday, office_hours }
+import ./trend { trends }
 
 // Three activities, so that two of them don't always fill the day.
 table Outcome | letter: Str {
@@ -100,7 +102,7 @@ test "a change's margin is that of the method, for however many activities are i
   width = widths[7 - retired]
   (before, after) = (letters_in(march), letters_in(april))
   (earlier, later) = (day_by_day(before), day_by_day(after, first: Date { ..march_1, month: 4 }))
-  found = changes(activities, earlier, later)
+  found = changes(activities, one_day_week, earlier, later)
   expect found.size == if has_answer(before) and has_answer(after) { 8 - retired } else { 0 }
   for change in found {
     letter = '0' + u8(change.activity.id)
@@ -111,14 +113,14 @@ test "a change's margin is that of the method, for however many activities are i
     expect change.gap.margin >= max(change.before.margin(), change.after.margin())
 
     question = Question { activity: change.activity.id, test: :changed_since(march_1.year_month()) }
-    expect Inquiry.of(question, activities, earlier + later)?.gap() == change.gap
+    expect Inquiry.of(question, activities, one_day_week, earlier + later)?.gap() == change.gap
   }
 }
 
 test "the margin between two activities is that of the method" (month: Month) {
   days = letters_in(month)
   question = Question { activity: 0, test: :outweighs(1) }
-  inquiry = Inquiry.of(question, Activities.usual(), day_by_day(days)) else return
+  inquiry = Inquiry.of(question, Activities.usual(), one_day_week, day_by_day(days)) else return
   (first, second) = (at_work(days, '0'), at_work(days, '1'))
   (a, b) = (first.margin(widths[0]), second.margin(widths[0]))
 
@@ -133,4 +135,54 @@ test "the margin between two activities is that of the method" (month: Month) {
   }
 
   expect is_rounded_up(inquiry.margin(), (a * a + b * b - 2.0 * correlation * a * b).sqrt())
+}
+
+// A weekday may be repeated, as in a backup that was edited by hand.
+type Weekdays = List<Weekday> where 1 <= it.size <= 9
+type FewDays = List<Outcomes> where it.size <= 9
+
+fn has_enough_days(days: [Text], weekdays: Weekdays) -> Bool {
+  days.count(day => has_answer([day])) >= Set.of(weekdays).size
+}
+
+test "a period is judged just when it has a week's worth of days, and then as any other is" (
+  march: FewDays,
+  april: FewDays,
+  may: FewDays,
+  weekdays: Weekdays,
+) {
+  (usual, schedule) = (Activities.usual(), Schedule { ..office_hours, weekdays })
+  days = [march, april, may].map(month => letters_in(month))
+  asked = List.filled_by(3, at => day_by_day(days[at], first: Date { ..march_1, month: 3 + at }))
+  is_long = days.map(month => has_enough_days(month, weekdays))
+  all = asked[0] + asked[1] + asked[2]
+
+  found = changes(usual, schedule, asked[0], asked[1])
+  if is_long[0] and is_long[1] {
+    expect found.size == 8 and found == changes(usual, one_day_week, asked[0], asked[1])
+  } else {
+    expect found.is_empty()
+  }
+
+  for trend in trends(usual, schedule, all) {
+    expect trend.points.map(point => point.month.month)
+      == [3, 4, 5].filter(month => is_long[month - 3])
+  }
+
+  for test in [
+    Test.exceeds(15), :outweighs(1), :known_within(8), :changed_since(march_1.year_month()),
+  ] {
+    is_judged = if test is :changed_since(_) {
+      is_long[0] and has_enough_days(days[1] + days[2], weekdays)
+    } else {
+      has_enough_days(days[0] + days[1] + days[2], weekdays)
+    }
+
+    question = Question { activity: 0, test }
+    inquiry = Inquiry.of(question, usual, schedule, all)
+    expect (inquiry is not none) == is_judged
+    if is_judged {
+      expect inquiry == Inquiry.of(question, usual, one_day_week, all)
+    }
+  }
 }

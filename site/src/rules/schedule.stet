@@ -32,12 +32,20 @@ pub fn minutes_between(from: TimeOfDay, to: TimeOfDay) -> Int {
 
 pub fn Schedule.minutes_a_day(self) -> Int { minutes_between(@from, @to) }
 
+pub fn Schedule.days_a_week(self) -> Int {
+  // Each day of the week that's worked counts once.
+  claim result == range_list(1, 8).count(day => @weekdays.has(day))
+  claim result >= 1
+
+  [1, 2, 3, 4, 5, 6, 7].count(day => @weekdays.has(day))
+}
+
 pub fn Schedule.minutes_a_week(self) -> Int {
   // Each day of the week that's worked counts once.
   claim result == range_list(1, 8).sum(day => if @weekdays.has(day) { @minutes_a_day() } else { 0 })
   claim result >= shortest_day
 
-  @minutes_a_day() * [1, 2, 3, 4, 5, 6, 7].count(day => @weekdays.has(day))
+  @minutes_a_day() * @days_a_week()
 }
 
 // The hours are those on the device's clock. It's none for a day that isn't worked.

@@ -5,6 +5,8 @@ import ./asked { Asked, in_month, months_of }
 import ./breakdown { in_use }
 import ./change { Change, changes }
 import ./estimate { Estimate }
+import ./period { is_long_enough }
+import ./schedule { Schedule }
 import ./tally { has_activity }
 
 pub const months_shown = 6
@@ -20,11 +22,16 @@ pub fn answered_months(all: [Asked]) -> List<YearMonth> {
   months_of(all.filter(asked => asked.activity() is not none))
 }
 
-pub fn trends(activities: Activities, all: [Asked]) -> List<Trend> {
-  spec answered = answered_months(all)
+pub fn trends(activities: Activities, schedule: Schedule, all: [Asked]) -> List<Trend> {
+  spec long = answered_months(all).filter(month => is_long_enough(in_month(all, month), schedule))
   claim result.map(trend => trend.activity) == in_use(activities, all)
   claim every trend in result {
-    is_chart_of(trend, answered[max(0, answered.size - 6)..], activities, all)
+    is_chart_of(trend, long[max(0, long.size - 6)..], activities, schedule, all)
+  }
+
+  // No line starts or ends at a month that's too short, since it has no point.
+  claim every trend in result {
+    every point in trend.points { is_long_enough(in_month(all, point.month), schedule) }
   }
 
   months = answered_months(all)
@@ -32,7 +39,7 @@ pub fn trends(activities: Activities, all: [Asked]) -> List<Trend> {
   var found = in_use(activities, all).map(activity => Trend { activity, points: [] })
   var previous = List<Asked>()
   for done, month in shown {
-    invariant every trend in found { is_chart_of(trend, shown[..done], activities, all) }
+    invariant every trend in found { is_chart_of(trend, shown[..done], activities, schedule, all) }
     invariant if done == 0 {
       previous.is_empty()
     } else {
@@ -40,10 +47,10 @@ pub fn trends(activities: Activities, all: [Asked]) -> List<Trend> {
     }
 
     current = in_month(all, month)
-    steps = changes(activities, previous, current)
+    steps = changes(activities, schedule, previous, current)
     for at, edit trend in found {
       invariant every i, other in found {
-        is_chart_of(other, shown[..if i < at { done + 1 } else { done }], activities, all)
+        is_chart_of(other, shown[..if i < at { done + 1 } else { done }], activities, schedule, all)
       }
 
       trend.points.push(point_for(trend.activity, month, current, steps))
@@ -70,6 +77,7 @@ spec fn is_chart_of(
   trend: Trend,
   months: [YearMonth],
   activities: Activities,
+  schedule: Schedule,
   all: [Asked],
 ) -> Bool {
   trend.points.size == months.size and every i, point in trend.points {
@@ -78,7 +86,8 @@ spec fn is_chart_of(
       and point.percent == estimate.share().percent
       and point.margin == estimate.margin()
       and point.is_real_change
-        == (i > 0 and is_reported(trend.activity, months[i - 1], months[i], activities, all))
+        == (i > 0
+          and is_reported(trend.activity, months[i - 1], months[i], activities, schedule, all))
   }
 }
 
@@ -88,9 +97,10 @@ spec fn is_reported(
   earlier: YearMonth,
   later: YearMonth,
   activities: Activities,
+  schedule: Schedule,
   all: [Asked],
 ) -> Bool {
-  any change in changes(activities, in_month(all, earlier), in_month(all, later)) {
+  any change in changes(activities, schedule, in_month(all, earlier), in_month(all, later)) {
     change.activity == activity and change.gap.verdict().is_real()
   }
 }

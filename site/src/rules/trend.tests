@@ -1,5 +1,5 @@
 import time { Date }
-import ./helpers { days_of, march_1 }
+import ./helpers { days_of, march_1, one_day_week }
 
 test "the charts have the latest six months with answers, and a line only into one that changed" {
   // From January. May has no answers, so June is compared with April.
@@ -9,7 +9,7 @@ test "the charts have the latest six months with answers, and a line only into o
     all.append(days_of(5, day, date: Date { ..march_1, month: number + 1 }))
   }
 
-  points = trends(Activities.usual(), all)[0].points
+  points = trends(Activities.usual(), one_day_week, all)[0].points
   expect points.map(point => (point.month.month, point.percent, point.is_real_change)) == [
     (3, 100, false),
     (4, 100, false),
@@ -21,5 +21,6 @@ test "the charts have the latest six months with answers, and a line only into o
 }
 
 test "there's nothing to chart before the first answer" {
-  expect trends(Activities.usual(), days_of(each(0, 3), "x-")).all(trend => trend.points.is_empty())
+  expect trends(Activities.usual(), one_day_week, days_of(each(0, 3), "x-"))
+    .all(trend => trend.points.is_empty())
 }

@@ -56,7 +56,7 @@ pub view Frame(diary: Diary, screen: Screen) {
       match screen {
         :today => <Today diary={diary}/>
         :week => <Week diary={diary}/>
-        :months => <Months activities={diary.activities}/>
+        :months => <Months activities={diary.activities} schedule={diary.schedule}/>
         :questions => <Questions diary={diary}/>
         :record => <Record diary={diary}/>
         :settings => <Settings diary={diary}/>

@@ -13,6 +13,7 @@ import ../rules/activities { Activities }
 import ../rules/asked { in_month }
 import ../rules/change { Change, changes }
 import ../rules/gap { Verdict }
+import ../rules/schedule { Schedule }
 import ../rules/trend { answered_months, months_shown, trends }
 import ../state
 
@@ -26,7 +27,7 @@ table verdict_text(verdict: Verdict) -> Str {
   :within_margin   => "Within the margin"
 }
 
-pub view Months(activities: Activities) {
+pub view Months(activities: Activities, schedule: Schedule) {
   live months = answered_months(state.all_asked)
 
   if @months.size < 2 {
@@ -36,7 +37,7 @@ pub view Months(activities: Activities) {
       <p>"Once you've answered prompts in two calendar months, they'll be compared here."</p>
     </div>
   } else {
-    <Comparison activities={activities} months={@months} key={@months}/>
+    <Comparison activities={activities} schedule={schedule} months={@months} key={@months}/>
     <section class="panel stack">
       <hgroup>
         <h2>"Month by month"</h2>
@@ -47,19 +48,19 @@ pub view Months(activities: Activities) {
         first={@months[max(0, @months.size - months_shown)].first_day()}
         last={@months[@months.size - 1].last_day()}
       />
-      <TrendCharts trends={trends(activities, state.all_asked)}/>
+      <TrendCharts trends={trends(activities, schedule, state.all_asked)}/>
     </section>
   }
 }
 
-view Comparison(activities: Activities, months: [YearMonth]) {
+view Comparison(activities: Activities, schedule: Schedule, months: [YearMonth]) {
   var first = months[months.size - 2]
   var second = months[months.size - 1]
 
   live earlier = if @first.months_until(@second) > 0 { @first } else { @second }
   live later = if @earlier == @first { @second } else { @first }
   live found =
-    changes(activities, in_month(state.all_asked, @earlier), in_month(state.all_asked, @later))
+    changes(activities, schedule, in_month(state.all_asked, @earlier), in_month(state.all_asked, @later))
 
   <header class="title">
     <h1>"What has changed"</h1>
