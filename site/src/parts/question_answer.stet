@@ -10,7 +10,7 @@ import ../state
 import ./activity_label { tint_of }
 import ./forecast_chart { ForecastChart }
 import ./list_warning { ListWarning }
-import ./wording { month_text, points_text, signed }
+import ./wording { month_text, points_text, signed, week_of_days }
 
 pub fn question_text(question: Question, activities: Activities) -> Text {
   name = activities.name(question.activity)
@@ -45,7 +45,10 @@ pub view QuestionAnswer(question: Question, diary: Diary) {
     } else {
       <div class="words">
         <p class="headline">"Too early to say"</p>
-        <p class="advice muted">"A forecast needs a few answers to go on."</p>
+        <p class="advice muted">
+          "This needs answers on at least {week_of_days(diary.schedule)}"
+          if question.test is :changed_since(_) { " in each period." } else { "." }
+        </p>
       </div>
     }
   </div>

@@ -47,6 +47,7 @@ pub fn changes(
       and (gap.verdict() is not :lower or is_above_by(before, after, gap.margin))
   }
 
+  if not is_long_enough(earlier, schedule) or not is_long_enough(later, schedule) { return [] }
   width = change_width(activities, earlier, later)
   var found = List<Change>()
   for activity in in_use(activities, earlier + later) {

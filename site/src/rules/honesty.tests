@@ -81,7 +81,8 @@ test "two months of just the same work set off a false alarm less than 1 time in
   var rng = random.new(2), alarms = 0
   for _ in 0..300 {
     month = made_up_month(edit rng)
-    found = changes(Activities.usual(), office_hours, sample(month, edit rng), sample(month, edit rng))
+    found =
+      changes(Activities.usual(), office_hours, sample(month, edit rng), sample(month, edit rng))
     expect found.size == 8
     if found.any(change => change.gap.verdict().is_real()) { alarms += 1 }
   }

@@ -49,6 +49,7 @@ pub fn Inquiry.of(
     inquiry.is_about(question, margin, activities, all)
   }
 
+  if not is_long_enough(all, schedule) { return none }
   estimate = try Estimate.of(all, question.activity)
   (share, spread) = (estimate.share(), estimate.spread)
   match question.test {
@@ -65,6 +66,10 @@ pub fn Inquiry.of(
     :changed_since(month) => {
       earlier = in_month(all, month)
       later = after_month(all, month)
+      if not is_long_enough(earlier, schedule) or not is_long_enough(later, schedule) {
+        return none
+      }
+
       before = try Estimate.of(earlier, question.activity)
       after = try Estimate.of(later, question.activity)
       evidence =

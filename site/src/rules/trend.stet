@@ -16,14 +16,23 @@ pub data Point { month: YearMonth, percent: Int, margin: Int, is_real_change: Bo
 pub data Trend { activity: Activity, points: List<Point> }
 
 // The months in which some activity was named, with the earliest first.
-pub fn answered_months(all: [Asked]) -> List<YearMonth> {
+fn answered_months(all: [Asked]) -> List<YearMonth> {
   claim every month: YearMonth { result.has(month) == has_activity(in_month(all, month)) }
 
   months_of(all.filter(asked => asked.activity() is not none))
 }
 
+// The months that can be compared, with the earliest first.
+pub fn long_months(all: [Asked], schedule: Schedule) -> List<YearMonth> {
+  claim every month: YearMonth {
+    result.has(month) == is_long_enough(in_month(all, month), schedule)
+  }
+
+  answered_months(all).filter(month => is_long_enough(in_month(all, month), schedule))
+}
+
 pub fn trends(activities: Activities, schedule: Schedule, all: [Asked]) -> List<Trend> {
-  spec long = answered_months(all).filter(month => is_long_enough(in_month(all, month), schedule))
+  spec long = long_months(all, schedule)
   claim result.map(trend => trend.activity) == in_use(activities, all)
   claim every trend in result {
     is_chart_of(trend, long[max(0, long.size - 6)..], activities, schedule, all)
@@ -34,7 +43,7 @@ pub fn trends(activities: Activities, schedule: Schedule, all: [Asked]) -> List<
     every point in trend.points { is_long_enough(in_month(all, point.month), schedule) }
   }
 
-  months = answered_months(all)
+  months = long_months(all, schedule)
   shown = months[max(0, months.size - months_shown)..]
   var found = in_use(activities, all).map(activity => Trend { activity, points: [] })
   var previous = List<Asked>()

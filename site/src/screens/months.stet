@@ -8,13 +8,13 @@ import ../parts/activity_label { ActivityLabel, tint_of }
 import ../parts/interval { Interval, IntervalKey, Scale }
 import ../parts/list_warning { ListWarning }
 import ../parts/trend_charts { TrendCharts }
-import ../parts/wording { month_text, points_text, signed }
+import ../parts/wording { month_text, points_text, signed, week_of_days }
 import ../rules/activities { Activities }
 import ../rules/asked { in_month }
 import ../rules/change { Change, changes }
 import ../rules/gap { Verdict }
 import ../rules/schedule { Schedule }
-import ../rules/trend { answered_months, months_shown, trends }
+import ../rules/trend { long_months, months_shown, trends }
 import ../state
 
 data Row { position: Size, name: Text, before: Int, after: Int, points: Int }
@@ -28,13 +28,15 @@ table verdict_text(verdict: Verdict) -> Str {
 }
 
 pub view Months(activities: Activities, schedule: Schedule) {
-  live months = answered_months(state.all_asked)
+  live months = long_months(state.all_asked, schedule)
 
   if @months.size < 2 {
     <h1>"What has changed"</h1>
     <div class="panel empty">
       <h2>"This takes two months"</h2>
-      <p>"Once you've answered prompts in two calendar months, they'll be compared here."</p>
+      <p>
+        "Once two calendar months each have answers on at least {week_of_days(schedule)}, they'll be compared here."
+      </p>
     </div>
   } else {
     <Comparison activities={activities} schedule={schedule} months={@months} key={@months}/>
@@ -59,8 +61,12 @@ view Comparison(activities: Activities, schedule: Schedule, months: [YearMonth])
 
   live earlier = if @first.months_until(@second) > 0 { @first } else { @second }
   live later = if @earlier == @first { @second } else { @first }
-  live found =
-    changes(activities, schedule, in_month(state.all_asked, @earlier), in_month(state.all_asked, @later))
+  live found = changes(
+    activities,
+    schedule,
+    in_month(state.all_asked, @earlier),
+    in_month(state.all_asked, @later),
+  )
 
   <header class="title">
     <h1>"What has changed"</h1>

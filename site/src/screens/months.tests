@@ -97,7 +97,7 @@ test "a change to the list of activities is pointed out" {
 test "a month of missed prompts doesn't count as a second month" {
   set_time_limit(120s)
   var diary = empty_diary()
-  add_days(edit diary, "2027-01-29", ["0123", "xxxx"])
+  add_days(edit diary, "2027-01-25", List.filled(5, "0123"[..]) + List.filled(5, "xxxx"[..]))
   expect open_with(diary, "Months").is_visible("This takes two months")
 }
 
@@ -120,10 +120,10 @@ test "the charts warn of a change to the list just when it's in the months that 
   set_time_limit(120s)
   var diary = empty_diary()
   for month in 7..=12 {
-    add_days(edit diary, "2026-{month.zero_pad(2)}-01", ["0123"])
+    add_days(edit diary, "2026-{month.zero_pad(2)}-01", List.filled(5, "0123"[..]))
   }
 
-  add_days(edit diary, "2027-01-01", ["0123"])
+  add_days(edit diary, "2027-01-01", List.filled(5, "0123"[..]))
 
   // They show six months, from August to January.
   (changed, warnings) = each(

@@ -2,13 +2,14 @@
 import time { YearMonth }
 import widgets/tabs
 import ../parts/question_answer { QuestionAnswer, question_text }
-import ../parts/wording { month_text }
+import ../parts/wording { month_text, week_of_days }
 import ../rules/activities { Activities }
 import ../rules/breakdown { in_use }
 import ../rules/diary { Diary }
 import ../rules/prompt { ActivityId }
 import ../rules/question { Precision, Question, Test, Threshold }
-import ../rules/trend { answered_months }
+import ../rules/schedule { Schedule }
+import ../rules/trend { long_months }
 import ../state
 
 table Kind      | label: Str {
@@ -49,7 +50,7 @@ view Asker(diary: Diary) {
   var rival: ActivityId = diary.activities.offered().get(1)?.id else 1
   var percent: Threshold? = 20
   var points: Precision? = 3
-  var month = past_months().last()
+  var month = past_months(diary.schedule).last()
 
   live test: Test? = match @kind {
     :exceeds => @percent.map(limit => Test.exceeds(limit))
@@ -89,7 +90,7 @@ view Asker(diary: Diary) {
             " changed since "
             <select aria-label="Month" value={edit @month}>
               if @month is none { <option value="">"a month"</option> }
-              for choice in past_months() key choice {
+              for choice in past_months(diary.schedule) key choice {
                 <option value="{choice}">{month_text(choice)}</option>
               }
             </select>
@@ -114,21 +115,24 @@ view Asker(diary: Diary) {
           </button>
         </div>
       } else {
-        <p class="alert" role="status">{whats_missing(@kind)}</p>
+        <p class="alert" role="status">{whats_missing(@kind, diary.schedule)}</p>
       }
     </tabs.Panel>
   </section>
 }
 
-table whats_missing(kind: Kind) -> Str {
-  :exceeds       => "Give a whole percentage from 1 to 99."
-  :outweighs     => "Choose two different activities."
-  :changed_since => "This needs a month that has ended, with some answers in it."
-  :known_within  => "Give a whole number of points from 1 to 25."
+fn whats_missing(kind: Kind, schedule: Schedule) -> Text {
+  match kind {
+    :exceeds => "Give a whole percentage from 1 to 99."
+    :outweighs => "Choose two different activities."
+    :changed_since =>
+      "This needs a month that has ended, with answers on at least {week_of_days(schedule)}."
+    :known_within => "Give a whole number of points from 1 to 25."
+  }
 }
 
-fn past_months() -> List<YearMonth> {
-  answered_months(state.all_asked).filter(month => month.last_day() < state.today)
+fn past_months(schedule: Schedule) -> List<YearMonth> {
+  long_months(state.all_asked, schedule).filter(month => month.last_day() < state.today)
 }
 
 view ActivitySelect(label: Str, activities: Activities, edit id: ActivityId) {

@@ -178,7 +178,8 @@ test "one Monday since a month doesn't settle whether anything has changed" {
   set_time_limit(120s)
   tab = ask_about_meetings(usual_diary("2027-01-04", "2027-03-01"), "Change")
   tab.type("Month", "February 2027")
-  expect answer(tab)[0] == "Too early to say"
+  expect answer(tab)
+    == ["Too early to say", "This needs answers on at least 5 days in each period."]
 
   // That Monday still counts as part of the time since January.
   tab.type("Month", "January 2027")
@@ -190,5 +191,6 @@ test "a diary of one Monday settles no question" {
   set_time_limit(120s)
   kind = each("Limit", "Compare", "Precision")
   tab = ask_about_meetings(usual_diary("2027-03-01", "2027-03-01"), kind)
-  expect answer(tab)[0] == "Too early to say"
+  expect answer(tab) == ["Too early to say", "This needs answers on at least 5 days."]
+  expect tab.count(css(".asker .answer svg")) == 0
 }

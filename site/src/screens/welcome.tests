@@ -44,8 +44,9 @@ test "the example's charts and forecasts come from its own answers" {
   all = asked_by(example.diary.days, example.now)
   pace = Pace.of(example.diary.schedule, all)
   question = Question { activity: 3, test: :known_within(2) }
-  some(:more_days(days)) = Inquiry.of(question, example.diary.activities, example.diary.schedule, all)?.outlook(pace)
-    else panic("there's no forecast")
+  some(:more_days(days)) = Inquiry.of(
+    question, example.diary.activities, example.diary.schedule, all,
+  )?.outlook(pace) else panic("there's no forecast")
   tab.click("Questions")
   tab.click("Precision")
   tab.type("Activity", "Meetings")
