@@ -69,7 +69,7 @@ pub fn usual_diary(first: Str, last: Str) -> Diary {
   diary
 }
 
-fn date_of(text: Str) -> time.Date { time.Date.parse(text) else panic("that isn't a date") }
+pub fn date_of(text: Str) -> time.Date { time.Date.parse(text) else panic("that isn't a date") }
 
 fn next_day(date: time.Date) -> time.Date { date.plus_days(1) else panic("the calendar has ended") }
 
@@ -90,6 +90,14 @@ pub fn open_that_evening(take diary: Diary, screen: Str) -> BrowserTab {
   last = diary.days.keys().last() else panic("the diary has no days")
   wait_until(last.start_of_day() + 20h)
   open_with(diary, screen)
+}
+
+// Adds or removes working days in Settings, and goes on to `screen`.
+pub fn toggle_days(tab: BrowserTab, days: [Str], screen: Str) {
+  tab.click("Settings")
+  for day in days { tab.click(day) }
+  tab.click("Save hours")
+  tab.click(screen)
 }
 
 // Opens a diary of these days, which begin on a Monday, with eight prompts a day from now on.

@@ -31,6 +31,16 @@ pub fn long_months(all: [Asked], schedule: Schedule) -> List<YearMonth> {
   answered_months(all).filter(month => is_long_enough(in_month(all, month), schedule))
 }
 
+// The months that have an activity but are too short, with the earliest first.
+pub fn short_months(all: [Asked], schedule: Schedule) -> List<YearMonth> {
+  // No month with an activity is left out in silence, and none that's compared is called short.
+  claim every month: YearMonth {
+    result.has(month) == (has_activity(in_month(all, month)) and not long_months(all, schedule).has(month))
+  }
+
+  answered_months(all).filter(month => not is_long_enough(in_month(all, month), schedule))
+}
+
 pub fn trends(activities: Activities, schedule: Schedule, all: [Asked]) -> List<Trend> {
   spec long = long_months(all, schedule)
   claim result.map(trend => trend.activity) == in_use(activities, all)

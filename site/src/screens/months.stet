@@ -14,7 +14,7 @@ import ../rules/asked { in_month }
 import ../rules/change { Change, changes }
 import ../rules/gap { Verdict }
 import ../rules/schedule { Schedule }
-import ../rules/trend { long_months, months_shown, trends }
+import ../rules/trend { long_months, months_shown, short_months, trends }
 import ../state
 
 data Row { position: Size, name: Text, before: Int, after: Int, points: Int }
@@ -38,6 +38,7 @@ pub view Months(activities: Activities, schedule: Schedule) {
         "Once two calendar months each have answers on at least {week_of_days(schedule)}, they'll be compared here."
       </p>
     </div>
+    <LeftOut schedule={schedule}/>
   } else {
     <Comparison activities={activities} schedule={schedule} months={@months} key={@months}/>
     <section class="panel stack">
@@ -76,6 +77,7 @@ view Comparison(activities: Activities, schedule: Schedule, months: [YearMonth])
       <MonthSelect label="The other month" months={months} month={edit @second}/>
     </div>
   </header>
+  <LeftOut schedule={schedule}/>
   if @first == @second {
     <p class="panel empty">"Choose two different months."</p>
   } else {
@@ -84,6 +86,16 @@ view Comparison(activities: Activities, schedule: Schedule, months: [YearMonth])
       <ListWarning activities={activities} first={@earlier.first_day()} last={@later.last_day()}/>
       <ChangeTable found={@found} earlier={@earlier} later={@later}/>
     </section>
+  }
+}
+
+view LeftOut(schedule: Schedule) {
+  live names = short_months(state.all_asked, schedule).map(month => month_text(month))
+
+  if not @names.is_empty() {
+    <p class="left-out muted">
+      "Left out, with answers on fewer than {week_of_days(schedule)}: {@names.join(", ")}."
+    </p>
   }
 }
 

@@ -1,8 +1,9 @@
 import json
 import messages
-import test_tabs { css }
+import test_tabs { BrowserTab, css }
 import ../helpers {
-  add_days, add_usual_days, empty_diary, open_that_evening, open_with, usual_diary,
+  add_days, add_usual_days, date_of, empty_diary, open_that_evening, open_with, toggle_days,
+  usual_diary,
 }
 import ../rules/diary { Diary }
 
@@ -98,7 +99,8 @@ test "a month of missed prompts doesn't count as a second month" {
   set_time_limit(120s)
   var diary = empty_diary()
   add_days(edit diary, "2027-01-25", List.filled(5, "0123"[..]) + List.filled(5, "xxxx"[..]))
-  expect open_with(diary, "Months").is_visible("This takes two months")
+  tab = open_with(diary, "Months")
+  expect tab.is_visible("This takes two months") and left_out(tab).is_empty()
 }
 
 // Training joins the list in December, and takes over the answers that went to "Something else".
@@ -167,16 +169,23 @@ test "however the diary's months change, Months shows what a fresh tab would" {
   expect tab.texts(css("main")) == shown
 }
 
-fn meetings_difference(tab: test_tabs.BrowserTab) -> Text { tab.texts(css(".difference"))[3] }
+fn meetings_difference(tab: BrowserTab) -> Text { tab.texts(css(".difference"))[3] }
 
-fn chart_points(tab: test_tabs.BrowserTab) -> Int { tab.count(css("figure.tint-3 circle")) }
+fn left_out(tab: BrowserTab) -> List<Text> { tab.texts(css(".left-out")) }
 
-test "a month that has only had a Monday isn't taken for a change" {
+const march_left_out = "Left out, with answers on fewer than 5 days: March 2027."
+
+fn chart_points(tab: BrowserTab) -> Int { tab.count(css("figure.tint-3 circle")) }
+
+test "a month that has only had a Monday, or four days, isn't taken for a change" {
   set_time_limit(120s)
-  tab = open_that_evening(usual_diary("2027-01-04", "2027-03-01"), "Months")
+  tab = open_that_evening(usual_diary("2027-01-04", each("2027-03-01", "2027-03-04")), "Months")
   expect tab.texts(css(".finding")) == ["No change to report from January 2027 to February 2027"]
   expect meetings_difference(tab) == "0 ± 18"
   expect chart_points(tab) == 2 and tab.count(css("line.step")) == 0
+  expect tab.texts(css("option"))
+    == ["January 2027", "February 2027", "January 2027", "February 2027"]
+  expect left_out(tab) == [march_left_out]
 }
 
 // The diary began on January's last Monday.
@@ -184,5 +193,79 @@ test "a finished month with only a Monday isn't compared either" {
   set_time_limit(120s)
   var diary = usual_diary("2027-01-25", "2027-01-25")
   add_usual_days(edit diary, "2027-02-01", "2027-03-01")
-  expect open_that_evening(diary, "Months").is_visible("This takes two months")
+  tab = open_that_evening(diary, "Months")
+  expect tab.is_visible("This takes two months") and chart_points(tab) == 0
+  expect left_out(tab) == ["Left out, with answers on fewer than 5 days: January 2027, March 2027."]
+}
+
+test "a month is compared from its fifth day" {
+  set_time_limit(120s)
+  tab = open_that_evening(usual_diary("2027-01-04", "2027-03-05"), "Months")
+  expect tab.texts(css(".finding"))
+    == ["No change to report from February 2027 to March 2027 so far"]
+  expect meetings_difference(tab) == "0 ± 30"
+  expect chart_points(tab) == 3 and left_out(tab).is_empty()
+}
+
+fn with_fifth_day(letters: Str) -> BrowserTab {
+  var diary = usual_diary("2027-01-04", "2027-03-04")
+  add_days(edit diary, "2027-03-05", [letters])
+  diary.volunteer(0, "Checked the tables", date_of("2027-03-05").start_of_day() + 16h)
+  open_that_evening(diary, "Months")
+}
+
+test "misses, time away and notes don't make a day count" {
+  set_time_limit(120s)
+  expect left_out(with_fifth_day("---xxx")) == [march_left_out]
+}
+
+test "one late answer makes a day count" {
+  set_time_limit(120s)
+  tab = with_fifth_day("---xxa")
+  expect left_out(tab).is_empty() and meetings_difference(tab) == "+4 ± 32"
+}
+
+test "a real change is reported after one week" {
+  set_time_limit(120s)
+  var diary = usual_diary("2027-01-04", "2027-02-26")
+  add_days(edit diary, "2027-03-01", List.filled(5, "333333"[..]))
+  tab = open_that_evening(diary, "Months")
+  expect tab.texts(css(".news li"))[1]
+    == "Meetings rose by 80 points give or take 26, from 20% to 100%"
+  expect tab.count(css("figure.tint-3 line.step")) == 1
+  tab.click("Questions")
+  tab.click("Change")
+  tab.type("Activity", "Meetings")
+  expect tab.value("Month") == "2027-02" and tab.texts(css(".headline")) == ["Yes, it has risen"]
+}
+
+test "a month needs as many days as the week that's now set" {
+  set_time_limit(120s)
+  var diary = empty_diary()
+  for date in date_of("2027-01-04").through(date_of("2027-03-02")) {
+    if date.weekday() <= 2 { add_usual_days(edit diary, "{date}", "{date}") }
+  }
+
+  tab = open_that_evening(diary, "Months")
+  toggle_days(tab, ["Wed", "Thu", "Fri"], "Months")
+  expect tab.texts(css(".finding"))
+    == ["No change to report from February 2027 to March 2027 so far"]
+  expect meetings_difference(tab) == "0 ± 39" and left_out(tab).is_empty()
+  toggle_days(tab, ["Wed"], "Months")
+  expect left_out(tab) == ["Left out, with answers on fewer than 3 days: March 2027."]
+  toggle_days(tab, ["Thu", "Fri"], "Months")
+  expect tab.texts(css(".finding")) == ["No change to report from January 2027 to February 2027"]
+  expect left_out(tab) == [march_left_out]
+}
+
+test "the months on each side of a short one are compared with each other" {
+  set_time_limit(120s)
+  var diary = usual_diary("2026-12-01", "2026-12-31")
+  add_usual_days(edit diary, "2027-01-04", "2027-01-04")
+  add_usual_days(edit diary, "2027-02-01", "2027-02-26")
+  tab = open_with(diary, "Months")
+  expect tab.texts(css(".finding")) == ["No change to report from December 2026 to February 2027"]
+  expect chart_points(tab) == 2 and tab.count(css("line.step")) == 0
+  tab.type("One month", "February 2027")
+  expect left_out(tab) == ["Left out, with answers on fewer than 5 days: January 2027."]
 }
