@@ -11,6 +11,7 @@ import ../parts/wording { month_text }
 import ../rules/asked { Asked, in_month, months_of }
 import ../rules/breakdown { Slice, breakdown }
 import ../rules/diary { Diary }
+import ../rules/period { answered_days, is_long_enough }
 import ../rules/schedule { Schedule }
 import ../rules/week_part { hours_away, minutes_missed }
 import ../state
@@ -57,6 +58,12 @@ pub view Week(diary: Diary) {
     </div>
   } else {
     <section class="panel stack">
+      if not is_long_enough(@all, diary.schedule) {
+        days = answered_days(@all).size.with_noun("day", "days")
+        <p class="few-days alert warning">
+          "These answers are from only {days}, which may not be like your whole week."
+        </p>
+      }
       <WeekBar slices={@slices}/>
       <Shares slices={@slices} all={@all} diary={diary}/>
     </section>

@@ -2,8 +2,8 @@ import json
 import messages
 import test_tabs { BrowserTab, css, wait }
 import ../helpers {
-  add_days, day_off, empty_diary, open_days, open_with, part_time_weeks, repeated, saved_diary,
-  start_diary,
+  add_days, day_off, empty_diary, open_days, open_that_evening, open_with, part_time_weeks,
+  repeated, saved_diary, start_diary, toggle_days, usual_diary,
 }
 
 with test_tabs
@@ -20,6 +20,8 @@ fn uneven_diary() -> Diary {
 fn counts(tab: BrowserTab) -> List<Text> { tab.texts(css(".counts dd")) }
 
 fn time_away(tab: BrowserTab) -> List<Text> { tab.texts(css(".time-away")) }
+
+fn few_days(tab: BrowserTab) -> List<Text> { tab.texts(css(".few-days")) }
 
 fn style_of(tab: BrowserTab, selector: Str) -> Text {
   tab.attribute(css(selector), "style") else ""
@@ -174,7 +176,7 @@ test "days off alone leave nothing to estimate" {
   set_time_limit(120s)
   tab = open_days(repeated(5, day_off), "Week")
   expect tab.is_visible("Nothing to estimate yet") and time_away(tab).is_empty()
-  expect counts(tab) == ["40", "0", "0"]
+  expect counts(tab) == ["40", "0", "0"] and few_days(tab).is_empty()
 }
 
 test "a month can be looked at alone" {
@@ -240,4 +242,35 @@ test "today's prompts are counted as waiting until they close, and today isn't o
   expect counts(tab) == ["0", "0", "9", "3"] and tab.is_visible("12 prompts, all accounted for")
   wait(2h + 1m)
   expect counts(tab) == ["0", "0", "12"] and tab.count(css(".list li")) == 0
+}
+
+const one_day_only = "These answers are from only 1 day, which may not be like your whole week."
+
+test "a diary of one Monday has its figures, and a warning unless the week is one day too" {
+  set_time_limit(120s)
+  tab = open_that_evening(usual_diary("2027-03-01", "2027-03-01"), "Week")
+  expect tab.texts(css("td .activity"))[0] == "Meetings"
+  expect tab.texts(css(".share"))[0] == "100% ± 49" and few_days(tab) == [one_day_only]
+  toggle_days(tab, ["Tue", "Wed", "Thu", "Fri"], "Week")
+  expect tab.texts(css(".share"))[0] == "100% ± 49" and few_days(tab).is_empty()
+}
+
+test "a short month has a warning by itself, and counts in the whole diary" {
+  set_time_limit(120s)
+  tab = open_that_evening(usual_diary("2027-01-04", "2027-03-01"), "Week")
+  expect tab.texts(css(".share"))[1] == "22% ± 6" and few_days(tab).is_empty()
+  tab.type("Period", "March 2027")
+  expect few_days(tab) == [one_day_only]
+}
+
+test "the warning counts just the days that have an activity" {
+  set_time_limit(120s)
+  expect few_days(open_days(["0000", "xxxx", "x-xa", "----", "3", "x-x-"], "Week"))
+    == ["These answers are from only 3 days, which may not be like your whole week."]
+}
+
+test "the warning goes on the fifth day" {
+  set_time_limit(120s)
+  (last, warnings) = each(("2027-03-04", 1), ("2027-03-05", 0))
+  expect few_days(open_that_evening(usual_diary("2027-03-01", last), "Week")).size == warnings
 }
