@@ -88,8 +88,13 @@ pub fn open_with(take diary: Diary, screen: Str, prompts: Int = 6) -> BrowserTab
 // Opens a diary on the evening of its last day, when all of its prompts have closed.
 pub fn open_that_evening(take diary: Diary, screen: Str) -> BrowserTab {
   last = diary.days.keys().last() else panic("the diary has no days")
+
+  // In Chromium, a wait that comes before the first tab is counted twice.
+  open_tab("/").close()
   wait_until(last.start_of_day() + 20h)
-  open_with(diary, screen)
+  tab = open_with(diary, screen)
+  expect saved_diary(tab).days == diary.days
+  tab
 }
 
 // Adds or removes working days in Settings, and goes on to `screen`.

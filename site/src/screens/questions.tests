@@ -2,8 +2,8 @@ import messages
 import test_tabs { BrowserTab, css }
 import time
 import ../helpers {
-  add_days, day_off, empty_diary, open_days, open_that_evening, open_with, part_time_weeks,
-  repeated, usual_diary,
+  add_days, add_usual_days, day_off, empty_diary, open_days, open_that_evening, open_with,
+  part_time_weeks, repeated, toggle_days, usual_diary,
 }
 import ../rules/diary { Diary }
 
@@ -193,4 +193,48 @@ test "a diary of one Monday settles no question" {
   tab = ask_about_meetings(usual_diary("2027-03-01", "2027-03-01"), kind)
   expect answer(tab) == ["Too early to say", "This needs answers on at least 5 days."]
   expect tab.count(css(".asker .answer svg")) == 0
+}
+
+test "a diary's questions are judged from its fifth day" {
+  set_time_limit(120s)
+  tab = ask_about_meetings(usual_diary("2027-03-01", "2027-03-05"), "Limit")
+  expect answer(tab)[0] == "Too close to call"
+  tab.click("Precision")
+  tab.type("Points", "10")
+  expect answer(tab)[0] == "About 11 more working days"
+}
+
+fn offered_months(tab: BrowserTab) -> List<Text> {
+  tab.texts(css("select[aria-label=Month] option"))
+}
+
+test "a month that's too short isn't offered, and a question about it stays kept" {
+  set_time_limit(120s)
+  var diary = usual_diary("2027-01-25", "2027-01-25")
+  add_usual_days(edit diary, "2027-02-01", "2027-03-01")
+  diary.keep_question(Question {
+    activity: 3,
+    test: :changed_since(YearMonth { year: 2027, month: 1 }),
+  })
+
+  tab = ask_about_meetings(diary, "Change")
+  expect offered_months(tab) == ["February 2027"]
+  expect tab.texts(css(".kept h3")) == ["Has my time on Meetings changed since January 2027?"]
+  expect tab.texts(css(".kept .words p"))
+    == ["Too early to say", "This needs answers on at least 5 days in each period."]
+}
+
+test "with no month to offer, a question about a change says what a month needs" {
+  set_time_limit(120s)
+  tab = open_with(usual_diary("2027-02-23", "2027-02-26"), "Questions")
+  tab.click("Change")
+  expect offered_months(tab) == ["a month"]
+  expect tab.is_visible("This needs a month that has ended, with answers on at least 5 days.")
+}
+
+test "a week of one working day needs one day" {
+  set_time_limit(120s)
+  tab = open_days(["xx--"], "Questions")
+  toggle_days(tab, ["Tue", "Wed", "Thu", "Fri"], "Questions")
+  expect answer(tab) == ["Too early to say", "This needs answers on at least 1 day."]
 }
