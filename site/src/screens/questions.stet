@@ -52,11 +52,19 @@ view Asker(diary: Diary) {
   var points: Precision? = 3
   var month = past_months(diary.schedule).last()
 
+  live months = past_months(diary.schedule)
   live test: Test? = match @kind {
     :exceeds => @percent.map(limit => Test.exceeds(limit))
     :outweighs => if @rival != @activity { Test.outweighs(@rival) } else { none }
     :changed_since => @month.map(since => Test.changed_since(since))
     :known_within => @points.map(within => Test.known_within(within))
+  }
+
+  // New hours in another tab can take the chosen month off the list.
+  task follow_months {
+    restart on @months
+
+    if @month is some(chosen) and not @months.has(chosen) { @month = @months.last() }
   }
 
   <section class="panel stack asker">
@@ -90,7 +98,7 @@ view Asker(diary: Diary) {
             " changed since "
             <select aria-label="Month" value={edit @month}>
               if @month is none { <option value="">"a month"</option> }
-              for choice in past_months(diary.schedule) key choice {
+              for choice in @months key choice {
                 <option value="{choice}">{month_text(choice)}</option>
               }
             </select>

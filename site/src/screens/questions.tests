@@ -1,9 +1,10 @@
+import json
 import messages
 import test_tabs { BrowserTab, css }
 import time
 import ../helpers {
   add_days, add_usual_days, day_off, empty_diary, open_days, open_that_evening, open_with,
-  part_time_weeks, repeated, toggle_days, usual_diary,
+  part_time_weeks, repeated, saved_diary, toggle_days, usual_diary,
 }
 import ../rules/diary { Diary }
 
@@ -237,4 +238,15 @@ test "a week of one working day needs one day" {
   tab = open_days(["xx--"], "Questions")
   toggle_days(tab, ["Tue", "Wed", "Thu", "Fri"], "Questions")
   expect answer(tab) == ["Too early to say", "This needs answers on at least 1 day."]
+}
+
+test "a month that another tab's new hours make too short doesn't stay chosen" {
+  set_time_limit(120s)
+  tab = open_with(usual_diary("2026-12-01", "2027-01-06"), "Questions")
+  five_day_diary = saved_diary(tab)
+  toggle_days(tab, ["Thu", "Fri"], "Questions")
+  tab.click("Change")
+  expect tab.value("Month") == "2027-01"
+  tab.store(:local, "diary", json.encode(five_day_diary))
+  expect offered_months(tab) == ["December 2026"] and tab.value("Month") == "2026-12"
 }
