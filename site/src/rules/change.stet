@@ -51,6 +51,12 @@ pub fn changes(
   width = change_width(activities, earlier, later)
   var found = List<Change>()
   for activity in in_use(activities, earlier + later) {
+    invariant every change in found {
+      (before, after, gap) = (change.before.tally, change.after.tally, change.gap)
+      (gap.verdict() is not :higher or is_above_by(after, before, gap.margin))
+        and (gap.verdict() is not :lower or is_above_by(before, after, gap.margin))
+    }
+
     before = Estimate.of(earlier, activity.id) else continue
     after = Estimate.of(later, activity.id) else continue
     margin = in_points(margin_across(before.spread, after.spread, width))

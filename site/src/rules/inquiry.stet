@@ -49,7 +49,7 @@ pub fn Inquiry.of(
     inquiry.is_about(question, margin, activities, all)
   }
 
-  if not is_long_enough(all, schedule) { return none }
+  if question.test is not :changed_since(_) and not is_long_enough(all, schedule) { return none }
   estimate = try Estimate.of(all, question.activity)
   (share, spread) = (estimate.share(), estimate.spread)
   match question.test {

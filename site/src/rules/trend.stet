@@ -35,7 +35,8 @@ pub fn long_months(all: [Asked], schedule: Schedule) -> List<YearMonth> {
 pub fn short_months(all: [Asked], schedule: Schedule) -> List<YearMonth> {
   // No month with an activity is left out in silence, and none that's compared is called short.
   claim every month: YearMonth {
-    result.has(month) == (has_activity(in_month(all, month)) and not long_months(all, schedule).has(month))
+    result.has(month)
+      == (has_activity(in_month(all, month)) and not long_months(all, schedule).has(month))
   }
 
   answered_months(all).filter(month => not is_long_enough(in_month(all, month), schedule))
