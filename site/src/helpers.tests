@@ -1,6 +1,6 @@
 // What the page's tests share. Their clock starts on Monday, March 1, 2027, just after 9:00 UTC.
 import json
-import test_tabs { BrowserTab, open_tab, wait }
+import test_tabs { BrowserTab, css, open_tab, wait }
 import time
 import ./rules/diary { Diary }
 import ./rules/schedule { Schedule, office_hours }
@@ -103,6 +103,13 @@ pub fn toggle_days(tab: BrowserTab, days: [Str], screen: Str) {
   for day in days { tab.click(day) }
   tab.click("Save hours")
   tab.click(screen)
+}
+
+// A table cuts a figure short if it's even part of a pixel too wide for its cell's padding, which
+// `overflows_horizontally` doesn't notice.
+pub fn fits_its_cell(tab: BrowserTab, selector: Str, text: Str) -> Bool {
+  cell = tab.bounding_box(css("td:has({selector})", text: text))
+  tab.bounding_box(css("td {selector}", text: text)).width <= cell.width - 24.0
 }
 
 // Opens a diary of these days, which begin on a Monday, with eight prompts a day from now on.

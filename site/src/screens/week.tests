@@ -2,8 +2,8 @@ import json
 import messages
 import test_tabs { BrowserTab, css, wait }
 import ../helpers {
-  add_days, day_off, empty_diary, open_days, open_that_evening, open_with, part_time_weeks,
-  repeated, saved_diary, start_diary, toggle_days, usual_diary,
+  add_days, day_off, empty_diary, fits_its_cell, open_days, open_that_evening, open_with,
+  part_time_weeks, repeated, saved_diary, start_diary, toggle_days, usual_diary,
 }
 
 with test_tabs
@@ -273,4 +273,9 @@ test "the warning goes on the fifth day" {
   set_time_limit(120s)
   (last, warnings) = each(("2027-03-04", 1), ("2027-03-05", 0))
   expect few_days(open_that_evening(usual_diary("2027-03-01", last), "Week")).size == warnings
+}
+
+test "the margin of a share of 100% isn't cut off" {
+  set_time_limit(120s)
+  expect fits_its_cell(open_days(["333333"], "Week"), ".share", "100% ± 49")
 }
