@@ -2,8 +2,8 @@ import json
 import messages
 import test_tabs { BrowserTab, css }
 import ../helpers {
-  add_days, add_usual_days, date_of, empty_diary, open_that_evening, open_with, toggle_days,
-  usual_diary,
+  add_days, add_usual_days, date_of, empty_diary, fits_its_cell, open_that_evening, open_with,
+  toggle_days, usual_diary,
 }
 import ../rules/diary { Diary }
 
@@ -268,4 +268,14 @@ test "the months on each side of a short one are compared with each other" {
   expect chart_points(tab) == 2 and tab.count(css("line.step")) == 0
   tab.type("One month", "February 2027")
   expect left_out(tab) == ["Left out, with answers on fewer than 5 days: January 2027."]
+}
+
+test "the widest difference fits in its column" {
+  set_time_limit(120s)
+  var diary = empty_diary()
+  add_days(edit diary, "2027-01-29", ["0", "3"])
+  tab = open_with(diary, "Months")
+  toggle_days(tab, ["Tue", "Wed", "Thu", "Fri"], "Months")
+  expect fits_its_cell(tab, ".difference", "+100 ± 138")
+  expect fits_its_cell(tab, ".before", "100%") and fits_its_cell(tab, ".after", "100%")
 }

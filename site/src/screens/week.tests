@@ -279,3 +279,13 @@ test "the margin of a share of 100% isn't cut off" {
   set_time_limit(120s)
   expect fits_its_cell(open_days(["333333"], "Week"), ".share", "100% ± 49")
 }
+
+test "the widest figures of each column fit in it" {
+  set_time_limit(120s)
+  tab = open_days(repeated(7, "00000000") + ["0000000x"], "Settings")
+  tab.type("Finish", "16:30")
+  tab.click("Save hours")
+  tab.click("Week")
+  expect fits_its_cell(tab, ".hours", "34–37.5 h") and fits_its_cell(tab, ".range", "98–100%")
+  expect fits_its_cell(open_days(["3"], "Week"), ".share", "100% ± 95")
+}
