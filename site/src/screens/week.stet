@@ -95,7 +95,7 @@ view Shares(slices: [Slice], all: [Asked], diary: Diary) {
   live scale = Scale.covering(0, min(100, @rows.map(row => row.most + row.margin).max() else 0))
   live columns = [
     data_table.column("name", "Activity", width: 160, cell_class: "card-top"),
-    data_table.column("percent", "Share", width: 100, cell_class: "card-top"),
+    data_table.column("percent", "Share", width: 115, cell_class: "card-top"),
     data_table.column("chart", "0 to {@scale.high}%", cell_class: "chart", has_data: false),
     data_table.column("hours", "Of {@week_text} hours", width: 105, numeric: true, has_data: false),
     data_table.column("missed", "With misses", width: 105, numeric: true, has_data: false),
