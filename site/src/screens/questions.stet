@@ -50,9 +50,9 @@ view Asker(diary: Diary) {
   var rival: ActivityId = diary.activities.offered().get(1)?.id else 1
   var percent: Threshold? = 20
   var points: Precision? = 3
-  var month = past_months(diary.schedule).last()
-
   live months = past_months(diary.schedule)
+  var month = @months.last()
+
   live test: Test? = match @kind {
     :exceeds => @percent.map(limit => Test.exceeds(limit))
     :outweighs => if @rival != @activity { Test.outweighs(@rival) } else { none }
