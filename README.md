@@ -30,6 +30,7 @@ The rules are in site/src/rules. The proofs are about that code, and say nothing
 - *Proved:* The diary stores an answer, with its time, just when its prompt can take it, and changes no other prompt. An answer is never written over, and only Undo removes it. A prompt refuses to take an activity, or give one up, after two hours.
 - *Proved:* Catching up draws each shift that it finds to be due, if from a minute to 25 hours of it are left, and nothing else. The new day is unanswered, and has its share of the day's prompts. It never goes in before a day that has begun, even in another time zone.
 - *Only tested:* Which shifts are due. They're compared with a model that watches the clock, through drawn changes of hours and time off, in drawn time zones. They're also tested as the clocks go forward, and after a trip west. It's also only tested that the page catches up before each change, and that two tabs keep each other's answers.
+- *Its limit:* Days that were drawn early, while the device's clock was wrong, stay as they are, since no prompt may leave the record. New hours and time off don't reach them.
 
 **A heavily sampled day counts for no more than another.** Each prompt stands for its day's length divided by its number of prompts.
 - *Proved:* A day's weights add up to exactly its length. An activity's share is its weight among the answers that name an activity, to the nearest point. Once there's such an answer, every activity that's on offer or was named has a row.
@@ -52,10 +53,15 @@ The rules are in site/src/rules. The proofs are about that code, and say nothing
 
 **No change is announced while it lies within the margin of error.** Nor is one that the missed prompts could bring back inside it.
 - *Proved:* A difference is called real just when it clears its margin with the missed prompts all against it. Rounding to whole points never carries one over the margin.
-- *Proved:* When two months both have an answer that names an activity, every activity in use is compared, with the margin of both months together, widened for the number of activities. A point on a month-by-month chart is marked for a line just when that comparison with the point before is real. A question compares the shares that it names, with the margin for its kind, and one about a change is judged as two months are.
+- *Proved:* When two months are both long enough, as below, every activity in use is compared, with the margin of both months together, widened for the number of activities. A point on a month-by-month chart is marked for a line just when that comparison with the point before is real. A question compares the shares that it names, with the margin for its kind, and one about a change is judged as two months are.
 - *Only tested:* The size of the margins. Each kind is compared with a slow model of the method below on drawn diaries, and with figures worked out separately. A share's margin covers the truth at least 95% of the time, both by exact calculation for 1 to 40 answers of equal weight, and on simulated months with uneven sampling. On those months, so does the margin between two activities. Months of the same work set off a false alarm less than 5% of the time, even if one activity's prompts are all missed in one of them.
 - *Its limit:* A share is shown to the nearest point, and its margin doesn't allow for that. This starts to tell at about 1,500 answers, when margins are a point or two. At worst, the truth is then in the range that's shown only about 85% of the time. It doesn't affect which changes are called real.
-- *Its limit:* A month that isn't over is compared as it stands, and marked "so far". If Mondays are unlike your other days, a month that has only had a Monday can show a real change, though every week is the same.
+
+**Nothing is judged from a period that's too short.** A period is too short until an activity has been named on as many different days as the week now set has working days. One answer, on time or late, makes a day count, and misses, "Not at work" and notes don't. Months leaves out a month that's too short, and names it. Questions says "Too early to say", and offers only finished months that are long enough. Week gives its figures with a warning. A short month's answers still count as part of a longer period, and a month that's long enough but isn't over is marked "so far".
+- *Proved:* Just those days are counted, each once. Two periods are compared just when both are long enough. The charts have a point for each of the latest six months that are long enough and for no other, so no line starts or ends at a short one. The months that are found to be left out are just those that have an activity but are too short.
+- *Proved:* A question gets figures, a verdict or a forecast just when the whole diary is long enough. For one about a change, that's the named month and all that follows it, each by itself. If the week has more than one working day, one day's answers are never enough.
+- *Only tested:* The screens give these rules the week now set, list those months with the earliest first, and say what's missing. Week's warning is only tested too.
+- *Its limit:* Any days will do, so enough days can still be unlike a whole week. If Mondays are unlike your other days, a month with answers on five Mondays alone can show a real change, though every week is the same.
 
 **A question that isn't settled is told how many more days it would take.**
 - *Proved:* The pace of answers to come is that of the diary so far: those that named an activity, out of those, the misses and the "Not at work" answers outside days off. It's never more than the prompts. The forecast is the first number of days, up to 500, at which the margin foreseen would settle the question, and one is given whenever there's such a number. Missed prompts are only blamed when the difference alone would clear the margin.
@@ -71,7 +77,7 @@ A margin is the distance to the far end of a 95% Wilson interval with a continui
 
 - Late answers are used like any other, since their moments were still random.
 - "Not at work" is an answer, and takes its moment out of the shares. It alone can be given to a missed prompt, which then counts as late. The page takes your word for it, and shows how many there are.
-- A drawn day keeps its moments, so new hours and time off begin with the next day. That goes for days that were drawn early too, while the device's clock was wrong.
+- A drawn day keeps its moments, so new hours and time off begin with the next day.
 - Every working day has the same hours, which last at least an hour and don't cross midnight.
 - The days when the page was closed are drawn by the clock of the place where it's next opened.
 - A diary that isn't opened for over a year only draws the last 366 days.
