@@ -58,9 +58,9 @@ The rules are in site/src/rules. The proofs are about that code, and say nothing
 - *Its limit:* A share is shown to the nearest point, and its margin doesn't allow for that. This starts to tell at about 1,500 answers, when margins are a point or two. At worst, the truth is then in the range that's shown only about 85% of the time. It doesn't affect which changes are called real.
 
 **Nothing is judged from a period that's too short.** A period is too short until an activity has been named on as many different days as the week now set has working days. One answer, on time or late, makes a day count, and misses, "Not at work" and notes don't. Months leaves out a month that's too short, and names it. Questions says "Too early to say", and offers only finished months that are long enough. Week gives its figures with a warning. A short month's answers still count as part of a longer period, and a month that's long enough but isn't over is marked "so far".
-- *Proved:* Just those days are counted, each once. Two periods are compared just when both are long enough. The charts have a point for each of the latest six months that are long enough and for no other, so no line starts or ends at a short one. The months that are found to be left out are just those that have an activity but are too short.
+- *Proved:* Just those days are counted, each once. Two periods are compared just when both are long enough. The charts have a point for each month that's long enough, up to six, and for no other, so no line starts or ends at a short one. The months that are found to be left out are just those that have an activity but are too short.
 - *Proved:* A question gets figures, a verdict or a forecast just when the whole diary is long enough. For one about a change, that's the named month and all that follows it, each by itself. If the week has more than one working day, one day's answers are never enough.
-- *Only tested:* The screens give these rules the week now set, list those months with the earliest first, and say what's missing. Week's warning is only tested too.
+- *Only tested:* The months are in order, so that those six are the latest. The screens give these rules the week now set, and say what's missing. Week warns of a short period.
 - *Its limit:* Any days will do, so enough days can still be unlike a whole week. If Mondays are unlike your other days, a month with answers on five Mondays alone can show a real change, though every week is the same.
 
 **A question that isn't settled is told how many more days it would take.**
