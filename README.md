@@ -13,6 +13,7 @@ Give your working hours, and leave the tab open. When it calls, by a chime, a no
 - **Week** has each activity's share, its margin of error, its hours, and how far missed prompts could move it.
 - **Months** reports the real changes between two months.
 - **Questions** answers one such as "Do I spend more than 20% of my time on Meetings?", or says how many more days that would take.
+- **Team** makes a file of your monthly totals, and puts up to 50 people's files together, for one month or two.
 - **Record** lists every prompt and note, and downloads them as CSV.
 - **Settings** has hours, time off, activities, alerts and backups.
 
@@ -69,9 +70,23 @@ The rules are in site/src/rules. The proofs are about that code, and say nothing
 
 It's also proved that no change to the diary loses a note, other than removing that very note, and that the page's one function for replacing or erasing a diary is only called after a yes. No notice of success is shown without a check that the save worked. The compiler checks that the only other writes to storage are those that start a diary, catch it up, make a change to it, or set the chime. All that the page draws, saves and loads is only tested. No test listens to the chime.
 
+## The team
+
+Each person downloads a team file, with their name, their week's length, their activities, and totals for each finished month that's long enough by their own week. Anyone can then add those files on Team. The team is kept in the browser, apart from the diary and its backups, and the example has a made-up one.
+
+**If nobody's own shares have changed, the team's difference is zero.** Each person counts in proportion to the length of their week, and two months are compared on just the people who have both.
+- *Its limit:* A week's length is the one that was set when the file was made, and it's used for all of that file's months.
+
+**No diary counts twice.** A diary's later file replaces its earlier one, even under a new name or after a backup was restored. A file is refused if it's older than that diary's present one, another diary's under a name that's taken, a 51st person's, a backup, damaged, or has impossible totals.
+
+**Nothing on Team changes your own answers or figures.**
+
+**A team file gives away no note or question, and not the day or time of any prompt or answer.**
+- *Its limit:* Whoever holds a file can read that person's monthly totals.
+
 ## The method
 
-A margin is the distance to the far end of a 95% Wilson interval with a continuity correction, rounded up. Its sample size is Kish's effective one, or the one that the estimate's own variance implies if that's smaller. It takes no credit for the equal stretches, so it errs on the wide side. Margins for changes have Bonferroni's correction for the number of activities. A forecast is the first number of days, up to 500, at which the margin would be narrow enough if the shares stayed as they are, and the same proportions of prompts were missed or answered "Not at work". It counts working days, so days off are left out of those proportions.
+A margin is the distance to the far end of a 95% Wilson interval with a continuity correction, rounded up. Its sample size is Kish's effective one, or the one that the estimate's own variance implies if that's smaller. It takes no credit for the equal stretches, so it errs on the wide side. Margins for changes have Bonferroni's correction for the number of activities. A forecast is the first number of days, up to 500, at which the margin would be narrow enough if the shares stayed as they are, and the same proportions of prompts were missed or answered "Not at work". It counts working days, so days off are left out of those proportions. For the team, each person's answers are first scaled to add up to their week.
 
 ## Where the brief was silent
 
@@ -82,6 +97,10 @@ A margin is the distance to the far end of a 95% Wilson interval with a continui
 - The days when the page was closed are drawn by the clock of the place where it's next opened.
 - A diary that isn't opened for over a year only draws the last 366 days.
 - The page can't call you once its tab is closed, and a phone's browser won't show its notifications. Today's moments are hidden on the page, but are in its storage and its backups.
+- A month isn't finished, for a team file, while one of its prompts is still waiting.
+- Someone who doesn't use an activity has 0% of it, but their missed prompts still count toward the top of its "With misses".
+- Files that are chosen together are added one by one, in the order that the browser gives them.
+- Erasing or restoring a diary leaves the team as it is, including a file of your own. Team only opens once there's a diary.
 
 ## Stet's parts
 
