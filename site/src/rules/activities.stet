@@ -60,6 +60,11 @@ pub fn Activities.changed_during(self, first: Date, last: Date) -> Bool {
   @changes.any(date => first <= date <= last)
 }
 
+// Whether it's a name that may be given, to an activity or to a person.
+pub fn is_tidy_name(name: Str) -> Bool {
+  unicode.trim(name) == name and 1 <= name.char_count() <= max_name_length
+}
+
 pub fn Activities.add(edit self, name: Str, today: Date) {
   tidy_name = @checked_name(name, none)
   if @offered().size >= max_offered { fail Problem.too_many }

@@ -1,6 +1,8 @@
 // Everything that the page keeps.
+import codec
 import json { Json }
 import random
+import sha256 { sha256 }
 import time { Date }
 import ./activities { Activities }
 import ./day { Day, Minutes, PromptCount, has_same_moments }
@@ -10,6 +12,9 @@ import ./schedule { Schedule, Shift, date_at }
 
 // A diary that hasn't been opened for longer than this many days only makes up the latest of them.
 const longest_gap = 366
+
+// A new number here would make every diary a stranger to the team that has its file.
+const fingerprint_rounds = 200_000
 
 // Something that a person chose to write down. It never enters an estimate.
 pub data Note { key id: Int, at: Moment, activity: ActivityId, text: Text }
@@ -75,6 +80,15 @@ pub fn Diary.new(seed: u32, take schedule: Schedule, now: Moment) -> Diary {
   claim result.days.is_empty() and result.since == now
 
   Diary { seed, schedule, since: now, activities: Activities.usual() }
+}
+
+// Tells this diary from others, and is the same in every backup of it, however old. Only the seed
+// is that lasting, but it gives away every prompt's time. So it's hashed many times over, which
+// makes it costly to try all of the seeds.
+pub fn Diary.fingerprint(self) -> Text {
+  var digest = sha256("Random Moment diary {@seed}")
+  for _ in 0..fingerprint_rounds { digest = sha256(digest) }
+  codec.hex(digest[..8])
 }
 
 // The working days that have begun and haven't been drawn. That includes those on which the page

@@ -217,3 +217,14 @@ fn compare_with_watcher(steps: [Step], midnight: Moment) {
     expect drawn == model.days
   }
 }
+
+// The expected text was worked out separately, in Python. Teams have saved ones like it.
+test "a diary's fingerprint is its own, and lasts through whatever is done to it" {
+  set_time_limit(120s)
+  var diary = Diary(5, office_hours, on_day(1, 8h))
+  expect diary.fingerprint() == "f3664e718704c4b3"
+  diary.catch_up(on_day(9, 12h))
+  diary.set_schedule(Schedule { ..office_hours, prompts: 2 }, on_day(9, 12h))
+  expect diary.fingerprint() == "f3664e718704c4b3"
+  expect Diary(6, office_hours, on_day(1, 8h)).fingerprint() != "f3664e718704c4b3"
+}
