@@ -34,12 +34,12 @@ pub fn clock_time(moment: Moment) -> Text {
 // Adds a working day for each string, from `first` on, with a prompt for each
 // letter. A digit names that activity on time, and a letter from "a" names one late, with "a"
 // for 0. An "x" is missed, and a "-" wasn't at work.
-pub fn add_days(edit diary: Diary, first: Str, days: [Str]) {
+pub fn add_days(edit diary: Diary, first: Str, days: [Str], hours: Schedule = office_hours) {
   var date = date_of(first)
   diary.resume_at(date.start_of_day())
   for letters in days {
     while date.weekday() > 5 { date = next_day(date) }
-    diary.set_schedule(Schedule { ..office_hours, prompts: letters.size }, date.start_of_day())
+    diary.set_schedule(Schedule { ..hours, prompts: letters.size }, date.start_of_day())
     diary.catch_up(date.start_of_day() + 9h)
     for index, letter in letters.bytes {
       at = diary.days[date].prompts[index].at

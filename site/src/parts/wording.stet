@@ -5,6 +5,12 @@ import ../rules/schedule { Schedule }
 
 pub fn month_text(month: YearMonth) -> Text { locale.date(month.first_day(), :month_and_year) }
 
+// Such as "2 months, up to February 2027".
+pub fn months_text(months: [YearMonth]) -> Text {
+  latest = month_text(months.max() else panic("a team file has a month"))
+  if months.size == 1 { latest } else { "{months.size} months, up to {latest}" }
+}
+
 pub fn points_text(points: Int) -> Text { points.abs().with_noun("point", "points") }
 
 // How many days a period needs, such as "5 days".

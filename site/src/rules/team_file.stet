@@ -2,13 +2,13 @@
 // time in it that's finer than a month is when it was made.
 import crc { crc32 }
 import json { Json }
-import time { YearMonth }
+import time { Date, YearMonth }
 import unicode
 import ./activities { Activities, is_tidy_name, max_offered, min_offered }
 import ./asked { Asked, Response, in_month }
 import ./diary { Diary }
 import ./period { is_long_enough }
-import ./schedule { Schedule, date_at, shortest_day }
+import ./schedule { Schedule, shortest_day }
 import ./totals { Totals }
 import ./trend { long_months }
 
@@ -57,16 +57,17 @@ pub fn months_to_share(all: [Asked], schedule: Schedule, current: YearMonth) -> 
     .sorted()
 }
 
-// It's none if there's no month to share.
+// It's none if there's no month to share. `today` is the date as of which the prompts were listed.
 pub fn TeamFile.of(
   fingerprint: Str,
   name: Str,
   activities: Activities,
   schedule: Schedule,
   all: [Asked],
+  today: Date,
   now: Moment,
 ) -> TeamFile? {
-  months = months_to_share(all, schedule, date_at(now).year_month())
+  months = months_to_share(all, schedule, today.year_month())
   TeamFile {
     fingerprint,
     name,

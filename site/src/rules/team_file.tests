@@ -1,9 +1,6 @@
-import messages
-import time { Date }
+import time
 import ./helpers { DrawnDay, day_by_day, letters_of, march_1, one_day, one_day_week }
 import ./schedule { office_hours }
-
-with Intl = messages.English { offset: 0s }
 
 const may_1 = Date { year: 2027, month: 5, day: 1 }
 
@@ -12,7 +9,7 @@ fn week_from(month: time.Month, day: time.Day, letters: Str = "0033") -> List<As
 }
 
 fn file_of(all: [Asked], activities: Activities = Activities.usual()) -> TeamFile {
-  TeamFile.of("f1", "Ann", activities, office_hours, all, may_1.start_of_day())
+  TeamFile.of("f1", "Ann", activities, office_hours, all, may_1, may_1.start_of_day())
     else panic("there's no month to share")
 }
 
@@ -21,8 +18,15 @@ test "a file has the finished months that are long enough, and no others" {
   file = file_of(week_from(1, 4) + short + week_from(3, 1) + week_from(4, 26) + week_from(5, 1))
   expect file.months.map(totals => totals.month.month) == [1, 3, 4]
   expect file.week_minutes == 2400 and file.activities.size == 8
-  expect TeamFile.of("f1", "Ann", Activities.usual(), office_hours, short, may_1.start_of_day())
-    is none
+  expect TeamFile.of(
+    "f1",
+    "Ann",
+    Activities.usual(),
+    office_hours,
+    short,
+    may_1,
+    may_1.start_of_day(),
+  ) is none
 }
 
 test "a month isn't shared while one of its prompts is waiting" {
@@ -49,7 +53,7 @@ test "a file reads back, and is the same whichever days and moments its answers 
   days = month.map(day => letters_of(day))
   moved = days.reversed().map(day => day.bytes.reversed().utf8_lossy())
   files = [day_by_day(days), day_by_day(moved, first: march_1.with_day(17))].map(all => {
-    TeamFile.of("f1", "Ann", Activities.usual(), one_day_week, all, may_1.start_of_day())
+    TeamFile.of("f1", "Ann", Activities.usual(), one_day_week, all, may_1, may_1.start_of_day())
   })
 
   expect files[0]?.write() == files[1]?.write()
@@ -95,10 +99,9 @@ test "a forged file is refused, even with the right checksum" {
   expect TeamFile.read(TeamFile { ..real, name }.write()) fails Unreadable.damaged
 }
 
-test "a file that's made on the first stroke of a month, far to the east, is possible"
-    with Intl = messages.English { offset: 14h } {
-  midnight = Date { ..march_1, month: 4 }.start_of_day() - 14h
-  file = TeamFile.of("f1", "Ann", Activities.usual(), office_hours, week_from(3, 1), midnight)
+test "a file that's made on the first stroke of a month, far to the east, is possible" {
+  (all, midnight) = (week_from(4, 1), may_1.start_of_day() - 14h)
+  file = TeamFile.of("f1", "Ann", Activities.usual(), office_hours, all, may_1, midnight)
   expect file?.is_possible() == true
 }
 

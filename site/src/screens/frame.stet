@@ -10,6 +10,7 @@ import ./months { Months }
 import ./questions { Questions }
 import ./record { Record }
 import ./settings { Settings }
+import ./team { TeamScreen }
 import ./today { Today }
 import ./week { Week }
 
@@ -18,6 +19,7 @@ pub table Screen | label: Str {
   week           | "Week"
   months         | "Months"
   questions      | "Questions"
+  team           | "Team"
   record         | "Record"
   settings       | "Settings"
 }
@@ -58,6 +60,7 @@ pub view Frame(diary: Diary, screen: Screen) {
         :week => <Week diary={diary}/>
         :months => <Months activities={diary.activities} schedule={diary.schedule}/>
         :questions => <Questions diary={diary}/>
+        :team => <TeamScreen diary={diary}/>
         :record => <Record diary={diary}/>
         :settings => <Settings diary={diary}/>
       }
@@ -71,6 +74,7 @@ view ScreenIcon(screen: Screen) {
     :week => <Icon name={icons.chart_bar_decreasing}/>
     :months => <Icon name={icons.calendar_range}/>
     :questions => <Icon name={icons.hourglass}/>
+    :team => <Icon name={icons.users}/>
     :record => <Icon name={icons.scroll_text}/>
     :settings => <Icon name={icons.sliders_horizontal}/>
   }
