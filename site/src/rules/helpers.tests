@@ -1,9 +1,11 @@
 // Builds lists of prompts from a short notation, for the tests of the estimates.
 import time { Date }
+import ./activities { Activities }
 import ./asked { Asked, made_up }
 import ./day { max_prompts, parts_per_minute }
 import ./prompt { Prompt }
 import ./schedule { Schedule, office_hours }
+import ./team_file { TeamFile }
 
 pub const march_1 = Date { year: 2027, month: 3, day: 1 }
 
@@ -39,6 +41,19 @@ pub fn day_by_day(days: [Text], first: Date = march_1) -> List<Asked> {
   }
 
   all
+}
+
+// The file of someone with these days in each month from March on. One answer is enough for a month.
+pub fn team_file(
+  name: Str,
+  months: [List<Text>],
+  activities: Activities = Activities.usual(),
+) -> TeamFile {
+  var all = List<Asked>()
+  for at, days in months { all.append(day_by_day(days, first: Date { ..march_1, month: 3 + at })) }
+  today = Date { ..march_1, month: 12 }
+  TeamFile.of(name, name, activities, one_day_week, all, today, today.start_of_day())
+    else panic("no month has an answer")
 }
 
 pub table Mark | letter: Str {
