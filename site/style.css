@@ -40,6 +40,9 @@ button.link { font-size: 0.88rem }
   background: var(--sheet);
 }
 
+/* Two panels side by side, if there's room. */
+.panels { display: grid; grid-template-columns: repeat(auto-fit, minmax(min(24rem, 100%), 1fr)); gap: 1.2rem; align-items: start }
+
 .eyebrow {
   font-size: 0.78rem;
   font-weight: 600;

@@ -23,6 +23,7 @@ claim never uses Storage.set except [
   state.adopt,
   state.change,
   state.catch_up,
+  state.change_team,
   alerts.set_chime,
 ]
 

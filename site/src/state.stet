@@ -1,4 +1,4 @@
-// The diary that's open, the time, and every way to change them.
+// The diary and the team that are open, the time, and every way to change them.
 import storage
 import time { Date }
 import ./rules/asked { Asked, asked_by }
@@ -7,10 +7,12 @@ import ./rules/example { Example }
 import ./rules/prompt { ActivityId, Reply }
 import ./rules/question { Question }
 import ./rules/schedule { Schedule, date_at, moment_on }
+import ./rules/team { Team }
 
 const tick_length = 30s
 
 live saved = storage.slot<Diary?>("diary", none, shows_notice: false)
+live saved_team = storage.slot("team", Team(), shows_notice: false)
 
 var real_now = Clock.now()
 
@@ -32,6 +34,10 @@ pub live all_asked = if @example is some(open) {
 
 pub live is_unreadable = @saved.is_unreadable
 pub live has_save_failed = @saved.has_failed
+
+pub live team = if @example is some(open) { open.team } else { @saved_team.value }
+pub live is_team_unreadable = not @is_example and @saved_team.is_unreadable
+pub live has_team_save_failed = not @is_example and @saved_team.has_failed
 
 // It's a function so that app.stet's claim can require a call of it.
 pub fn is_saved() -> Bool { not @has_save_failed }
@@ -72,6 +78,11 @@ fn change<E>(make_change: pure fn(edit Diary, Moment) fails E) {
     latest.catch_up(moment)
     make_change(edit latest, moment)
   })
+}
+
+pub fn change_team<R: Owned>(make_change: pure fn(edit Team) -> R) -> R {
+  if edit @example is some(open) { return make_change(edit open.team) }
+  @saved_team.change(it => make_change(edit it))
 }
 
 pub fn open_example() { @example = Example() }

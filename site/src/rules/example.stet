@@ -6,13 +6,14 @@ import ./diary { Diary }
 import ./prompt { Reply }
 import ./question { Question }
 import ./schedule { Schedule, moment_on, office_hours }
+import ./team { Team }
 
 const seed = 11
 const first_day = Date { year: 2026, month: 9, day: 1 }
 const last_day = Date { year: 2026, month: 11, day: 26 }
 const sick_day = Date { year: 2026, month: 9, day: 17 }
 
-pub data Example { diary: Diary, now: Moment }
+pub data Example { diary: Diary, now: Moment, team: Team }
 
 // It opens on the last afternoon, with a prompt waiting.
 pub fn Example.new() -> Example {
@@ -33,7 +34,7 @@ pub fn Example.new() -> Example {
     test: :changed_since(YearMonth { year: 2026, month: 10 }),
   })
 
-  var example = Example { diary, now: moment_on(last_day, 14) }
+  var example = Example { diary, now: moment_on(last_day, 14), team: Team() }
   example.skip_to_next_prompt()
   example
 }

@@ -1,8 +1,11 @@
 // The people in the tests of Team. They answer on every weekday, unless a test says otherwise.
+import test_tabs { BrowserTab, css }
 import time { TimeOfDay }
-import ../helpers { add_days, date_of }
+import ../helpers { add_days, date_of, empty_diary, open_with }
+import ../rules/asked { asked_by }
 import ../rules/diary { Diary }
 import ../rules/schedule { Schedule, office_hours }
+import ../rules/team_file { TeamFile }
 
 pub const mornings = Schedule {
   ..office_hours,
@@ -29,3 +32,32 @@ pub fn diary_of(
 }
 
 pub fn ann() -> Diary { diary_of(1, "333000") }
+
+pub fn ben() -> Diary { diary_of(2, "000000000000", hours: mornings) }
+
+pub fn cat(first: Str = "2027-01-04") -> Diary { diary_of(3, "333333", first: first) }
+
+// A real fingerprint is slow to make, so the name stands in for it.
+pub fn file_of(name: Str, diary: Diary, made_on: Str = "2027-03-01") -> TeamFile {
+  (today, now) = (date_of(made_on), date_of(made_on).start_of_day() + 8h)
+  TeamFile.of(name, name, diary.activities, diary.schedule, asked_by(diary.days, now), today, now)
+    else panic("there's no month to share")
+}
+
+// Adds the files together. Each text comes after its file's name.
+pub fn add_texts(tab: BrowserTab, texts: [(Text, Text)]) {
+  for (name, text) in texts { tab.add_file(name, "application/json", text.bytes) }
+  tab.drop_files(css(".people"), texts.map(((name, _)) => name[..]))
+}
+
+pub fn add_files(tab: BrowserTab, files: [TeamFile]) {
+  add_texts(tab, files.map(file => ("{file.name}.json", file.write())))
+}
+
+pub fn open_team(files: [TeamFile]) -> BrowserTab {
+  tab = open_with(empty_diary(), "Team")
+  if not files.is_empty() { add_files(tab, files) }
+  tab
+}
+
+pub fn people_in(tab: BrowserTab) -> List<Text> { tab.texts(css(".person")) }

@@ -1,0 +1,1 @@
+.person, .refused { overflow-wrap: anywhere }
