@@ -1,7 +1,7 @@
 // The margin of error: how far chance alone may have put an estimate from the truth.
 import ./asked { Asked }
 import ./prompt { ActivityId }
-import ./tally { has_activity }
+import ./tally { Tally, has_activity }
 
 // The usual one-in-twenty risk that the truth is outside the margin.
 const risk = 0.05
@@ -48,6 +48,32 @@ pub fn Spread.among(all: [Asked], activity: ActivityId, counts: fn(Asked) -> Boo
   }
 
   Spread { fraction: named / total, total, named_squares, other_squares }
+}
+
+// One person's answers, from the sums of their weights and of those weights' squares. They're scaled
+// to add up to `minutes`.
+pub fn Spread.scaled(tally: Tally, named_squares: Int, other_squares: Int, minutes: Int) -> Spread {
+  whole = F64(tally.named + tally.other)
+  scale = F64(minutes) / whole
+  Spread {
+    fraction: F64(tally.named) / whole,
+    total: F64(minutes),
+    named_squares: F64(named_squares) * scale * scale,
+    other_squares: F64(other_squares) * scale * scale,
+  }
+}
+
+// Several people's answers, taken as one list.
+pub fn Spread.pooled(spreads: [Spread]) -> Spread {
+  require not spreads.is_empty()
+
+  total = spreads.sum(spread => spread.total)
+  Spread {
+    fraction: spreads.sum(spread => spread.fraction * spread.total) / total,
+    total,
+    named_squares: spreads.sum(spread => spread.named_squares),
+    other_squares: spreads.sum(spread => spread.other_squares),
+  }
 }
 
 // The spread after more answers, if they fall in the same proportions as those so far.

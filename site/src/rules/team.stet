@@ -1,6 +1,7 @@
 // The team files that have been gathered, with one for each person.
 import json { Json }
 import locale
+import time { YearMonth }
 import unicode
 import ./team_file { TeamFile }
 
@@ -72,4 +73,14 @@ pub fn Team.in_order(self) -> List<TeamFile> {
   var files = @files.sorted_by(file => unicode.name_key(file.name))
   locale.sort_by(edit files, file => file.name)
   files
+}
+
+// The months that anyone has, with the earliest first.
+pub fn Team.months(self) -> List<YearMonth> {
+  var months = Set<YearMonth>()
+  for file in @files {
+    for totals in file.months { months.add(totals.month) }
+  }
+
+  months.list().sorted()
 }

@@ -80,6 +80,10 @@ pub fn TeamFile.of(
   }
 }
 
+pub fn TeamFile.totals_in(self, month: YearMonth) -> read Totals? {
+  @months.first_where(totals => totals.month == month)
+}
+
 pub fn TeamFile.write(self) -> Text {
   json.encode(Envelope { team_file: self, checksum: @checksum() })
 }
