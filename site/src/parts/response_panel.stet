@@ -8,33 +8,11 @@ import ../state
 const silent_days_shown = 10
 
 pub view ResponsePanel(all: [Asked]) {
-  live response = Response.of(all)
   live away = all.count(asked => asked.is_away())
   live silent = silent_days(all).reversed()
 
   <section class="panel stack">
-    <h2>"{@response.total().with_noun("prompt", "prompts")}, all accounted for"</h2>
-    <div class="split-bar" aria-hidden="true">
-      <span class="on-time" style.flex-grow={@response.answered}></span>
-      <span class="late" style.flex-grow={@response.late}></span>
-      <span class="missed" style.flex-grow={@response.missed}></span>
-      <span style.flex-grow={@response.waiting}></span>
-    </div>
-    <dl class="counts">
-      <div>
-        <dt><span class="dot on-time"></span>"Answered"</dt>
-        <dd>{@response.answered.with_commas()}</dd>
-      </div>
-      <div>
-        <dt><span class="dot late"></span>"Late"</dt><dd>{@response.late.with_commas()}</dd>
-      </div>
-      <div>
-        <dt><span class="dot missed"></span>"Missed"</dt><dd>{@response.missed.with_commas()}</dd>
-      </div>
-      if @response.waiting > 0 {
-        <div><dt>"Still waiting"</dt><dd>{@response.waiting.with_commas()}</dd></div>
-      }
-    </dl>
+    <ResponseCounts response={Response.of(all)}/>
     <p class="muted">
       "A late answer came after five minutes, and is used like any other."
       if @away > 0 {
@@ -61,6 +39,31 @@ pub view ResponsePanel(all: [Asked]) {
       </ul>
     }
   </section>
+}
+
+pub view ResponseCounts(response: Response) {
+  <h2>"{response.total().with_noun("prompt", "prompts")}, all accounted for"</h2>
+  <div class="split-bar" aria-hidden="true">
+    <span class="on-time" style.flex-grow={response.answered}></span>
+    <span class="late" style.flex-grow={response.late}></span>
+    <span class="missed" style.flex-grow={response.missed}></span>
+    <span style.flex-grow={response.waiting}></span>
+  </div>
+  <dl class="counts">
+    <div>
+      <dt><span class="dot on-time"></span>"Answered"</dt>
+      <dd>{response.answered.with_commas()}</dd>
+    </div>
+    <div>
+      <dt><span class="dot late"></span>"Late"</dt><dd>{response.late.with_commas()}</dd>
+    </div>
+    <div>
+      <dt><span class="dot missed"></span>"Missed"</dt><dd>{response.missed.with_commas()}</dd>
+    </div>
+    if response.waiting > 0 {
+      <div><dt>"Still waiting"</dt><dd>{response.waiting.with_commas()}</dd></div>
+    }
+  </dl>
 }
 
 // The days before today on which every prompt was missed.

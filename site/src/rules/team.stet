@@ -82,5 +82,5 @@ pub fn Team.months(self) -> List<YearMonth> {
     for totals in file.months { months.add(totals.month) }
   }
 
-  months.list().sorted()
+  months.keys().sorted()
 }

@@ -4,9 +4,10 @@ import locale
 import time { YearMonth }
 import extra/data_table
 import ../parts/activity_label { ActivityLabel, tint_of }
-import ../parts/interval { Interval, IntervalKey, Scale }
+import ../parts/interval { Interval, Scale }
 import ../parts/moment_field { MomentField, max_days }
 import ../parts/response_panel { ResponsePanel }
+import ../parts/shares { ShareFigure, SharesKey, WeekBar, range_text }
 import ../parts/wording { month_text }
 import ../rules/asked { Asked, in_month, months_of }
 import ../rules/breakdown { Slice, breakdown }
@@ -64,7 +65,7 @@ pub view Week(diary: Diary) {
           "These answers are from only {days}, which may not be like your whole week."
         </p>
       }
-      <WeekBar slices={@slices}/>
+      <WeekBar fractions={@slices.map(slice => (slice.activity, slice.estimate.spread.fraction))}/>
       <Shares slices={@slices} all={@all} diary={diary}/>
     </section>
   }
@@ -72,19 +73,6 @@ pub view Week(diary: Diary) {
     <ResponsePanel all={@all}/>
     <Moments all={@all}/>
   }
-}
-
-view WeekBar(slices: [Slice]) {
-  <div class="week-bar" aria-hidden="true">
-    for slice in slices if slice.answers > 0 key slice.activity.id {
-      <span
-        class="tint-{tint_of(slice.activity.id)}"
-        style.flex-grow={slice.estimate.spread.fraction.round_to(3) * 100.0}
-      >
-        <span>{slice.activity.name}</span>
-      </span>
-    }
-  </div>
 }
 
 view Shares(slices: [Slice], all: [Asked], diary: Diary) {
@@ -107,7 +95,7 @@ view Shares(slices: [Slice], all: [Asked], diary: Diary) {
     view cell(row, field) {
       match field {
         "name" => <ActivityLabel activity={diary.activities.all[row.id]}/>
-        "percent" => <span class="share"><strong>"{row.percent}%"</strong> " ± {row.margin}"</span>
+        "percent" => <ShareFigure percent={row.percent} margin={row.margin}/>
         "chart" => <Interval
           scale={@scale}
           value={row.percent}
@@ -117,7 +105,7 @@ view Shares(slices: [Slice], all: [Asked], diary: Diary) {
           tint={tint_of(row.id)}
         />
         "hours" => <span class="hours">{row.hours}</span>
-        "missed" => <span class="range">{range_text(row)}</span>
+        "missed" => <span class="range">{range_text(row.least, row.most)}</span>
         else => <span class="answers">{row.answers}</span>
       }
     }
@@ -131,10 +119,7 @@ view Shares(slices: [Slice], all: [Asked], diary: Diary) {
       "Missed prompts could move each figure in hours by up to {hours_text(@missed)} h."
     </p>
   }
-  <IntervalKey zero_label="Zero"/>
-  <p class="muted">
-    "The true share is within the margin about 19 times in 20, if the missed moments were like the rest. “With misses” gives the share if none of them was this activity, and if they all were."
-  </p>
+  <SharesKey/>
 }
 
 fn row_of(slice: Slice, schedule: Schedule) -> Row {
@@ -153,10 +138,6 @@ fn row_of(slice: Slice, schedule: Schedule) -> Row {
 }
 
 fn hours_text(minutes: Int) -> Text { locale.number(F64(minutes) / 60.0, max_decimals: 1) }
-
-fn range_text(row: Row) -> Text {
-  if row.least == row.most { "{row.percent}%" } else { "{row.least}–{row.most}%" }
-}
 
 view Moments(all: [Asked]) {
   <section class="panel stack">
