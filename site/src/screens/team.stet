@@ -1,4 +1,5 @@
 // Where the whole team's week goes, from the files that its people have shared.
+import ../parts/team_changes { TeamChanges }
 import ../parts/team_labels { Palette }
 import ../parts/team_people { TeamPeople }
 import ../parts/team_shares { TeamShares }
@@ -23,5 +24,13 @@ pub view TeamScreen(diary: Diary) {
     </div>
   } else {
     <TeamShares files={@files} months={@months} palette={@palette} key={@months}/>
+    if @months.size < 2 {
+      <div class="panel empty">
+        <h2>"This takes two months"</h2>
+        <p>"Once the team's files have two months, they'll be compared here."</p>
+      </div>
+    } else {
+      <TeamChanges files={@files} months={@months} palette={@palette} key={@months}/>
+    }
   }
 }

@@ -16,6 +16,16 @@ fn cell(tab: BrowserTab, table: Str, column: Str, activity: Str) -> Text {
 
 fn share_of(tab: BrowserTab, activity: Str) -> Text { cell(tab, ".one-month", ".share", activity) }
 
+fn change_in(tab: BrowserTab, activity: Str) -> Text {
+  [".before", ".after", ".difference", ".badge"]
+    .map(column => cell(tab, ".two-months", column, activity))
+    .join(", ")
+}
+
+fn warnings(tab: BrowserTab) -> List<Text> { tab.texts(css(".two-months .alert.warning")) }
+
+const list_changed = "Someone's list of activities changed in this time. That can move a share even when the work is the same."
+
 fn headcounts(tab: BrowserTab) -> List<Text> { tab.texts(css(".headcount")) }
 
 test "an empty team has no figures, though one's own diary has" {
@@ -29,10 +39,14 @@ test "one person's figures are their own" {
   tab = open_with(ann(), "Week")
   tab.type("Period", "February 2027")
   own = tab.texts(css(".share"))
+  tab.click("Months")
+  own_differences = tab.texts(css(".difference"))
   tab.click("Team")
   add_files(tab, [file_of("Ann", ann())])
   expect headcounts(tab)[0] == "1 of 1 person."
   expect share_of(tab, "Meetings") == "50% ± 10" and tab.texts(css(".share")) == own
+  expect change_in(tab, "Meetings") == "50%, 50%, 0 ± 18, Within the margin"
+  expect tab.texts(css(".difference")) == own_differences
 }
 
 test "each person counts for their week, in either order and after a reload" {
@@ -42,11 +56,15 @@ test "each person counts for their week, in either order and after a reload" {
   tab = open_team([files[first]])
   add_files(tab, [files[1 - first]])
   for _ in 0..2 {
-    expect tab.value("Month") == "2027-02" and headcounts(tab)[0] == "2 of 2 people."
+    expect tab.value("Month") == "2027-02"
+      and headcounts(tab) == ["2 of 2 people.", "2 of 2 people."]
     expect tab.texts(css(".share"))[..2] == ["67% ± 7", "33% ± 7"]
     expect share_of(tab, "Meetings") == "33% ± 7"
     expect tab.texts(css(".counts dd")) == ["360", "0", "0"] and tab.count(css(".uncommon")) == 0
     expect tab.texts(css(".week-bar > span")) == ["Analysis", "Meetings"]
+    expect change_in(tab, "Meetings") == "33%, 33%, 0 ± 14, Within the margin"
+    expect tab.texts(css(".finding")) == ["No change to report from January 2027 to February 2027"]
+    expect warnings(tab).is_empty()
     tab.reload()
   }
 }
@@ -81,6 +99,7 @@ test "someone with one week of a month counts as much as anyone" {
   expect share_of(tab, "Meetings") == "60% ± 6"
   tab.type("Month", "January 2027")
   expect share_of(tab, "Meetings") == "60% ± 9" and headcounts(tab)[0] == "3 of 3 people."
+  expect change_in(tab, "Meetings") == "60%, 60%, 0 ± 14, Within the margin"
 }
 
 test "someone whose month was too short isn't counted in it" {
@@ -90,6 +109,8 @@ test "someone whose month was too short isn't counted in it" {
   tab.type("Month", "January 2027")
   expect share_of(tab, "Meetings") == "33% ± 7"
   expect headcounts(tab)[0] == "2 of 3 people. Not counted: Cat."
+  expect change_in(tab, "Meetings") == "33%, 33%, 0 ± 14, Within the margin"
+  expect headcounts(tab)[1] == "2 of 3 people. Not counted: Cat."
   expect tab.texts(css(".counts dd")) == ["360", "0", "0"]
   add_files(tab, [file_of("bea", cat(first: "2027-02-01"))])
   expect headcounts(tab)[0] == "2 of 4 people. Not counted: bea, Cat."
@@ -98,7 +119,7 @@ test "someone whose month was too short isn't counted in it" {
 test "the month on show follows the people who come and go" {
   set_time_limit(120s)
   tab = open_team([file_of("Dan", diary_of(4, "0", last: "2027-01-29"))])
-  expect tab.value("Month") == "2027-01"
+  expect tab.value("Month") == "2027-01" and tab.is_visible("This takes two months")
   add_files(tab, [file_of("Ann", ann())])
   expect tab.texts(css("select[aria-label=Month] option")) == ["February 2027", "January 2027"]
   expect headcounts(tab)[0] == "1 of 2 people. Not counted: Dan."
@@ -118,6 +139,66 @@ test "activities are matched whatever their case, and one that not everyone has 
   expect tab.count(css(".share")) == 9
   expect share_of(tab, "Analysis") == "58% ± 7" and share_of(tab, "Training") == "8% ± 5"
   expect tab.texts(css(".one-month .uncommon")) == ["Not on everyone's list: Training."]
+  expect change_in(tab, "Training") == "0%, 8%, +8 ± 8, Within the margin"
+  expect warnings(tab) == [list_changed] and tab.count(css(".two-months .uncommon")) == 1
   tab.click("Remove Ann")
   expect share_of(tab, "ANALYSIS") == "75% ± 7" and tab.count(css(".uncommon")) == 0
+}
+
+test "two months that nobody has both of aren't compared" {
+  set_time_limit(120s)
+  dan = diary_of(4, "000000", last: "2027-01-29")
+  tab = open_team([file_of("Cat", cat(first: "2027-01-26")), file_of("Dan", dan)])
+  expect tab.is_visible("Nobody has both months") and tab.count(css(".finding, .difference")) == 0
+}
+
+fn ten_people(january: Str) -> BrowserTab {
+  var diary = diary_of(1, january, last: "2027-01-29")
+  add_weekdays(edit diary, "2027-02-01", "2027-02-26", "330000")
+  tab = open_with(diary, "Team")
+  add_files(tab, List.filled_by(10, number => file_of("Person {number}", diary)))
+  tab
+}
+
+test "ten diaries show a change that one can't" {
+  set_time_limit(120s)
+  tab = ten_people("300000")
+  expect tab.texts(css(".news li")) == [
+    "Analysis fell by 16 points give or take 6, from 83% to 67%",
+    "Meetings rose by 16 points give or take 6, from 17% to 33%",
+  ]
+  expect change_in(tab, "Meetings") == "17%, 33%, +16 ± 6, Real rise"
+  tab.click("Months")
+  expect cell(tab, "main", ".difference", "Meetings") == "+16 ± 18"
+  expect cell(tab, "main", ".badge", "Meetings") == "Within the margin"
+}
+
+test "a change that the team's misses could explain isn't announced" {
+  set_time_limit(120s)
+  tab = ten_people("30000x")
+  expect change_in(tab, "Meetings") == "20%, 33%, +13 ± 6, Misses could explain it"
+  expect not tab.has_text(css("main"), "Meetings rose")
+}
+
+test "any two months can be compared, and the warning is about those months and their people" {
+  set_time_limit(120s)
+
+  // Her list changed in December, which is too short to be in her file.
+  var her = diary_of(1, "000000", first: "2026-10-01", last: "2026-11-30")
+  her.set_offered(7, false, date_of("2026-12-31"))
+  add_weekdays(edit her, "2027-01-04", "2027-02-26", "333000")
+
+  // His changed in February, but he has no other month.
+  var his = diary_of(2, "000000", first: "2027-02-01")
+  his.set_offered(6, false, date_of("2027-02-01"))
+  tab = open_team([file_of("Ann", her), file_of("Ben", his)])
+  expect [tab.value("One month"), tab.value("The other month")] == ["2027-01", "2027-02"]
+  expect warnings(tab).is_empty() and tab.count(css(".difference")) == 7
+  tab.type("The other month", "January 2027")
+  expect tab.is_visible("Choose two different months.")
+  tab.type("The other month", "November 2026")
+  expect tab.texts(css(".finding")) == ["2 real changes from November 2026 to January 2027"]
+  expect warnings(tab) == [list_changed]
+  tab.type("One month", "October 2026")
+  expect warnings(tab).is_empty()
 }

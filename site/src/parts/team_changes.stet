@@ -1,0 +1,53 @@
+// What has really changed for the team from one month to another.
+import time { YearMonth }
+import ../rules/team_change { Comparison }
+import ../rules/team_file { TeamFile }
+import ./differences { ChangeTable, Difference, Findings, MonthSelect }
+import ./list_warning { ListChanged }
+import ./team_labels { Palette, Uncommon, WhoCounts }
+
+pub view TeamChanges(files: [TeamFile], months: [YearMonth], palette: Palette) {
+  var first = months[months.size - 2]
+  var second = months[months.size - 1]
+
+  <section class="two-months panel stack">
+    <header class="title">
+      <h2>"Two months"</h2>
+      <div class="row">
+        <MonthSelect label="One month" months={months} month={edit @first}/>
+        "and"
+        <MonthSelect label="The other month" months={months} month={edit @second}/>
+      </div>
+    </header>
+    if @first == @second {
+      <p class="empty">"Choose two different months."</p>
+    } else {
+      <Compared
+        files={files}
+        earlier={min(@first, @second)}
+        later={max(@first, @second)}
+        palette={palette}
+      />
+    }
+  </section>
+}
+
+view Compared(files: [TeamFile], earlier: YearMonth, later: YearMonth, palette: Palette) {
+  live comparison = Comparison.of(files, earlier, later)
+  live found = @comparison.changes.map(change => Difference {
+    activity: palette.label(change.activity),
+    before: change.before.percent,
+    after: change.after.percent,
+    gap: change.gap,
+  })
+
+  if @comparison.headcount.counted == 0 {
+    <p class="empty">"Nobody has both months"</p>
+  } else {
+    <WhoCounts headcount={@comparison.headcount}/>
+    <Findings found={@found} earlier={earlier} later={later}/>
+    if @comparison.has_list_changed { <ListChanged whose="Someone's"/> }
+    <ChangeTable found={@found} earlier={earlier} later={later}/>
+    <Uncommon activities={@comparison.changes.map(change => change.activity)}/>
+  }
+}
