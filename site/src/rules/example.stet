@@ -3,6 +3,7 @@
 import random { Rng }
 import time { Date, YearMonth }
 import ./diary { Diary }
+import ./example_team { example_team }
 import ./prompt { Reply }
 import ./question { Question }
 import ./schedule { Schedule, moment_on, office_hours }
@@ -34,7 +35,7 @@ pub fn Example.new() -> Example {
     test: :changed_since(YearMonth { year: 2026, month: 10 }),
   })
 
-  var example = Example { diary, now: moment_on(last_day, 14), team: Team() }
+  var example = Example { diary, now: moment_on(last_day, 14), team: example_team() }
   example.skip_to_next_prompt()
   example
 }

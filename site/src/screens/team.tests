@@ -2,7 +2,7 @@ import messages
 import test_tabs { BrowserTab, css }
 import ../helpers { date_of, open_with }
 import ./helpers as people {
-  add_files, add_weekdays, ann, ben, cat, diary_of, file_of, mornings, open_team,
+  add_files, add_weekdays, ann, ben, cat, diary_of, file_of, mornings, open_team, people_in,
 }
 
 with test_tabs
@@ -201,4 +201,21 @@ test "any two months can be compared, and the warning is about those months and 
   expect warnings(tab) == [list_changed]
   tab.type("One month", "October 2026")
   expect warnings(tab).is_empty()
+}
+
+test "the example has a team of its own, and changing that saves nothing" {
+  set_time_limit(120s)
+  tab = open_team([file_of("Ann", ann())])
+  saved = tab.stored(:local, "team")
+  tab.click("Settings")
+  tab.click("Look around an example")
+  tab.click("Team")
+  expect people_in(tab) == ["Amara", "Jonas", "Mei", "Tomas"]
+  expect headcounts(tab) == ["4 of 4 people.", "3 of 4 people. Not counted: Tomas."]
+  expect tab.has_text(css(".news"), "Data cleaning rose")
+  tab.click("Remove Mei")
+  add_files(tab, [file_of("Ben", ben())])
+  expect people_in(tab) == ["Amara", "Ben", "Jonas", "Tomas"]
+  tab.click("Leave the example")
+  expect people_in(tab) == ["Ann"] and tab.stored(:local, "team") == saved
 }
