@@ -44,7 +44,7 @@ pub fn day_by_day(days: [Text], first: Date = march_1) -> List<Asked> {
 }
 
 // The file of someone with these days in each month from March on. One answer is enough for a month.
-pub fn team_file(
+pub fn file_with(
   name: Str,
   months: [List<Text>],
   activities: Activities = Activities.usual(),

@@ -4,10 +4,14 @@ import time { Date }
 import ./activities { Activities }
 import ./breakdown { breakdown }
 import ./change { changes }
-import ./helpers { day_by_day, march_1, one_day_week }
+import ./helpers { day_by_day, file_with, march_1, one_day_week }
 import ./inquiry { Inquiry }
 import ./question { Question, Test }
 import ./schedule { Schedule, Weekday, office_hours }
+import ./tally { Share }
+import ./team_change { Comparison }
+import ./team_file { TeamFile }
+import ./team_month { TeamMonth }
 import ./trend { trends }
 
 // Three activities, so that two of them don't always fill the day.
@@ -40,6 +44,11 @@ fn sample_of(days: [Text], letter: u8, among: Str) -> Sample? {
   }
 
   if moments.is_empty() { return none }
+  sample_from(moments)
+}
+
+// Each moment has its weight, and 1 if it was the activity or 0 if it wasn't.
+fn sample_from(moments: [(F64, F64)]) -> Sample {
   total = moments.sum(((weight, _)) => weight)
   fraction = moments.sum(((weight, hit)) => weight * hit) / total
   kish = total * total / moments.sum(((weight, _)) => weight * weight)
@@ -185,4 +194,107 @@ test "a period is judged just when it has a week's worth of days, and then as an
       expect inquiry == Inquiry.of(question, usual, one_day_week, all)
     }
   }
+}
+
+type WeekMinutes = Int where 60 <= it <= 7 * 1439
+data Colleague { week: WeekMinutes, march: FewDays, april: FewDays }
+type Colleagues = List<Colleague> where it.size <= 6
+
+// One person's week, and their days in one month.
+data Worked { week: F64, days: List<Text> }
+
+// The weight of the moments whose letter is in `among`, as sample_of gives them.
+fn weight_among(days: [Text], among: Str) -> F64 {
+  days.sum(day => F64(day.bytes.count(found => among.has(found))) / F64(day.size))
+}
+
+fn team_mean(people: [Worked], part: Str, whole: Str) -> F64 {
+  people.sum(person => {
+    person.week * weight_among(person.days, part) / weight_among(person.days, whole)
+  }) / people.sum(person => person.week)
+}
+
+fn team_sample(people: [Worked], letter: u8) -> Sample {
+  var moments = List<(F64, F64)>()
+  for person in people {
+    scale = person.week / weight_among(person.days, "012")
+    for day in person.days {
+      for found in day.bytes {
+        if found.is_digit() {
+          moments.push((scale / F64(day.size), if found == letter { 1.0 } else { 0.0 }))
+        }
+      }
+    }
+  }
+
+  sample_from(moments)
+}
+
+fn is_team_share(share: Share, people: [Worked], letter: Str) -> Bool {
+  [
+    (share.percent, team_mean(people, letter, "012")),
+    (share.least, team_mean(people, letter, "012x")),
+    (share.most, team_mean(people, "{letter}x", "012x")),
+  ].all(((percent, exact)) => -0.5 - 1e-9 < 100.0 * exact - F64(percent) < 0.5 + 1e-9)
+}
+
+test "the team's figures are those of the method, from the people who have the months" (
+  colleagues: Colleagues,
+) {
+  var files = List<TeamFile>(), in_march = List<Worked>()
+  var before = List<Worked>(), after = List<Worked>()
+  for at, person in colleagues {
+    (march, april, week) = (letters_in(person.march), letters_in(person.april), F64(person.week))
+    if not has_answer(march + april) { continue }
+    files.push(TeamFile { ..file_with("{at}", [march, april]), week_minutes: person.week })
+    if has_answer(march) { in_march.push(Worked { week, days: march }) }
+    if has_answer(march) and has_answer(april) {
+      before.push(Worked { week, days: march })
+      after.push(Worked { week, days: april })
+    }
+  }
+
+  month = TeamMonth.of(files, march_1.year_month())
+  found = Comparison.of(files, march_1.year_month(), Date { ..march_1, month: 4 }.year_month())
+  expect month.headcount.counted == in_march.size and found.headcount.counted == before.size
+  expect month.slices.size == if in_march.is_empty() { 0 } else { 8 }
+  expect found.changes.size == if before.is_empty() { 0 } else { 8 }
+  expect month.response.missed
+    == in_march.sum(person => person.days.join("").bytes.count(letter => letter == 'x'))
+
+  for activity in Activities.usual().all {
+    letter = '0' + u8(activity.id)
+    for slice in month.slices.filter(slice => slice.activity.name == activity.name) {
+      expect is_team_share(slice.share, in_march, "{activity.id}")
+      expect is_rounded_up(slice.margin, team_sample(in_march, letter).margin(widths[0]))
+    }
+
+    for change in found.changes.filter(change => change.activity.name == activity.name) {
+      expect is_team_share(change.before, before, "{activity.id}")
+      expect is_team_share(change.after, after, "{activity.id}")
+      (a, b) = (team_sample(before, letter), team_sample(after, letter))
+      expect is_rounded_up(change.gap.margin, a.margin(widths[7]).hypot(b.margin(widths[7])))
+    }
+  }
+}
+
+test "if everyone's months are the same, so are the team's, whoever joins, leaves or answers more" (
+  colleagues: Colleagues,
+) {
+  var files = List<TeamFile>()
+  for at, person in colleagues {
+    days = letters_in(person.march)
+    if not has_answer(days) { continue }
+    months: List<List<Text>> = match person.april.size % 4 {
+      0 => [days, days]
+      1 => [days, days + days + days + ["xx-"]]
+      2 => [days, []]
+      else => [[], days]
+    }
+
+    files.push(TeamFile { ..file_with("{at}", months), week_minutes: person.week })
+  }
+
+  found = Comparison.of(files, march_1.year_month(), Date { ..march_1, month: 4 }.year_month())
+  expect found.changes.all(change => change.gap.points == 0)
 }

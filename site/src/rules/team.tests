@@ -1,10 +1,10 @@
 import messages
-import ./helpers { team_file }
+import ./helpers { file_with }
 
 with Intl = messages.English { offset: 0s }
 
 fn file_of(diary: Int, name: Str, minutes_later: Int = 0) -> TeamFile {
-  file = team_file(name, [["03"]])
+  file = file_with(name, [["03"]])
   TeamFile { ..file, fingerprint: "{diary}", made_at_ms: file.made_at_ms + 60_000 * minutes_later }
 }
 
