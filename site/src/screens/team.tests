@@ -1,9 +1,14 @@
+import json
 import messages
-import test_tabs { BrowserTab, css }
-import ../helpers { date_of, open_with }
+import test_tabs { BrowserTab, css, open_tab }
+import time
+import ../helpers { date_of, fits_its_cell, open_with }
 import ./helpers as people {
-  add_files, add_weekdays, ann, ben, cat, diary_of, file_of, mornings, open_team, people_in,
+  add_files, add_texts, add_weekdays, ann, ben, cat, diary_of, file_of, mornings, open_team,
+  people_in,
 }
+import ../rules/schedule { Schedule }
+import ../rules/team_file { TeamFile }
 
 with test_tabs
 with Intl = messages.English { offset: 0s }
@@ -218,4 +223,97 @@ test "the example has a team of its own, and changing that saves nothing" {
   expect people_in(tab) == ["Amara", "Ben", "Jonas", "Tomas"]
   tab.click("Leave the example")
   expect people_in(tab) == ["Ann"] and tab.stored(:local, "team") == saved
+}
+
+test "a diary is one person, under a new name and after a restore in another browser" {
+  set_time_limit(120s)
+
+  // The backup is from before any team file was made.
+  backup = json.encode(ann())
+  january = diary_of(1, "333000", last: "2027-01-29")
+  older = TeamFile {
+    ..file_of("Ann", january, made_on: "2027-02-01"),
+    fingerprint: january.fingerprint(),
+  }
+
+  tab = open_team([older])
+
+  laptop = open_tab("/?screen=team", browser: "laptop")
+  laptop.add_file("backup.json", "application/json", backup.bytes)
+  laptop.type(css("input[type=file]"), "backup.json")
+  laptop.type("Your name", "Ann B")
+  laptop.click("Download my team file")
+  for _ in 0..2 {
+    add_texts(tab, [("new.json", laptop.downloads()[0].body.utf8_lossy())])
+    expect people_in(tab) == ["Ann B"] and tab.count(css(".refused")) == 0
+    expect headcounts(tab) == ["1 of 1 person.", "1 of 1 person."]
+  }
+
+  add_texts(tab, [
+    ("old.json", older.write()),
+    ("cat.json", file_of("ann b", cat()).write()),
+    ("backup.json", backup),
+    ("empty.json", ""),
+    ("ben.json", file_of("Ben", ben()).write()),
+  ])
+  expect tab.texts(css(".refused")) == [
+    "old.json was refused. It's older than the file that's here for Ann B.",
+    "cat.json was refused. It's from another diary, and the name Ann B is taken.",
+    "backup.json was refused. It's a backup of a diary, and not a team file.",
+    "empty.json was refused. It's damaged, or isn't a team file.",
+  ]
+  expect people_in(tab) == ["Ann B", "Ben"] and tab.texts(css(".taken")) == ["Took 1 file."]
+  expect share_of(tab, "Meetings") == "33% ± 7"
+  tab.click("Remove Ben")
+  expect share_of(tab, "Meetings") == "50% ± 10"
+  expect change_in(tab, "Meetings") == "50%, 50%, 0 ± 18, Within the margin"
+}
+
+test "fifty people with three years each are taken, and a 51st isn't" {
+  set_time_limit(180s)
+  file = file_of("", diary_of(1, "01234567abx-", first: "2024-03-01"))
+  expect file.months.size == 36
+  files =
+    List.filled_by(51, at => TeamFile { ..file, name: "Person {at + 1}", fingerprint: "{at}" })
+  tab = open_team(files)
+  expect tab.texts(css(".refused"))
+    == ["Person 51.json was refused. The team already has 50 people."]
+  add_files(tab, [TeamFile { ..files[6], name: "Ann", made_at_ms: file.made_at_ms + 1 }])
+  tab.reload()
+  fifty = people_in(tab)
+  expect fifty.size == 50 and fifty[0] == "Ann" and not fifty.has("Person 7")
+
+  tab.click("Settings")
+  tab.click("Look around an example")
+  tab.click("Team")
+  expect people_in(tab).size == 4
+  tab.click("Leave the example")
+  expect people_in(tab) == fifty and headcounts(tab) == ["50 of 50 people.", "50 of 50 people."]
+  expect tab.count(css("select[aria-label=Month] option")) == 36
+  expect tab.texts(css(".counts dd")) == ["9,000", "2,000", "1,000"]
+}
+
+test "the longest days' totals, which are too big for JavaScript's numbers, come through whole" {
+  set_time_limit(120s)
+  all_day = Schedule {
+    ..mornings,
+    from: time.TimeOfDay { ..mornings.from, hour: 0 },
+    to: time.TimeOfDay { ..mornings.to, hour: 23, minute: 59 },
+  }
+
+  file = file_of("Ann", diary_of(1, "3", hours: all_day))
+  expect file.months[1].squares[3] > 1 << 53
+  tab = open_team([file])
+  tab.reload()
+  expect share_of(tab, "Meetings") == "100% ± 21" and fits_its_cell(tab, ".share", "100% ± 21")
+}
+
+test "the longest names fit a phone" {
+  set_time_limit(120s)
+  var diary = cat(first: "2027-02-01")
+  diary.rename_activity(3, "M".repeat(30))
+  tab = open_team([file_of("W".repeat(30), diary), file_of("Ann", ann())])
+  add_texts(tab, [("{"w".repeat(60)}.json", "")])
+  tab.resize(each(360, 700, 820), 740)
+  expect not tab.overflows_horizontally(css("html"))
 }

@@ -1,0 +1,1 @@
+.headcount, .uncommon { overflow-wrap: anywhere }
