@@ -80,6 +80,7 @@ fn change<E>(make_change: pure fn(edit Diary, Moment) fails E) {
   })
 }
 
+// The change is pure, and is given the team alone, so it can't reach the diary.
 pub fn change_team<R: Owned>(make_change: pure fn(edit Team) -> R) -> R {
   if edit @example is some(open) { return make_change(edit open.team) }
   @saved_team.change(it => make_change(edit it))

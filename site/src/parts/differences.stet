@@ -30,7 +30,12 @@ pub view MonthSelect(label: Str, months: [YearMonth], edit month: YearMonth) {
   </select>
 }
 
-pub view Findings(found: [Difference], earlier: YearMonth, later: YearMonth, is_unfinished: Bool = false) {
+pub view Findings(
+  found: [Difference],
+  earlier: YearMonth,
+  later: YearMonth,
+  is_unfinished: Bool = false,
+) {
   live real = found.filter(change => change.gap.verdict().is_real())
   live count = if @real.is_empty() {
     "No change to report"

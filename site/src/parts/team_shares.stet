@@ -49,7 +49,11 @@ view ShareTable(rows: List<Row>) {
   ]
   live table = data_table.table(rows, row => "{row.id}", @columns, is_paged: false)
 
-  <data_table.Table table={@table} label="The team's shares of working time" class="figures in-pane">
+  <data_table.Table
+    table={@table}
+    label="The team's shares of working time"
+    class="figures in-pane"
+  >
     view cell(row, field) {
       match field {
         "name" => <ActivityLabel activity={Activity { id: row.id, name: row.name }}/>

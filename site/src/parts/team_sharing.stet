@@ -31,6 +31,9 @@ view NameForm(diary: Diary) {
   live months = months_to_share(state.all_asked, diary.schedule, state.today.year_month())
 
   fn download() {
+    // Making a file leaves the diary as it was.
+    claim never uses Storage.set
+
     name = unicode.trim(@typed)
     @is_refused = not is_tidy_name(name)
     if @is_refused { return }

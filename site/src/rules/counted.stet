@@ -21,7 +21,9 @@ pub fn having(files: [TeamFile], months: [YearMonth]) -> List<TeamFile> {
 }
 
 pub fn has_all(file: TeamFile, months: [YearMonth]) -> Bool {
-  claim result == every month in months { any totals in file.months { totals.month == month } }
+  claim result == every month in months {
+    any totals in file.months { totals.month == month }
+  }
 
   months.all(month => file.totals_in(month) is not none)
 }
@@ -30,6 +32,7 @@ pub fn Headcount.of(files: [TeamFile], months: [YearMonth]) -> Headcount {
   // Nobody is left out in silence.
   claim result.counted == having(files, months).size
   claim result.counted + result.left_out.size == files.size
+  claim every file in files { has_all(file, months) or result.left_out.has(file.name) }
 
   Headcount {
     counted: files.count(file => has_all(file, months)),
@@ -55,6 +58,9 @@ pub fn in_team_use(files: [TeamFile], months: [YearMonth]) -> List<TeamActivity>
 }
 
 pub fn Counted.of(file: TeamFile, month: YearMonth) -> Counted {
+  claim result.week == file.week_minutes and result.name_keys == name_keys_of(file)
+  claim file.totals_in(month) == result.totals
+
   Counted {
     week: file.week_minutes,
     name_keys: file.activities.map(listed => unicode.name_key(listed.name)),
@@ -62,7 +68,15 @@ pub fn Counted.of(file: TeamFile, month: YearMonth) -> Counted {
   }
 }
 
-// An activity that isn't on their list has none of their answers.
+pub spec fn name_keys_of(file: TeamFile) -> List<Text> {
+  file.activities.map(listed => unicode.name_key(listed.name))
+}
+
+// An activity that isn't on someone's list has none of their answers.
+pub spec fn weight_on(totals: Totals, id: Size?) -> Int {
+  if id is some(at) and at < totals.weights.size { totals.weights[at] } else { 0 }
+}
+
 pub fn Counted.tally(self, name_key: Str) -> Tally {
   named = if @name_keys.find(name_key) is some(id) { @totals.weights[id] } else { 0 }
   Tally { named, other: @totals.weights.sum() - named, missed: @totals.missed_weight }
@@ -90,6 +104,16 @@ fn Counted.most_term(self, name_key: Str) -> Term {
 
 pub fn team_share(people: [Counted], name_key: Str) -> Share {
   claim is_team_share(result, people, name_key)
+
+  // Each person's fraction is their own share, or an end of its range, and counts for their week.
+  claim every person in people {
+    (week, missed) = (person.week, person.totals.missed_weight)
+    part = weight_on(person.totals, person.name_keys.find(name_key))
+    whole = person.totals.weights.sum()
+    person.share_term(name_key).has(week, part, whole)
+      and person.least_term(name_key).has(week, part, whole + missed)
+      and person.most_term(name_key).has(week, part + missed, whole + missed)
+  }
 
   Share {
     percent: mean_percent(people.map(person => person.share_term(name_key))),

@@ -43,14 +43,18 @@ pub fn day_by_day(days: [Text], first: Date = march_1) -> List<Asked> {
   all
 }
 
-// The file of someone with these days in each month from March on. One answer is enough for a month.
+// The file of someone with these days in each month from March on. One answer is enough for a
+// month.
 pub fn file_with(
   name: Str,
   months: [List<Text>],
   activities: Activities = Activities.usual(),
 ) -> TeamFile {
   var all = List<Asked>()
-  for at, days in months { all.append(day_by_day(days, first: Date { ..march_1, month: 3 + at })) }
+  for at, days in months {
+    all.append(day_by_day(days, first: Date { ..march_1, month: 3 + at }))
+  }
+
   today = Date { ..march_1, month: 12 }
   TeamFile.of(name, name, activities, one_day_week, all, today, today.start_of_day())
     else panic("no month has an answer")

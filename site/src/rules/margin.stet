@@ -50,8 +50,8 @@ pub fn Spread.among(all: [Asked], activity: ActivityId, counts: fn(Asked) -> Boo
   Spread { fraction: named / total, total, named_squares, other_squares }
 }
 
-// One person's answers, from the sums of their weights and of those weights' squares. They're scaled
-// to add up to `minutes`.
+// One person's answers, from the sums of their weights and of those weights' squares. They're
+// scaled to add up to `minutes`.
 pub fn Spread.scaled(tally: Tally, named_squares: Int, other_squares: Int, minutes: Int) -> Spread {
   whole = F64(tally.named + tally.other)
   scale = F64(minutes) / whole

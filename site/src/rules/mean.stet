@@ -5,11 +5,17 @@ import ./tally { Percent, is_nearest }
 
 // One person's fraction, which counts in proportion to `week`.
 pub data Term { week: Int, part: Int, whole: Int }
-  where week > 0 and 0 <= part <= whole and whole > 0
+
+pub fn Term.is_sound(self) -> Bool { @week > 0 and @whole > 0 and 0 <= @part <= @whole }
+
+pub spec fn Term.has(self, week: Int, part: Int, whole: Int) -> Bool {
+  @week == week and @part == part and @whole == whole
+}
 
 // Rounds to the nearest, and a half goes up.
 pub fn mean_percent(terms: [Term]) -> Percent {
   require not terms.is_empty()
+  require every term in terms { term.is_sound() }
 
   claim is_mean_of(result, terms)
 
@@ -28,7 +34,8 @@ pub fn mean_percent(terms: [Term]) -> Percent {
 }
 
 pub spec fn is_mean_of(percent: Int, terms: [Term]) -> Bool {
-  is_nearest(percent, numerator(terms), denominator(terms) * terms.sum(term => term.week))
+  (every term in terms { term.is_sound() })
+    and is_nearest(percent, numerator(terms), denominator(terms) * terms.sum(term => term.week))
 }
 
 // These two are the sum of `week * part / whole` over the terms, as one fraction.
@@ -39,8 +46,60 @@ spec fn numerator(terms: [Term]) -> Int {
 }
 
 spec fn denominator(terms: [Term]) -> Int {
-  claim result > 0
+  claim if every term in terms { term.is_sound() } { result > 0 }
 
   last = terms.last() else return 1
   denominator(terms[..terms.size - 1]) * last.whole
+}
+
+// It's the same week and the same fraction, from however many answers.
+pub spec fn Term.is_like(self, other: Term) -> Bool {
+  @week == other.week and @part * other.whole == other.part * @whole
+}
+
+pub proof fn like_terms_have_one_mean(before: [Term], after: [Term], first: Int, second: Int) {
+  require before.size == after.size
+  require every i in 0..before.size { before[i].is_like(after[i]) }
+  require is_mean_of(first, before), is_mean_of(second, after)
+
+  claim first == second
+
+  like_terms_have_one_sum(before, after)
+  prove before.sum(term => term.week) == after.sum(term => term.week)
+  equal_fractions_round_alike(
+    first,
+    second,
+    numerator(before),
+    denominator(before),
+    numerator(after),
+    denominator(after),
+    before.sum(term => term.week),
+  )
+}
+
+proof fn like_terms_have_one_sum(before: [Term], after: [Term]) {
+  require before.size == after.size
+  require every i in 0..before.size { before[i].is_like(after[i]) }
+
+  claim numerator(before) * denominator(after) == numerator(after) * denominator(before)
+
+  if before.size > 0 {
+    like_terms_have_one_sum(before[..before.size - 1], after[..after.size - 1])
+  }
+}
+
+proof fn equal_fractions_round_alike(
+  first: Int,
+  second: Int,
+  top: Int,
+  bottom: Int,
+  other_top: Int,
+  other_bottom: Int,
+  weeks: Int,
+) {
+  require bottom > 0, other_bottom > 0, top * other_bottom == other_top * bottom
+  require is_nearest(first, top, bottom * weeks),
+    is_nearest(second, other_top, other_bottom * weeks)
+
+  claim first == second
 }

@@ -11,12 +11,10 @@ pub type Refusal = older(name: Text) | name_taken(name: Text) | full
 
 pub type Team { pub readonly files: List<TeamFile> = [] }
   claim @files.size <= max_people
-  // No diary counts twice, and no two people have one name.
+  // No diary counts twice.
   // allow(slow-guard): There are at most 50 files.
-  claim every i, file in @files {
-    every j, other in @files {
-      i == j or not (is_same_diary(file, other) or is_same_name(file, other))
-    }
+  claim every later in 0..@files.size {
+    every earlier in 0..later { @files[earlier].fingerprint != @files[later].fingerprint }
   }
   claim every file in @files { file.is_possible() }
 

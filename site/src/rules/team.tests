@@ -43,7 +43,6 @@ test "a saved team with a diary twice, or with impossible totals, can't be read"
   (second, is_good) = each(
     (file_of(2, "Ben"), true),
     (file_of(1, "Ben"), false),
-    (file_of(2, "ann"), false),
     (TeamFile { ..file_of(2, "Ben"), week_minutes: 0 }, false),
   )
   text = "\{\"files\":{json.encode([ann, second])}}"

@@ -67,6 +67,20 @@ pub fn TeamFile.of(
   today: Date,
   now: Moment,
 ) -> TeamFile? {
+  spec shared = months_to_share(all, schedule, today.year_month())
+  claim (result is none) == shared.is_empty()
+
+  // All that it takes from the prompts is those months' totals.
+  claim if result is some(file) {
+    file.months == shared.map(month => Totals.of(all, month, activities.all.size))
+      and (file.fingerprint == fingerprint and file.name == name and file.made_at_ms == now.ms())
+      and file.week_minutes == schedule.minutes_a_week()
+      and file.activities.map(listed => listed.name) == activities.all.map(own => own.name)
+      and every month in file.list_changes {
+        activities.changed_during(month.first_day(), month.last_day())
+      }
+  }
+
   months = months_to_share(all, schedule, today.year_month())
   TeamFile {
     fingerprint,
@@ -110,6 +124,8 @@ fn TeamFile.has_tidy_names(self) -> Bool {
 }
 
 pub fn TeamFile.is_possible(self) -> Bool {
+  claim never panics
+
   shortest_day <= @week_minutes <= 7 * longest_day
     and min_offered <= @activities.count(listed => listed.is_offered) <= max_offered
     and not @months.is_empty()

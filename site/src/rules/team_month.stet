@@ -23,6 +23,11 @@ pub fn TeamMonth.of(files: [TeamFile], month: YearMonth) -> TeamMonth {
     )
   }
 
+  claim is_permutation(
+    result.slices.map(slice => slice.activity),
+    in_team_use(having(files, [month]), [month]),
+  )
+
   present = having(files, [month])
   people = present.map(file => Counted.of(file, month))
   var slices = List<TeamSlice>()

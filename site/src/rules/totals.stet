@@ -23,6 +23,11 @@ pub fn Totals.of(all: [Asked], month: YearMonth, activities: Size) -> Totals {
   spec prompts = in_month(all, month)
   claim result.month == month and result.weights.size == activities
   claim every id in 0..activities { result.weights[id] == time_on(prompts, id) }
+  claim result.squares.size == activities and every id in 0..activities {
+    result.squares[id]
+      == prompts.sum(asked => if asked.activity() == id { asked.weight * asked.weight } else { 0 })
+  }
+
   claim result.missed_weight == time_missed(prompts)
   claim result.answered == Response.of(prompts).answered
   claim result.late == Response.of(prompts).late
@@ -46,6 +51,8 @@ pub fn Totals.of(all: [Asked], month: YearMonth, activities: Size) -> Totals {
 // Whether a month could have these totals, with an activity named on at least `least_days` days.
 // They may come from anywhere, so each number is bounded before it's used.
 pub fn Totals.is_possible(self, activities: Size, least_days: Int) -> Bool {
+  claim never panics
+
   days = @month.last_day().day
   (most_prompts, most_weight) = (days * max_prompts, days * heaviest)
   @weights.size == activities
