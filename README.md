@@ -68,21 +68,32 @@ The rules are in site/src/rules. The proofs are about that code, and say nothing
 - *Proved:* The pace of answers to come is that of the diary so far: those that named an activity, out of those, the misses and the "Not at work" answers outside days off. It's never more than the prompts. The forecast is the first number of days, up to 500, at which the margin foreseen would settle the question, and one is given whenever there's such a number. Missed prompts are only blamed when the difference alone would clear the margin.
 - *Only tested:* The margin that's foreseen after some days at that pace. It's compared with what more days of the same then give.
 
-It's also proved that no change to the diary loses a note, other than removing that very note, and that the page's one function for replacing or erasing a diary is only called after a yes. No notice of success is shown without a check that the save worked. The compiler checks that the only other writes to storage are those that start a diary, catch it up, make a change to it, or set the chime. All that the page draws, saves and loads is only tested. No test listens to the chime.
+It's also proved that no change to the diary loses a note, other than removing that very note, and that the page's one function for replacing or erasing a diary is only called after a yes. No notice of success pops up without a check that the save worked. The compiler checks that the only other writes to storage are those that start a diary, catch it up, make a change to it or to the team, or set the chime. All that the page draws, saves and loads is only tested. No test listens to the chime.
 
 ## The team
 
 Each person downloads a team file, with their name, their week's length, their activities, and totals for each finished month that's long enough by their own week. Anyone can then add those files on Team. The team is kept in the browser, apart from the diary and its backups, and the example has a made-up one.
 
-**If nobody's own shares have changed, the team's difference is zero.** Each person counts in proportion to the length of their week, and two months are compared on just the people who have both.
-- *Its limit:* A week's length is the one that was set when the file was made, and it's used for all of that file's months.
+**If nobody's own shares have changed, the team's difference is zero.** Each person counts in proportion to the length of their week, and two months are compared on just the people who have both. Activities are matched by name, ignoring case.
+- *Proved:* A team's share, and each end of its range, is the weighted mean of the exact ones in those people's files, to the nearest point. If each person who has both months has the same exact share of an activity in both, its difference is zero. Whoever lacks a month is named as not counted. A difference gets its verdict by the rule that Months uses.
+- *Only tested:* The size of the margins, which is compared with the slow model on drawn teams. Tests also cover which activities get a row and how they're spelled, the order of names, the counts of prompts, and the warning that a list changed.
+- *Its limit:* A week's length is the one that was set when the file was made, and it's used for all of that file's months. The same goes for which activities are on offer.
 
-**No diary counts twice.** A diary's later file replaces its earlier one, even under a new name or after a backup was restored. A file is refused if it's older than that diary's present one, another diary's under a name that's taken, a 51st person's, a backup, damaged, or has impossible totals.
+**No diary counts twice.** A diary's later file replaces its earlier one, even under a new name or after a backup was restored. A file knows its diary by a fingerprint, which is made from the random seed that the diary began with.
+- *Proved:* The team never has two files with one fingerprint, or more than 50. A file that has been read is refused just when it's older than that diary's present one, another diary's under a name that's taken, or a 51st person's. The team is then as it was. Adding or removing one person changes nobody else's file.
+- *Checked at run time:* A file is refused if it's a backup, if its checksum is wrong, or if its totals are impossible, as when there are too few answers for them.
+- *Only tested:* A diary's fingerprint is its own, and is the same in its backups. Every real month passes that check of the totals.
+- *Its limit:* A file's age is by the clock of the device that made it. A file isn't signed, so whoever forges one with care can choose its figures, or pass as a second person. Two of 50 diaries have the same seed, and are taken for one, about once in three million teams.
 
-**Nothing on Team changes your own answers or figures.**
+**Nothing on Team changes your own answers or figures.** The compiler checks that making a file writes nothing to storage, and that a change to the team is given nothing but the team.
+- *Only tested:* Adding and removing people leaves the saved diary, Week, Months and Record as they were. The team is in no backup, and the example's team isn't saved.
+- *Its limit:* The team and the diary share the browser's 5 MB. Fifty people with three years each take about 0.6 MB, which is two years of the heaviest diary.
 
-**A team file gives away no note or question, and not the day or time of any prompt or answer.**
-- *Its limit:* Whoever holds a file can read that person's monthly totals.
+**A team file gives away no note or question, and not the day or time of any prompt or answer.** The code that makes it is never given the notes or the questions. It says when it was made, and in which of its months the list of activities changed.
+- *Proved:* It has just the finished months that are long enough, and there's no file without one. For each, it has the numbers of answered, late and missed prompts, the weight of the missed ones, and the sums of each activity's weights and of their squares.
+- *Only tested:* Its text has nothing more, and is the same whichever days and moments the answers had.
+- *Its limit:* Whoever holds a file can read that person's monthly totals. They can also be worked out on Team, by removing people, and with one person counted they're what Team shows.
+- *Its limit:* The seed decides when prompts come, and has only 32 bits. The fingerprint hashes it 200,000 times, so trying every seed takes some 10^15 hashes. That's about half a day on a fast graphics card, after which someone who knew your hours could work out when you're asked, though not what you answered.
 
 ## The method
 
