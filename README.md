@@ -7,7 +7,7 @@ A diary that asks what you're doing at a few random moments, and builds an hones
     stet prove
     stet release        # writes the site to site/dist, which works from any folder
 
-Give your working hours, and leave the tab open. When it calls, by a chime, a notification and its title, tap your activity or press its digit. Or choose **Look around an example**, to try everything on three made-up months.
+Give your working hours, and leave the tab open. When it calls, by a chime, a notification and its title, tap your activity or press its digit. If it's a bad time, press **Ask me in 30 minutes**. Or choose **Look around an example**, to try everything on three made-up months.
 
 - **Today** has the prompt, the day so far, and notes that you volunteer.
 - **Week** has each activity's share, its margin of error, its hours, and how far missed prompts could move it.
@@ -69,6 +69,16 @@ The rules are in site/src/rules. The proofs are about that code, and say nothing
 - *Only tested:* The margin that's foreseen after some days at that pace. It's compared with what more days of the same then give.
 
 It's also proved that no change to the diary loses a note, other than removing that very note, and that the page's one function for replacing or erasing a diary is only called after a yes. No notice of success pops up without a check that the save worked. The compiler checks that the only other writes to storage are those that start a diary, catch it up, make a change to it or to the team, or set the chime. All that the page draws, saves and loads is only tested. No test listens to the chime.
+
+## Putting a prompt off
+
+**Ask me in 30 minutes** takes a prompt off the card, the title and the "more waiting" count, and its row on Today says when it's due back. The page then calls again, though a newer prompt stays in front. "Answer", there or in Record, brings it back at once with no call. None of this is saved, so a reload or another tab shows the prompt as usual. The example goes by its own clock, and doesn't call.
+
+**While the tab stays open, a prompt that was put off always comes back, unless it has been answered.** It's still late after five minutes, and missed after two hours. So once a prompt is more than 89 minutes old, the button is disabled, and the card says why. That leaves the minute by which a browser may hold back a hidden tab. In the example, a skip that would leave such a prompt missed stops at its return.
+
+**The page never calls for a prompt that has an answer.** An answer in another tab ends the wait, so Undo then shows the prompt at once, with no call.
+
+**Putting off one prompt never hides, delays or silences another.** Each return has a chime and a notification of its own.
 
 ## The team
 
