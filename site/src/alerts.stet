@@ -18,8 +18,10 @@ var shown: Notification? = none
 
 pub live is_chime_on = @chime.value
 
-// The moment of the newest prompt that's waiting, even while the example is on show.
-pub live calling = state.own_asked.last_where(answering.needs_answer)?.prompt.at
+// The person's own prompts that need an answer, even while the example is on show.
+live waiting = state.own_asked.filter(asked => answering.needs_answer(asked, state.own_put_off))
+
+pub live calling = @waiting.last()?.prompt.at
 
 task announce {
   restart on @calling

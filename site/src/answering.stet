@@ -3,22 +3,30 @@ import locale
 import widgets/toasts
 import ./rules/asked { Asked }
 import ./rules/prompt { Reply }
+import ./rules/put_off { PutOff }
 import ./state
+
+pub type Tap = reply(Reply) | cant_remember | ask_later
 
 // The moments that someone has said they can't remember. Their prompts will close as missed.
 var set_aside = Set<Moment>()
 
-pub live waiting = state.all_asked.filter(needs_answer)
+pub live waiting = state.all_asked.filter(asked => needs_answer(asked, state.put_off))
 
 // The newest comes first, since it may still be answered on time.
 pub live current = @waiting.last()
 
 // An earlier prompt may take this one's place, and the pause keeps a double tap off it.
-pub action reply(given: Reply?) {
+pub action respond(tap: Tap) {
   skip if running
 
   asked = @current else return
-  if given is some(chosen) { record(asked, chosen) } else { @set_aside.add(asked.prompt.at) }
+  match tap {
+    :reply(given) => record(asked, given)
+    :cant_remember => @set_aside.add(asked.prompt.at)
+    :ask_later => ask_later(asked)
+  }
+
   await sleep(600ms)
 }
 
@@ -34,10 +42,24 @@ fn record(asked: Asked, given: Reply) {
   }
 }
 
-pub fn needs_answer(asked: Asked) -> Bool { asked.status is :waiting and not is_set_aside(asked) }
-
-pub fn is_set_aside(asked: Asked) -> Bool {
-  asked.status is :waiting and @set_aside.has(asked.prompt.at)
+fn ask_later(asked: Asked) {
+  if not state.ask_later(asked) {
+    time = locale.moment_time(asked.prompt.at)
+    toasts.show("It's too late to put off the prompt from {time}.", kind: :warning)
+  }
 }
 
-pub fn take_up(asked: Asked) { @set_aside.swap_remove(asked.prompt.at) }
+pub fn needs_answer(asked: Asked, put_off: PutOff) -> Bool {
+  asked.status is :waiting
+    and not @set_aside.has(asked.prompt.at)
+    and put_off.back_at(asked) is none
+}
+
+pub fn can_take_up(asked: Asked) -> Bool {
+  asked.status is :waiting and not needs_answer(asked, state.put_off)
+}
+
+pub fn take_up(asked: Asked) {
+  @set_aside.swap_remove(asked.prompt.at)
+  state.ask_now(asked)
+}

@@ -5,6 +5,7 @@ import ./rules/asked { Asked, asked_by }
 import ./rules/diary { Diary, Note }
 import ./rules/example { Example }
 import ./rules/prompt { ActivityId, Reply }
+import ./rules/put_off { PutOff }
 import ./rules/question { Question }
 import ./rules/schedule { Schedule, date_at, moment_on }
 import ./rules/team { Team }
@@ -19,6 +20,9 @@ var real_now = Clock.now()
 // While this is open, the screens show and change it, and the saved diary keeps time behind it.
 var example: Example? = none
 
+// It isn't saved, so a reload or another tab shows every prompt.
+pub var own_put_off = PutOff()
+
 pub live own_diary = @saved.value
 pub live diary = if @example is some(open) { some(open.diary) } else { @own_diary }
 pub live now = @example?.now else @real_now
@@ -31,6 +35,8 @@ pub live all_asked = if @example is some(open) {
 } else {
   @own_asked
 }
+
+pub live put_off = if @example is some(open) { open.put_off } else { @own_put_off }
 
 pub live is_unreadable = @saved.is_unreadable
 pub live has_save_failed = @saved.has_failed
@@ -47,8 +53,10 @@ task keep_time {
 
   loop {
     catch_up()
-    next_prompt = @saved.value?.next_prompt(@real_now) else (@real_now + tick_length)
-    await sleep(min(next_prompt - @real_now, tick_length))
+    next_tick = @real_now + tick_length
+    next_prompt = @saved.value?.next_prompt(@real_now) else next_tick
+    next_return = @own_put_off.next_return() else next_tick
+    await sleep(min(min(next_prompt, next_return), next_tick) - @real_now)
   }
 }
 
@@ -66,6 +74,8 @@ fn catch_up() {
   if @saved.value is some(own) and not own.shifts_due(moment).is_empty() {
     @saved.change(it => if edit it is some(latest) { latest.catch_up(moment) })
   }
+
+  _ = @own_put_off.bring_back(@own_asked, moment)
 }
 
 // The days that are due are drawn first, so that a change can't reach back over them. They're those
@@ -84,6 +94,17 @@ fn change<E>(make_change: pure fn(edit Diary, Moment) fails E) {
 pub fn change_team<R: Owned>(make_change: pure fn(edit Team) -> R) -> R {
   if edit @example is some(open) { return make_change(edit open.team) }
   @saved_team.change(it => make_change(edit it))
+}
+
+// Returns false if it's too late for that.
+pub fn ask_later(asked: Asked) -> Bool {
+  if edit @example is some(open) { return open.put_off.add(asked, open.now) }
+  @real_now = Clock.now()
+  @own_put_off.add(asked, @real_now)
+}
+
+pub fn ask_now(asked: Asked) {
+  if edit @example is some(open) { open.put_off.cancel(asked) } else { @own_put_off.cancel(asked) }
 }
 
 pub fn open_example() { @example = Example() }

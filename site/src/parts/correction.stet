@@ -11,7 +11,7 @@ pub view Correction(asked: Asked, when: Str) {
     <button class="link" aria-label="Not at work at {when}" on.click={state.mark_away([asked])}>
       "Not at work"
     </button>
-  } else if answering.is_set_aside(asked) {
+  } else if answering.can_take_up(asked) {
     <button class="link" aria-label="Answer {when}" on.click={answering.take_up(asked)}>
       "Answer"
     </button>

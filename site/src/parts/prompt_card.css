@@ -37,11 +37,11 @@ kbd { border-color: #d9d2c2; background: none; color: #6b665b }
 footer { display: flex; flex-wrap: wrap; align-items: center; gap: 0.5rem }
 footer p { flex: 1 1 14rem; max-width: none; color: #c5dcdb; font-size: 0.92rem }
 footer button { width: auto; padding: 0.5rem 0.9rem; border: 1px solid #6c9a9b; border-radius: 10px; color: inherit }
-footer button:hover { background: #ffffff1f }
+footer button:enabled:hover { background: #ffffff1f }
 
 .compact { grid-template-columns: auto 1fr; gap: 0.6rem 1rem; padding: 0.9rem 1.1rem }
 .compact h2 { font-size: 1.4rem }
-.compact footer { grid-area: 1 / 2 }
+.compact footer { grid-area: 1 / 2; justify-content: end }
 .compact footer p { text-align: end }
 .compact .choices { grid-column: 1 / -1; display: flex; flex-wrap: wrap; gap: 0.4rem }
 .compact .choices button { flex: auto; justify-content: center; width: auto; min-height: 2.5rem; padding-inline: 0.6rem; font-size: 0.88rem }
@@ -49,7 +49,7 @@ footer button:hover { background: #ffffff1f }
 
 @media (max-width: 44rem) {
   .compact { grid-template-columns: 1fr }
-  .compact footer { grid-area: auto }
+  .compact footer { grid-area: auto; justify-content: start }
   .compact footer p { flex-basis: 9rem; text-align: start }
 }
 

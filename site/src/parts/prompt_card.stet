@@ -3,12 +3,14 @@ import ../answering
 import ../rules/activities { Activities }
 import ../rules/asked { Asked }
 import ../rules/prompt { on_time_window, recall_window }
+import ../rules/put_off { can_put_off }
 import ../state
 import ./activity_label { ActivityLabel }
 
 pub view PromptCard(asked: Asked, activities: Activities, is_compact: Bool) {
   live at = asked.prompt.at
   live is_fresh = state.now - @at <= on_time_window
+  live can_wait = can_put_off(asked, state.now)
   live earlier = answering.waiting.size - 1
 
   <section class="prompt" class.compact={is_compact} aria-label="Prompt" key={asked.id()}>
@@ -28,7 +30,7 @@ pub view PromptCard(asked: Asked, activities: Activities, is_compact: Bool) {
           class="plain"
           aria-label={activity.name}
           aria-keyshortcuts="{position + 1}"
-          on.click={answering.reply(:doing(activity.id))}
+          on.click={answering.respond(:reply(:doing(activity.id)))}
         >
           <ActivityLabel activity={activity}/>
           <kbd class="wide-only">"{position + 1}"</kbd>
@@ -42,14 +44,19 @@ pub view PromptCard(asked: Asked, activities: Activities, is_compact: Bool) {
         } else {
           "This will count as late, or as missed after {locale.moment_time(@at + recall_window)}."
         }
+        if not @can_wait { " It's too late to put it off." }
         if @earlier > 0 { " {@earlier} more waiting." }
       </p>
-      <button class="plain" aria-keyshortcuts="0" on.click={answering.reply(:not_at_work)}>
+      <button class="plain" aria-keyshortcuts="0" on.click={answering.respond(:reply(:not_at_work))}>
         "Not at work"
       </button>
       if not @is_fresh {
-        <button class="plain" on.click={answering.reply(none)}>"Can't remember"</button>
+        <button class="plain" on.click={answering.respond(:cant_remember)}>"Can't remember"</button>
       }
+      // It's last, so that it stays under the pointer when an older prompt takes this one's place.
+      <button class="plain" disabled={not @can_wait} on.click={answering.respond(:ask_later)}>
+        "Ask me in 30 minutes"
+      </button>
     </footer>
   </section>
 }

@@ -2,9 +2,11 @@
 // kept by the same rules as a real diary, on a clock of its own.
 import random { Rng }
 import time { Date, YearMonth }
+import ./asked { asked_by }
 import ./diary { Diary }
 import ./example_team { example_team }
 import ./prompt { Reply }
+import ./put_off { PutOff }
 import ./question { Question }
 import ./schedule { Schedule, moment_on, office_hours }
 import ./team { Team }
@@ -14,7 +16,7 @@ const first_day = Date { year: 2026, month: 9, day: 1 }
 const last_day = Date { year: 2026, month: 11, day: 26 }
 const sick_day = Date { year: 2026, month: 9, day: 17 }
 
-pub data Example { diary: Diary, now: Moment, team: Team }
+pub data Example { diary: Diary, now: Moment, team: Team, put_off: PutOff = PutOff() }
 
 // It opens on the last afternoon, with a prompt waiting.
 pub fn Example.new() -> Example {
@@ -46,6 +48,7 @@ pub fn Example.skip_to_next_prompt(edit self) {
   }
 
   @now = @diary.next_prompt(@now) else @now
+  _ = @put_off.bring_back(asked_by(@diary.days, @now), @now)
 }
 
 // She sampled more heavily while the survey returns were coming in.

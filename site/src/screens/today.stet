@@ -98,7 +98,11 @@ view AskedRow(asked: Asked, activities: Activities) {
 
   <li>
     <time>{@time}</time>
-    <AnswerLabel asked={asked} activities={activities}/>
+    if state.put_off.back_at(asked) is some(back) {
+      <span>"Back at {locale.moment_time(back)}"</span>
+    } else {
+      <AnswerLabel asked={asked} activities={activities}/>
+    }
     <StatusBadge status={asked.status}/>
     <Correction asked={asked} when={@time}/>
   </li>

@@ -1,0 +1,241 @@
+import json
+import messages
+import test_tabs { BrowserTab, css, open_blank_tab, open_tab, wait }
+import ./helpers { date_of, saved_diary, usual_diary, wait_until }
+
+with test_tabs
+with Intl = messages.English { offset: 0s }
+
+const later = "Ask me in 30 minutes"
+const asking = "● What are you doing?"
+
+fn today_at(hour: Int, minute: Int) -> Moment {
+  date_of("2027-03-01").start_of_day() + 1h * hour + 1m * minute
+}
+
+// A wait is rounded down to whole milliseconds, which would leave the clock just short.
+fn wait_till(hour: Int, minute: Int) { wait_until(today_at(hour, minute) + 1ms) }
+
+// A day of six prompts, which begin at 10:12, after a week of answers. Notifications are allowed.
+fn open_day(second: (Int, Int) = (11, 30)) -> BrowserTab {
+  var diary = usual_diary("2027-02-22", "2027-02-26")
+  diary.catch_up(today_at(9, 0))
+  var text = json.encode(diary)
+  for index, (hour, minute) in [(10, 12), second, (12, 55), (14, 0), (15, 0), (16, 0)] {
+    drawn = diary.days[date_of("2027-03-01")].prompts[index].at
+    text = text.replace(json.encode(drawn), json.encode(today_at(hour, minute)))
+  }
+
+  tab = open_blank_tab()
+  tab.store(:local, "chime", "false")
+  tab.store(:local, "diary", text)
+  tab.set_allowed(:notifications, true)
+  tab.visit("/")
+  if tab.is_visible("Notify me") { tab.click("Notify me") }
+  tab
+}
+
+fn put_off_first(second: (Int, Int) = (11, 30)) -> BrowserTab {
+  tab = open_day(second: second)
+  wait_till(10, 13)
+  tab.click(later)
+  tab
+}
+
+// The time of the prompt that's on the card, or nothing.
+fn card(tab: BrowserTab) -> Text {
+  tab.texts(css(".prompt .eyebrow")).join("").replace("Chance picked ", "")
+}
+
+fn more_waiting(tab: BrowserTab) -> Bool { tab.has_text(css(".deadline"), " 1 more waiting.") }
+
+fn first_row(tab: BrowserTab) -> List<Text> { tab.texts(css(".asked li:first-child > *")) }
+
+test "a prompt that's put off leaves every screen, and is back in thirty minutes" {
+  tab = open_day()
+  wait_till(10, 13)
+  expect card(tab) == "10:12 AM" and tab.title() == asking
+  stored = tab.stored_keys(:local).map(key => tab.stored(:local, key))
+  tab.click(later)
+  expect card(tab) == "" and tab.title() == "Today · Random Moment"
+  expect first_row(tab) == ["10:12 AM", "Back at 10:43 AM", "Waiting", "Answer"]
+  expect tab.stored_keys(:local).map(key => tab.stored(:local, key)) == stored
+  tab.click("Week")
+  expect card(tab) == ""
+  tab.click("Today")
+
+  tab.hide()
+  wait_till(10, 42)
+  expect tab.title() == "Today · Random Moment"
+  wait_till(10, 43)
+  expect tab.title() == asking
+  wait_till(10, 44)
+  tab.show()
+  tab.click("Meetings")
+  expect first_row(tab) == ["10:12 AM", "Meetings", "Late", "Undo"]
+}
+
+test "Week's figures and counts are the same after a prompt is put off" {
+  set_time_limit(120s)
+  tab = open_day()
+  wait_till(10, 13)
+  tab.click("Week")
+  before = tab.texts(css("main > :not(.prompt)"))
+  expect before.join("").contains("80%")
+  tab.click(later)
+  expect card(tab) == "" and tab.texts(css("main > :not(.prompt)")) == before
+}
+
+test "Answer brings a prompt back at once" {
+  set_time_limit(120s)
+  (screen, button) = each(("Record", "Answer Mar 1, 2027, 10:12 AM"), ("Today", "Answer 10:12 AM"))
+  tab = open_day()
+  wait_till(10, 13)
+  tab.click("Week")
+  tab.click(later)
+  wait_till(10, 15)
+  tab.click(screen)
+  tab.click(button)
+  expect card(tab) == "10:12 AM"
+  wait_till(10, 16)
+  tab.click(css(".prompt button", showing: "Analysis"))
+  tab.click("Today")
+  expect first_row(tab) == ["10:12 AM", "Analysis", "Answered", "Undo"]
+}
+
+test "a prompt can be put off again" {
+  tab = put_off_first()
+  wait_till(10, 45)
+  tab.click(later)
+  expect first_row(tab)[1] == "Back at 11:15 AM"
+  wait_till(11, 29)
+  expect card(tab) == "10:12 AM"
+}
+
+test "a newer prompt comes as usual, and stays in front of one that comes back" {
+  tab = put_off_first(second: (10, 30))
+  wait_till(10, 30)
+  expect card(tab) == "10:30 AM" and not tab.has_text(css(".deadline"), "more waiting")
+  wait_till(10, 43)
+  expect card(tab) == "10:30 AM" and more_waiting(tab)
+  tab.click("Meetings")
+  expect card(tab) == "10:12 AM"
+}
+
+test "a double tap puts off one prompt, and each comes back at its own time" {
+  tab = open_day(second: (10, 30))
+  wait_till(10, 31)
+  tab.click(later)
+  tab.click(each(later, "Meetings"))
+  expect card(tab) == "10:12 AM"
+  wait_till(10, 33)
+  tab.click(later)
+  wait_till(11, 0)
+  expect card(tab) == ""
+  wait_till(11, 1)
+  expect card(tab) == "10:30 AM" and not more_waiting(tab)
+  tab.click("Meetings")
+  wait_till(11, 2)
+  expect card(tab) == ""
+  wait_till(11, 3)
+  expect card(tab) == "10:12 AM"
+}
+
+test "another tab still shows the prompt, and can answer it" {
+  tab = put_off_first()
+  other = open_tab("/")
+  wait_till(10, 20)
+  other.click("Meetings")
+  expect first_row(tab) == ["10:12 AM", "Meetings", "Late", "Undo"]
+  wait_till(10, 44)
+  expect card(tab) == ""
+}
+
+test "undoing another tab's answer shows the prompt at once" {
+  tab = put_off_first()
+  open_tab("/").click("Meetings")
+  tab.click("Undo 10:12 AM")
+  expect card(tab) == "10:12 AM" and first_row(tab)[1] == "No answer"
+}
+
+test "a reload shows the prompt at once" {
+  tab = put_off_first()
+  wait_till(10, 20)
+  tab.reload()
+  expect card(tab) == "10:12 AM"
+}
+
+test "the thirty minutes run from the press, and not from the page's last tick" {
+  tab = open_day()
+  wait_until(today_at(10, 13) + 20s)
+  tab.click(later)
+  wait_until(today_at(10, 43) + 19s)
+  expect card(tab) == ""
+  wait(1s)
+  expect card(tab) == "10:12 AM"
+}
+
+// Leaves the first prompt alone on the card, nearly an hour and a half after it came.
+fn open_at_last_chance() -> BrowserTab {
+  tab = open_day()
+  wait_till(11, 31)
+  tab.click("Analysis")
+  wait_until(today_at(11, 41) - 1s)
+  tab
+}
+
+test "a prompt that's put off at the last chance is back in time to be answered" {
+  tab = open_at_last_chance()
+  tab.click(later)
+  wait_till(12, 11)
+  expect tab.is_disabled(later)
+  tab.click("Meetings")
+  expect first_row(tab)[..3] == ["10:12 AM", "Meetings", "Late"]
+}
+
+test "a prompt that would be missed before it came back stays on the card, which says why" {
+  tab = open_at_last_chance()
+  expect not tab.has_text(css(".deadline"), "too late")
+
+  // A reload puts the page's ticks out of step, so the button can still be pressed.
+  tab.reload()
+  wait(10s)
+  tab.click(later)
+  expect tab.is_visible("It's too late to put off the prompt from 10:12 AM.")
+  expect card(tab) == "10:12 AM" and tab.is_disabled(later)
+  expect tab.has_text(css(".deadline"), "It's too late to put it off.")
+}
+
+fn open_example(tab: BrowserTab) {
+  tab.click("Settings")
+  tab.click("Look around an example")
+  tab.click("Today")
+}
+
+test "the example goes by its own clock, and leaves the saved diary alone" {
+  set_time_limit(120s)
+  tab = open_day()
+  before = saved_diary(tab)
+  open_example(tab)
+  expect card(tab) == "2:14 PM"
+  tab.click(later)
+  wait(31m)
+  expect card(tab) == "" and tab.is_visible("Back at 2:44 PM")
+  tab.click("Skip to the next prompt")
+  expect card(tab) == "3:39 PM" and more_waiting(tab) and not tab.is_visible("Back at 2:44 PM")
+  expect saved_diary(tab) == before
+}
+
+test "Answer works in the example, and a new example has nothing put off" {
+  set_time_limit(120s)
+  tab = open_day()
+  open_example(tab)
+  tab.click(later)
+  tab.click("Answer 2:14 PM")
+  wait(1s)
+  tab.click(later)
+  expect card(tab) == ""
+  tab.click("Leave the example")
+  open_example(tab)
+  expect card(tab) == "2:14 PM"
+}
