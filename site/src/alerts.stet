@@ -3,6 +3,7 @@ import browser
 import locale
 import storage
 import ./answering
+import ./rules/asked { Asked }
 import ./state
 
 pub type Permission = not_asked | granted | blocked | unsupported
@@ -31,7 +32,27 @@ task announce {
   if at <= @announced_until { return }
   @announced_until = at
   if @is_chime_on { ring() }
-  await notify(at)
+  notification = notify(at, "prompt-{at.ms()}") else return
+  @shown = notification
+  await focus_on_click(notification)
+}
+
+// Each prompt that comes back has a notification of its own, so that it takes no other's place.
+pub action call_again(back: Asked) {
+  overlap if running
+
+  if @is_chime_on { ring() }
+
+  // Another tab may still show the first notification, and one with its tag would come silently.
+  notification = notify(back.prompt.at, "again-{back.id()}-{Clock.now().ms()}") else return
+  _ = await race(() => await focus_on_click(notification), () => await until not @waiting.has(back))
+
+  notification.close()
+}
+
+fn focus_on_click(notification: Notification) {
+  _ = await notification.next_click()
+  window.focus()
 }
 
 // Someone may change their mind in the browser's own settings.
@@ -42,22 +63,18 @@ task follow_permission {
   }
 }
 
-fn notify(at: Moment) {
-  if current_permission() is not :granted { return }
+fn notify(at: Moment, tag: Str) -> Notification? {
+  if current_permission() is not :granted { return none }
 
   // A phone's browser refuses this. The tag keeps two open tabs from showing one each.
-  notification = Notification(
+  Notification(
     "What are you doing?",
     body: "Chance picked {locale.moment_time(at)}.",
     require_interaction: true,
-    tag: "prompt-{at.ms()}",
+    tag: tag,
   ) catch _ {
-    return
+    return none
   }
-
-  @shown = notification
-  _ = await notification.next_click()
-  window.focus()
 }
 
 pub action ask_permission() {
@@ -81,8 +98,9 @@ pub fn set_chime(is_on: Bool) {
   if is_on { ring() }
 }
 
+// A prompt may come just as another comes back, and each has its chime.
 action ring() {
-  skip if running
+  overlap if running
 
   if not window.supports("AudioContext") { return }
   audio = AudioContext()

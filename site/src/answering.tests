@@ -47,11 +47,17 @@ fn card(tab: BrowserTab) -> Text {
   tab.texts(css(".prompt .eyebrow")).join("").replace("Chance picked ", "")
 }
 
+// The time of the prompt that each notification so far was for.
+fn calls(tab: BrowserTab) -> List<Text> {
+  tab.browser_messages().map(message => message.replace("What are you doing?: Chance picked ", ""))
+}
+
 fn more_waiting(tab: BrowserTab) -> Bool { tab.has_text(css(".deadline"), " 1 more waiting.") }
 
 fn first_row(tab: BrowserTab) -> List<Text> { tab.texts(css(".asked li:first-child > *")) }
 
 test "a prompt that's put off leaves every screen, and is back in thirty minutes" {
+  set_time_limit(120s)
   tab = open_day()
   wait_till(10, 13)
   expect card(tab) == "10:12 AM" and tab.title() == asking
@@ -66,9 +72,9 @@ test "a prompt that's put off leaves every screen, and is back in thirty minutes
 
   tab.hide()
   wait_till(10, 42)
-  expect tab.title() == "Today · Random Moment"
+  expect tab.title() == "Today · Random Moment" and calls(tab) == ["10:12 AM."]
   wait_till(10, 43)
-  expect tab.title() == asking
+  expect tab.title() == asking and calls(tab) == ["10:12 AM.", "10:12 AM."]
   wait_till(10, 44)
   tab.show()
   tab.click("Meetings")
@@ -86,7 +92,7 @@ test "Week's figures and counts are the same after a prompt is put off" {
   expect card(tab) == "" and tab.texts(css("main > :not(.prompt)")) == before
 }
 
-test "Answer brings a prompt back at once" {
+test "Answer brings a prompt back at once, with no call then or later" {
   set_time_limit(120s)
   (screen, button) = each(("Record", "Answer Mar 1, 2027, 10:12 AM"), ("Today", "Answer 10:12 AM"))
   tab = open_day()
@@ -101,6 +107,15 @@ test "Answer brings a prompt back at once" {
   tab.click(css(".prompt button", showing: "Analysis"))
   tab.click("Today")
   expect first_row(tab) == ["10:12 AM", "Analysis", "Answered", "Undo"]
+  wait_till(10, 44)
+  expect calls(tab).size == 1
+}
+
+test "Answer cancels the later call, even if no answer follows" {
+  tab = put_off_first()
+  tab.click("Answer 10:12 AM")
+  wait_till(10, 44)
+  expect card(tab) == "10:12 AM" and calls(tab).size == 1
 }
 
 test "a prompt can be put off again" {
@@ -108,21 +123,44 @@ test "a prompt can be put off again" {
   wait_till(10, 45)
   tab.click(later)
   expect first_row(tab)[1] == "Back at 11:15 AM"
+  wait_till(11, 14)
+  expect calls(tab).size == 2
+  wait_till(11, 15)
+  expect calls(tab).size == 3
   wait_till(11, 29)
-  expect card(tab) == "10:12 AM"
+  expect card(tab) == "10:12 AM" and calls(tab) == ["10:12 AM.", "10:12 AM.", "10:12 AM."]
 }
 
 test "a newer prompt comes as usual, and stays in front of one that comes back" {
   tab = put_off_first(second: (10, 30))
   wait_till(10, 30)
   expect card(tab) == "10:30 AM" and not tab.has_text(css(".deadline"), "more waiting")
+  expect calls(tab) == ["10:12 AM.", "10:30 AM."]
   wait_till(10, 43)
   expect card(tab) == "10:30 AM" and more_waiting(tab)
+  expect calls(tab) == ["10:12 AM.", "10:30 AM.", "10:12 AM."]
   tab.click("Meetings")
-  expect card(tab) == "10:12 AM"
+  expect card(tab) == "10:12 AM" and calls(tab).size == 3
+}
+
+test "a prompt that comes just as another comes back has its own call" {
+  tab = put_off_first(second: (10, 43))
+  wait_till(10, 44)
+  expect calls(tab).sorted() == ["10:12 AM.", "10:12 AM.", "10:43 AM."]
+}
+
+test "a prompt that has come back doesn't call again after Undo or Can't remember" {
+  tab = put_off_first()
+  wait_till(10, 44)
+  (tap, correction) = each(("Meetings", "Undo 10:12 AM"), ("Can't remember", "Answer 10:12 AM"))
+  tab.click(tap)
+  tab.click(correction)
+  wait_till(11, 29)
+  expect card(tab) == "10:12 AM" and calls(tab).size == 2
 }
 
 test "a double tap puts off one prompt, and each comes back at its own time" {
+  set_time_limit(120s)
   tab = open_day(second: (10, 30))
   wait_till(10, 31)
   tab.click(later)
@@ -131,14 +169,14 @@ test "a double tap puts off one prompt, and each comes back at its own time" {
   wait_till(10, 33)
   tab.click(later)
   wait_till(11, 0)
-  expect card(tab) == ""
+  expect card(tab) == "" and calls(tab).size == 2
   wait_till(11, 1)
-  expect card(tab) == "10:30 AM" and not more_waiting(tab)
+  expect card(tab) == "10:30 AM" and not more_waiting(tab) and calls(tab)[2..] == ["10:30 AM."]
   tab.click("Meetings")
   wait_till(11, 2)
   expect card(tab) == ""
   wait_till(11, 3)
-  expect card(tab) == "10:12 AM"
+  expect card(tab) == "10:12 AM" and calls(tab)[2..] == ["10:30 AM.", "10:12 AM."]
 }
 
 test "another tab still shows the prompt, and can answer it" {
@@ -148,7 +186,7 @@ test "another tab still shows the prompt, and can answer it" {
   other.click("Meetings")
   expect first_row(tab) == ["10:12 AM", "Meetings", "Late", "Undo"]
   wait_till(10, 44)
-  expect card(tab) == ""
+  expect card(tab) == "" and calls(tab).size == 1
 }
 
 test "undoing another tab's answer shows the prompt at once" {
@@ -156,13 +194,17 @@ test "undoing another tab's answer shows the prompt at once" {
   open_tab("/").click("Meetings")
   tab.click("Undo 10:12 AM")
   expect card(tab) == "10:12 AM" and first_row(tab)[1] == "No answer"
+  wait_till(10, 44)
+  expect calls(tab).size == 1
 }
 
-test "a reload shows the prompt at once" {
+test "a reload shows the prompt at once, with no call then or later" {
   tab = put_off_first()
   wait_till(10, 20)
   tab.reload()
   expect card(tab) == "10:12 AM"
+  wait_till(10, 44)
+  expect calls(tab).size == 1
 }
 
 test "the thirty minutes run from the press, and not from the page's last tick" {
@@ -223,7 +265,19 @@ test "the example goes by its own clock, and leaves the saved diary alone" {
   expect card(tab) == "" and tab.is_visible("Back at 2:44 PM")
   tab.click("Skip to the next prompt")
   expect card(tab) == "3:39 PM" and more_waiting(tab) and not tab.is_visible("Back at 2:44 PM")
-  expect saved_diary(tab) == before
+  expect saved_diary(tab) == before and calls(tab).is_empty()
+}
+
+test "a real prompt comes back by the real clock, behind the example" {
+  set_time_limit(120s)
+  tab = put_off_first()
+  open_example(tab)
+  tab.click("Skip to the next prompt")
+  wait_till(10, 42)
+  expect not tab.is_visible("Your own diary has a prompt waiting.") and calls(tab).size == 1
+  wait_till(10, 43)
+  expect tab.is_visible("Your own diary has a prompt waiting.") and calls(tab).size == 2
+  expect tab.title() == asking
 }
 
 test "Answer works in the example, and a new example has nothing put off" {

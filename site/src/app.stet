@@ -43,7 +43,9 @@ view Page() {
 
   // A key that's held down would go on to answer the prompts that are waiting behind this one.
   fn press(key: KeyEvent) {
-    if not key.repeat and @listener.press(key, @commands) is some(reply) { answering.respond(:reply(reply)) }
+    if not key.repeat and @listener.press(key, @commands) is some(reply) {
+      answering.respond(:reply(reply))
+    }
   }
 
   <div on.keydown={press(event)}>

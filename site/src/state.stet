@@ -1,6 +1,7 @@
 // The diary and the team that are open, the time, and every way to change them.
 import storage
 import time { Date }
+import ./alerts
 import ./rules/asked { Asked, asked_by }
 import ./rules/diary { Diary, Note }
 import ./rules/example { Example }
@@ -75,7 +76,7 @@ fn catch_up() {
     @saved.change(it => if edit it is some(latest) { latest.catch_up(moment) })
   }
 
-  _ = @own_put_off.bring_back(@own_asked, moment)
+  for asked in @own_put_off.bring_back(@own_asked, moment) { alerts.call_again(asked) }
 }
 
 // The days that are due are drawn first, so that a change can't reach back over them. They're those

@@ -47,7 +47,11 @@ pub view PromptCard(asked: Asked, activities: Activities, is_compact: Bool) {
         if not @can_wait { " It's too late to put it off." }
         if @earlier > 0 { " {@earlier} more waiting." }
       </p>
-      <button class="plain" aria-keyshortcuts="0" on.click={answering.respond(:reply(:not_at_work))}>
+      <button
+        class="plain"
+        aria-keyshortcuts="0"
+        on.click={answering.respond(:reply(:not_at_work))}
+      >
         "Not at work"
       </button>
       if not @is_fresh {
