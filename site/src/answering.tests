@@ -189,6 +189,27 @@ test "another tab still shows the prompt, and can answer it" {
   expect card(tab) == "" and calls(tab).size == 1
 }
 
+test "a tab that missed another's answer doesn't call for that prompt" {
+  tab = put_off_first()
+  wait_until(today_at(10, 43) - 1s)
+  var diary = saved_diary(tab)
+  diary.answer(date_of("2027-03-01"), 0, :doing(3), Clock.now())
+  tab.store(:local, "diary", json.encode(diary), is_heard: false)
+  wait(2s)
+  expect calls(tab).size == 1 and tab.title() == "Today · Random Moment"
+  expect first_row(tab) == ["10:12 AM", "Meetings", "Late", "Undo"]
+}
+
+test "an answer that couldn't be saved still stands, and isn't called for" {
+  tab = put_off_first()
+  tab.click("Answer 10:12 AM")
+  wait(1s)
+  tab.set_storage_full(true)
+  tab.click("Meetings")
+  wait_till(10, 44)
+  expect calls(tab).size == 1 and first_row(tab)[1] == "Meetings"
+}
+
 test "undoing another tab's answer shows the prompt at once" {
   tab = put_off_first()
   open_tab("/").click("Meetings")

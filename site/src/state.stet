@@ -70,6 +70,8 @@ task catch_up_on_return {
 }
 
 fn catch_up() {
+  // A tab that was frozen may not have heard of an answer, and mustn't call for that prompt.
+  @saved.read_again()
   moment = Clock.now()
   @real_now = moment
   if @saved.value is some(own) and not own.shifts_due(moment).is_empty() {
