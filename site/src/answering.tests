@@ -301,6 +301,19 @@ test "a real prompt comes back by the real clock, behind the example" {
   expect tab.title() == asking
 }
 
+test "a skip overnight in the example stops for a prompt that was put off" {
+  set_time_limit(120s)
+  tab = open_day()
+  open_example(tab)
+  for _ in 0..2 { tab.click("Skip to the next prompt") }
+  last = card(tab)
+  tab.click(later)
+  tab.click("Skip to the next prompt")
+  expect card(tab) == last and tab.is_visible("Thursday, November 26, 2026")
+  tab.click("Skip to the next prompt")
+  expect card(tab) != last and tab.is_visible("Friday, November 27, 2026")
+}
+
 test "Answer works in the example, and a new example has nothing put off" {
   set_time_limit(120s)
   tab = open_day()

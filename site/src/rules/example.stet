@@ -42,12 +42,21 @@ pub fn Example.new() -> Example {
   example
 }
 
+// It stops early for a prompt that was put off, if that would be missed without ever being seen.
 pub fn Example.skip_to_next_prompt(edit self) {
-  if @diary.next_prompt(@now) is none and @diary.next_start(@now) is some(start) {
-    @diary.catch_up(start)
+  var ahead = copy @diary
+  if ahead.next_prompt(@now) is none and ahead.next_start(@now) is some(start) {
+    ahead.catch_up(start)
   }
 
-  @now = @diary.next_prompt(@now) else @now
+  next = ahead.next_prompt(@now) else @now
+  if @put_off.first_return_missed_by(next) is some(back) {
+    @now = back
+  } else {
+    @diary = ahead
+    @now = next
+  }
+
   _ = @put_off.bring_back(asked_by(@diary.days, @now), @now)
 }
 

@@ -39,6 +39,11 @@ pub fn PutOff.cancel(edit self, asked: Asked) { @returns.swap_remove(key_of(aske
 
 pub fn PutOff.next_return(self) -> Moment? { @returns.values().min() }
 
+// The earliest return of a prompt that will have closed by `moment`.
+pub fn PutOff.first_return_missed_by(self, moment: Moment) -> Moment? {
+  @returns.keys().filter(key => moment - key.at > recall_window).map(key => @returns[key]).min()
+}
+
 // Lets go of each prompt whose time has come, and returns those to call for. One that has been
 // answered is let go of too, so that Undo doesn't put it off again.
 pub fn PutOff.bring_back(edit self, all: [Asked], now: Moment) -> List<Asked> {

@@ -52,6 +52,14 @@ test "an answer ends the wait, even if it's taken back" {
   expect put_off.back_at(first) is none and put_off.bring_back([first], at(31)).is_empty()
 }
 
+test "only the prompts that will have closed by a moment are found to be missed by it" {
+  var put_off = PutOff()
+  expect put_off.add(came(1, 20, at(21)), at(21)) and put_off.add(came(0, 0, at(25)), at(25))
+  expect put_off.first_return_missed_by(at(120)) is none
+  expect put_off.first_return_missed_by(at(121)) == at(55)
+  expect put_off.first_return_missed_by(at(141)) == at(51)
+}
+
 test "two prompts at one moment are put off separately, and can come back together" {
   (first, second) = (came(0, 0, at(1)), came(1, 0, at(1)))
   var put_off = PutOff()
