@@ -101,6 +101,8 @@ pub fn change_team<R: Owned>(make_change: pure fn(edit Team) -> R) -> R {
 
 // Returns false if it's too late for that.
 pub fn ask_later(asked: Asked) -> Bool {
+  claim never uses Storage.set
+
   if edit @example is some(open) { return open.put_off.add(asked, open.now) }
   @real_now = Clock.now()
   @own_put_off.add(asked, @real_now)

@@ -16,10 +16,28 @@ fn key_of(asked: Asked) -> Key {
 }
 
 pub type PutOff { returns: Map<Key, Moment> = Map() }
+  // No prompt is put off until it's too late to answer.
+  claim every key, due in @returns { due - key.at <= 119m }
 
-pub fn PutOff.new() -> PutOff { PutOff {} }
+spec fn is_same_prompt(a: Asked, b: Asked) -> Bool {
+  a.date == b.date and a.index == b.index and a.prompt.at == b.prompt.at
+}
+
+spec fn keeps_others(before: PutOff, after: PutOff, asked: Asked) -> Bool {
+  every other: Asked {
+    is_same_prompt(other, asked) or after.back_at(other) == before.back_at(other)
+  }
+}
+
+pub fn PutOff.new() -> PutOff {
+  claim every asked: Asked { result.back_at(asked) is none }
+
+  PutOff {}
+}
 
 pub fn PutOff.back_at(self, asked: Asked) -> Moment? {
+  claim if result is not none { asked.prompt.answer is none }
+
   if asked.status is :waiting { @returns.get(key_of(asked)) } else { none }
 }
 
@@ -30,14 +48,30 @@ pub fn can_put_off(asked: Asked, now: Moment) -> Bool {
 
 // Returns false if it's too late for that.
 pub fn PutOff.add(edit self, asked: Asked, now: Moment) -> Bool {
+  claim result == (asked.status is :waiting and now + 30m - asked.prompt.at <= 119m)
+  claim if result { @back_at(asked) == now + 30m } else { identical(self, old self) }
+  claim if result { asked.prompt.status(now + 30m) is not :missed }
+  claim keeps_others(old self, self, asked)
+
   if not can_put_off(asked, now) { return false }
   @returns[key_of(asked)] = now + put_off_time
   true
 }
 
-pub fn PutOff.cancel(edit self, asked: Asked) { @returns.swap_remove(key_of(asked)) }
+pub fn PutOff.cancel(edit self, asked: Asked) {
+  claim @back_at(asked) is none
+  claim keeps_others(old self, self, asked)
 
-pub fn PutOff.next_return(self) -> Moment? { @returns.values().min() }
+  @returns.swap_remove(key_of(asked))
+}
+
+pub fn PutOff.next_return(self) -> Moment? {
+  claim every asked: Asked {
+    if @back_at(asked) is some(due) { result is some(next) and next <= due }
+  }
+
+  @returns.values().min()
+}
 
 // The earliest return of a prompt that will have closed by `moment`.
 pub fn PutOff.first_return_missed_by(self, moment: Moment) -> Moment? {
@@ -47,6 +81,25 @@ pub fn PutOff.first_return_missed_by(self, moment: Moment) -> Moment? {
 // Lets go of each prompt whose time has come, and returns those to call for. One that has been
 // answered is let go of too, so that Undo doesn't put it off again.
 pub fn PutOff.bring_back(edit self, all: [Asked], now: Moment) -> List<Asked> {
+  claim every asked in all {
+    result.has(asked) == ((old self).back_at(asked) is some(due) and due <= now)
+  }
+
+  // No prompt that has an answer is called for, and none stays away past its time.
+  claim every asked in result { all.has(asked) and asked.prompt.answer is none }
+  claim every asked: Asked {
+    if @back_at(asked) is some(due) { due > now }
+  }
+
+  // Until its time, only an answer to that very prompt changes anything for it.
+  claim every asked: Asked {
+    is_kept = (old self).back_at(asked) is some(due) and due > now and every other in all {
+      other.prompt.answer is none or not is_same_prompt(other, asked)
+    }
+
+    @back_at(asked) == if is_kept { (old self).back_at(asked) } else { none }
+  }
+
   back = all.filter(asked => @back_at(asked) is some(due) and due <= now)
   @returns.retain((key, due) => due > now and not is_answered(key, all))
   back
