@@ -75,10 +75,17 @@ It's also proved that no change to the diary loses a note, other than removing t
 **Ask me in 30 minutes** takes a prompt off the card, the title and the "more waiting" count, and its row on Today says when it's due back. The page then calls again, though a newer prompt stays in front. "Answer", there or in Record, brings it back at once with no call. None of this is saved, so a reload or another tab shows the prompt as usual. The example goes by its own clock, and doesn't call.
 
 **While the tab stays open, a prompt that was put off always comes back, unless it has been answered.** It's still late after five minutes, and missed after two hours. So once a prompt is more than 89 minutes old, the button is disabled, and the card says why. That leaves the minute by which a browser may hold back a hidden tab. In the example, a skip that would leave such a prompt missed stops at its return.
+- *Proved:* A waiting prompt can be put off just when it's at most 89 minutes old. It's then due in 30 minutes, and isn't missed by then. Each time that the page looks, no prompt stays away past its time, and those to call for are just the waiting ones that are due. The compiler checks that putting one off writes nothing to storage.
+- *Only tested:* The page looks at the right time, by the right clock, and then shows the prompt and sends its notification. So is the example's skip.
+- *Its limit:* The wait is by the device's clock. If the device sleeps, or the browser freezes the tab, the prompt comes back on waking. If its two hours are over by then, it's missed, and there's no call.
 
 **The page never calls for a prompt that has an answer.** An answer in another tab ends the wait, so Undo then shows the prompt at once, with no call.
+- *Proved:* None of the returns to call for has an answer, in the list of prompts that the rule is given.
+- *Only tested:* That list is up to date, even in a tab that didn't hear of another's answer. There's no call after "Answer", Undo or a reload.
 
 **Putting off one prompt never hides, delays or silences another.** Each return has a chime and a notification of its own.
+- *Proved:* Putting off a prompt, or bringing it back by "Answer", changes nothing about whether or when any other is due back, even one at the same moment.
+- *Only tested:* What the card, the title and the count then show, and that each prompt gets its notification. The chimes, and when a notification closes, were only tried by hand.
 
 ## The team
 
