@@ -46,7 +46,6 @@ pub action call_again(back: Asked) {
   // Another tab may still show the first notification, and one with its tag would come silently.
   notification = notify(back.prompt.at, "again-{back.id()}-{Clock.now().ms()}") else return
   _ = await race(() => await focus_on_click(notification), () => await until not @waiting.has(back))
-
   notification.close()
 }
 

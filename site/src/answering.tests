@@ -200,14 +200,24 @@ test "a tab that missed another's answer doesn't call for that prompt" {
   expect first_row(tab) == ["10:12 AM", "Meetings", "Late", "Undo"]
 }
 
+test "a tab makes no first call for a prompt that was answered while it was frozen" {
+  tab = open_day()
+  wait_until(today_at(10, 12) - 1s)
+  var diary = saved_diary(tab)
+  diary.answer(date_of("2027-03-01"), 0, :doing(3), today_at(10, 12))
+  tab.store(:local, "diary", json.encode(diary), is_heard: false)
+  wait(2s)
+  expect calls(tab).is_empty() and first_row(tab)[1] == "Meetings"
+}
+
 test "an answer that couldn't be saved still stands, and isn't called for" {
   tab = put_off_first()
   tab.click("Answer 10:12 AM")
   wait(1s)
   tab.set_storage_full(true)
   tab.click("Meetings")
-  wait_till(10, 44)
-  expect calls(tab).size == 1 and first_row(tab)[1] == "Meetings"
+  wait_till(11, 30)
+  expect calls(tab) == ["10:12 AM.", "11:30 AM."] and first_row(tab)[1] == "Meetings"
 }
 
 test "undoing another tab's answer shows the prompt at once" {

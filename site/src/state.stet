@@ -70,14 +70,16 @@ task catch_up_on_return {
 }
 
 fn catch_up() {
-  // A tab that was frozen may not have heard of an answer, and mustn't call for that prompt.
-  @saved.read_again()
   moment = Clock.now()
+  asked_before = @own_asked.size
   @real_now = moment
   if @saved.value is some(own) and not own.shifts_due(moment).is_empty() {
     @saved.change(it => if edit it is some(latest) { latest.catch_up(moment) })
   }
 
+  // A tab that was frozen may not have heard of an answer, and mustn't call for that prompt.
+  is_return_due = @own_put_off.next_return() is some(due) and due <= moment
+  if is_return_due or @own_asked.size > asked_before { @saved.read_again() }
   for asked in @own_put_off.bring_back(@own_asked, moment) { alerts.call_again(asked) }
 }
 

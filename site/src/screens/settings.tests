@@ -59,11 +59,14 @@ test "a tab that slept through the end of time off doesn't drop the days since" 
   tab.type("Back at work on", "2027-04-01")
   tab.click("Pause until then")
 
+  // A test's tab goes on running, and reads the diary again at each of today's prompts.
+  wait(8h)
+
   // Another tab comes back early, and is closed. This one is frozen, so it doesn't hear.
   var diary = saved_diary(tab)
   diary.resume_at(Clock.now())
   tab.store(:local, "diary", json.encode(diary), is_heard: false)
-  wait(48h)
+  wait(40h)
   tab.click("I'm back")
   expect drawn_after(tab, 1).map(day => day.0) == [1, 2, 3, 4]
 }
