@@ -19,18 +19,18 @@ Give your working hours, and leave the tab open. When it calls, by a chime, a no
 
 ## The rules that it keeps
 
-The rules are in site/src/rules. The proofs are about that code, and say nothing of a call that panics. They stop at three places, beyond which there are only tests: the device's clock and time zone, the formulas for margins, which are in floats, and the screens, which choose what to pass to the rules and draw what comes back.
+The rules are in site/src/rules. The proofs are about that code, and don't rule out its stopping with an error. Four things are only tested, for every rule below: the device's clock and time zone, the formulas for margins, saving and loading, and the screens and alerts, which choose what to give the rules and show what comes back. What's proved about changes to a diary doesn't cover erasing it or restoring a backup, which replace all of it.
 
 **Only randomly chosen moments enter the estimates.** A working day is cut into equal stretches, and one moment is drawn in each.
-- *Proved:* Each moment is drawn in its own stretch, to the second, and within the day's hours. Once a day is drawn, no change to the diary adds, drops or moves any of its moments. Adding or removing a note leaves every day as it was, and each entry in the list that the estimates read is one of those days' prompts. The compiler lets only that list's file make such an entry.
+- *Proved:* Each moment is drawn in its own stretch, to the second, and within the day's hours. Once a day is drawn, no change to the diary adds, drops or moves any of its moments. Adding or removing a note leaves every day as it was. The estimates are worked out from one list, and nothing but those days' prompts can get into it.
 - *Checked at run time:* A diary that's loaded from storage or a backup is refused unless each moment is in its own stretch. Beyond that it's trusted, so whoever edits one can choose its moments and its answers.
 - *Only tested:* Every second of the day has the same chance, one moment doesn't give away the next, and each diary has moments of its own. The screens make their figures from that list.
 
 **Every prompt is counted as answered, late or missed.** It's answered within five minutes, late after that, and missed if it has no answer after two hours. Until then it's counted as waiting. Prompts are drawn for days when the page was closed too.
-- *Proved:* The list has every prompt that has come, once, with the status that those limits give it. Each of the four counts is of just the prompts with that status, and they add up to its length.
-- *Proved:* The diary stores an answer, with its time, just when its prompt can take it, and changes no other prompt. An answer is never written over, and only Undo removes it. A prompt refuses to take an activity, or give one up, after two hours.
-- *Proved:* Catching up draws each shift that it finds to be due, if from a minute to 25 hours of it are left, and nothing else. The new day is unanswered, and has its share of the day's prompts. It never goes in before a day that has begun, even in another time zone.
-- *Only tested:* Which shifts are due. They're compared with a model that watches the clock, through drawn changes of hours and time off, in drawn time zones. They're also tested as the clocks go forward, and after a trip west. It's also only tested that the page catches up before each change, and that two tabs keep each other's answers.
+- *Proved:* That list has every prompt that has come, once, with the status that those limits give it. Each of the four counts is of just the prompts with that status, and they add up to its length.
+- *Proved:* The diary takes an answer, with its time, just when the prompt is waiting, or when it was missed and the answer is "Not at work". No other prompt changes. An answer is never written over, and only Undo removes it. After two hours, an activity can't be given or undone.
+- *Proved:* Each working day that's found to be due is drawn, if it has from a minute to 25 hours to sample, and no other day is. A new day has no answers, and part of a day gets its share of the prompts. No day goes in before one that has begun, even in another time zone.
+- *Only tested:* Finding the days that are due. They're compared with a model that watches the clock, through random changes of hours and time off, in random time zones. They're also tested as the clocks go forward, and after a trip west. It's also only tested that the page draws those days before each change, and that two tabs keep each other's answers.
 - *Its limit:* Days that were drawn early, while the device's clock was wrong, stay as they are, since no prompt may leave the record. New hours and time off don't reach them.
 
 **A heavily sampled day counts for no more than another.** Each prompt stands for its day's length divided by its number of prompts.
@@ -38,7 +38,7 @@ The rules are in site/src/rules. The proofs are about that code, and say nothing
 
 **Time away from work is never credited to an activity's hours.** Its hours are its part of the whole scheduled week, in which a "Not at work" moment is time that wasn't spent on it. The hours are of the week now set, whichever period is chosen.
 - *Proved:* That part is the activity's weight among all the answers outside days off, to the nearest point. The hours that weren't spent at work are the weight of "Not at work" among those answers, to the nearest hour.
-- *Proved:* The range of hours is that part, give or take its margin, rounded outward to whole hours. It stops at the end of the week, which may be 37.5 hours, and in which each working day counts once. It holds the time that the answers themselves give the activity, and its low end leaves room for all the time away.
+- *Proved:* The range of hours is that part, give or take its margin, rounded outward to whole hours. It stops at the end of the week, which may be 37.5 hours, and in which each working day counts once. It includes the activity's unrounded hours, and its low end plus all the time away fits in the week.
 - *Checked at run time:* The part's margin is at least one point, which that last proof relies on.
 - *Only tested:* The size of that margin. On simulated months with time away, the range holds the true hours at least 95% of the time.
 
@@ -55,20 +55,22 @@ The rules are in site/src/rules. The proofs are about that code, and say nothing
 **No change is announced while it lies within the margin of error.** Nor is one that the missed prompts could bring back inside it.
 - *Proved:* A difference is called real just when it clears its margin with the missed prompts all against it. Rounding to whole points never carries one over the margin.
 - *Proved:* When two months are both long enough, as below, every activity in use is compared, with the margin of both months together, widened for the number of activities. A point on a month-by-month chart is marked for a line just when that comparison with the point before is real. A question compares the shares that it names, with the margin for its kind, and one about a change is judged as two months are.
-- *Only tested:* The size of the margins. Each kind is compared with a slow model of the method below on drawn diaries, and with figures worked out separately. A share's margin covers the truth at least 95% of the time, both by exact calculation for 1 to 40 answers of equal weight, and on simulated months with uneven sampling. On those months, so does the margin between two activities. Months of the same work set off a false alarm less than 5% of the time, even if one activity's prompts are all missed in one of them.
+- *Only tested:* The size of the margins. Each kind is compared with a slow model of the method below on random diaries, and with figures worked out separately. A share's margin covers the truth at least 95% of the time, both by exact calculation for 1 to 40 answers of equal weight, and on simulated months with uneven sampling. On those months, so does the margin between two activities. Months of the same work set off a false alarm less than 5% of the time, even if one activity's prompts are all missed in one of them.
 - *Its limit:* A share is shown to the nearest point, and its margin doesn't allow for that. This starts to tell at about 1,500 answers, when margins are a point or two. At worst, the truth is then in the range that's shown only about 85% of the time. It doesn't affect which changes are called real.
 
-**Nothing is judged from a period that's too short.** A period is too short until an activity has been named on as many different days as the week now set has working days. One answer, on time or late, makes a day count, and misses, "Not at work" and notes don't. Months leaves out a month that's too short, and names it. Questions says "Too early to say", and offers only finished months that are long enough. Week gives its figures with a warning. A short month's answers still count as part of a longer period, and a month that's long enough but isn't over is marked "so far".
+**Nothing is judged from a period that's too short.** A period is too short until an activity has been named on as many different days as the week now set has working days. One answer, on time or late, makes a day count, and misses, "Not at work" and notes don't. Months leaves out a month that's too short, and names it unless no answer in it named an activity. Questions says "Too early to say", and offers only finished months that are long enough. Week gives its figures with a warning. A short month's answers still count as part of a longer period, and a month that's long enough but isn't over is marked "so far".
 - *Proved:* Just those days are counted, each once. Two periods are compared just when both are long enough. The charts have a point for each month that's long enough, up to six, and for no other, so no line starts or ends at a short one. The months that are found to be left out are just those that have an activity but are too short.
 - *Proved:* A question gets figures, a verdict or a forecast just when the whole diary is long enough. For one about a change, that's the named month and all that follows it, each by itself. If the week has more than one working day, one day's answers are never enough.
 - *Only tested:* The months are in order, so that those six are the latest. The screens give these rules the week now set, and say what's missing. Week warns of a short period.
 - *Its limit:* Any days will do, so enough days can still be unlike a whole week. If Mondays are unlike your other days, a month with answers on five Mondays alone can show a real change, though every week is the same.
 
 **A question that isn't settled is told how many more days it would take.**
-- *Proved:* The pace of answers to come is that of the diary so far: those that named an activity, out of those, the misses and the "Not at work" answers outside days off. It's never more than the prompts. The forecast is the first number of days, up to 500, at which the margin foreseen would settle the question, and one is given whenever there's such a number. Missed prompts are only blamed when the difference alone would clear the margin.
+- *Proved:* A forecast expects the same proportion of prompts to name an activity as so far, leaving out days off and prompts that are still waiting. It never expects more answers than prompts. The forecast is the first number of days, up to 500, at which the margin foreseen would settle the question, and one is given whenever there's such a number. Missed prompts are only blamed when the difference alone would clear the margin.
 - *Only tested:* The margin that's foreseen after some days at that pace. It's compared with what more days of the same then give.
 
-It's also proved that no change to the diary loses a note, other than removing that very note, and that the page's one function for replacing or erasing a diary is only called after a yes. No notice of success pops up without a check that the save worked. The compiler checks that the only other writes to storage are those that start a diary, catch it up, make a change to it or to the team, or set the chime. All that the page draws, saves and loads is only tested. No test listens to the chime.
+**Your work isn't thrown away unasked.**
+- *Proved:* No change to the diary loses a note, other than removing that very note. Erasing a diary, or replacing the one that the page has found, needs a yes. No notice of success pops up without a check that the save worked. The page's only other writes to storage are those that start a diary, draw its days, change it or the team, or set the chime.
+- *Only tested:* Finding out whether there's a diary already. Starting one, or restoring a backup, doesn't ask if there's none, or if the saved one can't be read.
 
 ## Putting a prompt off
 
@@ -76,24 +78,24 @@ It's also proved that no change to the diary loses a note, other than removing t
 
 **While the tab stays open, a prompt that was put off always comes back, unless it has been answered.** It's still late after five minutes, and missed after two hours. So once a prompt is more than 89 minutes old, the button is disabled, and the card says why. That leaves the minute by which a browser may hold back a hidden tab. In the example, a skip that would leave such a prompt missed stops at its return.
 - *Proved:* A waiting prompt can be put off just when it's at most 89 minutes old. It's then due in 30 minutes, and isn't missed by then. Each time that the page looks, no prompt stays away past its time, and those to call for are just the waiting ones that are due. The compiler checks that putting one off writes nothing to storage.
-- *Only tested:* The page looks at the right time, by the right clock, and then shows the prompt and sends its notification. So is the example's skip.
+- *Only tested:* The page looks at the right time, by the right clock, and then shows the prompt and sends its notification. The example's skip stops where it should.
 - *Its limit:* The wait is by the device's clock. If the device sleeps, or the browser freezes the tab, the prompt comes back on waking. If its two hours are over by then, it's missed, and there's no call.
 
 **The page never calls for a prompt that has an answer.** An answer in another tab ends the wait, so Undo then shows the prompt at once, with no call.
-- *Proved:* None of the returns to call for has an answer, in the list of prompts that the rule is given.
-- *Only tested:* That list is up to date, even in a tab that didn't hear of another's answer. There's no call after "Answer", Undo or a reload.
+- *Proved:* A prompt that was put off isn't picked for another call if this tab knows of an answer to it.
+- *Only tested:* The same for a prompt's first call, and that a tab finds out about another's answer before it calls. There's no call after "Answer", Undo or a reload.
 
 **Putting off one prompt never hides, delays or silences another.** Each return has a chime and a notification of its own.
 - *Proved:* Putting off a prompt, or bringing it back by "Answer", changes nothing about whether or when any other is due back, even one at the same moment.
-- *Only tested:* What the card, the title and the count then show, and that each prompt gets its notification. The chimes, and when a notification closes, were only tried by hand.
+- *Only tested:* What the card, the title and the count then show, and that each prompt gets its notification. No test listens to a chime, or sees a notification close, so those were only tried by hand.
 
 ## The team
 
 Each person downloads a team file, with their name, their week's length, their activities, and totals for each finished month that's long enough by their own week. Anyone can then add those files on Team. The team is kept in the browser, apart from the diary and its backups, and the example has a made-up one.
 
 **If nobody's own shares have changed, the team's difference is zero.** Each person counts in proportion to the length of their week, and two months are compared on just the people who have both. Activities are matched by name, ignoring case.
-- *Proved:* A team's share, and each end of its range, is the weighted mean of the exact ones in those people's files, to the nearest point. If each person who has both months has the same exact share of an activity in both, its difference is zero. Whoever lacks a month is named as not counted. A difference gets its verdict by the rule that Months uses.
-- *Only tested:* The size of the margins, which is compared with the slow model on drawn teams. Tests also cover which activities get a row and how they're spelled, the order of names, the counts of prompts, and the warning that a list changed.
+- *Proved:* A team's share, and each end of its range, is the weighted mean of the exact ones in those people's files, to the nearest point. If each person who has both months has the same exact share of an activity in both, its difference is zero. A difference gets its verdict by the rule that Months uses.
+- *Only tested:* The size of the margins, which is compared with the slow model on random teams. Tests also cover who is named as not counted, which activities get a row and how they're spelled, the order of names, the counts of prompts, and the warning that a list changed.
 - *Its limit:* A week's length is the one that was set when the file was made, and it's used for all of that file's months. The same goes for which activities are on offer.
 
 **No diary counts twice.** A diary's later file replaces its earlier one, even under a new name or after a backup was restored. A file knows its diary by a fingerprint, which is made from the random seed that the diary began with.
