@@ -173,7 +173,7 @@ pub fn pause_until(date: Date) { change((edit open, _) => open.resume_at(moment_
 pub fn resume() { change((edit open, moment) => open.resume_at(moment)) }
 
 pub fn add_activity(name: Str) {
-  change((edit open, moment) => open.add_activity(name, date_at(moment)))
+  change((edit open, moment) => open.add_activity(name, moment))
 }
 
 pub fn rename_activity(id: ActivityId, name: Str) {
@@ -181,5 +181,5 @@ pub fn rename_activity(id: ActivityId, name: Str) {
 }
 
 pub fn set_offered(id: ActivityId, is_offered: Bool) {
-  change((edit open, moment) => open.set_offered(id, is_offered, date_at(moment)))
+  change((edit open, moment) => open.set_offered(id, is_offered, moment))
 }

@@ -3,6 +3,7 @@ import json { Json }
 import time { Date }
 import unicode
 import ./prompt { ActivityId }
+import ./schedule { date_at }
 
 // Each activity on offer has one of the keys from 1 to 9.
 pub const max_offered = 9
@@ -19,15 +20,22 @@ pub table Problem | message: Str {
   too_few         | "A prompt needs at least two activities to choose from."
 }
 
+type Turn = added | retired | brought_back
+data Switch { activity: ActivityId, turn: Turn, at: Moment }
+
 pub type Activities {
   pub readonly all: List<Activity>,
 
   // The dates on which an activity joined or left the prompt.
   changes: List<Date> = [],
+
+  // The latest of those changes in full. An older page only kept their dates.
+  switches: List<Switch> = [],
 }
   claim every position, activity in @all { activity.id == position }
   claim min_offered <= @all.count(activity => activity.is_offered) <= max_offered
   claim every method { @all.size >= old @all.size }
+  claim @switches.size <= @changes.size
 
 pub Activities is Json
 
@@ -60,28 +68,49 @@ pub fn Activities.changed_during(self, first: Date, last: Date) -> Bool {
   @changes.any(date => first <= date <= last)
 }
 
+// The same, for just the changes that don't say which activity it was.
+pub fn Activities.has_unnamed_change(self, first: Date, last: Date) -> Bool {
+  @changes[..@changes.size - @switches.size].any(date => first <= date <= last)
+}
+
+// It's only false if the activity is known to have been off the prompt, so a change that doesn't
+// name its activity leaves it true.
+pub fn Activities.was_offered(self, id: ActivityId, moment: Moment) -> Bool {
+  if @switches.last_where(switch => switch.activity == id and switch.at < moment) is some(latest) {
+    return latest.turn is not :retired
+  }
+
+  not @switches.any(switch => switch.activity == id and switch.turn is :added)
+}
+
 // Whether it's a name that may be given, to an activity or to a person.
 pub fn is_tidy_name(name: Str) -> Bool {
   unicode.trim(name) == name and 1 <= name.char_count() <= max_name_length
 }
 
-pub fn Activities.add(edit self, name: Str, today: Date) {
+pub fn Activities.add(edit self, name: Str, now: Moment) {
   tidy_name = @checked_name(name, none)
   if @offered().size >= max_offered { fail Problem.too_many }
-  @all.push(Activity { id: @all.size, name: tidy_name })
-  @changes.push(today)
+  id = @all.size
+  @all.push(Activity { id, name: tidy_name })
+  @record(id, :added, now)
 }
 
 pub fn Activities.rename(edit self, id: ActivityId, name: Str) {
   @all[id].name = @checked_name(name, id)
 }
 
-pub fn Activities.set_offered(edit self, id: ActivityId, is_offered: Bool, today: Date) {
+pub fn Activities.set_offered(edit self, id: ActivityId, is_offered: Bool, now: Moment) {
   if @all[id].is_offered == is_offered { return }
   if is_offered and @offered().size >= max_offered { fail Problem.too_many }
   if not is_offered and @offered().size <= min_offered { fail Problem.too_few }
   @all[id].is_offered = is_offered
-  @changes.push(today)
+  @record(id, if is_offered { :brought_back } else { :retired }, now)
+}
+
+fn Activities.record(edit self, activity: ActivityId, turn: Turn, now: Moment) {
+  @changes.push(date_at(now))
+  @switches.push(Switch { activity, turn, at: now })
 }
 
 fn Activities.checked_name(self, typed: Str, owner: ActivityId?) -> Text {

@@ -1,4 +1,7 @@
+import messages
 import ./helpers { days_of, march_1, one_day_week }
+
+with Intl = messages.English { offset: 0s }
 
 fn gaps(earlier: [Asked], later: [Asked]) -> List<Gap> {
   changes(Activities.usual(), one_day_week, earlier, later).map(change => change.gap)
@@ -31,7 +34,10 @@ test "a month with no answers can't be compared" {
 
 test "a retired activity is listed only if these months have it" {
   var activities = Activities.usual()
-  for id in [1, 2] { activities.set_offered(Size(id), false, march_1) }
+  for id in [1, 2] {
+    activities.set_offered(Size(id), false, march_1.start_of_day())
+  }
+
   listed = changes(activities, one_day_week, days_of(1, "01"), days_of(1, "00"))
     .map(change => change.activity.id)
   expect listed == [0, 1, 3, 4, 5, 6, 7]

@@ -269,10 +269,10 @@ pub fn Diary.set_schedule(edit self, take schedule: Schedule, now: Moment) {
 // Nothing more is drawn until `moment`.
 pub fn Diary.resume_at(edit self, moment: Moment) { @since = moment }
 
-pub fn Diary.add_activity(edit self, name: Str, today: Date) { @activities.add(name, today) }
+pub fn Diary.add_activity(edit self, name: Str, now: Moment) { @activities.add(name, now) }
 
 pub fn Diary.rename_activity(edit self, id: ActivityId, name: Str) { @activities.rename(id, name) }
 
-pub fn Diary.set_offered(edit self, id: ActivityId, is_offered: Bool, today: Date) {
-  @activities.set_offered(id, is_offered, today)
+pub fn Diary.set_offered(edit self, id: ActivityId, is_offered: Bool, now: Moment) {
+  @activities.set_offered(id, is_offered, now)
 }

@@ -114,8 +114,8 @@ test "a saved diary is refused if a moment has been moved out of its stretch" {
 
 test "a saved diary is refused if it offers more activities than there are keys" {
   var diary = Diary(7, office_hours, on_day(1, 8h))
-  diary.set_offered(0, false, monday)
-  for name in ["Training", "Travel"] { diary.add_activity(name, monday) }
+  diary.set_offered(0, false, monday.start_of_day())
+  for name in ["Training", "Travel"] { diary.add_activity(name, monday.start_of_day()) }
   saved = json.encode(diary)
   expect json.try_decode<Diary>(saved) == diary
   expect json.try_decode<Diary>(saved.replace(`"is_offered":false`, `"is_offered":true`)) is none

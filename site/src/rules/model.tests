@@ -1,5 +1,6 @@
 // Works out every figure slowly, from README.md's method and a diary's letters. It shares no code
 // with the rules, and finds each interval by search where they use a formula.
+import messages
 import time { Date }
 import ./activities { Activities }
 import ./breakdown { breakdown }
@@ -13,6 +14,8 @@ import ./team_change { Comparison }
 import ./team_file { TeamFile }
 import ./team_month { TeamMonth }
 import ./trend { trends }
+
+with Intl = messages.English { offset: 0s }
 
 // Three activities, so that two of them don't always fill the day.
 table Outcome | letter: Str {
@@ -107,7 +110,10 @@ test "a change's margin is that of the method, for however many activities are i
   retired: Retired,
 ) {
   var activities = Activities.usual()
-  for id in 8 - retired..8 { activities.set_offered(Size(id), false, march_1) }
+  for id in 8 - retired..8 {
+    activities.set_offered(Size(id), false, march_1.start_of_day())
+  }
+
   width = widths[7 - retired]
   (before, after) = (letters_in(march), letters_in(april))
   (earlier, later) = (day_by_day(before), day_by_day(after, first: Date { ..march_1, month: 4 }))

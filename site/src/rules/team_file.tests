@@ -1,6 +1,9 @@
+import messages
 import time
 import ./helpers { DrawnDay, day_by_day, letters_of, march_1, one_day, one_day_week }
 import ./schedule { office_hours }
+
+with Intl = messages.English { offset: 0s }
 
 const may_1 = Date { year: 2027, month: 5, day: 1 }
 
@@ -37,7 +40,11 @@ test "a month isn't shared while one of its prompts is waiting" {
 test "a file says in which of its months the list changed, and not on which day" {
   var activities = Activities.usual()
   for month in [1, 3, 5] {
-    activities.set_offered(Size(month), false, Date { year: 2027, month, day: each(1, 31) })
+    activities.set_offered(
+      Size(month),
+      false,
+      Date { year: 2027, month, day: each(1, 31) }.start_of_day(),
+    )
   }
 
   file = file_of(week_from(2, 1) + week_from(4, 1), activities: activities)

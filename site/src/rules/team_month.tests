@@ -1,5 +1,8 @@
+import messages
 import ./activities { Activities }
 import ./helpers { file_with, march_1 }
+
+with Intl = messages.English { offset: 0s }
 
 fn march(files: [TeamFile]) -> TeamMonth { TeamMonth.of(files, march_1.year_month()) }
 
@@ -21,7 +24,7 @@ test "activities are matched by name, wherever they are in each list" {
 test "a retired activity is only used by someone who named it that month" {
   var retired = Activities.usual()
   retired.rename(1, "DATA CLEANING")
-  retired.set_offered(1, false, march_1)
+  retired.set_offered(1, false, march_1.start_of_day())
   (ann, ben) =
     (file_with("Ann", [["0"], ["1"]], activities: retired), file_with("Ben", [["0"], ["0"]]))
   expect march([ann]).activity("data cleaning") is none
@@ -34,7 +37,7 @@ test "a retired activity is only used by someone who named it that month" {
 test "someone who isn't counted adds no row, spelling or prompt" {
   var longer = Activities.usual()
   longer.rename(0, "ANALYSIS")
-  longer.add("Training", march_1)
+  longer.add("Training", march_1.start_of_day())
   (ann, ben) = (file_with("Ann", [[], ["8x"]], activities: longer), file_with("Ben", [["0x"]]))
   expect march([ann, ben])
     == TeamMonth { ..march([ben]), headcount: Headcount { counted: 1, left_out: ["Ann"] } }
@@ -43,7 +46,7 @@ test "someone who isn't counted adds no row, spelling or prompt" {
 
 test "misses could have been an activity that isn't on that person's list" {
   var longer = Activities.usual()
-  longer.add("Training", march_1)
+  longer.add("Training", march_1.start_of_day())
   month = march([file_with("Ann", [["0x"]]), file_with("Ben", [["8"]], activities: longer)])
   expect month.slices.first_where(slice => slice.activity.name == "Training")?.share
     == Share { percent: 50, least: 50, most: 75 }

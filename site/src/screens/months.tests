@@ -87,7 +87,7 @@ test "a difference that the missed prompts could explain isn't announced" {
 test "a change to the list of activities is pointed out" {
   set_time_limit(120s)
   var diary = three_months()
-  diary.add_activity("Training", time.Date { year: 2027, month: 2, day: 28 })
+  diary.add_activity("Training", time.Date { year: 2027, month: 2, day: 28 }.start_of_day())
   tab = open_with(diary, "Months")
   warning = css("section:has(.finding) .alert")
   expect tab.has_text(warning, "Your list of activities changed")
@@ -108,7 +108,7 @@ test "a chart's line comes with a warning if the list of activities changed alon
   set_time_limit(120s)
   var diary = empty_diary()
   add_days(edit diary, "2026-11-02", List.filled(20, "00007777"[..]))
-  diary.add_activity("Training", time.Date { year: 2026, month: 12, day: 1 })
+  diary.add_activity("Training", time.Date { year: 2026, month: 12, day: 1 }.start_of_day())
   for first in ["2026-12-01", "2027-01-01", "2027-02-01"] {
     add_days(edit diary, first, List.filled(20, "00008888"[..]))
   }
@@ -135,7 +135,7 @@ test "the charts warn of a change to the list just when it's in the months that 
     ("2027-01-31", 1),
     ("2027-02-01", 0),
   )
-  diary.set_offered(7, false, time.Date.parse(changed) else panic("that isn't a date"))
+  diary.set_offered(7, false, date_of(changed).start_of_day())
   expect open_with(diary, "Months").count(css("section:has(.trends) .alert")) == warnings
 }
 

@@ -100,7 +100,7 @@ test "a question about a change has the margin that Months gives, with fewer act
   set_time_limit(120s)
   var diary = empty_diary()
   for id in 4..8 {
-    diary.set_offered(Size(id), false, time.Date { year: 2026, month: 12, day: 1 })
+    diary.set_offered(Size(id), false, time.Date { year: 2026, month: 12, day: 1 }.start_of_day())
   }
 
   add_days(edit diary, "2027-01-01", List.filled(20, "00112233"[..]))

@@ -138,7 +138,7 @@ test "activities are matched whatever their case, and one that not everyone has 
   set_time_limit(120s)
   var his = diary_of(2, "000000000000", last: "2027-01-29", hours: mornings)
   his.rename_activity(0, "ANALYSIS")
-  his.add_activity("Training", date_of("2027-02-01"))
+  his.add_activity("Training", date_of("2027-02-01").start_of_day())
   add_weekdays(edit his, "2027-02-01", "2027-02-26", "888000000000")
   tab = open_team([file_of("Ben", his), file_of("Ann", ann())])
   expect tab.count(css(".share")) == 9
@@ -190,12 +190,12 @@ test "any two months can be compared, and the warning is about those months and 
 
   // Her list changed in December, which is too short to be in her file.
   var her = diary_of(1, "000000", first: "2026-10-01", last: "2026-11-30")
-  her.set_offered(7, false, date_of("2026-12-31"))
+  her.set_offered(7, false, date_of("2026-12-31").start_of_day())
   add_weekdays(edit her, "2027-01-04", "2027-02-26", "333000")
 
   // His changed in February, but he has no other month.
   var his = diary_of(2, "000000", first: "2027-02-01")
-  his.set_offered(6, false, date_of("2027-02-01"))
+  his.set_offered(6, false, date_of("2027-02-01").start_of_day())
   tab = open_team([file_of("Ann", her), file_of("Ben", his)])
   expect [tab.value("One month"), tab.value("The other month")] == ["2027-01", "2027-02"]
   expect warnings(tab).is_empty() and tab.count(css(".difference")) == 7
