@@ -5,6 +5,7 @@ import ./change { change_width, is_gap_between }
 import ./estimate { Estimate }
 import ./gap { Gap }
 import ./margin { Spread, in_points, margin_across, margin_between, usual_width }
+import ./offered { counted_for }
 import ./pace { Pace }
 import ./period { is_long_enough }
 import ./question { Question }
@@ -42,11 +43,11 @@ pub fn Inquiry.of(
       is_long_enough(in_month(all, month), schedule)
         and is_long_enough(after_month(all, month), schedule)
     } else {
-      is_long_enough(all, schedule)
+      is_long_enough(counted_for(question, activities, all), schedule)
     }
 
   claim if result is some(inquiry) and inquiry.margin() returns margin {
-    inquiry.is_about(question, margin, activities, all)
+    inquiry.is_about(question, margin, activities, counted_for(question, activities, all))
   }
 
   if question.test is not :changed_since(_) and not is_long_enough(all, schedule) { return none }

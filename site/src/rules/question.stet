@@ -16,3 +16,10 @@ pub data Question { activity: ActivityId, test: Test }
 pub fn Question.names_only_first(self, count: Size) -> Bool {
   @activity < count and (@test is not :outweighs(rival) or rival < count)
 }
+
+// The activities that it's about.
+pub fn Question.named(self) -> List<ActivityId> {
+  claim every id: ActivityId { result.has(id) == (id == @activity or @test == :outweighs(id)) }
+
+  if @test is :outweighs(rival) { [@activity, rival] } else { [@activity] }
+}
