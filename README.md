@@ -60,11 +60,18 @@ The rules are in site/src/rules. The proofs are about that code, and don't rule 
 
 **Nothing is judged from a period that's too short.** A period is too short until an activity has been named on as many different days as the week now set has working days. One answer, on time or late, makes a day count, and misses, "Not at work" and notes don't. Months leaves out a month that's too short, and names it unless no answer in it named an activity. Questions says "Too early to say", and offers only finished months that are long enough. Week gives its figures with a warning. A short month's answers still count as part of a longer period, and a month that's long enough but isn't over is marked "so far".
 - *Proved:* Just those days are counted, each once. Two periods are compared just when both are long enough. The charts have a point for each month that's long enough, up to six, and for no other, so no line starts or ends at a short one. The months that are found to be left out are just those that have an activity but are too short.
-- *Proved:* A question gets figures, a verdict or a forecast just when the whole diary is long enough. For one about a change, that's the named month and all that follows it, each by itself. If the week has more than one working day, one day's answers are never enough.
+- *Proved:* A question gets figures, a verdict or a forecast just when the prompts that count for it, as below, are long enough. For one about a change, that's the named month and all that follows it, each by itself. If the week has more than one working day, one day's answers are never enough.
 - *Only tested:* The months are in order, so that those six are the latest. The screens give these rules the week now set, and say what's missing. Week warns of a short period.
 - *Its limit:* Any days will do, so enough days can still be unlike a whole week. If Mondays are unlike your other days, a month with answers on five Mondays alone can show a real change, though every week is the same.
 
-**A question that isn't settled is told how many more days it would take.**
+**A prompt that didn't offer an activity never counts for or against it in a Limit, Compare or Precision question.** Those count the prompts, misses included, that came while every activity in the question was on offer, and say how many that is if any are left out. A prompt is left out too if one of them was retired while it waited, and it was then answered with an activity from the shorter list. Change counts every prompt, as Months does. Week keeps its figures, and names each activity in its table that wasn't on offer for all of the period's prompts.
+- *Proved:* Such a question's share and margin are made from just those prompts, going by the diary's record of what was on offer.
+- *Only tested:* That record, which is compared with a model that looks at each prompt's card, through random changes to the list. It's also only tested that a forecast's pace comes from the same prompts, and what Week and Questions say.
+- *Its limit:* A diary or backup from before the page kept that record has only the date of each change, and not its activity. Nothing is left out for such a change, so an activity that was added or retired then is still judged by prompts that didn't offer it, even later ones. Week and Questions give Months' warning whenever the change's date is in their period.
+- *Its limit:* A change is timed by the device's clock, so one that's made while the clock is wrong is misplaced by as much.
+
+**A question that isn't settled is told how many more days it would take,** unless it's about a retired activity. It then says so, and has no forecast.
+- *Proved:* An unsettled question of any kind is denied a forecast just when one of its activities is retired.
 - *Proved:* A forecast expects the same proportion of prompts to name an activity as so far, leaving out days off and prompts that are still waiting. It never expects more answers than prompts. The forecast is the first number of days, up to 500, at which the margin foreseen would settle the question, and one is given whenever there's such a number. Missed prompts are only blamed when the difference alone would clear the margin.
 - *Only tested:* The margin that's foreseen after some days at that pace. It's compared with what more days of the same then give.
 

@@ -1,15 +1,17 @@
 // A question's answer, or what it would take to get one.
 import ../rules/activities { Activities }
+import ../rules/asked { Asked }
 import ../rules/day { max_prompts }
 import ../rules/diary { Diary }
 import ../rules/inquiry { Inquiry, Outlook, longest_wait }
+import ../rules/offered { counted_for, retired_in, was_always_offered }
 import ../rules/pace { Pace }
 import ../rules/question { Question }
 import ../rules/schedule { Schedule }
 import ../state
 import ./activity_label { tint_of }
 import ./forecast_chart { ForecastChart }
-import ./list_warning { ListWarning }
+import ./list_warning { ListWarning, UnnamedChangeWarning }
 import ./wording { month_text, points_text, signed, week_of_days }
 
 pub fn question_text(question: Question, activities: Activities) -> Text {
@@ -24,7 +26,8 @@ pub fn question_text(question: Question, activities: Activities) -> Text {
 
 pub view QuestionAnswer(question: Question, diary: Diary) {
   live found = Inquiry.of(question, diary.activities, diary.schedule, state.all_asked)
-  live pace = Pace.of(diary.schedule, state.all_asked)
+  live counted = counted_for(question, diary.activities, state.all_asked)
+  live pace = Pace.of(diary.schedule, @counted)
 
   <div class="answer tint-{tint_of(question.activity)}">
     if @found is some(inquiry) {
@@ -34,10 +37,13 @@ pub view QuestionAnswer(question: Question, diary: Diary) {
           {headline(question, inquiry, outlook)}
         </p>
         <p class="evidence">{evidence(inquiry)}</p>
-        <p class="advice muted">{advice(inquiry, outlook, diary.schedule)}</p>
+        if advice(inquiry, outlook, diary.schedule, @counted) is some(text) {
+          <p class="advice muted">{text}</p>
+        }
         if question.test is :changed_since(_) and outlook is :out_of_reach {
           <p class="muted">"The earlier month is over, so its own margin can't shrink."</p>
         }
+        <ListNotes question={question} activities={diary.activities} count={@counted.size}/>
       </div>
       if outlook is :more_days(days) {
         <ForecastChart inquiry={inquiry} pace={@pace} days={days}/>
@@ -49,12 +55,36 @@ pub view QuestionAnswer(question: Question, diary: Diary) {
           "This needs answers on at least {week_of_days(diary.schedule)}"
           if question.test is :changed_since(_) { " in each period." } else { "." }
         </p>
+        <ListNotes question={question} activities={diary.activities} count={@counted.size}/>
       </div>
     }
   </div>
   if question.test is :changed_since(month) {
     <ListWarning activities={diary.activities} first={month.first_day()} last={state.today}/>
+  } else {
+    <UnnamedChangeWarning activities={diary.activities} all={state.all_asked} last={state.today}/>
   }
+}
+
+// What changes to the list mean for a question that `count` of the prompts count for.
+view ListNotes(question: Question, activities: Activities, count: Size) {
+  if retired_text(question, activities) is some(text) { <p class="muted">{text}</p> }
+  if count < state.all_asked.size {
+    names = question.named()
+      .filter(id => not was_always_offered(activities, id, state.all_asked))
+      .map(id => activities.name(id))
+    both = if names.size > 1 { "both " } else { "" }
+    <p class="muted">
+      "{count.with_noun("prompt counts", "prompts count")}, out of {state.all_asked.size.with_commas()}, since the others didn't offer {both}{names.join(" and ")}."
+    </p>
+  }
+}
+
+fn retired_text(question: Question, activities: Activities) -> Text? {
+  names = retired_in(question, activities).map(activity => activity.name)
+  if names.is_empty() { return none }
+  (verb, pronoun) = if names.size == 1 { ("is", "it") } else { ("are", "them") }
+  "{names.join(" and ")} {verb} retired, so there's no forecast. No new prompt will offer {pronoun}."
 }
 
 fn headline(question: Question, inquiry: Inquiry, outlook: Outlook) -> Text {
@@ -63,6 +93,7 @@ fn headline(question: Question, inquiry: Inquiry, outlook: Outlook) -> Text {
     :more_days(days) => "About {days.with_noun("more working day", "more working days")}"
     :blocked_by_missed => "Missed prompts are in the way"
     :out_of_reach => if inquiry.gap() is none { "Out of reach" } else { "Too close to call" }
+    :retired => "Not settled"
   }
 }
 
@@ -95,20 +126,21 @@ fn missed_text(least: Str, most: Str) -> Text {
   }
 }
 
-fn advice(inquiry: Inquiry, outlook: Outlook, schedule: Schedule) -> Text {
+fn advice(inquiry: Inquiry, outlook: Outlook, schedule: Schedule, counted: [Asked]) -> Text? {
   match outlook {
     :settled => "No more days are needed."
-    :more_days(_) => "That's at {schedule.prompts.with_noun("prompt", "prompts")} a day, if the answers go on as they have.{faster_text(inquiry, schedule)}"
+    :more_days(_) => "That's at {schedule.prompts.with_noun("prompt", "prompts")} a day, if the answers go on as they have.{faster_text(inquiry, schedule, counted)}"
     :blocked_by_missed =>
       "Without them, more days would settle it. With as many missed as so far, they won't."
     :out_of_reach =>
       "If the answers go on as they have, even {longest_wait} more working days won't settle it."
+    :retired => none
   }
 }
 
-fn faster_text(inquiry: Inquiry, schedule: Schedule) -> Text {
+fn faster_text(inquiry: Inquiry, schedule: Schedule, counted: [Asked]) -> Text {
   if schedule.prompts == max_prompts { return "" }
-  pace = Pace.of(Schedule { ..schedule, prompts: max_prompts }, state.all_asked)
+  pace = Pace.of(Schedule { ..schedule, prompts: max_prompts }, counted)
   :more_days(days) = inquiry.outlook(pace) else return ""
   " At {max_prompts} a day, it would take about {days}."
 }

@@ -5,7 +5,7 @@ import ./change { change_width, is_gap_between }
 import ./estimate { Estimate }
 import ./gap { Gap }
 import ./margin { Spread, in_points, margin_across, margin_between, usual_width }
-import ./offered { counted_for }
+import ./offered { counted_for, retired_in }
 import ./pace { Pace }
 import ./period { is_long_enough }
 import ./question { Question }
@@ -23,13 +23,19 @@ type Evidence =
 
 pub type Goal = tell_apart(base: Share) | narrow_to(points: Size)
 
-pub type Inquiry { pub readonly share: Share, pub readonly goal: Goal, evidence: Evidence }
+pub type Inquiry {
+  pub readonly share: Share,
+  pub readonly goal: Goal,
+  evidence: Evidence,
+  is_retired: Bool,
+}
 
 pub type Outlook =
   | settled
   | more_days(Size)
   | blocked_by_missed  // More days would settle it, were it not for the missed prompts.
   | out_of_reach
+  | retired  // No more prompts will offer an activity that it's about.
 
 // It's none until the periods that the question is about are each long enough.
 pub fn Inquiry.of(
@@ -50,19 +56,41 @@ pub fn Inquiry.of(
     inquiry.is_about(question, margin, activities, counted_for(question, activities, all))
   }
 
-  if question.test is not :changed_since(_) and not is_long_enough(all, schedule) { return none }
-  estimate = try Estimate.of(all, question.activity)
+  claim if result is some(inquiry) {
+    inquiry.is_retired == any activity in activities.all {
+      question.named().has(activity.id) and not activity.is_offered
+    }
+  }
+
+  counted = counted_for(question, activities, all)
+  if question.test is not :changed_since(_) and not is_long_enough(counted, schedule) {
+    return none
+  }
+
+  is_retired = not retired_in(question, activities).is_empty()
+  estimate = try Estimate.of(counted, question.activity)
   (share, spread) = (estimate.share(), estimate.spread)
   match question.test {
-    :known_within(points) => Inquiry { share, goal: :narrow_to(points), evidence: :single(spread) }
+    :known_within(points) => Inquiry {
+      share,
+      goal: :narrow_to(points),
+      evidence: :single(spread),
+      is_retired,
+    }
     :exceeds(percent) => Inquiry {
       share,
       goal: :tell_apart(exactly(percent)),
       evidence: :single(spread),
+      is_retired,
     }
     :outweighs(id) => {
-      rival = try Estimate.of(all, id)
-      Inquiry { share, goal: :tell_apart(rival.share()), evidence: :rivals(spread, rival.spread) }
+      rival = try Estimate.of(counted, id)
+      Inquiry {
+        share,
+        goal: :tell_apart(rival.share()),
+        evidence: :rivals(spread, rival.spread),
+        is_retired,
+      }
     }
     :changed_since(month) => {
       earlier = in_month(all, month)
@@ -75,7 +103,7 @@ pub fn Inquiry.of(
       after = try Estimate.of(later, question.activity)
       evidence =
         Evidence.periods(before.spread, after.spread, change_width(activities, earlier, later))
-      Inquiry { share: after.share(), goal: :tell_apart(before.share()), evidence }
+      Inquiry { share: after.share(), goal: :tell_apart(before.share()), evidence, is_retired }
     }
   }
 }
@@ -168,6 +196,9 @@ pub fn Inquiry.outlook(self, pace: Pace) -> Outlook {
   claim if @goal is :narrow_to(points) { (result is :settled) == (@margin() <= points) }
   claim if result is :more_days(days) { @days_to_reach(@margin_needed(), pace) == days }
 
+  // Nobody is told to wait for answers that can't come, and only then is there no forecast.
+  claim (result is :retired) == (@is_retired and result is not :settled)
+
   // Nobody is told to give up on a question that some number of days would settle.
   claim if result is :blocked_by_missed | :out_of_reach {
     @days_to_reach(@margin_needed(), pace) is none
@@ -184,6 +215,7 @@ pub fn Inquiry.outlook(self, pace: Pace) -> Outlook {
   claim if result is :blocked_by_missed { @gap() is some(gap) and gap.least < gap.most }
 
   if @margin() <= @margin_needed() { return :settled }
+  if @is_retired { return :retired }
   if @days_to_reach(@margin_needed(), pace) is some(days) { return :more_days(days) }
   if @gap() is some(gap) {
     leeway = gap.points.abs() - 1

@@ -1,5 +1,5 @@
 // Which prompts offered an activity. One that didn't says nothing about it, either way.
-import ./activities { Activities }
+import ./activities { Activities, Activity }
 import ./asked { Asked }
 import ./prompt { ActivityId }
 import ./question { Question }
@@ -30,4 +30,13 @@ pub fn counted_for(question: Question, activities: Activities, all: [Asked]) -> 
   all.filter(asked => {
     question.test is :changed_since(_) or named.all(id => has_offered(asked, activities, id))
   })
+}
+
+// The activities in a question that are off the prompt now.
+pub fn retired_in(question: Question, activities: Activities) -> List<Activity> {
+  activities.all.filter(activity => question.named().has(activity.id) and not activity.is_offered)
+}
+
+pub fn was_always_offered(activities: Activities, id: ActivityId, all: [Asked]) -> Bool {
+  all.all(asked => has_offered(asked, activities, id))
 }

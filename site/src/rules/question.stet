@@ -19,7 +19,9 @@ pub fn Question.names_only_first(self, count: Size) -> Bool {
 
 // The activities that it's about.
 pub fn Question.named(self) -> List<ActivityId> {
-  claim every id: ActivityId { result.has(id) == (id == @activity or @test == :outweighs(id)) }
+  claim every id: ActivityId {
+    result.has(id) == (id == @activity or @test == :outweighs(id))
+  }
 
   if @test is :outweighs(rival) { [@activity, rival] } else { [@activity] }
 }

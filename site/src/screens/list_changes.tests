@@ -118,7 +118,7 @@ test "a forecast's pace is that of the prompts that count" {
 
   // A share of a half needs 102 answers to be known within ten points, and this has 30.
   expect answer(tab)[0] == "About 12 more working days"
-  expect answer(tab)[2].ends_with("At 12 a day, it would take about 7.")
+  expect answer(tab)[2].ends_with("At 12 a day, it would take about 8.")
 }
 
 fn share_in_week(tab: BrowserTab, activity: Str) -> Text {
@@ -180,7 +180,7 @@ test "no kind of question about a retired activity has a forecast, and a verdict
   set_time_limit(120s)
   tab = go_on(meetings_just_retired(), "2027-03-01", repeated(4, "777000"))
   ask(tab, "Limit", "Meetings")
-  expect answer(tab)[0] == "Yes" and answer(tab)[2] == no_forecast
+  expect answer(tab)[0] == "Yes" and answer(tab)[3] == no_forecast
   ask(tab, "Precision", "Meetings")
   expect answer(tab)[..3] == ["Not settled", "So far it's 50% ± 14.", no_forecast]
   ask(tab, "Compare", "Analysis")
@@ -193,7 +193,7 @@ test "no kind of question about a retired activity has a forecast, and a verdict
   // A question about a change still counts every prompt.
   later = go_on(tab, "2027-03-05", repeated(1, "777000"))
   ask(later, "Change", "Meetings")
-  expect answer(later)[0] == "Yes, it has fallen" and answer(later)[2..] == [no_forecast]
+  expect answer(later)[0] == "Yes, it has fallen" and answer(later)[3..] == [no_forecast]
   expect answer(later)[1].starts_with("So far it's 0% against 50%")
 }
 

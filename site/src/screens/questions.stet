@@ -40,7 +40,7 @@ pub view Questions(diary: Diary) {
     </div>
   }
   <p class="muted">
-    "Questions are judged on the whole diary. A forecast is rough, since it takes today's estimate for the truth. And if you check daily and stop at the first “Yes”, chance fools you more often than 1 time in 20, so wait out the days."
+    "Questions are judged on the whole diary, though a limit, a comparison or a precision only counts the prompts that offered its activities. A forecast is rough, since it takes today's estimate for the truth. And if you check daily and stop at the first “Yes”, chance fools you more often than 1 time in 20, so wait out the days."
   </p>
 }
 

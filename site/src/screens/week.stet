@@ -5,6 +5,7 @@ import time { YearMonth }
 import extra/data_table
 import ../parts/activity_label { ActivityLabel, tint_of }
 import ../parts/interval { Interval, Scale }
+import ../parts/list_warning { UnnamedChangeWarning }
 import ../parts/moment_field { MomentField, max_days }
 import ../parts/response_panel { ResponsePanel }
 import ../parts/shares { ShareFigure, SharesKey, WeekBar, range_text }
@@ -12,6 +13,7 @@ import ../parts/wording { month_text }
 import ../rules/asked { Asked, in_month, months_of }
 import ../rules/breakdown { Slice, breakdown }
 import ../rules/diary { Diary }
+import ../rules/offered { was_always_offered }
 import ../rules/period { answered_days, is_long_enough }
 import ../rules/schedule { Schedule }
 import ../rules/week_part { hours_away, minutes_missed }
@@ -65,6 +67,18 @@ pub view Week(diary: Diary) {
           "These answers are from only {days}, which may not be like your whole week."
         </p>
       }
+      for slice in @slices key slice.activity.id {
+        if not was_always_offered(diary.activities, slice.activity.id, @all) {
+          <p class="alert warning">
+            "{slice.activity.name} wasn't on offer for all of these prompts, so its share may be too low."
+          </p>
+        }
+      }
+      <UnnamedChangeWarning
+        activities={diary.activities}
+        all={@all}
+        last={@month?.last_day() else state.today}
+      />
       <WeekBar fractions={@slices.map(slice => (slice.activity, slice.estimate.spread.fraction))}/>
       <Shares slices={@slices} all={@all} diary={diary}/>
     </section>
