@@ -1,55 +1,20 @@
 import json
 import messages
-import test_tabs { BrowserTab, css, open_blank_tab, open_tab, wait }
-import ./helpers { date_of, saved_diary, usual_diary, wait_until }
+import test_tabs { BrowserTab, css, open_tab, wait }
+import ./helpers {
+  calls, card, date_of, later, open_day, saved_diary, today_at, wait_till, wait_until,
+}
 
 with test_tabs
 with Intl = messages.English { offset: 0s }
 
-const later = "Ask me in 30 minutes"
 const asking = "● What are you doing?"
-
-fn today_at(hour: Int, minute: Int) -> Moment {
-  date_of("2027-03-01").start_of_day() + 1h * hour + 1m * minute
-}
-
-// A wait is rounded down to whole milliseconds, which would leave the clock just short.
-fn wait_till(hour: Int, minute: Int) { wait_until(today_at(hour, minute) + 1ms) }
-
-// A day of six prompts, which begin at 10:12, after a week of answers. Notifications are allowed.
-fn open_day(second: (Int, Int) = (11, 30)) -> BrowserTab {
-  var diary = usual_diary("2027-02-22", "2027-02-26")
-  diary.catch_up(today_at(9, 0))
-  var text = json.encode(diary)
-  for index, (hour, minute) in [(10, 12), second, (12, 55), (14, 0), (15, 0), (16, 0)] {
-    drawn = diary.days[date_of("2027-03-01")].prompts[index].at
-    text = text.replace(json.encode(drawn), json.encode(today_at(hour, minute)))
-  }
-
-  tab = open_blank_tab()
-  tab.store(:local, "chime", "false")
-  tab.store(:local, "diary", text)
-  tab.set_allowed(:notifications, true)
-  tab.visit("/")
-  if tab.is_visible("Notify me") { tab.click("Notify me") }
-  tab
-}
 
 fn put_off_first(second: (Int, Int) = (11, 30)) -> BrowserTab {
   tab = open_day(second: second)
   wait_till(10, 13)
   tab.click(later)
   tab
-}
-
-// The time of the prompt that's on the card, or nothing.
-fn card(tab: BrowserTab) -> Text {
-  tab.texts(css(".prompt .eyebrow")).join("").replace("Chance picked ", "")
-}
-
-// The time of the prompt that each notification so far was for.
-fn calls(tab: BrowserTab) -> List<Text> {
-  tab.browser_messages().map(message => message.replace("What are you doing?: Chance picked ", ""))
 }
 
 fn more_waiting(tab: BrowserTab) -> Bool { tab.has_text(css(".deadline"), " 1 more waiting.") }

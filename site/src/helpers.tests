@@ -1,6 +1,6 @@
 // What the page's tests share. Their clock starts on Monday, March 1, 2027, just after 9:00 UTC.
 import json
-import test_tabs { BrowserTab, css, open_tab, wait }
+import test_tabs { BrowserTab, css, open_blank_tab, open_tab, wait }
 import time
 import ./rules/diary { Diary }
 import ./rules/schedule { Schedule, office_hours }
@@ -128,4 +128,56 @@ pub const day_off = "--------"
 pub fn part_time_weeks(days_off: Size) -> List<Str> {
   six_weeks = List.filled(6, 0).flat_map(_ => repeated(2, "03030303") + repeated(3, "0303----"))
   six_weeks + repeated(days_off, day_off) + six_weeks
+}
+
+pub const later = "Ask me in 30 minutes"
+
+pub fn today_at(hour: Int, minute: Int) -> Moment {
+  date_of("2027-03-01").start_of_day() + 1h * hour + 1m * minute
+}
+
+// A wait is rounded down to whole milliseconds, which would leave the clock just short.
+pub fn wait_till(hour: Int, minute: Int) { wait_until(today_at(hour, minute) + 1ms) }
+
+// A tab with no page yet. Its diary has a day of six prompts, which begin at 10:12, after a week of
+// answers. Notifications are allowed.
+pub fn set_up_day(
+  second: (Int, Int) = (11, 30),
+  last: (Int, Int) = (16, 0),
+  has_chime: Bool = false,
+) -> BrowserTab {
+  var diary = usual_diary("2027-02-22", "2027-02-26")
+  diary.catch_up(today_at(9, 0))
+  var text = json.encode(diary)
+  for index, (hour, minute) in [(10, 12), second, (12, 55), (14, 0), (15, 0), last] {
+    drawn = diary.days[date_of("2027-03-01")].prompts[index].at
+    text = text.replace(json.encode(drawn), json.encode(today_at(hour, minute)))
+  }
+
+  tab = open_blank_tab()
+  tab.store(:local, "chime", "{has_chime}")
+  tab.store(:local, "diary", text)
+  tab.set_allowed(:notifications, true)
+  tab
+}
+
+pub fn open_day(
+  second: (Int, Int) = (11, 30),
+  last: (Int, Int) = (16, 0),
+  has_chime: Bool = false,
+) -> BrowserTab {
+  tab = set_up_day(second: second, last: last, has_chime: has_chime)
+  tab.visit("/")
+  if tab.is_visible("Notify me") { tab.click("Notify me") }
+  tab
+}
+
+// The time of the prompt that's on the card, or nothing.
+pub fn card(tab: BrowserTab) -> Text {
+  tab.texts(css(".prompt .eyebrow")).join("").replace("Chance picked ", "")
+}
+
+// The time of the prompt that each notification so far was for.
+pub fn calls(tab: BrowserTab) -> List<Text> {
+  tab.browser_messages().map(message => message.replace("What are you doing?: Chance picked ", ""))
 }
