@@ -4,6 +4,7 @@ import locale
 import storage
 import ./answering
 import ./rules/asked { Asked }
+import ./speaker { Speaker }
 import ./state
 
 pub type Permission = not_asked | granted | blocked | unsupported
@@ -31,7 +32,7 @@ task announce {
   at = @calling else return
   if at <= @announced_until { return }
   @announced_until = at
-  if @is_chime_on { ring() }
+  if @is_chime_on { Speaker.play() }
   notification = notify(at, "prompt-{at.ms()}") else return
   @shown = notification
   await focus_on_click(notification)
@@ -41,7 +42,7 @@ task announce {
 pub action call_again(back: Asked) {
   overlap if running
 
-  if @is_chime_on { ring() }
+  if @is_chime_on { Speaker.play() }
 
   // Another tab may still show the first notification, and one with its tag would come silently.
   notification = notify(back.prompt.at, "again-{back.id()}-{Clock.now().ms()}") else return
@@ -94,29 +95,5 @@ fn current_permission() -> Permission {
 
 pub fn set_chime(is_on: Bool) {
   @chime.set(is_on)
-  if is_on { ring() }
-}
-
-// A prompt may come just as another comes back, and each has its chime.
-action ring() {
-  overlap if running
-
-  if not window.supports("AudioContext") { return }
-  audio = AudioContext()
-  play_note(audio, 659.25, 0.0)
-  play_note(audio, 880.0, 0.16)
-  await sleep(2s)
-  await audio.close() catch _ { return }
-}
-
-fn play_note(audio: AudioContext, frequency: F64, delay: F64) {
-  start = audio.current_time + delay
-  tone = OscillatorNode(audio, frequency: frequency, type: :sine)
-  volume = GainNode(audio)
-  volume.gain.set_value_at_time(0.18, start)
-  volume.gain.exponential_ramp_to_value_at_time(0.001, start + 1.1)
-  tone.connect(volume)
-  volume.connect(audio.destination)
-  tone.start(start)
-  tone.stop(start + 1.1)
+  if is_on { Speaker.play() }
 }

@@ -10,9 +10,12 @@ import ./rules/diary { Diary }
 import ./rules/prompt { Reply }
 import ./screens/frame { Frame, Screen }
 import ./screens/welcome { Welcome }
+import ./speaker { BrowserSpeaker, Speaker }
 import ./state
 
 const config = site.Config { base: "./" }
+
+with Speaker = BrowserSpeaker {}
 
 // A saved diary is only replaced or erased after a yes.
 claim before state.overwrite(_) { dialog.confirm returned true }

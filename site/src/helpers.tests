@@ -4,6 +4,7 @@ import test_tabs { BrowserTab, css, open_blank_tab, open_tab, wait }
 import time
 import ./rules/diary { Diary }
 import ./rules/schedule { Schedule, office_hours }
+import ./speaker { Speaker }
 
 // The chime is off, since a sound would move the test to Chromium, where waiting for hours is slow.
 pub fn start_diary() -> BrowserTab {
@@ -180,4 +181,13 @@ pub fn card(tab: BrowserTab) -> Text {
 // The time of the prompt that each notification so far was for.
 pub fn calls(tab: BrowserTab) -> List<Text> {
   tab.browser_messages().map(message => message.replace("What are you doing?: Chance picked ", ""))
+}
+
+// A browser that plays nothing until the test says that the page has been clicked.
+pub shared type FakeSpeaker { pub is_clicked: Bool = true, pub heard: Int = 0 }
+
+pub FakeSpeaker is Speaker {
+  fn play(edit self) {
+    if @is_clicked { @heard += 1 }
+  }
 }
