@@ -79,6 +79,12 @@ The rules are in site/src/rules. The proofs are about that code, and don't rule 
 - *Proved:* No change to the diary loses a note, other than removing that very note. Erasing a diary, or replacing the one that the page has found, needs a yes. No notice of success pops up without a check that the save worked. The page's only other writes to storage are those that start a diary, draw its days, change it or the team, or set the chime.
 - *Only tested:* Finding out whether there's a diary already. Starting one, or restoring a backup, doesn't ask if there's none, or if the saved one can't be read.
 
+## Calling
+
+**The page never lets you think that a silent chime will sound.** A browser may play nothing until the page has had a click or a key press, as after a reload. While that's so and the chime is on, every screen asks for a click. Any click will do, including the one that answers a prompt.
+- *Only tested:* All of this. The notice is tested in Chromium, and the chimes are counted by a stand-in for the speaker.
+- *Its limit:* The page can't tell that its tab or the device is muted.
+
 ## Putting a prompt off
 
 **Ask me in 30 minutes** takes a prompt off the card, the title and the "more waiting" count, and its row on Today says when it's due back. The page then calls again, though a newer prompt stays in front. "Answer", there or in Record, brings it back at once with no call. None of this is saved, so a reload or another tab shows the prompt as usual. The example goes by its own clock, and doesn't call.
@@ -94,7 +100,7 @@ The rules are in site/src/rules. The proofs are about that code, and don't rule 
 
 **Putting off one prompt never hides, delays or silences another.** Each return has a chime and a notification of its own.
 - *Proved:* Putting off a prompt, or bringing it back by "Answer", changes nothing about whether or when any other is due back, even one at the same moment.
-- *Only tested:* What the card, the title and the count then show, and that each prompt gets its notification. No test listens to a chime, or sees a notification close, so those were only tried by hand.
+- *Only tested:* What the card, the title and the count then show, and that each prompt gets its notification. No test hears the real chime, or sees a notification close, so those were only tried by hand.
 
 ## The team
 

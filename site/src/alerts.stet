@@ -4,7 +4,7 @@ import locale
 import storage
 import ./answering
 import ./rules/asked { Asked }
-import ./speaker { Speaker }
+import ./speaker { Sound, Speaker }
 import ./state
 
 pub type Permission = not_asked | granted | blocked | unsupported
@@ -19,6 +19,12 @@ var announced_until = Clock.now()
 var shown: Notification? = none
 
 pub live is_chime_on = @chime.value
+
+live needs_sound = @is_chime_on and state.own_diary is not none
+var latest_sound = Sound.ready
+
+// It's only anything but ready if there's a chime to miss.
+pub live sound = if @needs_sound { @latest_sound } else { Sound.ready }
 
 // The person's own prompts that need an answer, even while the example is on show.
 live waiting = state.own_asked.filter(asked => answering.needs_answer(asked, state.own_put_off))
@@ -95,5 +101,38 @@ fn current_permission() -> Permission {
 
 pub fn set_chime(is_on: Bool) {
   @chime.set(is_on)
-  if is_on { Speaker.play() }
+  if is_on { play_sample() }
+}
+
+action play_sample() {
+  restart if running
+
+  _ = await Speaker.wake()
+  Speaker.play()
+}
+
+task follow_sound {
+  run while @needs_sound
+
+  loop {
+    @latest_sound = Speaker.sound()
+    if await Speaker.wait_for_change() is :steady { return }
+  }
+}
+
+// This waits for the end of a click, or the notice would go and move a button from under it.
+task wake_on_click {
+  run while @sound is :held_back
+
+  loop {
+    await Window.wait_for(["click", "keydown"])
+    wake_speaker()
+  }
+}
+
+action wake_speaker() {
+  restart if running
+
+  _ = await Speaker.wake()
+  @latest_sound = Speaker.sound()
 }

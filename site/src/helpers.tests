@@ -4,7 +4,7 @@ import test_tabs { BrowserTab, css, open_blank_tab, open_tab, wait }
 import time
 import ./rules/diary { Diary }
 import ./rules/schedule { Schedule, office_hours }
-import ./speaker { Speaker }
+import ./speaker { Sound, Speaker }
 
 // The chime is off, since a sound would move the test to Chromium, where waiting for hours is slow.
 pub fn start_diary() -> BrowserTab {
@@ -81,6 +81,7 @@ pub fn open_with(take diary: Diary, screen: Str, prompts: Int = 6) -> BrowserTab
   diary.set_schedule(Schedule { ..office_hours, prompts }, Clock.now())
   diary.resume_at(Clock.now() + 12h)
   tab = open_tab("/")
+  tab.store(:local, "chime", "false")
   tab.store(:local, "diary", json.encode(diary))
   tab.click(screen)
   tab
@@ -187,6 +188,14 @@ pub fn calls(tab: BrowserTab) -> List<Text> {
 pub shared type FakeSpeaker { pub is_clicked: Bool = true, pub heard: Int = 0 }
 
 pub FakeSpeaker is Speaker {
+  fn sound(self) -> Sound {
+    if @is_clicked { :ready } else { :held_back }
+  }
+
+  fn wake(self) -> Speaker.wake { :done }
+
+  fn wait_for_change(self) -> Speaker.wait_for_change { :steady }
+
   fn play(edit self) {
     if @is_clicked { @heard += 1 }
   }

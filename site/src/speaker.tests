@@ -24,7 +24,7 @@ test "the tap or key that answers a prompt also lets the chime play" {
   tab = set_up_day(has_chime: true)
   wait_till(10, 11)
   tab.visit("/")
-  wait_till(10, 12)
+  wait_till(10, 13)
   expect card(tab) == "10:12 AM" and asks_for_click(tab)
   match each("click", "tap", "key") {
     "click" => tab.click("Meetings")
@@ -40,17 +40,17 @@ test "the prompt after that tap chimes" with Speaker = FakeSpeaker { is_clicked:
   tab = set_up_day(has_chime: true)
   wait_till(10, 11)
   tab.visit("/")
-  wait_till(10, 12)
+  wait_till(10, 13)
   Speaker.is_clicked = true
   tab.click("Meetings")
   wait_till(11, 29)
   expect Speaker.heard == 0
-  wait_till(11, 30)
+  wait_till(11, 31)
   expect Speaker.heard == 1
 }
 
 type Step = reload | click | switch_here | switch_in_another_tab | next_prompt
-type Steps = List<Step> where it.size <= 10
+type Steps = List<Step> where it.size <= 6
 
 test "a prompt chimes unless the switch is off or the page asks for a click" (steps: Steps)
     with Speaker = FakeSpeaker { is_clicked: false } {

@@ -38,3 +38,15 @@ pub view NotifyButton() {
     </button>
   }
 }
+
+pub view SilenceNotice() {
+  if alerts.sound is not :ready {
+    <p class="silent alert warning" role="status">
+      if alerts.sound is :held_back {
+        "This browser won't play the chime yet. Click anywhere on the page to let it."
+      } else {
+        "This browser can't play the chime."
+      }
+    </p>
+  }
+}

@@ -2,6 +2,7 @@
 import icons { Icon }
 import ../alerts
 import ../answering
+import ../parts/alert_settings { SilenceNotice }
 import ../parts/example_banner { ExampleBanner }
 import ../parts/prompt_card { PromptCard }
 import ../rules/diary { Diary }
@@ -52,6 +53,7 @@ pub view Frame(diary: Diary, screen: Screen) {
     </header>
     <main class="page" key={state.is_example}>
       if state.is_example { <ExampleBanner/> }
+      <SilenceNotice/>
       if screen is not :today and answering.current is some(asked) {
         <PromptCard asked={asked} activities={diary.activities} is_compact={true}/>
       }
