@@ -2,7 +2,7 @@ import json
 import messages
 import test_tabs { BrowserTab, css, open_tab, wait }
 import ./helpers {
-  calls, card, date_of, later, open_day, saved_diary, today_at, wait_till, wait_until,
+  calls, card, date_of, later, open_day, saved_diary, set_up_day, today_at, wait_till, wait_until,
 }
 
 with test_tabs
@@ -301,4 +301,33 @@ test "Answer works in the example, and a new example has nothing put off" {
   tab.click("Leave the example")
   open_example(tab)
   expect card(tab) == "2:14 PM"
+}
+
+// It's 4:54 PM, and the day's last prompt is a minute away. The one before it has been answered.
+fn open_before_last() -> BrowserTab {
+  tab = set_up_day(last: (16, 55))
+  wait_till(16, 54)
+  tab.visit("/")
+  if tab.is_visible("Notify me") { tab.click("Notify me") }
+  tab.click("Analysis")
+  wait(1s)
+  tab
+}
+
+fn quiet_text(tab: BrowserTab) -> List<Text> { tab.texts(css(".quiet hgroup > *")) }
+
+test "a prompt that's due back after hours keeps the tab open, and asks about its own moment" {
+  tab = open_before_last()
+  wait_till(16, 56)
+  expect tab.title() == asking
+  expect tab.browser_messages() == ["What are you doing?: Chance picked 4:55 PM."]
+  tab.click(later)
+  wait_till(17, 1)
+  expect quiet_text(tab)
+    == ["Keep this tab open", "A prompt that you put off is due back at 5:26 PM."]
+  wait_till(17, 27)
+  expect tab.title() == "● What were you doing at 4:55 PM?"
+  expect tab.browser_messages()[1..] == ["What were you doing at 4:55 PM?: Chance picked 4:55 PM."]
+  tab.click("Meetings")
+  expect quiet_text(tab)[0] == "Off the clock"
 }

@@ -181,7 +181,7 @@ pub fn card(tab: BrowserTab) -> Text {
 
 // The time of the prompt that each notification so far was for.
 pub fn calls(tab: BrowserTab) -> List<Text> {
-  tab.browser_messages().map(message => message.replace("What are you doing?: Chance picked ", ""))
+  tab.browser_messages().map(message => message.cut_text(": Chance picked ").1 else message)
 }
 
 // A browser that plays nothing until the test says that the page has been clicked.
