@@ -331,3 +331,43 @@ test "a prompt that's due back after hours keeps the tab open, and asks about it
   tab.click("Meetings")
   expect quiet_text(tab)[0] == "Off the clock"
 }
+
+type Minutes = Int where 1 <= it <= 35
+type Step = pass(Minutes) | put_off | answer
+type Steps = List<Step> where it.size <= 6
+
+// The 3:00 prompt waits until 5:00, and the 4:55 one until 6:55.
+test "whatever is put off, the page asks as the card does, and says when to keep the tab open" (
+  steps: Steps,
+) {
+  set_time_limit(120s)
+  tab = set_up_day(last: (16, 55))
+  wait_till(16, 54)
+  tab.visit("/")
+  if tab.is_visible("Notify me") { tab.click("Notify me") }
+  for step in [Step.pass(2)] + steps {
+    before = tab.browser_messages().size
+    match step {
+      :pass(minutes) => wait(1m * minutes)
+      :put_off => if card(tab) != "" and tab.is_enabled(later) { tab.click(later) }
+      :answer => if card(tab) != "" { tab.click("Meetings") }
+    }
+
+    wait(1s)
+
+    // A first call is on time, and any later one is at least half an hour late.
+    for message in tab.browser_messages()[max(before, 1)..] {
+      expect message == "What were you doing at 4:55 PM?: Chance picked 4:55 PM."
+    }
+
+    returns = tab.texts(css(".asked li > span", showing: "Back at "))
+    if tab.texts(css(".prompt h2")).first() is some(question) {
+      expect tab.title() == "● {question}"
+    } else if not returns.is_empty() {
+      expect tab.has_text(css(".quiet"), "Keep this tab open")
+      expect not tab.is_visible("Off the clock")
+    } else {
+      expect tab.is_visible("Off the clock") == (Clock.now() >= today_at(17, 0))
+    }
+  }
+}
