@@ -87,11 +87,11 @@ The rules are in site/src/rules. The proofs are about that code, and don't rule 
 
 ## Putting a prompt off
 
-**Ask me in 30 minutes** takes a prompt off the card, the title and the "more waiting" count, and its row on Today says when it's due back. The page then calls again, though a newer prompt stays in front. "Answer", there or in Record, brings it back at once with no call. None of this is saved, so a reload or another tab shows the prompt as usual. The example goes by its own clock, and doesn't call.
+**Ask me in 30 minutes** takes a prompt off the card, the title and the "more waiting" count, and its row on Today says when it's due back. If that's after hours, Today says to keep the tab open. The page then calls again, though a newer prompt stays in front. For any prompt that's over five minutes old, the title and a new notification ask about its moment, as the card does. "Answer", there or in Record, brings it back at once with no call. None of this is saved, so a reload or another tab shows the prompt as usual. The example goes by its own clock, and doesn't call.
 
 **While the tab stays open, a prompt that was put off always comes back, unless it has been answered.** It's still late after five minutes, and missed after two hours. So once a prompt is more than 89 minutes old, the button is disabled, and the card says why. That leaves the minute by which a browser may hold back a hidden tab. In the example, a skip that would leave such a prompt missed stops at its return.
 - *Proved:* A waiting prompt can be put off just when it's at most 89 minutes old. It's then due in 30 minutes, and isn't missed by then. Each time that the page looks, no prompt stays away past its time, and those to call for are just the waiting ones that are due. The compiler checks that putting one off writes nothing to storage.
-- *Only tested:* The page looks at the right time, by the right clock, and then shows the prompt and sends its notification. The example's skip stops where it should.
+- *Only tested:* The page looks at the right time, by the right clock, and then shows the prompt and sends its notification. The title, the notification and Today say what they should. The example's skip stops where it should.
 - *Its limit:* The wait is by the device's clock. If the device sleeps, or the browser freezes the tab, the prompt comes back on waking. If its two hours are over by then, it's missed, and there's no call.
 
 **The page never calls for a prompt that has an answer.** An answer in another tab ends the wait, so Undo then shows the prompt at once, with no call.

@@ -3,6 +3,7 @@ import browser
 import locale
 import storage
 import ./answering
+import ./parts/wording { prompt_text }
 import ./rules/asked { Asked }
 import ./speaker { Sound, Speaker }
 import ./state
@@ -74,7 +75,7 @@ fn notify(at: Moment, tag: Str) -> Notification? {
 
   // A phone's browser refuses this. The tag keeps two open tabs from showing one each.
   Notification(
-    "What are you doing?",
+    prompt_text(at, state.real_now),
     body: "Chance picked {locale.moment_time(at)}.",
     require_interaction: true,
     tag: tag,

@@ -9,6 +9,7 @@ with test_tabs
 with Intl = messages.English { offset: 0s }
 
 const asking = "● What are you doing?"
+const asking_back = "● What were you doing at 10:12 AM?"
 
 fn put_off_first(second: (Int, Int) = (11, 30)) -> BrowserTab {
   tab = open_day(second: second)
@@ -39,7 +40,7 @@ test "a prompt that's put off leaves every screen, and is back in thirty minutes
   wait_till(10, 42)
   expect tab.title() == "Today · Random Moment" and calls(tab) == ["10:12 AM."]
   wait_till(10, 43)
-  expect tab.title() == asking and calls(tab) == ["10:12 AM.", "10:12 AM."]
+  expect tab.title() == asking_back and calls(tab) == ["10:12 AM.", "10:12 AM."]
   wait_till(10, 44)
   tab.show()
   tab.click("Meetings")
@@ -273,7 +274,7 @@ test "a real prompt comes back by the real clock, behind the example" {
   expect not tab.is_visible("Your own diary has a prompt waiting.") and calls(tab).size == 1
   wait_till(10, 43)
   expect tab.is_visible("Your own diary has a prompt waiting.") and calls(tab).size == 2
-  expect tab.title() == asking
+  expect tab.title() == asking_back
 }
 
 test "a skip overnight in the example stops for a prompt that was put off" {

@@ -16,7 +16,7 @@ const tick_length = 30s
 live saved = storage.slot<Diary?>("diary", none, shows_notice: false)
 live saved_team = storage.slot("team", Team(), shows_notice: false)
 
-var real_now = Clock.now()
+pub var real_now = Clock.now()
 
 // While this is open, the screens show and change it, and the saved diary keeps time behind it.
 var example: Example? = none

@@ -2,27 +2,22 @@ import locale
 import ../answering
 import ../rules/activities { Activities }
 import ../rules/asked { Asked }
-import ../rules/prompt { on_time_window, recall_window }
+import ../rules/prompt { is_fresh, on_time_window, recall_window }
 import ../rules/put_off { can_put_off }
 import ../state
 import ./activity_label { ActivityLabel }
+import ./wording { prompt_text }
 
 pub view PromptCard(asked: Asked, activities: Activities, is_compact: Bool) {
   live at = asked.prompt.at
-  live is_fresh = state.now - @at <= on_time_window
+  live is_on_time = is_fresh(@at, state.now)
   live can_wait = can_put_off(asked, state.now)
   live earlier = answering.waiting.size - 1
 
   <section class="prompt" class.compact={is_compact} aria-label="Prompt" key={asked.id()}>
     <div>
       <p class="eyebrow">"Chance picked {locale.moment_time(@at)}"</p>
-      <h2 role="alert">
-        if @is_fresh {
-          "What are you doing?"
-        } else {
-          "What were you doing at {locale.moment_time(@at)}?"
-        }
-      </h2>
+      <h2 role="alert">{prompt_text(@at, state.now)}</h2>
     </div>
     <div class="choices">
       for position, activity in activities.offered() {
@@ -39,7 +34,7 @@ pub view PromptCard(asked: Asked, activities: Activities, is_compact: Bool) {
     </div>
     <footer>
       <p class="deadline">
-        if @is_fresh {
+        if @is_on_time {
           "On time until {locale.moment_time(@at + on_time_window)}."
         } else {
           "This will count as late, or as missed after {locale.moment_time(@at + recall_window)}."
@@ -54,7 +49,7 @@ pub view PromptCard(asked: Asked, activities: Activities, is_compact: Bool) {
       >
         "Not at work"
       </button>
-      if not @is_fresh {
+      if not @is_on_time {
         <button class="plain" on.click={answering.respond(:cant_remember)}>"Can't remember"</button>
       }
       // It's last, so that it stays under the pointer when an older prompt takes this one's place.

@@ -5,6 +5,7 @@ import ../answering
 import ../parts/alert_settings { SilenceNotice }
 import ../parts/example_banner { ExampleBanner }
 import ../parts/prompt_card { PromptCard }
+import ../parts/wording { prompt_text }
 import ../rules/diary { Diary }
 import ../state
 import ./months { Months }
@@ -28,10 +29,10 @@ pub table Screen | label: Str {
 pub view Frame(diary: Diary, screen: Screen) {
   <title>
     {
-      if alerts.calling is none {
-        "{screen.label} · Random Moment"
+      if alerts.calling is some(at) {
+        "● {prompt_text(at, state.real_now)}"
       } else {
-        "● What are you doing?"
+        "{screen.label} · Random Moment"
       }
     }
   </title>

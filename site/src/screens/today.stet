@@ -71,15 +71,23 @@ view WhatToExpect(prompts: Int) {
 
 view Quiet(diary: Diary) {
   live is_working = diary.days.get(state.today) is some(day) and state.now < day.end()
+  live returns = state.all_asked.filter_map(asked => state.put_off.back_at(asked)).sorted()
 
   <section class="panel quiet">
-    <Icon name={if @is_working { icons.dices } else { icons.moon_star }}/>
+    <Icon
+      name={if @is_working or not @returns.is_empty() { icons.dices } else { icons.moon_star }}
+    />
     <hgroup>
       if @is_working {
         <h2>"Carry on as usual"</h2>
         <p>
           "Keep this tab open. The next moment is a secret, so that it finds you as you really are."
         </p>
+      } else if not @returns.is_empty() {
+        <h2>"Keep this tab open"</h2>
+        for position, back in @returns key position {
+          <p>"A prompt that you put off is due back at {locale.moment_time(back)}."</p>
+        }
       } else {
         <h2>"Off the clock"</h2>
         if diary.next_start(state.now) is some(start) {
