@@ -1,0 +1,62 @@
+// Two tabs, and a browser whose storage fills up.
+import messages
+import test_tabs { BrowserTab, css, open_tab, wait }
+import ./helpers { calls, card, date_of, later, open_day, saved_diary, set_up_day, wait_till }
+import ./rules/prompt { Reply }
+import ./screens/helpers as people { add_files, ann, ben, cat, file_of, open_team, people_in }
+
+with test_tabs
+with Intl = messages.English { offset: 0s }
+
+fn saved_replies(tab: BrowserTab) -> List<Reply?> {
+  saved_diary(tab).days[date_of("2027-03-01")].prompts.map(prompt => prompt.answer?.reply)
+}
+
+fn blames_storage(tab: BrowserTab) -> Bool { tab.count(css(".unsaved")) > 0 }
+
+fn tells_of_loss(tab: BrowserTab) -> Bool { tab.count(css(".lost", showing: "was lost")) > 0 }
+
+fn set_full(tabs: [BrowserTab], is_full: Bool) {
+  for tab in tabs { tab.set_storage_full(is_full) }
+}
+
+test "once there's room, a tab whose save failed follows the other, and saves again" {
+  set_time_limit(120s)
+  first = open_day()
+  second = open_tab("/")
+  wait_till(10, 13)
+  set_full([first, second], true)
+  first.click("Meetings")
+  expect blames_storage(first)
+
+  // Room that's made this late leaves the first tab no time to save before the second does.
+  is_late = each(false, true)
+  set_full([first, second], is_late)
+  wait_till(11, 31)
+  first.click(later)
+  wait_till(11, 35)
+  set_full([first, second], false)
+  second.click("Analysis")
+  before = calls(first)
+  wait_till(12, 2)
+  expect calls(first) == before and tells_of_loss(first) == is_late
+  wait_till(12, 56)
+  first.click("Break")
+  expect not blames_storage(first) and tells_of_loss(first) == is_late
+  first.reload()
+  kept: Reply? = if is_late { none } else { :doing(3) }
+  expect saved_replies(first)[..3] == [kept, :doing(0), :doing(6)]
+}
+
+test "a team whose save failed follows another tab's, and saves again" {
+  set_time_limit(120s)
+  first = open_team([])
+  second = open_tab("/?screen=team")
+  first.set_storage_full(true)
+  add_files(first, [file_of("Ann", ann())])
+  first.set_storage_full(false)
+  add_files(second, [file_of("Ben", ben())])
+  add_files(first, [file_of("Cat", cat())])
+  expect tells_of_loss(first) and not first.has_text(css("main"), "couldn't save the team")
+  expect people_in(first) == ["Ben", "Cat"] and people_in(second) == ["Ben", "Cat"]
+}
