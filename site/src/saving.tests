@@ -60,3 +60,50 @@ test "a team whose save failed follows another tab's, and saves again" {
   expect tells_of_loss(first) and not first.has_text(css("main"), "couldn't save the team")
   expect people_in(first) == ["Ben", "Cat"] and people_in(second) == ["Ben", "Cat"]
 }
+
+type Which = Int where 0 <= it <= 1
+type Step = fill | make_room | answer(tab: Which) | pass_a_minute
+type Steps = List<Step> where it.size <= 9
+
+const times = ["10:12 AM", "11:30 AM", "12:55 PM", "2:00 PM", "3:00 PM", "4:00 PM"]
+
+// It's the evening, so each prompt has been missed, and can be answered "Not at work".
+test "no answer is lost unless its tab says so, and each is saved if there's room" (steps: Steps) {
+  set_time_limit(120s)
+  first = set_up_day()
+  wait_till(20, 0)
+  first.visit("/")
+  tabs = [first, open_tab("/")]
+  var is_full = false, given_in = List<Which>(), saved = List<Size>()
+  for step in steps {
+    match step {
+      :fill | :make_room => {
+        is_full = step is :fill
+        set_full(tabs, is_full)
+      }
+      :answer(which) => if times.get(given_in.size) is some(time) {
+        tabs[which].click("Not at work at {time}")
+        expect blames_storage(tabs[which]) == is_full
+        if not is_full { saved.push(given_in.size) }
+        given_in.push(which)
+      }
+      :pass_a_minute => wait(1m)
+    }
+
+    replies = saved_replies(first)
+    expect saved.all(index => replies[index] is not none)
+    for index, which in given_in {
+      tab = tabs[which]
+      is_held = blames_storage(tab) and tab.is_visible("Undo {times[index]}")
+      expect replies[index] is not none or is_held or tells_of_loss(tab)
+    }
+
+    // Nobody is told of a loss that there hasn't been.
+    for which, tab in tabs {
+      has_lost = List
+        .filled_by(given_in.size, index => index)
+        .any(index => given_in[index] == which and replies[index] is none)
+      expect has_lost or not tells_of_loss(tab)
+    }
+  }
+}
