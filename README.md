@@ -76,8 +76,12 @@ The rules are in site/src/rules. The proofs are about that code, and don't rule 
 - *Only tested:* The margin that's foreseen after some days at that pace. It's compared with what more days of the same then give.
 
 **Your work isn't thrown away unasked.**
-- *Proved:* No change to the diary loses a note, other than removing that very note. Erasing a diary, or replacing the one that the page has found, needs a yes. No notice of success pops up without a check that the save worked. The page's only other writes to storage are those that start a diary, draw its days, change it or the team, or set the chime.
+- *Proved:* No change to the diary loses a note, other than removing that very note. Erasing a diary, or replacing the one that the page has found, needs a yes. No notice of success pops up without a check that the save worked. The page's only other writes to storage are those that start a diary, draw its days, change it or the team, set the chime, or get going again after a failed save.
 - *Only tested:* Finding out whether there's a diary already. Starting one, or restoring a backup, doesn't ask if there's none, or if the saved one can't be read.
+
+**No answer is lost without your being told.** A change that can't be saved stays in its tab, under a warning, and the tab tries again every 30 seconds. If another tab saves first, the first tab takes that diary, and says that its own change was lost until you dismiss that. Either way, its next change is saved once there's room. The same goes for the team.
+- *Only tested:* All of this, with random answers in two tabs as storage fills and is freed.
+- *Its limit:* Closing or reloading a tab that shows the warning loses what it couldn't save. A browser has no lock on its storage, so if two tabs save within a few milliseconds, one change may be lost unseen.
 
 ## Calling
 

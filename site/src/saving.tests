@@ -1,7 +1,7 @@
 // Two tabs, and a browser whose storage fills up.
 import messages
 import test_tabs { BrowserTab, css, open_tab, wait }
-import ./helpers { calls, card, date_of, later, open_day, saved_diary, set_up_day, wait_till }
+import ./helpers { calls, date_of, later, open_day, saved_diary, set_up_day, wait_till }
 import ./rules/prompt { Reply }
 import ./screens/helpers as people { add_files, ann, ben, cat, file_of, open_team, people_in }
 
@@ -106,4 +106,45 @@ test "no answer is lost unless its tab says so, and each is saved if there's roo
       expect has_lost or not tells_of_loss(tab)
     }
   }
+}
+
+test "a loss is reported until that's dismissed" {
+  first = open_day()
+  wait_till(10, 13)
+  first.set_storage_full(true)
+  first.click("Meetings")
+  first.set_storage_full(false)
+  open_tab("/").click("Analysis")
+  wait(1m)
+  expect tells_of_loss(first) and not blames_storage(first)
+  expect first.texts(css(".asked .activity")) == ["Analysis"]
+  first.click("Dismiss")
+  expect not tells_of_loss(first)
+}
+
+test "a day that a tab drew and couldn't save is no loss" {
+  set_time_limit(120s)
+  late = set_up_day()
+  wait(24h)
+  late.set_storage_full(true)
+  late.visit("/")
+  expect blames_storage(late)
+  late.set_storage_full(false)
+  other = open_tab("/?screen=settings")
+  other.click("Retire Break")
+  wait(1m)
+  expect not blames_storage(late) and not tells_of_loss(late)
+  late.click("Settings")
+  expect late.is_visible("Bring back Break")
+}
+
+test "a tab whose save failed doesn't write over a diary that it can't read" {
+  tab = open_day()
+  wait_till(10, 13)
+  tab.set_storage_full(true)
+  tab.click("Meetings")
+  tab.set_storage_full(false)
+  tab.store(:local, "diary", `{"seed":`)
+  wait(1m)
+  expect blames_storage(tab) and tab.stored(:local, "diary") == `{"seed":`
 }

@@ -10,11 +10,14 @@ import ./rules/put_off { PutOff }
 import ./rules/question { Question }
 import ./rules/schedule { Schedule, date_at, moment_on }
 import ./rules/team { Team }
+import ./saving { saver }
 
 const tick_length = 30s
 
 live saved = storage.slot<Diary?>("diary", none, shows_notice: false)
 live saved_team = storage.slot("team", Team(), shows_notice: false)
+live diary_saver = saver<Diary?>(@saved, "diary", none)
+live team_saver = saver(@saved_team, "team", Team())
 
 pub var real_now = Clock.now()
 
@@ -41,13 +44,20 @@ pub live put_off = if @example is some(open) { open.put_off } else { @own_put_of
 
 pub live is_unreadable = @saved.is_unreadable
 pub live has_save_failed = @saved.has_failed
+pub live has_lost_change = @diary_saver.has_lost
 
 pub live team = if @example is some(open) { open.team } else { @saved_team.value }
 pub live is_team_unreadable = not @is_example and @saved_team.is_unreadable
 pub live has_team_save_failed = not @is_example and @saved_team.has_failed
+pub live has_lost_team_change = @team_saver.has_lost
 
 // It's a function so that app.stet's claim can require a call of it.
 pub fn is_saved() -> Bool { not @has_save_failed }
+
+pub fn dismiss_losses() {
+  @diary_saver.dismiss_loss()
+  @team_saver.dismiss_loss()
+}
 
 task keep_time {
   restart on @saved.value
@@ -73,8 +83,10 @@ fn catch_up() {
   moment = Clock.now()
   asked_before = @own_asked.size
   @real_now = moment
+  @diary_saver.retry()
+  @team_saver.retry()
   if @saved.value is some(own) and not own.shifts_due(moment).is_empty() {
-    @saved.change(it => if edit it is some(latest) { latest.catch_up(moment) })
+    @diary_saver.refresh(it => if edit it is some(latest) { latest.catch_up(moment) })
   }
 
   // A tab that was frozen may not have heard of an answer, and mustn't call for that prompt.
@@ -89,7 +101,7 @@ fn change<E>(make_change: pure fn(edit Diary, Moment) fails E) {
   if edit @example is some(open) { return make_change(edit open.diary, open.now) }
   moment = Clock.now()
   @real_now = moment
-  @saved.change(it => if edit it is some(latest) {
+  @diary_saver.change(it => if edit it is some(latest) {
     latest.catch_up(moment)
     make_change(edit latest, moment)
   })
@@ -98,7 +110,7 @@ fn change<E>(make_change: pure fn(edit Diary, Moment) fails E) {
 // The change is pure, and is given the team alone, so it can't reach the diary.
 pub fn change_team<R: Owned>(make_change: pure fn(edit Team) -> R) -> R {
   if edit @example is some(open) { return make_change(edit open.team) }
-  @saved_team.change(it => make_change(edit it))
+  @team_saver.change(it => make_change(edit it))
 }
 
 // Returns false if it's too late for that.
@@ -128,14 +140,14 @@ pub fn start(schedule: Schedule) {
 
 // Returns false if there's a diary already, which is kept. Another tab may have just started it.
 pub fn adopt(first: Diary) -> Bool {
-  @saved.change(it => {
+  @diary_saver.change(it => {
     if it is not none { return false }
     it = copy first
     true
   })
 }
 
-pub fn overwrite(replacement: Diary?) { @saved.set(replacement) }
+pub fn overwrite(replacement: Diary?) { @diary_saver.set(replacement) }
 
 pub fn answer(asked: Asked, reply: Reply) {
   change((edit open, moment) => open.answer(asked.date, asked.index, reply, moment))

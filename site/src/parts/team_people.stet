@@ -45,7 +45,7 @@ pub view TeamPeople(files: [TeamFile]) {
         <Icon name={icons.upload}/>"Add team files"
       </uploads.FileButton>
       <p class="taken muted" role="status">
-        if @taken > 0 and not state.has_team_save_failed {
+        if @taken > 0 and not state.has_team_save_failed and not state.has_lost_team_change {
           "Took {@taken.with_noun("file", "files")}."
         }
       </p>
