@@ -15,7 +15,7 @@ Give your working hours, and leave the tab open. When it calls, by a chime, a no
 - **Questions** answers one such as "Do I spend more than 20% of my time on Meetings?", or says how many more days that would take.
 - **Team** makes a file of your monthly totals, and puts up to 50 people's files together, for one month or two.
 - **Record** lists every prompt and note, and downloads them as CSV.
-- **Settings** has hours, time off, activities, alerts and backups.
+- **Settings** has hours, time off, activities, alerts and backups. The example has no alerts or backups, since nothing in it is saved.
 
 ## The rules that it keeps
 

@@ -17,7 +17,7 @@ pub view Settings(diary: Diary) {
     <div class="stack">
       <Hours schedule={diary.schedule}/>
       <Leave since={diary.since}/>
-      <AlertSettings/>
+      if not state.is_example { <AlertSettings/> }
     </div>
     <div class="stack">
       <ActivityEditor activities={diary.activities}/>
