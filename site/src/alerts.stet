@@ -3,6 +3,7 @@ import browser
 import locale
 import storage
 import ./answering
+import ./device_clock { DeviceClock }
 import ./parts/wording { prompt_text }
 import ./rules/asked { Asked }
 import ./speaker { Sound, Speaker }
@@ -15,7 +16,7 @@ live chime = storage.slot("chime", true)
 pub var permission = current_permission()
 
 // A prompt is announced once, and not again after a reload or an undo.
-var announced_until = Clock.now()
+var announced_until = DeviceClock.now()
 
 var shown: Notification? = none
 
@@ -52,7 +53,7 @@ pub action call_again(back: Asked) {
   if @is_chime_on { Speaker.play() }
 
   // Another tab may still show the first notification, and one with its tag would come silently.
-  notification = notify(back.prompt.at, "again-{back.id()}-{Clock.now().ms()}") else return
+  notification = notify(back.prompt.at, "again-{back.id()}-{DeviceClock.now().ms()}") else return
   _ = await race(() => await focus_on_click(notification), () => await until not @waiting.has(back))
   notification.close()
 }

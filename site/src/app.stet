@@ -6,6 +6,7 @@ import widgets/shortcuts
 import widgets/toasts
 import ./alerts
 import ./answering
+import ./device_clock { DeviceClock, SystemClock }
 import ./rules/diary { Diary }
 import ./rules/prompt { Reply }
 import ./screens/frame { Frame, Screen }
@@ -15,6 +16,7 @@ import ./state
 
 const config = site.Config { base: "./" }
 
+with DeviceClock = SystemClock {}
 with Speaker = BrowserSpeaker {}
 
 // A saved diary is only replaced or erased after a yes.

@@ -2,6 +2,7 @@
 import storage
 import time { Date }
 import ./alerts
+import ./device_clock { DeviceClock }
 import ./rules/asked { Asked, asked_by }
 import ./rules/diary { Diary, Note }
 import ./rules/example { Example }
@@ -19,7 +20,7 @@ live saved_team = storage.slot("team", Team(), shows_notice: false)
 live diary_saver = saver<Diary?>(@saved, "diary", none)
 live team_saver = saver(@saved_team, "team", Team())
 
-pub var real_now = Clock.now()
+pub var real_now = DeviceClock.now()
 
 // While this is open, the screens show and change it, and the saved diary keeps time behind it.
 var example: Example? = none
@@ -80,7 +81,7 @@ task catch_up_on_return {
 }
 
 fn catch_up() {
-  moment = Clock.now()
+  moment = DeviceClock.now()
   asked_before = @own_asked.size
   @real_now = moment
   @diary_saver.retry()
@@ -99,7 +100,7 @@ fn catch_up() {
 // of the newest saved diary, which this tab may not have heard of.
 fn change<E>(make_change: pure fn(edit Diary, Moment) fails E) {
   if edit @example is some(open) { return make_change(edit open.diary, open.now) }
-  moment = Clock.now()
+  moment = DeviceClock.now()
   @real_now = moment
   @diary_saver.change(it => if edit it is some(latest) {
     latest.catch_up(moment)
@@ -118,7 +119,7 @@ pub fn ask_later(asked: Asked) -> Bool {
   claim never uses Storage.set
 
   if edit @example is some(open) { return open.put_off.add(asked, open.now) }
-  @real_now = Clock.now()
+  @real_now = DeviceClock.now()
   @own_put_off.add(asked, @real_now)
 }
 
@@ -135,7 +136,7 @@ pub fn skip_example_ahead() {
 }
 
 pub fn start(schedule: Schedule) {
-  _ = adopt(Diary(u32(Random.below(1 << 32)), schedule, Clock.now()))
+  _ = adopt(Diary(u32(Random.below(1 << 32)), schedule, DeviceClock.now()))
 }
 
 // Returns false if there's a diary already, which is kept. Another tab may have just started it.

@@ -2,6 +2,7 @@
 import browser
 import icons { Icon }
 import unicode
+import ../device_clock { DeviceClock }
 import ../rules/activities { is_tidy_name, max_name_length }
 import ../rules/diary { Diary }
 import ../rules/team_file { TeamFile, months_to_share }
@@ -44,7 +45,7 @@ view NameForm(diary: Diary) {
       diary.schedule,
       state.all_asked,
       state.today,
-      Clock.now(),
+      DeviceClock.now(),
     ) else return
 
     Files.download(File([file.write()], "team-file-{name}.json"))
