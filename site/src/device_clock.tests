@@ -1,7 +1,11 @@
-// Prompts' calls, when the device's clock is fast for a while.
+// Prompts' calls, when the device's clock is fast for a while. These open a page where someone
+// might reload one, since a test's clock can't answer a page that's being unloaded.
 import messages
-import test_tabs { BrowserTab, wait }
-import ./helpers { FakeSpeaker, calls, card, later, open_day, wait_till }
+import test_tabs { BrowserTab, open_tab, wait }
+import ./helpers {
+  FakeSpeaker, calls, card, clock_time, date_of, later, open_day, saved_diary, set_up_day, today_at,
+  todays_moments, wait_till,
+}
 import ./speaker { Speaker }
 
 with test_tabs
@@ -39,16 +43,14 @@ fn expect_one_call_each(tab: BrowserTab) {
 
 test "once a fast clock is put right, each prompt has one call when it comes" {
   set_time_limit(120s)
-  tab = open_day(has_chime: true)
+  tab = set_up_day(has_chime: true)
+  meanwhile = each("look", "open", later, "Can't remember")
+  if meanwhile != "open" { tab.visit("/") }
   wait_till(9, 30)
-  look_at(tab, 6h)
+  DeviceClock.error = 6h
+  if meanwhile == "open" { tab.visit("/") } else { look_at(tab, 6h) }
   expect card(tab) == "3:00 PM"
-  match each("nothing", "reload", later, "Can't remember") {
-    "nothing" => {}
-    "reload" => tab.reload()
-    button => tab.click(button)
-  }
-
+  if meanwhile is not "look" | "open" { tab.click(meanwhile) }
   wait_till(9, 31)
   DeviceClock.error = 0s
   expect_one_call_each(tab)
@@ -57,9 +59,9 @@ test "once a fast clock is put right, each prompt has one call when it comes" {
   tab.click("Meetings")
   tab.click("Undo 4:00 PM")
   wait(1m)
-  tab.reload()
+  again = open_tab("/")
   wait(1m)
-  expect card(tab) == "4:00 PM" and (calls(tab), Speaker.heard) == before
+  expect card(again) == "4:00 PM" and (calls(tab), Speaker.heard) == before
 }
 
 test "two prompts that come while a hidden tab's timer is held back each have a call" {
@@ -68,4 +70,48 @@ test "two prompts that come while a hidden tab's timer is held back each have a 
   wait_till(10, 11)
   look_at(tab, 10m)
   expect calls(tab) == ["10:12 AM.", "10:20 AM."] and Speaker.heard == 2
+}
+
+// The clock can be set to five past any half hour from 9:00 to 5:30 PM.
+type HalfHour = Int where 18 <= it <= 35
+type Step = set_clock(HalfHour) | answer | put_aside | undo
+type Steps = List<Step> where it.size <= 10
+
+fn error_for(half_hour: HalfHour) -> Duration { today_at(0, 30 * half_hour + 5) - Clock.now() }
+
+test "however the clock is set, a prompt has one call each time that it comes unanswered" (
+  opened: HalfHour,
+  steps: Steps,
+) {
+  set_time_limit(120s)
+  tab = set_up_day(has_chime: true)
+  DeviceClock.error = error_for(opened)
+  tab.visit("/")
+  moments = todays_moments(tab)
+  var is_owed = moments.map(at => at > DeviceClock.now()), expected = List<Text>()
+  for step in steps {
+    match step {
+      :set_clock(half_hour) => look_at(tab, error_for(half_hour))
+      :answer => if card(tab) != "" { tab.click("Meetings") }
+      :put_aside => if tab.is_visible("Can't remember") { tab.click("Can't remember") }
+      :undo => for at in moments {
+        if tab.is_visible("Undo {clock_time(at)}") { tab.click("Undo {clock_time(at)}") }
+      }
+    }
+
+    wait(1s)
+    now = DeviceClock.now()
+    for index, prompt in saved_diary(tab).days[date_of("2027-03-01")].prompts {
+      if now < prompt.at {
+        is_owed[index] = true
+      } else if prompt.answer is not none {
+        is_owed[index] = false
+      } else if is_owed[index] and now - prompt.at <= 2h {
+        is_owed[index] = false
+        expected.push(times[index])
+      }
+    }
+
+    expect calls(tab) == expected and Speaker.heard == expected.size
+  }
 }
