@@ -85,6 +85,11 @@ The rules are in site/src/rules. The proofs are about that code, and don't rule 
 
 ## Calling
 
+**While the tab is open and awake, every prompt gets its call.** That's one chime and one notification, even if several prompts are found at once, as on waking. Undo brings none, and nor does a prompt that came before the page was opened. If a fast clock is put right, a prompt that it showed early is asked afresh when it really comes, unless it was answered.
+- *Proved:* Each time that the page looks, a prompt that's still to come is owed a call, whatever the clock has shown before. Every waiting prompt that's owed one is picked, and none that has an answer. It isn't picked again unless the clock goes back to before it came, or to before the page was opened.
+- *Only tested:* The page looks at the right time, and then chimes and notifies. That's tested with the clock set to random times of one day.
+- *Its limit:* The page looks at the clock every 30 seconds. If a fast clock is put right just before a prompt that it has already called for, that early call may be its only one.
+
 **The page never lets you think that a silent chime will sound.** A browser may play nothing until the page has had a click or a key press, as after a reload. While that's so and the chime is on, every screen asks for a click. Any click will do, including the one that answers a prompt.
 - *Only tested:* All of this. The notice is tested in Chromium, and the chimes are counted by a stand-in for the speaker.
 - *Its limit:* The page can't tell that its tab or the device is muted.
@@ -99,8 +104,8 @@ The rules are in site/src/rules. The proofs are about that code, and don't rule 
 - *Its limit:* The wait is by the device's clock. If the device sleeps, or the browser freezes the tab, the prompt comes back on waking. If its two hours are over by then, it's missed, and there's no call.
 
 **The page never calls for a prompt that has an answer.** An answer in another tab ends the wait, so Undo then shows the prompt at once, with no call.
-- *Proved:* A prompt that was put off isn't picked for another call if this tab knows of an answer to it.
-- *Only tested:* The same for a prompt's first call, and that a tab finds out about another's answer before it calls. There's no call after "Answer", Undo or a reload.
+- *Proved:* A prompt isn't picked for its first call, or for another after it was put off, if this tab knows of an answer to it.
+- *Only tested:* A tab finds out about another's answer before it calls. There's no call after "Answer", Undo or a reload.
 
 **Putting off one prompt never hides, delays or silences another.** Each return has a chime and a notification of its own.
 - *Proved:* Putting off a prompt, or bringing it back by "Answer", changes nothing about whether or when any other is due back, even one at the same moment.

@@ -6,6 +6,7 @@ import ./answering
 import ./device_clock { DeviceClock }
 import ./parts/wording { prompt_text }
 import ./rules/asked { Asked }
+import ./rules/calls { Calls }
 import ./speaker { Sound, Speaker }
 import ./state
 
@@ -15,10 +16,7 @@ live chime = storage.slot("chime", true)
 
 pub var permission = current_permission()
 
-// A prompt is announced once, and not again after a reload or an undo.
-var announced_until = DeviceClock.now()
-
-var shown: Notification? = none
+var calls = Calls(DeviceClock.now())
 
 pub live is_chime_on = @chime.value
 
@@ -34,16 +32,26 @@ live waiting = state.own_asked.filter(asked => answering.needs_answer(asked, sta
 pub live calling = @waiting.last()?.prompt.at
 
 task announce {
-  restart on @calling
+  restart on state.real_now, state.own_asked
 
-  if @shown.take() is some(stale) { stale.close() }
-  at = @calling else return
-  if at <= @announced_until { return }
-  @announced_until = at
+  for asked in @calls.take_due(state.own_asked, state.real_now) {
+    answering.start_afresh(asked)
+    call(asked)
+  }
+}
+
+// The notification lasts while its prompt needs an answer, until another takes over the title.
+action call(asked: Asked) {
+  overlap if running
+
   if @is_chime_on { Speaker.play() }
-  notification = notify(at, "prompt-{at.ms()}") else return
-  @shown = notification
-  await focus_on_click(notification)
+  notification = notify(asked.prompt.at, "prompt-{asked.id()}-{asked.prompt.at.ms()}") else return
+  newest = @calling
+  _ = await race(
+    () => await focus_on_click(notification),
+    () => await until @calling != newest or not @waiting.has(asked),
+  )
+  notification.close()
 }
 
 // Each prompt that comes back has a notification of its own, so that it takes no other's place.

@@ -63,3 +63,9 @@ pub fn take_up(asked: Asked) {
   @set_aside.swap_remove(asked.prompt.at)
   state.ask_now(asked)
 }
+
+// For a prompt of one's own that has just come. A fast clock may have shown it once already.
+pub fn start_afresh(asked: Asked) {
+  @set_aside.swap_remove(asked.prompt.at)
+  state.ask_own_now(asked)
+}

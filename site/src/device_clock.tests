@@ -31,12 +31,18 @@ fn look_at(tab: BrowserTab, error: Duration) {
   tab.show()
 }
 
+// A provider's clock only moves at the end of a wait, so the page finds out at its next tick.
+fn tick_at(hour: Int, minute: Int) {
+  wait_till(hour, minute)
+  wait(31s)
+}
+
 fn expect_one_call_each(tab: BrowserTab) {
   (notified, heard) = (calls(tab).size, Speaker.heard)
   for index, (hour, minute) in prompts {
-    wait_till(hour, minute - 1)
+    tick_at(hour, minute - 1)
     expect calls(tab)[notified..] == times[..index] and Speaker.heard == heard + index
-    wait_till(hour, minute + 1)
+    tick_at(hour, minute)
     expect calls(tab)[notified..] == times[..=index] and Speaker.heard == heard + index + 1
   }
 }

@@ -92,7 +92,7 @@ fn catch_up() {
 
   // A tab that was frozen may not have heard of an answer, and mustn't call for that prompt.
   is_return_due = @own_put_off.next_return() is some(due) and due <= moment
-  if is_return_due or @own_asked.size > asked_before { @saved.read_again() }
+  if is_return_due or @own_asked.size != asked_before { @saved.read_again() }
   for asked in @own_put_off.bring_back(@own_asked, moment) { alerts.call_again(asked) }
 }
 
@@ -124,8 +124,10 @@ pub fn ask_later(asked: Asked) -> Bool {
 }
 
 pub fn ask_now(asked: Asked) {
-  if edit @example is some(open) { open.put_off.cancel(asked) } else { @own_put_off.cancel(asked) }
+  if edit @example is some(open) { open.put_off.cancel(asked) } else { ask_own_now(asked) }
 }
+
+pub fn ask_own_now(asked: Asked) { @own_put_off.cancel(asked) }
 
 pub fn open_example() { @example = Example() }
 

@@ -6,12 +6,12 @@ import ./prompt { recall_window }
 pub const put_off_time = 30m
 
 // A browser may wake a hidden tab only once a minute, and the prompt has to be open when it does.
-const longest_wake = 1m
+pub const longest_wake = 1m
 
 // Two prompts can share a moment, and a restored diary can have another moment in the same place.
-data Key { date: Date, index: Size, at: Moment }
+pub data Key { date: Date, index: Size, at: Moment }
 
-fn key_of(asked: Asked) -> Key {
+pub fn key_of(asked: Asked) -> Key {
   Key { date: asked.date, index: asked.index, at: asked.prompt.at }
 }
 
