@@ -59,7 +59,6 @@ view Page() {
         "This browser couldn't save your latest change. Its storage may be full or turned off, so download a backup from Settings."
       </p>
     }
-    if state.has_lost_change or state.has_lost_team_change { <LossNotice/> }
     if state.diary is some(open) {
       <Frame diary={open} screen={@screen}/>
     } else {
@@ -67,20 +66,6 @@ view Page() {
     }
     <toasts.ToastList/>
     <dialog.ConfirmDialog/>
-  </div>
-}
-
-view LossNotice() {
-  <div class="alert danger lost" role="alert">
-    if state.has_lost_change {
-      <p>
-        "What this tab couldn't save in your diary was lost, since another tab has changed the diary meanwhile. Check your latest answers, notes and settings."
-      </p>
-    }
-    if state.has_lost_team_change {
-      <p>"What this tab couldn't save in the team was lost, since another tab has changed the team meanwhile."</p>
-    }
-    <button class="small" on.click={state.dismiss_losses()}>"Dismiss"</button>
   </div>
 }
 

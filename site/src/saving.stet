@@ -4,10 +4,13 @@ import json { Json }
 import storage
 
 // Every write to `slot` has to go through this. `key` and `default` are the slot's own.
-pub helper saver<T: Json + Equal + Copy + Owned>(slot: storage.slot<T>, key: Str, default: T) {
-  // It's set when a change that couldn't be saved has given way to another tab's.
-  pub var has_lost = false
-
+// `on.loss` runs when a change that couldn't be saved has given way to another tab's.
+pub helper saver<T: Json + Equal + Copy + Owned>(
+  slot: storage.slot<T>,
+  key: Str,
+  default: T,
+  on.loss,
+) {
   // Whether the slot holds an unsaved change that the person made.
   var holds_work = false
 
@@ -44,8 +47,6 @@ pub helper saver<T: Json + Equal + Copy + Owned>(slot: storage.slot<T>, key: Str
     }
   }
 
-  pub fn dismiss_loss() { @has_lost = false }
-
   fn note_failure() {
     if slot.has_failed { @stored_at_failure = Storage.get(:local, key) }
   }
@@ -56,7 +57,7 @@ pub helper saver<T: Json + Equal + Copy + Owned>(slot: storage.slot<T>, key: Str
     stored = Storage.get(:local, key)
     if stored == @stored_at_failure { return }
     theirs = if stored is some(text) { json.try_decode<T>(text) else return } else { default }
-    if @holds_work and theirs != slot.value { @has_lost = true }
+    if @holds_work and theirs != slot.value { on.loss() }
     @holds_work = false
     slot.set(theirs)
     note_failure()

@@ -14,7 +14,9 @@ fn saved_replies(tab: BrowserTab) -> List<Reply?> {
 
 fn blames_storage(tab: BrowserTab) -> Bool { tab.count(css(".unsaved")) > 0 }
 
-fn tells_of_loss(tab: BrowserTab) -> Bool { tab.count(css(".lost", showing: "was lost")) > 0 }
+fn tells_of_loss(tab: BrowserTab) -> Bool {
+  tab.count(css("[data-kind=error]", showing: "was lost")) > 0
+}
 
 fn set_full(tabs: [BrowserTab], is_full: Bool) {
   for tab in tabs { tab.set_storage_full(is_full) }

@@ -1,6 +1,7 @@
 // The diary and the team that are open, the time, and every way to change them.
 import storage
 import time { Date }
+import widgets/toasts
 import ./alerts
 import ./device_clock { DeviceClock }
 import ./rules/asked { Asked, asked_by }
@@ -17,8 +18,8 @@ const tick_length = 30s
 
 live saved = storage.slot<Diary?>("diary", none, shows_notice: false)
 live saved_team = storage.slot("team", Team(), shows_notice: false)
-live diary_saver = saver<Diary?>(@saved, "diary", none)
-live team_saver = saver(@saved_team, "team", Team())
+live diary_saver = saver<Diary?>(@saved, "diary", none, on.loss: report_loss("diary", "answers, notes and settings"))
+live team_saver = saver(@saved_team, "team", Team(), on.loss: report_loss("team", "files"))
 
 pub var real_now = DeviceClock.now()
 
@@ -45,19 +46,21 @@ pub live put_off = if @example is some(open) { open.put_off } else { @own_put_of
 
 pub live is_unreadable = @saved.is_unreadable
 pub live has_save_failed = @saved.has_failed
-pub live has_lost_change = @diary_saver.has_lost
 
 pub live team = if @example is some(open) { open.team } else { @saved_team.value }
 pub live is_team_unreadable = not @is_example and @saved_team.is_unreadable
 pub live has_team_save_failed = not @is_example and @saved_team.has_failed
-pub live has_lost_team_change = @team_saver.has_lost
 
 // It's a function so that app.stet's claim can require a call of it.
 pub fn is_saved() -> Bool { not @has_save_failed }
 
-pub fn dismiss_losses() {
-  @diary_saver.dismiss_loss()
-  @team_saver.dismiss_loss()
+// It stays until it's dismissed, since this tab may be out of sight.
+fn report_loss(whole: Str, parts: Str) {
+  toasts.show(
+    "What this tab couldn't save was lost, since another tab has changed the {whole} meanwhile. Check your latest {parts}.",
+    kind: :error,
+    duration: 0s,
+  )
 }
 
 task keep_time {

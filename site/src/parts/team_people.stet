@@ -12,6 +12,7 @@ data Outcome { file_name: Text, refusal: Text? }
 
 pub view TeamPeople(files: [TeamFile]) {
   var outcomes = List<Outcome>()
+  var was_saved = true
 
   live taken = @outcomes.count(outcome => outcome.refusal is none)
 
@@ -26,6 +27,7 @@ pub view TeamPeople(files: [TeamFile]) {
     // The example may have been opened or left while the files were being read.
     if state.is_example != is_for_example { return }
     @outcomes = state.change_team((edit team) => add_each(edit team, texts))
+    @was_saved = not state.has_team_save_failed
   }
 
   fn remove(fingerprint: Str) {
@@ -45,7 +47,7 @@ pub view TeamPeople(files: [TeamFile]) {
         <Icon name={icons.upload}/>"Add team files"
       </uploads.FileButton>
       <p class="taken muted" role="status">
-        if @taken > 0 and not state.has_team_save_failed and not state.has_lost_team_change {
+        if @taken > 0 and @was_saved and not state.has_team_save_failed {
           "Took {@taken.with_noun("file", "files")}."
         }
       </p>
