@@ -197,6 +197,25 @@ test "no kind of question about a retired activity has a forecast, and a verdict
   expect answer(later)[1].starts_with("So far it's 0% against 50%")
 }
 
+test "a warning or a count names every activity that it's about" {
+  set_time_limit(120s)
+  before = meetings_just_retired()
+  add_training(before)
+  before.click("Retire Analysis")
+  tab = go_on(before, "2027-03-01", repeated(5, "888887"))
+  tab.click("Week")
+  expect warnings(tab) == [
+    "Analysis, Meetings and Training weren't on offer for all of these prompts, so their shares may be too low.",
+  ]
+
+  ask(tab, "Compare", "Analysis")
+  tab.type("Other activity", "Meetings")
+  expect answer(tab)[2..] == [
+    "Analysis and Meetings are retired, so there's no forecast. No new prompt will offer them.",
+    "60 prompts count, out of 90, since the others didn't offer both Analysis and Meetings.",
+  ]
+}
+
 test "a list that's set up before the first prompt, or a new name, leaves nothing out" {
   set_time_limit(120s)
   open_tab("/").close()

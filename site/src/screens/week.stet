@@ -10,6 +10,7 @@ import ../parts/moment_field { MomentField, max_days }
 import ../parts/response_panel { ResponsePanel }
 import ../parts/shares { ShareFigure, SharesKey, WeekBar, range_text }
 import ../parts/wording { month_text }
+import ../rules/activities { Activities }
 import ../rules/asked { Asked, in_month, months_of }
 import ../rules/breakdown { Slice, breakdown }
 import ../rules/diary { Diary }
@@ -67,13 +68,7 @@ pub view Week(diary: Diary) {
           "These answers are from only {days}, which may not be like your whole week."
         </p>
       }
-      for slice in @slices key slice.activity.id {
-        if not was_always_offered(diary.activities, slice.activity.id, @all) {
-          <p class="alert warning">
-            "{slice.activity.name} wasn't on offer for all of these prompts, so its share may be too low."
-          </p>
-        }
-      }
+      <NotAlwaysOffered slices={@slices} all={@all} activities={diary.activities}/>
       <UnnamedChangeWarning
         activities={diary.activities}
         all={@all}
@@ -86,6 +81,22 @@ pub view Week(diary: Diary) {
   if not @all.is_empty() {
     <ResponsePanel all={@all}/>
     <Moments all={@all}/>
+  }
+}
+
+view NotAlwaysOffered(slices: [Slice], all: [Asked], activities: Activities) {
+  live names = slices
+    .filter(slice => not was_always_offered(activities, slice.activity.id, all))
+    .map(slice => slice.activity.name)
+
+  if @names.last() is some(last) {
+    <p class="alert warning">
+      if @names.size == 1 {
+        "{last} wasn't on offer for all of these prompts, so its share may be too low."
+      } else {
+        "{@names[..@names.size - 1].join(", ")} and {last} weren't on offer for all of these prompts, so their shares may be too low."
+      }
+    </p>
   }
 }
 
