@@ -65,13 +65,13 @@ The rules are in site/src/rules. The proofs are about that code, and don't rule 
 - *Its limit:* Any days will do, so enough days can still be unlike a whole week. If Mondays are unlike your other days, a month with answers on five Mondays alone can show a real change, though every week is the same.
 
 **A prompt that didn't offer an activity never counts for or against it in a Limit, Compare or Precision question.** Those count the prompts, misses included, that came while every activity in the question was on offer, and say how many that is if any are left out. A prompt is left out too if one of them was retired while it waited, and it was then answered with an activity from the shorter list. Change counts every prompt, as Months does. Week keeps its figures, and names each activity in its table that wasn't on offer for all of the period's prompts.
-- *Proved:* Such a question's share and margin are made from just those prompts, going by the diary's record of what was on offer.
-- *Only tested:* That record, which is compared with a model that looks at each prompt's card, through random changes to the list. It's also only tested that a forecast's pace comes from the same prompts, and what Week and Questions say.
-- *Its limit:* A diary or backup from before the page kept that record has only the date of each change, and not its activity. Nothing is left out for such a change, so an activity that was added or retired then is still judged by prompts that didn't offer it, even later ones. Week and Questions give Months' warning whenever the change's date is in their period.
+- *Proved:* Such a question's shares and margin come from one list of prompts. By the diary's record of what was on offer, none of them came while an activity in the question was off the prompt.
+- *Only tested:* That the record is right, and that just the right prompts are left out. They're compared with a model that looks at each prompt's card, through random changes to the list. It's also only tested that a forecast's pace comes from the same prompts, and what Week and Questions say.
+- *Its limit:* A diary or backup from before the page kept that record has only the date of each change, and not its activity. Nothing is left out for such a change, so an activity that was added or retired then is still judged by prompts that didn't offer it, even later ones. Week and Questions give Months' warning whenever the change's date is in their period, so a month that ended before it has none.
 - *Its limit:* A change is timed by the device's clock, so one that's made while the clock is wrong is misplaced by as much.
 
 **A question that isn't settled is told how many more days it would take,** unless it's about a retired activity. It then says so, and has no forecast.
-- *Proved:* An unsettled question of any kind is denied a forecast just when one of its activities is retired.
+- *Proved:* Of the questions that aren't settled, just those about a retired activity are told so in place of a forecast. The next line is about the others.
 - *Proved:* A forecast expects the same proportion of prompts to name an activity as so far, leaving out days off and prompts that are still waiting. It never expects more answers than prompts. The forecast is the first number of days, up to 500, at which the margin foreseen would settle the question, and one is given whenever there's such a number. Missed prompts are only blamed when the difference alone would clear the margin.
 - *Only tested:* The margin that's foreseen after some days at that pace. It's compared with what more days of the same then give.
 
