@@ -18,7 +18,10 @@ const tick_length = 30s
 
 live saved = storage.slot<Diary?>("diary", none, shows_notice: false)
 live saved_team = storage.slot("team", Team(), shows_notice: false)
-live diary_saver = saver<Diary?>(@saved, "diary", none, on.loss: report_loss("diary", "answers, notes and settings"))
+
+live diary_saver =
+  saver<Diary?>(@saved, "diary", none, on.loss: report_loss("diary", "answers, notes and settings"))
+
 live team_saver = saver(@saved_team, "team", Team(), on.loss: report_loss("team", "files"))
 
 pub var real_now = DeviceClock.now()

@@ -6,7 +6,11 @@ import ../rules/schedule { Schedule }
 
 // What the card, the title and a notification ask about the prompt that came at `at`.
 pub fn prompt_text(at: Moment, now: Moment) -> Text {
-  if is_fresh(at, now) { "What are you doing?" } else { "What were you doing at {locale.moment_time(at)}?" }
+  if is_fresh(at, now) {
+    "What are you doing?"
+  } else {
+    "What were you doing at {locale.moment_time(at)}?"
+  }
 }
 
 pub fn month_text(month: YearMonth) -> Text { locale.date(month.first_day(), :month_and_year) }

@@ -29,7 +29,9 @@ pub fn Calls.take_due(edit self, all: [Asked], now: Moment) -> List<Asked> {
   claim every asked in result { all.has(asked) and asked.prompt.answer is none }
 
   // A call or an answer settles it, so Undo brings no call.
-  claim every asked in all { asked.prompt.at > now or asked.status is :missed or not @owes(asked) }
+  claim every asked in all {
+    asked.prompt.at > now or asked.status is :missed or not @owes(asked)
+  }
 
   // It stays settled, unless the clock goes back to before it came or before the page was opened.
   claim now < old @quiet_until or every asked: Asked {
@@ -44,7 +46,9 @@ pub fn Calls.take_due(edit self, all: [Asked], now: Moment) -> List<Asked> {
   for count, asked in owed {
     invariant @quiet_until == before.quiet_until
     invariant every key: Key {
-      @done.has(key) == (before.done.has(key) or (key.at <= now and any other in owed[..count] { key_of(other) == key }))
+      @done.has(key)
+        == (before.done.has(key)
+          or (key.at <= now and any other in owed[..count] { key_of(other) == key }))
     }
 
     if asked.prompt.at <= now { @done.add(key_of(asked)) }
