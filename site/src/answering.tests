@@ -372,3 +372,58 @@ test "whatever is put off, the page asks as the card does, and says when to keep
     }
   }
 }
+
+test "the key 0 answers Not at work" {
+  tab = open_day()
+  wait_till(10, 13)
+  tab.press("0")
+  expect first_row(tab) == ["10:12 AM", "Not at work", "Answered", "Undo"]
+}
+
+test "Can't remember only quiets its own tab, until a reload, and brings no second call" {
+  tab = open_day()
+  wait_till(10, 20)
+  tab.click("Can't remember")
+  expect tab.title() == "Today · Random Moment"
+  expect first_row(tab) == ["10:12 AM", "No answer", "Waiting", "Answer"]
+  other = open_tab("/")
+  expect other.title() == asking_back and tab.title() == "Today · Random Moment"
+  tab.reload()
+  wait(1m)
+  expect tab.title() == asking_back and calls(tab) == ["10:12 AM."]
+}
+
+test "a key answers the example's prompt by its list, while the title asks about one's own" {
+  set_time_limit(120s)
+  tab = open_day()
+  open_example(tab)
+  tab.click("Settings")
+  tab.click("Retire Meetings")
+  wait_till(10, 13)
+  expect tab.title() == asking and card(tab) == "2:14 PM"
+  tab.press("1")
+  expect card(tab) == ""
+  tab.click("Leave the example")
+  tab.click("Today")
+  expect card(tab) == "10:12 AM" and first_row(tab) == ["10:12 AM", "No answer", "Waiting"]
+  wait(1s)
+  tab.press("4")
+  expect first_row(tab) == ["10:12 AM", "Meetings", "Answered", "Undo"]
+}
+
+test "the prompts that are due back after hours are listed in the order that they'll return" {
+  set_time_limit(120s)
+  tab = open_day(fifth: (15, 35), last: (16, 55))
+  wait_till(16, 56)
+  expect card(tab) == "4:55 PM"
+  tab.click(later)
+  wait_till(16, 58)
+  expect card(tab) == "3:35 PM"
+  tab.click(later)
+  wait_till(17, 1)
+  expect quiet_text(tab) == [
+    "Keep this tab open",
+    "A prompt that you put off is due back at 5:26 PM.",
+    "A prompt that you put off is due back at 5:28 PM.",
+  ]
+}

@@ -114,6 +114,13 @@ pub fn fits_its_cell(tab: BrowserTab, selector: Str, text: Str) -> Bool {
   tab.bounding_box(css("td {selector}", text: text)).width <= cell.width - 24.0
 }
 
+// The words and figures in each row of the table that's in `section`.
+pub fn table_rows(tab: BrowserTab, section: Str) -> List<Text> {
+  cells = tab.texts(css("{section} td:not(.chart)"))
+  width = cells.size / tab.count(css("{section} td .activity"))
+  cells.chunks(width).map(row => row.join(", "))
+}
+
 // Opens a diary of these days, which begin on a Monday, with eight prompts a day from now on.
 pub fn open_days(days: [Str], screen: Str) -> BrowserTab {
   var diary = empty_diary()
@@ -145,13 +152,14 @@ pub fn wait_till(hour: Int, minute: Int) { wait_until(today_at(hour, minute) + 1
 // answers. Notifications are allowed.
 pub fn set_up_day(
   second: (Int, Int) = (11, 30),
+  fifth: (Int, Int) = (15, 0),
   last: (Int, Int) = (16, 0),
   has_chime: Bool = false,
 ) -> BrowserTab {
   var diary = usual_diary("2027-02-22", "2027-02-26")
   diary.catch_up(today_at(9, 0))
   var text = json.encode(diary)
-  for index, (hour, minute) in [(10, 12), second, (12, 55), (14, 0), (15, 0), last] {
+  for index, (hour, minute) in [(10, 12), second, (12, 55), (14, 0), fifth, last] {
     drawn = diary.days[date_of("2027-03-01")].prompts[index].at
     text = text.replace(json.encode(drawn), json.encode(today_at(hour, minute)))
   }
@@ -165,10 +173,11 @@ pub fn set_up_day(
 
 pub fn open_day(
   second: (Int, Int) = (11, 30),
+  fifth: (Int, Int) = (15, 0),
   last: (Int, Int) = (16, 0),
   has_chime: Bool = false,
 ) -> BrowserTab {
-  tab = set_up_day(second: second, last: last, has_chime: has_chime)
+  tab = set_up_day(second: second, fifth: fifth, last: last, has_chime: has_chime)
   tab.visit("/")
   if tab.is_visible("Notify me") { tab.click("Notify me") }
   tab

@@ -250,3 +250,55 @@ test "a month that another tab's new hours make too short doesn't stay chosen" {
   tab.store(:local, "diary", json.encode(five_day_diary))
   expect offered_months(tab) == ["December 2026"] and tab.value("Month") == "2026-12"
 }
+
+fn meetings_doubled() -> BrowserTab {
+  var diary = empty_diary()
+  add_days(edit diary, "2027-01-25", repeated(5, "300000") + repeated(20, "330000"))
+  tab = open_with(diary, "Questions")
+  tab.type("Activity", "Meetings")
+  tab
+}
+
+test "a change that's too close to call says that the earlier month's margin can't shrink" {
+  set_time_limit(120s)
+  tab = meetings_doubled()
+  tab.click("Change")
+  tab.type("Month", "January 2027")
+  expect answer(tab) == [
+    "Too close to call",
+    "So far it's 33% against 17%, a difference of +16 ± 30.",
+    "If the answers go on as they have, even 500 more working days won't settle it.",
+    "The earlier month is over, so its own margin can't shrink.",
+  ]
+}
+
+fn ask_within(tab: BrowserTab, points: Str) {
+  tab.click("Precision")
+  tab.type("Activity", "Meetings")
+  tab.type("Points", points)
+}
+
+test "a forecast offers 12 prompts a day until that's the rate, and a precision stops at 25" {
+  set_time_limit(120s)
+  tab = meetings_doubled()
+  ask_within(tab, "5")
+  expect answer(tab) == [
+    "About 37 more working days",
+    "So far it's 30% ± 9.",
+    "That's at 6 prompts a day, if the answers go on as they have. At 12 a day, it would take about 23.",
+  ]
+
+  tab.click("Settings")
+  tab.type("Prompts a day", "12")
+  tab.click("Save hours")
+  tab.click("Questions")
+  ask_within(tab, "5")
+  expect answer(tab) == [
+    "About 23 more working days",
+    "So far it's 30% ± 9.",
+    "That's at 12 prompts a day, if the answers go on as they have.",
+  ]
+
+  ask_within(tab, "26")
+  expect tab.is_visible("Give a whole number of points from 1 to 25.") and answer(tab).is_empty()
+}

@@ -1,7 +1,8 @@
 import json
+import messages
 import test_tabs { BrowserTab, css, open_tab, role, wait }
 import time
-import ../helpers { saved_diary, start_diary, todays_moments, wait_until }
+import ../helpers { open_day, saved_diary, start_diary, todays_moments, wait_till, wait_until }
 
 with test_tabs
 
@@ -102,4 +103,28 @@ test "a name that's refused is explained, and the old one stays" {
   expect tab.value("Name of Meetings") == "Meetings"
   tab.click("Add")
   expect tab.texts(role(:alert)) == ["Give the activity a name."]
+}
+
+test "a tenth activity is refused until another is retired, and the ninth has the key 9"
+    with Intl = messages.English { offset: 0s } {
+  set_time_limit(120s)
+  no_room = "A prompt has room for nine activities. Retire one first."
+  tab = open_day()
+  tab.click("Settings")
+  for name in ["Training", "Travel"] {
+    tab.type("New activity", name)
+    tab.click("Add")
+  }
+
+  expect tab.texts(role(:alert)) == [no_room] and tab.value("New activity") == "Travel"
+  tab.click("Retire Enquiries")
+  expect tab.count(role(:alert)) == 0
+  tab.click("Add")
+  expect tab.is_visible("Retire Travel") and tab.count(role(:alert)) == 0
+  tab.click("Bring back Enquiries")
+  expect tab.texts(role(:alert)) == [no_room] and tab.is_visible("Bring back Enquiries")
+  tab.click("Today")
+  wait_till(10, 13)
+  tab.press("9")
+  expect tab.texts(css(".asked .activity")) == ["Travel"]
 }

@@ -2,7 +2,7 @@ import json
 import messages
 import test_tabs { BrowserTab, css, open_tab }
 import time
-import ../helpers { date_of, fits_its_cell, open_with }
+import ../helpers { date_of, fits_its_cell, open_with, table_rows }
 import ./helpers as people {
   add_files, add_texts, add_weekdays, ann, ben, cat, diary_of, file_of, mornings, open_team,
   people_in,
@@ -316,4 +316,16 @@ test "the longest names fit a phone" {
   add_texts(tab, [("{"w".repeat(60)}.json", "")])
   tab.resize(each(360, 700, 820), 740)
   expect not tab.overflows_horizontally(css("html"))
+}
+
+test "the team's table sorts as Week's does, and has no column of hours or answers" {
+  set_time_limit(120s)
+  tab = open_tab("/?screen=team")
+  tab.click("Look around an example")
+  tab.type("Month", "October 2026")
+  expect tab.texts(css(".one-month th")) == ["Activity", "Share", "0 to 50%", "With misses"]
+  before = table_rows(tab, ".one-month")
+  expect before[0] == "Data cleaning, 38% ± 4, 37–40%"
+  tab.click(css(".one-month th button", showing: "Activity"))
+  expect table_rows(tab, ".one-month") == before.sorted() and before != before.sorted()
 }

@@ -3,7 +3,7 @@ import messages
 import test_tabs { BrowserTab, css, wait }
 import ../helpers {
   add_days, day_off, empty_diary, fits_its_cell, open_days, open_that_evening, open_with,
-  part_time_weeks, repeated, saved_diary, start_diary, toggle_days, usual_diary,
+  part_time_weeks, repeated, saved_diary, start_diary, table_rows, toggle_days, usual_diary,
 }
 
 with test_tabs
@@ -288,4 +288,34 @@ test "the widest figures of each column fit in it" {
   tab.click("Week")
   expect fits_its_cell(tab, ".hours", "34–37.5 h") and fits_its_cell(tab, ".range", "98–100%")
   expect fits_its_cell(open_days(["3"], "Week"), ".share", "100% ± 95")
+}
+
+test "the table can be sorted by name, and each row keeps its own figures" {
+  set_time_limit(120s)
+  var diary = empty_diary()
+  add_days(edit diary, "2027-02-01", repeated(20, "33300x"))
+  tab = open_with(diary, "Week")
+  expect tab.texts(css("th"))
+    == ["Activity", "Share", "0 to 80%", "Of 40 hours", "With misses", "Answers"]
+  before = table_rows(tab, "main")
+  expect before[0] == "Meetings, 60% ± 11, 19–29 h, 50–67%, 60"
+  tab.click(css("th button", showing: "Activity"))
+  expect table_rows(tab, "main") == before.sorted() and before != before.sorted()
+}
+
+test "a long diary draws its latest 66 days, and offers its latest ten silent ones as days off" {
+  set_time_limit(120s)
+  var diary = empty_diary()
+  add_days(edit diary, "2026-11-23", repeated(58, "000333") + repeated(12, "xxxxxx"))
+  tab = open_with(diary, "Week")
+  expect tab.count(css(".field .day")) == 66
+  expect tab.has_text(css("main"), "These are the latest 66 days.")
+  expect days_offered(tab) == [26, 25, 24, 23, 22, 19, 18, 17, 16, 15].map(day => "February {day}")
+  tab.click("Not at work on Feb 26, 2027")
+  expect days_offered(tab) == [25, 24, 23, 22, 19, 18, 17, 16, 15, 12].map(day => "February {day}")
+  expect counts(tab) == ["348", "6", "66"]
+}
+
+fn days_offered(tab: BrowserTab) -> List<Text> {
+  tab.texts(css(".list li div")).map(date => date.split_text(", ").list()[1])
 }
