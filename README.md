@@ -154,6 +154,23 @@ A margin is the distance to the far end of a 95% Wilson interval with a continui
 - Files that are chosen together are added one by one, in the order that the browser gives them.
 - Erasing or restoring a diary leaves the team as it is, including a file of your own. Team only opens once there's a diary.
 
+## Other known limits
+
+These were found in reviews, and haven't been fixed.
+
+- Time off ends at a fixed moment, which is midnight where it was set. After a trip west, it can end during your last day of leave, and that day then gets prompts.
+- Questions can give a verdict on an activity that the diary no longer has. If another tab restores a backup without the chosen activity, its box goes blank, and it's judged as 0%.
+- Adding an activity can take back a real change between two finished months, with no warning. The margins are widened for every activity on offer now, even one that neither month had.
+- Setting up the list before the first prompt counts as a change to it, so Months warns of that though every prompt had the same list.
+- "Answer" doesn't put its prompt on the card while a newer one needs an answer, so the next tap goes to the newer one.
+- A prompt can come out of sight. If a screen such as Record is scrolled down, the card arrives above the top of the window, and the page stays where it is.
+- "Can't remember" in the example outlasts the example. Until a reload, that prompt is still off the card when the example is opened again.
+- A diary that's started after the example opens on the example's last screen. If that isn't Today, a newcomer may never see "Notify me" or "Keep this tab open".
+- A new name for an activity can be refused unseen. If you go straight from its box to another screen, the old name stays and no message is shown.
+- Record's search finds a prompt by its date, as in "Feb 10", but not by its time, as in "11:30".
+- The CSV files have no byte-order mark, so Excel may garble a name such as "Enquêtes". That hasn't been tried in Excel.
+- Erasing a diary leaves behind the text of an earlier one that couldn't be read, notes included. It stays in the browser's storage as "diary.unread", which the page can't remove.
+
 ## Stet's parts
 
 It uses the starter's look, data_table, dialog, toasts, tabs, shortcuts, uploads and icons. The screens are links and not tabs, so that Back and a reload keep your place. Its choices are short lists, so they're plain selects and not comboboxes. There's no part for charts, so those are drawn here.
