@@ -37,11 +37,10 @@ pub view AnswerLabel(asked: Asked, activities: Activities) {
 }
 
 // A prompt as a mark in a drawing. It's a filled dot if an activity was named, and a ring if not.
-pub view Mark(asked: Asked, ...span) {
+pub view Mark(asked: Asked) {
   <span
     class="mark tint-{asked.activity().map(id => tint_of(id)) else -1}"
     data-status={asked.status.name}
     class.away={asked.is_away()}
-    ...
   ></span>
 }

@@ -2,7 +2,7 @@ import locale
 import ../answering
 import ../rules/activities { Activities }
 import ../rules/asked { Asked }
-import ../rules/prompt { is_fresh, on_time_window, recall_window }
+import ../rules/prompt { is_still_on_time, on_time_window, recall_window }
 import ../rules/put_off { can_put_off }
 import ../state
 import ./activity_label { ActivityLabel }
@@ -10,7 +10,7 @@ import ./wording { prompt_text }
 
 pub view PromptCard(asked: Asked, activities: Activities, is_compact: Bool) {
   live at = asked.prompt.at
-  live is_on_time = is_fresh(@at, state.now)
+  live is_on_time = is_still_on_time(@at, state.now)
   live can_wait = can_put_off(asked, state.now)
   live earlier = answering.waiting.size - 1
 

@@ -1,6 +1,6 @@
 // What has really changed for the team from one month to another.
 import time { YearMonth }
-import ../rules/team_change { Comparison }
+import ../rules/team_change { TeamComparison }
 import ../rules/team_file { TeamFile }
 import ./differences { ChangeTable, Difference, Findings, MonthSelect }
 import ./list_warning { ListChanged }
@@ -33,7 +33,7 @@ pub view TeamChanges(files: [TeamFile], months: [YearMonth], palette: Palette) {
 }
 
 view Compared(files: [TeamFile], earlier: YearMonth, later: YearMonth, palette: Palette) {
-  live comparison = Comparison.of(files, earlier, later)
+  live comparison = TeamComparison.of(files, earlier, later)
   live found = @comparison.changes.map(change => Difference {
     activity: palette.label(change.activity),
     before: change.before.percent,

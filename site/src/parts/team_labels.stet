@@ -2,9 +2,9 @@
 import locale
 import unicode
 import ../rules/activities { Activities, Activity }
-import ../rules/counted { Headcount, TeamActivity }
 import ../rules/prompt { ActivityId }
 import ../rules/team_file { TeamFile }
+import ../rules/team_totals { Headcount, TeamActivity }
 
 // A color goes with an id. One's own activities keep theirs, and the team's others come after.
 pub type Palette { ids: Map<Text, ActivityId> }

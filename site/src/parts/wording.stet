@@ -1,12 +1,12 @@
 // Small pieces of text that several screens use.
 import locale
 import time { YearMonth }
-import ../rules/prompt { is_fresh }
+import ../rules/prompt { is_still_on_time }
 import ../rules/schedule { Schedule }
 
 // What the card, the title and a notification ask about the prompt that came at `at`.
 pub fn prompt_text(at: Moment, now: Moment) -> Text {
-  if is_fresh(at, now) {
+  if is_still_on_time(at, now) {
     "What are you doing?"
   } else {
     "What were you doing at {locale.moment_time(at)}?"

@@ -35,7 +35,7 @@ pub spec fn has_same_moments(before: Day, after: Day) -> Bool {
     and every i in 0..before.prompts.size { before.prompts[i].at == after.prompts[i].at }
 }
 
-pub spec fn Day.is_fresh(self) -> Bool {
+pub spec fn Day.is_unanswered(self) -> Bool {
   every prompt in @prompts { prompt.answer is none }
 }
 
@@ -52,7 +52,7 @@ pub fn Day.draw(start: Moment, minutes: Minutes, count: PromptCount, edit rng: R
   require (start + 1m * minutes) - start == 1m * minutes
 
   claim result.start == start and result.minutes == minutes and result.prompts.size == count
-  claim result.is_fresh()
+  claim result.is_unanswered()
 
   // Nobody is asked outside their hours, or about a later stretch before an earlier one.
   claim every prompt in result.prompts { start <= prompt.at < start + 1m * minutes }

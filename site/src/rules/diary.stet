@@ -173,7 +173,7 @@ spec fn Diary.minutes_left(self, shift: Shift) -> Int {
 spec fn Diary.is_day_for(self, shift: Shift, day: Day) -> Bool {
   whole_day = (shift.end - shift.start) / 1m
   count = day.prompts.size
-  day.is_fresh()
+  day.is_unanswered()
     and day.minutes == @minutes_left(shift)
     and day.start + 1m * day.minutes == shift.end
     and (count - 1) * whole_day < @schedule.prompts * day.minutes <= count * whole_day

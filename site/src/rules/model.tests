@@ -10,7 +10,7 @@ import ./inquiry { Inquiry }
 import ./question { Question, Test }
 import ./schedule { Schedule, Weekday, office_hours }
 import ./tally { Share }
-import ./team_change { Comparison }
+import ./team_change { TeamComparison }
 import ./team_file { TeamFile }
 import ./team_month { TeamMonth }
 import ./trend { trends }
@@ -261,7 +261,7 @@ test "the team's figures are those of the method, from the people who have the m
   }
 
   month = TeamMonth.of(files, march_1.year_month())
-  found = Comparison.of(files, march_1.year_month(), Date { ..march_1, month: 4 }.year_month())
+  found = TeamComparison.of(files, march_1.year_month(), Date { ..march_1, month: 4 }.year_month())
   expect month.headcount.counted == in_march.size and found.headcount.counted == before.size
   expect month.slices.size == if in_march.is_empty() { 0 } else { 8 }
   expect found.changes.size == if before.is_empty() { 0 } else { 8 }
@@ -301,6 +301,6 @@ test "if everyone's months are the same, so are the team's, whoever joins, leave
     files.push(TeamFile { ..file_with("{at}", months), week_minutes: person.week })
   }
 
-  found = Comparison.of(files, march_1.year_month(), Date { ..march_1, month: 4 }.year_month())
+  found = TeamComparison.of(files, march_1.year_month(), Date { ..march_1, month: 4 }.year_month())
   expect found.changes.all(change => change.gap.points == 0)
 }

@@ -28,7 +28,7 @@ pub Prompt is Json
 pub fn Prompt.new(at: Moment) -> Prompt { Prompt { at } }
 
 // Whether a prompt that came at `at` can still be answered on time.
-pub fn is_fresh(at: Moment, now: Moment) -> Bool { now - at <= on_time_window }
+pub fn is_still_on_time(at: Moment, now: Moment) -> Bool { now - at <= on_time_window }
 
 pub fn Prompt.status(self, now: Moment) -> Status {
   claim (result is :answered) == (@answer is some(given) and given.at - @at <= 5m)

@@ -1,30 +1,34 @@
 // How each activity's share of the team's week has moved from one month to another.
 import time { YearMonth }
-import ./counted {
-  Counted, Headcount, TeamActivity, having, in_team_use, is_team_share, name_keys_of, team_share,
-  team_spread, weight_on,
-}
 import ./gap { Gap }
 import ./margin { in_points, margin_across, width_for }
 import ./mean { like_terms_have_one_mean }
 import ./tally { Share }
 import ./team_file { TeamFile }
+import ./team_totals {
+  Headcount, PersonMonth, TeamActivity, having, in_team_use, is_team_share, name_keys_of,
+  team_share, team_spread, weight_on,
+}
 import ./totals { Totals }
 
 pub data TeamChange { activity: TeamActivity, before: Share, after: Share, gap: Gap }
 
-pub data Comparison { headcount: Headcount, changes: List<TeamChange>, has_list_changed: Bool }
+pub data TeamComparison { headcount: Headcount, changes: List<TeamChange>, has_list_changed: Bool }
 
 // The files are in alphabetical order. There are no changes if nobody has both months.
-pub fn Comparison.of(files: [TeamFile], earlier: YearMonth, later: YearMonth) -> Comparison {
+pub fn TeamComparison.of(
+  files: [TeamFile],
+  earlier: YearMonth,
+  later: YearMonth,
+) -> TeamComparison {
   spec both = having(files, [earlier, later])
   claim result.changes.map(change => change.activity) == in_team_use(both, [earlier, later])
 
   // The same people are on both sides.
   claim every change in result.changes {
     name_key = change.activity.name_key
-    is_team_share(change.before, both.map(file => Counted.of(file, earlier)), name_key)
-      and is_team_share(change.after, both.map(file => Counted.of(file, later)), name_key)
+    is_team_share(change.before, both.map(file => PersonMonth.of(file, earlier)), name_key)
+      and is_team_share(change.after, both.map(file => PersonMonth.of(file, later)), name_key)
       and change.gap == Gap.of(change.after, change.before, change.gap.margin)
   }
 
@@ -38,11 +42,11 @@ pub fn Comparison.of(files: [TeamFile], earlier: YearMonth, later: YearMonth) ->
   }
 
   present = having(files, [earlier, later])
-  people_before = present.map(file => Counted.of(file, earlier))
-  people_after = present.map(file => Counted.of(file, later))
+  people_before = present.map(file => PersonMonth.of(file, earlier))
+  people_after = present.map(file => PersonMonth.of(file, later))
   activities = in_team_use(present, [earlier, later])
   width = width_for(activities.size)
-  Comparison {
+  TeamComparison {
     headcount: Headcount.of(files, [earlier, later]),
     changes: activities.map(activity => change_in(activity, people_before, people_after, width)),
     has_list_changed: present.any(file => {
@@ -53,8 +57,8 @@ pub fn Comparison.of(files: [TeamFile], earlier: YearMonth, later: YearMonth) ->
 
 fn change_in(
   activity: TeamActivity,
-  earlier: [Counted],
-  later: [Counted],
+  earlier: [PersonMonth],
+  later: [PersonMonth],
   width: F64,
 ) -> TeamChange {
   claim result.activity == activity
@@ -76,7 +80,7 @@ fn change_in(
   TeamChange { activity, before, after, gap: Gap.of(after, before, in_points(margin)) }
 }
 
-spec fn are_alike(earlier: [Counted], later: [Counted], name_key: Str) -> Bool {
+spec fn are_alike(earlier: [PersonMonth], later: [PersonMonth], name_key: Str) -> Bool {
   earlier.size == later.size and every i in 0..earlier.size {
     (before, after) = (earlier[i], later[i])
     before.week == after.week

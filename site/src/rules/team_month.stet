@@ -1,12 +1,12 @@
 // Every activity's share of one month, for the whole team.
 import time { YearMonth }
 import ./asked { Response }
-import ./counted {
-  Counted, Headcount, TeamActivity, having, in_team_use, is_team_share, team_share, team_spread,
-}
 import ./margin { in_points, usual_width }
 import ./tally { Share }
 import ./team_file { TeamFile }
+import ./team_totals {
+  Headcount, PersonMonth, TeamActivity, having, in_team_use, is_team_share, team_share, team_spread,
+}
 
 pub data TeamSlice { activity: TeamActivity, share: Share, margin: Size, fraction: F64 }
 
@@ -18,7 +18,7 @@ pub fn TeamMonth.of(files: [TeamFile], month: YearMonth) -> TeamMonth {
   claim every slice in result.slices {
     is_team_share(
       slice.share,
-      having(files, [month]).map(file => Counted.of(file, month)),
+      having(files, [month]).map(file => PersonMonth.of(file, month)),
       slice.activity.name_key,
     )
   }
@@ -29,7 +29,7 @@ pub fn TeamMonth.of(files: [TeamFile], month: YearMonth) -> TeamMonth {
   )
 
   present = having(files, [month])
-  people = present.map(file => Counted.of(file, month))
+  people = present.map(file => PersonMonth.of(file, month))
   var slices = List<TeamSlice>()
   for activity in in_team_use(present, [month]) {
     spread = team_spread(people, activity.name_key)

@@ -24,7 +24,7 @@ pub view Months(activities: Activities, schedule: Schedule) {
     </div>
     <LeftOut schedule={schedule}/>
   } else {
-    <Comparison activities={activities} schedule={schedule} months={@months} key={@months}/>
+    <TwoMonths activities={activities} schedule={schedule} months={@months} key={@months}/>
     <section class="panel stack">
       <hgroup>
         <h2>"Month by month"</h2>
@@ -40,7 +40,7 @@ pub view Months(activities: Activities, schedule: Schedule) {
   }
 }
 
-view Comparison(activities: Activities, schedule: Schedule, months: [YearMonth]) {
+view TwoMonths(activities: Activities, schedule: Schedule, months: [YearMonth]) {
   var first = months[months.size - 2]
   var second = months[months.size - 1]
 

@@ -14,7 +14,7 @@ pub data TeamActivity { key name_key: Text, name: Text, is_common: Bool }
 pub data Headcount { counted: Size, left_out: List<Text> }
 
 // One person's month. `name_keys` has an entry for each of their activities.
-pub data Counted { week: Int, name_keys: List<Text>, totals: Totals }
+pub data PersonMonth { week: Int, name_keys: List<Text>, totals: Totals }
 
 pub fn having(files: [TeamFile], months: [YearMonth]) -> List<TeamFile> {
   files.filter(file => has_all(file, months))
@@ -57,11 +57,11 @@ pub fn in_team_use(files: [TeamFile], months: [YearMonth]) -> List<TeamActivity>
   })
 }
 
-pub fn Counted.of(file: TeamFile, month: YearMonth) -> Counted {
+pub fn PersonMonth.of(file: TeamFile, month: YearMonth) -> PersonMonth {
   claim result.week == file.week_minutes and result.name_keys == name_keys_of(file)
   claim file.totals_in(month) == result.totals
 
-  Counted {
+  PersonMonth {
     week: file.week_minutes,
     name_keys: file.activities.map(listed => unicode.name_key(listed.name)),
     totals: file.totals_in(month) else panic("only those who have a month are counted in it"),
@@ -77,32 +77,32 @@ pub spec fn weight_on(totals: Totals, id: Size?) -> Int {
   if id is some(at) and at < totals.weights.size { totals.weights[at] } else { 0 }
 }
 
-pub fn Counted.tally(self, name_key: Str) -> Tally {
+pub fn PersonMonth.tally(self, name_key: Str) -> Tally {
   named = if @name_keys.find(name_key) is some(id) { @totals.weights[id] } else { 0 }
   Tally { named, other: @totals.weights.sum() - named, missed: @totals.missed_weight }
 }
 
-fn Counted.spread(self, name_key: Str) -> Spread {
+fn PersonMonth.spread(self, name_key: Str) -> Spread {
   named = if @name_keys.find(name_key) is some(id) { @totals.squares[id] } else { 0 }
   Spread.scaled(@tally(name_key), named, @totals.squares.sum() - named, @week)
 }
 
-pub fn Counted.share_term(self, name_key: Str) -> Term {
+pub fn PersonMonth.share_term(self, name_key: Str) -> Term {
   tally = @tally(name_key)
   Term { week: @week, part: tally.named, whole: tally.named + tally.other }
 }
 
-fn Counted.least_term(self, name_key: Str) -> Term {
+fn PersonMonth.least_term(self, name_key: Str) -> Term {
   tally = @tally(name_key)
   Term { week: @week, part: tally.named, whole: tally.named + tally.other + tally.missed }
 }
 
-fn Counted.most_term(self, name_key: Str) -> Term {
+fn PersonMonth.most_term(self, name_key: Str) -> Term {
   least = @least_term(name_key)
   Term { ..least, part: least.part + @totals.missed_weight }
 }
 
-pub fn team_share(people: [Counted], name_key: Str) -> Share {
+pub fn team_share(people: [PersonMonth], name_key: Str) -> Share {
   claim is_team_share(result, people, name_key)
 
   // Each person's fraction is their own share, or an end of its range, and counts for their week.
@@ -122,12 +122,12 @@ pub fn team_share(people: [Counted], name_key: Str) -> Share {
   }
 }
 
-pub spec fn is_team_share(share: Share, people: [Counted], name_key: Str) -> Bool {
+pub spec fn is_team_share(share: Share, people: [PersonMonth], name_key: Str) -> Bool {
   is_mean_of(share.percent, people.map(person => person.share_term(name_key)))
     and is_mean_of(share.least, people.map(person => person.least_term(name_key)))
     and is_mean_of(share.most, people.map(person => person.most_term(name_key)))
 }
 
-pub fn team_spread(people: [Counted], name_key: Str) -> Spread {
+pub fn team_spread(people: [PersonMonth], name_key: Str) -> Spread {
   Spread.pooled(people.map(person => person.spread(name_key)))
 }
