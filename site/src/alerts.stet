@@ -4,6 +4,7 @@ import locale
 import storage
 import ./answering
 import ./device_clock { DeviceClock }
+import ./own
 import ./parts/wording { prompt_text }
 import ./rules/asked { Asked }
 import ./rules/calls { Calls }
@@ -20,21 +21,21 @@ var calls = Calls(DeviceClock.now())
 
 pub live is_chime_on = @chime.value
 
-live needs_sound = @is_chime_on and state.own_diary is not none
+live needs_sound = @is_chime_on and own.diary is not none
 var latest_sound = Sound.ready
 
 // It's only anything but ready if there's a chime to miss.
 pub live sound = if @needs_sound { @latest_sound } else { Sound.ready }
 
 // The person's own prompts that need an answer, even while the example is on show.
-live waiting = state.own_asked.filter(asked => answering.needs_answer(asked, state.own_put_off))
+live waiting = own.all_asked.filter(asked => answering.needs_answer(asked, state.own_put_off))
 
 pub live calling = @waiting.last()?.prompt.at
 
 task announce {
-  restart on state.real_now, state.own_asked
+  restart on own.now, own.all_asked
 
-  for asked in @calls.take_due(state.own_asked, state.real_now) {
+  for asked in @calls.take_due(own.all_asked, own.now) {
     answering.start_afresh(asked)
     call(asked)
   }
@@ -84,7 +85,7 @@ fn notify(at: Moment, tag: Str) -> Notification? {
 
   // A phone's browser refuses this. The tag keeps two open tabs from showing one each.
   Notification(
-    prompt_text(at, state.real_now),
+    prompt_text(at, own.now),
     body: "Chance picked {locale.moment_time(at)}.",
     require_interaction: true,
     tag: tag,

@@ -1,6 +1,7 @@
 // Which prompt is on show, and what a tap on it does.
 import locale
 import widgets/toasts
+import ./own
 import ./rules/asked { Asked }
 import ./rules/prompt { Reply }
 import ./rules/put_off { PutOff }
@@ -37,7 +38,7 @@ fn record(asked: Asked, given: Reply) {
     return
   }
 
-  if state.is_saved() {
+  if own.is_saved() {
     toasts.show("Noted for {time}.", kind: :success, duration: 3s)
   }
 }

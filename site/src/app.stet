@@ -7,6 +7,7 @@ import widgets/toasts
 import ./alerts
 import ./answering
 import ./device_clock { DeviceClock, SystemClock }
+import ./own
 import ./rules/diary { Diary }
 import ./rules/prompt { Reply }
 import ./screens/frame { Frame, Screen }
@@ -20,20 +21,21 @@ with DeviceClock = SystemClock {}
 with Speaker = BrowserSpeaker {}
 
 // A saved diary is only replaced or erased after a yes.
-claim before state.overwrite(_) { dialog.confirm returned true }
+claim before own.overwrite(_) { dialog.confirm returned true }
 
 // Nothing goes around that, or around the diary's own methods, to write to the browser's storage.
 claim never uses Storage.set except [
-  state.overwrite,
-  state.adopt,
-  state.change,
-  state.catch_up,
-  state.change_team,
+  own.overwrite,
+  own.adopt,
+  own.change,
+  own.draw_due_days,
+  own.retry_saves,
+  own.change_team,
   alerts.set_chime,
 ]
 
 // Nobody is told that a change went well unless it was saved.
-claim before toasts.show(_, kind, _) { kind is not :success or state.is_saved() returned true }
+claim before toasts.show(_, kind, _) { kind is not :success or own.is_saved() returned true }
 
 view Page() {
   var listener = shortcuts.Listener()
@@ -54,7 +56,7 @@ view Page() {
   }
 
   <div on.keydown={press(event)}>
-    if state.has_save_failed {
+    if own.has_save_failed {
       <p class="alert danger unsaved" role="alert">
         "This browser couldn't save your latest change. Its storage may be full or turned off, so download a backup from Settings."
       </p>

@@ -4,12 +4,13 @@ import json
 import router
 import widgets/dialog
 import widgets/toasts
+import ./own
 import ./rules/diary { Diary }
 import ./state
 
 pub fn download() {
-  own = state.own_diary else return
-  Files.download(File([json.encode(own)], "work-diary-{state.today}.json"))
+  saved = own.diary else return
+  Files.download(File([json.encode(saved)], "work-diary-{state.today}.json"))
 }
 
 pub action restore(file: File) {
@@ -21,7 +22,7 @@ pub action restore(file: File) {
     return
   }
 
-  if state.adopt(restored) { return }
+  if own.adopt(restored) { return }
 
   detail = "The backup has {restored.days.size.with_noun("day", "days")}. Any working day since then will count as missed."
   if await dialog.confirm(
@@ -30,8 +31,8 @@ pub action restore(file: File) {
     accept: "Replace",
     is_destructive: true,
   ) {
-    state.overwrite(restored)
-    if state.is_saved() { toasts.show("The backup has been restored.", kind: :success) }
+    own.overwrite(restored)
+    if own.is_saved() { toasts.show("The backup has been restored.", kind: :success) }
   }
 }
 
@@ -45,7 +46,7 @@ pub action erase() {
     accept: "Erase",
     is_destructive: true,
   ) {
-    state.overwrite(none)
+    own.overwrite(none)
     router.replace("?screen=today")
   }
 }

@@ -3,8 +3,11 @@
 import json { Json }
 import storage
 
-// Every write to `slot` has to go through this. `key` and `default` are the slot's own.
-// `on.loss` runs when a change that couldn't be saved has given way to another tab's.
+// Every write to `slot` has to go through this. `on.loss` runs when a change that couldn't be saved
+// has given way to another tab's.
+//
+// Give it the two constants that the slot was made from. A slot doesn't tell its key or default,
+// and if it were made here, `stet check` couldn't see the key, and so couldn't guard what's saved.
 pub helper saver<T: Json + Equal + Copy + Owned>(
   slot: storage.slot<T>,
   key: Str,
@@ -18,13 +21,13 @@ pub helper saver<T: Json + Equal + Copy + Owned>(
   var stored_at_failure: Text? = none
 
   pub fn change<R: Owned, E>(make_change: pure fn(edit T) -> R fails E) -> R {
-    outcome = refresh(make_change)
+    outcome = save_routine_change(make_change)
     @holds_work = slot.has_failed
     outcome
   }
 
   // This is for a change that any tab would make by itself, and that's no loss if it isn't saved.
-  pub fn refresh<R: Owned, E>(make_change: pure fn(edit T) -> R fails E) -> R {
+  pub fn save_routine_change<R: Owned, E>(make_change: pure fn(edit T) -> R fails E) -> R {
     follow_other_tabs()
     had_failed = slot.has_failed
     outcome = slot.change(make_change)
@@ -43,7 +46,7 @@ pub helper saver<T: Json + Equal + Copy + Owned>(
   pub fn retry() {
     follow_other_tabs()
     if @holds_work {
-      refresh(_ => {})
+      save_routine_change(_ => {})
     }
   }
 

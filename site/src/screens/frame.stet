@@ -2,6 +2,7 @@
 import icons { Icon }
 import ../alerts
 import ../answering
+import ../own
 import ../parts/alert_settings { SilenceNotice }
 import ../parts/example_banner { ExampleBanner }
 import ../parts/prompt_card { PromptCard }
@@ -30,7 +31,7 @@ pub view Frame(diary: Diary, screen: Screen) {
   <title>
     {
       if alerts.calling is some(at) {
-        "● {prompt_text(at, state.real_now)}"
+        "● {prompt_text(at, own.now)}"
       } else {
         "{screen.label} · Random Moment"
       }

@@ -3,6 +3,7 @@ import router
 import time { Date }
 import widgets/toasts
 import ../backup
+import ../own
 import ../parts/activity_editor { ActivityEditor }
 import ../parts/alert_settings { AlertSettings }
 import ../parts/restore_button { RestoreButton }
@@ -29,7 +30,7 @@ pub view Settings(diary: Diary) {
 view Hours(schedule: Schedule) {
   fn save(chosen: Schedule) {
     state.set_schedule(chosen)
-    if state.is_saved() {
+    if own.is_saved() {
       toasts.show("Saved. A day that has begun keeps its moments.", kind: :success)
     }
   }

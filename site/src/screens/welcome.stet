@@ -1,4 +1,5 @@
 import icons { Icon }
+import ../own
 import ../parts/activity_label { ActivityLabel }
 import ../parts/moment_field { MomentField }
 import ../parts/restore_button { RestoreButton }
@@ -23,7 +24,7 @@ pub view Welcome() {
       </div>
       <section class="panel stack">
         <h2>"When do you work?"</h2>
-        if state.is_unreadable {
+        if own.is_unreadable {
           <p class="alert warning" role="alert">
             "The diary that's saved in this browser can't be read. If you start a new one, the old text is kept in the browser's storage, as “diary.unread”."
           </p>
@@ -31,7 +32,7 @@ pub view Welcome() {
         <ScheduleForm
           schedule={office_hours}
           submit_label="Start my diary"
-          on.save={state.start(value)}
+          on.save={own.start(value)}
         />
         <small class="muted">
           "It stays in this browser, and nothing is sent anywhere. " <RestoreButton class="link"/>
