@@ -4,8 +4,8 @@ import site
 import widgets/dialog
 import widgets/shortcuts
 import widgets/toasts
-import ./alerts
 import ./answering
+import ./chime
 import ./device_clock { DeviceClock, SystemClock }
 import ./own
 import ./rules/diary { Diary }
@@ -31,7 +31,7 @@ claim never uses Storage.set except [
   own.draw_due_days,
   own.retry_saves,
   own.change_team,
-  alerts.set_chime,
+  chime.set,
 ]
 
 // Nobody is told that a change went well unless it was saved.

@@ -1,5 +1,6 @@
 import icons { Icon }
-import ../alerts { Permission }
+import ../chime
+import ../notifications { Permission }
 
 table permission_text(permission: Permission) -> Str {
   :not_asked   => "Without notifications, a prompt is easy to miss."
@@ -18,13 +19,13 @@ pub view AlertSettings() {
       <input
         type="checkbox"
         role="switch"
-        checked={alerts.is_chime_on}
-        on.change={alerts.set_chime(checked)}
+        checked={chime.is_on}
+        on.change={chime.set(checked)}
       />
       "Play a chime"
     </label>
     <div class="row">
-      <p>{permission_text(alerts.permission)}</p>
+      <p>{permission_text(notifications.permission)}</p>
       <NotifyButton/>
     </div>
   </section>
@@ -32,17 +33,17 @@ pub view AlertSettings() {
 
 // It's only there until the browser has been given an answer.
 pub view NotifyButton() {
-  if alerts.permission is :not_asked {
-    <button class="primary end" on.click={alerts.ask_permission()}>
+  if notifications.permission is :not_asked {
+    <button class="primary end" on.click={notifications.ask_permission()}>
       <Icon name={icons.bell}/>"Notify me"
     </button>
   }
 }
 
 pub view SilenceNotice() {
-  if alerts.sound is not :ready {
+  if chime.sound is not :ready {
     <p class="silent alert warning" role="status">
-      if alerts.sound is :held_back {
+      if chime.sound is :held_back {
         "This browser won't play the chime yet. Click anywhere on the page to let it."
       } else {
         "This browser can't play the chime."
