@@ -32,7 +32,8 @@ action call(asked: Asked) {
   overlap if running
 
   chime.play_if_on()
-  notification = notify(asked.prompt.at, "prompt-{asked.id()}-{asked.prompt.at.ms()}") else return
+  notification =
+    notify(asked.prompt.at, "prompt-{asked.date}/{asked.index}-{asked.prompt.at.ms()}") else return
   newest = @calling
   _ = await race(
     () => await notifications.focus_on_click(notification),
@@ -48,7 +49,8 @@ pub action call_again(back: Asked) {
   chime.play_if_on()
 
   // Another tab may still show the first notification, and one with its tag would come silently.
-  notification = notify(back.prompt.at, "again-{back.id()}-{DeviceClock.now().ms()}") else return
+  notification =
+    notify(back.prompt.at, "again-{back.date}/{back.index}-{DeviceClock.now().ms()}") else return
   _ = await race(
     () => await notifications.focus_on_click(notification),
     () => await until not @waiting.has(back),

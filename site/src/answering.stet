@@ -9,7 +9,8 @@ import ./state
 
 pub type Tap = reply(Reply) | cant_remember | ask_later
 
-// The moments that someone has said they can't remember. Their prompts will close as missed.
+// The moments that someone has said they can't remember. Their prompts will close as missed. This
+// goes by the moment and not by a prompt's key, since two prompts at one moment ask the same thing.
 var set_aside = Set<Moment>()
 
 pub live waiting = state.all_asked.filter(asked => needs_answer(asked, state.put_off))

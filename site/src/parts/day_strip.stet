@@ -10,7 +10,7 @@ pub view DayStrip(day: Day, so_far: [Asked], now: Moment) {
   <div class="strip" aria-hidden="true">
     <div class="track">
       <div class="past" style.width="{@elapsed.round_to(1)}%"></div>
-      for asked in so_far key asked.id() {
+      for asked in so_far key asked.key() {
         <span class="pin" style.left="{percent_along(day, asked.prompt.at).round_to(1)}%">
           <Mark asked={asked}/>
         </span>

@@ -14,7 +14,7 @@ pub view PromptCard(asked: Asked, activities: Activities, is_compact: Bool) {
   live can_wait = can_put_off(asked, state.now)
   live earlier = answering.waiting.size - 1
 
-  <section class="prompt" class.compact={is_compact} aria-label="Prompt" key={asked.id()}>
+  <section class="prompt" class.compact={is_compact} aria-label="Prompt" key={asked.key()}>
     <div>
       <p class="eyebrow">"Chance picked {locale.moment_time(@at)}"</p>
       <h2 role="alert">{prompt_text(@at, state.now)}</h2>

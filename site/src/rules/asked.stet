@@ -23,7 +23,11 @@ spec fn delay_of(prompt: Prompt) -> Duration? {
   if prompt.answer is some(given) { given.at - prompt.at } else { none }
 }
 
-pub fn Asked.id(self) -> Text { "{@date}/{@index}" }
+// Tells a prompt from every other, whatever becomes of it. It takes all three parts, since two
+// prompts can share a moment, and a restored diary can have another moment in the same place.
+pub data PromptKey { date: Date, index: Size, at: Moment }
+
+pub fn Asked.key(self) -> PromptKey { PromptKey { date: @date, index: @index, at: @prompt.at } }
 
 // The activity that the answer named, if there was one.
 pub fn Asked.activity(self) -> ActivityId? {

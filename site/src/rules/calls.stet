@@ -1,10 +1,10 @@
 // Which prompts are still owed their first call. The clock can be set back, so it's not enough to
 // know the latest moment that has had one.
-import ./asked { Asked }
-import ./put_off { Key, key_of, longest_wake }
+import ./asked { Asked, PromptKey }
+import ./prompt { longest_wake }
 
 // A prompt up to `quiet_until` came before the page was opened, so a reload brings no call.
-pub type Calls { quiet_until: Moment, done: Set<Key> = Set() }
+pub type Calls { quiet_until: Moment, done: Set<PromptKey> = Set() }
 
 pub fn Calls.new(opened: Moment) -> Calls {
   claim every asked: Asked { result.owes(asked) == (asked.prompt.at > opened) }
@@ -13,7 +13,7 @@ pub fn Calls.new(opened: Moment) -> Calls {
 }
 
 fn Calls.owes(self, asked: Asked) -> Bool {
-  asked.prompt.at > @quiet_until and not @done.has(key_of(asked))
+  asked.prompt.at > @quiet_until and not @done.has(asked.key())
 }
 
 // Returns the prompts to call for, and takes them as called.
@@ -45,13 +45,13 @@ pub fn Calls.take_due(edit self, all: [Asked], now: Moment) -> List<Asked> {
   spec before = self
   for count, asked in owed {
     invariant @quiet_until == before.quiet_until
-    invariant every key: Key {
+    invariant every key: PromptKey {
       @done.has(key)
         == (before.done.has(key)
-          or (key.at <= now and any other in owed[..count] { key_of(other) == key }))
+          or (key.at <= now and any other in owed[..count] { other.key() == key }))
     }
 
-    if asked.prompt.at <= now { @done.add(key_of(asked)) }
+    if asked.prompt.at <= now { @done.add(asked.key()) }
   }
 
   owed.filter(asked => asked.status is :waiting)

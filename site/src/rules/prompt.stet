@@ -7,6 +7,9 @@ pub const on_time_window = 5m
 // After this, nobody is trusted to remember what they were doing.
 pub const recall_window = 2h
 
+// A browser may wake a hidden tab only once a minute, so a call can be this late.
+pub const longest_wake = 1m
+
 // An activity's place in the diary's list, which never changes.
 pub type ActivityId = Size
 

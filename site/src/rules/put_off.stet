@@ -1,21 +1,10 @@
 // The prompts that have been put off, and when each is due back.
-import time { Date }
-import ./asked { Asked }
-import ./prompt { recall_window }
+import ./asked { Asked, PromptKey }
+import ./prompt { longest_wake, recall_window }
 
 pub const put_off_time = 30m
 
-// A browser may wake a hidden tab only once a minute, and the prompt has to be open when it does.
-pub const longest_wake = 1m
-
-// Two prompts can share a moment, and a restored diary can have another moment in the same place.
-pub data Key { date: Date, index: Size, at: Moment }
-
-pub fn key_of(asked: Asked) -> Key {
-  Key { date: asked.date, index: asked.index, at: asked.prompt.at }
-}
-
-pub type PutOff { returns: Map<Key, Moment> = Map() }
+pub type PutOff { returns: Map<PromptKey, Moment> = Map() }
   // No prompt is put off until it's too late to answer.
   claim every key, due in @returns { due - key.at <= 119m }
 
@@ -38,10 +27,11 @@ pub fn PutOff.new() -> PutOff {
 pub fn PutOff.back_at(self, asked: Asked) -> Moment? {
   claim if result is not none { asked.prompt.answer is none }
 
-  if asked.status is :waiting { @returns.get(key_of(asked)) } else { none }
+  if asked.status is :waiting { @returns.get(asked.key()) } else { none }
 }
 
-// A prompt is missed after two hours whatever happens, so it has to be back before then.
+// A prompt is missed after two hours whatever happens, so it has to be back before then, even in a
+// tab that wakes late.
 pub fn can_put_off(asked: Asked, now: Moment) -> Bool {
   asked.status is :waiting and now + put_off_time - asked.prompt.at <= recall_window - longest_wake
 }
@@ -54,7 +44,7 @@ pub fn PutOff.add(edit self, asked: Asked, now: Moment) -> Bool {
   claim keeps_others(old self, self, asked)
 
   if not can_put_off(asked, now) { return false }
-  @returns[key_of(asked)] = now + put_off_time
+  @returns[asked.key()] = now + put_off_time
   true
 }
 
@@ -62,7 +52,7 @@ pub fn PutOff.cancel(edit self, asked: Asked) {
   claim @back_at(asked) is none
   claim keeps_others(old self, self, asked)
 
-  @returns.swap_remove(key_of(asked))
+  @returns.swap_remove(asked.key())
 }
 
 pub fn PutOff.next_return(self) -> Moment? {
@@ -105,6 +95,6 @@ pub fn PutOff.bring_back(edit self, all: [Asked], now: Moment) -> List<Asked> {
   back
 }
 
-fn is_answered(key: Key, all: [Asked]) -> Bool {
-  all.any(asked => asked.prompt.answer is not none and key_of(asked) == key)
+fn is_answered(key: PromptKey, all: [Asked]) -> Bool {
+  all.any(asked => asked.prompt.answer is not none and asked.key() == key)
 }

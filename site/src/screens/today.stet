@@ -31,7 +31,7 @@ pub view Today(diary: Diary) {
         <p class="muted">"No prompt has come today."</p>
       } else {
         <ol class="asked" tabindex="-1">
-          for asked in @so_far key asked.id() {
+          for asked in @so_far key asked.key() {
             <AskedRow asked={asked} activities={diary.activities}/>
           }
         </ol>
