@@ -14,6 +14,7 @@ import ./screens/frame { Frame, Screen }
 import ./screens/welcome { Welcome }
 import ./speaker { BrowserSpeaker, Speaker }
 import ./state
+import ./timekeeping  // Its tasks start with the page.
 
 const config = site.Config { base: "./" }
 

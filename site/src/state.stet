@@ -1,6 +1,5 @@
 // The diary and the team that are open, the time, and every way to change them.
 import time { Date }
-import ./alerts
 import ./own
 import ./rules/asked { Asked, asked_by }
 import ./rules/diary { Diary, Note }
@@ -11,13 +10,8 @@ import ./rules/question { Question }
 import ./rules/schedule { Schedule, date_at, moment_on }
 import ./rules/team { Team }
 
-const tick_length = 30s
-
 // While this is open, the screens show and change it, and the saved diary keeps time behind it.
 var example: Example? = none
-
-// It isn't saved, so a reload or another tab shows every prompt.
-pub var own_put_off = PutOff()
 
 pub live diary = if @example is some(open) { some(open.diary) } else { own.diary }
 pub live now = @example?.now else own.now
@@ -30,43 +24,9 @@ pub live all_asked = if @example is some(open) {
   own.all_asked
 }
 
-pub live put_off = if @example is some(open) { open.put_off } else { @own_put_off }
-
 pub live team = if @example is some(open) { open.team } else { own.team }
 pub live is_team_unreadable = not @is_example and own.is_team_unreadable
 pub live has_team_save_failed = not @is_example and own.has_team_save_failed
-
-task keep_time {
-  restart on own.diary
-
-  loop {
-    catch_up()
-    next_tick = own.now + tick_length
-    next_prompt = own.diary?.next_prompt(own.now) else next_tick
-    next_return = @own_put_off.next_return() else next_tick
-    await sleep(min(min(next_prompt, next_return), next_tick) - own.now)
-  }
-}
-
-// A browser holds back the timers of a tab that's hidden or asleep.
-task catch_up_on_return {
-  loop {
-    await Window.wait_for(["focus", "visibilitychange"])
-    catch_up()
-  }
-}
-
-fn catch_up() {
-  asked_before = own.all_asked.size
-  own.read_clock()
-  own.retry_saves()
-  own.draw_due_days()
-
-  // A tab that was frozen may not have heard of an answer, and mustn't call for that prompt.
-  is_return_due = @own_put_off.next_return() is some(due) and due <= own.now
-  if is_return_due or own.all_asked.size != asked_before { own.read_diary_again() }
-  for asked in @own_put_off.bring_back(own.all_asked, own.now) { alerts.call_again(asked) }
-}
 
 fn change<E>(make_change: pure fn(edit Diary, Moment) fails E) {
   if edit @example is some(open) { return make_change(edit open.diary, open.now) }
@@ -79,27 +39,12 @@ pub fn change_team<R: Owned>(make_change: pure fn(edit Team) -> R) -> R {
   own.change_team(make_change)
 }
 
-// Returns false if it's too late for that.
-pub fn ask_later(asked: Asked) -> Bool {
-  claim never uses Storage.set
-
-  if edit @example is some(open) { return open.put_off.add(asked, open.now) }
-  own.read_clock()
-  @own_put_off.add(asked, own.now)
-}
-
-pub fn ask_now(asked: Asked) {
-  if edit @example is some(open) { open.put_off.cancel(asked) } else { ask_own_now(asked) }
-}
-
-pub fn ask_own_now(asked: Asked) { @own_put_off.cancel(asked) }
-
 pub fn open_example() { @example = Example() }
 
 pub fn close_example() { @example = none }
 
-pub fn skip_example_ahead() {
-  if edit @example is some(open) { open.skip_to_next_prompt() }
+pub fn skip_example_ahead(edit put_off: PutOff) {
+  if edit @example is some(open) { open.skip_to_next_prompt(edit put_off) }
 }
 
 pub fn answer(asked: Asked, reply: Reply) {

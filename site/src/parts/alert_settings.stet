@@ -16,12 +16,7 @@ pub view AlertSettings() {
       <p>"The page can only call you while it's open in a tab, so you may want to pin it."</p>
     </hgroup>
     <label>
-      <input
-        type="checkbox"
-        role="switch"
-        checked={chime.is_on}
-        on.change={chime.set(checked)}
-      />
+      <input type="checkbox" role="switch" checked={chime.is_on} on.change={chime.set(checked)}/>
       "Play a chime"
     </label>
     <div class="row">

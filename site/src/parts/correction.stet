@@ -11,8 +11,12 @@ pub view Correction(asked: Asked, when: Str) {
     <button class="link" aria-label="Not at work at {when}" on.click={state.mark_away([asked])}>
       "Not at work"
     </button>
-  } else if answering.can_take_up(asked) {
-    <button class="link" aria-label="Answer {when}" on.click={answering.take_up(asked)}>
+  } else if answering.is_set_aside(asked) {
+    <button
+      class="link"
+      aria-label="Answer {when}"
+      on.click={answering.take_up(asked, is_in_example: state.is_example)}
+    >
       "Answer"
     </button>
   }

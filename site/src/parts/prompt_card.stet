@@ -12,7 +12,7 @@ pub view PromptCard(asked: Asked, activities: Activities, is_compact: Bool) {
   live at = asked.prompt.at
   live is_on_time = is_still_on_time(@at, state.now)
   live can_wait = can_put_off(asked, state.now)
-  live earlier = answering.waiting.size - 1
+  live earlier = answering.needing_answer.size - 1
 
   <section class="prompt" class.compact={is_compact} aria-label="Prompt" key={asked.key()}>
     <div>

@@ -16,7 +16,7 @@ const first_day = Date { year: 2026, month: 9, day: 1 }
 const last_day = Date { year: 2026, month: 11, day: 26 }
 const sick_day = Date { year: 2026, month: 9, day: 17 }
 
-pub data Example { diary: Diary, now: Moment, team: Team, put_off: PutOff = PutOff() }
+pub data Example { diary: Diary, now: Moment, team: Team }
 
 // It opens on the last afternoon, with a prompt waiting.
 pub fn Example.new() -> Example {
@@ -38,26 +38,27 @@ pub fn Example.new() -> Example {
   })
 
   var example = Example { diary, now: moment_on(last_day, 14), team: example_team() }
-  example.skip_to_next_prompt()
+  var put_off = PutOff()
+  example.skip_to_next_prompt(edit put_off)
   example
 }
 
 // It stops early for a prompt that was put off, if that would be missed without ever being seen.
-pub fn Example.skip_to_next_prompt(edit self) {
+pub fn Example.skip_to_next_prompt(edit self, edit put_off: PutOff) {
   var ahead = copy @diary
   if ahead.next_prompt(@now) is none and ahead.next_start(@now) is some(start) {
     ahead.catch_up(start)
   }
 
   next = ahead.next_prompt(@now) else @now
-  if @put_off.first_return_missed_by(next) is some(back) {
+  if put_off.first_return_missed_by(next) is some(back) {
     @now = back
   } else {
     @diary = ahead
     @now = next
   }
 
-  _ = @put_off.bring_back(asked_by(@diary.days, @now), @now)
+  _ = put_off.bring_back(asked_by(@diary.days, @now), @now)
 }
 
 // She sampled more heavily while the survey returns were coming in.

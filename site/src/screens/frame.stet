@@ -1,7 +1,7 @@
 // The bar that leads to each screen, and whichever screen is open.
 import icons { Icon }
-import ../alerts
 import ../answering
+import ../calling
 import ../own
 import ../parts/alert_settings { SilenceNotice }
 import ../parts/example_banner { ExampleBanner }
@@ -30,7 +30,7 @@ pub table Screen | label: Str {
 pub view Frame(diary: Diary, screen: Screen) {
   <title>
     {
-      if alerts.calling is some(at) {
+      if calling.title_moment is some(at) {
         "● {prompt_text(at, own.now)}"
       } else {
         "{screen.label} · Random Moment"

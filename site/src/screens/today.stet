@@ -71,7 +71,7 @@ view WhatToExpect(prompts: Int) {
 
 view Quiet(diary: Diary) {
   live is_working = diary.days.get(state.today) is some(day) and state.now < day.end()
-  live returns = state.all_asked.filter_map(asked => state.put_off.back_at(asked)).sorted()
+  live returns = state.all_asked.filter_map(asked => answering.put_off.back_at(asked)).sorted()
 
   <section class="panel quiet">
     <Icon
@@ -106,7 +106,7 @@ view AskedRow(asked: Asked, activities: Activities) {
 
   <li>
     <time>{@time}</time>
-    if state.put_off.back_at(asked) is some(back) {
+    if answering.put_off.back_at(asked) is some(back) {
       <span>"Back at {locale.moment_time(back)}"</span>
     } else {
       <AnswerLabel asked={asked} activities={activities}/>
