@@ -3,6 +3,7 @@
 // are kept here, and neither is saved, so a reload or another tab shows every prompt.
 import locale
 import widgets/toasts
+import ./commands
 import ./own
 import ./rules/asked { Asked }
 import ./rules/prompt { Reply }
@@ -56,7 +57,7 @@ pub action respond(tap: Tap) {
 
 fn record(asked: Asked, given: Reply) {
   time = locale.moment_time(asked.prompt.at)
-  state.answer(asked, given) catch _ {
+  commands.answer(asked, given) catch _ {
     toasts.show("The prompt from {time} has closed.", kind: :warning)
     return
   }

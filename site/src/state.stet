@@ -1,34 +1,53 @@
-// The diary and the team that are open, the time, and every way to change them.
-import time { Date }
+// What the screens show and change. That's the example while it's open, and otherwise one's own.
 import ./own
 import ./rules/asked { Asked, asked_by }
-import ./rules/diary { Diary, Note }
+import ./rules/diary { Diary }
 import ./rules/example { Example }
-import ./rules/prompt { ActivityId, Reply }
 import ./rules/put_off { PutOff }
-import ./rules/question { Question }
-import ./rules/schedule { Schedule, date_at, moment_on }
+import ./rules/schedule { date_at }
 import ./rules/team { Team }
 
-// While this is open, the screens show and change it, and the saved diary keeps time behind it.
-var example: Example? = none
-
-pub live diary = if @example is some(open) { some(open.diary) } else { own.diary }
-pub live now = @example?.now else own.now
-pub live is_example = @example is not none
-pub live today = date_at(@now)
-
-pub live all_asked = if @example is some(open) {
-  asked_by(open.diary.days, open.now)
-} else {
-  own.all_asked
+data Shown {
+  diary: Diary?,
+  now: Moment,
+  all_asked: List<Asked>,
+  team: Team,
+  is_team_unreadable: Bool = false,
+  has_team_save_failed: Bool = false,
 }
 
-pub live team = if @example is some(open) { open.team } else { own.team }
-pub live is_team_unreadable = not @is_example and own.is_team_unreadable
-pub live has_team_save_failed = not @is_example and own.has_team_save_failed
+var example: Example? = none
 
-fn change<E>(make_change: pure fn(edit Diary, Moment) fails E) {
+live shown = if @example is some(open) {
+  Shown {
+    diary: open.diary,
+    now: open.now,
+    all_asked: asked_by(open.diary.days, open.now),
+    team: open.team,
+  }
+} else {
+  Shown {
+    diary: own.diary,
+    now: own.now,
+    all_asked: own.all_asked,
+    team: own.team,
+    is_team_unreadable: own.is_team_unreadable,
+    has_team_save_failed: own.has_team_save_failed,
+  }
+}
+
+pub live is_example = @example is not none
+
+// Each is a value of its own, so that a view that doesn't read the time isn't drawn at every tick.
+pub live diary = @shown.diary
+pub live now = @shown.now
+pub live today = date_at(@now)
+pub live all_asked = @shown.all_asked
+pub live team = @shown.team
+pub live is_team_unreadable = @shown.is_team_unreadable
+pub live has_team_save_failed = @shown.has_team_save_failed
+
+pub fn change<E>(make_change: pure fn(edit Diary, Moment) fails E) {
   if edit @example is some(open) { return make_change(edit open.diary, open.now) }
   own.change(make_change)
 }
@@ -45,51 +64,4 @@ pub fn close_example() { @example = none }
 
 pub fn skip_example_ahead(edit put_off: PutOff) {
   if edit @example is some(open) { open.skip_to_next_prompt(edit put_off) }
-}
-
-pub fn answer(asked: Asked, reply: Reply) {
-  change((edit open, moment) => open.answer(asked.date, asked.index, reply, moment))
-}
-
-pub fn withdraw(asked: Asked) {
-  change((edit open, moment) => open.withdraw(asked.date, asked.index, moment))
-}
-
-// A prompt that has been answered meanwhile keeps its answer.
-pub fn mark_away(missed: [Asked]) {
-  change((edit open, moment) => {
-    for asked in missed {
-      open.answer(asked.date, asked.index, :not_at_work, moment) catch _ { continue }
-    }
-  })
-}
-
-pub fn volunteer(activity: ActivityId, text: Str) {
-  change((edit open, moment) => open.volunteer(activity, text, moment))
-}
-
-pub fn remove_note(note: Note) { change((edit open, _) => open.remove_note(note)) }
-
-pub fn keep_question(question: Question) { change((edit open, _) => open.keep_question(question)) }
-
-pub fn drop_question(question: Question) { change((edit open, _) => open.drop_question(question)) }
-
-pub fn set_schedule(schedule: Schedule) {
-  change((edit open, moment) => open.set_schedule(schedule, moment))
-}
-
-pub fn pause_until(date: Date) { change((edit open, _) => open.resume_at(moment_on(date, 0))) }
-
-pub fn resume() { change((edit open, moment) => open.resume_at(moment)) }
-
-pub fn add_activity(name: Str) {
-  change((edit open, moment) => open.add_activity(name, moment))
-}
-
-pub fn rename_activity(id: ActivityId, name: Str) {
-  change((edit open, _) => open.rename_activity(id, name))
-}
-
-pub fn set_offered(id: ActivityId, is_offered: Bool) {
-  change((edit open, moment) => open.set_offered(id, is_offered, moment))
 }

@@ -1,5 +1,5 @@
+import ../commands
 import ../rules/activities { Activities, Activity }
-import ../state
 import ./activity_label { tint_of }
 
 pub view ActivityEditor(activities: Activities) {
@@ -8,7 +8,7 @@ pub view ActivityEditor(activities: Activities) {
 
   fn add() {
     @problem = none
-    state.add_activity(@name) catch refusal {
+    commands.add_activity(@name) catch refusal {
       @problem = refusal.message
       return
     }
@@ -18,12 +18,12 @@ pub view ActivityEditor(activities: Activities) {
 
   fn rename(activity: Activity, new_name: Str) {
     @problem = none
-    state.rename_activity(activity.id, new_name) catch refusal { @problem = refusal.message }
+    commands.rename_activity(activity.id, new_name) catch refusal { @problem = refusal.message }
   }
 
   fn toggle(activity: Activity) {
     @problem = none
-    state.set_offered(activity.id, not activity.is_offered) catch refusal {
+    commands.set_offered(activity.id, not activity.is_offered) catch refusal {
       @problem = refusal.message
     }
   }

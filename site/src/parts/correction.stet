@@ -1,4 +1,5 @@
 import ../answering
+import ../commands
 import ../rules/asked { Asked }
 import ../state
 
@@ -6,9 +7,11 @@ import ../state
 // from the others.
 pub view Correction(asked: Asked, when: Str) {
   if asked.prompt.can_withdraw(state.now) {
-    <button class="link" aria-label="Undo {when}" on.click={state.withdraw(asked)}>"Undo"</button>
+    <button class="link" aria-label="Undo {when}" on.click={commands.withdraw(asked)}>
+      "Undo"
+    </button>
   } else if asked.status is :missed {
-    <button class="link" aria-label="Not at work at {when}" on.click={state.mark_away([asked])}>
+    <button class="link" aria-label="Not at work at {when}" on.click={commands.mark_away([asked])}>
       "Not at work"
     </button>
   } else if answering.is_set_aside(asked) {

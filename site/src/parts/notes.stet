@@ -1,5 +1,6 @@
 // What someone chooses to write down, which is shown apart from the prompts.
 import locale
+import ../commands
 import ../rules/diary { Diary }
 import ../rules/prompt { ActivityId }
 import ../rules/schedule { date_at }
@@ -13,7 +14,7 @@ pub view Notes(diary: Diary) {
   live todays = diary.notes.filter(note => date_at(note.at) == state.today)
 
   fn add() {
-    state.volunteer(@activity else return, @text.trim())
+    commands.volunteer(@activity else return, @text.trim())
     (@activity, @text) = (none, "")
   }
 
@@ -51,7 +52,7 @@ pub view Notes(diary: Diary) {
             <button
               class="link"
               aria-label="Remove the note from {time}"
-              on.click={state.remove_note(note)}
+              on.click={commands.remove_note(note)}
             >
               "Remove"
             </button>

@@ -1,6 +1,7 @@
 // How a period's prompts went.
 import locale
 import time { Date }
+import ../commands
 import ../rules/asked { Asked, Response }
 import ../state
 
@@ -30,7 +31,7 @@ pub view ResponsePanel(all: [Asked]) {
             <button
               class="link"
               aria-label="Not at work on {locale.date(date)}"
-              on.click={state.mark_away(all.filter(asked => asked.date == date))}
+              on.click={commands.mark_away(all.filter(asked => asked.date == date))}
             >
               "Not at work"
             </button>

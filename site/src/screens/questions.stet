@@ -1,6 +1,7 @@
 // Puts questions to the diary, and keeps those that are worth coming back to.
 import time { YearMonth }
 import widgets/tabs
+import ../commands
 import ../parts/question_answer { QuestionAnswer, question_text }
 import ../parts/wording { month_text, week_of_days }
 import ../rules/activities { Activities }
@@ -30,7 +31,11 @@ pub view Questions(diary: Diary) {
         <section class="panel stack kept">
           <header>
             <h3>{text}</h3>
-            <button class="link" aria-label="Drop: {text}" on.click={state.drop_question(question)}>
+            <button
+              class="link"
+              aria-label="Drop: {text}"
+              on.click={commands.drop_question(question)}
+            >
               "Drop"
             </button>
           </header>
@@ -118,7 +123,7 @@ view Asker(diary: Diary) {
         is_kept = diary.questions.has(question)
         <QuestionAnswer question={question} diary={diary}/>
         <div>
-          <button disabled={is_kept} on.click={state.keep_question(question)}>
+          <button disabled={is_kept} on.click={commands.keep_question(question)}>
             if is_kept { "Kept below" } else { "Keep this question" }
           </button>
         </div>

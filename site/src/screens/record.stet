@@ -4,6 +4,7 @@ import fields
 import icons { Icon }
 import locale
 import extra/data_table { DataTable }
+import ../commands
 import ../parts/activity_label { ActivityLabel }
 import ../parts/correction { Correction }
 import ../parts/outcome { AnswerLabel, StatusBadge, answer_text, status_text }
@@ -114,7 +115,7 @@ view NoteTable(notes: [Note], activities: Activities) {
         else => <button
           class="link"
           aria-label="Remove the note from {when}"
-          on.click={state.remove_note(note)}
+          on.click={commands.remove_note(note)}
         >
           "Remove"
         </button>

@@ -3,6 +3,7 @@ import router
 import time { Date }
 import widgets/toasts
 import ../backup
+import ../commands
 import ../own
 import ../parts/activity_editor { ActivityEditor }
 import ../parts/alert_settings { AlertSettings }
@@ -29,7 +30,7 @@ pub view Settings(diary: Diary) {
 
 view Hours(schedule: Schedule) {
   fn save(chosen: Schedule) {
-    state.set_schedule(chosen)
+    commands.set_schedule(chosen)
     if own.is_saved() {
       toasts.show("Saved. A day that has begun keeps its moments.", kind: :success)
     }
@@ -56,7 +57,7 @@ view Leave(since: Moment) {
   fn pause() {
     @is_refused = true
     if @back_on is some(date) and date > state.today {
-      state.pause_until(date)
+      commands.pause_until(date)
       (@back_on, @is_refused) = (none, false)
     }
   }
@@ -71,7 +72,7 @@ view Leave(since: Moment) {
     if since > state.now {
       <div class="row">
         <p role="status">"Paused until {locale.moment_date(since, :full)}."</p>
-        <button class="end" on.click={state.resume()}>"I'm back"</button>
+        <button class="end" on.click={commands.resume()}>"I'm back"</button>
       </div>
     } else {
       <form class="leave" on.submit={pause()}>
