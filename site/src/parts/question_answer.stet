@@ -1,10 +1,10 @@
 // A question's answer, or what it would take to get one.
-import ../rules/activities { Activities }
+import ../rules/activities { Activities, Activity }
 import ../rules/asked { Asked }
 import ../rules/day { max_prompts }
 import ../rules/diary { Diary }
 import ../rules/inquiry { Inquiry, Outlook, longest_wait }
-import ../rules/offered { counted_for, retired_in, was_always_offered }
+import ../rules/offered { Basis }
 import ../rules/pace { Pace }
 import ../rules/question { Question }
 import ../rules/schedule { Schedule }
@@ -25,9 +25,9 @@ pub fn question_text(question: Question, activities: Activities) -> Text {
 }
 
 pub view QuestionAnswer(question: Question, diary: Diary) {
-  live found = Inquiry.of(question, diary.activities, diary.schedule, state.all_asked)
-  live counted = counted_for(question, diary.activities, state.all_asked)
-  live pace = Pace.of(diary.schedule, @counted)
+  live basis = Basis.of(question, diary.activities, state.all_asked)
+  live found = Inquiry.of(@basis, diary.activities, diary.schedule)
+  live pace = Pace.of(diary.schedule, @basis.prompts)
 
   <div class="answer tint-{tint_of(question.activity)}">
     if @found is some(inquiry) {
@@ -37,13 +37,13 @@ pub view QuestionAnswer(question: Question, diary: Diary) {
           {headline(question, inquiry, outlook)}
         </p>
         <p class="evidence">{evidence(inquiry)}</p>
-        if advice(inquiry, outlook, diary.schedule, @counted) is some(text) {
+        if advice(inquiry, outlook, diary.schedule, @basis.prompts) is some(text) {
           <p class="advice muted">{text}</p>
         }
         if question.test is :changed_since(_) and outlook is :out_of_reach {
           <p class="muted">"The earlier month is over, so its own margin can't shrink."</p>
         }
-        <ListNotes question={question} activities={diary.activities} count={@counted.size}/>
+        <ListNotes basis={@basis} activities={diary.activities}/>
       </div>
       if outlook is :more_days(days) {
         <ForecastChart inquiry={inquiry} pace={@pace} days={days}/>
@@ -55,7 +55,7 @@ pub view QuestionAnswer(question: Question, diary: Diary) {
           "This needs answers on at least {week_of_days(diary.schedule)}"
           if question.test is :changed_since(_) { " in each period." } else { "." }
         </p>
-        <ListNotes question={question} activities={diary.activities} count={@counted.size}/>
+        <ListNotes basis={@basis} activities={diary.activities}/>
       </div>
     }
   </div>
@@ -66,22 +66,21 @@ pub view QuestionAnswer(question: Question, diary: Diary) {
   }
 }
 
-// What changes to the list mean for a question that `count` of the prompts count for.
-view ListNotes(question: Question, activities: Activities, count: Size) {
-  if retired_text(question, activities) is some(text) { <p class="muted">{text}</p> }
-  if count < state.all_asked.size {
-    names = question.named()
-      .filter(id => not was_always_offered(activities, id, state.all_asked))
-      .map(id => activities.name(id))
+// What changes to the list mean for a question.
+view ListNotes(basis: Basis, activities: Activities) {
+  if retired_text(basis.retired) is some(text) { <p class="muted">{text}</p> }
+  if basis.left_out > 0 {
+    count = basis.prompts.size
+    names = basis.not_always_offered.map(id => activities.name(id))
     both = if names.size > 1 { "both " } else { "" }
     <p class="muted">
-      "{count.with_noun("prompt counts", "prompts count")}, out of {state.all_asked.size.with_commas()}, since the others didn't offer {both}{names.join(" and ")}."
+      "{count.with_noun("prompt counts", "prompts count")}, out of {(count + basis.left_out).with_commas()}, since the others didn't offer {both}{names.join(" and ")}."
     </p>
   }
 }
 
-fn retired_text(question: Question, activities: Activities) -> Text? {
-  names = retired_in(question, activities).map(activity => activity.name)
+fn retired_text(retired: [Activity]) -> Text? {
+  names = retired.map(activity => activity.name)
   if names.is_empty() { return none }
   (verb, pronoun) = if names.size == 1 { ("is", "it") } else { ("are", "them") }
   "{names.join(" and ")} {verb} retired, so there's no forecast. No new prompt will offer {pronoun}."

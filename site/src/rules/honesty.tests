@@ -8,7 +8,7 @@ import ./change { changes }
 import ./day { Day, PromptCount }
 import ./estimate { Estimate }
 import ./helpers { DrawnDay, day_by_day, days_of, letters_of, march_1 }
-import ./inquiry { Inquiry }
+import ./inquiry { inquire }
 import ./pace { Pace }
 import ./prompt { Reply }
 import ./question { Question }
@@ -112,7 +112,7 @@ test "the true lead of one activity over another is within its margin 19 times i
   var rng = random.new(4), covered = 0
   for _ in 0..300 {
     month = made_up_month(edit rng)
-    gap = Inquiry.of(question, Activities.usual(), office_hours, sample(month, edit rng))?.gap()
+    gap = inquire(question, Activities.usual(), office_hours, sample(month, edit rng))?.gap()
       else panic("every prompt was answered")
     lead = true_percent(month, activity) - true_percent(month, rival)
     if (F64(gap.points) - lead).abs() <= F64(gap.margin) { covered += 1 }

@@ -5,7 +5,7 @@ import ./change { change_width, is_gap_between }
 import ./estimate { Estimate }
 import ./gap { Gap }
 import ./margin { Spread, in_points, margin_across, margin_between, usual_width }
-import ./offered { counted_for, retired_in }
+import ./offered { Basis }
 import ./pace { Pace }
 import ./period { is_long_enough }
 import ./question { Question }
@@ -38,73 +38,50 @@ pub type Outlook =
   | retired  // No more prompts will offer an activity that it's about.
 
 // It's none until the periods that the question is about are each long enough.
-pub fn Inquiry.of(
-  question: Question,
-  activities: Activities,
-  schedule: Schedule,
-  all: [Asked],
-) -> Inquiry? {
+pub fn Inquiry.of(basis: Basis, activities: Activities, schedule: Schedule) -> Inquiry? {
   claim (result is not none)
-    == if question.test is :changed_since(month) {
-      is_long_enough(in_month(all, month), schedule)
-        and is_long_enough(after_month(all, month), schedule)
+    == if basis.question.test is :changed_since(month) {
+      is_long_enough(in_month(basis.prompts, month), schedule)
+        and is_long_enough(after_month(basis.prompts, month), schedule)
     } else {
-      is_long_enough(counted_for(question, activities, all), schedule)
+      is_long_enough(basis.prompts, schedule)
     }
 
   claim if result is some(inquiry) and inquiry.margin() returns margin {
-    inquiry.is_about(question, margin, activities, counted_for(question, activities, all))
+    inquiry.is_about(basis.question, margin, activities, basis.prompts)
   }
 
-  claim if result is some(inquiry) {
-    inquiry.is_retired == any activity in activities.all {
-      question.named().has(activity.id) and not activity.is_offered
-    }
-  }
+  claim if result is some(inquiry) { inquiry.is_retired == not basis.retired.is_empty() }
 
-  counted = counted_for(question, activities, all)
-  if question.test is not :changed_since(_) and not is_long_enough(counted, schedule) {
-    return none
-  }
+  question = basis.question
+  periods = periods_of(basis)
+  if not periods.all(period => is_long_enough(period, schedule)) { return none }
 
-  is_retired = not retired_in(question, activities).is_empty()
-  estimate = try Estimate.of(counted, question.activity)
-  (share, spread) = (estimate.share(), estimate.spread)
-  match question.test {
-    :known_within(points) => Inquiry {
-      share,
-      goal: :narrow_to(points),
-      evidence: :single(spread),
-      is_retired,
-    }
-    :exceeds(percent) => Inquiry {
-      share,
-      goal: :tell_apart(exactly(percent)),
-      evidence: :single(spread),
-      is_retired,
-    }
+  latest = periods[periods.size - 1]
+  estimate = try Estimate.of(latest, question.activity)
+  (goal, evidence): (Goal, Evidence) = match question.test {
+    :known_within(points) => (:narrow_to(points), :single(estimate.spread))
+    :exceeds(percent) => (:tell_apart(exactly(percent)), :single(estimate.spread))
     :outweighs(id) => {
-      rival = try Estimate.of(counted, id)
-      Inquiry {
-        share,
-        goal: :tell_apart(rival.share()),
-        evidence: :rivals(spread, rival.spread),
-        is_retired,
-      }
+      rival = try Estimate.of(latest, id)
+      (:tell_apart(rival.share()), :rivals(estimate.spread, rival.spread))
     }
-    :changed_since(month) => {
-      earlier = in_month(all, month)
-      later = after_month(all, month)
-      if not is_long_enough(earlier, schedule) or not is_long_enough(later, schedule) {
-        return none
-      }
+    :changed_since(_) => {
+      before = try Estimate.of(periods[0], question.activity)
+      width = change_width(activities, periods[0], latest)
+      (:tell_apart(before.share()), :periods(before.spread, estimate.spread, width))
+    }
+  }
 
-      before = try Estimate.of(earlier, question.activity)
-      after = try Estimate.of(later, question.activity)
-      evidence =
-        Evidence.periods(before.spread, after.spread, change_width(activities, earlier, later))
-      Inquiry { share: after.share(), goal: :tell_apart(before.share()), evidence, is_retired }
-    }
+  Inquiry { share: estimate.share(), goal, evidence, is_retired: not basis.retired.is_empty() }
+}
+
+// A question about a change has two, which are its month and all that follows it.
+fn periods_of(basis: Basis) -> List<List<Asked>> {
+  if basis.question.test is :changed_since(month) {
+    [in_month(basis.prompts, month), after_month(basis.prompts, month)]
+  } else {
+    [basis.prompts]
   }
 }
 
@@ -118,14 +95,17 @@ spec fn Inquiry.is_about(
   all: [Asked],
 ) -> Bool {
   id = question.activity
-  whole = Estimate.of(all, id) else return false
   match question.test {
-    :known_within(points) =>
-      @share == whole.share() and @goal == :narrow_to(points) and margin == whole.margin()
-    :exceeds(limit) => @share == whole.share()
+    :known_within(points) => Estimate.of(all, id) is some(whole)
+      and @share == whole.share()
+      and @goal == :narrow_to(points)
+      and margin == whole.margin()
+    :exceeds(limit) => Estimate.of(all, id) is some(whole)
+      and @share == whole.share()
       and @goal == :tell_apart(Share { percent: limit, least: limit, most: limit })
       and margin == whole.margin()
-    :outweighs(other) => Estimate.of(all, other) is some(rival)
+    :outweighs(other) => Estimate.of(all, id) is some(whole)
+      and Estimate.of(all, other) is some(rival)
       and @share == whole.share()
       and @goal == :tell_apart(rival.share())
       and margin == in_points(margin_between(whole.spread, rival.spread))

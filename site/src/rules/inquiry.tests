@@ -5,9 +5,19 @@ import ./schedule { Schedule, office_hours }
 
 const april_1 = Date { year: 2027, month: 4, day: 1 }
 
+// What `all` says about a question, from the start.
+pub fn inquire(
+  question: Question,
+  activities: Activities,
+  schedule: Schedule,
+  all: [Asked],
+) -> Inquiry? {
+  Inquiry.of(Basis.of(question, activities, all), activities, schedule)
+}
+
 fn outlook(test: Test, all: [Asked]) -> Outlook? {
   pace = Pace.of(Schedule { ..office_hours, prompts: 4 }, all)
-  Inquiry.of(Question { activity: 0, test }, Activities.usual(), one_day_week, all)?.outlook(pace)
+  inquire(Question { activity: 0, test }, Activities.usual(), one_day_week, all)?.outlook(pace)
 }
 
 test "the days that are forecast settle the question, and one fewer doesn't" {
@@ -49,8 +59,8 @@ test "a forecast gives the margin that more working days like the others really 
   tests = [Test.exceeds(15), :outweighs(1), :changed_since(march_1.year_month()), :known_within(8)]
   for test in tests {
     question = Question { activity: 0, test }
-    now = Inquiry.of(question, Activities.usual(), one_day_week, so_far) else continue
-    then = Inquiry.of(question, Activities.usual(), one_day_week, in_the_end)
+    now = inquire(question, Activities.usual(), one_day_week, so_far) else continue
+    then = inquire(question, Activities.usual(), one_day_week, in_the_end)
       else panic("the answers have gone")
     expect now.margin_after(to_come.size, pace).is_near(then.margin_after(0, pace), 1e-9)
   }

@@ -6,7 +6,7 @@ import ./activities { Activities }
 import ./breakdown { breakdown }
 import ./change { changes }
 import ./helpers { day_by_day, file_with, march_1, one_day_week }
-import ./inquiry { Inquiry }
+import ./inquiry { inquire }
 import ./question { Question, Test }
 import ./schedule { Schedule, Weekday, office_hours }
 import ./tally { Share }
@@ -128,14 +128,14 @@ test "a change's margin is that of the method, for however many activities are i
     expect change.gap.margin >= max(change.before.margin(), change.after.margin())
 
     question = Question { activity: change.activity.id, test: :changed_since(march_1.year_month()) }
-    expect Inquiry.of(question, activities, one_day_week, earlier + later)?.gap() == change.gap
+    expect inquire(question, activities, one_day_week, earlier + later)?.gap() == change.gap
   }
 }
 
 test "the margin between two activities is that of the method" (month: Month) {
   days = letters_in(month)
   question = Question { activity: 0, test: :outweighs(1) }
-  inquiry = Inquiry.of(question, Activities.usual(), one_day_week, day_by_day(days)) else return
+  inquiry = inquire(question, Activities.usual(), one_day_week, day_by_day(days)) else return
   (first, second) = (at_work(days, '0'), at_work(days, '1'))
   (a, b) = (first.margin(widths[0]), second.margin(widths[0]))
 
@@ -194,10 +194,10 @@ test "a period is judged just when it has a week's worth of days, and then as an
     }
 
     question = Question { activity: 0, test }
-    inquiry = Inquiry.of(question, usual, schedule, all)
+    inquiry = inquire(question, usual, schedule, all)
     expect (inquiry is not none) == is_judged
     if is_judged {
-      expect inquiry == Inquiry.of(question, usual, one_day_week, all)
+      expect inquiry == inquire(question, usual, one_day_week, all)
     }
   }
 }

@@ -4,7 +4,7 @@ import messages
 import ./asked { asked_by }
 import ./diary { Diary }
 import ./helpers { march_1, one_day_week }
-import ./inquiry { Inquiry }
+import ./inquiry { inquire }
 import ./pace { Pace }
 import ./question { Test }
 import ./schedule { Schedule, office_hours }
@@ -81,7 +81,7 @@ test "a question is judged by just the prompts that offered its activities" (ste
       named = counted.count(one => one.named == choice.id)
       missed = counted.count(one => one.is_missed)
 
-      found = Inquiry.of(Question { activity: choice.id, test }, diary.activities, two_days, all)
+      found = inquire(Question { activity: choice.id, test }, diary.activities, two_days, all)
       expect (found is not none) == (answers >= 2)
       inquiry = found else continue
       expect inquiry.share.percent == percent(named, answers)

@@ -2,7 +2,7 @@ import messages
 import test_tabs { css, open_blank_tab, open_tab, wait }
 import ../rules/asked { asked_by }
 import ../rules/example { Example }
-import ../rules/inquiry { Inquiry }
+import ../rules/inquiry { inquire }
 import ../rules/pace { Pace }
 import ../rules/question { Question }
 
@@ -44,9 +44,9 @@ test "the example's charts and forecasts come from its own answers" {
   all = asked_by(example.diary.days, example.now)
   pace = Pace.of(example.diary.schedule, all)
   question = Question { activity: 3, test: :known_within(2) }
-  some(:more_days(days)) = Inquiry.of(
-    question, example.diary.activities, example.diary.schedule, all,
-  )?.outlook(pace) else panic("there's no forecast")
+  some(:more_days(days)) = inquire(question, example.diary.activities, example.diary.schedule, all)
+      ?.outlook(pace)
+    else panic("there's no forecast")
   tab.click("Questions")
   tab.click("Precision")
   tab.type("Activity", "Meetings")
