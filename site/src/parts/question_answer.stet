@@ -11,7 +11,7 @@ import ../rules/schedule { Schedule }
 import ../state
 import ./activity_label { tint_of }
 import ./forecast_chart { ForecastChart }
-import ./list_warning { ListWarning, UnnamedChangeWarning }
+import ./list_notices { ComparisonWarning, OlderDiaryWarning, QuestionNotes }
 import ./wording { month_text, points_text, signed, week_of_days }
 
 pub fn question_text(question: Question, activities: Activities) -> Text {
@@ -24,7 +24,34 @@ pub fn question_text(question: Question, activities: Activities) -> Text {
   }
 }
 
+// The words that depend on whether a question is about one period, or a change between two.
+data Wording {
+  higher: Text,
+  lower: Text,
+  days_needed_in: Text = "",
+  why_out_of_reach: Text? = none,
+}
+
+const period_wording = Wording { higher: "Yes", lower: "No, less" }
+
+const change_wording = Wording {
+  higher: "Yes, it has risen",
+  lower: "Yes, it has fallen",
+  days_needed_in: " in each period",
+  why_out_of_reach: "The earlier month is over, so its own margin can't shrink.",
+}
+
 pub view QuestionAnswer(question: Question, diary: Diary) {
+  if question.test is :changed_since(month) {
+    <Answer question={question} diary={diary} wording={change_wording}/>
+    <ComparisonWarning activities={diary.activities} first={month.first_day()} last={state.today}/>
+  } else {
+    <Answer question={question} diary={diary} wording={period_wording}/>
+    <OlderDiaryWarning activities={diary.activities} all={state.all_asked} last={state.today}/>
+  }
+}
+
+view Answer(question: Question, diary: Diary, wording: Wording) {
   live basis = Basis.of(question, diary.activities, state.all_asked)
   live found = Inquiry.of(@basis, diary.activities, diary.schedule)
   live pace = Pace.of(diary.schedule, @basis.prompts)
@@ -34,16 +61,16 @@ pub view QuestionAnswer(question: Question, diary: Diary) {
       outlook = inquiry.outlook(@pace)
       <div class="words">
         <p class="headline" class.settled={outlook is :settled}>
-          {headline(question, inquiry, outlook)}
+          {headline(inquiry, outlook, wording)}
         </p>
         <p class="evidence">{evidence(inquiry)}</p>
         if advice(inquiry, outlook, diary.schedule, @basis.prompts) is some(text) {
           <p class="advice muted">{text}</p>
         }
-        if question.test is :changed_since(_) and outlook is :out_of_reach {
-          <p class="muted">"The earlier month is over, so its own margin can't shrink."</p>
+        if outlook is :out_of_reach and wording.why_out_of_reach is some(text) {
+          <p class="muted">{text}</p>
         }
-        <ListNotes basis={@basis} activities={diary.activities}/>
+        <QuestionNotes basis={@basis} activities={diary.activities}/>
       </div>
       if outlook is :more_days(days) {
         <ForecastChart inquiry={inquiry} pace={@pace} days={days}/>
@@ -52,43 +79,17 @@ pub view QuestionAnswer(question: Question, diary: Diary) {
       <div class="words">
         <p class="headline">"Too early to say"</p>
         <p class="advice muted">
-          "This needs answers on at least {week_of_days(diary.schedule)}"
-          if question.test is :changed_since(_) { " in each period." } else { "." }
+          "This needs answers on at least {week_of_days(diary.schedule)}{wording.days_needed_in}."
         </p>
-        <ListNotes basis={@basis} activities={diary.activities}/>
+        <QuestionNotes basis={@basis} activities={diary.activities}/>
       </div>
     }
   </div>
-  if question.test is :changed_since(month) {
-    <ListWarning activities={diary.activities} first={month.first_day()} last={state.today}/>
-  } else {
-    <UnnamedChangeWarning activities={diary.activities} all={state.all_asked} last={state.today}/>
-  }
 }
 
-// What changes to the list mean for a question.
-view ListNotes(basis: Basis, activities: Activities) {
-  if retired_text(basis.retired) is some(text) { <p class="muted">{text}</p> }
-  if basis.left_out > 0 {
-    count = basis.prompts.size
-    names = basis.not_always_offered.map(id => activities.name(id))
-    both = if names.size > 1 { "both " } else { "" }
-    <p class="muted">
-      "{count.with_noun("prompt counts", "prompts count")}, out of {(count + basis.left_out).with_commas()}, since the others didn't offer {both}{names.join(" and ")}."
-    </p>
-  }
-}
-
-fn retired_text(retired: [Activity]) -> Text? {
-  names = retired.map(activity => activity.name)
-  if names.is_empty() { return none }
-  (verb, pronoun) = if names.size == 1 { ("is", "it") } else { ("are", "them") }
-  "{names.join(" and ")} {verb} retired, so there's no forecast. No new prompt will offer {pronoun}."
-}
-
-fn headline(question: Question, inquiry: Inquiry, outlook: Outlook) -> Text {
+fn headline(inquiry: Inquiry, outlook: Outlook, wording: Wording) -> Text {
   match outlook {
-    :settled => settled_text(question, inquiry)
+    :settled => settled_text(inquiry, wording)
     :more_days(days) => "About {days.with_noun("more working day", "more working days")}"
     :blocked_by_missed => "Missed prompts are in the way"
     :out_of_reach => if inquiry.gap() is none { "Out of reach" } else { "Too close to call" }
@@ -96,14 +97,9 @@ fn headline(question: Question, inquiry: Inquiry, outlook: Outlook) -> Text {
   }
 }
 
-fn settled_text(question: Question, inquiry: Inquiry) -> Text {
+fn settled_text(inquiry: Inquiry, wording: Wording) -> Text {
   gap = inquiry.gap() else return "{inquiry.share.percent}%, give or take {inquiry.margin()}"
-  is_higher = gap.verdict() is :higher
-  if question.test is :changed_since(_) {
-    return if is_higher { "Yes, it has risen" } else { "Yes, it has fallen" }
-  }
-
-  if is_higher { "Yes" } else { "No, less" }
+  if gap.verdict() is :higher { wording.higher } else { wording.lower }
 }
 
 fn evidence(inquiry: Inquiry) -> Text {

@@ -3,7 +3,7 @@ import time { YearMonth }
 import ../rules/team_change { TeamComparison }
 import ../rules/team_file { TeamFile }
 import ./differences { ChangeTable, Difference, Findings, MonthSelect }
-import ./list_warning { ListChanged }
+import ./list_notices { TeamComparisonWarning }
 import ./team_labels { Palette, Uncommon, WhoCounts }
 
 pub view TeamChanges(files: [TeamFile], months: [YearMonth], palette: Palette) {
@@ -46,7 +46,7 @@ view Compared(files: [TeamFile], earlier: YearMonth, later: YearMonth, palette: 
   } else {
     <WhoCounts headcount={@comparison.headcount}/>
     <Findings found={@found} earlier={earlier} later={later}/>
-    if @comparison.has_list_changed { <ListChanged whose="Someone's"/> }
+    <TeamComparisonWarning has_list_changed={@comparison.has_list_changed}/>
     <ChangeTable found={@found} earlier={earlier} later={later}/>
     <Uncommon activities={@comparison.changes.map(change => change.activity)}/>
   }

@@ -1,7 +1,7 @@
 // What has really changed from one month to another.
 import time { YearMonth }
 import ../parts/differences { ChangeTable, Difference, Findings, MonthSelect }
-import ../parts/list_warning { ListWarning }
+import ../parts/list_notices { ComparisonWarning }
 import ../parts/trend_charts { TrendCharts }
 import ../parts/wording { month_text, week_of_days }
 import ../rules/activities { Activities }
@@ -30,7 +30,7 @@ pub view Months(activities: Activities, schedule: Schedule) {
         <h2>"Month by month"</h2>
         <p>"Each bar is a margin of error. A line joins two months only if the change is real."</p>
       </hgroup>
-      <ListWarning
+      <ComparisonWarning
         activities={activities}
         first={@months[max(0, @months.size - months_shown)].first_day()}
         last={@months[@months.size - 1].last_day()}
@@ -72,7 +72,11 @@ view TwoMonths(activities: Activities, schedule: Schedule, months: [YearMonth]) 
         later={@later}
         is_unfinished={@later == state.today.year_month()}
       />
-      <ListWarning activities={activities} first={@earlier.first_day()} last={@later.last_day()}/>
+      <ComparisonWarning
+        activities={activities}
+        first={@earlier.first_day()}
+        last={@later.last_day()}
+      />
       <ChangeTable found={@found} earlier={@earlier} later={@later}/>
     </section>
   }

@@ -5,16 +5,14 @@ import time { YearMonth }
 import extra/data_table
 import ../parts/activity_label { ActivityLabel, tint_of }
 import ../parts/interval { Interval, Scale }
-import ../parts/list_warning { UnnamedChangeWarning }
+import ../parts/list_notices { LowShareWarning, OlderDiaryWarning }
 import ../parts/moment_field { MomentField, max_days }
 import ../parts/response_panel { ResponsePanel }
 import ../parts/shares { ShareFigure, SharesKey, WeekBar, range_text }
 import ../parts/wording { month_text }
-import ../rules/activities { Activities }
 import ../rules/asked { Asked, in_month, months_of }
 import ../rules/breakdown { Slice, breakdown }
 import ../rules/diary { Diary }
-import ../rules/offered { was_always_offered }
 import ../rules/period { answered_days, is_long_enough }
 import ../rules/schedule { Schedule }
 import ../rules/week_part { hours_away, minutes_missed }
@@ -68,8 +66,12 @@ pub view Week(diary: Diary) {
           "These answers are from only {days}, which may not be like your whole week."
         </p>
       }
-      <NotAlwaysOffered slices={@slices} all={@all} activities={diary.activities}/>
-      <UnnamedChangeWarning
+      <LowShareWarning
+        in_table={@slices.map(slice => slice.activity)}
+        all={@all}
+        activities={diary.activities}
+      />
+      <OlderDiaryWarning
         activities={diary.activities}
         all={@all}
         last={@month?.last_day() else state.today}
@@ -81,22 +83,6 @@ pub view Week(diary: Diary) {
   if not @all.is_empty() {
     <ResponsePanel all={@all}/>
     <Moments all={@all}/>
-  }
-}
-
-view NotAlwaysOffered(slices: [Slice], all: [Asked], activities: Activities) {
-  live names = slices
-    .filter(slice => not was_always_offered(activities, slice.activity.id, all))
-    .map(slice => slice.activity.name)
-
-  if @names.last() is some(last) {
-    <p class="alert warning">
-      if @names.size == 1 {
-        "{last} wasn't on offer for all of these prompts, so its share may be too low."
-      } else {
-        "{@names[..@names.size - 1].join(", ")} and {last} weren't on offer for all of these prompts, so their shares may be too low."
-      }
-    </p>
   }
 }
 
