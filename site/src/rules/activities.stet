@@ -26,16 +26,21 @@ data Switch { activity: ActivityId, turn: Turn, at: Moment }
 pub type Activities {
   pub readonly all: List<Activity>,
 
-  // The dates on which an activity joined or left the prompt.
+  // These two are one history of activities joining and leaving the prompt, with the earliest
+  // first. Every change has its date in `changes`. The later ones are also in `switches`, in full,
+  // and the earlier ones are unnamed, since an older page saved just their dates:
+  //
+  //     changes:   Jan 4   Feb 1   Mar 8              Mar 9
+  //     switches:                  Break is retired   Training is added
   changes: List<Date> = [],
-
-  // The latest of those changes in full. An older page only kept their dates.
   switches: List<Switch> = [],
 }
   claim every position, activity in @all { activity.id == position }
   claim min_offered <= @all.count(activity => activity.is_offered) <= max_offered
   claim every method { @all.size >= old @all.size }
   claim @switches.size <= @changes.size
+  // A new change goes in both lists, so they stay in step.
+  claim every method { @unnamed_changes() == (old self).unnamed_changes() }
 
 pub Activities is Json
 
@@ -70,8 +75,11 @@ pub fn Activities.changed_during(self, first: Date, last: Date) -> Bool {
 
 // The same, for just the changes that don't say which activity it was.
 pub fn Activities.has_unnamed_change(self, first: Date, last: Date) -> Bool {
-  @changes[..@changes.size - @switches.size].any(date => first <= date <= last)
+  @unnamed_changes().any(date => first <= date <= last)
 }
+
+// The dates in the history from before its first switch.
+fn Activities.unnamed_changes(self) -> [Date] { @changes[..@changes.size - @switches.size] }
 
 // It's only false if the activity is known to have been off the prompt, so a change that doesn't
 // name its activity leaves it true.
