@@ -1,5 +1,5 @@
 // A question's answer, or what it would take to get one.
-import ../rules/activities { Activities, Activity }
+import ../rules/activities { Activities }
 import ../rules/asked { Asked }
 import ../rules/day { max_prompts }
 import ../rules/diary { Diary }

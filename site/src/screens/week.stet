@@ -1,14 +1,10 @@
 // The estimates for one period.
-import fields
 import locale
 import time { YearMonth }
-import extra/data_table
-import ../parts/activity_label { ActivityLabel, tint_of }
-import ../parts/interval { Interval, Scale }
 import ../parts/list_notices { LowShareWarning, OlderDiaryWarning }
 import ../parts/moment_field { MomentField, max_days }
 import ../parts/response_panel { ResponsePanel }
-import ../parts/shares { ShareFigure, SharesKey, WeekBar, range_text }
+import ../parts/shares { ShareRow, ShareTable, SharesKey, WeekBar }
 import ../parts/wording { month_text }
 import ../rules/asked { Asked, in_month, months_of }
 import ../rules/breakdown { Slice, breakdown }
@@ -17,19 +13,6 @@ import ../rules/period { answered_days, is_long_enough }
 import ../rules/schedule { Schedule }
 import ../rules/week_part { hours_away, minutes_missed }
 import ../state
-
-data Row {
-  id: Size,
-  name: Text,
-  percent: Int,
-  margin: Int,
-  hours: Text,
-  least: Int,
-  most: Int,
-  answers: Int,
-}
-
-Row is fields.Fields
 
 pub view Week(diary: Diary) {
   var month: YearMonth? = none
@@ -77,7 +60,7 @@ pub view Week(diary: Diary) {
         last={@month?.last_day() else state.today}
       />
       <WeekBar fractions={@slices.map(slice => (slice.activity, slice.estimate.spread.fraction))}/>
-      <Shares slices={@slices} all={@all} diary={diary}/>
+      <Shares slices={@slices} all={@all} schedule={diary.schedule}/>
     </section>
   }
   if not @all.is_empty() {
@@ -86,41 +69,13 @@ pub view Week(diary: Diary) {
   }
 }
 
-view Shares(slices: [Slice], all: [Asked], diary: Diary) {
-  live away = hours_away(all, diary.schedule)
-  live missed = minutes_missed(all, diary.schedule)
-  live week_text = hours_text(diary.schedule.minutes_a_week())
-  live rows = slices.map(slice => row_of(slice, diary.schedule))
-  live scale = Scale.covering(0, min(100, @rows.map(row => row.most + row.margin).max() else 0))
-  live columns = [
-    data_table.column("name", "Activity", width: 160, cell_class: "card-top"),
-    data_table.column("percent", "Share", width: 115, cell_class: "card-top"),
-    data_table.column("chart", "0 to {@scale.high}%", cell_class: "chart", has_data: false),
-    data_table.column("hours", "Of {@week_text} hours", width: 105, numeric: true, has_data: false),
-    data_table.column("missed", "With misses", width: 105, numeric: true, has_data: false),
-    data_table.column("answers", "Answers", width: 90, cell_class: "wide-only"),
-  ]
-  live table = data_table.table(@rows, row => "{row.id}", @columns, is_paged: false)
+view Shares(slices: [Slice], all: [Asked], schedule: Schedule) {
+  live away = hours_away(all, schedule)
+  live missed = minutes_missed(all, schedule)
+  live week_text = hours_text(schedule.minutes_a_week())
+  live rows = slices.map(slice => row_of(slice, schedule))
 
-  <data_table.Table table={@table} label="Shares of working time" class="figures in-pane">
-    view cell(row, field) {
-      match field {
-        "name" => <ActivityLabel activity={diary.activities.all[row.id]}/>
-        "percent" => <ShareFigure percent={row.percent} margin={row.margin}/>
-        "chart" => <Interval
-          scale={@scale}
-          value={row.percent}
-          least={row.least}
-          most={row.most}
-          margin={row.margin}
-          tint={tint_of(row.id)}
-        />
-        "hours" => <span class="hours">{row.hours}</span>
-        "missed" => <span class="range">{range_text(row.least, row.most)}</span>
-        else => <span class="answers">{row.answers}</span>
-      }
-    }
-  </data_table.Table>
+  <ShareTable label="Shares of working time" rows={@rows} week_hours={@week_text}/>
   if @away > 0 {
     verb = if @away == 1 { "wasn't" } else { "weren't" }
     <p class="time-away">"About {@away} of these {@week_text} hours {verb} spent at work."</p>
@@ -133,17 +88,11 @@ view Shares(slices: [Slice], all: [Asked], diary: Diary) {
   <SharesKey/>
 }
 
-fn row_of(slice: Slice, schedule: Schedule) -> Row {
-  share = slice.estimate.share()
+fn row_of(slice: Slice, schedule: Schedule) -> ShareRow {
   range = slice.week_part.time_in(schedule)
-  Row {
-    id: slice.activity.id,
-    name: slice.activity.name,
-    percent: share.percent,
-    margin: slice.estimate.margin(),
+  ShareRow {
+    ..ShareRow.of(slice.activity, slice.estimate.share(), slice.estimate.margin()),
     hours: "{hours_text(range.least_minutes)}–{hours_text(range.most_minutes)} h",
-    least: share.least,
-    most: share.most,
     answers: slice.answers,
   }
 }
