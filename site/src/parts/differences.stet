@@ -22,14 +22,6 @@ table verdict_text(verdict: Verdict) -> Str {
   :within_margin   => "Within the margin"
 }
 
-pub view MonthSelect(label: Str, months: [YearMonth], edit month: YearMonth) {
-  <select aria-label={label} value={edit @month}>
-    for choice in months key choice {
-      <option value="{choice}">{month_text(choice)}</option>
-    }
-  </select>
-}
-
 pub view Findings(
   found: [Difference],
   earlier: YearMonth,

@@ -2,32 +2,26 @@
 import time { YearMonth }
 import ../rules/team_change { TeamComparison }
 import ../rules/team_file { TeamFile }
-import ./differences { ChangeTable, Difference, Findings, MonthSelect }
+import ./differences { ChangeTable, Difference, Findings }
 import ./list_notices { TeamComparisonWarning }
+import ./month_select { MonthPair, MonthPairSelect }
 import ./team_labels { Palette, Uncommon, WhoCounts }
 
 pub view TeamChanges(files: [TeamFile], months: [YearMonth], palette: Palette) {
-  var first = months[months.size - 2]
-  var second = months[months.size - 1]
+  var pair = MonthPair.latest_of(months)
+
+  live earlier = @pair.earlier()
+  live later = @pair.later()
 
   <section class="two-months panel stack">
     <header class="title">
       <h2>"Two months"</h2>
-      <div class="row">
-        <MonthSelect label="One month" months={months} month={edit @first}/>
-        "and"
-        <MonthSelect label="The other month" months={months} month={edit @second}/>
-      </div>
+      <MonthPairSelect months={months} pair={edit @pair}/>
     </header>
-    if @first == @second {
+    if @earlier == @later {
       <p class="empty">"Choose two different months."</p>
     } else {
-      <Compared
-        files={files}
-        earlier={min(@first, @second)}
-        later={max(@first, @second)}
-        palette={palette}
-      />
+      <Compared files={files} earlier={@earlier} later={@later} palette={palette}/>
     }
   </section>
 }

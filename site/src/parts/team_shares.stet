@@ -2,7 +2,7 @@
 import time { YearMonth }
 import ../rules/team_file { TeamFile }
 import ../rules/team_month { TeamMonth }
-import ./differences { MonthSelect }
+import ./month_select { MonthSelect }
 import ./response_panel { ResponseCounts }
 import ./shares { ShareRow, ShareTable, SharesKey, WeekBar }
 import ./team_labels { Palette, Uncommon, WhoCounts }

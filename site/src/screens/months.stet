@@ -1,7 +1,8 @@
 // What has really changed from one month to another.
 import time { YearMonth }
-import ../parts/differences { ChangeTable, Difference, Findings, MonthSelect }
+import ../parts/differences { ChangeTable, Difference, Findings }
 import ../parts/list_notices { ComparisonWarning }
+import ../parts/month_select { MonthPair, MonthPairSelect }
 import ../parts/trend_charts { TrendCharts }
 import ../parts/wording { month_text, week_of_days }
 import ../rules/activities { Activities }
@@ -41,11 +42,10 @@ pub view Months(activities: Activities, schedule: Schedule) {
 }
 
 view TwoMonths(activities: Activities, schedule: Schedule, months: [YearMonth]) {
-  var first = months[months.size - 2]
-  var second = months[months.size - 1]
+  var pair = MonthPair.latest_of(months)
 
-  live earlier = if @first.months_until(@second) > 0 { @first } else { @second }
-  live later = if @earlier == @first { @second } else { @first }
+  live earlier = @pair.earlier()
+  live later = @pair.later()
   live found = changes(
     activities,
     schedule,
@@ -55,14 +55,10 @@ view TwoMonths(activities: Activities, schedule: Schedule, months: [YearMonth]) 
 
   <header class="title">
     <h1>"What has changed"</h1>
-    <div class="row">
-      <MonthSelect label="One month" months={months} month={edit @first}/>
-      "and"
-      <MonthSelect label="The other month" months={months} month={edit @second}/>
-    </div>
+    <MonthPairSelect months={months} pair={edit @pair}/>
   </header>
   <LeftOut schedule={schedule}/>
-  if @first == @second {
+  if @earlier == @later {
     <p class="panel empty">"Choose two different months."</p>
   } else {
     <section class="panel stack">
