@@ -1,9 +1,9 @@
 import json
 import messages
 import test_tabs { BrowserTab, css, open_tab, wait }
-import ./helpers {
-  calls, card, date_of, later, open_day, saved_diary, set_up_day, today_at, wait_till, wait_until,
-}
+import ./testing/browsing { saved_diary, wait_until }
+import ./testing/diaries { date_of }
+import ./testing/fixed_day { calls, card, later, open_day, set_up_day, today_at, wait_till }
 
 with test_tabs
 with Intl = messages.English { offset: 0s }

@@ -1,7 +1,7 @@
 import json
 import test_tabs { css, open_tab, role, wait }
-import ./helpers { clock_time, saved_diary, start_diary, todays_moments, wait_until }
 import ./rules/schedule { Schedule, office_hours }
+import ./testing/browsing { clock_time, saved_diary, start_diary, todays_moments, wait_until }
 
 with test_tabs
 

@@ -1,6 +1,7 @@
 import json
 import test_tabs { BrowserTab, css, open_tab, wait }
-import ./helpers { empty_diary, saved_diary, start_diary, todays_moments, wait_until }
+import ./testing/browsing { saved_diary, start_diary, todays_moments, wait_until }
+import ./testing/diaries { empty_diary }
 
 with test_tabs
 

@@ -1,5 +1,5 @@
 import test_tabs { wait }
-import ./helpers { clock_time, start_diary, todays_moments, wait_until }
+import ./testing/browsing { clock_time, start_diary, todays_moments, wait_until }
 
 with test_tabs
 

@@ -2,11 +2,10 @@
 // might reload one, since a test's clock can't answer a page that's being unloaded.
 import messages
 import test_tabs { BrowserTab, open_tab, wait }
-import ./helpers {
-  FakeSpeaker, calls, card, clock_time, date_of, later, open_day, saved_diary, set_up_day, today_at,
-  todays_moments, wait_till,
-}
-import ./speaker { Speaker }
+import ./speaker { FakeSpeaker, Speaker }
+import ./testing/browsing { clock_time, saved_diary, todays_moments }
+import ./testing/diaries { date_of }
+import ./testing/fixed_day { calls, card, later, open_day, set_up_day, today_at, wait_till }
 
 with test_tabs
 with Intl = messages.English { offset: 0s }

@@ -1,9 +1,11 @@
 // Two tabs, and a browser whose storage fills up.
 import messages
 import test_tabs { BrowserTab, css, open_tab, wait }
-import ./helpers { calls, date_of, later, open_day, saved_diary, set_up_day, wait_till }
 import ./rules/prompt { Reply }
-import ./screens/helpers as people { add_files, ann, ben, cat, file_of, open_team, people_in }
+import ./testing/browsing { saved_diary }
+import ./testing/diaries { date_of }
+import ./testing/fixed_day { calls, later, open_day, set_up_day, wait_till }
+import ./testing/people { add_files, ann, ben, cat, file_of, open_team, people_in }
 
 with test_tabs
 with Intl = messages.English { offset: 0s }

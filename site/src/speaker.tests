@@ -1,10 +1,28 @@
 import messages
 import test_tabs { BrowserTab, becomes_true, css }
-import ./helpers { FakeSpeaker, card, set_up_day, todays_moments, wait_till, wait_until }
 import ./screens/frame { Screen }
+import ./testing/browsing { todays_moments, wait_until }
+import ./testing/fixed_day { card, set_up_day, wait_till }
 
 with test_tabs
 with Intl = messages.English { offset: 0s }
+
+// A browser that plays nothing until the test says that the page has been clicked.
+pub shared type FakeSpeaker { pub is_clicked: Bool = true, pub heard: Int = 0 }
+
+pub FakeSpeaker is Speaker {
+  fn sound(self) -> Sound {
+    if @is_clicked { :ready } else { :held_back }
+  }
+
+  fn wake(self) -> Speaker.wake { :done }
+
+  fn wait_for_change(self) -> Speaker.wait_for_change { :steady }
+
+  fn play(edit self) {
+    if @is_clicked { @heard += 1 }
+  }
+}
 
 fn asks_for_click(tab: BrowserTab) -> Bool { tab.count(css(".silent", showing: "Click")) == 1 }
 

@@ -1,9 +1,10 @@
 // The banner says that nothing in the example is saved.
 import messages
 import test_tabs { BrowserTab, css }
-import ../helpers { FakeSpeaker, open_day, start_diary, wait_till }
 import ../screens/frame { Screen }
-import ../speaker { Speaker }
+import ../speaker { FakeSpeaker, Speaker }
+import ../testing/browsing { start_diary }
+import ../testing/fixed_day { open_day, wait_till }
 
 with test_tabs
 with Intl = messages.English { offset: 0s }

@@ -1,10 +1,9 @@
 import json
 import messages
 import test_tabs { BrowserTab, css, open_tab, role }
-import ../helpers { empty_diary, open_with, saved_diary }
-import ../screens/helpers as people {
-  add_files, add_texts, ann, ben, cat, file_of, open_team, people_in,
-}
+import ../testing/browsing { open_with, saved_diary }
+import ../testing/diaries { empty_diary }
+import ../testing/people { add_files, add_texts, ann, ben, cat, file_of, open_team, people_in }
 
 with test_tabs
 with Intl = messages.English { offset: 0s }

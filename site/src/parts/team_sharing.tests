@@ -1,8 +1,8 @@
 import messages
 import test_tabs { BrowserTab, css, open_tab, role }
-import ../helpers { open_that_evening, open_with, saved_diary, toggle_days }
 import ../rules/question { Question }
-import ../screens/helpers as people { add_weekdays, ann, diary_of }
+import ../testing/browsing { open_that_evening, open_with, saved_diary, toggle_days }
+import ../testing/people { add_weekdays, ann, steady_diary }
 
 with test_tabs
 with Intl = messages.English { offset: 0s }
@@ -38,7 +38,7 @@ test "a team file has finished months, and none of the notes, the questions or t
 
 test "a diary with no finished month that's long enough makes no file, and says why" {
   set_time_limit(120s)
-  tab = open_with(diary_of(1, "333000", first: "2027-02-23"), "Team")
+  tab = open_with(steady_diary(1, "333000", first: "2027-02-23"), "Team")
   expect tab.texts(css(".no-file"))
     == ["There's no team file yet. It takes a month that's over, with answers on at least 5 days."]
   expect not tab.is_visible("Download my team file")

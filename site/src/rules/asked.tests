@@ -1,5 +1,5 @@
 import random
-import ./helpers { march_1, one_day }
+import ./notation { march_1, one_day }
 
 // Lets other tests have a prompt without drawing a day, which the program can't.
 pub fn made_up(date: Date, index: Size, prompt: Prompt, weight: Size, now: Moment) -> Asked {

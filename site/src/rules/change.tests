@@ -1,5 +1,5 @@
 import messages
-import ./helpers { days_of, march_1, one_day_week }
+import ./notation { days_of, march_1, one_day_week }
 
 with Intl = messages.English { offset: 0s }
 

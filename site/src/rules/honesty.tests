@@ -7,8 +7,8 @@ import ./breakdown { breakdown }
 import ./change { changes }
 import ./day { Day, PromptCount }
 import ./estimate { Estimate }
-import ./helpers { DrawnDay, day_by_day, days_of, letters_of, march_1 }
 import ./inquiry { inquire }
+import ./notation { DrawnDay, day_by_day, days_of, letters_of, march_1 }
 import ./pace { Pace }
 import ./prompt { Reply }
 import ./question { Question }

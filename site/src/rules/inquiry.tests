@@ -1,5 +1,5 @@
 import time { Date }
-import ./helpers { DrawnDay, day_by_day, days_of, letters_of, march_1, one_day_week }
+import ./notation { DrawnDay, day_by_day, days_of, letters_of, march_1, one_day_week }
 import ./question { Test }
 import ./schedule { Schedule, office_hours }
 

@@ -1,5 +1,5 @@
 // The expected figures were worked out separately, in Python, from method 4 of Newcombe (1998).
-import ./helpers { days_of, one_day }
+import ./notation { days_of, one_day }
 
 fn spread_in(all: [Asked], activity: ActivityId = 0) -> Spread {
   Spread.of(all, activity) else panic("nothing was answered")

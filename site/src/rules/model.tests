@@ -5,8 +5,8 @@ import time { Date }
 import ./activities { Activities }
 import ./breakdown { breakdown }
 import ./change { changes }
-import ./helpers { day_by_day, file_with, march_1, one_day_week }
 import ./inquiry { inquire }
+import ./notation { day_by_day, file_with, march_1, one_day_week }
 import ./question { Question, Test }
 import ./schedule { Schedule, Weekday, office_hours }
 import ./tally { Share }

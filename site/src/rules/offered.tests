@@ -3,8 +3,8 @@
 import messages
 import ./asked { asked_by }
 import ./diary { Diary }
-import ./helpers { march_1, one_day_week }
 import ./inquiry { inquire }
+import ./notation { march_1, one_day_week }
 import ./pace { Pace }
 import ./question { Test }
 import ./schedule { Schedule, office_hours }

@@ -1,5 +1,5 @@
 import ./asked { made_up }
-import ./helpers { march_1 }
+import ./notation { march_1 }
 import ./prompt { Prompt }
 
 fn at(minute: Int) -> Moment { march_1.start_of_day() + 9h + 1m * minute }

@@ -1,4 +1,4 @@
-import ./helpers { one_day }
+import ./notation { one_day }
 
 fn share_in(all: [Asked], activity: ActivityId) -> Share? { Tally.of(all, activity)?.share() }
 

@@ -1,6 +1,6 @@
 import messages
 import time
-import ./helpers { DrawnDay, day_by_day, letters_of, march_1, one_day, one_day_week }
+import ./notation { DrawnDay, day_by_day, letters_of, march_1, one_day, one_day_week }
 import ./schedule { office_hours }
 
 with Intl = messages.English { offset: 0s }
@@ -11,14 +11,14 @@ fn week_from(month: time.Month, day: time.Day, letters: Str = "0033") -> List<As
   day_by_day(List.filled(5, letters), first: Date { year: 2027, month, day })
 }
 
-fn file_of(all: [Asked], activities: Activities = Activities.usual()) -> TeamFile {
+fn anns_file(all: [Asked], activities: Activities = Activities.usual()) -> TeamFile {
   TeamFile.of("f1", "Ann", activities, office_hours, all, may_1, may_1.start_of_day())
     else panic("there's no month to share")
 }
 
 test "a file has the finished months that are long enough, and no others" {
   short = one_day("0033", date: Date { ..march_1, month: 2 })
-  file = file_of(week_from(1, 4) + short + week_from(3, 1) + week_from(4, 26) + week_from(5, 1))
+  file = anns_file(week_from(1, 4) + short + week_from(3, 1) + week_from(4, 26) + week_from(5, 1))
   expect file.months.map(totals => totals.month.month) == [1, 3, 4]
   expect file.week_minutes == 2400 and file.activities.size == 8
   expect TeamFile.of(
@@ -34,7 +34,7 @@ test "a file has the finished months that are long enough, and no others" {
 
 test "a month isn't shared while one of its prompts is waiting" {
   all = week_from(3, 1) + week_from(4, 1) + one_day("0?", date: Date { ..may_1, month: 4, day: 30 })
-  expect file_of(all).months.map(totals => totals.month.month) == [3]
+  expect anns_file(all).months.map(totals => totals.month.month) == [3]
 }
 
 test "a file says in which of its months the list changed, and not on which day" {
@@ -47,7 +47,7 @@ test "a file says in which of its months the list changed, and not on which day"
     )
   }
 
-  file = file_of(week_from(2, 1) + week_from(4, 1), activities: activities)
+  file = anns_file(week_from(2, 1) + week_from(4, 1), activities: activities)
   expect file.list_changes == [march_1.year_month()]
   expect file.activities.count(listed => listed.is_offered) == 5
 }
@@ -68,7 +68,7 @@ test "a file reads back, and is the same whichever days and moments its answers 
 }
 
 test "a file that's cut short, or has any one digit changed, is refused" {
-  text = file_of(week_from(3, 1)).write()
+  text = anns_file(week_from(3, 1)).write()
   for at, byte in text.bytes {
     expect TeamFile.read(text[..at]) fails Unreadable.damaged
     if byte.is_digit() {
@@ -85,7 +85,7 @@ test "a backup is told from a damaged file" {
 }
 
 test "a forged file is refused, even with the right checksum" {
-  real = file_of(week_from(3, 1))
+  real = anns_file(week_from(3, 1))
   march = real.months[0]
   for forged in [
     TeamFile { ..real, week_minutes: 0 },
@@ -126,6 +126,6 @@ test "a file has just this text" {
     `"squares":[110649369600000,0,0,110649369600000,0,0,0,0],`,
     `"missed_weight":0,"answered":20,"late":0,"missed":0}]},"checksum":1982596878}`,
   ]
-  file = file_of(week_from(3, 1))
+  file = anns_file(week_from(3, 1))
   expect file.write() == lines.join("") and TeamFile.read(lines.join("\r\n")) == file
 }

@@ -1,6 +1,6 @@
 import messages
 import ./activities { Activities }
-import ./helpers { file_with, march_1 }
+import ./notation { file_with, march_1 }
 
 with Intl = messages.English { offset: 0s }
 

@@ -1,5 +1,5 @@
 import time
-import ./helpers { DrawnDay, day_by_day, letters_of, march_1, one_day }
+import ./notation { DrawnDay, day_by_day, letters_of, march_1, one_day }
 
 const hour = 60 * parts_per_minute
 

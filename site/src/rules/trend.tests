@@ -1,5 +1,5 @@
 import time { Date }
-import ./helpers { days_of, march_1, one_day_week }
+import ./notation { days_of, march_1, one_day_week }
 
 test "the charts have the latest six months with answers, and a line only into one that changed" {
   // From January. May has no answers, so June is compared with April.

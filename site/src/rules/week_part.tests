@@ -1,6 +1,6 @@
 import time { TimeOfDay }
 import ./estimate { Estimate }
-import ./helpers { DrawnDay, day_by_day, letters_of }
+import ./notation { DrawnDay, day_by_day, letters_of }
 import ./schedule { office_hours }
 
 test "the week is shared out as if time away were one more activity, and days off were paused" (

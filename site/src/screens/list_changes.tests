@@ -2,10 +2,9 @@
 import clock { FakeClock }
 import json
 import messages
-import test_tabs { BrowserTab, css, open_tab, wait }
-import ../helpers {
-  add_days, date_of, empty_diary, open_that_evening, open_with, repeated, saved_diary, wait_until,
-}
+import test_tabs { BrowserTab, css, open_tab }
+import ../testing/browsing { open_that_evening, saved_diary, wait_until }
+import ../testing/diaries { add_days, date_of, empty_diary, repeated }
 
 with test_tabs
 with Intl = messages.English { offset: 0s }

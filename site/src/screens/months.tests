@@ -1,11 +1,9 @@
 import json
 import messages
 import test_tabs { BrowserTab, css }
-import ../helpers {
-  add_days, add_usual_days, date_of, empty_diary, fits_its_cell, open_that_evening, open_with,
-  toggle_days, usual_diary,
-}
 import ../rules/diary { Diary }
+import ../testing/browsing { fits_its_cell, open_that_evening, open_with, toggle_days }
+import ../testing/diaries { add_days, add_usual_days, date_of, empty_diary, usual_diary }
 
 with test_tabs
 with Intl = messages.English { offset: 0s }
@@ -140,7 +138,7 @@ test "the charts warn of a change to the list just when it's in the months that 
 }
 
 // Analysis gives way to data cleaning in the last of these months.
-fn diary_of(months: [Str]) -> Diary {
+fn shift_in_last_of(months: [Str]) -> Diary {
   var diary = empty_diary()
   for number, month in months {
     letters = if number == months.size - 1 { "1111" } else { "0000" }
@@ -153,17 +151,17 @@ fn diary_of(months: [Str]) -> Diary {
 
 test "a backup that another tab restores is compared by its own months" {
   set_time_limit(120s)
-  tab = open_with(diary_of(["2027-01", "2027-02"]), "Months")
-  tab.store(:local, "diary", json.encode(diary_of(["2026-10", "2026-11"])))
+  tab = open_with(shift_in_last_of(["2027-01", "2027-02"]), "Months")
+  tab.store(:local, "diary", json.encode(shift_in_last_of(["2026-10", "2026-11"])))
   expect tab.texts(css(".finding")) == ["2 real changes from October 2026 to November 2026"]
 }
 
 test "however the diary's months change, Months shows what a fresh tab would" {
   set_time_limit(120s)
-  tab = open_with(diary_of(["2026-11", "2026-12", "2027-01"]), "Months")
+  tab = open_with(shift_in_last_of(["2026-11", "2026-12", "2027-01"]), "Months")
   months =
     each("2026-11", "2026-11 2026-12", "2026-10 2026-11 2026-12", "2026-09 2026-10 2026-12 2027-02")
-  tab.store(:local, "diary", json.encode(diary_of(months.split(' ').list())))
+  tab.store(:local, "diary", json.encode(shift_in_last_of(months.split(' ').list())))
   shown = tab.texts(css("main"))
   tab.reload()
   expect tab.texts(css("main")) == shown

@@ -2,11 +2,11 @@ import json
 import messages
 import test_tabs { BrowserTab, css }
 import time
-import ../helpers {
-  add_days, add_usual_days, day_off, empty_diary, open_days, open_that_evening, open_with,
-  part_time_weeks, repeated, saved_diary, toggle_days, usual_diary,
-}
 import ../rules/diary { Diary }
+import ../testing/browsing { open_days, open_that_evening, open_with, saved_diary, toggle_days }
+import ../testing/diaries {
+  add_days, add_usual_days, day_off, empty_diary, part_time_weeks, repeated, usual_diary,
+}
 
 with test_tabs
 with Intl = messages.English { offset: 0s }

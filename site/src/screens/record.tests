@@ -1,7 +1,8 @@
 import csv
 import messages
 import test_tabs { BrowserTab, css }
-import ../helpers { add_days, empty_diary, open_with }
+import ../testing/browsing { open_with }
+import ../testing/diaries { add_days, empty_diary }
 
 with test_tabs
 with Intl = messages.English { offset: 0s }

@@ -2,7 +2,8 @@ import json
 import messages
 import test_tabs { BrowserTab, css, open_tab, role, wait }
 import time
-import ../helpers { open_day, saved_diary, start_diary, todays_moments, wait_till, wait_until }
+import ../testing/browsing { saved_diary, start_diary, todays_moments, wait_until }
+import ../testing/fixed_day { open_day, wait_till }
 
 with test_tabs
 

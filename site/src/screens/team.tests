@@ -2,13 +2,14 @@ import json
 import messages
 import test_tabs { BrowserTab, css, open_tab }
 import time
-import ../helpers { date_of, fits_its_cell, open_with, table_rows }
-import ./helpers as people {
-  add_files, add_texts, add_weekdays, ann, ben, cat, diary_of, file_of, mornings, open_team,
-  people_in,
-}
 import ../rules/schedule { Schedule }
 import ../rules/team_file { TeamFile }
+import ../testing/browsing { fits_its_cell, open_with, table_rows }
+import ../testing/diaries { date_of }
+import ../testing/people {
+  add_files, add_texts, add_weekdays, ann, ben, cat, file_of, mornings, open_team, people_in,
+  steady_diary,
+}
 
 with test_tabs
 with Intl = messages.English { offset: 0s }
@@ -76,9 +77,9 @@ test "each person counts for their week, in either order and after a reload" {
 
 test "late, missed and away prompts are treated as they are on Week" {
   set_time_limit(120s)
-  var her = diary_of(1, "333000", last: "2027-01-29")
+  var her = steady_diary(1, "333000", last: "2027-01-29")
   add_weekdays(edit her, "2027-02-01", "2027-02-26", "dd00--")
-  var his = diary_of(2, "000000000000", last: "2027-01-29", hours: mornings)
+  var his = steady_diary(2, "000000000000", last: "2027-01-29", hours: mornings)
   add_weekdays(edit his, "2027-02-01", "2027-02-26", "000000xxxxxx")
   tab = open_team([file_of("Ann", her), file_of("Ben", his)])
   expect share_of(tab, "Meetings") == "33% ± 9"
@@ -123,7 +124,7 @@ test "someone whose month was too short isn't counted in it" {
 
 test "the month on show follows the people who come and go" {
   set_time_limit(120s)
-  tab = open_team([file_of("Dan", diary_of(4, "0", last: "2027-01-29"))])
+  tab = open_team([file_of("Dan", steady_diary(4, "0", last: "2027-01-29"))])
   expect tab.value("Month") == "2027-01" and tab.is_visible("This takes two months")
   add_files(tab, [file_of("Ann", ann())])
   expect tab.texts(css("select[aria-label=Month] option")) == ["February 2027", "January 2027"]
@@ -136,7 +137,7 @@ test "the month on show follows the people who come and go" {
 
 test "activities are matched whatever their case, and one that not everyone has is named" {
   set_time_limit(120s)
-  var his = diary_of(2, "000000000000", last: "2027-01-29", hours: mornings)
+  var his = steady_diary(2, "000000000000", last: "2027-01-29", hours: mornings)
   his.rename_activity(0, "ANALYSIS")
   his.add_activity("Training", date_of("2027-02-01").start_of_day())
   add_weekdays(edit his, "2027-02-01", "2027-02-26", "888000000000")
@@ -152,13 +153,13 @@ test "activities are matched whatever their case, and one that not everyone has 
 
 test "two months that nobody has both of aren't compared" {
   set_time_limit(120s)
-  dan = diary_of(4, "000000", last: "2027-01-29")
+  dan = steady_diary(4, "000000", last: "2027-01-29")
   tab = open_team([file_of("Cat", cat(first: "2027-01-26")), file_of("Dan", dan)])
   expect tab.is_visible("Nobody has both months") and tab.count(css(".finding, .difference")) == 0
 }
 
 fn ten_people(january: Str) -> BrowserTab {
-  var diary = diary_of(1, january, last: "2027-01-29")
+  var diary = steady_diary(1, january, last: "2027-01-29")
   add_weekdays(edit diary, "2027-02-01", "2027-02-26", "330000")
   tab = open_with(diary, "Team")
   add_files(tab, List.filled_by(10, number => file_of("Person {number}", diary)))
@@ -189,12 +190,12 @@ test "any two months can be compared, and the warning is about those months and 
   set_time_limit(120s)
 
   // Her list changed in December, which is too short to be in her file.
-  var her = diary_of(1, "000000", first: "2026-10-01", last: "2026-11-30")
+  var her = steady_diary(1, "000000", first: "2026-10-01", last: "2026-11-30")
   her.set_offered(7, false, date_of("2026-12-31").start_of_day())
   add_weekdays(edit her, "2027-01-04", "2027-02-26", "333000")
 
   // His changed in February, but he has no other month.
-  var his = diary_of(2, "000000", first: "2027-02-01")
+  var his = steady_diary(2, "000000", first: "2027-02-01")
   his.set_offered(6, false, date_of("2027-02-01").start_of_day())
   tab = open_team([file_of("Ann", her), file_of("Ben", his)])
   expect [tab.value("One month"), tab.value("The other month")] == ["2027-01", "2027-02"]
@@ -230,7 +231,7 @@ test "a diary is one person, under a new name and after a restore in another bro
 
   // The backup is from before any team file was made.
   backup = json.encode(ann())
-  january = diary_of(1, "333000", last: "2027-01-29")
+  january = steady_diary(1, "333000", last: "2027-01-29")
   older = TeamFile {
     ..file_of("Ann", january, made_on: "2027-02-01"),
     fingerprint: january.fingerprint(),
@@ -271,7 +272,7 @@ test "a diary is one person, under a new name and after a restore in another bro
 
 test "fifty people with three years each are taken, and a 51st isn't" {
   set_time_limit(180s)
-  file = file_of("", diary_of(1, "01234567abx-", first: "2024-03-01"))
+  file = file_of("", steady_diary(1, "01234567abx-", first: "2024-03-01"))
   expect file.months.size == 36
   files =
     List.filled_by(51, at => TeamFile { ..file, name: "Person {at + 1}", fingerprint: "{at}" })
@@ -301,7 +302,7 @@ test "the longest days' totals, which are too big for JavaScript's numbers, come
     to: time.TimeOfDay { ..mornings.to, hour: 23, minute: 59 },
   }
 
-  file = file_of("Ann", diary_of(1, "3", hours: all_day))
+  file = file_of("Ann", steady_diary(1, "3", hours: all_day))
   expect file.months[1].squares[3] > 1 << 53
   tab = open_team([file])
   tab.reload()

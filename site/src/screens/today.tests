@@ -1,6 +1,6 @@
 import json
 import test_tabs { BrowserTab, css, open_blank_tab, wait }
-import ../helpers { clock_time, saved_diary, start_diary, todays_moments, wait_until }
+import ../testing/browsing { clock_time, saved_diary, start_diary, todays_moments, wait_until }
 
 with test_tabs
 

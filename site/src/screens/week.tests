@@ -1,10 +1,11 @@
 import json
 import messages
 import test_tabs { BrowserTab, css, wait }
-import ../helpers {
-  add_days, day_off, empty_diary, fits_its_cell, open_days, open_that_evening, open_with,
-  part_time_weeks, repeated, saved_diary, start_diary, table_rows, toggle_days, usual_diary,
+import ../testing/browsing {
+  fits_its_cell, open_days, open_that_evening, open_with, saved_diary, start_diary, table_rows,
+  toggle_days,
 }
+import ../testing/diaries { add_days, day_off, empty_diary, part_time_weeks, repeated, usual_diary }
 
 with test_tabs
 with Intl = messages.English { offset: 0s }

@@ -1,11 +1,12 @@
 // The people in the tests of Team. They answer on every weekday, unless a test says otherwise.
 import test_tabs { BrowserTab, css }
 import time { TimeOfDay }
-import ../helpers { add_days, date_of, empty_diary, open_with }
 import ../rules/asked { asked_by }
 import ../rules/diary { Diary }
 import ../rules/schedule { Schedule, office_hours }
 import ../rules/team_file { TeamFile }
+import ./browsing { open_with }
+import ./diaries { add_days, date_of, empty_diary }
 
 pub const mornings = Schedule {
   ..office_hours,
@@ -19,7 +20,8 @@ pub fn add_weekdays(edit diary: Diary, first: Str, last: Str, letters: Str) {
   add_days(edit diary, first, List.filled(count, letters), hours: hours)
 }
 
-pub fn diary_of(
+// The diary of someone whose weekdays are all the same.
+pub fn steady_diary(
   seed: u32,
   letters: Str,
   first: Str = "2027-01-04",
@@ -31,11 +33,11 @@ pub fn diary_of(
   diary
 }
 
-pub fn ann() -> Diary { diary_of(1, "333000") }
+pub fn ann() -> Diary { steady_diary(1, "333000") }
 
-pub fn ben() -> Diary { diary_of(2, "000000000000", hours: mornings) }
+pub fn ben() -> Diary { steady_diary(2, "000000000000", hours: mornings) }
 
-pub fn cat(first: Str = "2027-01-04") -> Diary { diary_of(3, "333333", first: first) }
+pub fn cat(first: Str = "2027-01-04") -> Diary { steady_diary(3, "333333", first: first) }
 
 // A real fingerprint is slow to make, so the name stands in for it.
 pub fn file_of(name: Str, diary: Diary, made_on: Str = "2027-03-01") -> TeamFile {

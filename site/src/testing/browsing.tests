@@ -1,0 +1,86 @@
+// Opens, drives and reads the page in its tests. Their clock starts on Monday, March 1, 2027, just
+// after 9:00 UTC.
+import json
+import test_tabs { BrowserTab, css, open_tab, wait }
+import time
+import ../rules/diary { Diary }
+import ../rules/schedule { Schedule, office_hours }
+import ./diaries { add_days, empty_diary }
+
+// The chime is off, since a sound would move the test to Chromium, where waiting for hours is slow.
+pub fn start_diary() -> BrowserTab {
+  tab = open_tab("/")
+  tab.store(:local, "chime", "false")
+  tab.click("Start my diary")
+  tab
+}
+
+pub fn saved_diary(tab: BrowserTab) -> Diary {
+  json.try_decode<Diary>(tab.stored(:local, "diary") else "") else panic("no diary is saved")
+}
+
+// The moments that were drawn for today, which the page keeps to itself.
+pub fn todays_moments(tab: BrowserTab) -> List<Moment> {
+  saved_diary(tab).days[time.date(Clock.now())].prompts.map(prompt => prompt.at)
+}
+
+pub fn wait_until(moment: Moment) { wait(moment - Clock.now()) }
+
+// Writes a time of day as the page does.
+pub fn clock_time(moment: Moment) -> Text {
+  of_day = time.time_of_day(moment)
+  half = if of_day.hour < 12 { "AM" } else { "PM" }
+  "{(of_day.hour + 11) % 12 + 1}:{of_day.minute.zero_pad(2)} {half}"
+}
+
+// The diary is on leave until tomorrow, so that no prompt of today's disturbs the figures.
+pub fn open_with(take diary: Diary, screen: Str, prompts: Int = 6) -> BrowserTab {
+  diary.set_schedule(Schedule { ..office_hours, prompts }, Clock.now())
+  diary.resume_at(Clock.now() + 12h)
+  tab = open_tab("/")
+  tab.store(:local, "chime", "false")
+  tab.store(:local, "diary", json.encode(diary))
+  tab.click(screen)
+  tab
+}
+
+// Opens a diary on the evening of its last day, when all of its prompts have closed.
+pub fn open_that_evening(take diary: Diary, screen: Str) -> BrowserTab {
+  last = diary.days.keys().last() else panic("the diary has no days")
+
+  // In Chromium, a wait that comes before the first tab is counted twice.
+  open_tab("/").close()
+  wait_until(last.start_of_day() + 20h)
+  tab = open_with(diary, screen)
+  expect saved_diary(tab).days == diary.days
+  tab
+}
+
+// Adds or removes working days in Settings, and goes on to `screen`.
+pub fn toggle_days(tab: BrowserTab, days: [Str], screen: Str) {
+  tab.click("Settings")
+  for day in days { tab.click(day) }
+  tab.click("Save hours")
+  tab.click(screen)
+}
+
+// A table cuts a figure short if it's even part of a pixel too wide for its cell's padding, which
+// `overflows_horizontally` doesn't notice.
+pub fn fits_its_cell(tab: BrowserTab, selector: Str, text: Str) -> Bool {
+  cell = tab.bounding_box(css("td:has({selector})", text: text))
+  tab.bounding_box(css("td {selector}", text: text)).width <= cell.width - 24.0
+}
+
+// The words and figures in each row of the table that's in `section`.
+pub fn table_rows(tab: BrowserTab, section: Str) -> List<Text> {
+  cells = tab.texts(css("{section} td:not(.chart)"))
+  width = cells.size / tab.count(css("{section} td .activity"))
+  cells.chunks(width).map(row => row.join(", "))
+}
+
+// Opens a diary of these days, which begin on a Monday, with eight prompts a day from now on.
+pub fn open_days(days: [Str], screen: Str) -> BrowserTab {
+  var diary = empty_diary()
+  add_days(edit diary, "2026-11-02", days)
+  open_with(diary, screen, prompts: 8)
+}
