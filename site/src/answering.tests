@@ -3,7 +3,7 @@ import messages
 import test_tabs { BrowserTab, css, open_tab, wait }
 import ./testing/browsing { saved_diary, wait_until }
 import ./testing/diaries { date_of }
-import ./testing/fixed_day { calls, card, later, open_day, set_up_day, today_at, wait_till }
+import ./testing/fixed_day { calls, card, later, open_fixed_day, today_at, wait_past }
 
 with test_tabs
 with Intl = messages.English { offset: 0s }
@@ -12,8 +12,8 @@ const asking = "● What are you doing?"
 const asking_back = "● What were you doing at 10:12 AM?"
 
 fn put_off_first(second: (Int, Int) = (11, 30)) -> BrowserTab {
-  tab = open_day(second: second)
-  wait_till(10, 13)
+  tab = open_fixed_day(second: second)
+  wait_past(10, 13)
   tab.click(later)
   tab
 }
@@ -24,8 +24,8 @@ fn first_row(tab: BrowserTab) -> List<Text> { tab.texts(css(".asked li:first-chi
 
 test "a prompt that's put off leaves every screen, and is back in thirty minutes" {
   set_time_limit(120s)
-  tab = open_day()
-  wait_till(10, 13)
+  tab = open_fixed_day()
+  wait_past(10, 13)
   expect card(tab) == "10:12 AM" and tab.title() == asking
   stored = tab.stored_keys(:local).map(key => tab.stored(:local, key))
   tab.click(later)
@@ -37,11 +37,11 @@ test "a prompt that's put off leaves every screen, and is back in thirty minutes
   tab.click("Today")
 
   tab.hide()
-  wait_till(10, 42)
+  wait_past(10, 42)
   expect tab.title() == "Today · Random Moment" and calls(tab) == ["10:12 AM."]
-  wait_till(10, 43)
+  wait_past(10, 43)
   expect tab.title() == asking_back and calls(tab) == ["10:12 AM.", "10:12 AM."]
-  wait_till(10, 44)
+  wait_past(10, 44)
   tab.show()
   tab.click("Meetings")
   expect first_row(tab) == ["10:12 AM", "Meetings", "Late", "Undo"]
@@ -49,8 +49,8 @@ test "a prompt that's put off leaves every screen, and is back in thirty minutes
 
 test "Week's figures and counts are the same after a prompt is put off" {
   set_time_limit(120s)
-  tab = open_day()
-  wait_till(10, 13)
+  tab = open_fixed_day()
+  wait_past(10, 13)
   tab.click("Week")
   before = tab.texts(css("main > :not(.prompt)"))
   expect before.join("").contains("80%")
@@ -61,48 +61,48 @@ test "Week's figures and counts are the same after a prompt is put off" {
 test "Answer brings a prompt back at once, with no call then or later" {
   set_time_limit(120s)
   (screen, button) = each(("Record", "Answer Mar 1, 2027, 10:12 AM"), ("Today", "Answer 10:12 AM"))
-  tab = open_day()
-  wait_till(10, 13)
+  tab = open_fixed_day()
+  wait_past(10, 13)
   tab.click("Week")
   tab.click(later)
-  wait_till(10, 15)
+  wait_past(10, 15)
   tab.click(screen)
   tab.click(button)
   expect card(tab) == "10:12 AM"
-  wait_till(10, 16)
+  wait_past(10, 16)
   tab.click(css(".prompt button", showing: "Analysis"))
   tab.click("Today")
   expect first_row(tab) == ["10:12 AM", "Analysis", "Answered", "Undo"]
-  wait_till(10, 44)
+  wait_past(10, 44)
   expect calls(tab).size == 1
 }
 
 test "Answer cancels the later call, even if no answer follows" {
   tab = put_off_first()
   tab.click("Answer 10:12 AM")
-  wait_till(10, 44)
+  wait_past(10, 44)
   expect card(tab) == "10:12 AM" and calls(tab).size == 1
 }
 
 test "a prompt can be put off again" {
   tab = put_off_first()
-  wait_till(10, 45)
+  wait_past(10, 45)
   tab.click(later)
   expect first_row(tab)[1] == "Back at 11:15 AM"
-  wait_till(11, 14)
+  wait_past(11, 14)
   expect calls(tab).size == 2
-  wait_till(11, 15)
+  wait_past(11, 15)
   expect calls(tab).size == 3
-  wait_till(11, 29)
+  wait_past(11, 29)
   expect card(tab) == "10:12 AM" and calls(tab) == ["10:12 AM.", "10:12 AM.", "10:12 AM."]
 }
 
 test "a newer prompt comes as usual, and stays in front of one that comes back" {
   tab = put_off_first(second: (10, 30))
-  wait_till(10, 30)
+  wait_past(10, 30)
   expect card(tab) == "10:30 AM" and not tab.has_text(css(".deadline"), "more waiting")
   expect calls(tab) == ["10:12 AM.", "10:30 AM."]
-  wait_till(10, 43)
+  wait_past(10, 43)
   expect card(tab) == "10:30 AM" and more_waiting(tab)
   expect calls(tab) == ["10:12 AM.", "10:30 AM.", "10:12 AM."]
   tab.click("Meetings")
@@ -111,47 +111,47 @@ test "a newer prompt comes as usual, and stays in front of one that comes back" 
 
 test "a prompt that comes just as another comes back has its own call" {
   tab = put_off_first(second: (10, 43))
-  wait_till(10, 44)
+  wait_past(10, 44)
   expect calls(tab).sorted() == ["10:12 AM.", "10:12 AM.", "10:43 AM."]
 }
 
 test "a prompt that has come back doesn't call again after Undo or Can't remember" {
   tab = put_off_first()
-  wait_till(10, 44)
+  wait_past(10, 44)
   (tap, correction) = each(("Meetings", "Undo 10:12 AM"), ("Can't remember", "Answer 10:12 AM"))
   tab.click(tap)
   tab.click(correction)
-  wait_till(11, 29)
+  wait_past(11, 29)
   expect card(tab) == "10:12 AM" and calls(tab).size == 2
 }
 
 test "a double tap puts off one prompt, and each comes back at its own time" {
   set_time_limit(120s)
-  tab = open_day(second: (10, 30))
-  wait_till(10, 31)
+  tab = open_fixed_day(second: (10, 30))
+  wait_past(10, 31)
   tab.click(later)
   tab.click(each(later, "Meetings"))
   expect card(tab) == "10:12 AM"
-  wait_till(10, 33)
+  wait_past(10, 33)
   tab.click(later)
-  wait_till(11, 0)
+  wait_past(11, 0)
   expect card(tab) == "" and calls(tab).size == 2
-  wait_till(11, 1)
+  wait_past(11, 1)
   expect card(tab) == "10:30 AM" and not more_waiting(tab) and calls(tab)[2..] == ["10:30 AM."]
   tab.click("Meetings")
-  wait_till(11, 2)
+  wait_past(11, 2)
   expect card(tab) == ""
-  wait_till(11, 3)
+  wait_past(11, 3)
   expect card(tab) == "10:12 AM" and calls(tab)[2..] == ["10:30 AM.", "10:12 AM."]
 }
 
 test "another tab still shows the prompt, and can answer it" {
   tab = put_off_first()
   other = open_tab("/")
-  wait_till(10, 20)
+  wait_past(10, 20)
   other.click("Meetings")
   expect first_row(tab) == ["10:12 AM", "Meetings", "Late", "Undo"]
-  wait_till(10, 44)
+  wait_past(10, 44)
   expect card(tab) == "" and calls(tab).size == 1
 }
 
@@ -167,7 +167,7 @@ test "a tab that missed another's answer doesn't call for that prompt" {
 }
 
 test "a tab makes no first call for a prompt that was answered while it was frozen" {
-  tab = open_day()
+  tab = open_fixed_day()
   wait_until(today_at(10, 12) - 1s)
   var diary = saved_diary(tab)
   diary.answer(date_of("2027-03-01"), 0, :doing(3), today_at(10, 12))
@@ -182,7 +182,7 @@ test "an answer that couldn't be saved still stands, and isn't called for" {
   wait(1s)
   tab.set_storage_full(true)
   tab.click("Meetings")
-  wait_till(11, 30)
+  wait_past(11, 30)
   expect calls(tab) == ["10:12 AM.", "11:30 AM."] and first_row(tab)[1] == "Meetings"
 }
 
@@ -191,21 +191,21 @@ test "undoing another tab's answer shows the prompt at once" {
   open_tab("/").click("Meetings")
   tab.click("Undo 10:12 AM")
   expect card(tab) == "10:12 AM" and first_row(tab)[1] == "No answer"
-  wait_till(10, 44)
+  wait_past(10, 44)
   expect calls(tab).size == 1
 }
 
 test "a reload shows the prompt at once, with no call then or later" {
   tab = put_off_first()
-  wait_till(10, 20)
+  wait_past(10, 20)
   tab.reload()
   expect card(tab) == "10:12 AM"
-  wait_till(10, 44)
+  wait_past(10, 44)
   expect calls(tab).size == 1
 }
 
 test "the thirty minutes run from the press, and not from the page's last tick" {
-  tab = open_day()
+  tab = open_fixed_day()
   wait_until(today_at(10, 13) + 20s)
   tab.click(later)
   wait_until(today_at(10, 43) + 19s)
@@ -216,8 +216,8 @@ test "the thirty minutes run from the press, and not from the page's last tick" 
 
 // Leaves the first prompt alone on the card, nearly an hour and a half after it came.
 fn open_at_last_chance() -> BrowserTab {
-  tab = open_day()
-  wait_till(11, 31)
+  tab = open_fixed_day()
+  wait_past(11, 31)
   tab.click("Analysis")
   wait_until(today_at(11, 41) - 1s)
   tab
@@ -226,7 +226,7 @@ fn open_at_last_chance() -> BrowserTab {
 test "a prompt that's put off at the last chance is back in time to be answered" {
   tab = open_at_last_chance()
   tab.click(later)
-  wait_till(12, 11)
+  wait_past(12, 11)
   expect tab.is_disabled(later)
   tab.click("Meetings")
   expect first_row(tab)[..3] == ["10:12 AM", "Meetings", "Late"]
@@ -253,7 +253,7 @@ fn open_example(tab: BrowserTab) {
 
 test "the example goes by its own clock, and leaves the saved diary alone" {
   set_time_limit(120s)
-  tab = open_day()
+  tab = open_fixed_day()
   before = saved_diary(tab)
   open_example(tab)
   expect card(tab) == "2:14 PM"
@@ -270,16 +270,16 @@ test "a real prompt comes back by the real clock, behind the example" {
   tab = put_off_first()
   open_example(tab)
   tab.click("Skip to the next prompt")
-  wait_till(10, 42)
+  wait_past(10, 42)
   expect not tab.is_visible("Your own diary has a prompt waiting.") and calls(tab).size == 1
-  wait_till(10, 43)
+  wait_past(10, 43)
   expect tab.is_visible("Your own diary has a prompt waiting.") and calls(tab).size == 2
   expect tab.title() == asking_back
 }
 
 test "a skip overnight in the example stops for a prompt that was put off" {
   set_time_limit(120s)
-  tab = open_day()
+  tab = open_fixed_day()
   open_example(tab)
   for _ in 0..2 { tab.click("Skip to the next prompt") }
   last = card(tab)
@@ -292,7 +292,7 @@ test "a skip overnight in the example stops for a prompt that was put off" {
 
 test "Answer works in the example, and a new example has nothing put off" {
   set_time_limit(120s)
-  tab = open_day()
+  tab = open_fixed_day()
   open_example(tab)
   tab.click(later)
   tab.click("Answer 2:14 PM")
@@ -306,10 +306,7 @@ test "Answer works in the example, and a new example has nothing put off" {
 
 // It's 4:54 PM, and the day's last prompt is a minute away. The one before it has been answered.
 fn open_before_last() -> BrowserTab {
-  tab = set_up_day(last: (16, 55))
-  wait_till(16, 54)
-  tab.visit("/")
-  if tab.is_visible("Notify me") { tab.click("Notify me") }
+  tab = open_fixed_day(last: (16, 55), at: (16, 54))
   tab.click("Analysis")
   wait(1s)
   tab
@@ -319,14 +316,14 @@ fn quiet_text(tab: BrowserTab) -> List<Text> { tab.texts(css(".quiet hgroup > *"
 
 test "a prompt that's due back after hours keeps the tab open, and asks about its own moment" {
   tab = open_before_last()
-  wait_till(16, 56)
+  wait_past(16, 56)
   expect tab.title() == asking
   expect tab.browser_messages() == ["What are you doing?: Chance picked 4:55 PM."]
   tab.click(later)
-  wait_till(17, 1)
+  wait_past(17, 1)
   expect quiet_text(tab)
     == ["Keep this tab open", "A prompt that you put off is due back at 5:26 PM."]
-  wait_till(17, 27)
+  wait_past(17, 27)
   expect tab.title() == "● What were you doing at 4:55 PM?"
   expect tab.browser_messages()[1..] == ["What were you doing at 4:55 PM?: Chance picked 4:55 PM."]
   tab.click("Meetings")
@@ -342,10 +339,7 @@ test "whatever is put off, the page asks as the card does, and says when to keep
   steps: Steps,
 ) {
   set_time_limit(120s)
-  tab = set_up_day(last: (16, 55))
-  wait_till(16, 54)
-  tab.visit("/")
-  if tab.is_visible("Notify me") { tab.click("Notify me") }
+  tab = open_fixed_day(last: (16, 55), at: (16, 54))
   for step in [Step.pass(2)] + steps {
     before = tab.browser_messages().size
     match step {
@@ -374,15 +368,15 @@ test "whatever is put off, the page asks as the card does, and says when to keep
 }
 
 test "the key 0 answers Not at work" {
-  tab = open_day()
-  wait_till(10, 13)
+  tab = open_fixed_day()
+  wait_past(10, 13)
   tab.press("0")
   expect first_row(tab) == ["10:12 AM", "Not at work", "Answered", "Undo"]
 }
 
 test "Can't remember only quiets its own tab, until a reload, and brings no second call" {
-  tab = open_day()
-  wait_till(10, 20)
+  tab = open_fixed_day()
+  wait_past(10, 20)
   tab.click("Can't remember")
   expect tab.title() == "Today · Random Moment"
   expect first_row(tab) == ["10:12 AM", "No answer", "Waiting", "Answer"]
@@ -395,11 +389,11 @@ test "Can't remember only quiets its own tab, until a reload, and brings no seco
 
 test "a key answers the example's prompt by its list, while the title asks about one's own" {
   set_time_limit(120s)
-  tab = open_day()
+  tab = open_fixed_day()
   open_example(tab)
   tab.click("Settings")
   tab.click("Retire Meetings")
-  wait_till(10, 13)
+  wait_past(10, 13)
   expect tab.title() == asking and card(tab) == "2:14 PM"
   tab.press("1")
   expect card(tab) == ""
@@ -413,14 +407,14 @@ test "a key answers the example's prompt by its list, while the title asks about
 
 test "the prompts that are due back after hours are listed in the order that they'll return" {
   set_time_limit(120s)
-  tab = open_day(fifth: (15, 35), last: (16, 55))
-  wait_till(16, 56)
+  tab = open_fixed_day(fifth: (15, 35), last: (16, 55))
+  wait_past(16, 56)
   expect card(tab) == "4:55 PM"
   tab.click(later)
-  wait_till(16, 58)
+  wait_past(16, 58)
   expect card(tab) == "3:35 PM"
   tab.click(later)
-  wait_till(17, 1)
+  wait_past(17, 1)
   expect quiet_text(tab) == [
     "Keep this tab open",
     "A prompt that you put off is due back at 5:26 PM.",

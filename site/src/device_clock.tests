@@ -5,7 +5,9 @@ import test_tabs { BrowserTab, open_tab, wait }
 import ./speaker { FakeSpeaker, Speaker }
 import ./testing/browsing { clock_time, saved_diary, todays_moments }
 import ./testing/diaries { date_of }
-import ./testing/fixed_day { calls, card, later, open_day, set_up_day, today_at, wait_till }
+import ./testing/fixed_day {
+  calls, card, fixed_time_texts, fixed_times, later, open_fixed_day, today_at, wait_past,
+}
 
 with test_tabs
 with Intl = messages.English { offset: 0s }
@@ -18,11 +20,8 @@ WrongClock is DeviceClock {
   fn now(self) -> Moment { Clock.now() + @error }
 }
 
-const prompts = [(10, 12), (11, 30), (12, 55), (14, 0), (15, 0), (16, 0)]
-
-const times: List<Text> = [
-  "10:12 AM.", "11:30 AM.", "12:55 PM.", "2:00 PM.", "3:00 PM.", "4:00 PM.",
-]
+// What `calls` gives once each of the day's prompts has had one.
+fn all_calls() -> List<Text> { fixed_time_texts().map(time => "{time}.") }
 
 fn look_at(tab: BrowserTab, error: Duration) {
   DeviceClock.error = error
@@ -32,31 +31,40 @@ fn look_at(tab: BrowserTab, error: Duration) {
 
 // A provider's clock only moves at the end of a wait, so the page finds out at its next tick.
 fn tick_at(hour: Int, minute: Int) {
-  wait_till(hour, minute)
+  wait_past(hour, minute)
   wait(31s)
 }
 
 fn expect_one_call_each(tab: BrowserTab) {
   (notified, heard) = (calls(tab).size, Speaker.heard)
-  for index, (hour, minute) in prompts {
+  for index, (hour, minute) in fixed_times {
     tick_at(hour, minute - 1)
-    expect calls(tab)[notified..] == times[..index] and Speaker.heard == heard + index
+    expect calls(tab)[notified..] == all_calls()[..index] and Speaker.heard == heard + index
     tick_at(hour, minute)
-    expect calls(tab)[notified..] == times[..=index] and Speaker.heard == heard + index + 1
+    expect calls(tab)[notified..] == all_calls()[..=index] and Speaker.heard == heard + index + 1
   }
+}
+
+// Both leave it 9:30, with a clock that says 3:30 PM.
+fn open_while_fast() -> BrowserTab {
+  DeviceClock.error = 6h
+  open_fixed_day(has_chime: true, at: (9, 30))
+}
+
+fn make_fast_while_open() -> BrowserTab {
+  tab = open_fixed_day(has_chime: true)
+  wait_past(9, 30)
+  look_at(tab, 6h)
+  tab
 }
 
 test "once a fast clock is put right, each prompt has one call when it comes" {
   set_time_limit(120s)
-  tab = set_up_day(has_chime: true)
   meanwhile = each("look", "open", later, "Can't remember")
-  if meanwhile != "open" { tab.visit("/") }
-  wait_till(9, 30)
-  DeviceClock.error = 6h
-  if meanwhile == "open" { tab.visit("/") } else { look_at(tab, 6h) }
+  tab = if meanwhile == "open" { open_while_fast() } else { make_fast_while_open() }
   expect card(tab) == "3:00 PM"
   if meanwhile is not "look" | "open" { tab.click(meanwhile) }
-  wait_till(9, 31)
+  wait_past(9, 31)
   DeviceClock.error = 0s
   expect_one_call_each(tab)
 
@@ -71,8 +79,8 @@ test "once a fast clock is put right, each prompt has one call when it comes" {
 
 test "two prompts that come while a hidden tab's timer is held back each have a call" {
   set_time_limit(120s)
-  tab = open_day(second: (10, 20), has_chime: true)
-  wait_till(10, 11)
+  tab = open_fixed_day(second: (10, 20), has_chime: true)
+  wait_past(10, 11)
   look_at(tab, 10m)
   expect calls(tab) == ["10:12 AM.", "10:20 AM."] and Speaker.heard == 2
 }
@@ -89,9 +97,8 @@ test "however the clock is set, a prompt has one call each time that it comes un
   steps: Steps,
 ) {
   set_time_limit(120s)
-  tab = set_up_day(has_chime: true)
   DeviceClock.error = error_for(opened)
-  tab.visit("/")
+  tab = open_fixed_day(has_chime: true)
   moments = todays_moments(tab)
   var is_owed = moments.map(at => at > DeviceClock.now()), expected = List<Text>()
   for step in steps {
@@ -113,7 +120,7 @@ test "however the clock is set, a prompt has one call each time that it comes un
         is_owed[index] = false
       } else if is_owed[index] and now - prompt.at <= 2h {
         is_owed[index] = false
-        expected.push(times[index])
+        expected.push(all_calls()[index])
       }
     }
 

@@ -1,10 +1,10 @@
 // Two tabs, and a browser whose storage fills up.
 import messages
-import test_tabs { BrowserTab, css, open_tab, wait }
+import test_tabs { BrowserTab, css, open_blank_tab, open_tab, wait }
 import ./rules/prompt { Reply }
 import ./testing/browsing { saved_diary }
 import ./testing/diaries { date_of }
-import ./testing/fixed_day { calls, later, open_day, set_up_day, wait_till }
+import ./testing/fixed_day { calls, fixed_time_texts, later, open_fixed_day, wait_past }
 import ./testing/people { add_files, ann, ben, cat, file_of, open_team, people_in }
 
 with test_tabs
@@ -26,9 +26,9 @@ fn set_full(tabs: [BrowserTab], is_full: Bool) {
 
 test "once there's room, a tab whose save failed follows the other, and saves again" {
   set_time_limit(120s)
-  first = open_day()
+  first = open_fixed_day()
   second = open_tab("/")
-  wait_till(10, 13)
+  wait_past(10, 13)
   set_full([first, second], true)
   first.click("Meetings")
   expect blames_storage(first)
@@ -36,15 +36,15 @@ test "once there's room, a tab whose save failed follows the other, and saves ag
   // Room that's made this late leaves the first tab no time to save before the second does.
   is_late = each(false, true)
   set_full([first, second], is_late)
-  wait_till(11, 31)
+  wait_past(11, 31)
   first.click(later)
-  wait_till(11, 35)
+  wait_past(11, 35)
   set_full([first, second], false)
   second.click("Analysis")
   before = calls(first)
-  wait_till(12, 2)
+  wait_past(12, 2)
   expect calls(first) == before and tells_of_loss(first) == is_late
-  wait_till(12, 56)
+  wait_past(12, 56)
   first.click("Break")
   expect not blames_storage(first) and tells_of_loss(first) == is_late
   first.reload()
@@ -69,15 +69,12 @@ type Which = Int where 0 <= it <= 1
 type Step = fill | make_room | answer(tab: Which) | pass_a_minute
 type Steps = List<Step> where it.size <= 9
 
-const times = ["10:12 AM", "11:30 AM", "12:55 PM", "2:00 PM", "3:00 PM", "4:00 PM"]
-
 // It's the evening, so each prompt has been missed, and can be answered "Not at work".
 test "no answer is lost unless its tab says so, and each is saved if there's room" (steps: Steps) {
   set_time_limit(120s)
-  first = set_up_day()
-  wait_till(20, 0)
-  first.visit("/")
+  first = open_fixed_day(at: (20, 0))
   tabs = [first, open_tab("/")]
+  times = fixed_time_texts()
   var is_full = false, given_in = List<Which>(), saved = List<Size>()
   for step in steps {
     match step {
@@ -113,8 +110,8 @@ test "no answer is lost unless its tab says so, and each is saved if there's roo
 }
 
 test "a loss is reported until that's dismissed" {
-  first = open_day()
-  wait_till(10, 13)
+  first = open_fixed_day()
+  wait_past(10, 13)
   first.set_storage_full(true)
   first.click("Meetings")
   first.set_storage_full(false)
@@ -128,8 +125,9 @@ test "a loss is reported until that's dismissed" {
 
 test "a day that a tab drew and couldn't save is no loss" {
   set_time_limit(120s)
-  late = set_up_day()
+  open_fixed_day().close()
   wait(24h)
+  late = open_blank_tab()
   late.set_storage_full(true)
   late.visit("/")
   expect blames_storage(late)
@@ -143,8 +141,8 @@ test "a day that a tab drew and couldn't save is no loss" {
 }
 
 test "a tab whose save failed doesn't write over a diary that it can't read" {
-  tab = open_day()
-  wait_till(10, 13)
+  tab = open_fixed_day()
+  wait_past(10, 13)
   tab.set_storage_full(true)
   tab.click("Meetings")
   tab.set_storage_full(false)

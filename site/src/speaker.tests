@@ -2,7 +2,7 @@ import messages
 import test_tabs { BrowserTab, becomes_true, css }
 import ./screens/frame { Screen }
 import ./testing/browsing { todays_moments, wait_until }
-import ./testing/fixed_day { card, set_up_day, wait_till }
+import ./testing/fixed_day { card, open_fixed_day, wait_past }
 
 with test_tabs
 with Intl = messages.English { offset: 0s }
@@ -30,7 +30,7 @@ fn asks_for_click(tab: BrowserTab) -> Bool { tab.count(css(".silent", showing: "
 test "every screen asks for a click while the browser holds the chime back" {
   set_time_limit(120s)
   has_chime = each(true, false)
-  tab = set_up_day(has_chime: has_chime)
+  tab = open_fixed_day(has_chime: has_chime)
   for screen in Screen.all {
     tab.visit("/?screen={screen.name}")
     expect asks_for_click(tab) == has_chime
@@ -39,10 +39,8 @@ test "every screen asks for a click while the browser holds the chime back" {
 
 test "the tap or key that answers a prompt also lets the chime play" {
   set_time_limit(120s)
-  tab = set_up_day(has_chime: true)
-  wait_till(10, 11)
-  tab.visit("/")
-  wait_till(10, 13)
+  tab = open_fixed_day(has_chime: true, at: (10, 11))
+  wait_past(10, 13)
   expect card(tab) == "10:12 AM" and asks_for_click(tab)
   match each("click", "tap", "key") {
     "click" => tab.click("Meetings")
@@ -55,15 +53,13 @@ test "the tap or key that answers a prompt also lets the chime play" {
 }
 
 test "the prompt after that tap chimes" with Speaker = FakeSpeaker { is_clicked: false } {
-  tab = set_up_day(has_chime: true)
-  wait_till(10, 11)
-  tab.visit("/")
-  wait_till(10, 13)
+  tab = open_fixed_day(has_chime: true, at: (10, 11))
+  wait_past(10, 13)
   Speaker.is_clicked = true
   tab.click("Meetings")
-  wait_till(11, 29)
+  wait_past(11, 29)
   expect Speaker.heard == 0
-  wait_till(11, 31)
+  wait_past(11, 31)
   expect Speaker.heard == 1
 }
 
@@ -73,7 +69,7 @@ type Steps = List<Step> where it.size <= 6
 test "a prompt chimes unless the switch is off or the page asks for a click" (steps: Steps)
     with Speaker = FakeSpeaker { is_clicked: false } {
   set_time_limit(120s)
-  tab = set_up_day(has_chime: true)
+  tab = open_fixed_day(has_chime: true)
   tab.visit("/?screen=settings")
   for step in steps {
     match step {

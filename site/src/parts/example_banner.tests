@@ -4,7 +4,7 @@ import test_tabs { BrowserTab, css }
 import ../screens/frame { Screen }
 import ../speaker { FakeSpeaker, Speaker }
 import ../testing/browsing { start_diary }
-import ../testing/fixed_day { open_day, wait_till }
+import ../testing/fixed_day { open_fixed_day, wait_past }
 
 with test_tabs
 with Intl = messages.English { offset: 0s }
@@ -18,14 +18,14 @@ fn open_example(tab: BrowserTab, screen: Str) {
 
 test "the example can't turn off one's own chime" {
   set_time_limit(120s)
-  tab = open_day(has_chime: true)
+  tab = open_fixed_day(has_chime: true)
   open_example(tab, "Settings")
   if tab.is_visible("Play a chime") { tab.click("Play a chime") }
   tab.click("Leave the example")
   expect tab.is_checked("Play a chime")
   tab.reload()
   expect tab.is_checked("Play a chime")
-  wait_till(10, 13)
+  wait_past(10, 13)
   expect Speaker.heard == 1
 }
 

@@ -1,7 +1,7 @@
 import json
 import messages
 import test_tabs { BrowserTab, css, open_tab, role }
-import ../testing/browsing { open_with, saved_diary }
+import ../testing/browsing { open_on_leave, saved_diary }
 import ../testing/diaries { empty_diary }
 import ../testing/people { add_files, add_texts, ann, ben, cat, file_of, open_team, people_in }
 
@@ -86,7 +86,7 @@ fn own_screens(tab: BrowserTab) -> List<Text> {
 
 test "adding and removing colleagues leaves one's own diary and screens as they were" {
   set_time_limit(120s)
-  tab = open_with(ann(), "Team")
+  tab = open_on_leave(ann(), "Team")
   (diary, screens) = (saved_diary(tab), own_screens(tab))
   tab.click("Team")
   add_files(tab, [file_of("Ann", ann()), file_of("Ben", ben()), file_of("Cat", cat())])

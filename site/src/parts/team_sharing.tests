@@ -1,7 +1,7 @@
 import messages
 import test_tabs { BrowserTab, css, open_tab, role }
 import ../rules/question { Question }
-import ../testing/browsing { open_that_evening, open_with, saved_diary, toggle_days }
+import ../testing/browsing { open_on_leave, open_that_evening, saved_diary, toggle_days }
 import ../testing/people { add_weekdays, ann, steady_diary }
 
 with test_tabs
@@ -38,7 +38,7 @@ test "a team file has finished months, and none of the notes, the questions or t
 
 test "a diary with no finished month that's long enough makes no file, and says why" {
   set_time_limit(120s)
-  tab = open_with(steady_diary(1, "333000", first: "2027-02-23"), "Team")
+  tab = open_on_leave(steady_diary(1, "333000", first: "2027-02-23"), "Team")
   expect tab.texts(css(".no-file"))
     == ["There's no team file yet. It takes a month that's over, with answers on at least 5 days."]
   expect not tab.is_visible("Download my team file")
@@ -61,7 +61,7 @@ test "the example makes no file, and says why" {
 
 test "a name has 1 to 30 letters" {
   set_time_limit(120s)
-  tab = open_with(ann(), "Team")
+  tab = open_on_leave(ann(), "Team")
   for name in ["", "  ", "é".repeat(31)] {
     download_as(tab, name)
     expect tab.texts(role(:alert)) == ["Give a name of 1 to 30 letters."]

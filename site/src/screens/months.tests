@@ -2,7 +2,7 @@ import json
 import messages
 import test_tabs { BrowserTab, css }
 import ../rules/diary { Diary }
-import ../testing/browsing { fits_its_cell, open_that_evening, open_with, toggle_days }
+import ../testing/browsing { fits_its_cell, open_on_leave, open_that_evening, toggle_days }
 import ../testing/diaries { add_days, add_usual_days, date_of, empty_diary, usual_diary }
 
 with test_tabs
@@ -23,7 +23,7 @@ fn three_months() -> Diary {
 
 test "only the changes that clear their margin are announced" {
   set_time_limit(120s)
-  tab = open_with(three_months(), "Months")
+  tab = open_on_leave(three_months(), "Months")
   expect tab.texts(css(".finding")) == ["2 real changes from January 2027 to February 2027"]
   expect tab.texts(css(".news li")) == [
     "Analysis rose by 25 points give or take 16, from 25% to 50%",
@@ -42,7 +42,7 @@ test "only the changes that clear their margin are announced" {
 
 test "the small charts join two months only where the change is real" {
   set_time_limit(120s)
-  tab = open_with(three_months(), "Months")
+  tab = open_on_leave(three_months(), "Months")
   expect tab.attribute(css("figure.tint-0 svg"), "aria-label")
     == "December 25% ± 8, January 25% ± 8, February 50% ± 8"
   expect tab.count(css("line.step")) == 2
@@ -57,7 +57,7 @@ test "the small charts join two months only where the change is real" {
 
 test "the months can be chosen in either order, and have to differ" {
   set_time_limit(120s)
-  tab = open_with(three_months(), "Months")
+  tab = open_on_leave(three_months(), "Months")
   tab.type("The other month", "January 2027")
   expect tab.is_visible("Choose two different months.")
   tab.type("The other month", "December 2026")
@@ -70,7 +70,7 @@ test "a difference that the missed prompts could explain isn't announced" {
   var diary = empty_diary()
   add_days(edit diary, "2027-01-01", List.filled(20, "00112233xx"[..]))
   add_days(edit diary, "2027-02-01", List.filled(20, "00001123"[..]))
-  tab = open_with(diary, "Months")
+  tab = open_on_leave(diary, "Months")
   expect tab.texts(css(".finding")) == ["No change to report from January 2027 to February 2027"]
   expect tab.texts(css(".difference"))[0] == "+25 ± 16"
   expect tab.texts(css("td .badge"))[0] == "Misses could explain it"
@@ -86,7 +86,7 @@ test "a change to the list of activities is pointed out" {
   set_time_limit(120s)
   var diary = three_months()
   diary.add_activity("Training", time.Date { year: 2027, month: 2, day: 28 }.start_of_day())
-  tab = open_with(diary, "Months")
+  tab = open_on_leave(diary, "Months")
   warning = css("section:has(.finding) .alert")
   expect tab.has_text(warning, "Your list of activities changed")
   tab.type("The other month", "December 2026")
@@ -97,7 +97,7 @@ test "a month of missed prompts doesn't count as a second month" {
   set_time_limit(120s)
   var diary = empty_diary()
   add_days(edit diary, "2027-01-25", List.filled(5, "0123"[..]) + List.filled(5, "xxxx"[..]))
-  tab = open_with(diary, "Months")
+  tab = open_on_leave(diary, "Months")
   expect tab.is_visible("This takes two months") and left_out(tab).is_empty()
 }
 
@@ -111,7 +111,7 @@ test "a chart's line comes with a warning if the list of activities changed alon
     add_days(edit diary, first, List.filled(20, "00008888"[..]))
   }
 
-  tab = open_with(diary, "Months")
+  tab = open_on_leave(diary, "Months")
   expect tab.count(css("line.step")) == 2
   expect tab.has_text(css("section:has(.trends)"), "Your list of activities changed")
 }
@@ -134,7 +134,7 @@ test "the charts warn of a change to the list just when it's in the months that 
     ("2027-02-01", 0),
   )
   diary.set_offered(7, false, date_of(changed).start_of_day())
-  expect open_with(diary, "Months").count(css("section:has(.trends) .alert")) == warnings
+  expect open_on_leave(diary, "Months").count(css("section:has(.trends) .alert")) == warnings
 }
 
 // Analysis gives way to data cleaning in the last of these months.
@@ -151,14 +151,14 @@ fn shift_in_last_of(months: [Str]) -> Diary {
 
 test "a backup that another tab restores is compared by its own months" {
   set_time_limit(120s)
-  tab = open_with(shift_in_last_of(["2027-01", "2027-02"]), "Months")
+  tab = open_on_leave(shift_in_last_of(["2027-01", "2027-02"]), "Months")
   tab.store(:local, "diary", json.encode(shift_in_last_of(["2026-10", "2026-11"])))
   expect tab.texts(css(".finding")) == ["2 real changes from October 2026 to November 2026"]
 }
 
 test "however the diary's months change, Months shows what a fresh tab would" {
   set_time_limit(120s)
-  tab = open_with(shift_in_last_of(["2026-11", "2026-12", "2027-01"]), "Months")
+  tab = open_on_leave(shift_in_last_of(["2026-11", "2026-12", "2027-01"]), "Months")
   months =
     each("2026-11", "2026-11 2026-12", "2026-10 2026-11 2026-12", "2026-09 2026-10 2026-12 2027-02")
   tab.store(:local, "diary", json.encode(shift_in_last_of(months.split(' ').list())))
@@ -261,7 +261,7 @@ test "the months on each side of a short one are compared with each other" {
   var diary = usual_diary("2026-12-01", "2026-12-31")
   add_usual_days(edit diary, "2027-01-04", "2027-01-04")
   add_usual_days(edit diary, "2027-02-01", "2027-02-26")
-  tab = open_with(diary, "Months")
+  tab = open_on_leave(diary, "Months")
   expect tab.texts(css(".finding")) == ["No change to report from December 2026 to February 2027"]
   expect chart_points(tab) == 2 and tab.count(css("line.step")) == 0
   tab.type("One month", "February 2027")
@@ -272,7 +272,7 @@ test "the widest difference fits in its column" {
   set_time_limit(120s)
   var diary = empty_diary()
   add_days(edit diary, "2027-01-29", ["0", "3"])
-  tab = open_with(diary, "Months")
+  tab = open_on_leave(diary, "Months")
   toggle_days(tab, ["Tue", "Wed", "Thu", "Fri"], "Months")
   expect fits_its_cell(tab, ".difference", "+100 ± 138")
   expect fits_its_cell(tab, ".before", "100%") and fits_its_cell(tab, ".after", "100%")

@@ -3,9 +3,10 @@ import messages
 import test_tabs { BrowserTab, css }
 import time
 import ../rules/diary { Diary }
-import ../testing/browsing { open_days, open_that_evening, open_with, saved_diary, toggle_days }
+import ../testing/browsing { open_on_leave, open_that_evening, saved_diary, toggle_days }
 import ../testing/diaries {
-  add_days, add_usual_days, day_off, empty_diary, part_time_weeks, repeated, usual_diary,
+  add_days, add_usual_days, day_off, diary_with, empty_diary, part_time_weeks, repeated,
+  usual_diary,
 }
 
 with test_tabs
@@ -16,7 +17,7 @@ with Intl = messages.English { offset: 0s }
 fn february(letters: Str = "0012") -> BrowserTab {
   var diary = empty_diary()
   add_days(edit diary, "2027-02-01", List.filled(20, letters))
-  open_with(diary, "Questions", prompts: 4)
+  open_on_leave(diary, "Questions", prompts: 4)
 }
 
 fn answer(tab: BrowserTab) -> List<Text> { tab.texts(css(".asker .words p")) }
@@ -59,7 +60,7 @@ test "a change since a month is only announced beyond its margin" {
   var diary = empty_diary()
   add_days(edit diary, "2027-01-01", List.filled(20, "00112233"[..]))
   add_days(edit diary, "2027-02-01", List.filled(20, "00002223"[..]))
-  tab = open_with(diary, "Questions")
+  tab = open_on_leave(diary, "Questions")
   tab.click("Change")
   tab.type("Month", "January 2027")
   expect answer(tab)[..2]
@@ -105,7 +106,7 @@ test "a question about a change has the margin that Months gives, with fewer act
 
   add_days(edit diary, "2027-01-01", List.filled(20, "00112233"[..]))
   add_days(edit diary, "2027-02-01", List.filled(20, "00002223"[..]))
-  tab = open_with(diary, "Questions")
+  tab = open_on_leave(diary, "Questions")
   tab.click("Change")
   tab.type("Month", "January 2027")
   expect answer(tab)[1] == "So far it's 50% against 25%, a difference of +25 ± 14."
@@ -114,7 +115,7 @@ test "a question about a change has the margin that Months gives, with fewer act
 }
 
 fn meetings_within_4(days: [Str]) -> BrowserTab {
-  tab = open_days(days, "Questions")
+  tab = open_on_leave(diary_with(days), "Questions", prompts: 8)
   tab.click("Precision")
   tab.type("Activity", "Meetings")
   tab.type("Points", "4")
@@ -227,7 +228,7 @@ test "a month that's too short isn't offered, and a question about it stays kept
 
 test "with no month to offer, a question about a change says what a month needs" {
   set_time_limit(120s)
-  tab = open_with(usual_diary("2027-02-23", "2027-02-26"), "Questions")
+  tab = open_on_leave(usual_diary("2027-02-23", "2027-02-26"), "Questions")
   tab.click("Change")
   expect offered_months(tab) == ["a month"]
   expect tab.is_visible("This needs a month that has ended, with answers on at least 5 days.")
@@ -235,14 +236,14 @@ test "with no month to offer, a question about a change says what a month needs"
 
 test "a week of one working day needs one day" {
   set_time_limit(120s)
-  tab = open_days(["xx--"], "Questions")
+  tab = open_on_leave(diary_with(["xx--"]), "Questions", prompts: 8)
   toggle_days(tab, ["Tue", "Wed", "Thu", "Fri"], "Questions")
   expect answer(tab) == ["Too early to say", "This needs answers on at least 1 day."]
 }
 
 test "a month that another tab's new hours make too short doesn't stay chosen" {
   set_time_limit(120s)
-  tab = open_with(usual_diary("2026-12-01", "2027-01-06"), "Questions")
+  tab = open_on_leave(usual_diary("2026-12-01", "2027-01-06"), "Questions")
   five_day_diary = saved_diary(tab)
   toggle_days(tab, ["Thu", "Fri"], "Questions")
   tab.click("Change")
@@ -254,7 +255,7 @@ test "a month that another tab's new hours make too short doesn't stay chosen" {
 fn meetings_doubled() -> BrowserTab {
   var diary = empty_diary()
   add_days(edit diary, "2027-01-25", repeated(5, "300000") + repeated(20, "330000"))
-  tab = open_with(diary, "Questions")
+  tab = open_on_leave(diary, "Questions")
   tab.type("Activity", "Meetings")
   tab
 }

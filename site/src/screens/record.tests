@@ -1,7 +1,7 @@
 import csv
 import messages
 import test_tabs { BrowserTab, css }
-import ../testing/browsing { open_with }
+import ../testing/browsing { open_on_leave }
 import ../testing/diaries { add_days, empty_diary }
 
 with test_tabs
@@ -11,7 +11,7 @@ fn short_record() -> BrowserTab {
   var diary = empty_diary()
   add_days(edit diary, "2027-02-25", ["0d", "2x-"])
   diary.volunteer(5, "=SUM(A1), said the caller", Clock.now() - 1h)
-  open_with(diary, "Record")
+  open_on_leave(diary, "Record")
 }
 
 test "every prompt is listed with its weight, newest first, and the notes are listed apart" {

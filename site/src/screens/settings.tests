@@ -3,7 +3,7 @@ import messages
 import test_tabs { BrowserTab, css, open_tab, role, wait }
 import time
 import ../testing/browsing { saved_diary, start_diary, todays_moments, wait_until }
-import ../testing/fixed_day { open_day, wait_till }
+import ../testing/fixed_day { open_fixed_day, wait_past }
 
 with test_tabs
 
@@ -110,7 +110,7 @@ test "a tenth activity is refused until another is retired, and the ninth has th
     with Intl = messages.English { offset: 0s } {
   set_time_limit(120s)
   no_room = "A prompt has room for nine activities. Retire one first."
-  tab = open_day()
+  tab = open_fixed_day()
   tab.click("Settings")
   for name in ["Training", "Travel"] {
     tab.type("New activity", name)
@@ -125,7 +125,7 @@ test "a tenth activity is refused until another is retired, and the ninth has th
   tab.click("Bring back Enquiries")
   expect tab.texts(role(:alert)) == [no_room] and tab.is_visible("Bring back Enquiries")
   tab.click("Today")
-  wait_till(10, 13)
+  wait_past(10, 13)
   tab.press("9")
   expect tab.texts(css(".asked .activity")) == ["Travel"]
 }

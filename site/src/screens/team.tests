@@ -4,7 +4,7 @@ import test_tabs { BrowserTab, css, open_tab }
 import time
 import ../rules/schedule { Schedule }
 import ../rules/team_file { TeamFile }
-import ../testing/browsing { fits_its_cell, open_with, table_rows }
+import ../testing/browsing { fits_its_cell, open_on_leave, table_rows }
 import ../testing/diaries { date_of }
 import ../testing/people {
   add_files, add_texts, add_weekdays, ann, ben, cat, file_of, mornings, open_team, people_in,
@@ -36,13 +36,13 @@ fn headcounts(tab: BrowserTab) -> List<Text> { tab.texts(css(".headcount")) }
 
 test "an empty team has no figures, though one's own diary has" {
   set_time_limit(120s)
-  tab = open_with(ann(), "Team")
+  tab = open_on_leave(ann(), "Team")
   expect tab.is_visible("Nobody is here yet") and tab.count(css(".share")) == 0
 }
 
 test "one person's figures are their own" {
   set_time_limit(120s)
-  tab = open_with(ann(), "Week")
+  tab = open_on_leave(ann(), "Week")
   tab.type("Period", "February 2027")
   own = tab.texts(css(".share"))
   tab.click("Months")
@@ -161,7 +161,7 @@ test "two months that nobody has both of aren't compared" {
 fn ten_people(january: Str) -> BrowserTab {
   var diary = steady_diary(1, january, last: "2027-01-29")
   add_weekdays(edit diary, "2027-02-01", "2027-02-26", "330000")
-  tab = open_with(diary, "Team")
+  tab = open_on_leave(diary, "Team")
   add_files(tab, List.filled_by(10, number => file_of("Person {number}", diary)))
   tab
 }

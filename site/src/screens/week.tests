@@ -2,10 +2,12 @@ import json
 import messages
 import test_tabs { BrowserTab, css, wait }
 import ../testing/browsing {
-  fits_its_cell, open_days, open_that_evening, open_with, saved_diary, start_diary, table_rows,
+  fits_its_cell, open_on_leave, open_that_evening, saved_diary, start_diary, table_rows,
   toggle_days,
 }
-import ../testing/diaries { add_days, day_off, empty_diary, part_time_weeks, repeated, usual_diary }
+import ../testing/diaries {
+  add_days, day_off, diary_with, empty_diary, part_time_weeks, repeated, usual_diary,
+}
 
 with test_tabs
 with Intl = messages.English { offset: 0s }
@@ -30,7 +32,7 @@ fn style_of(tab: BrowserTab, selector: Str) -> Text {
 
 test "the shares allow for a heavily sampled day, and show the reach of a missed prompt" {
   set_time_limit(120s)
-  tab = open_with(uneven_diary(), "Week")
+  tab = open_on_leave(uneven_diary(), "Week")
   expect tab.texts(css("td .activity"))[..3] == ["Analysis", "Meetings", "Data cleaning"]
 
   // The answers are worth 1200² / 163,200 = 8.8 of equal weight.
@@ -43,7 +45,7 @@ test "the shares allow for a heavily sampled day, and show the reach of a missed
 
 test "the drawings match the figures" {
   set_time_limit(120s)
-  tab = open_with(uneven_diary(), "Week")
+  tab = open_on_leave(uneven_diary(), "Week")
 
   // On a scale from 0 to 90, the band runs from 18 to 82, and the hatching from 13 to 87.
   expect tab.is_visible("0 to 90%")
@@ -61,7 +63,7 @@ test "the drawings match the figures" {
 
 test "each dot is at its time of day, and the bar splits the prompts as the counts do" {
   set_time_limit(120s)
-  tab = open_with(uneven_diary(), "Week")
+  tab = open_on_leave(uneven_diary(), "Week")
   day = uneven_diary().days.values()[0]
   hours = (day.prompts[11].at - day.start).float_seconds() / 3600.0
   expect style_of(tab, ".day:first-child .spot:last-child")
@@ -73,7 +75,7 @@ test "each dot is at its time of day, and the bar splits the prompts as the coun
 
 test "the hours are those of the person's own week" {
   set_time_limit(120s)
-  tab = open_with(uneven_diary(), "Settings")
+  tab = open_on_leave(uneven_diary(), "Settings")
   for day in ["Thu", "Fri"] { tab.click(day) }
   tab.click("Save hours")
   tab.click("Week")
@@ -89,7 +91,7 @@ test "the hours are those of the person's own week" {
 test "in a week that isn't whole hours, a range can reach its end and can't pass it" {
   set_time_limit(120s)
   (finish, week, hours) = each(("16:30", "37.5", "34–37.5 h"), ("16:15", "36.3", "33–36.3 h"))
-  tab = open_days(repeated(8, "00000000"), "Settings")
+  tab = open_on_leave(diary_with(repeated(8, "00000000")), "Settings")
   tab.type("Finish", finish)
   tab.click("Save hours")
   tab.click("Week")
@@ -99,7 +101,7 @@ test "in a week that isn't whole hours, a range can reach its end and can't pass
 
 test "free afternoons aren't hours of any activity, and a week off changes nothing" {
   set_time_limit(120s)
-  tab = open_days(part_time_weeks(each(0, 5)), "Week")
+  tab = open_on_leave(diary_with(part_time_weeks(each(0, 5))), "Week")
   expect tab.texts(css(".share"))[..2] == ["50% ± 6", "50% ± 6"]
   expect tab.texts(css(".hours"))[..2] == ["12–16 h", "12–16 h"]
   expect time_away(tab) == ["About 12 of these 40 hours weren't spent at work."]
@@ -108,14 +110,14 @@ test "free afternoons aren't hours of any activity, and a week off changes nothi
 
 test "someone who works whole days is told of no hours away, even after days off" {
   set_time_limit(120s)
-  tab = open_days(repeated(40, "03030303") + repeated(each(0, 5), day_off), "Week")
+  tab = open_on_leave(diary_with(repeated(40, "03030303") + repeated(each(0, 5), day_off)), "Week")
   expect tab.texts(css(".share"))[1] == "50% ± 6" and tab.texts(css(".hours"))[1] == "17–23 h"
   expect time_away(tab).is_empty()
 }
 
 test "a missed prompt is neither time at work nor time away" {
   set_time_limit(120s)
-  tab = open_days(repeated(40, "030-030x"), "Week")
+  tab = open_on_leave(diary_with(repeated(40, "030-030x")), "Week")
   expect tab.texts(css(".share"))[..2] == ["67% ± 7", "33% ± 7"]
   expect tab.texts(css(".hours"))[..2] == ["20–26 h", "9–14 h"]
   expect tab.texts(css(".range"))[..2] == ["57–71%", "29–43%"]
@@ -126,7 +128,7 @@ test "the hours say how far missed prompts could move them" {
   set_time_limit(120s)
 
   // Someone spends every morning in meetings, which is 20 hours, and misses half of its prompts.
-  tab = open_days(repeated(60, "3x3x----"), "Week")
+  tab = open_on_leave(diary_with(repeated(60, "3x3x----")), "Week")
   expect tab.texts(css(".hours"))[0] == "10–16 h"
   expect time_away(tab) == ["About 27 of these 40 hours weren't spent at work."]
   expect tab.texts(css(".time-missed"))
@@ -142,7 +144,7 @@ fn numbers_in(tab: BrowserTab, selector: Str) -> List<Int> {
 test "whatever the missed prompts hid, the true hours are within what the page admits" {
   set_time_limit(120s)
   letters = each("333x", "33xx----", "33x0x-", "3xxxxxx-", "333330--xxxx")
-  tab = open_days(repeated(40, letters), "Week")
+  tab = open_on_leave(diary_with(repeated(40, letters)), "Week")
   leeway = numbers_in(tab, ".time-missed").first() else 0
   [low, high] = numbers_in(tab, ".hours") else panic("there's no range of hours")
   away = numbers_in(tab, ".time-away").first() else 0
@@ -160,7 +162,7 @@ test "whatever the missed prompts hid, the true hours are within what the page a
 
 test "time away weighs more on a lightly sampled day" {
   set_time_limit(120s)
-  tab = open_days(repeated(20, "03--") + repeated(20, "03030303"), "Week")
+  tab = open_on_leave(diary_with(repeated(20, "03--") + repeated(20, "03030303")), "Week")
   expect tab.texts(css(".share"))[1] == "50% ± 8" and tab.texts(css(".hours"))[1] == "12–18 h"
   expect time_away(tab) == ["About 10 of these 40 hours weren't spent at work."]
 }
@@ -168,21 +170,21 @@ test "time away weighs more on a lightly sampled day" {
 test "time away is mentioned from half an hour a week" {
   set_time_limit(120s)
   days = each(10, 11)
-  tab = open_days(repeated(days - 1, "03030303") + ["0303030-"], "Week")
+  tab = open_on_leave(diary_with(repeated(days - 1, "03030303") + ["0303030-"]), "Week")
   expect time_away(tab).join("")
     == if days == 10 { "About 1 of these 40 hours wasn't spent at work." } else { "" }
 }
 
 test "days off alone leave nothing to estimate" {
   set_time_limit(120s)
-  tab = open_days(repeated(5, day_off), "Week")
+  tab = open_on_leave(diary_with(repeated(5, day_off)), "Week")
   expect tab.is_visible("Nothing to estimate yet") and time_away(tab).is_empty()
   expect counts(tab) == ["40", "0", "0"] and few_days(tab).is_empty()
 }
 
 test "a month can be looked at alone" {
   set_time_limit(120s)
-  tab = open_with(uneven_diary(), "Week")
+  tab = open_on_leave(uneven_diary(), "Week")
   tab.type("Period", "February 2027")
   expect tab.texts(css("td .activity"))[..2] == ["Meetings", "Analysis"]
   expect tab.texts(css(".share strong"))[..2] == ["83%", "17%"]
@@ -196,7 +198,7 @@ test "a month can be looked at alone" {
 
 test "volunteered notes change no figure" {
   set_time_limit(120s)
-  tab = open_with(uneven_diary(), "Week")
+  tab = open_on_leave(uneven_diary(), "Week")
   before = tab.texts(css("main"))
   tab.click("Today")
   for _ in 0..3 {
@@ -222,7 +224,7 @@ test "the prompts of days when the page was closed are missed, unless nobody was
 
 test "a day is marked as not at work even if another tab has just marked part of it" {
   set_time_limit(120s)
-  tab = open_days(["xxx"], "Week")
+  tab = open_on_leave(diary_with(["xxx"]), "Week")
   var diary = saved_diary(tab)
   diary.answer(diary.days.keys()[0], 0, :not_at_work, Clock.now())
   tab.store(:local, "diary", json.encode(diary), is_heard: false)
@@ -266,7 +268,7 @@ test "a short month has a warning by itself, and counts in the whole diary" {
 
 test "the warning counts just the days that have an activity" {
   set_time_limit(120s)
-  expect few_days(open_days(["0000", "xxxx", "x-xa", "----", "3", "x-x-"], "Week"))
+  expect few_days(open_on_leave(diary_with(["0000", "xxxx", "x-xa", "----", "3", "x-x-"]), "Week"))
     == ["These answers are from only 3 days, which may not be like your whole week."]
 }
 
@@ -278,24 +280,24 @@ test "the warning goes on the fifth day" {
 
 test "the margin of a share of 100% isn't cut off" {
   set_time_limit(120s)
-  expect fits_its_cell(open_days(["333333"], "Week"), ".share", "100% ± 49")
+  expect fits_its_cell(open_on_leave(diary_with(["333333"]), "Week"), ".share", "100% ± 49")
 }
 
 test "the widest figures of each column fit in it" {
   set_time_limit(120s)
-  tab = open_days(repeated(7, "00000000") + ["0000000x"], "Settings")
+  tab = open_on_leave(diary_with(repeated(7, "00000000") + ["0000000x"]), "Settings")
   tab.type("Finish", "16:30")
   tab.click("Save hours")
   tab.click("Week")
   expect fits_its_cell(tab, ".hours", "34–37.5 h") and fits_its_cell(tab, ".range", "98–100%")
-  expect fits_its_cell(open_days(["3"], "Week"), ".share", "100% ± 95")
+  expect fits_its_cell(open_on_leave(diary_with(["3"]), "Week"), ".share", "100% ± 95")
 }
 
 test "the table can be sorted by name, and each row keeps its own figures" {
   set_time_limit(120s)
   var diary = empty_diary()
   add_days(edit diary, "2027-02-01", repeated(20, "33300x"))
-  tab = open_with(diary, "Week")
+  tab = open_on_leave(diary, "Week")
   expect tab.texts(css("th"))
     == ["Activity", "Share", "0 to 80%", "Of 40 hours", "With misses", "Answers"]
   before = table_rows(tab, "main")
@@ -308,7 +310,7 @@ test "a long diary draws its latest 66 days, and offers its latest ten silent on
   set_time_limit(120s)
   var diary = empty_diary()
   add_days(edit diary, "2026-11-23", repeated(58, "000333") + repeated(12, "xxxxxx"))
-  tab = open_with(diary, "Week")
+  tab = open_on_leave(diary, "Week")
   expect tab.count(css(".field .day")) == 66
   expect tab.has_text(css("main"), "These are the latest 66 days.")
   expect days_offered(tab) == [26, 25, 24, 23, 22, 19, 18, 17, 16, 15].map(day => "February {day}")

@@ -1,11 +1,14 @@
 // Opens, drives and reads the page in its tests. Their clock starts on Monday, March 1, 2027, just
 // after 9:00 UTC.
+//
+// A test gets its tab in one of three ways. `start_diary` begins a diary as a newcomer would.
+// `open_on_leave` opens one that the test has built, as `open_that_evening` does on a later date.
+// fixed_day.tests has the third, for prompts that come at known times.
 import json
 import test_tabs { BrowserTab, css, open_tab, wait }
 import time
 import ../rules/diary { Diary }
 import ../rules/schedule { Schedule, office_hours }
-import ./diaries { add_days, empty_diary }
 
 // The chime is off, since a sound would move the test to Chromium, where waiting for hours is slow.
 pub fn start_diary() -> BrowserTab {
@@ -34,7 +37,7 @@ pub fn clock_time(moment: Moment) -> Text {
 }
 
 // The diary is on leave until tomorrow, so that no prompt of today's disturbs the figures.
-pub fn open_with(take diary: Diary, screen: Str, prompts: Int = 6) -> BrowserTab {
+pub fn open_on_leave(take diary: Diary, screen: Str, prompts: Int = 6) -> BrowserTab {
   diary.set_schedule(Schedule { ..office_hours, prompts }, Clock.now())
   diary.resume_at(Clock.now() + 12h)
   tab = open_tab("/")
@@ -51,7 +54,7 @@ pub fn open_that_evening(take diary: Diary, screen: Str) -> BrowserTab {
   // In Chromium, a wait that comes before the first tab is counted twice.
   open_tab("/").close()
   wait_until(last.start_of_day() + 20h)
-  tab = open_with(diary, screen)
+  tab = open_on_leave(diary, screen)
   expect saved_diary(tab).days == diary.days
   tab
 }
@@ -76,11 +79,4 @@ pub fn table_rows(tab: BrowserTab, section: Str) -> List<Text> {
   cells = tab.texts(css("{section} td:not(.chart)"))
   width = cells.size / tab.count(css("{section} td .activity"))
   cells.chunks(width).map(row => row.join(", "))
-}
-
-// Opens a diary of these days, which begin on a Monday, with eight prompts a day from now on.
-pub fn open_days(days: [Str], screen: Str) -> BrowserTab {
-  var diary = empty_diary()
-  add_days(edit diary, "2026-11-02", days)
-  open_with(diary, screen, prompts: 8)
 }

@@ -35,6 +35,13 @@ pub fn add_usual_days(edit diary: Diary, first: Str, last: Str) {
   add_days(edit diary, first, days)
 }
 
+// A diary of just these days, which begin on a Monday in November.
+pub fn diary_with(days: [Str]) -> Diary {
+  var diary = empty_diary()
+  add_days(edit diary, "2026-11-02", days)
+  diary
+}
+
 pub fn usual_diary(first: Str, last: Str) -> Diary {
   var diary = empty_diary()
   add_usual_days(edit diary, first, last)

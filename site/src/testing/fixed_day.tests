@@ -1,7 +1,7 @@
 // A day whose prompts come at known times, for the tests of answering and calling.
 import json
 import test_tabs { BrowserTab, css, open_blank_tab }
-import ./browsing { wait_until }
+import ./browsing { clock_time, wait_until }
 import ./diaries { date_of, usual_diary }
 
 pub const later = "Ask me in 30 minutes"
@@ -10,21 +10,32 @@ pub fn today_at(hour: Int, minute: Int) -> Moment {
   date_of("2027-03-01").start_of_day() + 1h * hour + 1m * minute
 }
 
-// A wait is rounded down to whole milliseconds, which would leave the clock just short.
-pub fn wait_till(hour: Int, minute: Int) { wait_until(today_at(hour, minute) + 1ms) }
+// Stops a millisecond after that time today. A wait is rounded down to whole milliseconds, which
+// would otherwise leave the clock just short.
+pub fn wait_past(hour: Int, minute: Int) { wait_until(today_at(hour, minute) + 1ms) }
 
-// A tab with no page yet. Its diary has a day of six prompts, which begin at 10:12, after a week of
-// answers. Notifications are allowed.
-pub fn set_up_day(
-  second: (Int, Int) = (11, 30),
-  fifth: (Int, Int) = (15, 0),
-  last: (Int, Int) = (16, 0),
+pub const fixed_times = [(10, 12), (11, 30), (12, 55), (14, 0), (15, 0), (16, 0)]
+
+// Those times as the page writes them.
+pub fn fixed_time_texts() -> List<Text> {
+  fixed_times.map(((hour, minute)) => clock_time(today_at(hour, minute)))
+}
+
+// Opens Today, now or `at` a later time. Its diary has a week of answers, and then today's prompts
+// at the fixed times, of which three can be moved. Notifications are allowed. Nothing is clicked,
+// so a browser may still be holding the chime back.
+pub fn open_fixed_day(
+  second: (Int, Int) = fixed_times[1],
+  fifth: (Int, Int) = fixed_times[4],
+  last: (Int, Int) = fixed_times[5],
   has_chime: Bool = false,
+  at: (Int, Int)? = none,
 ) -> BrowserTab {
   var diary = usual_diary("2027-02-22", "2027-02-26")
   diary.catch_up(today_at(9, 0))
   var text = json.encode(diary)
-  for index, (hour, minute) in [(10, 12), second, (12, 55), (14, 0), fifth, last] {
+  times = [fixed_times[0], second, fixed_times[2], fixed_times[3], fifth, last]
+  for index, (hour, minute) in times {
     drawn = diary.days[date_of("2027-03-01")].prompts[index].at
     text = text.replace(json.encode(drawn), json.encode(today_at(hour, minute)))
   }
@@ -33,18 +44,8 @@ pub fn set_up_day(
   tab.store(:local, "chime", "{has_chime}")
   tab.store(:local, "diary", text)
   tab.set_allowed(:notifications, true)
-  tab
-}
-
-pub fn open_day(
-  second: (Int, Int) = (11, 30),
-  fifth: (Int, Int) = (15, 0),
-  last: (Int, Int) = (16, 0),
-  has_chime: Bool = false,
-) -> BrowserTab {
-  tab = set_up_day(second: second, fifth: fifth, last: last, has_chime: has_chime)
+  if at is some((hour, minute)) { wait_past(hour, minute) }
   tab.visit("/")
-  if tab.is_visible("Notify me") { tab.click("Notify me") }
   tab
 }
 

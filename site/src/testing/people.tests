@@ -5,7 +5,7 @@ import ../rules/asked { asked_by }
 import ../rules/diary { Diary }
 import ../rules/schedule { Schedule, office_hours }
 import ../rules/team_file { TeamFile }
-import ./browsing { open_with }
+import ./browsing { open_on_leave }
 import ./diaries { add_days, date_of, empty_diary }
 
 pub const mornings = Schedule {
@@ -57,7 +57,7 @@ pub fn add_files(tab: BrowserTab, files: [TeamFile]) {
 }
 
 pub fn open_team(files: [TeamFile]) -> BrowserTab {
-  tab = open_with(empty_diary(), "Team")
+  tab = open_on_leave(empty_diary(), "Team")
   if not files.is_empty() { add_files(tab, files) }
   tab
 }
