@@ -1,7 +1,6 @@
-import json
 import messages
 import test_tabs { BrowserTab, css, open_tab, wait }
-import ./testing/browsing { saved_diary, wait_until }
+import ./testing/browsing { change_unheard, open_example, saved_diary, wait_until }
 import ./testing/diaries { date_of }
 import ./testing/fixed_day { calls, card, later, open_fixed_day, today_at, wait_past }
 
@@ -158,9 +157,10 @@ test "another tab still shows the prompt, and can answer it" {
 test "a tab that missed another's answer doesn't call for that prompt" {
   tab = put_off_first()
   wait_until(today_at(10, 43) - 1s)
-  var diary = saved_diary(tab)
-  diary.answer(date_of("2027-03-01"), 0, :doing(3), Clock.now())
-  tab.store(:local, "diary", json.encode(diary), is_heard: false)
+  change_unheard(
+    tab,
+    (edit diary) => diary.answer(date_of("2027-03-01"), 0, :doing(3), Clock.now()),
+  )
   wait(2s)
   expect calls(tab).size == 1 and tab.title() == "Today · Random Moment"
   expect first_row(tab) == ["10:12 AM", "Meetings", "Late", "Undo"]
@@ -169,9 +169,10 @@ test "a tab that missed another's answer doesn't call for that prompt" {
 test "a tab makes no first call for a prompt that was answered while it was frozen" {
   tab = open_fixed_day()
   wait_until(today_at(10, 12) - 1s)
-  var diary = saved_diary(tab)
-  diary.answer(date_of("2027-03-01"), 0, :doing(3), today_at(10, 12))
-  tab.store(:local, "diary", json.encode(diary), is_heard: false)
+  change_unheard(
+    tab,
+    (edit diary) => diary.answer(date_of("2027-03-01"), 0, :doing(3), today_at(10, 12)),
+  )
   wait(2s)
   expect calls(tab).is_empty() and first_row(tab)[1] == "Meetings"
 }
@@ -245,17 +246,11 @@ test "a prompt that would be missed before it came back stays on the card, which
   expect tab.has_text(css(".deadline"), "It's too late to put it off.")
 }
 
-fn open_example(tab: BrowserTab) {
-  tab.click("Settings")
-  tab.click("Look around an example")
-  tab.click("Today")
-}
-
 test "the example goes by its own clock, and leaves the saved diary alone" {
   set_time_limit(120s)
   tab = open_fixed_day()
   before = saved_diary(tab)
-  open_example(tab)
+  open_example(tab, "Today")
   expect card(tab) == "2:14 PM"
   tab.click(later)
   wait(31m)
@@ -268,7 +263,7 @@ test "the example goes by its own clock, and leaves the saved diary alone" {
 test "a real prompt comes back by the real clock, behind the example" {
   set_time_limit(120s)
   tab = put_off_first()
-  open_example(tab)
+  open_example(tab, "Today")
   tab.click("Skip to the next prompt")
   wait_past(10, 42)
   expect not tab.is_visible("Your own diary has a prompt waiting.") and calls(tab).size == 1
@@ -280,7 +275,7 @@ test "a real prompt comes back by the real clock, behind the example" {
 test "a skip overnight in the example stops for a prompt that was put off" {
   set_time_limit(120s)
   tab = open_fixed_day()
-  open_example(tab)
+  open_example(tab, "Today")
   for _ in 0..2 { tab.click("Skip to the next prompt") }
   last = card(tab)
   tab.click(later)
@@ -293,14 +288,14 @@ test "a skip overnight in the example stops for a prompt that was put off" {
 test "Answer works in the example, and a new example has nothing put off" {
   set_time_limit(120s)
   tab = open_fixed_day()
-  open_example(tab)
+  open_example(tab, "Today")
   tab.click(later)
   tab.click("Answer 2:14 PM")
   wait(1s)
   tab.click(later)
   expect card(tab) == ""
   tab.click("Leave the example")
-  open_example(tab)
+  open_example(tab, "Today")
   expect card(tab) == "2:14 PM"
 }
 
@@ -390,8 +385,7 @@ test "Can't remember only quiets its own tab, until a reload, and brings no seco
 test "a key answers the example's prompt by its list, while the title asks about one's own" {
   set_time_limit(120s)
   tab = open_fixed_day()
-  open_example(tab)
-  tab.click("Settings")
+  open_example(tab, "Settings")
   tab.click("Retire Meetings")
   wait_past(10, 13)
   expect tab.title() == asking and card(tab) == "2:14 PM"

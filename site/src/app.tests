@@ -1,13 +1,11 @@
-import json
 import test_tabs { css, open_tab, role, wait }
 import ./rules/schedule { Schedule, office_hours }
-import ./testing/browsing { clock_time, saved_diary, start_diary, todays_moments, wait_until }
+import ./testing/browsing {
+  change_unheard, clock_time, save_unheard, saved_diary, saved_replies, start_diary, todays_moments,
+  wait_until,
+}
 
 with test_tabs
-
-fn replies(tab: test_tabs.BrowserTab) -> List<Reply?> {
-  saved_diary(tab).days.values().flat_map(day => day.prompts.map(prompt => prompt.answer?.reply))
-}
 
 test "a prompt comes at the drawn moment, and one tap answers it" {
   tab = start_diary()
@@ -19,7 +17,8 @@ test "a prompt comes at the drawn moment, and one tap answers it" {
   expect tab.is_visible("On time until {clock_time(first + 5m)}.")
   tab.click("Meetings")
   expect tab.is_visible("Carry on as usual")
-  expect replies(tab) == [:doing(3), none, none, none, none, none]
+  expect saved_replies(tab) == [:doing(3), none, none, none, none, none]
+  expect saved_diary(tab).days.size == 1
 }
 
 test "a digit answers a prompt, and does nothing when there isn't one" {
@@ -27,7 +26,7 @@ test "a digit answers a prompt, and does nothing when there isn't one" {
   tab.press("1")
   wait_until(todays_moments(tab)[0] + 1s)
   tab.press("2")
-  expect replies(tab)[..2] == [:doing(1), none]
+  expect saved_replies(tab)[..2] == [:doing(1), none]
 }
 
 test "after five minutes, the prompt asks about the past" {
@@ -36,7 +35,7 @@ test "after five minutes, the prompt asks about the past" {
   wait_until(first + 6m)
   expect tab.is_visible("What were you doing at {clock_time(first)}?")
   tab.click("Can't remember")
-  expect tab.is_visible("Carry on as usual") and replies(tab)[0] is none
+  expect tab.is_visible("Carry on as usual") and saved_replies(tab)[0] is none
 }
 
 test "a double tap doesn't answer the prompt that's waiting behind" {
@@ -48,10 +47,10 @@ test "a double tap doesn't answer the prompt that's waiting behind" {
   expect tab.has_text(css(".deadline"), "more waiting")
   tab.click("Analysis")
   tab.click("Analysis")
-  expect replies(tab)[second - 1..=second] == [none, :doing(0)]
+  expect saved_replies(tab)[second - 1..=second] == [none, :doing(0)]
   wait(1s)
   tab.click("Break")
-  expect replies(tab)[second - 1..=second] == [:doing(6), :doing(0)]
+  expect saved_replies(tab)[second - 1..=second] == [:doing(6), :doing(0)]
 }
 
 test "a reload doesn't draw the day again, and a second tab follows the first" {
@@ -66,11 +65,8 @@ test "a reload doesn't draw the day again, and a second tab follows the first" {
   expect not other.is_visible("What are you doing?")
 }
 
-// Saves an answer as another tab would, at the same time as this one acts, so that it isn't heard.
 fn answer_elsewhere(tab: test_tabs.BrowserTab, index: Size, reply: Reply) {
-  var diary = saved_diary(tab)
-  diary.answer(diary.days.keys()[0], index, reply, Clock.now())
-  tab.store(:local, "diary", json.encode(diary), is_heard: false)
+  change_unheard(tab, (edit diary) => diary.answer(diary.days.keys()[0], index, reply, Clock.now()))
 }
 
 test "when two tabs answer one prompt, the first answer stays and the second tab is told" {
@@ -79,7 +75,7 @@ test "when two tabs answer one prompt, the first answer stays and the second tab
   wait_until(first + 1s)
   answer_elsewhere(tab, 0, :doing(0))
   tab.click("Meetings")
-  expect replies(tab)[0] == :doing(0)
+  expect saved_replies(tab)[0] == :doing(0)
   expect tab.is_visible("The prompt from {clock_time(first)} has closed.")
   expect not tab.has_text(css("body"), "Noted for")
 }
@@ -89,13 +85,13 @@ test "when two tabs answer different prompts, both answers are kept" {
   wait_until(todays_moments(tab)[1] + 1s)
   answer_elsewhere(tab, 0, :not_at_work)
   tab.click("Meetings")
-  expect replies(tab)[..2] == [:not_at_work, :doing(3)]
+  expect saved_replies(tab)[..2] == [:not_at_work, :doing(3)]
 }
 
 test "when two tabs start a diary at once, the first one is kept" {
   tab = open_tab("/")
   theirs = Diary(1, Schedule { ..office_hours, prompts: 2 }, Clock.now())
-  tab.store(:local, "diary", json.encode(theirs), is_heard: false)
+  save_unheard(tab, "diary", theirs)
   tab.click("Start my diary")
   expect saved_diary(tab).schedule == theirs.schedule
 }

@@ -1,6 +1,8 @@
 import json
 import test_tabs { BrowserTab, css, open_tab, wait }
-import ./testing/browsing { saved_diary, start_diary, todays_moments, wait_until }
+import ./testing/browsing {
+  choose_backup, save_unheard, saved_diary, start_diary, todays_moments, wait_until,
+}
 import ./testing/diaries { empty_diary }
 
 with test_tabs
@@ -17,11 +19,6 @@ fn with_a_note() -> Diary {
   var diary = empty_diary()
   diary.volunteer(2, "From the backup", Clock.now())
   diary
-}
-
-fn choose_backup(tab: BrowserTab, contents: [u8]) {
-  tab.add_file("backup.json", "application/json", contents)
-  tab.type(css("input[type=file]"), "backup.json")
 }
 
 test "a backup brings the diary to another browser" {
@@ -54,7 +51,7 @@ const not_asked = "This page changed before you could answer “Replace your dia
 test "a backup isn't silently ignored because another tab has just started a diary" {
   set_time_limit(120s)
   tab = open_tab("/")
-  tab.store(:local, "diary", json.encode(empty_diary()), is_heard: false)
+  save_unheard(tab, "diary", empty_diary())
   choose_backup(tab, json.encode(with_a_note()).bytes)
   expect tab.is_visible(not_asked) and saved_diary(tab).notes.is_empty()
 }
@@ -64,8 +61,7 @@ test "whatever a tab last heard, a restore goes by what's stored now" {
   (had_diary, has_diary) = (each(true, false), each(true, false))
   tab = open_tab("/?screen=settings")
   if had_diary { tab.click("Start my diary") }
-  stored = if has_diary { json.encode(empty_diary()) } else { "null" }
-  tab.store(:local, "diary", stored, is_heard: false)
+  save_unheard(tab, "diary", if has_diary { some(empty_diary()) } else { none })
   backup = with_a_note()
   choose_backup(tab, json.encode(backup).bytes)
   if has_diary {

@@ -2,17 +2,12 @@
 import messages
 import test_tabs { BrowserTab, css, open_blank_tab, open_tab, wait }
 import ./rules/prompt { Reply }
-import ./testing/browsing { saved_diary }
-import ./testing/diaries { date_of }
+import ./testing/browsing { saved_replies }
 import ./testing/fixed_day { calls, fixed_time_texts, later, open_fixed_day, wait_past }
 import ./testing/people { add_files, ann, ben, cat, file_of, open_team, people_in }
 
 with test_tabs
 with Intl = messages.English { offset: 0s }
-
-fn saved_replies(tab: BrowserTab) -> List<Reply?> {
-  saved_diary(tab).days[date_of("2027-03-01")].prompts.map(prompt => prompt.answer?.reply)
-}
 
 fn blames_storage(tab: BrowserTab) -> Bool { tab.count(css(".unsaved")) > 0 }
 

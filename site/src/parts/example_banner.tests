@@ -3,18 +3,12 @@ import messages
 import test_tabs { BrowserTab, css }
 import ../screens/frame { Screen }
 import ../speaker { FakeSpeaker, Speaker }
-import ../testing/browsing { start_diary }
+import ../testing/browsing { open_example, start_diary }
 import ../testing/fixed_day { open_fixed_day, wait_past }
 
 with test_tabs
 with Intl = messages.English { offset: 0s }
 with Speaker = FakeSpeaker {}
-
-fn open_example(tab: BrowserTab, screen: Str) {
-  tab.click("Settings")
-  tab.click("Look around an example")
-  tab.click(screen)
-}
 
 test "the example can't turn off one's own chime" {
   set_time_limit(120s)

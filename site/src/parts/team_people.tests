@@ -1,7 +1,7 @@
 import json
 import messages
 import test_tabs { BrowserTab, css, open_tab, role }
-import ../testing/browsing { open_on_leave, saved_diary }
+import ../testing/browsing { choose_backup, choose_file, open_on_leave, save_unheard, saved_diary }
 import ../testing/diaries { empty_diary }
 import ../testing/people { add_files, add_texts, ann, ben, cat, file_of, open_team, people_in }
 
@@ -12,8 +12,7 @@ test "people are added together or singly, survive a reload, and can be removed"
   set_time_limit(120s)
   tab = open_team([file_of("cat", cat()), file_of("Émile", ann())])
   expect tab.texts(css(".taken")) == ["Took 2 files."]
-  tab.add_file("ben.json", "application/json", file_of("Zoe", ben()).write().bytes)
-  tab.type(css("input[type=file]"), "ben.json")
+  choose_file(tab, "ben.json", file_of("Zoe", ben()).write().bytes)
   tab.reload()
   expect people_in(tab) == ["cat", "Émile", "Zoe"]
   expect tab.texts(css(".people small"))[0] == "2 months, up to February 2027"
@@ -28,8 +27,7 @@ test "a file with impossible totals, or that isn't text, is refused" {
   forged = file_of("Ann", ann()).write().replace(`"answered":120`, `"answered":12`)
   add_texts(tab, [("ann.json", forged)])
   expect tab.texts(role(:alert)) == ["ann.json was refused. It has impossible totals."]
-  tab.add_file("photo.json", "application/json", [255, 216, 255])
-  tab.type(css("input[type=file]"), "photo.json")
+  choose_file(tab, "photo.json", [255, 216, 255])
   expect tab.texts(role(:alert)) == ["photo.json was refused. It's damaged, or isn't a team file."]
   expect people_in(tab).is_empty() and tab.texts(css(".taken")) == [""]
 }
@@ -40,7 +38,7 @@ test "two tabs keep each other's people, and don't add one diary twice" {
   var theirs = Team()
   theirs.add(file_of("Ann", ann()))
   theirs.add(file_of("Ben", ben()))
-  tab.store(:local, "team", json.encode(theirs), is_heard: false)
+  save_unheard(tab, "team", theirs)
   add_files(tab, [TeamFile { ..file_of("Ann", ann()), name: "Ann B" }, file_of("Cat", cat())])
   expect people_in(tab) == ["Ann B", "Ben", "Cat"]
   open_tab("/?screen=team").click("Remove Ben")
@@ -53,8 +51,7 @@ test "the team is in no backup, and outlasts a restore or an erasure" {
   tab.click("Settings")
   tab.click("Download a backup")
   expect not tab.downloads()[0].body.contains("Ben")
-  tab.add_file("backup.json", "application/json", json.encode(empty_diary()).bytes)
-  tab.type(css("input[type=file]"), "backup.json")
+  choose_backup(tab, json.encode(empty_diary()).bytes)
   tab.click("Replace")
   tab.click("Erase my diary")
   tab.click("Erase")

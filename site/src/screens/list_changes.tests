@@ -3,14 +3,14 @@ import clock { FakeClock }
 import json
 import messages
 import test_tabs { BrowserTab, css, open_tab }
-import ../testing/browsing { open_that_evening, saved_diary, wait_until }
+import ../testing/browsing {
+  answer_lines, choose_backup, open_that_evening, saved_diary, wait_until,
+}
 import ../testing/diaries { add_days, date_of, empty_diary, repeated }
 
 with test_tabs
 with Intl = messages.English { offset: 0s }
 with Clock = FakeClock { ms: date_of("2026-11-30").start_of_day().ms() }
-
-fn answer(tab: BrowserTab) -> List<Text> { tab.texts(css(".asker .words p")) }
 
 fn ask(tab: BrowserTab, kind: Str, activity: Str) {
   tab.click("Questions")
@@ -53,7 +53,7 @@ test "a new activity isn't judged until the prompts that offered it make a week"
   tab = if days == 0 { training_just_added() } else { after_training(Size(days)) }
   for kind in ["Limit", "Compare", "Precision"] {
     ask(tab, kind, "Training")
-    expect answer(tab) == [
+    expect answer_lines(tab) == [
       "Too early to say",
       "This needs answers on at least 5 days.",
       "{6 * days} prompts count, out of {384 + 6 * days}, since the others didn't offer Training.",
@@ -65,7 +65,7 @@ test "a new activity is judged from its fifth day" {
   set_time_limit(120s)
   tab = after_training(5)
   ask(tab, "Limit", "Training")
-  expect answer(tab)[..2] == ["Yes", "So far it's 50% against 20%, a difference of +30 ± 19."]
+  expect answer_lines(tab)[..2] == ["Yes", "So far it's 50% against 20%, a difference of +30 ± 19."]
 }
 
 test "a question counts the prompts that offered its activities, after a reload or a restore too" {
@@ -78,15 +78,14 @@ test "a question counts the prompts that offered its activities, after a reload 
       tab.click("Download a backup")
       backup = tab.downloads()[0].body
       tab = open_tab("/", browser: "laptop")
-      tab.add_file("backup.json", "application/json", backup)
-      tab.type(css("input[type=file]"), "backup.json")
+      choose_backup(tab, backup)
     }
     else => {}
   }
 
   counted = "120 prompts count, out of 504, since the others didn't offer Training."
   ask(tab, "Limit", "Training")
-  expect answer(tab) == [
+  expect answer_lines(tab) == [
     "Yes",
     "So far it's 50% against 20%, a difference of +30 ± 10.",
     "No more days are needed.",
@@ -95,13 +94,16 @@ test "a question counts the prompts that offered its activities, after a reload 
 
   // Meetings has 20 of those 120 answers, and 212 of all 504.
   tab.type("Activity", "Meetings")
-  expect answer(tab)[1].starts_with("So far it's 42% against 20%") and answer(tab).size == 3
+  expect answer_lines(tab)[1].starts_with("So far it's 42% against 20%")
+    and answer_lines(tab).size == 3
   tab.click("Compare")
   tab.type("Other activity", "Training")
-  expect answer(tab)[1].starts_with("So far it's 17% against 50%") and answer(tab)[3] == counted
+  expect answer_lines(tab)[1].starts_with("So far it's 17% against 50%")
+    and answer_lines(tab)[3] == counted
   tab.type("Activity", "Training")
   tab.type("Other activity", "Meetings")
-  expect answer(tab)[1].starts_with("So far it's 50% against 17%") and answer(tab)[3] == counted
+  expect answer_lines(tab)[1].starts_with("So far it's 50% against 17%")
+    and answer_lines(tab)[3] == counted
   expect warnings(tab).is_empty()
 }
 
@@ -116,8 +118,8 @@ test "a forecast's pace is that of the prompts that count" {
   tab.type("Points", "10")
 
   // A share of a half needs 102 answers to be known within ten points, and this has 30.
-  expect answer(tab)[0] == "About 12 more working days"
-  expect answer(tab)[2].ends_with("At 12 a day, it would take about 8.")
+  expect answer_lines(tab)[0] == "About 12 more working days"
+  expect answer_lines(tab)[2].ends_with("At 12 a day, it would take about 8.")
 }
 
 fn share_in_week(tab: BrowserTab, activity: Str) -> Text {
@@ -151,7 +153,7 @@ fn meetings_just_retired() -> BrowserTab {
 fn ask_about_42(tab: BrowserTab) -> List<Text> {
   ask(tab, "Limit", "Meetings")
   tab.type("Percent", "42")
-  answer(tab)
+  answer_lines(tab)
 }
 
 const no_forecast = "Meetings is retired, so there's no forecast. No new prompt will offer it."
@@ -172,28 +174,29 @@ test "a retired activity keeps its figures, and has no forecast until it's broug
   tab.click("Settings")
   tab.click("Bring back Meetings")
   expect ask_about_42(tab)[..2] == ["About 25 more working days", figures]
-  expect answer(tab)[3..] == [counted] and tab.count(css(".asker .answer svg")) == 1
+  expect answer_lines(tab)[3..] == [counted] and tab.count(css(".asker .answer svg")) == 1
 }
 
 test "no kind of question about a retired activity has a forecast, and a verdict still stands" {
   set_time_limit(120s)
   tab = go_on(meetings_just_retired(), "2027-03-01", repeated(4, "777000"))
   ask(tab, "Limit", "Meetings")
-  expect answer(tab)[0] == "Yes" and answer(tab)[3] == no_forecast
+  expect answer_lines(tab)[0] == "Yes" and answer_lines(tab)[3] == no_forecast
   ask(tab, "Precision", "Meetings")
-  expect answer(tab)[..3] == ["Not settled", "So far it's 50% ± 14.", no_forecast]
+  expect answer_lines(tab)[..3] == ["Not settled", "So far it's 50% ± 14.", no_forecast]
   ask(tab, "Compare", "Analysis")
   tab.type("Other activity", "Meetings")
-  expect answer(tab)[0] == "Not settled" and answer(tab)[2] == no_forecast
+  expect answer_lines(tab)[0] == "Not settled" and answer_lines(tab)[2] == no_forecast
   ask(tab, "Change", "Meetings")
-  expect answer(tab)
+  expect answer_lines(tab)
     == ["Too early to say", "This needs answers on at least 5 days in each period.", no_forecast]
 
   // A question about a change still counts every prompt.
   later = go_on(tab, "2027-03-05", repeated(1, "777000"))
   ask(later, "Change", "Meetings")
-  expect answer(later)[0] == "Yes, it has fallen" and answer(later)[3..] == [no_forecast]
-  expect answer(later)[1].starts_with("So far it's 0% against 50%")
+  expect answer_lines(later)[0] == "Yes, it has fallen"
+    and answer_lines(later)[3..] == [no_forecast]
+  expect answer_lines(later)[1].starts_with("So far it's 0% against 50%")
 }
 
 test "a warning or a count names every activity that it's about" {
@@ -209,7 +212,7 @@ test "a warning or a count names every activity that it's about" {
 
   ask(tab, "Compare", "Analysis")
   tab.type("Other activity", "Meetings")
-  expect answer(tab)[2..] == [
+  expect answer_lines(tab)[2..] == [
     "Analysis and Meetings are retired, so there's no forecast. No new prompt will offer them.",
     "60 prompts count, out of 90, since the others didn't offer both Analysis and Meetings.",
   ]
@@ -232,7 +235,7 @@ test "a list that's set up before the first prompt, or a new name, leaves nothin
     tab.click("Week")
     expect share_in_week(tab, name) == "50%" and warnings(tab).is_empty()
     ask(tab, "Limit", name)
-    expect answer(tab) == [
+    expect answer_lines(tab) == [
       "Yes",
       "So far it's 50% against 20%, a difference of +30 ± 14.",
       "No more days are needed.",
@@ -258,11 +261,10 @@ test "a change that an older page saved leaves nothing out, and has Months' warn
   wait_until(date_of("2027-03-26").start_of_day() + 20h)
   tab = open_tab("/")
   tab.store(:local, "chime", "false")
-  tab.add_file("backup.json", "application/json", older_backup().bytes)
-  tab.type(css("input[type=file]"), "backup.json")
+  choose_backup(tab, older_backup().bytes)
   changed = "Your list of activities changed in this time. That can move a share even when the work is the same."
   ask(tab, "Limit", "Training")
-  expect answer(tab) == [
+  expect answer_lines(tab) == [
     "No, less",
     "So far it's 12% against 20%, a difference of −8 ± 4.",
     "No more days are needed.",

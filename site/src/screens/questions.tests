@@ -3,7 +3,9 @@ import messages
 import test_tabs { BrowserTab, css }
 import time
 import ../rules/diary { Diary }
-import ../testing/browsing { open_on_leave, open_that_evening, saved_diary, toggle_days }
+import ../testing/browsing {
+  answer_lines, open_on_leave, open_that_evening, saved_diary, toggle_days,
+}
 import ../testing/diaries {
   add_days, add_usual_days, day_off, diary_with, empty_diary, part_time_weeks, repeated,
   usual_diary,
@@ -20,18 +22,16 @@ fn february(letters: Str = "0012") -> BrowserTab {
   open_on_leave(diary, "Questions", prompts: 4)
 }
 
-fn answer(tab: BrowserTab) -> List<Text> { tab.texts(css(".asker .words p")) }
-
 test "a limit is answered once it's outside the margin, and forecast until then" {
   tab = february()
-  expect answer(tab)[..2] == ["Yes", "So far it's 50% against 20%, a difference of +30 ± 12."]
+  expect answer_lines(tab)[..2] == ["Yes", "So far it's 50% against 20%, a difference of +30 ± 12."]
   tab.type("Percent", "63")
-  expect answer(tab)[0] == "No, less"
+  expect answer_lines(tab)[0] == "No, less"
 
   // A margin of 5 takes 401 answers. That's 321 more, at four a day.
   tab.type("Percent", "44")
-  expect answer(tab)[0] == "About 81 more working days"
-  expect answer(tab)[2].ends_with("At 12 a day, it would take about 37.")
+  expect answer_lines(tab)[0] == "About 81 more working days"
+  expect answer_lines(tab)[2].ends_with("At 12 a day, it would take about 37.")
   expect tab.texts(css(".asker svg text"))
     == ["Margin of error now: ± 12", "± 5", "Today", "81 days"]
 
@@ -40,20 +40,20 @@ test "a limit is answered once it's outside the margin, and forecast until then"
   curve = tab.attribute(css(".asker polyline"), "points") else ""
   expect curve.starts_with("34,22 ") and curve.ends_with(" 350,94.1")
   tab.type("Percent", "50")
-  expect answer(tab)[0] == "Too close to call"
+  expect answer_lines(tab)[0] == "Too close to call"
 }
 
 test "the other kinds of question" {
   tab = february()
   tab.click("Compare")
-  expect answer(tab)[..2] == ["Yes", "So far it's 50% against 25%, a difference of +25 ± 20."]
+  expect answer_lines(tab)[..2] == ["Yes", "So far it's 50% against 25%, a difference of +25 ± 20."]
   tab.click("Precision")
   tab.type("Points", "10")
-  expect answer(tab)[..2] == ["About 6 more working days", "So far it's 50% ± 12."]
+  expect answer_lines(tab)[..2] == ["About 6 more working days", "So far it's 50% ± 12."]
   tab.type("Points", "12")
-  expect answer(tab)[0] == "50%, give or take 12"
+  expect answer_lines(tab)[0] == "50%, give or take 12"
   tab.click("Change")
-  expect answer(tab)[0] == "Too early to say"
+  expect answer_lines(tab)[0] == "Too early to say"
 }
 
 test "a change since a month is only announced beyond its margin" {
@@ -63,12 +63,12 @@ test "a change since a month is only announced beyond its margin" {
   tab = open_on_leave(diary, "Questions")
   tab.click("Change")
   tab.type("Month", "January 2027")
-  expect answer(tab)[..2]
+  expect answer_lines(tab)[..2]
     == ["Yes, it has risen", "So far it's 50% against 25%, a difference of +25 ± 16."]
   tab.type("Activity", "Data cleaning")
-  expect answer(tab)[0] == "Yes, it has fallen"
+  expect answer_lines(tab)[0] == "Yes, it has fallen"
   tab.type("Activity", "Enquiries")
-  expect answer(tab)[0] == "Too close to call" and tab.count(css(".alert")) == 0
+  expect answer_lines(tab)[0] == "Too close to call" and tab.count(css(".alert")) == 0
 
   tab.click("Settings")
   tab.click("Retire Break")
@@ -80,7 +80,7 @@ test "a change since a month is only announced beyond its margin" {
 test "missed prompts can hold back an answer" {
   tab = february(letters: "01xx")
   tab.type("Percent", "30")
-  expect answer(tab)[..2] == [
+  expect answer_lines(tab)[..2] == [
     "Missed prompts are in the way",
     "So far it's 50% against 30%, a difference of +20 ± 16. Missed prompts could make that anything from −5 to +45.",
   ]
@@ -91,10 +91,10 @@ test "a share that's asked for comes with the reach of its misses, and isn't giv
   tab.click("Precision")
   tab.type("Points", "16")
   expect tab.texts(css(".headline.settled")) == ["50%, give or take 16"]
-  expect answer(tab)[1]
+  expect answer_lines(tab)[1]
     == "So far it's 50% ± 16. Missed prompts could make that anything from 25% to 75%."
   tab.type("Points", "1")
-  expect answer(tab)[0] == "Out of reach" and tab.count(css(".headline.settled")) == 0
+  expect answer_lines(tab)[0] == "Out of reach" and tab.count(css(".headline.settled")) == 0
 }
 
 test "a question about a change has the margin that Months gives, with fewer activities too" {
@@ -109,7 +109,7 @@ test "a question about a change has the margin that Months gives, with fewer act
   tab = open_on_leave(diary, "Questions")
   tab.click("Change")
   tab.type("Month", "January 2027")
-  expect answer(tab)[1] == "So far it's 50% against 25%, a difference of +25 ± 14."
+  expect answer_lines(tab)[1] == "So far it's 50% against 25%, a difference of +25 ± 14."
   tab.click("Months")
   expect tab.texts(css(".difference"))[0] == "+25 ± 14"
 }
@@ -123,8 +123,8 @@ fn meetings_within_4(days: [Str]) -> BrowserTab {
 }
 
 fn expect_forecast(tab: BrowserTab, days: Int, at_12: Int) {
-  expect answer(tab)[0] == "About {days} more working days"
-  expect answer(tab)[2].ends_with("At 12 a day, it would take about {at_12}.")
+  expect answer_lines(tab)[0] == "About {days} more working days"
+  expect answer_lines(tab)[2].ends_with("At 12 a day, it would take about {at_12}.")
   expect tab.texts(css(".asker svg text")).last() == "{days} days"
 }
 
@@ -145,7 +145,7 @@ test "a forecast expects both misses and time away" {
 }
 
 test "days off alone give nothing to forecast from" {
-  expect answer(meetings_within_4(repeated(5, day_off)))[0] == "Too early to say"
+  expect answer_lines(meetings_within_4(repeated(5, day_off)))[0] == "Too early to say"
 }
 
 test "a question that's half filled in gets a hint, and can't be kept" {
@@ -180,30 +180,30 @@ test "one Monday since a month doesn't settle whether anything has changed" {
   set_time_limit(120s)
   tab = ask_about_meetings(usual_diary("2027-01-04", "2027-03-01"), "Change")
   tab.type("Month", "February 2027")
-  expect answer(tab)
+  expect answer_lines(tab)
     == ["Too early to say", "This needs answers on at least 5 days in each period."]
 
   // That Monday still counts as part of the time since January.
   tab.type("Month", "January 2027")
-  expect answer(tab)[0] == "Too close to call"
-  expect answer(tab)[1].starts_with("So far it's 24% against 20%")
+  expect answer_lines(tab)[0] == "Too close to call"
+  expect answer_lines(tab)[1].starts_with("So far it's 24% against 20%")
 }
 
 test "a diary of one Monday settles no question" {
   set_time_limit(120s)
   kind = each("Limit", "Compare", "Precision")
   tab = ask_about_meetings(usual_diary("2027-03-01", "2027-03-01"), kind)
-  expect answer(tab) == ["Too early to say", "This needs answers on at least 5 days."]
+  expect answer_lines(tab) == ["Too early to say", "This needs answers on at least 5 days."]
   expect tab.count(css(".asker .answer svg")) == 0
 }
 
 test "a diary's questions are judged from its fifth day" {
   set_time_limit(120s)
   tab = ask_about_meetings(usual_diary("2027-03-01", "2027-03-05"), "Limit")
-  expect answer(tab)[0] == "Too close to call"
+  expect answer_lines(tab)[0] == "Too close to call"
   tab.click("Precision")
   tab.type("Points", "10")
-  expect answer(tab)[0] == "About 11 more working days"
+  expect answer_lines(tab)[0] == "About 11 more working days"
 }
 
 fn offered_months(tab: BrowserTab) -> List<Text> {
@@ -238,7 +238,7 @@ test "a week of one working day needs one day" {
   set_time_limit(120s)
   tab = open_on_leave(diary_with(["xx--"]), "Questions", prompts: 8)
   toggle_days(tab, ["Tue", "Wed", "Thu", "Fri"], "Questions")
-  expect answer(tab) == ["Too early to say", "This needs answers on at least 1 day."]
+  expect answer_lines(tab) == ["Too early to say", "This needs answers on at least 1 day."]
 }
 
 test "a month that another tab's new hours make too short doesn't stay chosen" {
@@ -265,7 +265,7 @@ test "a change that's too close to call says that the earlier month's margin can
   tab = meetings_doubled()
   tab.click("Change")
   tab.type("Month", "January 2027")
-  expect answer(tab) == [
+  expect answer_lines(tab) == [
     "Too close to call",
     "So far it's 33% against 17%, a difference of +16 ± 30.",
     "If the answers go on as they have, even 500 more working days won't settle it.",
@@ -283,7 +283,7 @@ test "a forecast offers 12 prompts a day until that's the rate, and a precision 
   set_time_limit(120s)
   tab = meetings_doubled()
   ask_within(tab, "5")
-  expect answer(tab) == [
+  expect answer_lines(tab) == [
     "About 37 more working days",
     "So far it's 30% ± 9.",
     "That's at 6 prompts a day, if the answers go on as they have. At 12 a day, it would take about 23.",
@@ -294,12 +294,13 @@ test "a forecast offers 12 prompts a day until that's the rate, and a precision 
   tab.click("Save hours")
   tab.click("Questions")
   ask_within(tab, "5")
-  expect answer(tab) == [
+  expect answer_lines(tab) == [
     "About 23 more working days",
     "So far it's 30% ± 9.",
     "That's at 12 prompts a day, if the answers go on as they have.",
   ]
 
   ask_within(tab, "26")
-  expect tab.is_visible("Give a whole number of points from 1 to 25.") and answer(tab).is_empty()
+  expect tab.is_visible("Give a whole number of points from 1 to 25.")
+    and answer_lines(tab).is_empty()
 }

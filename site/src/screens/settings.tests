@@ -1,8 +1,7 @@
-import json
 import messages
 import test_tabs { BrowserTab, css, open_tab, role, wait }
 import time
-import ../testing/browsing { saved_diary, start_diary, todays_moments, wait_until }
+import ../testing/browsing { change_unheard, saved_diary, start_diary, todays_moments, wait_until }
 import ../testing/fixed_day { open_fixed_day, wait_past }
 
 with test_tabs
@@ -65,9 +64,7 @@ test "a tab that slept through the end of time off doesn't drop the days since" 
   wait(8h)
 
   // Another tab comes back early, and is closed. This one is frozen, so it doesn't hear.
-  var diary = saved_diary(tab)
-  diary.resume_at(Clock.now())
-  tab.store(:local, "diary", json.encode(diary), is_heard: false)
+  change_unheard(tab, (edit diary) => diary.resume_at(Clock.now()))
   wait(40h)
   tab.click("I'm back")
   expect drawn_after(tab, 1).map(day => day.0) == [1, 2, 3, 4]

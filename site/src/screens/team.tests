@@ -4,7 +4,7 @@ import test_tabs { BrowserTab, css, open_tab }
 import time
 import ../rules/schedule { Schedule }
 import ../rules/team_file { TeamFile }
-import ../testing/browsing { fits_its_cell, open_on_leave, table_rows }
+import ../testing/browsing { choose_backup, fits_its_cell, open_example, open_on_leave, table_rows }
 import ../testing/diaries { date_of }
 import ../testing/people {
   add_files, add_texts, add_weekdays, ann, ben, cat, file_of, mornings, open_team, people_in,
@@ -213,9 +213,7 @@ test "the example has a team of its own, and changing that saves nothing" {
   set_time_limit(120s)
   tab = open_team([file_of("Ann", ann())])
   saved = tab.stored(:local, "team")
-  tab.click("Settings")
-  tab.click("Look around an example")
-  tab.click("Team")
+  open_example(tab, "Team")
   expect people_in(tab) == ["Amara", "Jonas", "Mei", "Tomas"]
   expect headcounts(tab) == ["4 of 4 people.", "3 of 4 people. Not counted: Tomas."]
   expect tab.has_text(css(".news"), "Data cleaning rose")
@@ -240,8 +238,7 @@ test "a diary is one person, under a new name and after a restore in another bro
   tab = open_team([older])
 
   laptop = open_tab("/?screen=team", browser: "laptop")
-  laptop.add_file("backup.json", "application/json", backup.bytes)
-  laptop.type(css("input[type=file]"), "backup.json")
+  choose_backup(laptop, backup.bytes)
   laptop.type("Your name", "Ann B")
   laptop.click("Download my team file")
   for _ in 0..2 {
@@ -284,9 +281,7 @@ test "fifty people with three years each are taken, and a 51st isn't" {
   fifty = people_in(tab)
   expect fifty.size == 50 and fifty[0] == "Ann" and not fifty.has("Person 7")
 
-  tab.click("Settings")
-  tab.click("Look around an example")
-  tab.click("Team")
+  open_example(tab, "Team")
   expect people_in(tab).size == 4
   tab.click("Leave the example")
   expect people_in(tab) == fifty and headcounts(tab) == ["50 of 50 people.", "50 of 50 people."]

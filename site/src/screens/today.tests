@@ -1,6 +1,7 @@
-import json
 import test_tabs { BrowserTab, css, open_blank_tab, wait }
-import ../testing/browsing { clock_time, saved_diary, start_diary, todays_moments, wait_until }
+import ../testing/browsing {
+  change_unheard, clock_time, saved_diary, start_diary, todays_moments, wait_until,
+}
 
 with test_tabs
 
@@ -82,10 +83,11 @@ test "a tab that's out of date doesn't remove a note that it has never shown" {
   tab.click("Add note")
 
   // Another tab removes that note and writes a new one. This one is frozen, so it doesn't hear.
-  var diary = saved_diary(tab)
-  diary.remove_note(copy diary.notes[0])
-  diary.volunteer(2, "The bulletin is out", Clock.now())
-  tab.store(:local, "diary", json.encode(diary), is_heard: false)
+  change_unheard(tab, (edit diary) => {
+    diary.remove_note(copy diary.notes[0])
+    diary.volunteer(2, "The bulletin is out", Clock.now())
+  })
+
   tab.click(css(".notes li button"))
   expect saved_diary(tab).notes.map(note => note.text) == ["The bulletin is out"]
 }

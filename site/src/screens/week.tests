@@ -1,8 +1,7 @@
-import json
 import messages
 import test_tabs { BrowserTab, css, wait }
 import ../testing/browsing {
-  fits_its_cell, open_on_leave, open_that_evening, saved_diary, start_diary, table_rows,
+  change_unheard, fits_its_cell, open_on_leave, open_that_evening, start_diary, table_rows,
   toggle_days,
 }
 import ../testing/diaries {
@@ -225,9 +224,10 @@ test "the prompts of days when the page was closed are missed, unless nobody was
 test "a day is marked as not at work even if another tab has just marked part of it" {
   set_time_limit(120s)
   tab = open_on_leave(diary_with(["xxx"]), "Week")
-  var diary = saved_diary(tab)
-  diary.answer(diary.days.keys()[0], 0, :not_at_work, Clock.now())
-  tab.store(:local, "diary", json.encode(diary), is_heard: false)
+  change_unheard(
+    tab,
+    (edit diary) => diary.answer(diary.days.keys()[0], 0, :not_at_work, Clock.now()),
+  )
   tab.click("Not at work on Nov 2, 2026")
   expect counts(tab) == ["0", "3", "0"]
 }

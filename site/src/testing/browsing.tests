@@ -4,10 +4,11 @@
 // A test gets its tab in one of three ways. `start_diary` begins a diary as a newcomer would.
 // `open_on_leave` opens one that the test has built, as `open_that_evening` does on a later date.
 // fixed_day.tests has the third, for prompts that come at known times.
-import json
+import json { Json }
 import test_tabs { BrowserTab, css, open_tab, wait }
 import time
 import ../rules/diary { Diary }
+import ../rules/prompt { Reply }
 import ../rules/schedule { Schedule, office_hours }
 
 // The chime is off, since a sound would move the test to Chromium, where waiting for hours is slow.
@@ -20,6 +21,24 @@ pub fn start_diary() -> BrowserTab {
 
 pub fn saved_diary(tab: BrowserTab) -> Diary {
   json.try_decode<Diary>(tab.stored(:local, "diary") else "") else panic("no diary is saved")
+}
+
+// How each of today's prompts was answered, by what's saved.
+pub fn saved_replies(tab: BrowserTab) -> List<Reply?> {
+  saved_diary(tab).days[time.date(Clock.now())].prompts.map(prompt => prompt.answer?.reply)
+}
+
+// Saves as another tab would while this one is frozen, or is acting just then, so that it isn't
+// heard.
+pub fn save_unheard<T: Json>(tab: BrowserTab, key: Str, value: T) {
+  tab.store(:local, key, json.encode(value), is_heard: false)
+}
+
+// The same, for a change to the diary that's saved.
+pub fn change_unheard<E>(tab: BrowserTab, make_change: fn(edit Diary) fails E) {
+  var diary = saved_diary(tab)
+  make_change(edit diary)
+  save_unheard(tab, "diary", diary)
 }
 
 // The moments that were drawn for today, which the page keeps to itself.
@@ -66,6 +85,24 @@ pub fn toggle_days(tab: BrowserTab, days: [Str], screen: Str) {
   tab.click("Save hours")
   tab.click(screen)
 }
+
+// Opens the example from Settings, and goes on to `screen`.
+pub fn open_example(tab: BrowserTab, screen: Str) {
+  tab.click("Settings")
+  tab.click("Look around an example")
+  tab.click(screen)
+}
+
+// Gives a file to the screen's one button for files.
+pub fn choose_file(tab: BrowserTab, name: Str, contents: [u8]) {
+  tab.add_file(name, "application/json", contents)
+  tab.type(css("input[type=file]"), name)
+}
+
+pub fn choose_backup(tab: BrowserTab, contents: [u8]) { choose_file(tab, "backup.json", contents) }
+
+// What Questions says about the question that's being asked.
+pub fn answer_lines(tab: BrowserTab) -> List<Text> { tab.texts(css(".asker .words p")) }
 
 // A table cuts a figure short if it's even part of a pixel too wide for its cell's padding, which
 // `overflows_horizontally` doesn't notice.
