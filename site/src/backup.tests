@@ -7,7 +7,7 @@ import ./testing/diaries { empty_diary }
 
 with test_tabs
 
-fn answered_once() -> BrowserTab {
+pub fn answered_once() -> BrowserTab {
   tab = start_diary()
   wait_until(todays_moments(tab)[0] + 1s)
   tab.click("Meetings")
@@ -15,7 +15,7 @@ fn answered_once() -> BrowserTab {
   tab
 }
 
-fn with_a_note() -> Diary {
+pub fn with_a_note() -> Diary {
   var diary = empty_diary()
   diary.volunteer(2, "From the backup", Clock.now())
   diary
@@ -107,34 +107,4 @@ test "the example can't touch the saved diary" {
   expect not tab.is_visible("Erase my diary")
   tab.click("Leave the example")
   expect tab.is_visible("Erase my diary") and saved_diary(tab) == before
-}
-
-test "an answer that can't be saved is reported" {
-  set_time_limit(120s)
-  tab = start_diary()
-  wait_until(todays_moments(tab)[0] + 1s)
-  tab.set_storage_full(true)
-  tab.click("Meetings")
-  expect tab.has_text(css(".unsaved"), "couldn't save")
-  expect not tab.has_text(css("body"), "Noted for")
-}
-
-test "new hours are only called saved if they were" {
-  set_time_limit(120s)
-  is_full = each(false, true)
-  tab = answered_once()
-  tab.set_storage_full(is_full)
-  tab.type("Prompts a day", "12")
-  tab.click("Save hours")
-  expect tab.is_visible("Saved. A day that has begun keeps its moments.") == not is_full
-}
-
-test "a backup is only called restored if it was saved" {
-  set_time_limit(120s)
-  is_full = each(false, true)
-  tab = answered_once()
-  tab.set_storage_full(is_full)
-  choose_backup(tab, json.encode(with_a_note()).bytes)
-  tab.click("Replace")
-  expect tab.is_visible("The backup has been restored.") == not is_full
 }

@@ -1,5 +1,8 @@
+import messages
 import test_tabs { wait }
-import ./testing/browsing { clock_time, start_diary, todays_moments, wait_until }
+import ./testing/browsing { change_unheard, clock_time, start_diary, todays_moments, wait_until }
+import ./testing/diaries { date_of }
+import ./testing/fixed_day { calls, first_row, open_fixed_day, today_at }
 
 with test_tabs
 
@@ -46,4 +49,16 @@ test "a real prompt isn't lost behind the example" {
   expect tab.is_visible("Your own diary has a prompt waiting.")
   tab.click("Leave the example")
   expect tab.is_visible("What are you doing?")
+}
+
+test "a tab makes no first call for a prompt that was answered while it was frozen"
+    with Intl = messages.English { offset: 0s } {
+  tab = open_fixed_day()
+  wait_until(today_at(10, 12) - 1s)
+  change_unheard(
+    tab,
+    (edit diary) => diary.answer(date_of("2027-03-01"), 0, :doing(3), today_at(10, 12)),
+  )
+  wait(2s)
+  expect calls(tab).is_empty() and first_row(tab)[1] == "Meetings"
 }

@@ -1,8 +1,10 @@
-// Two tabs, and a browser whose storage fills up.
+// A browser whose storage fills up, with one tab or two.
+import json
 import messages
 import test_tabs { BrowserTab, css, open_blank_tab, open_tab, wait }
+import ./backup { answered_once, with_a_note }
 import ./rules/prompt { Reply }
-import ./testing/browsing { saved_replies }
+import ./testing/browsing { choose_backup, saved_replies, start_diary, todays_moments, wait_until }
 import ./testing/fixed_day { calls, fixed_time_texts, later, open_fixed_day, wait_past }
 import ./testing/people { add_files, ann, ben, cat, file_of, open_team, people_in }
 
@@ -144,4 +146,34 @@ test "a tab whose save failed doesn't write over a diary that it can't read" {
   tab.store(:local, "diary", `{"seed":`)
   wait(1m)
   expect blames_storage(tab) and tab.stored(:local, "diary") == `{"seed":`
+}
+
+test "an answer that can't be saved is reported" {
+  set_time_limit(120s)
+  tab = start_diary()
+  wait_until(todays_moments(tab)[0] + 1s)
+  tab.set_storage_full(true)
+  tab.click("Meetings")
+  expect tab.has_text(css(".unsaved"), "couldn't save")
+  expect not tab.has_text(css("body"), "Noted for")
+}
+
+test "new hours are only called saved if they were" {
+  set_time_limit(120s)
+  is_full = each(false, true)
+  tab = answered_once()
+  tab.set_storage_full(is_full)
+  tab.type("Prompts a day", "12")
+  tab.click("Save hours")
+  expect tab.is_visible("Saved. A day that has begun keeps its moments.") == not is_full
+}
+
+test "a backup is only called restored if it was saved" {
+  set_time_limit(120s)
+  is_full = each(false, true)
+  tab = answered_once()
+  tab.set_storage_full(is_full)
+  choose_backup(tab, json.encode(with_a_note()).bytes)
+  tab.click("Replace")
+  expect tab.is_visible("The backup has been restored.") == not is_full
 }

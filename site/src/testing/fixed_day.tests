@@ -58,3 +58,10 @@ pub fn card(tab: BrowserTab) -> Text {
 pub fn calls(tab: BrowserTab) -> List<Text> {
   tab.browser_messages().map(message => message.cut_text(": Chance picked ").1 else message)
 }
+
+// What Today says of the 10:12 prompt.
+pub fn first_row(tab: BrowserTab) -> List<Text> { tab.texts(css(".asked li:first-child > *")) }
+
+// The title while a prompt is on time, and once the 10:12 one no longer is.
+pub const asking = "● What are you doing?"
+pub const asking_back = "● What were you doing at 10:12 AM?"
