@@ -1,13 +1,39 @@
 # Random Moment Work Diary
 
-A diary that asks what you're doing at a few random moments, and builds an honest estimate of where your working week goes. It's a web page with no server, and the diary stays in your browser. It's written in Stet, whose pages are experimental.
+This diary shows where your working week goes, without a timesheet. At a few random moments each day, it asks what you're doing, and you answer with one tap. From those answers it estimates each activity's share of your time, and says how far to trust each figure.
 
-    stet run --watch    # serves it at http://127.0.0.1:8080
-    stet test
-    stet prove
-    stet release        # writes the site to site/dist, which works from any folder
+It's a web page with no server, so the diary stays in your browser. It's written in Stet, whose pages are experimental.
 
-Give your working hours, and leave the tab open. When it calls, by a chime, a notification and its title, tap your activity or press its digit. If it's a bad time, press **Ask me in 30 minutes**. Or choose **Look around an example**, to try everything on three made-up months.
+## Try it
+
+Run this in the project's folder, and open http://127.0.0.1:8080.
+
+    stet run --watch
+
+Your own answers take a few weeks to add up, so begin with the made-up diary of a statistician's autumn. Nothing that you do in it is saved.
+
+1. Press **Look around an example**.
+2. A card says "Chance picked 2:14 PM", and asks "What are you doing?" That's a *prompt*. Press **Meetings**, or the key 4.
+3. Open **Week**. Its table begins with these rows.
+
+| Activity | Share | Of 40 hours | With misses | Answers |
+|-|-|-|-|-|
+| Analysis | 23% ± 5 | 7–12 h | 22–27% | 95 |
+| Data cleaning | 20% ± 5 | 6–10 h | 20–24% | 106 |
+| Meetings | 17% ± 5 | 4–9 h | 17–21% | 79 |
+
+- **Share** says that about 23% of her working time goes on Analysis. The 5 is the margin of error, so the truth is very likely between 18% and 28%, if the missed moments were like the rest.
+- **Of 40 hours** says the same in hours, which is 7 to 12 a week.
+- **With misses** allows for the prompts that she never answered. Of her 476 prompts, 403 were answered on time, 53 were late and 20 were missed. Analysis would be 22% if none of those 20 was Analysis, and 27% if they all were.
+- **Answers** is a plain count. Data cleaning has more answers but a smaller share, because she asked for more prompts in the weeks when she did most of it. A day counts for its length, however many prompts it had.
+
+Now open **Months**. It says "Writing up rose by 32 points give or take 13", from October to November. Meetings is 13 points lower, but its margin is 14. That could be chance, so it isn't announced.
+
+## Keep your own diary
+
+Press **Leave the example**, give your working hours, and press **Start my diary**. Open **Today**, press **Notify me**, and leave the tab open.
+
+When a prompt comes, the page *calls* you with a chime, a notification and the tab's title. Tap what you were doing just then, or press its digit. An answer is late after five minutes, and the prompt is missed after two hours. If it's a bad time, press **Ask me in 30 minutes**.
 
 - **Today** has the prompt, the day so far, and notes that you volunteer.
 - **Week** has each activity's share, its margin of error, its hours, and how far missed prompts could move it.
@@ -17,20 +43,46 @@ Give your working hours, and leave the tab open. When it calls, by a chime, a no
 - **Record** lists every prompt and note, and downloads them as CSV.
 - **Settings** has hours, time off, activities, alerts and backups. The example has no alerts or backups, since nothing in it is saved.
 
-## The rules that it keeps
+## What's proved, and what's only tested
 
-The rules are in site/src/rules. The proofs are about that code, and don't rule out its stopping with an error. Four things are only tested, for every rule below: the device's clock and time zone, the formulas for margins, saving and loading, and the screens and alerts, which choose what to give the rules and show what comes back. What's proved about changes to a diary doesn't cover erasing it or restoring a backup, which replace all of it.
+*Proved* means that Stet's prover has shown it for every input. *Only tested* means that it held in the cases that the tests try. *Checked at run time* means that the page checks it each time, and stops or refuses if it's false.
 
-**Only randomly chosen moments enter the estimates.** A working day is cut into equal stretches, and one moment is drawn in each.
+In short, these things are proved:
+
+- Only randomly drawn moments enter the estimates, and no change to a diary moves or drops one.
+- Every prompt is counted once, as answered, late, missed or still waiting.
+- The shares, the hours and the reach of missed prompts are worked out as the rules below say.
+- No change is called real while it's within its margin, or is judged from too few days.
+- The right prompts are picked for a call, and one that's put off is due back before it would be missed.
+- A team never has two files that say they're from the same diary.
+- Erasing your diary, or replacing the one that the page has found, needs your yes.
+
+These things are only tested, and that goes for every rule below:
+
+- The formulas give margins of the right size.
+- The page reads the device's clock and time zone correctly, and finds the days that are due.
+- Saving and loading keep everything.
+- The screens and alerts give the rules the right things, and show what comes back.
+
+The proofs don't rule out the code's stopping with an error. What's proved about changes to a diary doesn't cover erasing it or restoring a backup, which replace all of it.
+
+The rest of this page is for reference. It gives the rules for [the estimates](#the-estimates), [changes and questions](#changes-and-questions), [calls](#calls), [your data](#your-data) and [the team](#the-team), and then [other known limits](#other-known-limits) and [a guide to the code](#working-on-the-code).
+
+## The estimates
+
+**Only randomly chosen moments enter the estimates.** A working day is cut into equal stretches, and one moment is drawn in each. Every working day has the same hours, which last at least an hour and don't cross midnight. A drawn day keeps its moments, so new hours and time off begin with the next day.
 - *Proved:* Each moment is drawn in its own stretch, to the second, and within the day's hours. Once a day is drawn, no change to the diary adds, drops or moves any of its moments. Adding or removing a note leaves every day as it was. The estimates are worked out from one list, and nothing but those days' prompts can get into it.
 - *Checked at run time:* A diary that's loaded from storage or a backup is refused unless each moment is in its own stretch. Beyond that it's trusted, so whoever edits one can choose its moments and its answers.
 - *Only tested:* Every second of the day has the same chance, one moment doesn't give away the next, and each diary has moments of its own. The screens make their figures from that list.
+- *Its limit:* Today's moments are hidden on the page, but are in its storage and its backups.
 
-**Every prompt is counted as answered, late or missed.** It's answered within five minutes, late after that, and missed if it has no answer after two hours. Until then it's counted as waiting. Prompts are drawn for days when the page was closed too.
-- *Proved:* That list has every prompt that has come, once, with the status that those limits give it. Each of the four counts is of just the prompts with that status, and they add up to its length.
+**Every prompt is counted as answered, late or missed.** It's answered within five minutes, late after that, and missed if it has no answer after two hours. Until then it's counted as waiting. Late answers are used like any other, since their moments were still random. "Not at work" is an answer too, and takes its moment out of the shares. It alone can be given to a missed prompt, which then counts as late. The page takes your word for it, and shows how many there are.
+- *Proved:* The estimates' list has every prompt that has come, once, with the status that those limits give it. Each of the four counts is of just the prompts with that status, and they add up to its length.
 - *Proved:* The diary takes an answer, with its time, just when the prompt is waiting, or when it was missed and the answer is "Not at work". No other prompt changes. An answer is never written over, and only Undo removes it. After two hours, an activity can't be given or undone.
+
+**Days when the page was closed have their prompts too.** They're drawn by the clock of the place where it's next opened. A diary that isn't opened for over a year only draws the last 366 days.
 - *Proved:* Each working day that's found to be due is drawn, if it has from a minute to 25 hours to sample, and no other day is. A new day has no answers, and part of a day gets its share of the prompts. No day goes in before one that has begun, even in another time zone.
-- *Only tested:* Finding the days that are due. They're compared with a model that watches the clock, through random changes of hours and time off, in random time zones. They're also tested as the clocks go forward, and after a trip west. It's also only tested that the page draws those days before each change, and that two tabs keep each other's answers.
+- *Only tested:* The days that are found to be due are compared with a model that watches the clock, through random changes of hours and time off, in random time zones. They're also tested as the clocks go forward, and after a trip west. It's also only tested that the page draws those days before each change, and that two tabs keep each other's answers.
 - *Its limit:* Days that were drawn early, while the device's clock was wrong, stay as they are, since no prompt may leave the record. New hours and time off don't reach them.
 
 **A heavily sampled day counts for no more than another.** Each prompt stands for its day's length divided by its number of prompts.
@@ -40,11 +92,11 @@ The rules are in site/src/rules. The proofs are about that code, and don't rule 
 - *Proved:* That part is the activity's weight among all the answers outside days off, to the nearest point. The hours that weren't spent at work are the weight of "Not at work" among those answers, to the nearest hour.
 - *Proved:* The range of hours is that part, give or take its margin, rounded outward to whole hours. It stops at the end of the week, which may be 37.5 hours, and in which each working day counts once. It includes the activity's unrounded hours, and its low end plus all the time away fits in the week.
 - *Checked at run time:* The part's margin is at least one point, which that last proof relies on.
-- *Only tested:* The size of that margin. On simulated months with time away, the range holds the true hours at least 95% of the time.
+- *Only tested:* That margin is the right size. On simulated months with time away, the range holds the true hours at least 95% of the time.
 
 **A day off counts for no more than a paused day.** A day off is one on which every prompt that has come was answered "Not at work". Its prompts are counted, but it changes no share, hours or forecast.
 - *Proved:* Just those days are left out of the activities' parts of the week, the hours that weren't spent at work, and a forecast's pace. The shares and their ranges are the same as if it had been paused.
-- *Only tested:* So are the margins.
+- *Only tested:* The margins are the same too.
 - *Its limit:* With very few prompts a day, a short day can look like a day off, since they may all miss the time that you worked. The hours then come out too high, and forecasts too short. At one prompt a day, every "Not at work" is a day off. A day is never mistaken if you worked through one whole stretch of it, which at 8 prompts in 8 hours is one of those hours.
 
 **The possible effect of missed prompts is shown.** Each share has a range, from none of them being that activity to all of them. Week also says how far they could move its hours.
@@ -52,10 +104,12 @@ The rules are in site/src/rules. The proofs are about that code, and don't rule 
 - *Proved:* The figure for the hours is the missed prompts' part of the week, rounded up. Counting their time, however it was spent, moves no activity's hours, or the time away, by more than that.
 - *Its limit:* Marking a day's last misses as "Not at work" can make it a day off, which takes its other prompts out too, and can move the hours further.
 
+## Changes and questions
+
 **No change is announced while it lies within the margin of error.** Nor is one that the missed prompts could bring back inside it.
 - *Proved:* A difference is called real just when it clears its margin with the missed prompts all against it. Rounding to whole points never carries one over the margin.
 - *Proved:* When two months are both long enough, as below, every activity in use is compared, with the margin of both months together, widened for the number of activities. A point on a month-by-month chart is marked for a line just when that comparison with the point before is real. A question compares the shares that it names, with the margin for its kind, and one about a change is judged as two months are.
-- *Only tested:* The size of the margins. Each kind is compared with a slow model of the method below on random diaries, and with figures worked out separately. A share's margin covers the truth at least 95% of the time, both by exact calculation for 1 to 40 answers of equal weight, and on simulated months with uneven sampling. On those months, so does the margin between two activities. Months of the same work set off a false alarm less than 5% of the time, even if one activity's prompts are all missed in one of them.
+- *Only tested:* The margins are the right size. Each kind is compared with a slow model of the method below on random diaries, and with figures worked out separately. A share's margin covers the truth at least 95% of the time, both by exact calculation for 1 to 40 answers of equal weight, and on simulated months with uneven sampling. On those months, so does the margin between two activities. Months of the same work set off a false alarm less than 5% of the time, even if one activity's prompts are all missed in one of them.
 - *Its limit:* A share is shown to the nearest point, and its margin doesn't allow for that. This starts to tell at about 1,500 answers, when margins are a point or two. At worst, the truth is then in the range that's shown only about 85% of the time. It doesn't affect which changes are called real.
 
 **Nothing is judged from a period that's too short.** A period is too short until an activity has been named on as many different days as the week now set has working days. One answer, on time or late, makes a day count, and misses, "Not at work" and notes don't. Months leaves out a month that's too short, and names it unless no answer in it named an activity. Questions says "Too early to say", and offers only finished months that are long enough. Week gives its figures with a warning. A short month's answers still count as part of a longer period, and a month that's long enough but isn't over is marked "so far".
@@ -66,58 +120,59 @@ The rules are in site/src/rules. The proofs are about that code, and don't rule 
 
 **A prompt that didn't offer an activity never counts for or against it in a Limit, Compare or Precision question.** Those count the prompts, misses included, that came while every activity in the question was on offer, and say how many that is if any are left out. A prompt is left out too if one of them was retired while it waited, and it was then answered with an activity from the shorter list. Change counts every prompt, as Months does. Week keeps its figures, and names each activity in its table that wasn't on offer for all of the period's prompts.
 - *Proved:* Such a question's shares and margin come from one list of prompts. By the diary's record of what was on offer, none of them came while an activity in the question was off the prompt.
-- *Only tested:* That the record is right, and that just the right prompts are left out. They're compared with a model that looks at each prompt's card, through random changes to the list. It's also only tested that a forecast's pace comes from the same prompts, and what Week and Questions say.
+- *Only tested:* The record is right, and just the right prompts are left out. They're compared with a model that looks at each prompt's card, through random changes to the list. A forecast's pace comes from the same prompts, and Week and Questions say what they should.
 - *Its limit:* A diary or backup from before the page kept that record has only the date of each change, and not its activity. Nothing is left out for such a change, so an activity that was added or retired then is still judged by prompts that didn't offer it, even later ones. Week and Questions give Months' warning whenever the change's date is in their period, so a month that ended before it has none.
 - *Its limit:* A change is timed by the device's clock, so one that's made while the clock is wrong is misplaced by as much.
 
 **A question that isn't settled is told how many more days it would take,** unless it's about a retired activity. It then says so, and has no forecast.
 - *Proved:* Of the questions that aren't settled, just those about a retired activity are told so in place of a forecast. The next line is about the others.
 - *Proved:* A forecast expects the same proportion of prompts to name an activity as so far, leaving out days off and prompts that are still waiting. It never expects more answers than prompts. The forecast is the first number of days, up to 500, at which the margin foreseen would settle the question, and one is given whenever there's such a number. Missed prompts are only blamed when the difference alone would clear the margin.
-- *Only tested:* The margin that's foreseen after some days at that pace. It's compared with what more days of the same then give.
+- *Only tested:* The margin that's foreseen after some days at that pace is what more days of the same then give.
 
-**Your work isn't thrown away unasked.**
-- *Proved:* No change to the diary loses a note, other than removing that very note. Erasing a diary, or replacing the one that the page has found, needs a yes. No notice of success pops up without a check that the save worked. The page's only other writes to storage are those that start a diary, draw its days, change it or the team, set the chime, or get going again after a failed save.
-- *Only tested:* Finding out whether there's a diary already. Starting one, or restoring a backup, doesn't ask if there's none, or if the saved one can't be read.
+**How margins and forecasts are made.** A margin is the distance to the far end of a 95% Wilson interval with a continuity correction, rounded up. Its sample size is Kish's effective one, or the one that the estimate's own variance implies if that's smaller. It takes no credit for the equal stretches, so it errs on the wide side. Margins for changes have Bonferroni's correction for the number of activities. For the team, each person's answers are first scaled to add up to their week.
 
-**No answer is lost without your being told.** A change that can't be saved stays in its tab, under a warning, and the tab tries again every 30 seconds. If another tab saves first, the first tab takes that diary, and says that its own change was lost until you dismiss that. Either way, its next change is saved once there's room. The same goes for the team.
-- *Only tested:* All of this, with random answers in two tabs as storage fills and is freed.
-- *Its limit:* Closing or reloading a tab that shows the warning loses what it couldn't save. A browser has no lock on its storage, so if two tabs save within a few milliseconds, one change may be lost unseen.
+A forecast is the first number of days, up to 500, at which the margin would be narrow enough if the shares stayed as they are, and the same proportions of prompts were missed or answered "Not at work". It counts working days, so days off are left out of those proportions.
 
-## Calling
+## Calls
 
-**While the tab is open and awake, every prompt gets its call.** That's one chime and one notification, even if several prompts are found at once, as on waking. Undo brings none, and nor does a prompt that came before the page was opened. If a fast clock is put right, a prompt that it showed early is asked afresh when it really comes, unless it was answered.
-- *Proved:* Each time that the page looks, a prompt that's still to come is owed a call, whatever the clock has shown before. Every waiting prompt that's owed one is picked, and none that has an answer. It isn't picked again unless the clock goes back to before it came, or to before the page was opened.
-- *Only tested:* The page looks at the right time, and then chimes and notifies. That's tested with the clock set to random times of one day.
+**While the tab is open and awake, every prompt gets its call, unless it has an answer.** That's one chime and one notification when it comes, even if several prompts are found at once, as on waking. It has another each time that it returns from being put off. Undo, "Answer" and a reload bring no call, and nor does a prompt that came before the page was opened. If a fast clock is put right, a prompt that it showed early is asked afresh when it really comes, unless it was answered. For a prompt that's over five minutes old, the title and a new notification ask about its moment, as the card does. The example doesn't call.
+- *Proved:* Each time that the page looks, a prompt that's still to come is owed a first call, whatever the clock has shown before. Every waiting prompt that's owed one is picked. It isn't picked again unless the clock goes back to before it came, or to before the page was opened.
+- *Proved:* Of the prompts that were put off, just the waiting ones that are due are picked for another call. No prompt is picked for either kind of call if this tab knows of an answer to it.
+- *Only tested:* The page looks at the right time, finds out about another tab's answer, and then chimes and notifies for each prompt that's picked. That's tested with the clock set to random times of one day. There's no call after "Answer", Undo or a reload. No test hears the real chime, or sees a notification close, so those were only tried by hand.
+- *Its limit:* The page can't call you once its tab is closed, and a phone's browser won't show its notifications.
 - *Its limit:* The page looks at the clock every 30 seconds. If a fast clock is put right just before a prompt that it has already called for, that early call may be its only one.
 
-**The page never lets you think that a silent chime will sound.** A browser may play nothing until the page has had a click or a key press, as after a reload. While that's so and the chime is on, every screen asks for a click. Any click will do, including the one that answers a prompt.
-- *Only tested:* All of this. The notice is tested in Chromium, and the chimes are counted by a stand-in for the speaker.
-- *Its limit:* The page can't tell that its tab or the device is muted.
+**While the tab stays open, a prompt that was put off always comes back, unless it has been answered.** "Ask me in 30 minutes" takes it off the card, the title and the "more waiting" count, and its row on Today says when it's due back. If that's after hours, Today says to keep the tab open. When it's back, a newer prompt stays in front of it. Putting off one prompt never hides, delays or silences another.
 
-## Putting a prompt off
+"Answer", on Today or in Record, ends the wait at once. So does an answer in another tab, after which Undo shows the prompt again. None of this is saved, so a reload or another tab shows the prompt as usual.
 
-**Ask me in 30 minutes** takes a prompt off the card, the title and the "more waiting" count, and its row on Today says when it's due back. If that's after hours, Today says to keep the tab open. The page then calls again, though a newer prompt stays in front. For any prompt that's over five minutes old, the title and a new notification ask about its moment, as the card does. "Answer", there or in Record, brings it back at once with no call. None of this is saved, so a reload or another tab shows the prompt as usual. The example goes by its own clock, and doesn't call.
-
-**While the tab stays open, a prompt that was put off always comes back, unless it has been answered.** It's still late after five minutes, and missed after two hours. So once a prompt is more than 89 minutes old, the button is disabled, and the card says why. That leaves the minute by which a browser may hold back a hidden tab. In the example, a skip that would leave such a prompt missed stops at its return.
-- *Proved:* A waiting prompt can be put off just when it's at most 89 minutes old. It's then due in 30 minutes, and isn't missed by then. Each time that the page looks, no prompt stays away past its time, and those to call for are just the waiting ones that are due. The compiler checks that putting one off writes nothing to storage.
-- *Only tested:* The page looks at the right time, by the right clock, and then shows the prompt and sends its notification. The title, the notification and Today say what they should. The example's skip stops where it should.
+The prompt is still late after five minutes, and missed after two hours. So once it's more than 89 minutes old, the button is disabled, and the card says why. That leaves the minute by which a browser may hold back a hidden tab. The example goes by its own clock, and a skip that would leave such a prompt missed stops at its return.
+- *Proved:* A waiting prompt can be put off just when it's at most 89 minutes old. It's then due in 30 minutes, and isn't missed by then. Each time that the page looks, no prompt stays away past its time. The compiler checks that putting one off writes nothing to storage.
+- *Proved:* Putting off a prompt, or bringing it back by "Answer", changes nothing about whether or when any other is due back, even one at the same moment.
+- *Only tested:* The page looks by the right clock, and then shows the prompt. The card, the title, the count, the notification and Today say what they should. The example's skip stops where it should.
 - *Its limit:* The wait is by the device's clock. If the device sleeps, or the browser freezes the tab, the prompt comes back on waking. If its two hours are over by then, it's missed, and there's no call.
 
-**The page never calls for a prompt that has an answer.** An answer in another tab ends the wait, so Undo then shows the prompt at once, with no call.
-- *Proved:* A prompt isn't picked for its first call, or for another after it was put off, if this tab knows of an answer to it.
-- *Only tested:* A tab finds out about another's answer before it calls. There's no call after "Answer", Undo or a reload.
+**The page never lets you think that a silent chime will sound.** A browser may play nothing until the page has had a click or a key press, as after a reload. While that's so and the chime is on, every screen asks for a click. Any click will do, including the one that answers a prompt.
+- *Only tested:* The notice is tried in Chromium, and the chimes are counted by a stand-in for the speaker.
+- *Its limit:* The page can't tell that its tab or the device is muted.
 
-**Putting off one prompt never hides, delays or silences another.** Each return has a chime and a notification of its own.
-- *Proved:* Putting off a prompt, or bringing it back by "Answer", changes nothing about whether or when any other is due back, even one at the same moment.
-- *Only tested:* What the card, the title and the count then show, and that each prompt gets its notification. No test hears the real chime, or sees a notification close, so those were only tried by hand.
+## Your data
+
+**Your work isn't lost without your knowing.** The page asks before it erases or replaces your diary. A change that can't be saved stays in its tab, under a warning, and the tab tries again every 30 seconds. If another tab saves first, the first tab takes that diary, and says that its own change was lost until you dismiss that. Either way, its next change is saved once there's room. A change to the team that can't be saved is treated in the same way.
+- *Proved:* No change to the diary loses a note, other than removing that very note. Erasing a diary, or replacing the one that the page has found, needs a yes. No notice of success pops up without a check that the save worked. The page's only other writes to storage are those that start a diary, draw its days, change it or the team, set the chime, or get going again after a failed save.
+- *Only tested:* The page finds out whether there's a diary already. Starting one, or restoring a backup, doesn't ask if there's none, or if the saved one can't be read.
+- *Only tested:* A failed save goes as described above. That's tried with random answers in two tabs, as storage fills and is freed.
+- *Its limit:* Closing or reloading a tab that shows the warning loses what it couldn't save. A browser has no lock on its storage, so if two tabs save within a few milliseconds, one change may be lost unseen.
 
 ## The team
 
-Each person downloads a team file, with their name, their week's length, their activities, and totals for each finished month that's long enough by their own week. Anyone can then add those files on Team. The team is kept in the browser, apart from the diary and its backups, and the example has a made-up one.
+Each person downloads a team file, with their name, their week's length, their activities, and totals for each finished month that's long enough by their own week. A month isn't finished while one of its prompts is still waiting.
 
-**If nobody's own shares have changed, the team's difference is zero.** Each person counts in proportion to the length of their week, and two months are compared on just the people who have both. Activities are matched by name, ignoring case.
+Anyone who has a diary can then add those files on Team. Files that are chosen together are added one by one, in the order that the browser gives them. The team is kept in the browser, apart from the diary and its backups. Erasing or restoring a diary leaves it as it is, including a file of your own. The example has a made-up team.
+
+**If nobody's own shares have changed, the team's difference is zero.** Each person counts in proportion to the length of their week, and two months are compared on just the people who have both. Activities are matched by name, ignoring case. Someone who doesn't use an activity has 0% of it, but their missed prompts still count toward the top of its "With misses".
 - *Proved:* A team's share, and each end of its range, is the weighted mean of the exact ones in those people's files, to the nearest point. If each person who has both months has the same exact share of an activity in both, its difference is zero. A difference gets its verdict by the rule that Months uses.
-- *Only tested:* The size of the margins, which is compared with the slow model on random teams. Tests also cover who is named as not counted, which activities get a row and how they're spelled, the order of names, the counts of prompts, and the warning that a list changed.
+- *Only tested:* The margins match the slow model's on random teams. Tests also cover who is named as not counted, which activities get a row and how they're spelled, the order of names, the counts of prompts, and the warning that a list changed.
 - *Its limit:* A week's length is the one that was set when the file was made, and it's used for all of that file's months. The same goes for which activities are on offer.
 
 **No diary counts twice.** A diary's later file replaces its earlier one, even under a new name or after a backup was restored. A file knows its diary by a fingerprint, which is made from the random seed that the diary began with.
@@ -136,24 +191,6 @@ Each person downloads a team file, with their name, their week's length, their a
 - *Its limit:* Whoever holds a file can read that person's monthly totals. They can also be worked out on Team, by removing people, and with one person counted they're what Team shows.
 - *Its limit:* The seed decides when prompts come, and has only 32 bits. The fingerprint hashes it 200,000 times, so trying every seed takes some 10^15 hashes. That's about half a day on a fast graphics card, after which someone who knew your hours could work out when you're asked, though not what you answered.
 
-## The method
-
-A margin is the distance to the far end of a 95% Wilson interval with a continuity correction, rounded up. Its sample size is Kish's effective one, or the one that the estimate's own variance implies if that's smaller. It takes no credit for the equal stretches, so it errs on the wide side. Margins for changes have Bonferroni's correction for the number of activities. A forecast is the first number of days, up to 500, at which the margin would be narrow enough if the shares stayed as they are, and the same proportions of prompts were missed or answered "Not at work". It counts working days, so days off are left out of those proportions. For the team, each person's answers are first scaled to add up to their week.
-
-## Where the brief was silent
-
-- Late answers are used like any other, since their moments were still random.
-- "Not at work" is an answer, and takes its moment out of the shares. It alone can be given to a missed prompt, which then counts as late. The page takes your word for it, and shows how many there are.
-- A drawn day keeps its moments, so new hours and time off begin with the next day.
-- Every working day has the same hours, which last at least an hour and don't cross midnight.
-- The days when the page was closed are drawn by the clock of the place where it's next opened.
-- A diary that isn't opened for over a year only draws the last 366 days.
-- The page can't call you once its tab is closed, and a phone's browser won't show its notifications. Today's moments are hidden on the page, but are in its storage and its backups.
-- A month isn't finished, for a team file, while one of its prompts is still waiting.
-- Someone who doesn't use an activity has 0% of it, but their missed prompts still count toward the top of its "With misses".
-- Files that are chosen together are added one by one, in the order that the browser gives them.
-- Erasing or restoring a diary leaves the team as it is, including a file of your own. Team only opens once there's a diary.
-
 ## Other known limits
 
 These were found in reviews, and haven't been fixed.
@@ -171,6 +208,24 @@ These were found in reviews, and haven't been fixed.
 - The CSV files have no byte-order mark, so Excel may garble a name such as "Enquêtes". That hasn't been tried in Excel.
 - Erasing a diary leaves behind the text of an earlier one that couldn't be read, notes included. It stays in the browser's storage as "diary.unread", which the page can't remove.
 
-## Stet's parts
+## Working on the code
 
-It uses the starter's look, data_table, dialog, toasts, tabs, shortcuts, uploads and icons. The screens are links and not tabs, so that Back and a reload keep your place. Its choices are short lists, so they're plain selects and not comboboxes. There's no part for charts, so those are drawn here.
+    stet test       # runs the tests, some of them in Chromium
+    stet prove      # proves the claims
+    stet release    # writes the site to site/dist, which works from any folder
+
+The code is in site/src.
+
+| Where | What it has |
+|-|-|
+| rules/ | The rules, as plain functions with their claims |
+| screens/ and parts/ | The views |
+| own.stet | Your saved diary and team, and the device's time. It writes through saving.stet |
+| state.stet | The choice between those and the example |
+| commands.stet | Each change that someone can make to the diary on show |
+| answering.stet | Which prompts need an answer, and both ways of setting one aside |
+| calling.stet | Which prompts get a call, which it makes by chime.stet and notifications.stet |
+| timekeeping.stet | When the page looks at the clock |
+| testing/ | What the page's tests share. The rules' tests share rules/notation.tests |
+
+Of Stet's parts, the page uses the starter's look, data_table, dialog, toasts, tabs, shortcuts, uploads and icons. The screens are links and not tabs, so that Back and a reload keep your place. Its choices are short lists, so they're plain selects and not comboboxes. There's no part for charts, so those are drawn here.

@@ -5,6 +5,7 @@ import ../rules/example { Example }
 import ../rules/inquiry { inquire }
 import ../rules/pace { Pace }
 import ../rules/question { Question }
+import ../testing/browsing { table_rows }
 
 with test_tabs
 with Intl = messages.English { offset: 0s }
@@ -56,4 +57,24 @@ test "the example's charts and forecasts come from its own answers" {
   // November isn't over, so nothing can have changed since.
   tab.click("Change")
   expect tab.texts(css("select[aria-label=Month] option")) == ["September 2026", "October 2026"]
+}
+
+test "the example that README.md walks through runs as it's shown there" {
+  set_time_limit(120s)
+  tab = open_tab("/")
+  tab.click("Look around an example")
+  expect tab.is_visible("Chance picked 2:14 PM") and tab.is_visible("What are you doing?")
+  if each(true, false) { tab.click("Meetings") } else { tab.press("4") }
+  tab.click("Week")
+  expect table_rows(tab, "main")[..3] == [
+    "Analysis, 23% ± 5, 7–12 h, 22–27%, 95",
+    "Data cleaning, 20% ± 5, 6–10 h, 20–24%, 106",
+    "Meetings, 17% ± 5, 4–9 h, 17–21%, 79",
+  ]
+  expect tab.texts(css(".counts dd")) == ["403", "53", "20"]
+  expect tab.is_visible("476 prompts, all accounted for")
+  tab.click("Months")
+  expect tab.texts(css(".news li"))[1]
+    == "Writing up rose by 32 points give or take 13, from 2% to 34%"
+  expect table_rows(tab, "main")[3] == "Meetings, 22%, 9%, −13 ± 14, Within the margin"
 }
